@@ -1,0 +1,54 @@
+import time
+
+const today = time.Date { year: 2026, month: 3, day: 1 }
+
+// Dan and Eve owe Ann's 100.00 together, Eve only up to 40.00. Dan alone owes the insurer 50.00.
+fn burglary() -> Docket {
+  var docket = Docket.new()
+  docket.add_victim(Victim { id: "ann", name: "Ann", kind: :individual })
+  docket.add_victim(Victim { id: "mutual", name: "Mutual", kind: :insurer })
+  docket.add_defendant(Defendant { id: "dan", name: "Dan" })
+  docket.add_defendant(Defendant { id: "eve", name: "Eve" })
+  docket.add_case(Case { id: "C1", date: today })
+  docket.add_loss(Loss { id: "claim", victim: "mutual", amount: 50 })
+  docket.add_loss(Loss { id: "door", victim: "ann", amount: 100 })
+  docket.add_order(Order { case: "C1", defendant: "dan", loss: "claim" })
+  docket.add_order(Order { case: "C1", defendant: "dan", loss: "door", limit: 500 })
+  docket.add_order(Order { case: "C1", defendant: "eve", loss: "door", limit: 40 })
+  docket
+}
+
+fn Docket.owing(self) -> Text {
+  @obligations().map(each => "{each.defendant} {each.loss} {each.remaining}").join(", ")
+}
+
+test "a defendant owes the smaller of their limit and the loss" {
+  expect burglary().owing() == "dan claim 50.00, dan door 100.00, eve door 40.00"
+}
+
+test "nothing is recorded twice" {
+  var docket = burglary()
+  expect docket.add_victim(Victim { id: "ann", name: "A", kind: :insurer }) fails :duplicate_victim(
+    _
+  )
+  expect docket.add_defendant(Defendant { id: "dan", name: "D" }) fails :duplicate_defendant(_)
+  expect docket.add_case(Case { id: "C1", date: today }) fails :duplicate_case(_)
+  expect docket.add_loss(Loss { id: "door", victim: "ann", amount: 1 }) fails :duplicate_loss(_)
+  expect docket.add_order(Order {
+    case: "C1",
+    defendant: "eve",
+    loss: "door",
+  }) fails :duplicate_order(_, _)
+
+  expect docket == burglary()
+}
+
+test "a record can only name what's already recorded" {
+  var docket = burglary()
+  order = Order { case: "C1", defendant: "eve", loss: "claim" }
+  expect docket.add_loss(Loss { id: "car", victim: "x", amount: 1 }) fails :unknown_victim(_)
+  expect docket.add_order(Order { ..order, case: "x" }) fails :unknown_case(_)
+  expect docket.add_order(Order { ..order, defendant: "x" }) fails :unknown_defendant(_)
+  expect docket.add_order(Order { ..order, loss: "x" }) fails :unknown_loss(_)
+  expect docket == burglary()
+}

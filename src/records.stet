@@ -1,0 +1,58 @@
+// What a clerk records: the people, the court's orders and the money that comes in.
+import time
+import ./money { Amount }
+import ./priority { Priority, VictimKind }
+
+pub type VictimId = distinct Text
+pub type DefendantId = distinct Text
+pub type CaseId = distinct Text
+pub type LossId = distinct Text
+
+// A check is made out to a name, so money is never held for someone who has none.
+pub type Name = Text where not it.is_blank(), "can't be blank"
+
+pub data Victim { id: VictimId, name: Name, kind: VictimKind }
+pub data Defendant { id: DefendantId, name: Name }
+
+// The date is the day that restitution was ordered.
+pub data Case { id: CaseId, date: time.Date }
+
+// A loss is recorded once, even if those who owe it were sentenced in separate cases.
+pub data Loss { id: LossId, victim: VictimId, amount: Amount }
+
+// Makes one defendant liable for one loss. With no limit, they're liable for all of it.
+pub data Order {
+  case: CaseId,
+  defendant: DefendantId,
+  loss: LossId,
+  limit: Amount? = none,
+  priority: Priority = 1,
+}
+
+// Why a record wasn't accepted. A refusal changes nothing.
+pub type Refusal =
+  | duplicate_victim(VictimId)
+  | duplicate_defendant(DefendantId)
+  | duplicate_case(CaseId)
+  | duplicate_loss(LossId)
+  | duplicate_order(DefendantId, LossId)
+  | unknown_victim(VictimId)
+  | unknown_defendant(DefendantId)
+  | unknown_case(CaseId)
+  | unknown_loss(LossId)
+
+pub Refusal is Shown {
+  fn text(self) -> Text {
+    match self {
+      :duplicate_victim(id) => "victim {id} is already recorded"
+      :duplicate_defendant(id) => "defendant {id} is already recorded"
+      :duplicate_case(id) => "case {id} is already recorded"
+      :duplicate_loss(id) => "loss {id} is already recorded"
+      :duplicate_order(defendant, loss) => "{defendant} is already ordered to repay loss {loss}"
+      :unknown_victim(id) => "there's no victim {id}"
+      :unknown_defendant(id) => "there's no defendant {id}"
+      :unknown_case(id) => "there's no case {id}"
+      :unknown_loss(id) => "there's no loss {id}"
+    }
+  }
+}

@@ -2,11 +2,14 @@
 //
 // What a defendant still owes is never stored. It's worked out from the one balance that a loss
 // has, so a payment on a joint loss reduces it for every codefendant at once.
+import ./allocation { Debt }
 import ./money { Amount, Balance, Usd }
-import ./priority { Priority }
+import ./priority { CaseOrder, Priority, Rank }
 import ./records {
-  Case, CaseId, Defendant, DefendantId, Loss, LossId, Name, Order, Refusal, Victim, VictimId,
+  Case, CaseId, Defendant, DefendantId, Loss, LossId, Name, Order, Payment, Refusal, Share, Victim,
+  VictimId,
 }
+import ./totals { collected_on, paid_on }
 
 pub data LossAccount { victim: Victim, amount: Amount, collected: Balance = 0 }
 pub data Liability { case: Case, priority: Priority, limit: Amount, paid: Balance = 0 }
@@ -71,6 +74,69 @@ pub fn Docket.add_order(edit self, order: Order) {
   debtor.liabilities[order.loss] = Liability { case, priority: order.priority, limit }
 }
 
+// Credits a payment to the payer's losses, and returns where it went. A last share returns what
+// they didn't owe.
+pub fn Docket.apply(edit self, payment: Payment, cases: CaseOrder) -> List<Share> {
+  proved require @has_defendant(payment.payer)
+  claim result.sum(share => share.amount) == payment.amount
+  claim every share in result { @is_share_of(share, payment) }
+  claim @follows(old self, result)
+
+  payer = payment.payer
+  losses = @debtors[payer].liabilities.keys()
+  debts = losses.map(loss => @debt(payer, loss, cases))
+  amounts = allocation.allocate(payment.amount, debts)
+
+  var shares = List<Share>()
+  for at, loss in losses {
+    invariant @follows(old self, shares)
+    invariant shares.sum(share => share.amount) == amounts[..at].sum()
+    invariant every share in shares { @is_share_of(share, payment) }
+    invariant every i, each in losses {
+      @owes(payer, each) == debts[i].owed - (if i < at { amounts[i] } else { 0 })
+    }
+
+    amount = amounts[at]
+    if amount > 0 { shares.push(@credit(payment, loss, amount)) }
+  }
+
+  excess = payment.amount - amounts.sum()
+  if excess > 0 {
+    shares.push(Share {
+      payment: payment.id,
+      payer,
+      loss: none,
+      payee: :defendant(payer),
+      amount: excess,
+    })
+  }
+
+  shares
+}
+
+fn Docket.debt(self, payer: DefendantId, id: LossId, cases: CaseOrder) -> Debt {
+  proved require @liability(payer, id) is not none
+  claim result.owed == @owes(payer, id)
+
+  liability = @debtors[payer].liabilities[id]
+  loss = @losses[id]
+  rank = priority.rank(loss.victim.kind, liability.case.date, liability.priority, cases)
+  Debt { rank, owed: still_owed(liability, loss) }
+}
+
+fn Docket.credit(edit self, payment: Payment, loss: LossId, amount: Amount) -> Share {
+  proved require amount <= @owes(payment.payer, loss)
+  claim result.loss == loss and result.amount == amount and @is_share_of(result, payment)
+  claim @follows(old self, [result])
+
+  payer = payment.payer
+  @losses[loss].collected += amount
+  @debtors[payer].liabilities[loss].paid += amount
+  Share { payment: payment.id, payer, loss, payee: :victim(@losses[loss].victim.id), amount }
+}
+
+pub fn Docket.has_defendant(self, id: DefendantId) -> Bool { @debtors.has(id) }
+
 // A defendant stops owing when they reach their limit or the victim is made whole, by anyone.
 fn still_owed(liability: Liability, loss: LossAccount) -> Usd {
   min(liability.limit - liability.paid, loss.amount - loss.collected)
@@ -95,4 +161,56 @@ pub fn Docket.obligations(self) -> List<Obligation> {
   }
 
   obligations
+}
+
+// Terms for the claims.
+
+pub spec fn Docket.liability(self, defendant: DefendantId, loss: LossId) -> Liability? {
+  debtor = try @debtors.get(defendant)
+  debtor.liabilities.get(loss)
+}
+
+// The most that a defendant can still pay without passing their limit or the loss.
+pub spec fn Docket.owes(self, defendant: DefendantId, id: LossId) -> Usd {
+  liability = @liability(defendant, id) else return 0
+  loss = @losses.get(id) else return 0
+  min(liability.limit - liability.paid, loss.amount - loss.collected)
+}
+
+// A share goes to the victim of its loss, or else back to its payer.
+pub spec fn Docket.has_right_payee(self, share: Share) -> Bool {
+  id = share.loss else return share.payee is :defendant(payee) and payee == share.payer
+  @losses.get(id) is some(loss) and share.payee is :victim(payee) and payee == loss.victim.id
+}
+
+pub spec fn Docket.is_share_of(self, share: Share, payment: Payment) -> Bool {
+  share.payment == payment.id and share.payer == payment.payer and @has_right_payee(share)
+}
+
+// The losses and the orders are the earlier ones, with just these shares credited.
+pub spec fn Docket.follows(self, earlier: Docket, shares: [Share]) -> Bool {
+  losses_follow = every id: LossId {
+    match (earlier.losses.get(id), @losses.get(id)) {
+      (some(was), some(now)) => now.victim == was.victim
+        and now.amount == was.amount
+        and now.collected == was.collected + collected_on(shares, id)
+      (none, none) => collected_on(shares, id) == 0
+      else => false
+    }
+  }
+
+  orders_follow = every payer: DefendantId {
+    every id: LossId {
+      match (earlier.liability(payer, id), @liability(payer, id)) {
+        (some(was), some(now)) => now.case == was.case
+          and now.priority == was.priority
+          and now.limit == was.limit
+          and now.paid == was.paid + paid_on(shares, payer, id)
+        (none, none) => paid_on(shares, payer, id) == 0
+        else => false
+      }
+    }
+  }
+
+  losses_follow and orders_follow
 }

@@ -52,3 +52,31 @@ test "a record can only name what's already recorded" {
   expect docket.add_order(Order { ..order, loss: "x" }) fails :unknown_loss(_)
   expect docket == burglary()
 }
+
+fn Docket.pay(edit self, payer: DefendantId, amount: Amount) -> Text {
+  shares = @apply(Payment { id: "R", date: today, payer, amount }, :oldest_first)
+  shares.map(share => "{share.loss else "refund"} {share.amount}").join(", ")
+}
+
+test "a payment on a joint loss reduces it for the codefendant" {
+  var docket = burglary()
+  expect docket.pay("dan", 60) == "door 60.00"
+  expect docket.owing() == "dan claim 50.00, dan door 40.00, eve door 40.00"
+  expect docket.pay("dan", 15) == "door 15.00"
+  expect docket.owing() == "dan claim 50.00, dan door 25.00, eve door 25.00"
+  expect docket.pay("eve", 40) == "door 25.00, refund 15.00"
+}
+
+test "a payer stops at their limit, though the victim is still owed" {
+  var docket = burglary()
+  expect docket.pay("eve", 40.01) == "door 40.00, refund 0.01"
+  expect docket.pay("eve", 5) == "refund 5.00"
+  expect docket.owing() == "dan claim 50.00, dan door 60.00, eve door 0.00"
+}
+
+test "the insurer is paid once the individual is whole, whoever made her so" {
+  var docket = burglary()
+  expect docket.pay("dan", 60) == "door 60.00"
+  expect docket.pay("eve", 40) == "door 40.00"
+  expect docket.pay("dan", 10) == "claim 10.00"
+}

@@ -7,6 +7,7 @@ pub type VictimId = distinct Text
 pub type DefendantId = distinct Text
 pub type CaseId = distinct Text
 pub type LossId = distinct Text
+pub type PaymentId = distinct Text
 
 // A check is made out to a name, so money is never held for someone who has none.
 pub type Name = Text where not it.is_blank(), "can't be blank"
@@ -27,6 +28,20 @@ pub data Order {
   loss: LossId,
   limit: Amount? = none,
   priority: Priority = 1,
+}
+
+pub data Payment { id: PaymentId, date: time.Date, payer: DefendantId, amount: Amount }
+
+// A defendant is a payee when they've paid too much.
+pub type Payee = victim(VictimId) | defendant(DefendantId)
+
+// The part of a payment that goes to one loss. With no loss, it's returned to the payer.
+pub data Share {
+  payment: PaymentId,
+  payer: DefendantId,
+  loss: LossId?,
+  payee: Payee,
+  amount: Amount,
 }
 
 // Why a record wasn't accepted. A refusal changes nothing.

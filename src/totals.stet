@@ -1,0 +1,11 @@
+// The sums over a list of shares that the claims are stated in.
+import ./money { Usd }
+import ./records { DefendantId, LossId, Share }
+
+pub spec fn collected_on(shares: [Share], loss: LossId) -> Usd {
+  shares.sum(share => if share.loss == loss { share.amount } else { 0 })
+}
+
+pub spec fn paid_on(shares: [Share], payer: DefendantId, loss: LossId) -> Usd {
+  shares.sum(share => if share.payer == payer and share.loss == loss { share.amount } else { 0 })
+}

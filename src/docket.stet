@@ -4,7 +4,7 @@
 // has, so a payment on a joint loss reduces it for every codefendant at once.
 import ./allocation { Debt }
 import ./money { Amount, Balance, Usd }
-import ./priority { CaseOrder, Priority, Rank }
+import ./priority { CaseOrder, Priority, Rank, VictimKind }
 import ./records {
   Case, CaseId, Defendant, DefendantId, Loss, LossId, Name, Order, Payment, Refusal, Share, Victim,
   VictimId,
@@ -81,27 +81,21 @@ pub fn Docket.apply(edit self, payment: Payment, cases: CaseOrder) -> List<Share
   claim result.sum(share => share.amount) == payment.amount
   claim every share in result { @is_share_of(share, payment) }
   claim @follows(old self, result)
+  claim every share in result { @is_in_turn(share, cases) }
 
-  payer = payment.payer
-  losses = @debtors[payer].liabilities.keys()
-  debts = losses.map(loss => @debt(payer, loss, cases))
-  amounts = allocation.allocate(payment.amount, debts)
-
-  var shares = List<Share>()
-  for at, loss in losses {
-    invariant @follows(old self, shares)
-    invariant shares.sum(share => share.amount) == amounts[..at].sum()
-    invariant every share in shares { @is_share_of(share, payment) }
-    invariant every i, each in losses {
-      @owes(payer, each) == debts[i].owed - (if i < at { amounts[i] } else { 0 })
+  // An insurer gets nothing from a payer who still owes an individual.
+  claim every share in result {
+    every unpaid: LossId {
+      if share.loss is some(paid) and @kind(paid) == :insurer and @kind(unpaid) == :individual {
+        @owes(payment.payer, unpaid) == 0
+      }
     }
-
-    amount = amounts[at]
-    if amount > 0 { shares.push(@credit(payment, loss, amount)) }
   }
 
-  excess = payment.amount - amounts.sum()
+  var shares = @pay_debts(payment, cases)
+  excess = payment.amount - shares.sum(share => share.amount)
   if excess > 0 {
+    payer = payment.payer
     shares.push(Share {
       payment: payment.id,
       payer,
@@ -114,9 +108,64 @@ pub fn Docket.apply(edit self, payment: Payment, cases: CaseOrder) -> List<Share
   shares
 }
 
+fn Docket.pay_debts(edit self, payment: Payment, cases: CaseOrder) -> List<Share> {
+  proved require @has_defendant(payment.payer)
+  claim result.sum(share => share.amount) <= payment.amount
+  claim if result.sum(share => share.amount) < payment.amount {
+    every loss: LossId { @owes(payment.payer, loss) == 0 }
+  }
+
+  claim every share in result { @is_share_of(share, payment) }
+  claim @follows(old self, result)
+  claim every share in result { @is_in_turn(share, cases) }
+
+  payer = payment.payer
+  losses = @debtors[payer].liabilities.keys()
+  debts = losses.map(loss => @debt(payer, loss, cases))
+  amounts = allocation.allocate(payment.amount, debts)
+
+  var shares = List<Share>()
+  for at, loss in losses {
+    invariant @follows(old self, shares)
+    invariant shares.sum(share => share.amount) == amounts[..at].sum()
+    invariant every share in shares { @is_share_of(share, payment) }
+    invariant every share in shares {
+      any i in 0..at { share.loss == losses[i] and amounts[i] > 0 }
+    }
+
+    invariant every i, each in losses { @rank(payer, each, cases) == debts[i].rank }
+    invariant every i, each in losses {
+      @owes(payer, each) == debts[i].owed - (if i < at { amounts[i] } else { 0 })
+    }
+
+    amount = amounts[at]
+    if amount > 0 { shares.push(@credit(payment, loss, amount)) }
+  }
+
+  prove every loss: LossId {
+    if @owes(payer, loss) != 0 { losses.has(loss) }
+  }
+
+  prove every loss: LossId {
+    if @owes(payer, loss) != 0 {
+      any i in 0..losses.size {
+        amounts[i] < debts[i].owed and @rank(payer, loss, cases) == debts[i].rank
+      }
+    }
+  }
+
+  prove every share in shares {
+    share.payer == payer and share.loss is some(loss) and any i in 0..losses.size {
+      amounts[i] > 0 and @rank(payer, loss, cases) == debts[i].rank
+    }
+  }
+
+  shares
+}
+
 fn Docket.debt(self, payer: DefendantId, id: LossId, cases: CaseOrder) -> Debt {
   proved require @liability(payer, id) is not none
-  claim result.owed == @owes(payer, id)
+  claim result.owed == @owes(payer, id) and result.rank == @rank(payer, id, cases)
 
   liability = @debtors[payer].liabilities[id]
   loss = @losses[id]
@@ -175,6 +224,26 @@ pub spec fn Docket.owes(self, defendant: DefendantId, id: LossId) -> Usd {
   liability = @liability(defendant, id) else return 0
   loss = @losses.get(id) else return 0
   min(liability.limit - liability.paid, loss.amount - loss.collected)
+}
+
+pub spec fn Docket.kind(self, id: LossId) -> VictimKind? { @losses.get(id)?.victim.kind }
+
+pub spec fn Docket.rank(self, defendant: DefendantId, id: LossId, cases: CaseOrder) -> Rank? {
+  liability = try @liability(defendant, id)
+  loss = try @losses.get(id)
+  priority.rank(loss.victim.kind, liability.case.date, liability.priority, cases)
+}
+
+// The payer owes nothing that ranks before the share's loss, or nothing at all if it's a refund.
+pub spec fn Docket.is_in_turn(self, share: Share, cases: CaseOrder) -> Bool {
+  every unpaid: LossId {
+    if @owes(share.payer, unpaid) > 0 {
+      share.loss is some(paid)
+        and @rank(share.payer, paid, cases) is some(paid_rank)
+        and @rank(share.payer, unpaid, cases) is some(unpaid_rank)
+        and paid_rank <= unpaid_rank
+    }
+  }
 }
 
 // A share goes to the victim of its loss, or else back to its payer.

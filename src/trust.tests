@@ -1,0 +1,44 @@
+const today = time.Date { year: 2026, month: 3, day: 1 }
+
+fn Trust.hold(edit self, payee: Payee, name: Name, amount: Amount) {
+  @deposit(Share { payment: "R", payer: "dan", loss: none, payee, amount }, name)
+}
+
+fn listed(checks: [Check]) -> Text {
+  checks.map(check => "#{check.number} {check.name} {check.amount}").join(", ")
+}
+
+fn Trust.mail_from(edit self, minimum: Usd) -> Text {
+  listed(@issue_checks(today, (_, amount) => amount >= minimum))
+}
+
+test "small shares gather into one check, which is mailed once" {
+  var trust = Trust.new()
+  trust.hold(:victim("ann"), "Ann", 4)
+  expect trust.mail_from(10) == ""
+  trust.hold(:victim("ann"), "Ann", 6)
+  expect trust.mail_from(10) == "#1 Ann 10.00"
+  expect trust.mail_from(0) == ""
+
+  trust.hold(:victim("ann"), "Ann", 3)
+  expect trust.mail_from(0) == "#2 Ann 3.00"
+  expect trust.deposits.map(deposit => deposit.payout) == [0, 0, 1]
+}
+
+test "checks are numbered as they're mailed, the longest held first" {
+  var trust = Trust.new()
+  trust.hold(:victim("ann"), "Ann", 20)
+  trust.hold(:victim("bo"), "Bo", 1)
+  trust.hold(:victim("cy"), "Cy", 30)
+  trust.hold(:victim("di"), "Di", 2)
+  expect trust.mail_from(10) == "#1 Ann 20.00, #2 Cy 30.00"
+  expect trust.mail_from(1) == "#3 Bo 1.00, #4 Di 2.00"
+  expect listed(trust.checks()) == "#1 Ann 20.00, #2 Cy 30.00, #3 Bo 1.00, #4 Di 2.00"
+}
+
+test "a victim and a defendant with the same id are paid apart" {
+  var trust = Trust.new()
+  trust.hold(:victim("7"), "Ann", 1)
+  trust.hold(:defendant("7"), "Dan", 2)
+  expect trust.mail_from(0) == "#1 Ann 1.00, #2 Dan 2.00"
+}

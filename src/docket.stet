@@ -6,8 +6,8 @@ import ./allocation { Debt }
 import ./money { Amount, Balance, Usd }
 import ./priority { CaseOrder, Priority, Rank, VictimKind }
 import ./records {
-  Case, CaseId, Defendant, DefendantId, Loss, LossId, Name, Order, Payment, Refusal, Share, Victim,
-  VictimId,
+  Case, CaseId, Defendant, DefendantId, Loss, LossId, Name, Order, Payee, Payment, Refusal, Share,
+  Victim, VictimId,
 }
 import ./totals { collected_on, paid_on }
 
@@ -186,6 +186,13 @@ fn Docket.credit(edit self, payment: Payment, loss: LossId, amount: Amount) -> S
 
 pub fn Docket.has_defendant(self, id: DefendantId) -> Bool { @debtors.has(id) }
 
+pub fn Docket.name_of(self, payee: Payee) -> Name? {
+  match payee {
+    :victim(id) => @victims.get(id)?.name
+    :defendant(id) => @debtors.get(id)?.name
+  }
+}
+
 // A defendant stops owing when they reach their limit or the victim is made whole, by anyone.
 fn still_owed(liability: Liability, loss: LossAccount) -> Usd {
   min(liability.limit - liability.paid, loss.amount - loss.collected)
@@ -282,4 +289,19 @@ pub spec fn Docket.follows(self, earlier: Docket, shares: [Share]) -> Bool {
   }
 
   losses_follow and orders_follow
+}
+
+// Every balance is what these shares add up to.
+pub spec fn Docket.agrees_with(self, shares: [Share]) -> Bool {
+  losses_agree = every id: LossId {
+    collected_on(shares, id) == (@losses.get(id)?.collected else 0)
+  }
+
+  orders_agree = every payer: DefendantId {
+    every id: LossId {
+      paid_on(shares, payer, id) == (@liability(payer, id)?.paid else 0)
+    }
+  }
+
+  losses_agree and orders_agree
 }

@@ -1,6 +1,6 @@
 // What a clerk records: the people, the court's orders and the money that comes in.
 import time
-import ./money { Amount }
+import ./money { Amount, max_usd }
 import ./priority { Priority, VictimKind }
 
 pub type VictimId = distinct Text
@@ -51,10 +51,12 @@ pub type Refusal =
   | duplicate_case(CaseId)
   | duplicate_loss(LossId)
   | duplicate_order(DefendantId, LossId)
+  | duplicate_payment(PaymentId)
   | unknown_victim(VictimId)
   | unknown_defendant(DefendantId)
   | unknown_case(CaseId)
   | unknown_loss(LossId)
+  | total_too_large
 
 pub Refusal is Shown {
   fn text(self) -> Text {
@@ -64,10 +66,12 @@ pub Refusal is Shown {
       :duplicate_case(id) => "case {id} is already recorded"
       :duplicate_loss(id) => "loss {id} is already recorded"
       :duplicate_order(defendant, loss) => "{defendant} is already ordered to repay loss {loss}"
+      :duplicate_payment(id) => "payment {id} is already recorded"
       :unknown_victim(id) => "there's no victim {id}"
       :unknown_defendant(id) => "there's no defendant {id}"
       :unknown_case(id) => "there's no case {id}"
       :unknown_loss(id) => "there's no loss {id}"
+      :total_too_large => "the payments would add up to more than {max_usd}"
     }
   }
 }

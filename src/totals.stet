@@ -1,6 +1,6 @@
 // The sums over a list of shares that the claims are stated in.
 import ./money { Usd }
-import ./records { DefendantId, LossId, Share }
+import ./records { DefendantId, LossId, PaymentId, Share }
 
 pub spec fn collected_on(shares: [Share], loss: LossId) -> Usd {
   shares.sum(share => if share.loss == loss { share.amount } else { 0 })
@@ -8,4 +8,8 @@ pub spec fn collected_on(shares: [Share], loss: LossId) -> Usd {
 
 pub spec fn paid_on(shares: [Share], payer: DefendantId, loss: LossId) -> Usd {
   shares.sum(share => if share.payer == payer and share.loss == loss { share.amount } else { 0 })
+}
+
+pub spec fn drawn_from(shares: [Share], payment: PaymentId) -> Usd {
+  shares.sum(share => if share.payment == payment { share.amount } else { 0 })
 }

@@ -1,0 +1,78 @@
+// The library's entry point. A Ledger takes the court's orders and the payments, and gives checks,
+// remaining obligations and the trail between them. It does no input or output.
+import ./docket { Docket, Obligation }
+import ./money { Balance, max_usd }
+import ./priority { CaseOrder }
+import ./records { Case, Defendant, Loss, Order, Payment, PaymentId, Refusal, Share, Victim }
+import ./totals { drawn_from }
+import ./trust { Payout, Trust }
+
+pub type Ledger {
+  case_order: CaseOrder = :oldest_first,
+  docket: Docket,
+  trust: Trust,
+  payments: Map<PaymentId, Payment> = Map(),
+  received: Balance = 0,
+}
+  // What the docket counts against each loss and limit is the money that went to that victim.
+  claim @docket.agrees_with(@trust.shares())
+  claim every share in @trust.shares() { @docket.has_right_payee(share) }
+
+  // Every cent of every payment is in a share, and so in a payout that's held or mailed.
+  claim every id: PaymentId {
+    drawn_from(@trust.shares(), id) == (@payments.get(id)?.amount else 0)
+  }
+  claim @received == @payments.values().sum(payment => payment.amount)
+  claim @received == @trust.payouts.sum(payout => payout.amount)
+
+  claim every method {
+    if fails { identical(self, old self) }
+  }
+
+pub fn Ledger.new() -> Ledger { Ledger { docket: Docket.new(), trust: Trust.new() } }
+
+pub fn Ledger.add_victim(edit self, victim: Victim) { @docket.add_victim(victim) }
+pub fn Ledger.add_defendant(edit self, defendant: Defendant) { @docket.add_defendant(defendant) }
+pub fn Ledger.add_case(edit self, case: Case) { @docket.add_case(case) }
+pub fn Ledger.add_loss(edit self, loss: Loss) { @docket.add_loss(loss) }
+pub fn Ledger.add_order(edit self, order: Order) { @docket.add_order(order) }
+
+// This applies to later payments. Until it's called, the oldest case comes first.
+pub fn Ledger.set_case_order(edit self, cases: CaseOrder) { @case_order = cases }
+
+// Divides a payment under the court's priorities, holds each share for its payee, and returns them.
+pub fn Ledger.receive(edit self, payment: Payment) -> List<Share> {
+  claim succeeds
+    == (not (old @payments).has(payment.id)
+      and (old @docket).has_defendant(payment.payer)
+      and old @received + payment.amount <= max_usd)
+  claim if succeeds {
+    @payments.get(payment.id) == payment and @trust.shares() == (old @trust).shares() + result
+  }
+
+  claim if succeeds {
+    every share in result { @docket.is_in_turn(share, @case_order) }
+  }
+
+  if @payments.has(payment.id) { fail Refusal.duplicate_payment(payment.id) }
+  if not @docket.has_defendant(payment.payer) { fail Refusal.unknown_defendant(payment.payer) }
+  if payment.amount > max_usd - @received { fail Refusal.total_too_large }
+
+  @payments[payment.id] = payment
+  @received += payment.amount
+  shares = @docket.apply(payment, @case_order)
+  for at, share in shares {
+    invariant @trust.shares() == (old @trust).shares() + shares[..at]
+
+    name = @docket.name_of(share.payee) else panic("a share is for someone on the docket")
+    @trust.deposit(share, name)
+  }
+
+  shares
+}
+
+// Lists every order, by defendant. Codefendants' remaining amounts overlap, so don't add them up.
+pub fn Ledger.obligations(self) -> List<Obligation> { @docket.obligations() }
+
+// Lists the money that's waiting for a check, the longest held first.
+pub fn Ledger.held(self) -> List<Payout> { @trust.payouts.filter(payout => payout.mailed is none) }

@@ -1,0 +1,63 @@
+import time
+import ./money { Amount }
+import ./records { DefendantId }
+
+const today = time.Date { year: 2026, month: 3, day: 1 }
+
+// Dan owes Bo 300.00 in a recent case. In an older one he owes Ann 100.00, along with Eve, who was
+// sentenced separately and has a limit of 40.00.
+fn county() -> Ledger {
+  var ledger = Ledger.new()
+  ledger.add_victim(Victim { id: "ann", name: "Ann", kind: :individual })
+  ledger.add_victim(Victim { id: "bo", name: "Bo", kind: :individual })
+  ledger.add_defendant(Defendant { id: "dan", name: "Dan" })
+  ledger.add_defendant(Defendant { id: "eve", name: "Eve" })
+  ledger.add_case(Case { id: "recent", date: today })
+  ledger.add_case(Case { id: "older", date: time.Date { year: 2019, month: 1, day: 1 } })
+  ledger.add_case(Case { id: "eve's", date: today })
+  ledger.add_loss(Loss { id: "bike", victim: "bo", amount: 300 })
+  ledger.add_loss(Loss { id: "door", victim: "ann", amount: 100 })
+  ledger.add_order(Order { case: "recent", defendant: "dan", loss: "bike" })
+  ledger.add_order(Order { case: "older", defendant: "dan", loss: "door" })
+  ledger.add_order(Order { case: "eve's", defendant: "eve", loss: "door", limit: 40 })
+  ledger
+}
+
+fn Ledger.pay(edit self, id: PaymentId, payer: DefendantId, amount: Amount) {
+  _ = @receive(Payment { id, date: today, payer, amount })
+}
+
+fn Ledger.holding(self) -> Text { @held().map(each => "{each.name} {each.amount}").join(", ") }
+
+test "the oldest case is paid first" {
+  var ledger = county()
+  ledger.pay("R1", "dan", 120)
+  expect ledger.holding() == "Bo 20.00, Ann 100.00"
+}
+
+test "cases that are paid together share in proportion" {
+  var ledger = county()
+  ledger.set_case_order(:together)
+  ledger.pay("R1", "dan", 120)
+  expect ledger.holding() == "Bo 90.00, Ann 30.00"
+}
+
+test "a loss that's ordered in two cases is collected once" {
+  var ledger = county()
+  ledger.pay("R1", "dan", 90)
+  ledger.pay("R2", "eve", 40)
+  expect ledger.holding() == "Ann 100.00, Eve 30.00"
+  expect ledger.obligations().map(each => each.remaining) == [300, 0, 0]
+}
+
+test "a payment is refused if it's repeated, from a stranger or too large to count" {
+  var ledger = county()
+  ledger.pay("R1", "eve", 1)
+  expect ledger.pay("R1", "eve", 1) fails :duplicate_payment(_)
+  expect ledger.pay("R2", "ann", 1) fails :unknown_defendant(_)
+  expect ledger.pay("R2", "eve", max_usd - 0.99) fails :total_too_large
+  expect ledger.holding() == "Ann 1.00"
+
+  ledger.pay("R2", "eve", max_usd - 1)
+  expect ledger.holding() == "Ann 40.00, Eve {max_usd - 40}"
+}

@@ -20,6 +20,7 @@ pub type Docket {
   cases: Map<CaseId, Case> = Map(),
   pub readonly losses: Map<LossId, LossAccount> = Map(),
   debtors: Map<DefendantId, Debtor> = Map(),
+  orders_by_victim: Map<VictimId, List<(DefendantId, LossId)>> = Map(),
 }
   claim every _, loss in @losses { loss.collected <= loss.amount }
   claim every _, debtor in @debtors {
@@ -72,6 +73,7 @@ pub fn Docket.add_order(edit self, order: Order) {
 
   limit = order.limit else loss.amount
   debtor.liabilities[order.loss] = Liability { case, priority: order.priority, limit }
+  @orders_by_victim.get_or_insert(loss.victim.id, []).push((order.defendant, order.loss))
 }
 
 // Credits a payment to the payer's losses, and returns where it went. A last share returns what
@@ -196,6 +198,14 @@ pub fn Docket.name_of(self, payee: Payee) -> Name? {
 // A defendant stops owing when they reach their limit or the victim is made whole, by anyone.
 fn still_owed(liability: Liability, loss: LossAccount) -> Usd {
   min(liability.limit - liability.paid, loss.amount - loss.collected)
+}
+
+// This may be false before a victim is whole, if everyone who was ordered has reached their limit.
+pub fn Docket.is_still_owed(self, victim: VictimId) -> Bool {
+  orders = @orders_by_victim.get(victim) else return false
+  orders.any(
+    ((defendant, loss)) => still_owed(@debtors[defendant].liabilities[loss], @losses[loss]) > 0
+  )
 }
 
 // Lists every order, by defendant. Codefendants' remaining amounts overlap, so don't add them up.

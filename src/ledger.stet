@@ -1,11 +1,12 @@
 // The library's entry point. A Ledger takes the court's orders and the payments, and gives checks,
 // remaining obligations and the trail between them. It does no input or output.
+import time
 import ./docket { Docket, Obligation }
 import ./money { Balance, max_usd }
 import ./priority { CaseOrder }
-import ./records { Case, Defendant, Loss, Order, Payment, PaymentId, Refusal, Share, Victim }
+import ./records { Case, Defendant, Loss, Order, Payee, Payment, PaymentId, Refusal, Share, Victim }
 import ./totals { drawn_from }
-import ./trust { Payout, Trust }
+import ./trust { Check, Payout, Trust, keeps_checks, mailed_to, payable_to }
 
 pub type Ledger {
   case_order: CaseOrder = :oldest_first,
@@ -28,6 +29,7 @@ pub type Ledger {
   claim every method {
     if fails { identical(self, old self) }
   }
+  claim every method { keeps_checks((old self).trust.payouts, @trust.payouts) }
 
 pub fn Ledger.new() -> Ledger { Ledger { docket: Docket.new(), trust: Trust.new() } }
 
@@ -70,6 +72,32 @@ pub fn Ledger.receive(edit self, payment: Payment) -> List<Share> {
 
   shares
 }
+
+// Mails one check to each payee for whom at least the minimum is held. A refund, or the last of
+// what a victim is owed, is mailed whatever its size, since it would otherwise be held for ever.
+pub fn Ledger.issue_checks(edit self, date: time.Date, minimum: Balance) -> List<Check> {
+  claim every payee: Payee {
+    mailed_to(@trust.payouts, payee)
+      == mailed_to((old @trust).payouts, payee) + payable_to(result, payee)
+  }
+
+  claim every payout in @trust.payouts { payout.mailed is not none or payout.amount < minimum }
+
+  @trust.issue_checks(
+    date,
+    (payee, amount) => amount >= minimum or not expects_more(@docket, payee),
+  )
+}
+
+fn expects_more(orders: Docket, payee: Payee) -> Bool {
+  match payee {
+    :victim(id) => orders.is_still_owed(id)
+    :defendant(_) => false
+  }
+}
+
+// Lists every check so far, by number.
+pub fn Ledger.checks(self) -> List<Check> { @trust.checks() }
 
 // Lists every order, by defendant. Codefendants' remaining amounts overlap, so don't add them up.
 pub fn Ledger.obligations(self) -> List<Obligation> { @docket.obligations() }

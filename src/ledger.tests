@@ -61,3 +61,34 @@ test "a payment is refused if it's repeated, from a stranger or too large to cou
   ledger.pay("R2", "eve", max_usd - 1)
   expect ledger.holding() == "Ann 40.00, Eve {max_usd - 40}"
 }
+
+fn Ledger.mail_from(edit self, minimum: Balance) -> Text {
+  @issue_checks(today, minimum).map(check => "{check.name} {check.amount}").join(", ")
+}
+
+test "an amount is held until it reaches the minimum" {
+  var ledger = county()
+  ledger.pay("R1", "dan", 9.99)
+  expect ledger.mail_from(10) == "" and ledger.holding() == "Ann 9.99"
+  ledger.pay("R2", "eve", 0.01)
+  expect ledger.mail_from(10) == "Ann 10.00" and ledger.holding() == ""
+}
+
+test "a victim's last cent and a small refund are mailed" {
+  var ledger = county()
+  ledger.pay("R1", "dan", 99.99)
+  expect ledger.mail_from(10) == "Ann 99.99"
+  ledger.pay("R2", "eve", 1)
+  expect ledger.mail_from(10) == "Ann 0.01, Eve 0.99"
+}
+
+test "a small amount is mailed once everyone is at their limit, though the loss isn't repaid" {
+  var ledger = county()
+  ledger.add_victim(Victim { id: "shop", name: "Shop", kind: :business })
+  ledger.add_loss(Loss { id: "till", victim: "shop", amount: 500 })
+  ledger.add_order(Order { case: "eve's", defendant: "eve", loss: "till", limit: 5 })
+  ledger.pay("R1", "eve", 44)
+  expect ledger.mail_from(10) == "Ann 40.00"
+  ledger.pay("R2", "eve", 1)
+  expect ledger.mail_from(10) == "Shop 5.00"
+}

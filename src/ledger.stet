@@ -1,12 +1,14 @@
 // The library's entry point. A Ledger takes the court's orders and the payments, and gives checks,
 // remaining obligations and the trail between them. It does no input or output.
 import time
-import ./docket { Docket, Obligation }
-import ./money { Balance, max_usd }
+import ./docket { Docket, LossAccount, Obligation }
+import ./money { Balance, Usd, max_usd }
 import ./priority { CaseOrder }
-import ./records { Case, Defendant, Loss, Order, Payee, Payment, PaymentId, Refusal, Share, Victim }
+import ./records {
+  Case, Defendant, Loss, LossId, Name, Order, Payee, Payment, PaymentId, Refusal, Share, Victim,
+}
 import ./totals { drawn_from }
-import ./trust { Check, Payout, Trust, keeps_checks, mailed_to, payable_to }
+import ./trust { Check, Mailing, Payout, Trust, keeps_checks, mailed_to, payable_to }
 
 pub type Ledger {
   case_order: CaseOrder = :oldest_first,
@@ -30,6 +32,12 @@ pub type Ledger {
     if fails { identical(self, old self) }
   }
   claim every method { keeps_checks((old self).trust.payouts, @trust.payouts) }
+
+// Follows one share from its payment to its check. `mailed` is none while the share is held.
+pub data TrailLine { share: Share, received_on: time.Date, name: Name, mailed: Mailing? }
+
+// A refund counts as held until its check is issued.
+pub data Summary { received: Usd, paid_out: Usd, returned: Usd, held: Usd }
 
 pub fn Ledger.new() -> Ledger { Ledger { docket: Docket.new(), trust: Trust.new() } }
 
@@ -104,3 +112,38 @@ pub fn Ledger.obligations(self) -> List<Obligation> { @docket.obligations() }
 
 // Lists the money that's waiting for a check, the longest held first.
 pub fn Ledger.held(self) -> List<Payout> { @trust.payouts.filter(payout => payout.mailed is none) }
+
+// Gives each loss, with how much of it has been collected.
+pub fn Ledger.losses(self) -> read Map<LossId, LossAccount> { @docket.losses }
+
+// Lists every share of every payment, in the order received.
+pub fn Ledger.trail(self) -> List<TrailLine> {
+  claim result.map(line => line.share) == @trust.shares()
+  claim every i, deposit in @trust.deposits {
+    result[i].mailed == @trust.payouts[deposit.payout].mailed
+  }
+
+  @trust.deposits.map(deposit => {
+    payout = @trust.payouts[deposit.payout]
+    received_on = @payments[deposit.share.payment].date
+    TrailLine { share: deposit.share, received_on, name: payout.name, mailed: payout.mailed }
+  })
+}
+
+pub fn Ledger.summary(self) -> Summary {
+  claim result.received == @payments.values().sum(payment => payment.amount)
+  claim result.received == result.paid_out + result.returned + result.held
+
+  var paid_out: Usd = 0, returned: Usd = 0, held: Usd = 0
+  for at, payout in @trust.payouts {
+    invariant paid_out + returned + held == @trust.payouts[..at].sum(each => each.amount)
+
+    match (payout.mailed, payout.payee) {
+      (none, _) => held += payout.amount
+      (some(_), :victim(_)) => paid_out += payout.amount
+      (some(_), :defendant(_)) => returned += payout.amount
+    }
+  }
+
+  Summary { received: @received, paid_out, returned, held }
+}

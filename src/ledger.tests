@@ -92,3 +92,19 @@ test "a small amount is mailed once everyone is at their limit, though the loss 
   ledger.pay("R2", "eve", 1)
   expect ledger.mail_from(10) == "Shop 5.00"
 }
+
+test "the trail and the summary say where every cent is" {
+  var ledger = county()
+  ledger.pay("R1", "eve", 45)
+  ledger.pay("R2", "dan", 62)
+  expect ledger.summary() == Summary { received: 107, paid_out: 0, returned: 0, held: 107 }
+
+  expect ledger.mail_from(10) == "Ann 100.00, Eve 5.00"
+  expect ledger.summary() == Summary { received: 107, paid_out: 100, returned: 5, held: 2 }
+  expect ledger.losses().values().map(loss => loss.collected) == [2, 100]
+
+  trail = ledger.trail()
+  expect trail.map(line => "{line.share.payment} {line.name} {line.share.amount}").join(", ")
+    == "R1 Ann 40.00, R1 Eve 5.00, R2 Bo 2.00, R2 Ann 60.00"
+  expect trail.map(line => line.mailed?.check_number) == [1, 2, none, 1]
+}

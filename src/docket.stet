@@ -28,6 +28,10 @@ pub type Docket {
       liability.paid <= liability.limit and @losses.has(id)
     }
   }
+  claim every id, victim in @victims { victim.id == id }
+
+  // Nothing changes a loss or a limit once it's recorded.
+  claim every method { @keeps_terms_of(old self) }
 
 // Where one order stands.
 pub data Obligation {
@@ -58,12 +62,22 @@ pub fn Docket.add_case(edit self, case: Case) {
 }
 
 pub fn Docket.add_loss(edit self, loss: Loss) {
+  claim if succeeds {
+    @losses.get(loss.id) is some(added)
+      and added.amount == loss.amount
+      and added.victim.id == loss.victim
+  }
+
   if @losses.has(loss.id) { fail Refusal.duplicate_loss(loss.id) }
   victim = @victims.get(loss.victim) else fail Refusal.unknown_victim(loss.victim)
   @losses[loss.id] = LossAccount { victim, amount: loss.amount }
 }
 
 pub fn Docket.add_order(edit self, order: Order) {
+  claim if succeeds and order.limit is some(limit) {
+    @liability(order.defendant, order.loss)?.limit == limit
+  }
+
   case = @cases.get(order.case) else fail Refusal.unknown_case(order.case)
   loss = @losses.get(order.loss) else fail Refusal.unknown_loss(order.loss)
   edit debtor = @debtors.get(order.defendant) else fail Refusal.unknown_defendant(order.defendant)
@@ -314,4 +328,18 @@ pub spec fn Docket.agrees_with(self, shares: [Share]) -> Bool {
   }
 
   losses_agree and orders_agree
+}
+
+spec fn Docket.keeps_terms_of(self, earlier: Docket) -> Bool {
+  keeps_losses = every id, was in earlier.losses {
+    @losses.get(id) is some(now) and now.victim == was.victim and now.amount == was.amount
+  }
+
+  keeps_limits = every payer: DefendantId {
+    every id: LossId {
+      if earlier.liability(payer, id) is some(was) { @liability(payer, id)?.limit == was.limit }
+    }
+  }
+
+  keeps_losses and keeps_limits
 }

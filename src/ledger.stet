@@ -1,14 +1,17 @@
 // The library's entry point. A Ledger takes the court's orders and the payments, and gives checks,
 // remaining obligations and the trail between them. It does no input or output.
+part guarantees
+
 import time
 import ./docket { Docket, LossAccount, Obligation }
 import ./money { Balance, Usd, max_usd }
 import ./priority { CaseOrder }
 import ./records {
-  Case, Defendant, Loss, LossId, Name, Order, Payee, Payment, PaymentId, Refusal, Share, Victim,
+  Case, Defendant, DefendantId, Loss, LossId, Name, Order, Payee, Payment, PaymentId, Refusal,
+  Share, Victim, VictimId,
 }
-import ./totals { drawn_from }
-import ./trust { Check, Mailing, Payout, Trust, keeps_checks, mailed_to, payable_to }
+import ./totals { allotted_to, collected_on, drawn_from, paid_on }
+import ./trust { Check, Mailing, Payout, Trust, keeps_checks, mailed_to, payable_to, set_aside_for }
 
 pub type Ledger {
   case_order: CaseOrder = :oldest_first,

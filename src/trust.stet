@@ -2,6 +2,7 @@
 import time
 import ./money { Amount, Usd }
 import ./records { Name, Payee, Share }
+import ./totals { allotted_to }
 
 // The money that's gathered for one check. It's held, and can grow, until it's mailed.
 pub data Payout { payee: Payee, name: Name, amount: Amount, mailed: Mailing? = none }
@@ -24,6 +25,9 @@ pub type Trust {
   }
   claim every at, payout in @payouts { payout.amount == gathered(@deposits, at) }
   claim @payouts.sum(payout => payout.amount) == @deposits.sum(deposit => deposit.share.amount)
+  claim every payee: Payee {
+    set_aside_for(@payouts, payee) == allotted_to(@shares(), payee)
+  }
 
   // A check run sees all that's held, and nothing that has been mailed.
   claim every payee, at in @held {
@@ -38,6 +42,11 @@ pub type Trust {
 
 spec fn gathered(deposits: [Deposit], payout: Int) -> Usd {
   deposits.sum(deposit => if deposit.payout == payout { deposit.share.amount } else { 0 })
+}
+
+// All that's held for a payee or has been mailed to them.
+pub spec fn set_aside_for(payouts: [Payout], payee: Payee) -> Usd {
+  payouts.sum(each => if each.payee == payee { each.amount } else { 0 })
 }
 
 pub spec fn mailed_to(payouts: [Payout], payee: Payee) -> Usd {

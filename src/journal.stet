@@ -1,0 +1,41 @@
+// A journal is the clerk's record, with one entry in JSON on each line. Replaying it rebuilds the
+// ledger, with the same checks each time.
+import json { Json }
+import time
+import ./ledger { Ledger }
+import ./money { Balance }
+import ./priority { CaseOrder }
+import ./records { Case, Defendant, Loss, Order, Payment, Victim }
+
+// The policy and the minimum check are entries and not settings, so that a new value can't change
+// what a replay makes of earlier payments.
+pub type Entry =
+  | victim(Victim)
+  | defendant(Defendant)
+  | case(Case)
+  | loss(Loss)
+  | order(Order)
+  | policy(Policy)
+  | payment(Payment)
+  | check_run(CheckRun)
+
+pub data Policy { cases: CaseOrder }
+pub data CheckRun { date: time.Date, minimum: Balance }
+
+pub Entry is Json { tag = :member("type") }
+
+// An unknown field is an error, since a misspelled "limit" would otherwise remove that limit.
+pub fn parse(line: [u8]) -> Entry { json.decode_strict<Entry>(line) }
+
+pub fn post(edit books: Ledger, entry: Entry) {
+  match entry {
+    :victim(victim) => books.add_victim(victim)
+    :defendant(defendant) => books.add_defendant(defendant)
+    :case(case) => books.add_case(case)
+    :loss(loss) => books.add_loss(loss)
+    :order(order) => books.add_order(order)
+    :policy(policy) => books.set_case_order(policy.cases)
+    :payment(payment) => _ = books.receive(payment)
+    :check_run(run) => _ = books.issue_checks(run.date, run.minimum)
+  }
+}

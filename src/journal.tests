@@ -1,0 +1,37 @@
+fn payment_of(amount: Str) -> Text {
+  `{"type":"payment","id":"R1","date":"2026-03-01","payer":"dan","amount":` + amount + "}"
+}
+
+test "an order has no limit and the first priority unless it says otherwise" {
+  expect parse(`{"type":"order","case":"C1","defendant":"dan","loss":"door"}`)
+    == :order(Order { case: "C1", defendant: "dan", loss: "door", limit: none, priority: 1 })
+}
+
+test "a misspelled limit is refused" {
+  line = `{"type":"order","case":"C1","defendant":"dan","loss":"door","limt":5}`
+  expect parse(line) fails json.Error { path: "limt", .. }
+}
+
+test "an amount is a positive whole number of cents" {
+  expect parse(payment_of("0.01")) is :payment(payment) and payment.amount == 0.01
+  amount = each("0", "-5", "1.005", "1e30", "null")
+  expect parse(payment_of(amount)) fails json.Error { path: "amount", .. }
+}
+
+test "names, kinds, dates and minimums are checked" {
+  expect parse(`{"type":"defendant","id":"d","name":" "}`) fails json.Error { path: "name", .. }
+  expect parse(`{"type":"victim","id":"v","name":"V"}`) fails json.Error { path: "kind", .. }
+  expect parse(`{"type":"check_run","date":"2026-02-30","minimum":1}`) fails json.Error {
+    path: "date",
+    ..,
+  }
+
+  expect parse(`{"type":"check_run","date":"2026-02-28","minimum":-1}`) fails json.Error {
+    path: "minimum",
+    ..,
+  }
+}
+
+test "an entry that a program writes reads back" (entry: Entry) {
+  expect parse(json.encode(entry)) == entry
+}

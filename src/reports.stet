@@ -1,0 +1,109 @@
+// Writes what a ledger knows as CSV, for a clerk's spreadsheet.
+import csv
+import ./ledger { Ledger }
+import ./records { Payee }
+
+pub type Report = checks | held | obligations | losses | trail | summary
+
+pub fn render(books: Ledger, report: Report) -> Text {
+  var sheet = csv.Writer.for_people(',', line_ending: :lf)
+  match report {
+    :checks => write_checks(edit sheet, books)
+    :held => write_held(edit sheet, books)
+    :obligations => write_obligations(edit sheet, books)
+    :losses => write_losses(edit sheet, books)
+    :trail => write_trail(edit sheet, books)
+    :summary => write_summary(edit sheet, books)
+  }
+
+  sheet.take_text()
+}
+
+fn write_checks(edit sheet: csv.Writer, books: Ledger) {
+  sheet.write_row(["check", "date", "purpose", "payee", "name", "amount"])
+  for check in books.checks() {
+    (purpose, payee) = describe(check.payee)
+    sheet.write_row([
+      "{check.number}",
+      "{check.date}",
+      purpose,
+      payee,
+      check.name,
+      "{check.amount}",
+    ])
+  }
+}
+
+fn write_held(edit sheet: csv.Writer, books: Ledger) {
+  sheet.write_row(["purpose", "payee", "name", "amount"])
+  for payout in books.held() {
+    (purpose, payee) = describe(payout.payee)
+    sheet.write_row([purpose, payee, payout.name, "{payout.amount}"])
+  }
+}
+
+fn write_obligations(edit sheet: csv.Writer, books: Ledger) {
+  sheet.write_row(["defendant", "case", "loss", "victim", "limit", "paid", "remaining"])
+  for order in books.obligations() {
+    sheet.write_row([
+      "{order.defendant}",
+      "{order.case}",
+      "{order.loss}",
+      "{order.victim}",
+      "{order.limit}",
+      "{order.paid}",
+      "{order.remaining}",
+    ])
+  }
+}
+
+fn write_losses(edit sheet: csv.Writer, books: Ledger) {
+  sheet.write_row(["loss", "victim", "amount", "collected", "remaining"])
+  for id, loss in books.losses() {
+    remaining = loss.amount - loss.collected
+    sheet.write_row([
+      "{id}",
+      "{loss.victim.id}",
+      "{loss.amount}",
+      "{loss.collected}",
+      "{remaining}",
+    ])
+  }
+}
+
+fn write_trail(edit sheet: csv.Writer, books: Ledger) {
+  sheet.write_row([
+    "payment", "date", "payer", "purpose", "loss", "payee", "name", "amount", "check",
+  ])
+  for line in books.trail() {
+    share = line.share
+    (purpose, payee) = describe(share.payee)
+    loss = if share.loss is some(id) { "{id}" } else { "" }
+    check = if line.mailed is some(mailing) { "{mailing.check_number}" } else { "held" }
+    sheet.write_row([
+      "{share.payment}",
+      "{line.received_on}",
+      "{share.payer}",
+      purpose,
+      loss,
+      payee,
+      line.name,
+      "{share.amount}",
+      check,
+    ])
+  }
+}
+
+fn write_summary(edit sheet: csv.Writer, books: Ledger) {
+  total = books.summary()
+  sheet.write_row(["received", "paid_out", "returned", "held"])
+  sheet.write_row(["{total.received}", "{total.paid_out}", "{total.returned}", "{total.held}"])
+}
+
+// Returns what a payee is paid for, and their id.
+fn describe(payee: Payee) -> (Text, Text) {
+  match payee {
+    :victim(id) => ("restitution", Text(id))
+    :defendant(id) => ("refund", Text(id))
+  }
+}

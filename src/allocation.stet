@@ -25,7 +25,12 @@ pub fn allocate(payment: Balance, debts: [Debt]) -> List<Usd> {
   cleared: List<Usd> = debts.map(debt => if debt.rank < cutoff { debt.owed } else { 0 })
   sharing: List<Usd> = debts.map(debt => if debt.rank == cutoff { debt.owed } else { 0 })
   shared = pro_rata(payment - cleared.sum(), sharing)
-  List.filled_by(debts.size, i => cleared[i] + shared[i])
+  shares = List.filled_by(debts.size, i => cleared[i] + shared[i])
+
+  // The two parts use up the payment, and that's no more than is owed.
+  prove shares.sum() == cleared.sum() + shared.sum()
+  prove shares.sum() <= debts.sum(debt => debt.owed)
+  shares
 }
 
 // Returns the first rank that the payment can't clear, or none if it clears them all.

@@ -13,9 +13,6 @@ pub proof fn no_victim_gets_more_than_they_lost(ledger: Ledger, victim: VictimId
     <= losses.sum(loss => if loss.value.victim.id == victim { loss.value.amount } else { 0 })
 
   sum_by_loss(ledger.docket, ledger.trust.shares(), victim)
-  prove every loss in losses {
-    collected_on(ledger.trust.shares(), loss.key) <= loss.value.amount
-  }
 }
 
 // Someone who wasn't ordered to repay a loss pays nothing toward it.
@@ -39,11 +36,6 @@ proof fn sum_by_loss(orders: Docket, shares: [Share], victim: VictimId) {
   if shares.last() is some(last) {
     spec before = shares[..shares.size - 1]
     sum_by_loss(orders, before, victim)
-    prove shares == before + [last]
-    prove every loss in losses {
-      collected_on(shares, loss.key)
-        == collected_on(before, loss.key) + (if last.loss == loss.key { last.amount } else { 0 })
-    }
 
     if losses.find_where(loss => last.loss == loss.key) is some(at) {
       sum_differs_at(

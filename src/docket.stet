@@ -47,6 +47,8 @@ pub data Obligation {
 pub fn Docket.new() -> Docket { Docket {} }
 
 pub fn Docket.add_victim(edit self, victim: Victim) {
+  claim if succeeds { @victims.get(victim.id) == victim }
+
   if @victims.has(victim.id) { fail Refusal.duplicate_victim(victim.id) }
   @victims[victim.id] = victim
 }
@@ -66,6 +68,7 @@ pub fn Docket.add_loss(edit self, loss: Loss) {
     @losses.get(loss.id) is some(added)
       and added.amount == loss.amount
       and added.victim.id == loss.victim
+      and added.victim == @victims.get(loss.victim)
   }
 
   if @losses.has(loss.id) { fail Refusal.duplicate_loss(loss.id) }
@@ -158,6 +161,7 @@ fn Docket.pay_debts(edit self, payment: Payment, cases: CaseOrder) -> List<Share
     if amount > 0 { shares.push(@credit(payment, loss, amount)) }
   }
 
+  // These carry what `allocate` claims of positions over to the losses that stand at them.
   prove every loss: LossId {
     if @owes(payer, loss) != 0 { losses.has(loss) }
   }
@@ -330,7 +334,7 @@ pub spec fn Docket.agrees_with(self, shares: [Share]) -> Bool {
   losses_agree and orders_agree
 }
 
-spec fn Docket.keeps_terms_of(self, earlier: Docket) -> Bool {
+pub spec fn Docket.keeps_terms_of(self, earlier: Docket) -> Bool {
   keeps_losses = every id, was in earlier.losses {
     @losses.get(id) is some(now) and now.victim == was.victim and now.amount == was.amount
   }

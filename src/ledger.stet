@@ -34,6 +34,7 @@ pub type Ledger {
   claim every method {
     if fails { identical(self, old self) }
   }
+  claim every method { @docket.keeps_terms_of((old self).docket) }
   claim every method { keeps_checks((old self).trust.payouts, @trust.payouts) }
 
 // Follows one share from its payment to its check. `mailed` is none while the share is held.

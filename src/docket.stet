@@ -4,7 +4,7 @@
 // has, so a payment on a joint loss reduces it for every codefendant at once.
 import ./allocation { Debt }
 import ./money { Amount, Balance, Usd }
-import ./priority { CaseOrder, Priority, Rank, VictimKind }
+import ./priority { CaseOrder, Priority, Rank, Standing, VictimKind, comes_before }
 import ./records {
   Case, CaseId, Defendant, DefendantId, Loss, LossId, Name, Order, Payee, Payment, Refusal, Share,
   Victim, VictimId,
@@ -100,7 +100,9 @@ pub fn Docket.apply(edit self, payment: Payment, cases: CaseOrder) -> List<Share
   claim result.sum(share => share.amount) == payment.amount
   claim every share in result { @is_share_of(share, payment) }
   claim @follows(old self, result)
-  claim every share in result { @is_in_turn(share, cases) }
+  claim every share in result { @is_in_turn(share, cases) } by {
+    turns_follow_ranks(self, share, cases)
+  }
 
   // An insurer gets nothing from a payer who still owes an individual.
   claim every share in result {
@@ -136,7 +138,7 @@ fn Docket.pay_debts(edit self, payment: Payment, cases: CaseOrder) -> List<Share
 
   claim every share in result { @is_share_of(share, payment) }
   claim @follows(old self, result)
-  claim every share in result { @is_in_turn(share, cases) }
+  claim every share in result { @is_in_rank_order(share, cases) }
 
   payer = payment.payer
   losses = @debtors[payer].liabilities.keys()
@@ -269,8 +271,43 @@ pub spec fn Docket.rank(self, defendant: DefendantId, id: LossId, cases: CaseOrd
   priority.rank(loss.victim.kind, liability.case.date, liability.priority, cases)
 }
 
-// The payer owes nothing that ranks before the share's loss, or nothing at all if it's a refund.
+pub spec fn Docket.standing(self, defendant: DefendantId, id: LossId) -> Standing? {
+  liability = try @liability(defendant, id)
+  Standing { kind: try @kind(id), case_date: liability.case.date, priority: liability.priority }
+}
+
+// The payer owes nothing that the court's rule puts before the share's loss, or nothing at all if
+// it's a refund.
 pub spec fn Docket.is_in_turn(self, share: Share, cases: CaseOrder) -> Bool {
+  every id: LossId {
+    if @owes(share.payer, id) > 0 {
+      share.loss is some(loss)
+        and @standing(share.payer, loss) is some(paid)
+        and @standing(share.payer, id) is some(unpaid)
+        and not comes_before(unpaid, paid, cases)
+    }
+  }
+}
+
+proof fn turns_follow_ranks(docket: Docket, share: Share, cases: CaseOrder) {
+  require docket.is_in_rank_order(share, cases)
+  claim docket.is_in_turn(share, cases)
+
+  if share.loss is some(loss) and docket.standing(share.payer, loss) is some(paid) {
+    prove every id: LossId {
+      if docket.owes(share.payer, id) > 0 and docket.standing(share.payer, id) is some(unpaid) {
+        not comes_before(unpaid, paid, cases)
+      }
+    } by {
+      if docket.standing(share.payer, id) is some(unpaid) {
+        priority.ranks_follow_the_rule(unpaid, paid, cases)
+      }
+    }
+  }
+}
+
+// The same as `is_in_turn`, but by the ranks that the code sorts on.
+spec fn Docket.is_in_rank_order(self, share: Share, cases: CaseOrder) -> Bool {
   every unpaid: LossId {
     if @owes(share.payer, unpaid) > 0 {
       share.loss is some(paid)

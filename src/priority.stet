@@ -25,6 +25,33 @@ pub fn rank(kind: VictimKind, case_date: time.Date, priority: Priority, cases: C
   (kind.place_in_line, case_place, priority)
 }
 
+// All that the court looks at to place one debt.
+pub data Standing { kind: VictimKind, case_date: time.Date, priority: Priority }
+
+// The court's rule, as NOTES.md words it. It's what `rank` is checked against, so it mustn't use
+// `rank`, `place_in_line` or day numbers.
+pub spec fn comes_before(a: Standing, b: Standing, cases: CaseOrder) -> Bool {
+  if a.kind != b.kind { return a.kind == :individual or b.kind == :insurer }
+  if cases == :oldest_first and a.case_date != b.case_date {
+    return is_earlier(a.case_date, b.case_date)
+  }
+
+  a.priority < b.priority
+}
+
+spec fn is_earlier(a: time.Date, b: time.Date) -> Bool {
+  (a.year, a.month, a.day) < (b.year, b.month, b.day)
+}
+
+// One rank is lower just when the rule puts it first, so two are equal just when it puts neither.
+pub proof fn ranks_follow_the_rule(a: Standing, b: Standing, cases: CaseOrder) {
+  claim comes_before(a, b, cases)
+    == (rank(a.kind, a.case_date, a.priority, cases) < rank(b.kind, b.case_date, b.priority, cases))
+
+  time.epoch_day_is_monotonic(a.case_date, b.case_date)
+  time.epoch_day_is_monotonic(b.case_date, a.case_date)
+}
+
 // No date, priority or policy moves an insurer ahead of an individual, or level with one.
 pub proof fn insurers_wait(
   dates: (time.Date, time.Date),

@@ -2,6 +2,8 @@
 //
 // What a defendant still owes is never stored. It's worked out from the one balance that a loss
 // has, so a payment on a joint loss reduces it for every codefendant at once.
+part docket_terms
+
 import ./allocation { Debt }
 import ./money { Amount, Balance, Usd }
 import ./priority { CaseOrder, Priority, Rank, Standing, VictimKind, comes_before }
@@ -247,140 +249,4 @@ pub fn Docket.obligations(self) -> List<Obligation> {
   }
 
   obligations
-}
-
-// Terms for the claims.
-
-pub spec fn Docket.liability(self, defendant: DefendantId, loss: LossId) -> Liability? {
-  debtor = try @debtors.get(defendant)
-  debtor.liabilities.get(loss)
-}
-
-// The most that a defendant can still pay without passing their limit or the loss.
-pub spec fn Docket.owes(self, defendant: DefendantId, id: LossId) -> Usd {
-  liability = @liability(defendant, id) else return 0
-  loss = @losses.get(id) else return 0
-  min(liability.limit - liability.paid, loss.amount - loss.collected)
-}
-
-pub spec fn Docket.kind(self, id: LossId) -> VictimKind? { @losses.get(id)?.victim.kind }
-
-pub spec fn Docket.rank(self, defendant: DefendantId, id: LossId, cases: CaseOrder) -> Rank? {
-  liability = try @liability(defendant, id)
-  loss = try @losses.get(id)
-  priority.rank(loss.victim.kind, liability.case.date, liability.priority, cases)
-}
-
-pub spec fn Docket.standing(self, defendant: DefendantId, id: LossId) -> Standing? {
-  liability = try @liability(defendant, id)
-  Standing { kind: try @kind(id), case_date: liability.case.date, priority: liability.priority }
-}
-
-// The payer owes nothing that the court's rule puts before the share's loss, or nothing at all if
-// it's a refund.
-pub spec fn Docket.is_in_turn(self, share: Share, cases: CaseOrder) -> Bool {
-  every id: LossId {
-    if @owes(share.payer, id) > 0 {
-      share.loss is some(loss)
-        and @standing(share.payer, loss) is some(paid)
-        and @standing(share.payer, id) is some(unpaid)
-        and not comes_before(unpaid, paid, cases)
-    }
-  }
-}
-
-proof fn turns_follow_ranks(docket: Docket, share: Share, cases: CaseOrder) {
-  require docket.is_in_rank_order(share, cases)
-  claim docket.is_in_turn(share, cases)
-
-  if share.loss is some(loss) and docket.standing(share.payer, loss) is some(paid) {
-    prove every id: LossId {
-      if docket.owes(share.payer, id) > 0 and docket.standing(share.payer, id) is some(unpaid) {
-        not comes_before(unpaid, paid, cases)
-      }
-    } by {
-      if docket.standing(share.payer, id) is some(unpaid) {
-        priority.ranks_follow_the_rule(unpaid, paid, cases)
-      }
-    }
-  }
-}
-
-// The same as `is_in_turn`, but by the ranks that the code sorts on.
-spec fn Docket.is_in_rank_order(self, share: Share, cases: CaseOrder) -> Bool {
-  every unpaid: LossId {
-    if @owes(share.payer, unpaid) > 0 {
-      share.loss is some(paid)
-        and @rank(share.payer, paid, cases) is some(paid_rank)
-        and @rank(share.payer, unpaid, cases) is some(unpaid_rank)
-        and paid_rank <= unpaid_rank
-    }
-  }
-}
-
-// A share goes to the victim of its loss, or else back to its payer.
-pub spec fn Docket.has_right_payee(self, share: Share) -> Bool {
-  id = share.loss else return share.payee is :defendant(payee) and payee == share.payer
-  @losses.get(id) is some(loss) and share.payee is :victim(payee) and payee == loss.victim.id
-}
-
-pub spec fn Docket.is_share_of(self, share: Share, payment: Payment) -> Bool {
-  share.payment == payment.id and share.payer == payment.payer and @has_right_payee(share)
-}
-
-// The losses and the orders are the earlier ones, with just these shares credited.
-pub spec fn Docket.follows(self, earlier: Docket, shares: [Share]) -> Bool {
-  losses_follow = every id: LossId {
-    match (earlier.losses.get(id), @losses.get(id)) {
-      (some(was), some(now)) => now.victim == was.victim
-        and now.amount == was.amount
-        and now.collected == was.collected + collected_on(shares, id)
-      (none, none) => collected_on(shares, id) == 0
-      else => false
-    }
-  }
-
-  orders_follow = every payer: DefendantId {
-    every id: LossId {
-      match (earlier.liability(payer, id), @liability(payer, id)) {
-        (some(was), some(now)) => now.case == was.case
-          and now.priority == was.priority
-          and now.limit == was.limit
-          and now.paid == was.paid + paid_on(shares, payer, id)
-        (none, none) => paid_on(shares, payer, id) == 0
-        else => false
-      }
-    }
-  }
-
-  losses_follow and orders_follow
-}
-
-// Every balance is what these shares add up to.
-pub spec fn Docket.agrees_with(self, shares: [Share]) -> Bool {
-  losses_agree = every id: LossId {
-    collected_on(shares, id) == (@losses.get(id)?.collected else 0)
-  }
-
-  orders_agree = every payer: DefendantId {
-    every id: LossId {
-      paid_on(shares, payer, id) == (@liability(payer, id)?.paid else 0)
-    }
-  }
-
-  losses_agree and orders_agree
-}
-
-pub spec fn Docket.keeps_terms_of(self, earlier: Docket) -> Bool {
-  keeps_losses = every id, was in earlier.losses {
-    @losses.get(id) is some(now) and now.victim == was.victim and now.amount == was.amount
-  }
-
-  keeps_limits = every payer: DefendantId {
-    every id: LossId {
-      if earlier.liability(payer, id) is some(was) { @liability(payer, id)?.limit == was.limit }
-    }
-  }
-
-  keeps_losses and keeps_limits
 }

@@ -18,8 +18,8 @@ pub data Liability { case: Case, priority: Priority, limit: Amount, paid: Balanc
 data Debtor { name: Name, liabilities: Map<LossId, Liability> = Map() }
 
 pub type Docket {
-  victims: Map<VictimId, Victim> = Map(),
-  cases: Map<CaseId, Case> = Map(),
+  pub readonly victims: Map<VictimId, Victim> = Map(),
+  pub readonly cases: Map<CaseId, Case> = Map(),
   pub readonly losses: Map<LossId, LossAccount> = Map(),
   debtors: Map<DefendantId, Debtor> = Map(),
   orders_by_victim: Map<VictimId, List<(DefendantId, LossId)>> = Map(),
@@ -31,8 +31,10 @@ pub type Docket {
     }
   }
   claim every id, victim in @victims { victim.id == id }
+  claim every id, case in @cases { case.id == id }
+  claim every _, loss in @losses { @victims.get(loss.victim.id) == loss.victim }
 
-  // Nothing changes a loss or a limit once it's recorded.
+  // Nothing changes a person, a case, a loss or an order once it's recorded.
   claim every method { @keeps_terms_of(old self) }
 
 // Where one order stands.
@@ -46,32 +48,39 @@ pub data Obligation {
   remaining: Usd,
 }
 
-pub fn Docket.new() -> Docket { Docket {} }
+pub fn Docket.new() -> Docket {
+  claim result.is_blank()
+
+  Docket {}
+}
 
 pub fn Docket.add_victim(edit self, victim: Victim) {
-  claim if succeeds { @victims.get(victim.id) == victim }
+  claim succeeds == not (old @victims).has(victim.id)
+  claim if succeeds { @adds_victim(old self, victim) }
 
   if @victims.has(victim.id) { fail Refusal.duplicate_victim(victim.id) }
   @victims[victim.id] = victim
 }
 
 pub fn Docket.add_defendant(edit self, defendant: Defendant) {
+  claim succeeds == not (old self).has_defendant(defendant.id)
+  claim if succeeds { @adds_defendant(old self, defendant) }
+
   if @debtors.has(defendant.id) { fail Refusal.duplicate_defendant(defendant.id) }
   @debtors[defendant.id] = Debtor { name: defendant.name }
 }
 
 pub fn Docket.add_case(edit self, case: Case) {
+  claim succeeds == not (old @cases).has(case.id)
+  claim if succeeds { @adds_case(old self, case) }
+
   if @cases.has(case.id) { fail Refusal.duplicate_case(case.id) }
   @cases[case.id] = case
 }
 
 pub fn Docket.add_loss(edit self, loss: Loss) {
-  claim if succeeds {
-    @losses.get(loss.id) is some(added)
-      and added.amount == loss.amount
-      and added.victim.id == loss.victim
-      and added.victim == @victims.get(loss.victim)
-  }
+  claim succeeds == (old self).accepts_loss(loss)
+  claim if succeeds { @adds_loss(old self, loss) }
 
   if @losses.has(loss.id) { fail Refusal.duplicate_loss(loss.id) }
   victim = @victims.get(loss.victim) else fail Refusal.unknown_victim(loss.victim)
@@ -79,9 +88,8 @@ pub fn Docket.add_loss(edit self, loss: Loss) {
 }
 
 pub fn Docket.add_order(edit self, order: Order) {
-  claim if succeeds and order.limit is some(limit) {
-    @liability(order.defendant, order.loss)?.limit == limit
-  }
+  claim succeeds == (old self).accepts_order(order)
+  claim if succeeds { @adds_order(old self, order) }
 
   case = @cases.get(order.case) else fail Refusal.unknown_case(order.case)
   loss = @losses.get(order.loss) else fail Refusal.unknown_loss(order.loss)

@@ -122,15 +122,101 @@ pub spec fn Docket.agrees_with(self, shares: [Share]) -> Bool {
 }
 
 pub spec fn Docket.keeps_terms_of(self, earlier: Docket) -> Bool {
+  keeps_victims = every id, was in earlier.victims { @victims.get(id) == was }
+  keeps_defendants = every id, was in earlier.debtors { @debtors.get(id)?.name == was.name }
+  keeps_cases = every id, was in earlier.cases { @cases.get(id) == was }
   keeps_losses = every id, was in earlier.losses {
     @losses.get(id) is some(now) and now.victim == was.victim and now.amount == was.amount
   }
 
-  keeps_limits = every payer: DefendantId {
+  keeps_orders = every payer: DefendantId {
     every id: LossId {
-      if earlier.liability(payer, id) is some(was) { @liability(payer, id)?.limit == was.limit }
+      if earlier.liability(payer, id) is some(was) {
+        @liability(payer, id) is some(now)
+          and now.case == was.case
+          and now.priority == was.priority
+          and now.limit == was.limit
+      }
     }
   }
 
-  keeps_losses and keeps_limits
+  keeps_victims and keeps_defendants and keeps_cases and keeps_losses and keeps_orders
+}
+
+pub spec fn Docket.is_blank(self) -> Bool {
+  @victims.is_empty() and @debtors.is_empty() and @cases.is_empty() and @losses.is_empty()
+}
+
+pub spec fn Docket.accepts_loss(self, loss: Loss) -> Bool {
+  @victims.has(loss.victim) and not @losses.has(loss.id)
+}
+
+pub spec fn Docket.accepts_order(self, order: Order) -> Bool {
+  @cases.has(order.case)
+    and @debtors.has(order.defendant)
+    and @losses.has(order.loss)
+    and @liability(order.defendant, order.loss) is none
+}
+
+// Each `adds_` term says that this is the earlier docket with one more record, just as it was
+// given.
+
+pub spec fn Docket.adds_victim(self, earlier: Docket, victim: Victim) -> Bool {
+  @victims.get(victim.id) == victim
+    and identical(self, Docket { ..earlier, victims: @victims })
+    and every id: VictimId {
+      id == victim.id or @victims.get(id) == earlier.victims.get(id)
+    }
+}
+
+pub spec fn Docket.adds_defendant(self, earlier: Docket, defendant: Defendant) -> Bool {
+  @debtors.get(defendant.id) is some(added)
+    and added.name == defendant.name
+    and added.liabilities.is_empty()
+    and identical(self, Docket { ..earlier, debtors: @debtors })
+    and every id: DefendantId {
+      id == defendant.id or identical(@debtors.get(id), earlier.debtors.get(id))
+    }
+}
+
+pub spec fn Docket.adds_case(self, earlier: Docket, case: Case) -> Bool {
+  @cases.get(case.id) == case
+    and identical(self, Docket { ..earlier, cases: @cases })
+    and every id: CaseId { id == case.id or @cases.get(id) == earlier.cases.get(id) }
+}
+
+pub spec fn Docket.adds_loss(self, earlier: Docket, loss: Loss) -> Bool {
+  @losses.get(loss.id) is some(added)
+    and added.amount == loss.amount
+    and added.collected == 0
+    and added.victim.id == loss.victim
+    and added.victim == @victims.get(loss.victim)
+    and identical(self, Docket { ..earlier, losses: @losses })
+    and every id: LossId { id == loss.id or @losses.get(id) == earlier.losses.get(id) }
+}
+
+pub spec fn Docket.adds_order(self, earlier: Docket, order: Order) -> Bool {
+  added = @liability(order.defendant, order.loss) else return false
+  loss = @losses.get(order.loss) else return false
+  is_as_ordered = added.case.id == order.case
+    and added.case == @cases.get(order.case)
+    and added.priority == order.priority
+    and added.limit == (order.limit else loss.amount)
+    and added.paid == 0
+
+  adds_no_other = every payer: DefendantId {
+    every id: LossId {
+      (payer == order.defendant and id == order.loss)
+        or @liability(payer, id) == earlier.liability(payer, id)
+    }
+  }
+
+  is_as_ordered
+    and adds_no_other
+    and identical(self, Docket {
+      ..earlier,
+      debtors: @debtors,
+      orders_by_victim: @orders_by_victim,
+    })
+    and every id: DefendantId { @debtors.has(id) == earlier.debtors.has(id) }
 }

@@ -37,22 +37,64 @@ pub type Ledger {
   claim every method { @docket.keeps_terms_of((old self).docket) }
   claim every method { keeps_checks((old self).trust.payouts, @trust.payouts) }
 
+  // Only the court changes its policy, and only a payment or a check run moves money.
+  claim every method except [set_case_order] { @case_order == old @case_order }
+  claim every method except [receive] { identical(@payments, old @payments) }
+  claim every method except [receive, issue_checks] { identical(@trust, old @trust) }
+
 // Follows one share from its payment to its check. `mailed` is none while the share is held.
 pub data TrailLine { share: Share, received_on: time.Date, name: Name, mailed: Mailing? }
 
 // A refund counts as held until its check is issued.
 pub data Summary { received: Usd, paid_out: Usd, returned: Usd, held: Usd }
 
-pub fn Ledger.new() -> Ledger { Ledger { docket: Docket.new(), trust: Trust.new() } }
+pub fn Ledger.new() -> Ledger {
+  claim result.docket.is_blank() and result.received == 0 and result.case_order == :oldest_first
 
-pub fn Ledger.add_victim(edit self, victim: Victim) { @docket.add_victim(victim) }
-pub fn Ledger.add_defendant(edit self, defendant: Defendant) { @docket.add_defendant(defendant) }
-pub fn Ledger.add_case(edit self, case: Case) { @docket.add_case(case) }
-pub fn Ledger.add_loss(edit self, loss: Loss) { @docket.add_loss(loss) }
-pub fn Ledger.add_order(edit self, order: Order) { @docket.add_order(order) }
+  Ledger { docket: Docket.new(), trust: Trust.new() }
+}
+
+pub fn Ledger.add_victim(edit self, victim: Victim) {
+  claim succeeds == not (old @docket).victims.has(victim.id)
+  claim if succeeds { @docket.adds_victim(old @docket, victim) }
+
+  @docket.add_victim(victim)
+}
+
+pub fn Ledger.add_defendant(edit self, defendant: Defendant) {
+  claim succeeds == not (old @docket).has_defendant(defendant.id)
+  claim if succeeds { @docket.adds_defendant(old @docket, defendant) }
+
+  @docket.add_defendant(defendant)
+}
+
+pub fn Ledger.add_case(edit self, case: Case) {
+  claim succeeds == not (old @docket).cases.has(case.id)
+  claim if succeeds { @docket.adds_case(old @docket, case) }
+
+  @docket.add_case(case)
+}
+
+pub fn Ledger.add_loss(edit self, loss: Loss) {
+  claim succeeds == (old @docket).accepts_loss(loss)
+  claim if succeeds { @docket.adds_loss(old @docket, loss) }
+
+  @docket.add_loss(loss)
+}
+
+pub fn Ledger.add_order(edit self, order: Order) {
+  claim succeeds == (old @docket).accepts_order(order)
+  claim if succeeds { @docket.adds_order(old @docket, order) }
+
+  @docket.add_order(order)
+}
 
 // This applies to later payments. Until it's called, the oldest case comes first.
-pub fn Ledger.set_case_order(edit self, cases: CaseOrder) { @case_order = cases }
+pub fn Ledger.set_case_order(edit self, cases: CaseOrder) {
+  claim identical(self, Ledger { ..old self, case_order: cases })
+
+  @case_order = cases
+}
 
 // Divides a payment under the court's priorities, holds each share for its payee, and returns them.
 pub fn Ledger.receive(edit self, payment: Payment) -> List<Share> {
@@ -62,6 +104,15 @@ pub fn Ledger.receive(edit self, payment: Payment) -> List<Share> {
       and old @received + payment.amount <= max_usd)
   claim if succeeds {
     @payments.get(payment.id) == payment and @trust.shares() == (old @trust).shares() + result
+  }
+
+  claim every id: PaymentId {
+    id == payment.id or @payments.get(id) == (old @payments).get(id)
+  }
+
+  claim if succeeds { @docket.follows(old @docket, result) }
+  claim if succeeds {
+    every share in result { @docket.is_share_of(share, payment) }
   }
 
   claim if succeeds {
@@ -88,6 +139,7 @@ pub fn Ledger.receive(edit self, payment: Payment) -> List<Share> {
 // Mails one check to each payee for whom at least the minimum is held. A refund, or the last of
 // what a victim is owed, is mailed whatever its size, since it would otherwise be held for ever.
 pub fn Ledger.issue_checks(edit self, date: time.Date, minimum: Balance) -> List<Check> {
+  claim identical(@docket, old @docket) and @trust.deposits == old @trust.deposits
   claim every payee: Payee {
     mailed_to(@trust.payouts, payee)
       == mailed_to((old @trust).payouts, payee) + payable_to(result, payee)

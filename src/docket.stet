@@ -240,9 +240,33 @@ pub fn Docket.is_still_owed(self, victim: VictimId) -> Bool {
 
 // Lists every order, by defendant. Codefendants' remaining amounts overlap, so don't add them up.
 pub fn Docket.obligations(self) -> List<Obligation> {
+  claim @is_listed_by(result)
+
   var obligations = List<Obligation>()
   for defendant, debtor in @debtors {
+    invariant every row in obligations { @bears_out(row) }
+    invariant every payer: DefendantId {
+      every each: LossId {
+        rows_for(obligations, payer, each)
+          == (if @liability(payer, each) is none or _rest.has(payer) { 0 } else { 1 })
+      }
+    }
+
+    spec earlier = obligations
     for id, liability in debtor.liabilities {
+      invariant every row in obligations { @bears_out(row) }
+      invariant every payer: DefendantId {
+        every each: LossId {
+          rows_for(obligations, payer, each)
+            == rows_for(earlier, payer, each)
+              + (if payer == defendant and debtor.liabilities.has(each) and not _rest.has(each) {
+                1
+              } else {
+                0
+              })
+        }
+      }
+
       loss = @losses[id]
       obligations.push(Obligation {
         defendant,

@@ -26,6 +26,17 @@ test "a defendant owes the smaller of their limit and the loss" {
   expect burglary().owing() == "dan claim 50.00, dan door 100.00, eve door 40.00"
 }
 
+test "an obligation gives the limit as ordered, even above the loss, or else the whole loss" {
+  var docket = burglary()
+  expect docket.obligations().map(each => each.limit) == [50, 500, 40]
+
+  // The whole loss isn't just what's left of it when the order is made.
+  expect docket.pay("dan", 120) == "claim 20.00, door 100.00"
+  docket.add_order(Order { case: "C1", defendant: "eve", loss: "claim" })
+  expect docket.obligations().map(each => each.limit) == [50, 500, 40, 50]
+  expect docket.obligations().map(each => each.remaining) == [30, 0, 0, 30]
+}
+
 test "nothing is recorded twice" {
   var docket = burglary()
   expect docket.add_victim(Victim { id: "ann", name: "A", kind: :insurer }) fails :duplicate_victim(

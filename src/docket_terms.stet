@@ -220,3 +220,27 @@ pub spec fn Docket.adds_order(self, earlier: Docket, order: Order) -> Bool {
     })
     and every id: DefendantId { @debtors.has(id) == earlier.debtors.has(id) }
 }
+
+// Each order has one row, which is true, and there are no other rows.
+pub spec fn Docket.is_listed_by(self, rows: [Obligation]) -> Bool {
+  has_each_once = every defendant: DefendantId {
+    every loss: LossId {
+      rows_for(rows, defendant, loss) == (if @liability(defendant, loss) is none { 0 } else { 1 })
+    }
+  }
+
+  has_each_once and every row in rows { @bears_out(row) }
+}
+
+spec fn rows_for(rows: [Obligation], defendant: DefendantId, loss: LossId) -> Int {
+  rows.count(row => row.defendant == defendant and row.loss == loss)
+}
+
+spec fn Docket.bears_out(self, row: Obligation) -> Bool {
+  @liability(row.defendant, row.loss) is some(ordered)
+    and row.case == ordered.case.id
+    and row.victim == @losses.get(row.loss)?.victim.id
+    and row.limit == ordered.limit
+    and row.paid == ordered.paid
+    and row.remaining == @owes(row.defendant, row.loss)
+}

@@ -164,13 +164,30 @@ fn expects_more(orders: Docket, payee: Payee) -> Bool {
 pub fn Ledger.checks(self) -> List<Check> { @trust.checks() }
 
 // Lists every order, by defendant. Codefendants' remaining amounts overlap, so don't add them up.
-pub fn Ledger.obligations(self) -> List<Obligation> { @docket.obligations() }
+pub fn Ledger.obligations(self) -> List<Obligation> {
+  claim @docket.is_listed_by(result)
+
+  // What a row calls paid, and what it says remains, come from the money that moved.
+  claim every row in result {
+    row.paid == paid_on(@trust.shares(), row.defendant, row.loss)
+      and @docket.losses.get(row.loss) is some(loss)
+      and row.remaining
+        == min(row.limit - row.paid, loss.amount - collected_on(@trust.shares(), row.loss))
+  }
+
+  @docket.obligations()
+}
 
 // Lists the money that's waiting for a check, the longest held first.
 pub fn Ledger.held(self) -> List<Payout> { @trust.payouts.filter(payout => payout.mailed is none) }
 
 // Gives each loss, with how much of it has been collected.
-pub fn Ledger.losses(self) -> read Map<LossId, LossAccount> { @docket.losses }
+pub fn Ledger.losses(self) -> read Map<LossId, LossAccount> {
+  claim identical(result, @docket.losses)
+  claim every id, loss in result { loss.collected == collected_on(@trust.shares(), id) }
+
+  @docket.losses
+}
 
 // Lists every share of every payment, in the order received.
 pub fn Ledger.trail(self) -> List<TrailLine> {

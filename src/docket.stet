@@ -34,6 +34,20 @@ pub type Docket {
   claim every id, case in @cases { case.id == id }
   claim every _, loss in @losses { @victims.get(loss.victim.id) == loss.victim }
 
+  // Each victim's list has all the orders to repay them, and no others.
+  claim every victim, orders in @orders_by_victim {
+    every order in orders {
+      @liability(order.0, order.1) is not none and @losses.get(order.1)?.victim.id == victim
+    }
+  }
+  claim every defendant: DefendantId {
+    every id, loss in @losses {
+      if @liability(defendant, id) is not none {
+        @orders_by_victim.get(loss.victim.id) is some(orders) and orders.has((defendant, id))
+      }
+    }
+  }
+
   // Nothing changes a person, a case, a loss or an order once it's recorded.
   claim every method { @keeps_terms_of(old self) }
 
@@ -232,6 +246,8 @@ fn still_owed(liability: Liability, loss: LossAccount) -> Usd {
 
 // This may be false before a victim is whole, if everyone who was ordered has reached their limit.
 pub fn Docket.is_still_owed(self, victim: VictimId) -> Bool {
+  claim result == @anyone_owes(victim)
+
   orders = @orders_by_victim.get(victim) else return false
   orders.any(
     ((defendant, loss)) => still_owed(@debtors[defendant].liabilities[loss], @losses[loss]) > 0

@@ -13,6 +13,14 @@ pub spec fn Docket.owes(self, defendant: DefendantId, id: LossId) -> Usd {
   min(liability.limit - liability.paid, loss.amount - loss.collected)
 }
 
+pub spec fn Docket.anyone_owes(self, victim: VictimId) -> Bool {
+  any defendant: DefendantId {
+    any id: LossId {
+      @owes(defendant, id) > 0 and @losses.get(id)?.victim.id == victim
+    }
+  }
+}
+
 pub spec fn Docket.kind(self, id: LossId) -> VictimKind? { @losses.get(id)?.victim.kind }
 
 pub spec fn Docket.rank(self, defendant: DefendantId, id: LossId, cases: CaseOrder) -> Rank? {

@@ -11,7 +11,9 @@ import ./records {
   Share, Victim, VictimId,
 }
 import ./totals { allotted_to, collected_on, drawn_from, paid_on }
-import ./trust { Check, Mailing, Payout, Trust, keeps_checks, mailed_to, payable_to, set_aside_for }
+import ./trust {
+  Check, Mailing, Payout, Trust, keeps_amounts, keeps_checks, mailed_to, payable_to, set_aside_for,
+}
 
 pub type Ledger {
   case_order: CaseOrder = :oldest_first,
@@ -147,6 +149,16 @@ pub fn Ledger.issue_checks(edit self, date: time.Date, minimum: Balance) -> List
 
   claim every payout in @trust.payouts { payout.mailed is not none or payout.amount < minimum }
 
+  // Money stays held just when it's under the minimum and is for a victim whom someone still owes.
+  claim keeps_amounts((old @trust).payouts, @trust.payouts)
+  claim every at, was in (old @trust).payouts {
+    (@trust.payouts[at].mailed is none)
+      == (was.mailed is none
+        and was.amount < minimum
+        and was.payee is :victim(id)
+        and @docket.anyone_owes(id))
+  }
+
   @trust.issue_checks(
     date,
     (payee, amount) => amount >= minimum or not expects_more(@docket, payee),
@@ -154,6 +166,9 @@ pub fn Ledger.issue_checks(edit self, date: time.Date, minimum: Balance) -> List
 }
 
 fn expects_more(orders: Docket, payee: Payee) -> Bool {
+  claim never panics
+  claim result == (payee is :victim(victim) and orders.anyone_owes(victim))
+
   match payee {
     :victim(id) => orders.is_still_owed(id)
     :defendant(_) => false

@@ -93,6 +93,17 @@ test "a small amount is mailed once everyone is at their limit, though the loss 
   expect ledger.mail_from(10) == "Shop 5.00"
 }
 
+test "a small amount is held while anyone owes its victim anything, on any loss" {
+  var ledger = county()
+  ledger.pay("R1", "dan", 100)
+  ledger.add_loss(Loss { id: "window", victim: "ann", amount: 0.01 })
+  ledger.add_loss(Loss { id: "never ordered", victim: "ann", amount: 50 })
+  ledger.add_order(Order { case: "eve's", defendant: "eve", loss: "window" })
+  expect ledger.mail_from(500) == "" and ledger.holding() == "Ann 100.00"
+  ledger.pay("R2", "eve", 0.01)
+  expect ledger.mail_from(500) == "Ann 100.01"
+}
+
 test "the trail and the summary say where every cent is" {
   var ledger = county()
   ledger.pay("R1", "eve", 45)

@@ -62,6 +62,12 @@ pub spec fn keeps_checks(earlier: [Payout], later: [Payout]) -> Bool {
     and every at, payout in earlier { payout.mailed is none or later[at] == payout }
 }
 
+// The payouts differ at most in what has been mailed.
+pub spec fn keeps_amounts(earlier: [Payout], later: [Payout]) -> Bool {
+  earlier.size == later.size
+    and every at, was in earlier { later[at] == Payout { ..was, mailed: later[at].mailed } }
+}
+
 pub spec fn Trust.shares(self) -> [Share] { @deposits.map(deposit => deposit.share) }
 
 pub fn Trust.new() -> Trust { Trust {} }
@@ -89,6 +95,11 @@ pub fn Trust.issue_checks(
   claim @deposits == old @deposits
   claim every payee: Payee {
     mailed_to(@payouts, payee) == mailed_to(old @payouts, payee) + payable_to(result, payee)
+  }
+
+  claim keeps_amounts(old @payouts, @payouts)
+  claim every at, was in old @payouts {
+    if not is_due(was.payee, was.amount) { @payouts[at] == was }
   }
 
   claim every check in result { is_due(check.payee, check.amount) }

@@ -142,6 +142,8 @@ pub fn Ledger.receive(edit self, payment: Payment) -> List<Share> {
 // what a victim is owed, is mailed whatever its size, since it would otherwise be held for ever.
 pub fn Ledger.issue_checks(edit self, date: time.Date, minimum: Balance) -> List<Check> {
   claim identical(@docket, old @docket) and @trust.deposits == old @trust.deposits
+  claim @trust.has_issued(result, after: old @trust.last_check_number)
+  claim every check in result { check.date == date }
   claim every payee: Payee {
     mailed_to(@trust.payouts, payee)
       == mailed_to((old @trust).payouts, payee) + payable_to(result, payee)
@@ -176,7 +178,17 @@ fn expects_more(orders: Docket, payee: Payee) -> Bool {
 }
 
 // Lists every check so far, by number.
-pub fn Ledger.checks(self) -> List<Check> { @trust.checks() }
+pub fn Ledger.checks(self) -> List<Check> {
+  claim @trust.has_issued(result, after: 0)
+  claim every payee: Payee {
+    payable_to(result, payee) == mailed_to(@trust.payouts, payee)
+  }
+
+  // No two checks have the same number.
+  claim every i, check in result { check.number == i + 1 }
+
+  @trust.checks()
+}
 
 // Lists every order, by defendant. Codefendants' remaining amounts overlap, so don't add them up.
 pub fn Ledger.obligations(self) -> List<Obligation> {

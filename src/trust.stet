@@ -17,7 +17,7 @@ pub type Trust {
   pub readonly deposits: List<Deposit> = [],
   pub readonly payouts: List<Payout> = [],
   held: Map<Payee, Size> = Map(),  // The positions of the payouts that aren't mailed yet.
-  last_check_number: Int = 0,
+  pub readonly last_check_number: Int = 0,
 }
   // Each share is in one of its own payee's payouts, and a payout is just the sum of its shares.
   claim every deposit in @deposits {
@@ -36,6 +36,13 @@ pub type Trust {
   claim every at, payout in @payouts {
     if payout.mailed is none { @held.get(payout.payee) == at }
   }
+
+  // Checks are numbered from 1, with no number skipped or used twice.
+  claim @last_check_number == @payouts.count(payout => payout.mailed is not none)
+  claim every payout in @payouts {
+    if payout.mailed is some(mailing) { 1 <= mailing.check_number <= @last_check_number }
+  }
+  claim has_distinct_numbers(@payouts)
 
   // A check never changes once it's issued.
   claim every method { keeps_checks((old self).payouts, @payouts) }
@@ -70,6 +77,40 @@ pub spec fn keeps_amounts(earlier: [Payout], later: [Payout]) -> Bool {
 
 pub spec fn Trust.shares(self) -> [Share] { @deposits.map(deposit => deposit.share) }
 
+// These are all the checks that were issued after a given number, in order, and each is just what
+// its payout says.
+pub spec fn Trust.has_issued(self, checks: [Check], after: Int) -> Bool {
+  is_numbered = after + checks.size == @last_check_number
+    and every i, check in checks { check.number == after + i + 1 }
+
+  has_each_payout = every payout in @payouts {
+    if payout.mailed is some(mailing) and mailing.check_number > after {
+      checks.get(mailing.check_number - after - 1) is some(check) and carries(check, payout)
+    }
+  }
+
+  is_numbered and has_each_payout and every check in checks {
+    any payout in @payouts { carries(check, payout) }
+  }
+}
+
+spec fn has_distinct_numbers(payouts: [Payout]) -> Bool {
+  every j, later in payouts {
+    every i in 0..j {
+      later.mailed is none or payouts[i].mailed?.check_number != later.mailed?.check_number
+    }
+  }
+}
+
+pub spec fn carries(check: Check, payout: Payout) -> Bool {
+  payout.mailed is some(mailing)
+    and check.number == mailing.check_number
+    and check.date == mailing.date
+    and check.payee == payout.payee
+    and check.name == payout.name
+    and check.amount == payout.amount
+}
+
 pub fn Trust.new() -> Trust { Trust {} }
 
 pub fn Trust.deposit(edit self, take share: Share, name: Name) {
@@ -93,6 +134,8 @@ pub fn Trust.issue_checks(
   is_due: pure fn(Payee, Amount) -> Bool,
 ) -> List<Check> {
   claim @deposits == old @deposits
+  claim @has_issued(result, after: old @last_check_number)
+  claim every check in result { check.date == date }
   claim every payee: Payee {
     mailed_to(@payouts, payee) == mailed_to(old @payouts, payee) + payable_to(result, payee)
   }
@@ -123,6 +166,19 @@ pub fn Trust.issue_checks(
       mailed_to(@payouts, payee) == mailed_to(old @payouts, payee) + payable_to(checks, payee)
     }
 
+    invariant @last_check_number == old @last_check_number + checks.size
+    invariant every i, check in checks { check.number == old @last_check_number + i + 1 }
+    invariant every payout in @payouts {
+      if payout.mailed is some(mailing) and mailing.check_number > old @last_check_number {
+        checks.get(mailing.check_number - old @last_check_number - 1) is some(check)
+          and carries(check, payout)
+      }
+    }
+
+    invariant every check in checks {
+      any payout in @payouts { carries(check, payout) }
+    }
+
     edit payout = @payouts[at]
     if not is_due(payout.payee, payout.amount) { continue }
 
@@ -148,7 +204,36 @@ fn Payout.check(self, mailing: Mailing) -> Check {
 
 // Lists every check so far, by number.
 pub fn Trust.checks(self) -> List<Check> {
-  @payouts
-    .filter_map(payout => payout.mailed.map(mailing => payout.check(mailing)))
-    .sorted_by(check => check.number)
+  claim @has_issued(result, after: 0)
+  claim every payee: Payee { payable_to(result, payee) == mailed_to(@payouts, payee) }
+
+  mailed = @payouts.filter_map(payout => payout.mailed_check())
+  spec unsorted = mailed
+  proof one_check_for_each_mailing(@payouts)
+  checks = mailed.sorted_by(check => check.number)
+  proof permutation_distinct(checks, unsorted, check => check.number)
+  proof numbers_have_no_gaps(checks)
+  checks
+}
+
+fn Payout.mailed_check(self) -> Check? { @mailed.map(mailing => @check(mailing)) }
+
+proof fn one_check_for_each_mailing(payouts: [Payout]) {
+  require has_distinct_numbers(payouts)
+
+  spec checks = payouts.filter_map(payout => payout.mailed_check())
+  claim checks.size == payouts.count(payout => payout.mailed is not none)
+  claim checks.all_distinct(check => check.number)
+  claim every payee: Payee { payable_to(checks, payee) == mailed_to(payouts, payee) }
+
+  if payouts.size > 0 { one_check_for_each_mailing(payouts[..payouts.size - 1]) }
+}
+
+// If n different numbers from 1 to n are in order, each is in its own place.
+proof fn numbers_have_no_gaps(checks: [Check]) {
+  require every check in checks { 1 <= check.number <= checks.size }
+  require checks.strictly_sorted((a, b) => a.number < b.number)
+  claim every i, check in checks { check.number == i + 1 }
+
+  if checks.size > 0 { numbers_have_no_gaps(checks[..checks.size - 1]) }
 }

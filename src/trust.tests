@@ -36,6 +36,17 @@ test "checks are numbered as they're mailed, the longest held first" {
   expect listed(trust.checks()) == "#1 Ann 20.00, #2 Cy 30.00, #3 Bo 1.00, #4 Di 2.00"
 }
 
+test "checks are listed by number, though a later one's money was held first" {
+  var trust = Trust.new()
+  trust.hold(:victim("ann"), "Ann", 1)
+  trust.hold(:victim("bo"), "Bo", 20)
+  expect trust.mail_from(10) == "#1 Bo 20.00"
+
+  earlier = time.Date { year: 2020, month: 1, day: 1 }
+  expect listed(trust.issue_checks(earlier, (_, _) => true)) == "#2 Ann 1.00"
+  expect trust.checks().map(check => (check.number, check.date)) == [(1, today), (2, earlier)]
+}
+
 test "a victim and a defendant with the same id are paid apart" {
   var trust = Trust.new()
   trust.hold(:victim("7"), "Ann", 1)

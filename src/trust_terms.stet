@@ -1,0 +1,86 @@
+// The terms that the claims about a Trust are stated in. None of this is built.
+part of trust
+
+spec fn gathered(deposits: [Deposit], payout: Int) -> Usd {
+  deposits.sum(deposit => if deposit.payout == payout { deposit.share.amount } else { 0 })
+}
+
+// All that's held for a payee or has been mailed to them.
+pub spec fn set_aside_for(payouts: [Payout], payee: Payee) -> Usd {
+  payouts.sum(each => if each.payee == payee { each.amount } else { 0 })
+}
+
+pub spec fn mailed_to(payouts: [Payout], payee: Payee) -> Usd {
+  payouts.sum(each => if each.payee == payee and each.mailed is not none { each.amount } else { 0 })
+}
+
+pub spec fn payable_to(checks: [Check], payee: Payee) -> Usd {
+  checks.sum(check => if check.payee == payee { check.amount } else { 0 })
+}
+
+pub spec fn keeps_checks(earlier: [Payout], later: [Payout]) -> Bool {
+  earlier.size <= later.size
+    and every at, payout in earlier { payout.mailed is none or later[at] == payout }
+}
+
+// The payouts differ at most in what has been mailed.
+pub spec fn keeps_amounts(earlier: [Payout], later: [Payout]) -> Bool {
+  earlier.size == later.size
+    and every at, was in earlier { later[at] == Payout { ..was, mailed: later[at].mailed } }
+}
+
+pub spec fn Trust.shares(self) -> [Share] { @deposits.map(deposit => deposit.share) }
+
+// These are all the checks that were issued after a given number, in order, and each is just what
+// its payout says.
+pub spec fn Trust.has_issued(self, checks: [Check], after: Int) -> Bool {
+  is_numbered = after + checks.size == @last_check_number
+    and every i, check in checks { check.number == after + i + 1 }
+
+  has_each_payout = every payout in @payouts {
+    if payout.mailed is some(mailing) and mailing.check_number > after {
+      checks.get(mailing.check_number - after - 1) is some(check) and carries(check, payout)
+    }
+  }
+
+  is_numbered and has_each_payout and every check in checks {
+    any payout in @payouts { carries(check, payout) }
+  }
+}
+
+spec fn has_distinct_numbers(payouts: [Payout]) -> Bool {
+  every j, later in payouts {
+    every i in 0..j {
+      later.mailed is none or payouts[i].mailed?.check_number != later.mailed?.check_number
+    }
+  }
+}
+
+pub spec fn carries(check: Check, payout: Payout) -> Bool {
+  payout.mailed is some(mailing)
+    and check.number == mailing.check_number
+    and check.date == mailing.date
+    and check.payee == payout.payee
+    and check.name == payout.name
+    and check.amount == payout.amount
+}
+
+proof fn one_check_for_each_mailing(payouts: [Payout]) {
+  require has_distinct_numbers(payouts)
+
+  spec checks = payouts.filter_map(payout => payout.mailed_check())
+  claim checks.size == payouts.count(payout => payout.mailed is not none)
+  claim checks.all_distinct(check => check.number)
+  claim every payee: Payee { payable_to(checks, payee) == mailed_to(payouts, payee) }
+
+  if payouts.size > 0 { one_check_for_each_mailing(payouts[..payouts.size - 1]) }
+}
+
+// If n different numbers from 1 to n are in order, each is in its own place.
+proof fn numbers_have_no_gaps(checks: [Check]) {
+  require every check in checks { 1 <= check.number <= checks.size }
+  require checks.strictly_sorted((a, b) => a.number < b.number)
+  claim every i, check in checks { check.number == i + 1 }
+
+  if checks.size > 0 { numbers_have_no_gaps(checks[..checks.size - 1]) }
+}

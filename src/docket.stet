@@ -122,6 +122,7 @@ pub fn Docket.add_order(edit self, order: Order) {
 pub fn Docket.apply(edit self, payment: Payment, cases: CaseOrder) -> List<Share> {
   proved require @has_defendant(payment.payer)
   claim result.sum(share => share.amount) == payment.amount
+  claim every payee: Payee { @name_of(payee) == (old self).name_of(payee) }
   claim every share in result { @is_share_of(share, payment) }
   claim @follows(old self, result)
   claim every share in result { @is_in_turn(share, cases) } by {
@@ -155,6 +156,7 @@ pub fn Docket.apply(edit self, payment: Payment, cases: CaseOrder) -> List<Share
 
 fn Docket.pay_debts(edit self, payment: Payment, cases: CaseOrder) -> List<Share> {
   proved require @has_defendant(payment.payer)
+  claim every payee: Payee { @name_of(payee) == (old self).name_of(payee) }
   claim result.sum(share => share.amount) <= payment.amount
   claim if result.sum(share => share.amount) < payment.amount {
     every loss: LossId { @owes(payment.payer, loss) == 0 }

@@ -21,6 +21,33 @@ pub proof fn nobody_pays_beyond_their_limit(ledger: Ledger, payer: DefendantId, 
     <= (ledger.docket.liability(payer, loss)?.limit else 0)
 }
 
+// The lists that the clerk acts on agree: a payee's checks and what's held for them are just what
+// the trail gives them.
+pub proof fn checks_and_held_match_the_trail(ledger: Ledger, payee: Payee) {
+  claim payable_to(ledger.checks(), payee) + set_aside_for(ledger.held(), payee)
+    == allotted_to(ledger.trail().map(line => line.share), payee)
+}
+
+// A check is the sum of the trail's lines that name it.
+pub proof fn each_check_is_traced(ledger: Ledger) {
+  claim every check in ledger.checks() {
+    check.amount == ledger.trail()
+      .sum(line => if line.mailed?.check_number == check.number { line.share.amount } else { 0 })
+  }
+}
+
+// If the trail names a check, it's on the list, and is made out to that line's payee.
+pub proof fn each_traced_check_is_listed(ledger: Ledger) {
+  claim every line in ledger.trail() {
+    if line.mailed is some(mailing) {
+      ledger.checks().get(mailing.check_number - 1) is some(check)
+        and check.number == mailing.check_number
+        and check.payee == line.share.payee
+        and check.name == line.name
+    }
+  }
+}
+
 // A victim's shares can be added up one loss at a time.
 proof fn sum_by_loss(orders: Docket, shares: [Share], victim: VictimId) {
   require every share in shares { orders.has_right_payee(share) }

@@ -12,7 +12,8 @@ import ./records {
 }
 import ./totals { allotted_to, collected_on, drawn_from, paid_on }
 import ./trust {
-  Check, Mailing, Payout, Trust, keeps_amounts, keeps_checks, mailed_to, payable_to, set_aside_for,
+  Check, Mailing, Payout, Trust, keeps_amounts, keeps_checks, mailed_to, mailed_to_defendants,
+  mailed_to_victims, payable_to, set_aside_for,
 }
 
 pub type Ledger {
@@ -25,6 +26,10 @@ pub type Ledger {
   // What the docket counts against each loss and limit is the money that went to that victim.
   claim @docket.agrees_with(@trust.shares())
   claim every share in @trust.shares() { @docket.has_right_payee(share) }
+
+  // A check is made out to its payee's own name, and a share is credited to whoever paid it.
+  claim every payout in @trust.payouts { @docket.name_of(payout.payee) == payout.name }
+  claim every share in @trust.shares() { @payments.get(share.payment)?.payer == share.payer }
 
   // Every cent of every payment is in a share, and so in a payout that's held or mailed.
   claim every id: PaymentId {
@@ -43,6 +48,9 @@ pub type Ledger {
   claim every method except [set_case_order] { @case_order == old @case_order }
   claim every method except [receive] { identical(@payments, old @payments) }
   claim every method except [receive, issue_checks] { identical(@trust, old @trust) }
+  claim every method except [issue_checks] {
+    @trust.last_check_number == old @trust.last_check_number
+  }
 
 // Follows one share from its payment to its check. `mailed` is none while the share is held.
 pub data TrailLine { share: Share, received_on: time.Date, name: Name, mailed: Mailing? }
@@ -128,8 +136,13 @@ pub fn Ledger.receive(edit self, payment: Payment) -> List<Share> {
   @payments[payment.id] = payment
   @received += payment.amount
   shares = @docket.apply(payment, @case_order)
+
+  // Without this, the proof that each payment is used up takes a long search.
+  proof totals.draw_on_one_payment(@trust.shares(), shares, payment.id)
+
   for at, share in shares {
     invariant @trust.shares() == (old @trust).shares() + shares[..at]
+    invariant every payout in @trust.payouts { @docket.name_of(payout.payee) == payout.name }
 
     name = @docket.name_of(share.payee) else panic("a share is for someone on the docket")
     @trust.deposit(share, name)
@@ -206,7 +219,20 @@ pub fn Ledger.obligations(self) -> List<Obligation> {
 }
 
 // Lists the money that's waiting for a check, the longest held first.
-pub fn Ledger.held(self) -> List<Payout> { @trust.payouts.filter(payout => payout.mailed is none) }
+pub fn Ledger.held(self) -> List<Payout> {
+  claim every row in result {
+    row.mailed is none and @docket.name_of(row.payee) == row.name
+  }
+
+  // A payee has one row, with all of their shares that haven't been mailed.
+  claim result.all_distinct(row => row.payee)
+  claim every payee: Payee {
+    set_aside_for(result, payee)
+      == allotted_to(@trust.shares(), payee) - mailed_to(@trust.payouts, payee)
+  }
+
+  @trust.payouts.filter(payout => payout.mailed is none)
+}
 
 // Gives each loss, with how much of it has been collected.
 pub fn Ledger.losses(self) -> read Map<LossId, LossAccount> {
@@ -223,6 +249,11 @@ pub fn Ledger.trail(self) -> List<TrailLine> {
     result[i].mailed == @trust.payouts[deposit.payout].mailed
   }
 
+  claim every line in result {
+    @docket.name_of(line.share.payee) == line.name
+      and @payments.get(line.share.payment)?.date == line.received_on
+  }
+
   @trust.deposits.map(deposit => {
     payout = @trust.payouts[deposit.payout]
     received_on = @payments[deposit.share.payment].date
@@ -233,6 +264,8 @@ pub fn Ledger.trail(self) -> List<TrailLine> {
 pub fn Ledger.summary(self) -> Summary {
   claim result.received == @payments.values().sum(payment => payment.amount)
   claim result.received == result.paid_out + result.returned + result.held
+  claim result.paid_out == mailed_to_victims(@trust.payouts)
+  claim result.returned == mailed_to_defendants(@trust.payouts)
 
   var paid_out: Usd = 0, returned: Usd = 0, held: Usd = 0
   for at, payout in @trust.payouts {

@@ -53,6 +53,15 @@ pub fn Trust.new() -> Trust { Trust {} }
 
 pub fn Trust.deposit(edit self, take share: Share, name: Name) {
   claim @shares() == (old self).shares() + [old share]
+  claim every at, payout in @payouts {
+    if (old @payouts).get(at) is some(was) {
+      payout.payee == was.payee and payout.name == was.name
+    } else {
+      payout.payee == old share.payee and payout.name == name
+    }
+  }
+
+  claim @last_check_number == old @last_check_number
 
   if @held.get(share.payee) is some(at) {
     @payouts[at].amount += share.amount

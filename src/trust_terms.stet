@@ -14,6 +14,22 @@ pub spec fn mailed_to(payouts: [Payout], payee: Payee) -> Usd {
   payouts.sum(each => if each.payee == payee and each.mailed is not none { each.amount } else { 0 })
 }
 
+pub spec fn mailed_to_victims(payouts: [Payout]) -> Usd {
+  payouts.sum(each => if each.payee is :victim(_) and each.mailed is not none {
+    each.amount
+  } else {
+    0
+  })
+}
+
+pub spec fn mailed_to_defendants(payouts: [Payout]) -> Usd {
+  payouts.sum(each => if each.payee is :defendant(_) and each.mailed is not none {
+    each.amount
+  } else {
+    0
+  })
+}
+
 pub spec fn payable_to(checks: [Check], payee: Payee) -> Usd {
   checks.sum(check => if check.payee == payee { check.amount } else { 0 })
 }

@@ -21,6 +21,8 @@ pub fn allocate(payment: Balance, debts: [Debt]) -> List<Usd> {
     }
   }
 
+  claim equals_share_alike(debts, result)
+
   cutoff = rank_where_money_ends(payment, debts) else return debts.map(debt => debt.owed)
   cleared: List<Usd> = debts.map(debt => if debt.rank < cutoff { debt.owed } else { 0 })
   sharing: List<Usd> = debts.map(debt => if debt.rank == cutoff { debt.owed } else { 0 })
@@ -31,6 +33,22 @@ pub fn allocate(payment: Balance, debts: [Debt]) -> List<Usd> {
   prove shares.sum() == cleared.sum() + shared.sum()
   prove shares.sum() <= debts.sum(debt => debt.owed)
   shares
+}
+
+// Debts of the same rank get the same fraction of what they're owed.
+pub spec fn equals_share_alike(debts: [Debt], shares: [Usd]) -> Bool {
+  opaque  // Its products would slow every other proof that calls `allocate`.
+  shares.size == debts.size and every i, one in debts {
+    every j, other in debts {
+      if one.rank == other.rank { keeps_pace(shares[i], one.owed, shares[j], other.owed) }
+    }
+  }
+}
+
+// The first debt got as large a fraction as the other, allowing each a cent for rounding.
+pub spec fn keeps_pace(got: Usd, owed: Usd, other_got: Usd, other_owed: Usd) -> Bool {
+  opaque
+  (got.units + 1) * other_owed.units >= (other_got.units - 1) * owed.units
 }
 
 // Returns the first rank that the payment can't clear, or none if it clears them all.
@@ -93,6 +111,10 @@ fn pro_rata(amount: Usd, owed: [Usd]) -> List<Usd> {
   spec whole = owed.sum().units
   claim every i, each in owed {
     -whole < result[i].units * whole - amount.units * each.units < whole
+  }
+
+  claim every i, one in owed {
+    every j, other in owed { keeps_pace(result[i], one, result[j], other) }
   }
 
   amount.split_by_weights(owed.map(each => each.units)) else panic("something is owed")

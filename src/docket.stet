@@ -4,7 +4,7 @@
 // has, so a payment on a joint loss reduces it for every codefendant at once.
 part docket_terms
 
-import ./allocation { Debt }
+import ./allocation { Debt, equals_share_alike, keeps_pace }
 import ./money { Amount, Balance, Usd }
 import ./priority { CaseOrder, Priority, Rank, Standing, VictimKind, comes_before }
 import ./records {
@@ -129,6 +129,10 @@ pub fn Docket.apply(edit self, payment: Payment, cases: CaseOrder) -> List<Share
     turns_follow_ranks(self, share, cases)
   }
 
+  claim (old self).is_pro_rata(payment.payer, result, cases) by {
+    ties_follow_ranks(old self, payment.payer, result, cases)
+  }
+
   // An insurer gets nothing from a payer who still owes an individual.
   claim every share in result {
     every unpaid: LossId {
@@ -165,6 +169,7 @@ fn Docket.pay_debts(edit self, payment: Payment, cases: CaseOrder) -> List<Share
   claim every share in result { @is_share_of(share, payment) }
   claim @follows(old self, result)
   claim every share in result { @is_in_rank_order(share, cases) }
+  claim (old self).is_pro_rata_by_rank(payment.payer, result, cases)
 
   payer = payment.payer
   losses = @debtors[payer].liabilities.keys()
@@ -183,6 +188,10 @@ fn Docket.pay_debts(edit self, payment: Payment, cases: CaseOrder) -> List<Share
     invariant every i, each in losses { @rank(payer, each, cases) == debts[i].rank }
     invariant every i, each in losses {
       @owes(payer, each) == debts[i].owed - (if i < at { amounts[i] } else { 0 })
+    }
+
+    invariant every i, each in losses {
+      paid_on(shares, payer, each) == (if i < at { amounts[i] } else { 0 })
     }
 
     amount = amounts[at]
@@ -208,6 +217,7 @@ fn Docket.pay_debts(edit self, payment: Payment, cases: CaseOrder) -> List<Share
     }
   }
 
+  proof pro_rata_by_position(old self, payer, cases, losses, debts, amounts, shares)
   shares
 }
 

@@ -76,6 +76,90 @@ spec fn Docket.is_in_rank_order(self, share: Share, cases: CaseOrder) -> Bool {
   }
 }
 
+// Debts that the court's rule leaves level get the same fraction of what the payer owes on them.
+pub spec fn Docket.is_pro_rata(
+  self,
+  payer: DefendantId,
+  shares: [Share],
+  cases: CaseOrder,
+) -> Bool {
+  every a: LossId {
+    every b: LossId {
+      if @standing(payer, a) is some(one) and @standing(payer, b) is some(other) {
+        comes_before(one, other, cases)
+          or comes_before(other, one, cases)
+          or @is_paid_alike(payer, shares, a, b)
+      }
+    }
+  }
+}
+
+// The same as `is_pro_rata`, but by the ranks that the code sorts on.
+spec fn Docket.is_pro_rata_by_rank(
+  self,
+  payer: DefendantId,
+  shares: [Share],
+  cases: CaseOrder,
+) -> Bool {
+  every a: LossId {
+    every b: LossId {
+      if @rank(payer, a, cases) is some(rank) and @rank(payer, b, cases) == rank {
+        @is_paid_alike(payer, shares, a, b)
+      }
+    }
+  }
+}
+
+spec fn Docket.is_paid_alike(
+  self,
+  payer: DefendantId,
+  shares: [Share],
+  a: LossId,
+  b: LossId,
+) -> Bool {
+  keeps_pace(paid_on(shares, payer, a), @owes(payer, a), paid_on(shares, payer, b), @owes(payer, b))
+}
+
+proof fn pro_rata_by_position(
+  docket: Docket,
+  payer: DefendantId,
+  cases: CaseOrder,
+  losses: [LossId],
+  debts: [Debt],
+  amounts: [Usd],
+  shares: [Share],
+) {
+  require losses.size == debts.size, losses.size == amounts.size, equals_share_alike(debts, amounts)
+  require every loss: LossId { docket.liability(payer, loss) is none or losses.has(loss) }
+  require every i, loss in losses {
+    docket.rank(payer, loss, cases) == debts[i].rank
+      and docket.owes(payer, loss) == debts[i].owed
+      and paid_on(shares, payer, loss) == amounts[i]
+  }
+
+  claim docket.is_pro_rata_by_rank(payer, shares, cases)
+}
+
+proof fn ties_follow_ranks(docket: Docket, payer: DefendantId, shares: [Share], cases: CaseOrder) {
+  require docket.is_pro_rata_by_rank(payer, shares, cases)
+  claim docket.is_pro_rata(payer, shares, cases)
+
+  prove every a: LossId {
+    every b: LossId {
+      if docket.standing(payer, a) is some(one) and docket.standing(payer, b) is some(other) {
+        comes_before(one, other, cases)
+          or comes_before(other, one, cases)
+          or docket.rank(payer, a, cases) == docket.rank(payer, b, cases)
+      }
+    }
+  } by {
+    if docket.standing(payer, a) is some(one) and docket.standing(payer, b) is some(other) {
+      priority.ranks_follow_the_rule(one, other, cases)
+      priority.ranks_follow_the_rule(other, one, cases)
+    }
+  }
+}
+
 // A share goes to the victim of its loss, or else back to its payer.
 pub spec fn Docket.has_right_payee(self, share: Share) -> Bool {
   id = share.loss else return share.payee is :defendant(payee) and payee == share.payer

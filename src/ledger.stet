@@ -129,6 +129,10 @@ pub fn Ledger.receive(edit self, payment: Payment) -> List<Share> {
     every share in result { @docket.is_in_turn(share, @case_order) }
   }
 
+  claim if succeeds {
+    (old @docket).is_pro_rata(payment.payer, result, @case_order)
+  }
+
   if @payments.has(payment.id) { fail Refusal.duplicate_payment(payment.id) }
   if not @docket.has_defendant(payment.payer) { fail Refusal.unknown_defendant(payment.payer) }
   if payment.amount > max_usd - @received { fail Refusal.total_too_large }

@@ -28,6 +28,9 @@ pub Entry is Json { tag = :member("type") }
 pub fn parse(line: [u8]) -> Entry { json.decode_strict<Entry>(line) }
 
 pub fn post(edit books: Ledger, entry: Entry) {
+  // No call that changes a ledger can stop halfway, with a payment credited but held for nobody.
+  claim never panics
+
   match entry {
     :victim(victim) => books.add_victim(victim)
     :defendant(defendant) => books.add_defendant(defendant)

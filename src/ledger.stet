@@ -146,6 +146,7 @@ pub fn Ledger.receive(edit self, payment: Payment) -> List<Share> {
 
   for at, share in shares {
     invariant @trust.shares() == (old @trust).shares() + shares[..at]
+    invariant @trust.total() + shares[at..].sum(each => each.amount) == @received
     invariant every payout in @trust.payouts { @docket.name_of(payout.payee) == payout.name }
 
     name = @docket.name_of(share.payee) else panic("a share is for someone on the docket")

@@ -6,6 +6,8 @@ import ./records { Payee }
 pub type Report = checks | held | obligations | losses | trail | summary
 
 pub fn render(books: Ledger, report: Report) -> Text {
+  claim never panics
+
   var sheet = csv.Writer.for_people(',', line_ending: :lf)
   match report {
     :checks => write_checks(edit sheet, books)

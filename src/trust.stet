@@ -2,7 +2,7 @@
 part trust_terms
 
 import time
-import ./money { Amount, Usd }
+import ./money { Amount, Usd, max_usd }
 import ./records { Name, Payee, Share }
 import ./totals { allotted_to }
 
@@ -52,6 +52,8 @@ pub type Trust {
 pub fn Trust.new() -> Trust { Trust {} }
 
 pub fn Trust.deposit(edit self, take share: Share, name: Name) {
+  proved require @total() + share.amount <= max_usd
+  claim @total() == (old self).total() + old share.amount
   claim @shares() == (old self).shares() + [old share]
   claim every at, payout in @payouts {
     if (old @payouts).get(at) is some(was) {

@@ -45,6 +45,8 @@ pub spec fn keeps_amounts(earlier: [Payout], later: [Payout]) -> Bool {
     and every at, was in earlier { later[at] == Payout { ..was, mailed: later[at].mailed } }
 }
 
+pub spec fn Trust.total(self) -> Usd { @payouts.sum(payout => payout.amount) }
+
 pub spec fn Trust.shares(self) -> [Share] { @deposits.map(deposit => deposit.share) }
 
 // These are all the checks that were issued after a given number, in order, and each is just what

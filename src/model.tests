@@ -4,14 +4,20 @@ import random
 import time
 import ./ledger { Ledger, TrailLine }
 import ./money { Usd }
-import ./priority { CaseOrder, VictimKind }
+import ./priority { CaseOrder, Priority, VictimKind }
 import ./records {
   Case, CaseId, Defendant, DefendantId, Loss, LossId, Order, Payment, PaymentId, Victim, VictimId,
 }
 
 // People, cases and losses are numbered, and amounts are in cents.
 const victim_kinds: List<VictimKind> = [:insurer, :individual, :business, :individual, :insurer]
-const case_years = [2021, 2019, 2021]
+
+const case_dates: List<Text> = [
+  "2021-01-01", "2019-01-01", "2021-01-01", "2021-01-02", "2021-02-01", "2020-12-31", "1969-07-20",
+  "9999-12-31",
+]
+
+const priorities: List<Priority> = [1, 2, 3, 4, 1000]
 const defendant_count = 4
 const today = time.Date { year: 2026, month: 3, day: 1 }
 
@@ -53,12 +59,14 @@ fn divide(cents: Int, owed: [Int]) -> List<Int> {
 fn Model.pay(edit self, payment: Int, payer: Int, cents: Int) {
   orders = @orders.filter(order => order.defendant == payer)
   var shares = List.filled(orders.size, 0)
+  var dates = case_dates.sorted()
+  dates.dedup()
   for kind in [VictimKind.individual, :business, :insurer] {
-    for year in [2019, 2021] {
-      for place in 1..=2 {
+    for date in dates {
+      for place in priorities {
         owed = orders.map(order => {
           is_up = victim_kinds[@losses[order.loss].victim] == kind
-            and year == (if @cases == :together { 2019 } else { case_years[order.case] })
+            and date == (if @cases == :together { dates[0] } else { case_dates[order.case] })
             and order.priority == place
           if is_up { @owed(order) } else { 0 }
         })
@@ -98,6 +106,10 @@ fn Model.mail(edit self, minimum: Int) {
   }
 }
 
+fn as_date(text: Str) -> time.Date {
+  time.Date.parse(text) else panic("these tests use real dates")
+}
+
 fn empty_county() -> Ledger {
   var books = Ledger.new()
   for i, kind in victim_kinds {
@@ -108,23 +120,31 @@ fn empty_county() -> Ledger {
     books.add_defendant(Defendant { id: DefendantId("{i}"), name: "D{i}" })
   }
 
-  for i, year in case_years {
-    books.add_case(Case { id: CaseId("{i}"), date: time.Date { year, month: 1, day: 1 } })
+  for i, date in case_dates {
+    books.add_case(Case { id: CaseId("{i}"), date: as_date(date) })
   }
 
   books
 }
 
-fn add_random_order(edit rng: random.Rng, edit books: Ledger, edit model: Model, scale: Int) {
+fn add_random_order(
+  edit rng: random.Rng,
+  edit books: Ledger,
+  edit model: Model,
+  scale: Int,
+  is_varied: Bool,
+) {
+  // With few cases and priorities, debts often have equal standing.
+  (case_count, priority_count) = if is_varied { (case_dates.size, priorities.size) } else { (3, 2) }
   (case, defendant, loss) =
-    (rng.below(case_years.size), rng.below(defendant_count), rng.below(model.losses.size))
+    (rng.below(case_count), rng.below(defendant_count), rng.below(model.losses.size))
   limit: Int? = if rng.below(2) == 0 { none } else { 1 + rng.below(3 * scale) }
   order = Order {
     case: CaseId("{case}"),
     defendant: DefendantId("{defendant}"),
     loss: LossId("{loss}"),
     limit: if limit is some(cents) { Usd.units(cents) } else { none },
-    priority: 1 + rng.below(2),
+    priority: priorities[rng.below(priority_count)],
   }
 
   if model.orders.any(each => each.defendant == defendant and each.loss == loss) {
@@ -165,6 +185,7 @@ fn expect_same(books: Ledger, model: Model) {
 }
 
 test "the ledger agrees with the model" (seed: u64, is_pennies: Bool) {
+  is_varied = each(false, true)
   scale = if is_pennies { 6 } else { 5000 }  // Tiny amounts make ties and exact payoffs common.
   var rng = random.new(seed), books = empty_county(), model = Model {}
   for step in 0..60 {
@@ -176,7 +197,7 @@ test "the ledger agrees with the model" (seed: u64, is_pennies: Bool) {
         model.losses.push(ModelLoss { victim, cents })
       }
       2..=6 => if model.losses.size > 0 {
-        add_random_order(edit rng, edit books, edit model, scale)
+        add_random_order(edit rng, edit books, edit model, scale, is_varied)
       }
       7..=9 => {
         (payer, cents) = (rng.below(defendant_count), 1 + rng.below(scale))

@@ -1,13 +1,13 @@
 // Compares the ledger with a slow model, which is written from NOTES.md. The model keeps no
 // balances: it adds up its list of transfers whenever it needs one.
+//
+// Each history goes in as lines of a journal, and comes out as the reports that a clerk reads.
 import random
-import time
-import ./ledger { Ledger, TrailLine }
-import ./money { Usd }
-import ./priority { CaseOrder, Priority, VictimKind }
-import ./records {
-  Case, CaseId, Defendant, DefendantId, Loss, LossId, Order, Payment, PaymentId, Victim, VictimId,
-}
+import ./journal
+import ./ledger { Ledger }
+import ./priority { CaseOrder, VictimKind }
+import ./records { Refusal }
+import ./reports { Report }
 
 // People, cases and losses are numbered, and amounts are in cents.
 const victim_kinds: List<VictimKind> = [:insurer, :individual, :business, :individual, :insurer]
@@ -17,12 +17,12 @@ const case_dates: List<Text> = [
   "9999-12-31",
 ]
 
-const priorities: List<Priority> = [1, 2, 3, 4, 1000]
+const priorities = [1, 2, 3, 4, 1000]
 const defendant_count = 4
-const today = time.Date { year: 2026, month: 3, day: 1 }
 
 data ModelLoss { victim: Int, cents: Int }
 data ModelOrder { case: Int, defendant: Int, loss: Int, limit: Int, priority: Int }
+data ModelCheck { number: Int, date: Text, name: Text, cents: Int }
 data Transfer { payment: Int, payer: Int, loss: Int?, name: Text, cents: Int, check: Int? = none }
 
 data Model {
@@ -30,7 +30,7 @@ data Model {
   losses: List<ModelLoss> = [],
   orders: List<ModelOrder> = [],
   transfers: List<Transfer> = [],
-  checks: List<(Text, Int)> = [],
+  checks: List<ModelCheck> = [],
 }
 
 fn Model.owed(self, order: ModelOrder) -> Int {
@@ -92,37 +92,100 @@ fn Model.pay(edit self, payment: Int, payer: Int, cents: Int) {
   @transfers.retain(each => each.cents > 0)
 }
 
-fn Model.mail(edit self, minimum: Int) {
+fn Model.mail(edit self, date: Str, minimum: Int) {
   for name in @transfers.filter(each => each.check is none).map(each => Text(each.name)) {
     held =
       @transfers.sum(each => if each.name == name and each.check is none { each.cents } else { 0 })
     is_owed = @orders.any(order => "V{@losses[order.loss].victim}" == name and @owed(order) > 0)
     if held == 0 or (held < minimum and is_owed) { continue }
 
-    @checks.push((name, held))
+    @checks.push(ModelCheck { number: @checks.size + 1, date, name, cents: held })
     for edit each in @transfers {
       if each.name == name and each.check is none { each.check = @checks.size }
     }
   }
 }
 
-fn as_date(text: Str) -> time.Date {
-  time.Date.parse(text) else panic("these tests use real dates")
+fn dollars(cents: Int) -> Text { "{cents / 100}.{(cents % 100).zero_pad(2)}" }
+
+// A name is V or D, and then the id. This gives the columns purpose, payee and name.
+fn addressed(name: Str) -> Text { "{purpose(name)},{name[1..]},{name}" }
+
+fn purpose(name: Str) -> Text {
+  if name.starts_with("V") { "restitution" } else { "refund" }
+}
+
+fn Model.total(self, counts: fn(Transfer) -> Bool) -> Int {
+  @transfers.sum(each => if counts(each) { each.cents } else { 0 })
+}
+
+fn Model.held_rows(self) -> List<Text> {
+  var held = Map<Text, Int>()
+  for each in @transfers {
+    if each.check is none { held.get_or_insert(each.name, 0) += each.cents }
+  }
+
+  held.map((name, cents) => "{addressed(name)},{dollars(cents)}")
+}
+
+fn Model.obligation_row(self, order: ModelOrder) -> Text {
+  paid = @total(each => each.payer == order.defendant and each.loss == order.loss)
+  ids = "{order.defendant},C{order.case},L{order.loss},{@losses[order.loss].victim}"
+  "{ids},{dollars(order.limit)},{dollars(paid)},{dollars(@owed(order))}"
+}
+
+fn Model.loss_row(self, id: Int) -> Text {
+  loss = @losses[id]
+  collected = @total(each => each.loss == id)
+  "L{id},{loss.victim},{dollars(loss.cents)},{dollars(collected)},{dollars(loss.cents - collected)}"
+}
+
+fn trail_row(each: Transfer) -> Text {
+  source = "R{each.payment},{date_of_step(each.payment)},{each.payer}"
+  loss = if each.loss is some(id) { "L{id}" } else { "" }
+  check = if each.check is some(number) { "{number}" } else { "held" }
+  name = each.name
+  "{source},{purpose(name)},{loss},{name[1..]},{name},{dollars(each.cents)},{check}"
+}
+
+fn Model.summary_row(self) -> Text {
+  totals = [
+    @total(_ => true),
+    @total(each => each.check is not none and each.loss is not none),
+    @total(each => each.check is not none and each.loss is none),
+    @total(each => each.check is none),
+  ]
+  totals.map(dollars).join(",")
+}
+
+fn Model.rows(self, report: Report) -> List<Text> {
+  match report {
+    :checks =>
+      @checks.map(each => "{each.number},{each.date},{addressed(each.name)},{dollars(each.cents)}")
+    :held => @held_rows()
+    :obligations => @orders.sorted_by(order => order.defendant).map(order => @obligation_row(order))
+    :losses => List.filled_by(@losses.size, id => @loss_row(id))
+    :trail => @transfers.map(trail_row)
+    :summary => [@summary_row()]
+  }
+}
+
+// The dates on payments and check runs jump back and forth, since they're only labels.
+fn date_of_step(step: Int) -> Text { case_dates[step % case_dates.size] }
+
+// The fields are written with ' for ".
+fn Ledger.enter(edit self, kind: Str, fields: Str) {
+  journal.post(edit self, journal.parse("\{'type':'{kind}',{fields}}".replace("'", `"`)))
 }
 
 fn empty_county() -> Ledger {
   var books = Ledger.new()
   for i, kind in victim_kinds {
-    books.add_victim(Victim { id: VictimId("{i}"), name: "V{i}", kind })
+    books.enter("victim", "'id':'{i}','name':'V{i}','kind':'{kind.name}'")
   }
 
-  for i in 0..defendant_count {
-    books.add_defendant(Defendant { id: DefendantId("{i}"), name: "D{i}" })
-  }
-
-  for i, date in case_dates {
-    books.add_case(Case { id: CaseId("{i}"), date: as_date(date) })
-  }
+  for i in 0..defendant_count { books.enter("defendant", "'id':'{i}','name':'D{i}'") }
+  for i, date in case_dates { books.enter("case", "'id':'C{i}','date':'{date}'") }
 
   books
 }
@@ -139,49 +202,29 @@ fn add_random_order(
   (case, defendant, loss) =
     (rng.below(case_count), rng.below(defendant_count), rng.below(model.losses.size))
   limit: Int? = if rng.below(2) == 0 { none } else { 1 + rng.below(3 * scale) }
-  order = Order {
-    case: CaseId("{case}"),
-    defendant: DefendantId("{defendant}"),
-    loss: LossId("{loss}"),
-    limit: if limit is some(cents) { Usd.units(cents) } else { none },
-    priority: priorities[rng.below(priority_count)],
-  }
+  place = priorities[rng.below(priority_count)]
+  var fields = "'case':'C{case}','defendant':'{defendant}','loss':'L{loss}','priority':{place}"
+  if limit is some(cents) { fields.add(",'limit':{dollars(cents)}") }
 
   if model.orders.any(each => each.defendant == defendant and each.loss == loss) {
-    expect books.add_order(order) fails :duplicate_order(_, _)
+    expect books.enter("order", fields) fails Refusal(:duplicate_order(_, _))
     return
   }
 
-  books.add_order(order)
+  books.enter("order", fields)
   model.orders.push(ModelOrder {
     case,
     defendant,
     loss,
-    limit: limit else Int.max_value(),
-    priority: order.priority,
+    limit: limit else model.losses[loss].cents,
+    priority: place,
   })
 }
 
-fn number(id: Str) -> Int { id.to_int() else panic("these tests use numbers as ids") }
-
-fn as_transfer(line: TrailLine) -> Transfer {
-  Transfer {
-    payment: number(Str(line.share.payment)),
-    payer: number(Str(line.share.payer)),
-    loss: line.share.loss.map(id => number(Str(id))),
-    name: line.name,
-    cents: line.share.amount.units,
-    check: line.mailed?.check_number,
-  }
-}
-
 fn expect_same(books: Ledger, model: Model) {
-  expect books.trail().map(as_transfer) == model.transfers
-  expect books.checks().map(check => (Text(check.name), check.amount.units)) == model.checks
-  expect books.obligations().map(each => each.remaining.units)
-    == model.orders.sorted_by(order => order.defendant).map(order => model.owed(order))
-  expect books.held().sum(payout => payout.amount.units)
-    == model.transfers.sum(each => if each.check is none { each.cents } else { 0 })
+  for report in Report.all {
+    expect reports.render(books, report).lines()[1..].join("\n") == model.rows(report).join("\n")
+  }
 }
 
 test "the ledger agrees with the model" (seed: u64, is_pennies: Bool) {
@@ -189,11 +232,12 @@ test "the ledger agrees with the model" (seed: u64, is_pennies: Bool) {
   scale = if is_pennies { 6 } else { 5000 }  // Tiny amounts make ties and exact payoffs common.
   var rng = random.new(seed), books = empty_county(), model = Model {}
   for step in 0..60 {
+    date = date_of_step(step)
     match rng.below(12) {
       0..=1 => {
         (victim, cents) = (rng.below(victim_kinds.size), 1 + rng.below(3 * scale))
-        id = LossId("{model.losses.size}")
-        books.add_loss(Loss { id, victim: VictimId("{victim}"), amount: Usd.units(cents) })
+        id = model.losses.size
+        books.enter("loss", "'id':'L{id}','victim':'{victim}','amount':{dollars(cents)}")
         model.losses.push(ModelLoss { victim, cents })
       }
       2..=6 => if model.losses.size > 0 {
@@ -201,23 +245,19 @@ test "the ledger agrees with the model" (seed: u64, is_pennies: Bool) {
       }
       7..=9 => {
         (payer, cents) = (rng.below(defendant_count), 1 + rng.below(scale))
-        _ = books.receive(Payment {
-          id: PaymentId("{step}"),
-          date: today,
-          payer: DefendantId("{payer}"),
-          amount: Usd.units(cents),
-        })
-
+        fields = "'id':'R{step}','date':'{date}','payer':'{payer}','amount':{dollars(cents)}"
+        books.enter("payment", fields)
         model.pay(step, payer, cents)
       }
       10 => {
         minimum = rng.below(scale)
-        _ = books.issue_checks(today, Usd.units(minimum))
-        model.mail(minimum)
+        books.enter("check_run", "'date':'{date}','minimum':{dollars(minimum)}")
+        model.mail(date, minimum)
+        expect_same(books, model)
       }
       else => {
         model.cases = CaseOrder.all[rng.below(2)]
-        books.set_case_order(model.cases)
+        books.enter("policy", "'cases':'{model.cases.name}'")
       }
     }
   }

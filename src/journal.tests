@@ -12,6 +12,22 @@ test "a misspelled limit is refused" {
   expect parse(line) fails json.Error { path: "limt", .. }
 }
 
+test "an order's terms are refused if they're out of range or given twice" {
+  (terms, field) = each(
+    (`"limit":0`, "limit"),
+    (`"limit":5,"limit":500`, "limit"),
+    (`"priority":0`, "priority"),
+    (`"priority":1.5`, "priority"),
+  )
+  line = `{"type":"order","case":"C1","defendant":"dan","loss":"door",` + terms + "}"
+  expect parse(line) fails error and error.path == field
+}
+
+test "an amount is read exactly, even where a float would lose a cent" {
+  expect parse(payment_of("90071992547409.93")) is :payment(payment)
+    and payment.amount.units == 9_007_199_254_740_993
+}
+
 test "an amount is a positive whole number of cents" {
   expect parse(payment_of("0.01")) is :payment(payment) and payment.amount == 0.01
   amount = each("0", "-5", "1.005", "1e30", "null")

@@ -49,7 +49,7 @@ awk -v cases="$cases" '
     }
   }' > journal
 
-for report in trail checks held; do "$PROGRAM" $report journal > $report.csv; done
+for report in trail checks held obligations losses summary; do "$PROGRAM" $report journal > $report.csv; done
 
 awk -F, '
   function cents(amount) { sub(/\./, "", amount); return amount + 0 }
@@ -71,3 +71,37 @@ awk -F, '
 
   END { for (key in unmatched) if (unmatched[key] != 0) complain("the trail differs at " key) }
 ' trail.csv checks.csv held.csv facts.csv
+
+# The other reports have to follow from the same facts and the trail, with no row missing.
+awk -F, '
+  function cents(amount) { sub(/\./, "", amount); return amount + 0 }
+  function min(a, b) { return a < b ? a : b }
+  function expect(holds, what) { if (!holds) { print "wrong " what ": " $0; failed = 1; exit 1 } }
+
+  FILENAME != "facts.csv" && FNR == 1 { next }
+  FILENAME == "facts.csv" { given[$1, $2] = cents($3); unlisted[$1]++; total[$1] += cents($3) }
+  FILENAME == "trail.csv" { collected[$5] += cents($8); paid[$3 " " $5] += cents($8) }
+  FILENAME == "losses.csv" {
+    expect(!($1 in left) && cents($3) == given["loss", $1], "loss")
+    left[$1] = given["loss", $1] - collected[$1]
+    expect(cents($4) == collected[$1] && cents($5) == left[$1], "balance")
+    unlisted["loss"]--
+  }
+  FILENAME == "obligations.csv" {
+    order = $1 " " $3
+    expect(!listed[order]++ && cents($5) == given["limit", order], "order")
+    expect(cents($6) == paid[order], "amount paid")
+    expect(cents($7) == min(cents($5) - paid[order], left[$3]), "amount remaining")
+    owed[$4] += cents($7)
+    unlisted["limit"]--
+  }
+  FILENAME == "checks.csv" { expect($1 == FNR - 1, "check number"); total[$3] += cents($6) }
+  FILENAME == "held.csv" { expect(owed[$2] > 0, "payee to hold for"); total["held"] += cents($4) }
+  FILENAME == "summary.csv" {
+    expect(cents($1) == total["payment"] && cents($2) == total["restitution"], "summary")
+    expect(cents($3) == total["refund"] && cents($4) == total["held"], "summary")
+    summaries++
+  }
+
+  END { expect(failed || !unlisted["loss"] && !unlisted["limit"] && summaries == 1, "row count") }
+' facts.csv trail.csv losses.csv obligations.csv checks.csv held.csv summary.csv

@@ -99,6 +99,27 @@ test "a bad entry is reported by its line, and no report is printed" with scenar
   })
 }
 
+fn order_line(case: Str, defendant: Str, loss: Str) -> Text {
+  `{"type":"order","case":"` + case + `","defendant":"` + defendant + `","loss":"` + loss + `"}`
+}
+
+test "a refusal names the record that's at fault" with scenarios {
+  (line, reason) = each(
+    (`{"type":"defendant","id":"dan","name":"D"}`, "defendant dan is already recorded"),
+    (`{"type":"case","id":"CR-25-014","date":"2020-01-01"}`, "case CR-25-014 is already recorded"),
+    (`{"type":"loss","id":"claim","victim":"bo","amount":1}`, "loss claim is already recorded"),
+    (`{"type":"loss","id":"car","victim":"x","amount":1}`, "there's no victim x"),
+    (order_line("CR-26-102", "dan", "claim"), "dan is already ordered to repay loss claim"),
+    (order_line("x", "eve", "claim"), "there's no case x"),
+    (order_line("CR-25-014", "x", "claim"), "there's no defendant x"),
+    (order_line("CR-25-014", "eve", "x"), "there's no loss x"),
+  )
+  with_tool(() => {
+    expect run_after("checks", [line])
+      == CommandResult { exit_code: 1, stderr: "restitution: line 23: {reason}\n" }
+  })
+}
+
 test "a missing file or a wrong command line exits with 2" with scenarios {
   with_tool(() => {
     expect run_command("checks x")

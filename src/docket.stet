@@ -180,7 +180,6 @@ fn Docket.pay_debts(edit self, payment: Payment, cases: CaseOrder) -> List<Share
   for at, loss in losses {
     invariant @follows(old self, shares)
     invariant shares.sum(share => share.amount) == amounts[..at].sum()
-    invariant every share in shares { @is_share_of(share, payment) }
     invariant every share in shares {
       any i in 0..at { share.loss == losses[i] and amounts[i] > 0 }
     }

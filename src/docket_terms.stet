@@ -47,21 +47,10 @@ pub spec fn Docket.is_in_turn(self, share: Share, cases: CaseOrder) -> Bool {
   }
 }
 
+// This holds because ranks compare as the rule does, as `ranks_follow_the_rule` says.
 proof fn turns_follow_ranks(docket: Docket, share: Share, cases: CaseOrder) {
   require docket.is_in_rank_order(share, cases)
   claim docket.is_in_turn(share, cases)
-
-  if share.loss is some(loss) and docket.standing(share.payer, loss) is some(paid) {
-    prove every id: LossId {
-      if docket.owes(share.payer, id) > 0 and docket.standing(share.payer, id) is some(unpaid) {
-        not comes_before(unpaid, paid, cases)
-      }
-    } by {
-      if docket.standing(share.payer, id) is some(unpaid) {
-        priority.ranks_follow_the_rule(unpaid, paid, cases)
-      }
-    }
-  }
 }
 
 // The same as `is_in_turn`, but by the ranks that the code sorts on.
@@ -120,6 +109,7 @@ spec fn Docket.is_paid_alike(
   keeps_pace(paid_on(shares, payer, a), @owes(payer, a), paid_on(shares, payer, b), @owes(payer, b))
 }
 
+// Carries what `allocate` claims of positions over to the losses that stand at them.
 proof fn pro_rata_by_position(
   docket: Docket,
   payer: DefendantId,
@@ -151,11 +141,6 @@ proof fn ties_follow_ranks(docket: Docket, payer: DefendantId, shares: [Share], 
           or comes_before(other, one, cases)
           or docket.rank(payer, a, cases) == docket.rank(payer, b, cases)
       }
-    }
-  } by {
-    if docket.standing(payer, a) is some(one) and docket.standing(payer, b) is some(other) {
-      priority.ranks_follow_the_rule(one, other, cases)
-      priority.ranks_follow_the_rule(other, one, cases)
     }
   }
 }

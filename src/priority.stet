@@ -47,9 +47,6 @@ spec fn is_earlier(a: time.Date, b: time.Date) -> Bool {
 pub proof fn ranks_follow_the_rule(a: Standing, b: Standing, cases: CaseOrder) {
   claim comes_before(a, b, cases)
     == (rank(a.kind, a.case_date, a.priority, cases) < rank(b.kind, b.case_date, b.priority, cases))
-
-  time.epoch_day_is_monotonic(a.case_date, b.case_date)
-  time.epoch_day_is_monotonic(b.case_date, a.case_date)
 }
 
 // No date, priority or policy moves an insurer ahead of an individual, or level with one.

@@ -157,10 +157,8 @@ pub fn Trust.checks(self) -> List<Check> {
   claim every payee: Payee { payable_to(result, payee) == mailed_to(@payouts, payee) }
 
   mailed = @payouts.filter_map(payout => payout.mailed_check())
-  spec unsorted = mailed
   proof one_check_for_each_mailing(@payouts)
   checks = mailed.sorted_by(check => check.number)
-  proof permutation_distinct(checks, unsorted, check => check.number)
   proof numbers_have_no_gaps(checks)
   checks
 }

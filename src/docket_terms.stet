@@ -240,6 +240,7 @@ pub spec fn Docket.accepts_order(self, order: Order) -> Bool {
 
 pub spec fn Docket.adds_victim(self, earlier: Docket, victim: Victim) -> Bool {
   @victims.get(victim.id) == victim
+    and @name_of(:victim(victim.id)) == victim.name
     and identical(self, Docket { ..earlier, victims: @victims })
     and every id: VictimId {
       id == victim.id or @victims.get(id) == earlier.victims.get(id)
@@ -249,6 +250,7 @@ pub spec fn Docket.adds_victim(self, earlier: Docket, victim: Victim) -> Bool {
 pub spec fn Docket.adds_defendant(self, earlier: Docket, defendant: Defendant) -> Bool {
   @debtors.get(defendant.id) is some(added)
     and added.name == defendant.name
+    and @name_of(:defendant(defendant.id)) == defendant.name
     and added.liabilities.is_empty()
     and identical(self, Docket { ..earlier, debtors: @debtors })
     and every id: DefendantId {

@@ -24,7 +24,9 @@ SPEC.md is silent on these. Each has the answer that the program uses today.
 4. Nobody is paid out of turn. Above all, an insurer gets nothing from a payer who still owes an
    individual.
 5. Money goes back to a payer only when they owe nothing more.
-6. No money is mailed twice, and a check never changes once it's issued.
+6. No money is mailed twice, and a check never changes once it's issued. No two have one number.
+7. After a check run, money is held only if it's under the minimum and its victim is still owed.
+8. The reports agree with the court's orders as they were recorded, and with each other.
 
 ## Other rules
 - Entries take effect in the order that they're recorded. The dates on payments and check runs are
@@ -32,5 +34,7 @@ SPEC.md is silent on these. Each has the answer that the program uses today.
 - Cases with the same date rank equally.
 - An odd cent goes to the share that lost most by rounding, or on a tie to the earlier order.
 - An overpayment stays a refund, even if the payer gets a new order before it's mailed.
-- A limit above the loss is accepted, and the loss is then the most that can be paid.
+- A limit above the loss is accepted, and the loss is then the most that can be paid. The
+  obligations report still gives the limit as ordered.
+- In a check run, the payee whose money has been held longest gets the first number.
 - Victims and defendants have separate ids. Someone who is both gets separate checks, with no offset.

@@ -93,27 +93,49 @@ It prints `check 1: 100.00 to Ann` and `check 2: 30.00 to Eve`. Each report abov
 
 ## What's proved and what's tested
 
-Proved, for every ledger, of the calls that return:
+Proved of the library, for every ledger:
 
-- No loss is overpaid, and what's mailed to a victim and held for them is never more than their losses.
-- No defendant pays more toward a loss than their limit, or anything without an order. A loss or a
-  limit never changes once it's recorded.
-- Each payment's shares add up to it exactly. Each share is held for, or mailed to, its loss's victim
-  or the payer, and what's received equals what's paid out, returned and held.
-- A payment reaches a debt only when the payer owes nothing that ranks before it, so an insurer gets
-  nothing from a payer who still owes an individual. Money is returned only when they owe nothing.
-- A check is the sum of its shares, each share is on at most one, and an issued check never changes.
-  A check run leaves nothing held that has reached the minimum.
-- A payment is refused only if its id is repeated, its payer is unknown or the total received would
-  overflow 64 bits of cents. No refusal changes anything.
+- **Records.** Each person, case, loss and order is recorded as it's given, and its terms never change.
+  An order with no limit is for the whole loss. A record or a payment is refused just when it's a
+  repeat, names something unknown or would take the total received past 64 bits of cents. No refusal
+  changes anything.
+- **Losses and limits.** No loss is overpaid, and what's mailed to a victim and held for them is never
+  more than their losses. No defendant pays more toward a loss than their limit, or anything without
+  an order.
+- **Every cent.** Each payment's shares add up to it exactly. Each share is held for, or mailed to, its
+  loss's victim or the payer, under their recorded name. What's received equals what's paid out,
+  returned and held.
+- **Turns.** A payment reaches a debt only when the payer owes nothing that comes before it, by the
+  kind of victim, then the case's date (unless cases are paid together), then the judge's priority.
+  So an insurer gets nothing from a payer who still owes an individual. Debts of equal standing get
+  the same fraction of what the payer owes on them, each to within a cent. Money is returned only
+  when the payer owes nothing.
+- **Holding.** A check run leaves money held just when it's under the minimum and is for a victim whom
+  someone still owes. It mails all the rest.
+- **Checks.** They're numbered from 1, with no number skipped or used twice. A check has its run's date
+  and never changes. A run returns just the checks that it issued.
+- **The lists.** `checks` has every check once, and each is the sum of the lines of `trail` that name
+  it. `held` has one row for each payee with unmailed shares, which is their sum. `obligations` has one
+  row for each order, with its case, its victim and its limit as ordered. What it calls paid and
+  remaining, what `losses` calls collected, and the totals in `summary` all match the money that moved.
+- **No crashes.** Posting an entry and making a report never panic, so no sum overflows and no lookup
+  misses. That doesn't cover running out of memory.
 
-Only tested, mostly against a slow model (src/model.tests) and by an audit of a large journal
-(test/large.sh):
+The proofs about values start at the records that `Ledger` takes and stop at those that it returns.
+The court's ranking is `comes_before` in src/priority.stet, which is the rule in NOTES.md. No proof can
+show that it's the one your court wants.
 
-- The rest of the ranking: businesses, the age of a case and the judge's priority.
-- That equal ranks share in proportion, and who gets an odd cent.
-- Which amounts under the minimum are held, and how checks are numbered.
-- The lists of checks, held money and obligations, reading the journal and writing CSV.
+Only tested, by examples, against a slow model that checks every cell of every report
+(src/model.tests), and by an audit of a large journal (test/large.sh):
 
-Overflow and lookups by id are checked at run time. A journal of 50,000 cases and 1.2 million payments
-takes about 6 seconds and up to 1 GB.
+- Who gets an odd cent.
+- Which payee gets which number within one check run, and the order of the rows in `held`,
+  `obligations` and `losses`.
+- Which reason a refusal gives.
+- The command: reading the journal, passing each entry to the ledger, writing CSV (which works out
+  what remains of each loss) and the exit codes.
+
+Checked at run time, as a record is made or read: an amount is positive, a minimum isn't negative, a
+priority is at least 1, a date is real and a name isn't blank.
+
+A journal of 50,000 cases and 1.2 million payments takes about 6 seconds and up to 1 GB.

@@ -40,7 +40,9 @@ command line or an unreadable file, and with 3 if the report can't be written.
 ## The journal
 
 Each line is a JSON object, as in demo/burglary.jsonl, and may only name ids from earlier lines.
-Amounts are numbers of dollars, in whole cents, and dates look like `"2026-03-31"`.
+Amounts are numbers of dollars, in whole cents, and dates look like `"2026-03-31"`. A name or an id
+needs a letter or a digit, and can't have a control character, such as a tab, a line break or a mark
+that changes the direction of text.
 
 | `type` | Fields |
 |-|-|
@@ -136,6 +138,6 @@ Only tested, by examples, against a slow model that checks every cell of every r
   what remains of each loss) and the exit codes.
 
 Checked at run time, as a record is made or read: an amount is positive, a minimum isn't negative, a
-priority is at least 1, a date is real and a name isn't blank.
+priority is at least 1, a date is real and a name or an id can be read.
 
 A journal of 50,000 cases and 1.2 million payments takes about 6 seconds and up to 1 GB.

@@ -78,18 +78,19 @@ test "a spreadsheet won't run a name as a formula" with scenarios {
 }
 
 test "a name or an id that can't be read on a report is refused" with scenarios {
-  (id, name, reason) = each(
-    ("zed", `\u200e`, `"name": needs a letter or a digit`),
-    ("zed", `\u3164`, `"name": needs a letter or a digit`),
-    ("zed", `\u0000`, `"name": needs a letter or a digit`),
-    ("zed", `Zed\u001b[1A\u001b[2K`, `"name": can't have a control character`),
-    ("zed", `Zed\n9,2026-04-30,refund,zed,Zed,999.00`, `"name": can't have a control character`),
-    ("zed", `Zed\u202e`, `"name": can't have a control character`),
-    ("", "Zed", `"id": needs a letter or a digit`),
-    (`zed\r`, "Zed", `"id": can't have a control character`),
+  (id, name, field) = each(
+    ("zed", `\u200e`, "name"),
+    ("zed", `\u3164`, "name"),
+    ("zed", `\u0000`, "name"),
+    ("zed", `Zed\u001b[1A\u001b[2K`, "name"),
+    ("zed", `Zed\n9,2026-04-30,refund,zed,Zed,999.00`, "name"),
+    ("zed", `Zed\u202e`, "name"),
+    ("", "Zed", "id"),
+    (`zed\r`, "Zed", "id"),
   )
   with_tool(() => {
     line = `{"type":"defendant","id":"` + id + `","name":"` + name + `"}`
+    reason = "\"{field}\": needs a letter or a digit, and no control characters"
     expect run_after("checks", [line])
       == CommandResult { exit_code: 1, stderr: "restitution: line 23: {reason}\n" }
   })

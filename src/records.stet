@@ -1,16 +1,37 @@
 // What a clerk records: the people, the court's orders and the money that comes in.
 import time
+import unicode
 import ./money { Amount, max_usd }
 import ./priority { Priority, VictimKind }
 
 pub type VictimId = distinct Text
+  where is_legible(it), "needs a letter or a digit, and no control characters"
+
 pub type DefendantId = distinct Text
+  where is_legible(it), "needs a letter or a digit, and no control characters"
+
 pub type CaseId = distinct Text
+  where is_legible(it), "needs a letter or a digit, and no control characters"
+
 pub type LossId = distinct Text
+  where is_legible(it), "needs a letter or a digit, and no control characters"
+
 pub type PaymentId = distinct Text
+  where is_legible(it), "needs a letter or a digit, and no control characters"
 
 // A check is made out to a name, so money is never held for someone who has none.
-pub type Name = Text where not it.is_blank(), "can't be blank"
+pub type Name = Text where is_legible(it), "needs a letter or a digit, and no control characters"
+
+// Someone has to read each name and id, on a check or in a report. A line break, a terminal's
+// escape or a change of direction could disguise the rest of its row.
+fn is_legible(text: Str) -> Bool {
+  text.chars.any(is_visible_letter_or_digit) and not text.chars.any(c => c.is_unsafe_to_print())
+}
+
+// A few letters, such as the Hangul filler, show nothing.
+fn is_visible_letter_or_digit(c: Char) -> Bool {
+  (unicode.is_letter(c) or unicode.is_digit(c)) and not unicode.is_default_ignorable(c)
+}
 
 pub data Victim { id: VictimId, name: Name, kind: VictimKind }
 pub data Defendant { id: DefendantId, name: Name }

@@ -62,14 +62,14 @@ check run was edited, and would then report checks that differ from those you ma
 
 ## The library
 
-src/ledger.stet is the entry point, and src/records.stet has what it takes. A call that's refused
-fails with a `Refusal`. This is demo/joint_loss.stet:
+To use it in another project, run `stet add THIS_FOLDER county/restitution` there, and import
+`county/restitution`. restitution.stet lists the types, and src/ledger.stet has the methods. A call
+that's refused fails with a `Refusal`. This is demo/joint_loss.stet:
 
 ```stet
 // Dan and Eve owe Ann 100.00 together, Eve only up to 40.00. Dan pays most of it first.
+import restitution { Case, Defendant, Ledger, Loss, Order, Payment, Victim }
 import time
-import /src/ledger { Ledger }
-import /src/records { Case, Defendant, Loss, Order, Payment, Victim }
 
 fn main() {
   date = time.Date { year: 2026, month: 3, day: 2 }

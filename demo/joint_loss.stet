@@ -1,6 +1,6 @@
 // Dan and Eve owe Ann 100.00 together, Eve only up to 40.00. Dan pays most of it first.
-import time
 import restitution { Case, Defendant, Ledger, Loss, Order, Payment, Victim }
+import time
 
 fn main() {
   date = time.Date { year: 2026, month: 3, day: 2 }

@@ -1,5 +1,5 @@
-// The library's entry point. A Ledger takes the court's orders and the payments, and gives checks,
-// remaining obligations and the trail between them. It does no input or output.
+// A Ledger takes the court's orders and the payments, and gives checks, remaining obligations and
+// the trail between them. It does no input or output.
 part guarantees
 
 import time
@@ -64,35 +64,35 @@ pub fn Ledger.new() -> Ledger {
   Ledger { docket: Docket.new(), trust: Trust.new() }
 }
 
-pub fn Ledger.add_victim(edit self, victim: Victim) {
+pub fn Ledger.add_victim(edit self, victim: Victim) fails Refusal {
   claim succeeds == not (old @docket).victims.has(victim.id)
   claim if succeeds { @docket.adds_victim(old @docket, victim) }
 
   @docket.add_victim(victim)
 }
 
-pub fn Ledger.add_defendant(edit self, defendant: Defendant) {
+pub fn Ledger.add_defendant(edit self, defendant: Defendant) fails Refusal {
   claim succeeds == not (old @docket).has_defendant(defendant.id)
   claim if succeeds { @docket.adds_defendant(old @docket, defendant) }
 
   @docket.add_defendant(defendant)
 }
 
-pub fn Ledger.add_case(edit self, case: Case) {
+pub fn Ledger.add_case(edit self, case: Case) fails Refusal {
   claim succeeds == not (old @docket).cases.has(case.id)
   claim if succeeds { @docket.adds_case(old @docket, case) }
 
   @docket.add_case(case)
 }
 
-pub fn Ledger.add_loss(edit self, loss: Loss) {
+pub fn Ledger.add_loss(edit self, loss: Loss) fails Refusal {
   claim succeeds == (old @docket).accepts_loss(loss)
   claim if succeeds { @docket.adds_loss(old @docket, loss) }
 
   @docket.add_loss(loss)
 }
 
-pub fn Ledger.add_order(edit self, order: Order) {
+pub fn Ledger.add_order(edit self, order: Order) fails Refusal {
   claim succeeds == (old @docket).accepts_order(order)
   claim if succeeds { @docket.adds_order(old @docket, order) }
 
@@ -107,7 +107,7 @@ pub fn Ledger.set_case_order(edit self, cases: CaseOrder) {
 }
 
 // Divides a payment under the court's priorities, holds each share for its payee, and returns them.
-pub fn Ledger.receive(edit self, payment: Payment) -> List<Share> {
+pub fn Ledger.receive(edit self, payment: Payment) -> List<Share> fails Refusal {
   claim succeeds
     == (not (old @payments).has(payment.id)
       and (old @docket).has_defendant(payment.payer)

@@ -118,6 +118,16 @@ test "a bad entry is reported by its line, and no report is printed" with scenar
   })
 }
 
+test "a misspelled field is reported by its own line" with scenarios {
+  with_tool(() => {
+    line = `{"type":"order","case":"CR-25-014","defendant":"eve","loss":"claim","limt":5}`
+    expect run_after("checks", [line]) == CommandResult {
+      exit_code: 1,
+      stderr: "restitution: line 23: limt isn't allowed here. Did you mean limit?\n",
+    }
+  })
+}
+
 fn order_line(case: Str, defendant: Str, loss: Str) -> Text {
   `{"type":"order","case":"` + case + `","defendant":"` + defendant + `","loss":"` + loss + `"}`
 }

@@ -128,6 +128,24 @@ test "a misspelled field is reported by its own line" with scenarios {
   })
 }
 
+test "wherever an entry is damaged, the message names that line and no other" (position: u16)
+    with scenarios {
+  var input = copy burglary
+  index = Int(position) % input.size
+  if input[index] == '\n' { return }
+  input[index] = each('x', '"', '\r', '0')
+  line_number = 1 + input[..index].count(byte => byte == '\n')
+
+  // A changed id is only missed by a later entry, so the damaged one comes last.
+  input.truncate(index + input[index..].find_or_end('\n'))
+  with_tool(() => {
+    run = run_command("checks", input: input)
+    if run.exit_code == 0 { return }
+    expect run.stderr.strip_prefix("restitution: line {line_number}: ") is some(reason)
+      and not reason.contains("line ")
+  })
+}
+
 fn order_line(case: Str, defendant: Str, loss: Str) -> Text {
   `{"type":"order","case":"` + case + `","defendant":"` + defendant + `","loss":"` + loss + `"}`
 }

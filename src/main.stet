@@ -27,7 +27,8 @@ fn replay(file: cli.File?) -> Ledger {
     line_number += 1
     if line.trim().is_empty() { return }
     journal.post(edit books, journal.parse(line)) catch e {
-      fail BadEntry { line_number, reason: "{e}" }
+      // The JSON reader sees one entry at a time, so to it every line is the first.
+      fail BadEntry { line_number, reason: "{e}".trim_prefix("line 1: ") }
     }
   })
 

@@ -111,7 +111,7 @@ pub fn Ledger.receive(edit self, payment: Payment) -> List<Share> fails Refusal 
   claim succeeds
     == (not (old @payments).has(payment.id)
       and (old @docket).has_defendant(payment.payer)
-      and old @received + payment.amount <= max_usd)
+      and (old @received).units + payment.amount.units <= Int.max_value())
   claim if succeeds {
     @payments.get(payment.id) == payment and @trust.shares() == (old @trust).shares() + result
   }

@@ -55,11 +55,11 @@ test "a payment is refused if it's repeated, from a stranger or too large to cou
   ledger.pay("R1", "eve", 1)
   expect ledger.pay("R1", "eve", 1) fails :duplicate_payment(_)
   expect ledger.pay("R2", "ann", 1) fails :unknown_defendant(_)
-  expect ledger.pay("R2", "eve", max_usd - 0.99) fails :total_too_large
+  expect ledger.pay("R2", "eve", 92_233_720_368_547_757.08) fails :total_too_large
   expect ledger.holding() == "Ann 1.00"
 
-  ledger.pay("R2", "eve", max_usd - 1)
-  expect ledger.holding() == "Ann 40.00, Eve {max_usd - 40}"
+  ledger.pay("R2", "eve", 92_233_720_368_547_757.07)
+  expect ledger.holding() == "Ann 40.00, Eve 92233720368547718.07"
 }
 
 fn Ledger.mail_from(edit self, minimum: Balance) -> Text {

@@ -31,6 +31,18 @@ pub fn post(edit books: Ledger, entry: Entry) {
   // No call that changes a ledger can stop halfway, with a payment credited but held for nobody.
   claim never panics
 
+  // No entry is dropped or altered on its way to the ledger, and no refusal is hidden.
+  claim succeeds == match entry {
+    :victim(given) => Ledger.add_victim(victim: given) returned _
+    :defendant(given) => Ledger.add_defendant(defendant: given) returned _
+    :case(given) => Ledger.add_case(case: given) returned _
+    :loss(given) => Ledger.add_loss(loss: given) returned _
+    :order(given) => Ledger.add_order(order: given) returned _
+    :policy(given) => Ledger.set_case_order(cases: given.cases) returned _
+    :payment(given) => Ledger.receive(payment: given) returned _
+    :check_run(given) => Ledger.issue_checks(date: given.date, minimum: given.minimum) returned _
+  }
+
   match entry {
     :victim(victim) => books.add_victim(victim)
     :defendant(defendant) => books.add_defendant(defendant)

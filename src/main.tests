@@ -150,6 +150,10 @@ fn order_line(case: Str, defendant: Str, loss: Str) -> Text {
   `{"type":"order","case":"` + case + `","defendant":"` + defendant + `","loss":"` + loss + `"}`
 }
 
+fn payment_line(payer: Str, amount: Str) -> Text {
+  `{"type":"payment","id":"R4","date":"2026-05-01","payer":"` + payer + `","amount":` + amount + "}"
+}
+
 test "a refusal names the record that's at fault" with scenarios {
   (line, reason) = each(
     (`{"type":"defendant","id":"dan","name":"D"}`, "defendant dan is already recorded"),
@@ -160,6 +164,12 @@ test "a refusal names the record that's at fault" with scenarios {
     (order_line("x", "eve", "claim"), "there's no case x"),
     (order_line("CR-25-014", "x", "claim"), "there's no defendant x"),
     (order_line("CR-25-014", "eve", "x"), "there's no loss x"),
+    (`{"type":"victim","id":"bo","name":"B","kind":"insurer"}`, "victim bo is already recorded"),
+    (payment_line("ann", "5"), "there's no defendant ann"),
+    (
+      payment_line("dan", "92233720368547758.07"),
+      "the payments would add up to more than 92233720368547758.07",
+    ),
   )
   with_tool(() => {
     expect run_after("checks", [line])

@@ -3,6 +3,20 @@
 ## Open questions
 SPEC.md is silent on these. Each has the answer that the program uses today.
 
+- **Should a refund be mailed to someone who owes money again?** It is. Say Dan overpays by 5.00, and
+  a new order for 900.00 is recorded before the check run. He's still mailed the 5.00, and owes all
+  900.00. A whole payment goes back in the same way if it's entered just ahead of its order. The
+  alternative is to apply an unmailed refund to the new order.
+- **Should rounding even out over many payments?** It doesn't. Each payment is rounded by itself, so
+  a very small debt can lose the odd cent every time. If debts of 50.00 and 250,000.00 rank equally,
+  then after 520 payments of 20.00 the small one has had nothing, where its exact part is 2.08. It
+  catches up only if the payments go on. The alternative is to carry fractions of a cent forward.
+- **Should the command notice an edited journal?** It can't, since it saves nothing. Correcting an
+  earlier payment silently changes the amounts, payees and numbers of checks that were mailed. The
+  alternative is for each check run to record its count and total, and for a replay to compare them.
+- **Are `R1`, `r1` and `R1 ` (with a space) one id?** No, ids match exactly. So a receipt or a loss
+  that's entered again in another spelling counts twice. The alternative is to refuse an id that
+  differs from an earlier one only in case, spaces or invisible characters.
 - **What are the court's priorities?** Individuals, then businesses, then insurers, across all of a
   payer's cases. Within a kind, the oldest case comes first, unless the court's policy is to pay
   cases together. Then comes the priority number on the order. Equals share in proportion to what
@@ -13,7 +27,8 @@ SPEC.md is silent on these. Each has the answer that the program uses today.
 - **Does a codefendant's payment count toward my limit?** No. It reduces the loss, and I owe the
   smaller of what's left of the loss and what's left of my limit. A limit is for one loss.
 - **Is a small last balance held for ever?** No. Once nobody owes a victim any more, what's held is
-  mailed even if it's under the minimum. So is a refund.
+  mailed even if it's under the minimum. So is a refund. But if a defendant just stops paying, it's
+  held until a check run has a low enough minimum. The alternative is a limit on how long it's held.
 - **What about a bounced payment, a lost check or an amended order?** The spec has none of them, and
   nothing that's recorded can be undone. They need the court's rule for money that's already mailed.
 
@@ -23,7 +38,7 @@ SPEC.md is silent on these. Each has the answer that the program uses today.
 3. Every cent received is paid out, held for a named recipient or returned, and the trail says which.
 4. Nobody is paid out of turn. Above all, an insurer gets nothing from a payer who still owes an
    individual.
-5. Money goes back to a payer only when they owe nothing more.
+5. Part of a payment becomes a refund only if the payer owes nothing more when it's recorded.
 6. No money is mailed twice, and a check never changes once it's issued. No two have one number.
 7. After a check run, money is held only if it's under the minimum and its victim is still owed.
 8. The reports agree with the court's orders as they were recorded, and with each other.
@@ -33,8 +48,10 @@ SPEC.md is silent on these. Each has the answer that the program uses today.
   only labels, so a receipt that's entered late never changes an earlier check.
 - Cases with the same date rank equally.
 - An odd cent goes to the share that lost most by rounding, or on a tie to the earlier order.
-- An overpayment stays a refund, even if the payer gets a new order before it's mailed.
 - A limit above the loss is accepted, and the loss is then the most that can be paid. The
   obligations report still gives the limit as ordered.
+- A limit of `null` is the same as none, so the order is for the whole loss.
+- A defendant has one order for a loss. A second is refused, even in another case.
+- In a report, a `'` is put before text that a spreadsheet would run as a formula, such as `=1+1`.
 - In a check run, the payee whose money has been held longest gets the first number.
 - Victims and defendants have separate ids. Someone who is both gets separate checks, with no offset.

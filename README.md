@@ -35,7 +35,7 @@ The command replays a journal, from a file or standard input, and prints one rep
 | `summary` | the totals received, paid out, returned and held |
 
 At a bad entry it names the line, prints no report and exits with 1. It exits with 2 for a wrong
-command line or an unreadable file, and with 3 if the report can't be written.
+command line or an unreadable file, and with 3 if the report can't be written (141 for a closed pipe).
 
 ## The journal
 
@@ -110,8 +110,9 @@ Proved of the library, for every ledger:
 - **Turns.** A payment reaches a debt only when the payer owes nothing that comes before it, by the
   kind of victim, then the case's date (unless cases are paid together), then the judge's priority.
   So an insurer gets nothing from a payer who still owes an individual. Debts of equal standing get
-  the same fraction of what the payer owes on them, each to within a cent. Money is returned only
-  when the payer owes nothing.
+  the same fraction of what the payer owes on them, each to within a cent. That's for one payment, and
+  the rounding can add up over many. Part of a payment becomes a refund only if the payer then owes
+  nothing. It's still mailed if they get a new order before the check run.
 - **Holding.** A check run leaves money held just when it's under the minimum and is for a victim whom
   someone still owes. It mails all the rest.
 - **Checks.** They're numbered from 1, with no number skipped or used twice. A check has its run's date
@@ -120,6 +121,8 @@ Proved of the library, for every ledger:
   it. `held` has one row for each payee with unmailed shares, which is their sum. `obligations` has one
   row for each order, with its case, its victim and its limit as ordered. What it calls paid and
   remaining, what `losses` calls collected, and the totals in `summary` all match the money that moved.
+- **Entries.** Once a journal's entry has been read, it's passed to the ledger unaltered, and posting
+  it fails just when the ledger refuses it.
 - **No crashes.** Posting an entry and making a report never panic, so no sum overflows and no lookup
   misses. That doesn't cover running out of memory.
 
@@ -134,10 +137,12 @@ Only tested, by examples, against a slow model that checks every cell of every r
 - Which payee gets which number within one check run, and the order of the rows in `held`,
   `obligations` and `losses`.
 - Which reason a refusal gives.
-- The command: reading the journal, passing each entry to the ledger, writing CSV (which works out
-  what remains of each loss) and the exit codes.
+- The command: reading the journal, stopping at a bad entry, writing CSV (which works out what
+  remains of each loss) and the exit codes. Also that posting an entry does nothing besides its call.
+- That another project can add the library and use it (test/library.sh).
 
 Checked at run time, as a record is made or read: an amount is positive, a minimum isn't negative, a
 priority is at least 1, a date is real and a name or an id can be read.
 
-A journal of 50,000 cases and 1.2 million payments takes about 6 seconds and up to 1 GB.
+A journal of 50,000 cases and 1.2 million payments takes about 6 seconds and up to 1 GB. Each
+check run looks at every payee with money held, so 2,500 runs over 50,000 of them take 13 seconds.

@@ -3,32 +3,12 @@
 ## Open questions
 SPEC.md is silent on these. Each has the answer that the program uses today.
 
-- **Should a refund be mailed to someone who owes money again?** It is. Say Dan overpays by 5.00, and
-  a new order for 900.00 is recorded before the check run. He's still mailed the 5.00, and owes all
-  900.00. A whole payment goes back in the same way if it's entered just ahead of its order. The
-  alternative is to apply an unmailed refund to the new order.
-- **Should rounding even out over many payments?** It doesn't. Each payment is rounded by itself, so
-  a very small debt can lose the odd cent every time. If debts of 50.00 and 250,000.00 rank equally,
-  then after 520 payments of 20.00 the small one has had nothing, where its exact part is 2.08. It
-  catches up only if the payments go on. The alternative is to carry fractions of a cent forward.
 - **Should the command notice an edited journal?** It can't, since it saves nothing. Correcting an
   earlier payment silently changes the amounts, payees and numbers of checks that were mailed. The
   alternative is for each check run to record its count and total, and for a replay to compare them.
 - **Are `R1`, `r1` and `R1 ` (with a space) one id?** No, ids match exactly. So a receipt or a loss
   that's entered again in another spelling counts twice. The alternative is to refuse an id that
   differs from an earlier one only in case, spaces or invisible characters.
-- **What are the court's priorities?** Individuals, then businesses, then insurers, across all of a
-  payer's cases. Within a kind, the oldest case comes first, unless the court's policy is to pay
-  cases together. Then comes the priority number on the order. Equals share in proportion to what
-  the payer still owes each.
-- **Does an insurer wait for an individual whom this payer doesn't owe?** No. A payer who has reached
-  their limit on an individual's loss goes on to pay the insurer, even while a codefendant still owes
-  that individual. Holding the money back would get the individual nothing.
-- **Does a codefendant's payment count toward my limit?** No. It reduces the loss, and I owe the
-  smaller of what's left of the loss and what's left of my limit. A limit is for one loss.
-- **Is a small last balance held for ever?** No. Once nobody owes a victim any more, what's held is
-  mailed even if it's under the minimum. So is a refund. But if a defendant just stops paying, it's
-  held until a check run has a low enough minimum. The alternative is a limit on how long it's held.
 - **What about a bounced payment, a lost check or an amended order?** The spec has none of them, and
   nothing that's recorded can be undone. They need the court's rule for money that's already mailed.
 
@@ -42,8 +22,26 @@ SPEC.md is silent on these. Each has the answer that the program uses today.
 6. No money is mailed twice, and a check never changes once it's issued. No two have one number.
 7. After a check run, money is held only if it's under the minimum and its victim is still owed.
 8. The reports agree with the court's orders as they were recorded, and with each other.
+9. Under the policy `apply`, no refund is mailed to someone who still owes. Money that's applied
+   obeys every loss, limit and turn, and the total received doesn't change.
 
 ## Other rules
+- The court's priorities are individuals, then businesses, then insurers, across all of a payer's
+  cases. Within a kind, the oldest case comes first, unless the court's policy is to pay cases
+  together. Then comes the priority number on the order. Equals share in proportion to what the
+  payer still owes each.
+- An insurer waits only for those whom this payer owes. A payer who has reached their limit on an
+  individual's loss goes on to pay the insurer, even while a codefendant still owes that individual.
+- A codefendant's payment doesn't count toward my limit. It reduces the loss, and I owe the smaller
+  of what's left of the loss and what's left of my limit. A limit is for one loss.
+- Each payment is rounded by itself, and no fraction of a cent is carried forward. So a very small
+  debt can lose the odd cent every time.
+- A refund is mailed even if it's under the minimum, and so is what's held for a victim whom nobody
+  owes any more. Any other small balance is held, with no time limit, until a check run has a low
+  enough minimum.
+- Under `apply`, a check run first takes each unmailed refund line of the trail, in order. It stays
+  if its payer owes nothing at that point. Otherwise it's divided as a payment would be at that
+  point, and its line gives way to new ones at the trail's end, which count as held from then.
 - Entries take effect in the order that they're recorded. The dates on payments and check runs are
   only labels, so a receipt that's entered late never changes an earlier check.
 - Cases with the same date rank equally.

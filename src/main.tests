@@ -53,6 +53,26 @@ test "the demo's reports" with scenarios {
   })
 }
 
+const confirmations: List<Text> = [
+  `{"type":"confirm","check":1,"date":"2026-03-31","purpose":"restitution",`
+    + `"payee":"ann","name":"Ann Alvarez","amount":500.00}`,
+  `{"type":"confirm","check":2,"date":"2026-03-31","purpose":"refund",`
+    + `"payee":"eve","name":"Eve Eng","amount":25.00}`,
+  `{"type":"confirm","check":3,"date":"2026-04-30","purpose":"restitution",`
+    + `"payee":"bo","name":"Bo Brandt","amount":120.00}`,
+]
+
+test "an edit that changes a confirmed check is refused" with scenarios {
+  edited = concat([burglary.replace("304.00", "340.00"), confirmations.join("\n")])
+  with_tool(() => {
+    expect run_command("checks", input: edited) == CommandResult {
+      exit_code: 1,
+      stderr: "restitution: line 25: check 3 isn't as confirmed: the journal now gives "
+        + "restitution of 40.00 to Bo Brandt (bo), dated 2026-04-30\n",
+    }
+  })
+}
+
 test "a new policy applies only to later payments" with scenarios {
   with_tool(() => {
     losses = run_after("losses", [

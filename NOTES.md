@@ -3,9 +3,6 @@
 ## Open questions
 SPEC.md is silent on these. Each has the answer that the program uses today.
 
-- **Should the command notice an edited journal?** It can't, since it saves nothing. Correcting an
-  earlier payment silently changes the amounts, payees and numbers of checks that were mailed. The
-  alternative is for each check run to record its count and total, and for a replay to compare them.
 - **Are `R1`, `r1` and `R1 ` (with a space) one id?** No, ids match exactly. So a receipt or a loss
   that's entered again in another spelling counts twice. The alternative is to refuse an id that
   differs from an earlier one only in case, spaces or invisible characters.
@@ -24,6 +21,7 @@ SPEC.md is silent on these. Each has the answer that the program uses today.
 8. The reports agree with the court's orders as they were recorded, and with each other.
 9. Under the policy `apply`, no refund is mailed to someone who still owes. Money that's applied
    obeys every loss, limit and turn, and the total received doesn't change.
+10. No journal is accepted in which a confirmed check differs from its confirmation.
 
 ## Other rules
 - The court's priorities are individuals, then businesses, then insurers, across all of a payer's
@@ -53,3 +51,4 @@ SPEC.md is silent on these. Each has the answer that the program uses today.
 - In a report, a `'` is put before text that a spreadsheet would run as a formula, such as `=1+1`.
 - In a check run, the payee whose money has been held longest gets the first number.
 - Victims and defendants have separate ids. Someone who is both gets separate checks, with no offset.
+- A `confirm` that no check could match, such as one for 0.00, is reported by its bad field.

@@ -54,6 +54,7 @@ that changes the direction of text.
 | `policy` | `cases`: `oldest_first` (the default) or `together`, for the payments that follow |
 | `payment` | `id`, `date`, `payer`, `amount` |
 | `check_run` | `date`, and the `minimum` that's worth mailing |
+| `confirm` | a check that you mailed: `check`, `date`, `purpose`, `payee`, `name` and `amount`, as in `checks` |
 
 Record a joint loss once, with an order for each person who owes it, even if their cases differ.
 

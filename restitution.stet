@@ -22,7 +22,7 @@ pub type Payment = records.Payment
 
 // The records that it returns.
 pub type Share = records.Share
-pub type Check = trust.Check
+pub type Check = records.Check
 pub type Payout = trust.Payout
 pub type Mailing = trust.Mailing
 pub type Obligation = docket.Obligation
@@ -39,6 +39,7 @@ pub type LossId = records.LossId
 pub type PaymentId = records.PaymentId
 pub type Name = records.Name
 pub type Payee = records.Payee
+pub type Purpose = records.Purpose
 pub type Usd = money.Usd
 pub type Amount = money.Amount
 pub type Balance = money.Balance

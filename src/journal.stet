@@ -3,9 +3,11 @@
 import json { Json }
 import time
 import ./ledger { Ledger }
-import ./money { Balance }
+import ./money { Amount, Balance }
 import ./priority { CaseOrder }
-import ./records { Case, Defendant, Loss, Order, Payment, Victim }
+import ./records {
+  Case, Check, Defendant, DefendantId, Loss, Name, Order, Payee, Payment, Purpose, Victim, VictimId,
+}
 
 // The policy and the minimum check are entries and not settings, so that a new value can't change
 // what a replay makes of earlier payments.
@@ -18,9 +20,32 @@ pub type Entry =
   | policy(Policy)
   | payment(Payment)
   | check_run(CheckRun)
+  | confirm(Confirmation)
 
 pub data Policy { cases: CaseOrder }
 pub data CheckRun { date: time.Date, minimum: Balance }
+
+// A check as the clerk mailed it, with the columns of the checks report.
+pub data Confirmation {
+  check: Int,
+  date: time.Date,
+  purpose: Purpose,
+  payee: Name,
+  name: Name,
+  amount: Amount,
+}
+
+fn Confirmation.as_check(self) -> Check {
+  claim result.number == @check and result.date == @date and result.amount == @amount
+  claim result.payee.purpose() == @purpose and result.payee.id() == @payee and result.name == @name
+
+  payee: Payee = match @purpose {
+    :restitution => :victim(VictimId(@payee))
+    :refund => :defendant(DefendantId(@payee))
+  }
+
+  Check { number: @check, date: @date, payee, name: @name, amount: @amount }
+}
 
 pub Entry is Json { tag = :member("type") }
 
@@ -41,6 +66,7 @@ pub fn post(edit books: Ledger, entry: Entry) {
     :policy(given) => Ledger.set_case_order(cases: given.cases) returned _
     :payment(given) => Ledger.receive(payment: given) returned _
     :check_run(given) => Ledger.issue_checks(date: given.date, minimum: given.minimum) returned _
+    :confirm(given) => Ledger.confirm(check: given.as_check()) returned _
   }
 
   match entry {
@@ -52,5 +78,6 @@ pub fn post(edit books: Ledger, entry: Entry) {
     :policy(policy) => books.set_case_order(policy.cases)
     :payment(payment) => _ = books.receive(payment)
     :check_run(run) => _ = books.issue_checks(run.date, run.minimum)
+    :confirm(confirmation) => books.confirm(confirmation.as_check())
   }
 }

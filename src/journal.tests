@@ -48,6 +48,22 @@ test "names, kinds, dates and minimums are checked" {
   }
 }
 
+test "a confirmation needs every field" {
+  var fields: List<Text> = [
+    `"check":3`,
+    `"date":"2026-04-30"`,
+    `"purpose":"refund"`,
+    `"payee":"bo"`,
+    `"name":"Bo"`,
+    `"amount":1`,
+  ]
+  expect parse(`{"type":"confirm",` + fields.join(",") + "}") is :confirm(_)
+
+  missing = fields.remove(each(0..6))
+  expect parse(`{"type":"confirm",` + fields.join(",") + "}") fails error
+    and missing.starts_with("\"{error.path}\"")
+}
+
 test "an entry that a program writes reads back" (entry: Entry) {
   expect parse(json.encode(entry)) == entry
 }

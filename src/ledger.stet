@@ -7,12 +7,12 @@ import ./docket { Docket, LossAccount, Obligation }
 import ./money { Balance, Usd, max_usd }
 import ./priority { CaseOrder }
 import ./records {
-  Case, Defendant, DefendantId, Loss, LossId, Name, Order, Payee, Payment, PaymentId, Refusal,
-  Share, Victim, VictimId,
+  Case, Check, Defendant, DefendantId, Loss, LossId, Name, Order, Payee, Payment, PaymentId,
+  Refusal, Share, Victim, VictimId,
 }
 import ./totals { allotted_to, collected_on, drawn_from, paid_on }
 import ./trust {
-  Check, Mailing, Payout, Trust, keeps_amounts, keeps_checks, mailed_to, mailed_to_defendants,
+  Mailing, Payout, Trust, keeps_amounts, keeps_checks, mailed_to, mailed_to_defendants,
   mailed_to_victims, payable_to, set_aside_for,
 }
 
@@ -22,6 +22,7 @@ pub type Ledger {
   trust: Trust,
   payments: Map<PaymentId, Payment> = Map(),
   received: Balance = 0,
+  confirmed: Set<Int> = Set(),  // The numbers of the checks that the clerk has confirmed.
 }
   // What the docket counts against each loss and limit is the money that went to that victim.
   claim @docket.agrees_with(@trust.shares())
@@ -38,6 +39,8 @@ pub type Ledger {
   claim @received == @payments.values().sum(payment => payment.amount)
   claim @received == @trust.payouts.sum(payout => payout.amount)
 
+  claim every number in @confirmed { 1 <= number <= @trust.last_check_number }
+
   claim every method {
     if fails { identical(self, old self) }
   }
@@ -48,6 +51,7 @@ pub type Ledger {
   claim every method except [set_case_order] { @case_order == old @case_order }
   claim every method except [receive] { identical(@payments, old @payments) }
   claim every method except [receive, issue_checks] { identical(@trust, old @trust) }
+  claim every method except [confirm] { identical(@confirmed, old @confirmed) }
   claim every method except [issue_checks] {
     @trust.last_check_number == old @trust.last_check_number
   }
@@ -193,6 +197,21 @@ fn expects_more(orders: Docket, payee: Payee) -> Bool {
     :victim(id) => orders.is_still_owed(id)
     :defendant(_) => false
   }
+}
+
+// Records that a check was mailed. It's refused unless the ledger has issued exactly that check.
+pub fn Ledger.confirm(edit self, check: Check) fails Refusal {
+  claim succeeds == (old @trust).has_check(check)
+  claim identical(self, Ledger { ..old self, confirmed: @confirmed })
+  claim if succeeds {
+    every number: Int {
+      @confirmed.has(number) == (number == check.number or (old @confirmed).has(number))
+    }
+  }
+
+  issued = @trust.find_check(check.number) else fail Refusal.unknown_check(check.number)
+  if issued != check { fail Refusal.different_check(issued) }
+  @confirmed.add(check.number)
 }
 
 // Lists every check so far, by number.

@@ -68,8 +68,65 @@ test "an edit that changes a confirmed check is refused" with scenarios {
     expect run_command("checks", input: edited) == CommandResult {
       exit_code: 1,
       stderr: "restitution: line 25: check 3 isn't as confirmed: the journal now gives "
-        + "restitution of 40.00 to Bo Brandt (bo), dated 2026-04-30\n",
+        + "restitution of 40.00 to Bo Brandt (bo), dated 2026-03-31\n",
     }
+  })
+}
+
+test "an edit that pays someone else the same amount is refused" with scenarios {
+  input = """
+    \{"type":"victim","id":"ann","name":"Ann Alvarez","kind":"individual"}
+    \{"type":"victim","id":"bo","name":"Bo Brandt","kind":"individual"}
+    \{"type":"defendant","id":"dan","name":"Dan Dole"}
+    \{"type":"defendant","id":"eve","name":"Eve Eng"}
+    \{"type":"case","id":"C1","date":"2026-01-05"}
+    \{"type":"loss","id":"door","victim":"ann","amount":100.00}
+    \{"type":"loss","id":"bike","victim":"bo","amount":100.00}
+    \{"type":"order","case":"C1","defendant":"dan","loss":"door"}
+    \{"type":"order","case":"C1","defendant":"eve","loss":"bike"}
+    \{"type":"payment","id":"R1","date":"2026-03-02","payer":"eve","amount":50.00}
+    \{"type":"check_run","date":"2026-03-31","minimum":10.00}
+    {confirmations[0].replace("500.00", "50.00")}
+    """
+  with_tool(() => {
+    expect run_command("summary", input: input) == CommandResult {
+      exit_code: 1,
+      stderr: "restitution: line 12: check 1 isn't as confirmed: the journal now gives "
+        + "restitution of 50.00 to Bo Brandt (bo), dated 2026-03-31\n",
+    }
+  })
+}
+
+test "a confirmation has to match in every field" with scenarios {
+  (was, now) = each(
+    ("04-30", "04-29"),
+    ("restitution", "refund"),
+    (`"bo"`, `"Bo"`),
+    ("Bo Brandt", "Bo Brandt "),
+    ("120.00", "120.01"),
+  )
+  with_tool(() => {
+    expect run_after("checks", [confirmations[2].replace(was, now)]) == CommandResult {
+      exit_code: 1,
+      stderr: "restitution: line 23: check 3 isn't as confirmed: the journal now gives "
+        + "restitution of 120.00 to Bo Brandt (bo), dated 2026-04-30\n",
+    }
+  })
+}
+
+test "a check that hasn't been issued can't be confirmed" with scenarios {
+  number = each(4, 0, -1, Int.min_value(), Int.max_value())
+  with_tool(() => {
+    expect run_after("checks", [confirmations[2].replace(":3,", ":{number},")])
+      == CommandResult { exit_code: 1, stderr: "restitution: line 23: there's no check {number}\n" }
+  })
+}
+
+test "a confirmation moves no money, and may be repeated" with scenarios {
+  report = each("checks", "held", "obligations", "losses", "trail", "summary")
+  with_tool(() => {
+    expect run_after(report, [confirmations[2], confirmations[0], confirmations[2]])
+      == run_after(report, [])
   })
 }
 

@@ -56,6 +56,23 @@ pub data Payment { id: PaymentId, date: time.Date, payer: DefendantId, amount: A
 // A defendant is a payee when they've paid too much.
 pub type Payee = victim(VictimId) | defendant(DefendantId)
 
+// What a payee is paid for, which tells a victim from a defendant who has the same id.
+pub type Purpose = restitution | refund
+
+pub fn Payee.purpose(self) -> Purpose {
+  match self {
+    :victim(_) => :restitution
+    :defendant(_) => :refund
+  }
+}
+
+pub fn Payee.id(self) -> Name {
+  match self {
+    :victim(id) => Text(id)
+    :defendant(id) => Text(id)
+  }
+}
+
 // The part of a payment that goes to one loss. With no loss, it's returned to the payer.
 pub data Share {
   payment: PaymentId,
@@ -64,6 +81,8 @@ pub data Share {
   payee: Payee,
   amount: Amount,
 }
+
+pub data Check { number: Int, date: time.Date, payee: Payee, name: Name, amount: Amount }
 
 // Why a record wasn't accepted. A refusal changes nothing.
 pub type Refusal =
@@ -77,6 +96,8 @@ pub type Refusal =
   | unknown_defendant(DefendantId)
   | unknown_case(CaseId)
   | unknown_loss(LossId)
+  | unknown_check(Int)
+  | different_check(Check)  // This is the check that the ledger has, and not the one it was given.
   | total_too_large
 
 pub Refusal is Shown {
@@ -92,6 +113,10 @@ pub Refusal is Shown {
       :unknown_defendant(id) => "there's no defendant {id}"
       :unknown_case(id) => "there's no case {id}"
       :unknown_loss(id) => "there's no loss {id}"
+      :unknown_check(number) => "there's no check {number}"
+      :different_check(check) =>
+        "check {check.number} isn't as confirmed: the journal now gives {check.payee.purpose()} "
+          + "of {check.amount} to {check.name} ({check.payee.id()}), dated {check.date}"
       :total_too_large => "the payments would add up to more than {max_usd}"
     }
   }

@@ -103,9 +103,4 @@ fn write_summary(edit sheet: csv.Writer, books: Ledger) {
 }
 
 // Returns what a payee is paid for, and their id.
-fn describe(payee: Payee) -> (Text, Text) {
-  match payee {
-    :victim(id) => ("restitution", Text(id))
-    :defendant(id) => ("refund", Text(id))
-  }
-}
+fn describe(payee: Payee) -> (Text, Text) { (payee.purpose().name, payee.id()) }

@@ -3,7 +3,7 @@ part trust_terms
 
 import time
 import ./money { Amount, Usd, max_usd }
-import ./records { Name, Payee, Share }
+import ./records { Check, Name, Payee, Share }
 import ./totals { allotted_to }
 
 // The money that's gathered for one check. It's held, and can grow, until it's mailed.
@@ -13,12 +13,11 @@ pub data Mailing { check_number: Int, date: time.Date }
 // A share, and the position of the payout that it joined.
 pub data Deposit { share: Share, payout: Size }
 
-pub data Check { number: Int, date: time.Date, payee: Payee, name: Name, amount: Amount }
-
 pub type Trust {
   pub readonly deposits: List<Deposit> = [],
   pub readonly payouts: List<Payout> = [],
   held: Map<Payee, Size> = Map(),  // The positions of the payouts that aren't mailed yet.
+  mailed: List<Size> = [],  // The positions of the others, in the order of their checks' numbers.
   pub readonly last_check_number: Int = 0,
 }
   // Each share is in one of its own payee's payouts, and a payout is just the sum of its shares.
@@ -45,6 +44,10 @@ pub type Trust {
     if payout.mailed is some(mailing) { 1 <= mailing.check_number <= @last_check_number }
   }
   claim has_distinct_numbers(@payouts)
+  claim @mailed.size == @last_check_number
+  claim every i, at in @mailed {
+    at < @payouts.size and @payouts[at].mailed?.check_number == i + 1
+  }
 
   // A check never changes once it's issued.
   claim every method { keeps_checks((old self).payouts, @payouts) }
@@ -135,6 +138,7 @@ pub fn Trust.issue_checks(
     mailing = Mailing { check_number: @last_check_number, date }
     payout.mailed = mailing
     checks.push(payout.check(mailing))
+    @mailed.push(at)
   }
 
   @held.retain((_, at) => @payouts[at].mailed is none)
@@ -149,6 +153,16 @@ fn Payout.check(self, mailing: Mailing) -> Check {
     name: @name,
     amount: @amount,
   }
+}
+
+pub fn Trust.find_check(self, number: Int) -> Check? {
+  claim (result is not none) == (1 <= number <= @last_check_number)
+  claim every check: Check {
+    (result == check) == (check.number == number and @has_check(check))
+  }
+
+  if not (1 <= number <= @mailed.size) { return none }
+  @payouts[@mailed[number - 1]].mailed_check()
 }
 
 // Lists every check so far, by number.

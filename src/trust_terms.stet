@@ -49,6 +49,10 @@ pub spec fn Trust.total(self) -> Usd { @payouts.sum(payout => payout.amount) }
 
 pub spec fn Trust.shares(self) -> [Share] { @deposits.map(deposit => deposit.share) }
 
+pub spec fn Trust.has_check(self, check: Check) -> Bool {
+  any payout in @payouts { carries(check, payout) }
+}
+
 // These are all the checks that were issued after a given number, in order, and each is just what
 // its payout says.
 pub spec fn Trust.has_issued(self, checks: [Check], after: Int) -> Bool {

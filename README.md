@@ -23,7 +23,8 @@ prints
 Eve reaches her limit and gets 25.00 back, which leaves Dan 300.00 of Ann's 500.00. Bo's 4.00 is too
 small for March's checks, so it goes out in April's. The insurer gets nothing until both are whole.
 
-The command replays a journal, from a file or standard input, and prints one report as CSV.
+The command replays a journal, from a file or standard input, and prints one report. All but
+`unconfirmed` are CSV.
 
 | Report | What it lists |
 |-|-|
@@ -33,6 +34,7 @@ The command replays a journal, from a file or standard input, and prints one rep
 | `losses` | what's collected on each loss, mailed or not, and what remains |
 | `trail` | each share of each payment, with its recipient and its check |
 | `summary` | the totals received, paid out, returned and held |
+| `unconfirmed` | a `confirm` entry for each check that has none yet, by number, with no heading |
 
 At a bad entry it names the line, prints no report and exits with 1. It exits with 2 for a wrong
 command line or an unreadable file, and with 3 if the report can't be written (141 for a closed pipe).
@@ -58,8 +60,24 @@ that changes the direction of text.
 
 Record a joint loss once, with an order for each person who owes it, even if their cases differ.
 
-**Only add to the end of a journal.** The command saves nothing, so it can't tell if a line before a
-check run was edited, and would then report checks that differ from those you mailed.
+### Confirming checks
+
+**Only add to the end of a journal, and confirm each run's checks as you mail them.** Add the
+`check_run`, mail the checks that `unconfirmed` lists, and append those same lines:
+
+    tmp/main unconfirmed journal.jsonl >> journal.jsonl
+
+The journal has to end with a line break first. Each line that's added looks like this:
+
+    {"type":"confirm","check":3,"date":"2026-04-30","purpose":"restitution","payee":"bo","name":"Bo Brandt","amount":120.00}
+
+It's a bad entry unless the lines before it issue exactly that check, and the message says what they
+give instead. So if an edit changes a confirmed check, the journal is refused until you undo it. A
+confirmation moves no money, and may be repeated.
+
+**An edit that changes no confirmed check still goes unnoticed,** since the command saves nothing. It
+may change what's held, who is credited with a payment, or a check that you haven't confirmed yet.
+Deleting a `confirm` line isn't noticed either, except that `unconfirmed` lists its check again.
 
 ## The library
 
@@ -92,7 +110,7 @@ fn main() {
 ```
 
 It prints `check 1: 100.00 to Ann` and `check 2: 30.00 to Eve`. Each report above is also a method of
-`Ledger` that returns records.
+`Ledger` that returns records, and `books.confirm(check)` confirms a check.
 
 ## What's proved and what's tested
 

@@ -52,6 +52,21 @@ pub Entry is Json { tag = :member("type") }
 // An unknown field is an error, since a misspelled "limit" would otherwise remove that limit.
 pub fn parse(line: [u8]) -> Entry { json.decode_strict<Entry>(line) }
 
+// Returns the entry that confirms a check, as a line of a journal without its line break.
+pub fn confirmation_line(check: Check) -> Text {
+  claim json.try_decode<Entry>(result) is some(:confirm(read_back))
+    and read_back.as_check() == check
+
+  json.encode(Entry.confirm(Confirmation {
+    check: check.number,
+    date: check.date,
+    purpose: check.payee.purpose(),
+    payee: check.payee.id(),
+    name: check.name,
+    amount: check.amount,
+  }))
+}
+
 pub fn post(edit books: Ledger, entry: Entry) {
   // No call that changes a ledger can stop halfway, with a payment credited but held for nobody.
   claim never panics

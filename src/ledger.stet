@@ -227,6 +227,13 @@ pub fn Ledger.checks(self) -> List<Check> {
   @trust.checks()
 }
 
+// Lists the checks that haven't been confirmed, by number.
+pub fn Ledger.unconfirmed(self) -> List<Check> {
+  claim result == @checks().filter(check => not @confirmed.has(check.number))
+
+  @checks().filter(check => not @confirmed.has(check.number))
+}
+
 // Lists every order, by defendant. Codefendants' remaining amounts overlap, so don't add them up.
 pub fn Ledger.obligations(self) -> List<Obligation> {
   claim @docket.is_listed_by(result)

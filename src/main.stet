@@ -9,9 +9,9 @@ import ./journal
 import ./ledger { Ledger }
 import ./reports { Report }
 
-// Replays a journal of restitution orders and payments, and prints a report as CSV.
+// Replays a journal of restitution orders and payments, and prints a report.
 data Options {
-  report: Report,      // checks, held, obligations, losses, trail or summary
+  report: Report,      // checks, held, obligations, losses, trail, summary or unconfirmed
   journal: cli.File?,  // one JSON entry on each line (default: standard input)
 }
 

@@ -130,6 +130,24 @@ test "a confirmation moves no money, and may be repeated" with scenarios {
   })
 }
 
+test "each check is listed as unconfirmed until it's confirmed" with scenarios {
+  with_tool(() => {
+    expect run_command("unconfirmed burglary") == prints(confirmations.join("\n"))
+    expect run_after("unconfirmed", [confirmations.join("\n")]) == CommandResult {}
+    expect run_after("unconfirmed", [
+      confirmations[1],
+      confirmations[1],
+      `{"type":"payment","id":"R-3","date":"2026-05-15","payer":"dan","amount":20.00}`,
+      `{"type":"check_run","date":"2026-05-31","minimum":10.00}`,
+    ])
+      == prints(
+        "{confirmations[0]}\n{confirmations[2]}\n"
+          + `{"type":"confirm","check":4,"date":"2026-05-31","purpose":"restitution",`
+          + `"payee":"mutual","name":"Prairie Mutual, Inc.","amount":26.50}`
+      )
+  })
+}
+
 test "a new policy applies only to later payments" with scenarios {
   with_tool(() => {
     losses = run_after("losses", [
@@ -270,5 +288,12 @@ test "a damaged journal is read or refused, and never panics" (position: u16, ne
     journal.post(edit books, journal.parse(line)) catch _ {}
   }
 
-  for report in Report.all { expect reports.render(books, report).ends_with("\n") }
+  for report in Report.all {
+    text = reports.render(books, report)
+    expect if report == :unconfirmed and books.checks().is_empty() {
+      text == ""
+    } else {
+      text.ends_with("\n")
+    }
+  }
 }

@@ -22,7 +22,7 @@ const defendant_count = 4
 
 data ModelLoss { victim: Int, cents: Int }
 data ModelOrder { case: Int, defendant: Int, loss: Int, limit: Int, priority: Int }
-data ModelCheck { number: Int, date: Text, name: Text, cents: Int }
+data ModelCheck { number: Int, date: Text, name: Text, cents: Int, is_confirmed: Bool = false }
 data Transfer { payment: Int, payer: Int, loss: Int?, name: Text, cents: Int, check: Int? = none }
 
 data Model {
@@ -158,6 +158,12 @@ fn Model.summary_row(self) -> Text {
   totals.map(dollars).join(",")
 }
 
+fn confirmation_fields(check: ModelCheck) -> Text {
+  name = check.name
+  payee = "'purpose':'{purpose(name)}','payee':'{name[1..]}','name':'{name}'"
+  "'check':{check.number},'date':'{check.date}',{payee},'amount':{dollars(check.cents)}"
+}
+
 fn Model.rows(self, report: Report) -> List<Text> {
   match report {
     :checks =>
@@ -167,6 +173,9 @@ fn Model.rows(self, report: Report) -> List<Text> {
     :losses => List.filled_by(@losses.size, id => @loss_row(id))
     :trail => @transfers.map(trail_row)
     :summary => [@summary_row()]
+    :unconfirmed => @checks
+      .filter(each => not each.is_confirmed)
+      .map(each => entry("confirm", confirmation_fields(each)))
   }
 }
 
@@ -174,8 +183,10 @@ fn Model.rows(self, report: Report) -> List<Text> {
 fn date_of_step(step: Int) -> Text { case_dates[step % case_dates.size] }
 
 // The fields are written with ' for ".
+fn entry(kind: Str, fields: Str) -> Text { "\{'type':'{kind}',{fields}}".replace("'", `"`) }
+
 fn Ledger.enter(edit self, kind: Str, fields: Str) {
-  journal.post(edit self, journal.parse("\{'type':'{kind}',{fields}}".replace("'", `"`)))
+  journal.post(edit self, journal.parse(entry(kind, fields)))
 }
 
 fn empty_county() -> Ledger {
@@ -223,7 +234,9 @@ fn add_random_order(
 
 fn expect_same(books: Ledger, model: Model) {
   for report in Report.all {
-    expect reports.render(books, report).lines()[1..].join("\n") == model.rows(report).join("\n")
+    headings = if report == :unconfirmed { 0 } else { 1 }
+    expect reports.render(books, report).lines()[headings..].join("\n")
+      == model.rows(report).join("\n")
   }
 }
 
@@ -231,9 +244,9 @@ test "the ledger agrees with the model" (seed: u64, is_pennies: Bool) {
   is_varied = each(false, true)
   scale = if is_pennies { 6 } else { 5000 }  // Tiny amounts make ties and exact payoffs common.
   var rng = random.new(seed), books = empty_county(), model = Model {}
-  for step in 0..60 {
+  for step in 0..65 {
     date = date_of_step(step)
-    match rng.below(12) {
+    match rng.below(13) {
       0..=1 => {
         (victim, cents) = (rng.below(victim_kinds.size), 1 + rng.below(3 * scale))
         id = model.losses.size
@@ -254,6 +267,11 @@ test "the ledger agrees with the model" (seed: u64, is_pennies: Bool) {
         books.enter("check_run", "'date':'{date}','minimum':{dollars(minimum)}")
         model.mail(date, minimum)
         expect_same(books, model)
+      }
+      11 => if model.checks.size > 0 {
+        at = rng.below(model.checks.size)
+        books.enter("confirm", confirmation_fields(model.checks[at]))
+        model.checks[at].is_confirmed = true
       }
       else => {
         model.cases = CaseOrder.all[rng.below(2)]

@@ -1,9 +1,10 @@
-// Writes what a ledger knows as CSV, for a clerk's spreadsheet.
+// Writes what a ledger knows as CSV, for a clerk's spreadsheet, or as lines for the journal.
 import csv
+import ./journal
 import ./ledger { Ledger }
 import ./records { Payee }
 
-pub type Report = checks | held | obligations | losses | trail | summary
+pub type Report = checks | held | obligations | losses | trail | summary | unconfirmed
 
 pub fn render(books: Ledger, report: Report) -> Text {
   claim never panics
@@ -16,6 +17,7 @@ pub fn render(books: Ledger, report: Report) -> Text {
     :losses => write_losses(edit sheet, books)
     :trail => write_trail(edit sheet, books)
     :summary => write_summary(edit sheet, books)
+    :unconfirmed => return confirmations(books)
   }
 
   sheet.take_text()
@@ -100,6 +102,13 @@ fn write_summary(edit sheet: csv.Writer, books: Ledger) {
   total = books.summary()
   sheet.write_row(["received", "paid_out", "returned", "held"])
   sheet.write_row(["{total.received}", "{total.paid_out}", "{total.returned}", "{total.held}"])
+}
+
+// These go back into the journal, so there's no heading, and no `'` before a name like a formula.
+fn confirmations(books: Ledger) -> Text {
+  var lines = ""
+  for check in books.unconfirmed() { lines.add("{journal.confirmation_line(check)}\n") }
+  lines
 }
 
 // Returns what a payee is paid for, and their id.

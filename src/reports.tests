@@ -34,10 +34,12 @@ fn leaves_a_mark(c: Char) -> Bool {
   unicode.is_printable(c) and c != ' ' and not unicode.is_default_ignorable(c)
 }
 
+const sheets = Report.all.filter(report => report != :unconfirmed)
+
 // If the text is accepted, each row of each report is one line, and each cell shows something.
 fn expect_legible(blank: Str, text: Str) {
   books = replay_with(blank, text) else return
-  for report in Report.all {
+  for report in sheets {
     sheet = render(books, report)
     rows = csv.rows(sheet, ',')
     expect sheet.lines().size == rows.size
@@ -81,5 +83,28 @@ test "a name or an id in any script reaches the reports as it was written" {
     "A \"B\" C",
   )
   books = replay_with(each(blanks), text) else panic("it's accepted")
-  expect Report.all.any(report => csv.rows(render(books, report), ',').any(row => row.has(text)))
+  expect sheets.any(report => csv.rows(render(books, report), ',').any(row => row.has(text)))
+}
+
+// If the text is accepted, the lines that confirm its two checks are too.
+fn expect_confirmable(blank: Str, text: Str) {
+  var books = replay_with(blank, text) else return
+  printed = render(books, :unconfirmed)
+  expect printed.lines().size == 2
+  for line in printed.lines() { journal.post(edit books, journal.parse(line)) }
+  expect render(books, :unconfirmed) == ""
+}
+
+test "the unconfirmed report reads back, whatever text a journal has" (text: Text) {
+  expect_confirmable(each(blanks), "{text}{each("", "a")}")
+}
+
+test "the unconfirmed report reads back a formula, quotes, spaces and unseen characters" {
+  blank = each(blanks)
+  for text in ["=1+1", "-7", "'a", `A "B" \n C\`, " a ", "Jose\u{301}", "李", "a\u{1f600}"] {
+    expect replay_with(blank, text) is not none
+    expect_confirmable(blank, text)
+  }
+
+  for c in unseen.chars { expect_confirmable(blank, "a{c}b") }
 }

@@ -105,3 +105,11 @@ awk -F, '
 
   END { expect(failed || !unlisted["loss"] && !unlisted["limit"] && summaries == 1, "row count") }
 ' facts.csv trail.csv losses.csv obligations.csv checks.csv held.csv summary.csv
+
+# Once every check is confirmed, deleting the first payment is noticed.
+"$PROGRAM" unconfirmed journal > confirmations
+[ "$(wc -l < confirmations)" -eq "$(($(wc -l < checks.csv) - 1))" ]
+cat journal confirmations | "$PROGRAM" unconfirmed > left
+[ ! -s left ]
+if grep -vF '"id":"R0-0"' journal | cat - confirmations | "$PROGRAM" summary 2> err; then exit 1; fi
+grep -q "isn't as confirmed" err

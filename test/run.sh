@@ -35,6 +35,14 @@ END
 expect_exit 0 "$PROGRAM" checks journal
 diff expected out
 
+# The clerk's routine, and then an edit that would have changed a mailed check.
+cp journal confirmed
+"$PROGRAM" unconfirmed confirmed >> confirmed
+expect_exit 0 "$PROGRAM" unconfirmed confirmed
+[ ! -s out ]
+sed 's/"amount":45/"amount":54/' confirmed | expect_exit 1 "$PROGRAM" checks
+expect_text err "line 9: check 2 isn't as confirmed: the journal now gives refund of 14.00 to Dan"
+
 cat journal journal | expect_exit 1 "$PROGRAM" checks
 expect_text err 'line 8: victim ann is already recorded'
 [ ! -s out ]

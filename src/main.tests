@@ -213,6 +213,19 @@ test "a bad entry is reported by its line, and no report is printed" with scenar
   })
 }
 
+test "a retyped receipt is refused, with its earlier spelling" with scenarios {
+  with_tool(() => {
+    expect run_after("checks", [
+      `{"type":"payment","id":"r3 ","date":"2026-04-15","payer":"dan","amount":122.50}`,
+      `{"type":"check_run","date":"2026-05-31","minimum":10.00}`,
+    ])
+      == CommandResult {
+        exit_code: 1,
+        stderr: "restitution: line 23: payment R3 is already recorded\n",
+      }
+  })
+}
+
 test "a misspelled field is reported by its own line" with scenarios {
   with_tool(() => {
     line = `{"type":"order","case":"CR-25-014","defendant":"eve","loss":"claim","limt":5}`

@@ -3,9 +3,6 @@
 ## Open questions
 SPEC.md is silent on these. Each has the answer that the program uses today.
 
-- **Are `R1`, `r1` and `R1 ` (with a space) one id?** No, ids match exactly. So a receipt or a loss
-  that's entered again in another spelling counts twice. The alternative is to refuse an id that
-  differs from an earlier one only in case, spaces or invisible characters.
 - **What about a bounced payment, a lost check or an amended order?** The spec has none of them, and
   nothing that's recorded can be undone. They need the court's rule for money that's already mailed.
 
@@ -22,6 +19,7 @@ SPEC.md is silent on these. Each has the answer that the program uses today.
 9. Under the policy `apply`, no refund is mailed to someone who still owes. Money that's applied
    obeys every loss, limit and turn, and the total received doesn't change.
 10. No journal is accepted in which a confirmed check differs from its confirmation.
+11. No two ids of one type differ only in letter case, white space or invisible characters.
 
 ## Other rules
 - The court's priorities are individuals, then businesses, then insurers, across all of a payer's
@@ -52,3 +50,6 @@ SPEC.md is silent on these. Each has the answer that the program uses today.
 - In a check run, the payee whose money has been held longest gets the first number.
 - Victims and defendants have separate ids. Someone who is both gets separate checks, with no offset.
 - A `confirm` that no check could match, such as one for 0.00, is reported by its bad field.
+- In an id, letter case is as Unicode's full case folding has it, so `ß`, `ss` and `SS` are alike. The
+  invisible characters are those that Unicode calls default ignorable. An accent that's typed as a
+  separate character makes a different id.

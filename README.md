@@ -60,6 +60,12 @@ that changes the direction of text.
 
 Record a joint loss once, with an order for each person who owes it, even if their cases differ.
 
+A new victim, defendant, case, loss or payment is refused if its id differs from an earlier one of
+that type only in letter case, white space or invisible characters, and the message gives the earlier
+spelling. So after `R3`, both `r3` and `R 3` are repeats, in an old journal too. Nothing else counts
+as a repeat: `R-3` and `R03` are new receipts, and would be paid out. Ids are printed, and must be
+referred to, exactly as they were recorded.
+
 ### Confirming checks
 
 **Only add to the end of a journal, and confirm each run's checks as you mail them.** Add the

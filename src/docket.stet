@@ -11,6 +11,7 @@ import ./records {
   Case, CaseId, Defendant, DefendantId, Loss, LossId, Name, Order, Payee, Payment, Refusal, Share,
   Victim, VictimId,
 }
+import ./spellings { id_key }
 import ./totals { collected_on, paid_on }
 
 pub data LossAccount { victim: Victim, amount: Amount, collected: Balance = 0 }
@@ -23,6 +24,12 @@ pub type Docket {
   pub readonly losses: Map<LossId, LossAccount> = Map(),
   debtors: Map<DefendantId, Debtor> = Map(),
   orders_by_victim: Map<VictimId, List<(DefendantId, LossId)>> = Map(),
+
+  // Each id as it was recorded, by its key.
+  victim_ids: Map<Text, VictimId> = Map(),
+  defendant_ids: Map<Text, DefendantId> = Map(),
+  case_ids: Map<Text, CaseId> = Map(),
+  loss_ids: Map<Text, LossId> = Map(),
 }
   claim every _, loss in @losses { loss.collected <= loss.amount }
   claim every _, debtor in @debtors {
@@ -48,6 +55,16 @@ pub type Docket {
     }
   }
 
+  // A key leads to the one id that has it, so no id is another one retyped.
+  claim every id, _ in @victims { @victim_ids.get(id_key(Str(id))) == id }
+  claim every id, _ in @debtors { @defendant_ids.get(id_key(Str(id))) == id }
+  claim every id, _ in @cases { @case_ids.get(id_key(Str(id))) == id }
+  claim every id, _ in @losses { @loss_ids.get(id_key(Str(id))) == id }
+  claim every key, id in @victim_ids { @victims.has(id) and id_key(Str(id)) == key }
+  claim every key, id in @defendant_ids { @debtors.has(id) and id_key(Str(id)) == key }
+  claim every key, id in @case_ids { @cases.has(id) and id_key(Str(id)) == key }
+  claim every key, id in @loss_ids { @losses.has(id) and id_key(Str(id)) == key }
+
   // Nothing changes a person, a case, a loss or an order once it's recorded.
   claim every method { @keeps_terms_of(old self) }
 
@@ -69,26 +86,32 @@ pub fn Docket.new() -> Docket {
 }
 
 pub fn Docket.add_victim(edit self, victim: Victim) {
-  claim succeeds == not (old @victims).has(victim.id)
+  claim succeeds == (old self).accepts_victim(victim)
   claim if succeeds { @adds_victim(old self, victim) }
 
-  if @victims.has(victim.id) { fail Refusal.duplicate_victim(victim.id) }
+  key = id_key(Str(victim.id))
+  if @victim_ids.get(key) is some(earlier) { fail Refusal.duplicate_victim(earlier) }
+  @victim_ids[key] = victim.id
   @victims[victim.id] = victim
 }
 
 pub fn Docket.add_defendant(edit self, defendant: Defendant) {
-  claim succeeds == not (old self).has_defendant(defendant.id)
+  claim succeeds == (old self).accepts_defendant(defendant)
   claim if succeeds { @adds_defendant(old self, defendant) }
 
-  if @debtors.has(defendant.id) { fail Refusal.duplicate_defendant(defendant.id) }
+  key = id_key(Str(defendant.id))
+  if @defendant_ids.get(key) is some(earlier) { fail Refusal.duplicate_defendant(earlier) }
+  @defendant_ids[key] = defendant.id
   @debtors[defendant.id] = Debtor { name: defendant.name }
 }
 
 pub fn Docket.add_case(edit self, case: Case) {
-  claim succeeds == not (old @cases).has(case.id)
+  claim succeeds == (old self).accepts_case(case)
   claim if succeeds { @adds_case(old self, case) }
 
-  if @cases.has(case.id) { fail Refusal.duplicate_case(case.id) }
+  key = id_key(Str(case.id))
+  if @case_ids.get(key) is some(earlier) { fail Refusal.duplicate_case(earlier) }
+  @case_ids[key] = case.id
   @cases[case.id] = case
 }
 
@@ -96,8 +119,10 @@ pub fn Docket.add_loss(edit self, loss: Loss) {
   claim succeeds == (old self).accepts_loss(loss)
   claim if succeeds { @adds_loss(old self, loss) }
 
-  if @losses.has(loss.id) { fail Refusal.duplicate_loss(loss.id) }
+  key = id_key(Str(loss.id))
+  if @loss_ids.get(key) is some(earlier) { fail Refusal.duplicate_loss(earlier) }
   victim = @victims.get(loss.victim) else fail Refusal.unknown_victim(loss.victim)
+  @loss_ids[key] = loss.id
   @losses[loss.id] = LossAccount { victim, amount: loss.amount }
 }
 

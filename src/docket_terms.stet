@@ -224,8 +224,20 @@ pub spec fn Docket.is_blank(self) -> Bool {
   @victims.is_empty() and @debtors.is_empty() and @cases.is_empty() and @losses.is_empty()
 }
 
+pub spec fn Docket.accepts_victim(self, victim: Victim) -> Bool {
+  every id, _ in @victims { id_key(Str(id)) != id_key(Str(victim.id)) }
+}
+
+pub spec fn Docket.accepts_defendant(self, defendant: Defendant) -> Bool {
+  every id, _ in @debtors { id_key(Str(id)) != id_key(Str(defendant.id)) }
+}
+
+pub spec fn Docket.accepts_case(self, case: Case) -> Bool {
+  every id, _ in @cases { id_key(Str(id)) != id_key(Str(case.id)) }
+}
+
 pub spec fn Docket.accepts_loss(self, loss: Loss) -> Bool {
-  @victims.has(loss.victim) and not @losses.has(loss.id)
+  @victims.has(loss.victim) and every id, _ in @losses { id_key(Str(id)) != id_key(Str(loss.id)) }
 }
 
 pub spec fn Docket.accepts_order(self, order: Order) -> Bool {
@@ -241,7 +253,7 @@ pub spec fn Docket.accepts_order(self, order: Order) -> Bool {
 pub spec fn Docket.adds_victim(self, earlier: Docket, victim: Victim) -> Bool {
   @victims.get(victim.id) == victim
     and @name_of(:victim(victim.id)) == victim.name
-    and identical(self, Docket { ..earlier, victims: @victims })
+    and identical(self, Docket { ..earlier, victims: @victims, victim_ids: @victim_ids })
     and every id: VictimId {
       id == victim.id or @victims.get(id) == earlier.victims.get(id)
     }
@@ -252,7 +264,7 @@ pub spec fn Docket.adds_defendant(self, earlier: Docket, defendant: Defendant) -
     and added.name == defendant.name
     and @name_of(:defendant(defendant.id)) == defendant.name
     and added.liabilities.is_empty()
-    and identical(self, Docket { ..earlier, debtors: @debtors })
+    and identical(self, Docket { ..earlier, debtors: @debtors, defendant_ids: @defendant_ids })
     and every id: DefendantId {
       id == defendant.id or identical(@debtors.get(id), earlier.debtors.get(id))
     }
@@ -260,7 +272,7 @@ pub spec fn Docket.adds_defendant(self, earlier: Docket, defendant: Defendant) -
 
 pub spec fn Docket.adds_case(self, earlier: Docket, case: Case) -> Bool {
   @cases.get(case.id) == case
-    and identical(self, Docket { ..earlier, cases: @cases })
+    and identical(self, Docket { ..earlier, cases: @cases, case_ids: @case_ids })
     and every id: CaseId { id == case.id or @cases.get(id) == earlier.cases.get(id) }
 }
 
@@ -270,7 +282,7 @@ pub spec fn Docket.adds_loss(self, earlier: Docket, loss: Loss) -> Bool {
     and added.collected == 0
     and added.victim.id == loss.victim
     and added.victim == @victims.get(loss.victim)
-    and identical(self, Docket { ..earlier, losses: @losses })
+    and identical(self, Docket { ..earlier, losses: @losses, loss_ids: @loss_ids })
     and every id: LossId { id == loss.id or @losses.get(id) == earlier.losses.get(id) }
 }
 

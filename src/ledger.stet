@@ -10,6 +10,7 @@ import ./records {
   Case, Check, Defendant, DefendantId, Loss, LossId, Name, Order, Payee, Payment, PaymentId,
   Refusal, Share, Victim, VictimId,
 }
+import ./spellings { id_key }
 import ./totals { allotted_to, collected_on, drawn_from, paid_on }
 import ./trust {
   Mailing, Payout, Trust, keeps_amounts, keeps_checks, mailed_to, mailed_to_defendants,
@@ -20,7 +21,7 @@ pub type Ledger {
   case_order: CaseOrder = :oldest_first,
   docket: Docket,
   trust: Trust,
-  payments: Map<PaymentId, Payment> = Map(),
+  payments: Map<Text, Payment> = Map(),  // By the keys of their ids.
   received: Balance = 0,
   confirmed: Set<Int> = Set(),  // The numbers of the checks that the clerk has confirmed.
 }
@@ -30,14 +31,17 @@ pub type Ledger {
 
   // A check is made out to its payee's own name, and a share is credited to whoever paid it.
   claim every payout in @trust.payouts { @docket.name_of(payout.payee) == payout.name }
-  claim every share in @trust.shares() { @payments.get(share.payment)?.payer == share.payer }
+  claim every share in @trust.shares() { @payment(share.payment)?.payer == share.payer }
 
   // Every cent of every payment is in a share, and so in a payout that's held or mailed.
   claim every id: PaymentId {
-    drawn_from(@trust.shares(), id) == (@payments.get(id)?.amount else 0)
+    drawn_from(@trust.shares(), id) == (@payment(id)?.amount else 0)
   }
   claim @received == @payments.values().sum(payment => payment.amount)
   claim @received == @trust.payouts.sum(payout => payout.amount)
+
+  // Each payment has its own key, so no receipt is another one retyped.
+  claim every key, payment in @payments { id_key(Str(payment.id)) == key }
 
   claim every number in @confirmed { 1 <= number <= @trust.last_check_number }
 
@@ -56,6 +60,12 @@ pub type Ledger {
     @trust.last_check_number == old @trust.last_check_number
   }
 
+// The payment that has exactly this id.
+spec fn Ledger.payment(self, id: PaymentId) -> Payment? {
+  payment = try @payments.get(id_key(Str(id)))
+  if payment.id == id { payment } else { none }
+}
+
 // Follows one share from its payment to its check. `mailed` is none while the share is held.
 pub data TrailLine { share: Share, received_on: time.Date, name: Name, mailed: Mailing? }
 
@@ -69,21 +79,21 @@ pub fn Ledger.new() -> Ledger {
 }
 
 pub fn Ledger.add_victim(edit self, victim: Victim) fails Refusal {
-  claim succeeds == not (old @docket).victims.has(victim.id)
+  claim succeeds == (old @docket).accepts_victim(victim)
   claim if succeeds { @docket.adds_victim(old @docket, victim) }
 
   @docket.add_victim(victim)
 }
 
 pub fn Ledger.add_defendant(edit self, defendant: Defendant) fails Refusal {
-  claim succeeds == not (old @docket).has_defendant(defendant.id)
+  claim succeeds == (old @docket).accepts_defendant(defendant)
   claim if succeeds { @docket.adds_defendant(old @docket, defendant) }
 
   @docket.add_defendant(defendant)
 }
 
 pub fn Ledger.add_case(edit self, case: Case) fails Refusal {
-  claim succeeds == not (old @docket).cases.has(case.id)
+  claim succeeds == (old @docket).accepts_case(case)
   claim if succeeds { @docket.adds_case(old @docket, case) }
 
   @docket.add_case(case)
@@ -113,16 +123,14 @@ pub fn Ledger.set_case_order(edit self, cases: CaseOrder) {
 // Divides a payment under the court's priorities, holds each share for its payee, and returns them.
 pub fn Ledger.receive(edit self, payment: Payment) -> List<Share> fails Refusal {
   claim succeeds
-    == (not (old @payments).has(payment.id)
+    == ((every _, earlier in old @payments { id_key(Str(earlier.id)) != id_key(Str(payment.id)) })
       and (old @docket).has_defendant(payment.payer)
       and (old @received).units + payment.amount.units <= Int.max_value())
   claim if succeeds {
-    @payments.get(payment.id) == payment and @trust.shares() == (old @trust).shares() + result
+    @payment(payment.id) == payment and @trust.shares() == (old @trust).shares() + result
   }
 
-  claim every id: PaymentId {
-    id == payment.id or @payments.get(id) == (old @payments).get(id)
-  }
+  claim every id: PaymentId { id == payment.id or @payment(id) == (old self).payment(id) }
 
   claim if succeeds { @docket.follows(old @docket, result) }
   claim if succeeds {
@@ -137,11 +145,12 @@ pub fn Ledger.receive(edit self, payment: Payment) -> List<Share> fails Refusal 
     (old @docket).is_pro_rata(payment.payer, result, @case_order)
   }
 
-  if @payments.has(payment.id) { fail Refusal.duplicate_payment(payment.id) }
+  key = id_key(Str(payment.id))
+  if @payments.get(key) is some(earlier) { fail Refusal.duplicate_payment(earlier.id) }
   if not @docket.has_defendant(payment.payer) { fail Refusal.unknown_defendant(payment.payer) }
   if payment.amount > max_usd - @received { fail Refusal.total_too_large }
 
-  @payments[payment.id] = payment
+  @payments[key] = payment
   @received += payment.amount
   shares = @docket.apply(payment, @case_order)
 
@@ -282,12 +291,12 @@ pub fn Ledger.trail(self) -> List<TrailLine> {
 
   claim every line in result {
     @docket.name_of(line.share.payee) == line.name
-      and @payments.get(line.share.payment)?.date == line.received_on
+      and @payment(line.share.payment)?.date == line.received_on
   }
 
   @trust.deposits.map(deposit => {
     payout = @trust.payouts[deposit.payout]
-    received_on = @payments[deposit.share.payment].date
+    received_on = @payments[id_key(Str(deposit.share.payment))].date
     TrailLine { share: deposit.share, received_on, name: payout.name, mailed: payout.mailed }
   })
 }

@@ -84,7 +84,8 @@ pub data Share {
 
 pub data Check { number: Int, date: time.Date, payee: Payee, name: Name, amount: Amount }
 
-// Why a record wasn't accepted. A refusal changes nothing.
+// Why a record wasn't accepted. A refusal changes nothing. A duplicate's id is spelled as it was
+// first recorded.
 pub type Refusal =
   | duplicate_victim(VictimId)
   | duplicate_defendant(DefendantId)

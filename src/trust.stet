@@ -19,6 +19,8 @@ pub type Trust {
   held: Map<Payee, Size> = Map(),  // The positions of the payouts that aren't mailed yet.
   mailed: List<Size> = [],  // The positions of the others, in the order of their checks' numbers.
   pub readonly last_check_number: Int = 0,
+  // The position of the first deposit since the last check run.
+  pub readonly recent_from: Size = 0,
 }
   // Each share is in one of its own payee's payouts, and a payout is just the sum of its shares.
   claim every deposit in @deposits {
@@ -28,6 +30,17 @@ pub type Trust {
   claim @payouts.sum(payout => payout.amount) == @deposits.sum(deposit => deposit.share.amount)
   claim every payee: Payee {
     set_aside_for(@payouts, payee) == allotted_to(@shares(), payee)
+  }
+
+  // Payouts are in the order of their first shares.
+  claim every i, deposit in @deposits {
+    deposit.payout == 0 or gathered(@deposits[..i], deposit.payout - 1) > 0
+  }
+
+  // What came in since the last check run is still held.
+  claim @recent_from <= @deposits.size
+  claim every i, deposit in @deposits {
+    i < @recent_from or @payouts.get(deposit.payout)?.mailed is none
   }
 
   // A check run sees all that's held, and nothing that has been mailed.
@@ -66,7 +79,7 @@ pub fn Trust.deposit(edit self, take share: Share, name: Name) {
     }
   }
 
-  claim @last_check_number == old @last_check_number
+  claim @last_check_number == old @last_check_number and @recent_from == old @recent_from
 
   if @held.get(share.payee) is some(at) {
     @payouts[at].amount += share.amount
@@ -79,13 +92,40 @@ pub fn Trust.deposit(edit self, take share: Share, name: Name) {
   }
 }
 
+// Takes back the shares that came in since the last check run, and returns them in order. The
+// account is left as that run left it, so a share that's deposited again is held from then.
+pub fn Trust.withdraw_recent(edit self) -> List<Share> {
+  claim @deposits == (old @deposits)[..old @recent_from]
+  claim @shares() + result == (old self).shares()
+  claim @is_cut_back_from(old self)
+
+  shares = @deposits[@recent_from..].map(deposit => deposit.share)
+  while @deposits.size > @recent_from { @withdraw_last() }
+  shares
+}
+
+fn Trust.withdraw_last(edit self) {
+  proved require @deposits.size > @recent_from
+  claim @deposits == (old @deposits)[..old @deposits.size - 1]
+  claim @is_cut_back_from(old self)
+
+  last = @deposits.pop() else panic("there's a recent deposit")
+  if @payouts[last.payout].amount > last.share.amount {
+    @payouts[last.payout].amount -= last.share.amount
+  } else {
+    // This share began its payout, which is therefore the last of the payouts and of those held.
+    @payouts.truncate(last.payout)
+    @held.swap_remove(last.share.payee)
+  }
+}
+
 // Mails each held payout that's due, the longest held first.
 pub fn Trust.issue_checks(
   edit self,
   date: time.Date,
   is_due: pure fn(Payee, Amount) -> Bool,
 ) -> List<Check> {
-  claim @deposits == old @deposits
+  claim @deposits == old @deposits and @recent_from == @deposits.size
   claim @has_issued(result, after: old @last_check_number)
   claim every check in result { check.date == date }
   claim every payee: Payee {
@@ -142,6 +182,7 @@ pub fn Trust.issue_checks(
   }
 
   @held.retain((_, at) => @payouts[at].mailed is none)
+  @recent_from = @deposits.size
   checks
 }
 

@@ -1,3 +1,5 @@
+import ./records { VictimId }
+
 const today = time.Date { year: 2026, month: 3, day: 1 }
 
 fn Trust.hold(edit self, payee: Payee, name: Name, amount: Amount) {
@@ -52,4 +54,28 @@ test "a victim and a defendant with the same id are paid apart" {
   trust.hold(:victim("7"), "Ann", 1)
   trust.hold(:defendant("7"), "Dan", 2)
   expect trust.mail_from(0) == "#1 Ann 1.00, #2 Dan 2.00"
+}
+
+test "withdrawing the recent shares leaves the account as the last check run left it" (
+  earlier: List<(u8, u8)>,
+  recent: List<(u8, u8)>,
+) {
+  var trust = Trust.new()
+  for (who, dollars) in earlier {
+    trust.hold(:victim(VictimId("V{who % 8}")), "V", Usd(1 + Int(dollars)))
+  }
+
+  _ = trust.mail_from(200)
+  var untouched = copy trust
+
+  for (who, dollars) in recent {
+    trust.hold(:victim(VictimId("V{who % 8}")), "V", Usd(1 + Int(dollars)))
+  }
+
+  shares = trust.deposits[earlier.size..].map(deposit => deposit.share)
+  expect trust.withdraw_recent() == shares
+  expect trust == untouched
+
+  // Those who are still held keep their places in line.
+  expect trust.issue_checks(today, (_, _) => true) == untouched.issue_checks(today, (_, _) => true)
 }

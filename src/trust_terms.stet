@@ -35,14 +35,23 @@ pub spec fn payable_to(checks: [Check], payee: Payee) -> Usd {
 }
 
 pub spec fn keeps_checks(earlier: [Payout], later: [Payout]) -> Bool {
-  earlier.size <= later.size
-    and every at, payout in earlier { payout.mailed is none or later[at] == payout }
+  every at, payout in earlier { payout.mailed is none or later.get(at) == payout }
 }
 
 // The payouts differ at most in what has been mailed.
 pub spec fn keeps_amounts(earlier: [Payout], later: [Payout]) -> Bool {
   earlier.size == later.size
     and every at, was in earlier { later[at] == Payout { ..was, mailed: later[at].mailed } }
+}
+
+// Some payouts may be smaller or gone, but none is added, mailed or made out to someone else.
+pub spec fn Trust.is_cut_back_from(self, earlier: Trust) -> Bool {
+  @last_check_number == earlier.last_check_number
+    and @recent_from == earlier.recent_from
+    and @payouts.size <= earlier.payouts.size
+    and every at, payout in @payouts {
+      payout == Payout { ..earlier.payouts[at], amount: payout.amount }
+    }
 }
 
 pub spec fn Trust.total(self) -> Usd { @payouts.sum(payout => payout.amount) }

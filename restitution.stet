@@ -46,3 +46,4 @@ pub type Balance = money.Balance
 pub type VictimKind = priority.VictimKind
 pub type Priority = priority.Priority
 pub type CaseOrder = priority.CaseOrder
+pub type RefundPolicy = priority.RefundPolicy

@@ -280,6 +280,13 @@ fn still_owed(liability: Liability, loss: LossAccount) -> Usd {
   min(liability.limit - liability.paid, loss.amount - loss.collected)
 }
 
+pub fn Docket.still_owes(self, payer: DefendantId) -> Bool {
+  proved require @has_defendant(payer)
+  claim result == not @owes_nothing(payer)
+
+  @debtors[payer].liabilities.any((id, liability) => still_owed(liability, @losses[id]) > 0)
+}
+
 // This may be false before a victim is whole, if everyone who was ordered has reached their limit.
 pub fn Docket.is_still_owed(self, victim: VictimId) -> Bool {
   claim result == @anyone_owes(victim)

@@ -13,6 +13,10 @@ pub spec fn Docket.owes(self, defendant: DefendantId, id: LossId) -> Usd {
   min(liability.limit - liability.paid, loss.amount - loss.collected)
 }
 
+pub spec fn Docket.owes_nothing(self, defendant: DefendantId) -> Bool {
+  every id: LossId { @owes(defendant, id) == 0 }
+}
+
 pub spec fn Docket.anyone_owes(self, victim: VictimId) -> Bool {
   any defendant: DefendantId {
     any id: LossId {

@@ -5,7 +5,7 @@ part guarantees
 import time
 import ./docket { Docket, LossAccount, Obligation }
 import ./money { Balance, Usd, max_usd }
-import ./priority { CaseOrder }
+import ./priority { CaseOrder, RefundPolicy }
 import ./records {
   Case, Check, Defendant, DefendantId, Loss, LossId, Name, Order, Payee, Payment, PaymentId,
   Refusal, Share, Victim, VictimId,
@@ -19,6 +19,7 @@ import ./trust {
 
 pub type Ledger {
   case_order: CaseOrder = :oldest_first,
+  refund_policy: RefundPolicy = :mail,
   docket: Docket,
   trust: Trust,
   payments: Map<Text, Payment> = Map(),  // By the keys of their ids.
@@ -43,6 +44,13 @@ pub type Ledger {
   // Each payment has its own key, so no receipt is another one retyped.
   claim every key, payment in @payments { id_key(Str(payment.id)) == key }
 
+  // No refund waits through a check run.
+  claim every i, deposit in @trust.deposits {
+    if i < @trust.recent_from and deposit.share.loss is none {
+      @trust.payouts.get(deposit.payout)?.mailed is not none
+    }
+  }
+
   claim every number in @confirmed { 1 <= number <= @trust.last_check_number }
 
   claim every method {
@@ -53,8 +61,9 @@ pub type Ledger {
 
   // Only the court changes its policy, and only a payment or a check run moves money.
   claim every method except [set_case_order] { @case_order == old @case_order }
+  claim every method except [set_refund_policy] { @refund_policy == old @refund_policy }
   claim every method except [receive] { identical(@payments, old @payments) }
-  claim every method except [receive, issue_checks] { identical(@trust, old @trust) }
+  claim every method except [receive, issue_checks, apply_refunds] { identical(@trust, old @trust) }
   claim every method except [confirm] { identical(@confirmed, old @confirmed) }
   claim every method except [issue_checks] {
     @trust.last_check_number == old @trust.last_check_number
@@ -74,6 +83,7 @@ pub data Summary { received: Usd, paid_out: Usd, returned: Usd, held: Usd }
 
 pub fn Ledger.new() -> Ledger {
   claim result.docket.is_blank() and result.received == 0 and result.case_order == :oldest_first
+  claim result.refund_policy == :mail and result.confirmed.is_empty()
 
   Ledger { docket: Docket.new(), trust: Trust.new() }
 }
@@ -120,6 +130,13 @@ pub fn Ledger.set_case_order(edit self, cases: CaseOrder) {
   @case_order = cases
 }
 
+// This applies to later check runs. Until it's called, refunds are mailed.
+pub fn Ledger.set_refund_policy(edit self, refunds: RefundPolicy) {
+  claim identical(self, Ledger { ..old self, refund_policy: refunds })
+
+  @refund_policy = refunds
+}
+
 // Divides a payment under the court's priorities, holds each share for its payee, and returns them.
 pub fn Ledger.receive(edit self, payment: Payment) -> List<Share> fails Refusal {
   claim succeeds
@@ -157,22 +174,34 @@ pub fn Ledger.receive(edit self, payment: Payment) -> List<Share> fails Refusal 
   // Without this, the proof that each payment is used up takes a long search.
   proof totals.draw_on_one_payment(@trust.shares(), shares, payment.id)
 
-  for at, share in shares {
-    invariant @trust.shares() == (old @trust).shares() + shares[..at]
-    invariant @trust.total() + shares[at..].sum(each => each.amount) == @received
-    invariant every payout in @trust.payouts { @docket.name_of(payout.payee) == payout.name }
-
-    name = @docket.name_of(share.payee) else panic("a share is for someone on the docket")
-    @trust.deposit(share, name)
-  }
-
+  hold(edit @trust, @docket, shares)
   shares
+}
+
+// Holds each share for its payee, under their recorded name.
+fn hold(edit account: Trust, orders: Docket, shares: [Share]) {
+  proved require account.total() + shares.sum(share => share.amount) <= max_usd
+  proved require every share in shares { orders.name_of(share.payee) is not none }
+  proved require every payout in account.payouts { orders.name_of(payout.payee) == payout.name }
+  claim account.shares() == (old account).shares() + shares
+  claim every payout in account.payouts { orders.name_of(payout.payee) == payout.name }
+  claim account.is_added_to(old account)
+
+  for at, share in shares {
+    invariant account.shares() == (old account).shares() + shares[..at]
+    invariant account.total() + shares[at..].sum(each => each.amount) <= max_usd
+    invariant every payout in account.payouts { orders.name_of(payout.payee) == payout.name }
+    invariant account.is_added_to(old account)
+
+    name = orders.name_of(share.payee) else panic("a share is for someone on the docket")
+    account.deposit(share, name)
+  }
 }
 
 // Mails one check to each payee for whom at least the minimum is held. A refund, or the last of
 // what a victim is owed, is mailed whatever its size, since it would otherwise be held for ever.
+// Under the policy `apply`, waiting refunds first go toward what their payers now owe.
 pub fn Ledger.issue_checks(edit self, date: time.Date, minimum: Balance) -> List<Check> {
-  claim identical(@docket, old @docket) and @trust.deposits == old @trust.deposits
   claim @trust.has_issued(result, after: old @trust.last_check_number)
   claim every check in result { check.date == date }
   claim every payee: Payee {
@@ -180,22 +209,76 @@ pub fn Ledger.issue_checks(edit self, date: time.Date, minimum: Balance) -> List
       == mailed_to((old @trust).payouts, payee) + payable_to(result, payee)
   }
 
-  claim every payout in @trust.payouts { payout.mailed is not none or payout.amount < minimum }
-
   // Money stays held just when it's under the minimum and is for a victim whom someone still owes.
-  claim keeps_amounts((old @trust).payouts, @trust.payouts)
-  claim every at, was in (old @trust).payouts {
-    (@trust.payouts[at].mailed is none)
-      == (was.mailed is none
-        and was.amount < minimum
-        and was.payee is :victim(id)
-        and @docket.anyone_owes(id))
+  claim every payout in @trust.payouts {
+    payout.mailed is not none or @must_wait(payout.payee, payout.amount, minimum)
   }
 
+  claim every check in result { not @must_wait(check.payee, check.amount, minimum) }
+
+  // Under `mail`, no money changes hands except by those checks.
+  claim if @refund_policy == :mail {
+    identical(@docket, old @docket)
+      and @trust.deposits == old @trust.deposits
+      and keeps_amounts((old @trust).payouts, @trust.payouts)
+  }
+
+  // Under `apply`, no refund is mailed to someone who still owes.
+  claim if @refund_policy == :apply {
+    every check in result {
+      if check.payee is :defendant(payer) { @docket.owes_nothing(payer) }
+    }
+  }
+
+  claim @applies_only_refunds_of(old self)
+
+  if @refund_policy == :apply { @apply_refunds() }
   @trust.issue_checks(
     date,
     (payee, amount) => amount >= minimum or not expects_more(@docket, payee),
   )
+}
+
+spec fn Ledger.must_wait(self, payee: Payee, amount: Usd, minimum: Usd) -> Bool {
+  amount < minimum and payee is :victim(id) and @docket.anyone_owes(id)
+}
+
+// The trail keeps its mailed lines in their places, and every other line too, unless it's a refund
+// to someone who owed money. Each new line is in its turn.
+spec fn Ledger.applies_only_refunds_of(self, earlier: Ledger) -> Bool {
+  keeps_mailed = every i, deposit in earlier.trust.deposits {
+    earlier.trust.payouts.get(deposit.payout)?.mailed is none or @trust.deposits.get(i) == deposit
+  }
+
+  keeps_others = every share in earlier.trust.shares() {
+    @trust.shares().has(share)
+      or (share.loss is none and not earlier.docket.owes_nothing(share.payer))
+  }
+
+  keeps_mailed and keeps_others and every share in @trust.shares() {
+    earlier.trust.shares().has(share) or @docket.is_in_turn(share, @case_order)
+  }
+}
+
+// Divides each waiting refund whose payer owes money, as a payment of that amount would be. Its new
+// shares go to the end of the trail. Each check run mails every refund, so none is older than that.
+fn Ledger.apply_refunds(edit self) {
+  claim @applies_only_refunds_of(old self)
+  claim every share in @trust.shares()[@trust.recent_from..] {
+    if share.loss is none { @docket.owes_nothing(share.payer) }
+  }
+
+  var kept = List<Share>(), added = List<Share>()
+  for share in @trust.withdraw_recent() {
+    if share.loss is none and @docket.still_owes(share.payer) {
+      source = @payments[id_key(Str(share.payment))]
+      added.append(@docket.apply(Payment { ..source, amount: share.amount }, @case_order))
+    } else {
+      kept.push(share)
+    }
+  }
+
+  hold(edit @trust, @docket, kept + added)
 }
 
 fn expects_more(orders: Docket, payee: Payee) -> Bool {
@@ -282,7 +365,7 @@ pub fn Ledger.losses(self) -> read Map<LossId, LossAccount> {
   @docket.losses
 }
 
-// Lists every share of every payment, in the order received.
+// Lists every share of every payment, in the order that they were set aside.
 pub fn Ledger.trail(self) -> List<TrailLine> {
   claim result.map(line => line.share) == @trust.shares()
   claim every i, deposit in @trust.deposits {

@@ -119,3 +119,68 @@ test "the trail and the summary say where every cent is" {
     == "R1 Ann 40.00, R1 Eve 5.00, R2 Bo 2.00, R2 Ann 60.00"
   expect trail.map(line => line.mailed?.check_number) == [1, 2, none, 1]
 }
+
+fn Ledger.traced(self) -> Text {
+  @trail().map(line => "{line.share.payment} {line.name} {line.share.amount}").join(", ")
+}
+
+// Eve has paid 45.00, of which 5.00 is waiting to go back, and then she's ordered to repay the
+// bike.
+fn refund_then_order(limit: Amount) -> Ledger {
+  var ledger = county()
+  ledger.pay("R1", "eve", 45)
+  ledger.add_order(Order { case: "eve's", defendant: "eve", loss: "bike", limit })
+  ledger
+}
+
+test "a waiting refund is mailed, unless the policy is to apply it" {
+  var ledger = refund_then_order(limit: 100)
+  if each(false, true) {
+    ledger.set_refund_policy(:apply)
+    ledger.set_refund_policy(:mail)
+  }
+
+  expect ledger.mail_from(10) == "Ann 40.00, Eve 5.00"
+
+  // Once it's mailed, it's too late.
+  ledger.set_refund_policy(:apply)
+  expect ledger.mail_from(0) == "" and ledger.traced() == "R1 Ann 40.00, R1 Eve 5.00"
+}
+
+test "a refund that's applied is held or mailed like any other money" {
+  var ledger = refund_then_order(limit: 100)
+  ledger.set_refund_policy(:apply)
+  expect ledger.holding() == "Ann 40.00, Eve 5.00"
+  expect ledger.mail_from(10) == "Ann 40.00" and ledger.holding() == "Bo 5.00"
+  expect ledger.summary() == Summary { received: 45, paid_out: 40, returned: 0, held: 5 }
+}
+
+test "a refund is applied up to the payer's limit, and the rest goes back" {
+  var ledger = refund_then_order(limit: 4.99)
+  ledger.set_refund_policy(:apply)
+  expect ledger.mail_from(0) == "Ann 40.00, Bo 4.99, Eve 0.01"
+}
+
+test "a refund that stays is held from its own line, and not from one that was applied" {
+  var ledger = county()
+  ledger.add_defendant(Defendant { id: "fay", name: "Fay" })
+  ledger.set_refund_policy(:apply)
+  ledger.pay("R1", "fay", 3)
+  ledger.pay("R2", "dan", 7)
+  ledger.pay("R3", "fay", 4)
+  ledger.add_order(Order { case: "recent", defendant: "fay", loss: "bike", limit: 3 })
+  expect ledger.mail_from(0) == "Ann 7.00, Fay 4.00, Bo 3.00"
+  expect ledger.traced() == "R2 Ann 7.00, R3 Fay 4.00, R1 Bo 3.00"
+}
+
+test "a refund stays if a codefendant's refund has just cleared the debt" {
+  var ledger = county()
+  ledger.set_refund_policy(:apply)
+  ledger.pay("R1", "eve", 45)
+  ledger.pay("R2", "dan", 362)
+  ledger.add_loss(Loss { id: "window", victim: "bo", amount: 5 })
+  ledger.add_order(Order { case: "recent", defendant: "dan", loss: "window" })
+  ledger.add_order(Order { case: "recent", defendant: "eve", loss: "window" })
+  expect ledger.mail_from(10) == "Ann 100.00, Bo 305.00, Dan 2.00"
+  expect ledger.traced() == "R1 Ann 40.00, R2 Bo 300.00, R2 Ann 60.00, R2 Dan 2.00, R1 Bo 5.00"
+}

@@ -10,6 +10,9 @@ pub table VictimKind | place_in_line: Int {
 // How the court orders the cases of a payer who has several.
 pub type CaseOrder = oldest_first | together
 
+// What a check run does with a waiting refund whose payer owes money again.
+pub type RefundPolicy = mail | apply
+
 // The place that a judge gives to one order. 1 is paid first.
 pub type Priority = Int where it >= 1
 

@@ -54,6 +54,14 @@ pub spec fn Trust.is_cut_back_from(self, earlier: Trust) -> Bool {
     }
 }
 
+// There may be more deposits, but nothing else has been mailed.
+pub spec fn Trust.is_added_to(self, earlier: Trust) -> Bool {
+  @last_check_number == earlier.last_check_number
+    and @recent_from == earlier.recent_from
+    and @deposits.starts_with(earlier.deposits)
+    and keeps_checks(earlier.payouts, @payouts)
+}
+
 pub spec fn Trust.total(self) -> Usd { @payouts.sum(payout => payout.amount) }
 
 pub spec fn Trust.shares(self) -> [Share] { @deposits.map(deposit => deposit.share) }

@@ -53,3 +53,4 @@ SPEC.md is silent on these. Each has the answer that the program uses today.
 - In an id, letter case is as Unicode's full case folding has it, so `ß`, `ss` and `SS` are alike. The
   invisible characters are those that Unicode calls default ignorable. An accent that's typed as a
   separate character makes a different id.
+- In a `policy`, a field that's `null` is the same as one that's left out.

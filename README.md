@@ -53,7 +53,7 @@ that changes the direction of text.
 | `case` | `id`, and the `date` that restitution was ordered |
 | `loss` | `id`, `victim`, `amount` |
 | `order` | `case`, `defendant`, `loss`, and optionally a `limit` (the whole loss) and a `priority` (1, the first) |
-| `policy` | `cases`: `oldest_first` (the default) or `together`, for the payments that follow |
+| `policy` | `cases`: `oldest_first` (the default) or `together`, for the money that's divided from then on. `refunds`: `mail` (the default) or `apply`, for the check runs that follow. Give either or both, and the other stays as it was |
 | `payment` | `id`, `date`, `payer`, `amount` |
 | `check_run` | `date`, and the `minimum` that's worth mailing |
 | `confirm` | a check that you mailed: `check`, `date`, `purpose`, `payee`, `name` and `amount`, as in `checks` |
@@ -65,6 +65,15 @@ that type only in letter case, white space or invisible characters, and the mess
 spelling. So after `R3`, both `r3` and `R 3` are repeats, in an old journal too. Nothing else counts
 as a repeat: `R-3` and `R03` are new receipts, and would be paid out. Ids are printed, and must be
 referred to, exactly as they were recorded.
+
+### Waiting refunds
+
+A payment that's entered just before its order becomes a refund. Under `mail`, the next check run
+sends it back. Under `apply`, that run first takes each unmailed refund line of `trail`, in order. If
+its payer owes nothing at that point, it stays. Otherwise it's divided as a payment of that amount
+would be. Its line goes, and the new lines, any remaining refund last, come at the end of the trail,
+with the original payment's id and date. They count as held from then, and the run goes on as usual.
+Until that run, the reports still show the refund.
 
 ### Confirming checks
 
@@ -116,7 +125,8 @@ fn main() {
 ```
 
 It prints `check 1: 100.00 to Ann` and `check 2: 30.00 to Eve`. Each report above is also a method of
-`Ledger` that returns records, and `books.confirm(check)` confirms a check.
+`Ledger` that returns records. `books.confirm(check)` confirms a check, and
+`books.set_refund_policy(:apply)` sets the policy for refunds.
 
 ## What's proved and what's tested
 

@@ -4,7 +4,7 @@ import json { Json }
 import time
 import ./ledger { Ledger }
 import ./money { Amount, Balance }
-import ./priority { CaseOrder }
+import ./priority { CaseOrder, RefundPolicy }
 import ./records {
   Case, Check, Defendant, DefendantId, Loss, Name, Order, Payee, Payment, Purpose, Victim, VictimId,
 }
@@ -22,7 +22,10 @@ pub type Entry =
   | check_run(CheckRun)
   | confirm(Confirmation)
 
-pub data Policy { cases: CaseOrder }
+// What's left out stays as it was.
+pub data Policy { cases: CaseOrder? = none, refunds: RefundPolicy? = none }
+  where @cases is not none or @refunds is not none, "a policy needs cases, refunds or both"
+
 pub data CheckRun { date: time.Date, minimum: Balance }
 
 // A check as the clerk mailed it, with the columns of the checks report.
@@ -78,7 +81,16 @@ pub fn post(edit books: Ledger, entry: Entry) {
     :case(given) => Ledger.add_case(case: given) returned _
     :loss(given) => Ledger.add_loss(loss: given) returned _
     :order(given) => Ledger.add_order(order: given) returned _
-    :policy(given) => Ledger.set_case_order(cases: given.cases) returned _
+    :policy(given) => (if given.cases is some(cases) {
+      Ledger.set_case_order(cases: cases) returned _
+    } else {
+      Ledger.set_case_order never called
+    })
+      and (if given.refunds is some(refunds) {
+        Ledger.set_refund_policy(refunds: refunds) returned _
+      } else {
+        Ledger.set_refund_policy never called
+      })
     :payment(given) => Ledger.receive(payment: given) returned _
     :check_run(given) => Ledger.issue_checks(date: given.date, minimum: given.minimum) returned _
     :confirm(given) => Ledger.confirm(check: given.as_check()) returned _
@@ -90,7 +102,10 @@ pub fn post(edit books: Ledger, entry: Entry) {
     :case(case) => books.add_case(case)
     :loss(loss) => books.add_loss(loss)
     :order(order) => books.add_order(order)
-    :policy(policy) => books.set_case_order(policy.cases)
+    :policy(policy) => {
+      if policy.cases is some(cases) { books.set_case_order(cases) }
+      if policy.refunds is some(refunds) { books.set_refund_policy(refunds) }
+    }
     :payment(payment) => _ = books.receive(payment)
     :check_run(run) => _ = books.issue_checks(run.date, run.minimum)
     :confirm(confirmation) => books.confirm(confirmation.as_check())

@@ -48,6 +48,13 @@ test "names, kinds, dates and minimums are checked" {
   }
 }
 
+test "a policy needs cases, refunds or both" {
+  expect parse(`{"type":"policy","refunds":"mail"}`) == :policy(Policy { refunds: :mail })
+  expect parse(`{"type":"policy","refunds":"keep"}`) fails json.Error { path: "refunds", .. }
+  expect parse(each(`{"type":"policy"}`, `{"type":"policy","cases":null}`)) fails error
+    and "{error}".contains("a policy needs cases, refunds or both")
+}
+
 test "a confirmation needs every field" {
   var fields: List<Text> = [
     `"check":3`,

@@ -5,7 +5,7 @@
 import random
 import ./journal
 import ./ledger { Ledger }
-import ./priority { CaseOrder, VictimKind }
+import ./priority { CaseOrder, RefundPolicy, VictimKind }
 import ./records { Refusal }
 import ./reports { Report }
 
@@ -27,6 +27,7 @@ data Transfer { payment: Int, payer: Int, loss: Int?, name: Text, cents: Int, ch
 
 data Model {
   cases: CaseOrder = :oldest_first,
+  refunds: RefundPolicy = :mail,
   losses: List<ModelLoss> = [],
   orders: List<ModelOrder> = [],
   transfers: List<Transfer> = [],
@@ -92,7 +93,21 @@ fn Model.pay(edit self, payment: Int, payer: Int, cents: Int) {
   @transfers.retain(each => each.cents > 0)
 }
 
+fn Model.apply_refunds(edit self) {
+  var at = 0
+  for line in copy @transfers {
+    is_owing = @orders.any(order => order.defendant == line.payer and @owed(order) > 0)
+    if line.loss is none and line.check is none and is_owing {
+      _ = @transfers.remove(at)
+      @pay(line.payment, line.payer, line.cents)
+    } else {
+      at += 1
+    }
+  }
+}
+
 fn Model.mail(edit self, date: Str, minimum: Int) {
+  if @refunds == :apply { @apply_refunds() }
   for name in @transfers.filter(each => each.check is none).map(each => Text(each.name)) {
     held =
       @transfers.sum(each => if each.name == name and each.check is none { each.cents } else { 0 })
@@ -232,6 +247,21 @@ fn add_random_order(
   })
 }
 
+fn set_random_policy(edit rng: random.Rng, edit books: Ledger, edit model: Model) {
+  var fields = List<Text>()
+  if rng.below(3) > 0 {
+    model.cases = CaseOrder.all[rng.below(2)]
+    fields.push("'cases':'{model.cases.name}'")
+  }
+
+  if fields.is_empty() or rng.below(2) == 0 {
+    model.refunds = RefundPolicy.all[rng.below(2)]
+    fields.push("'refunds':'{model.refunds.name}'")
+  }
+
+  books.enter("policy", fields.join(","))
+}
+
 fn expect_same(books: Ledger, model: Model) {
   for report in Report.all {
     headings = if report == :unconfirmed { 0 } else { 1 }
@@ -244,6 +274,11 @@ test "the ledger agrees with the model" (seed: u64, is_pennies: Bool) {
   is_varied = each(false, true)
   scale = if is_pennies { 6 } else { 5000 }  // Tiny amounts make ties and exact payoffs common.
   var rng = random.new(seed), books = empty_county(), model = Model {}
+  if each(false, true) {
+    books.enter("policy", "'refunds':'apply'")
+    model.refunds = :apply
+  }
+
   for step in 0..65 {
     date = date_of_step(step)
     match rng.below(13) {
@@ -273,10 +308,7 @@ test "the ledger agrees with the model" (seed: u64, is_pennies: Bool) {
         books.enter("confirm", confirmation_fields(model.checks[at]))
         model.checks[at].is_confirmed = true
       }
-      else => {
-        model.cases = CaseOrder.all[rng.below(2)]
-        books.enter("policy", "'cases':'{model.cases.name}'")
-      }
+      else => set_random_policy(edit rng, edit books, edit model)
     }
   }
 

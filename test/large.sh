@@ -1,13 +1,14 @@
 #!/bin/sh
 # Replays a large county's journal through $PROGRAM, and audits the reports against what went in.
-# An argument sets the number of cases.
+# The arguments set the number of cases, and the policy for refunds.
 set -eu
 cases=${1:-5000}
+refunds=${2:-mail}
 
 # Each case has two codefendants, an individual and an insurer, and each defendant is in two cases.
 # One swindler also owes every individual. They all pay each month for two years. Each amount is
-# also written to facts.csv for the audit.
-awk -v cases="$cases" '
+# also written to facts.csv for the audit. Under `apply`, each also pays twice before any order.
+awk -v cases="$cases" -v refunds="$refunds" '
   function text(name, value) { return ",\"" name "\":\"" value "\"" }
   function entry(type, fields) { print "{\"type\":\"" type "\"" fields "}" }
   function money(name, most, fact,    value) {
@@ -32,6 +33,11 @@ awk -v cases="$cases" '
     srand(1)
     victim("insurer", "insurer")
     for (i = 0; i <= cases; i++) entry("defendant", text("id", "D" i) text("name", "D" i))
+    if (refunds == "apply") {
+      entry("policy", text("refunds", refunds))
+      for (i = 0; i < 2 * (cases + 1); i++) payment("early" i, "2024-12-15", "D" i % (cases + 1))
+    }
+
     for (i = 0; i < cases; i++) {
       victim("V" i, "individual")
       entry("case", text("id", "C" i) text("date", (2000 + i % 25) "-01-15"))
@@ -92,10 +98,11 @@ awk -F, '
     expect(!listed[order]++ && cents($5) == given["limit", order], "order")
     expect(cents($6) == paid[order], "amount paid")
     expect(cents($7) == min(cents($5) - paid[order], left[$3]), "amount remaining")
-    owed[$4] += cents($7)
+    owed[$4] += cents($7); owing[$1] += cents($7)
     unlisted["limit"]--
   }
   FILENAME == "checks.csv" { expect($1 == FNR - 1, "check number"); total[$3] += cents($6) }
+  FILENAME == "checks.csv" && $3 == "refund" { expect(!owing[$4], "payee for a refund") }
   FILENAME == "held.csv" { expect(owed[$2] > 0, "payee to hold for"); total["held"] += cents($4) }
   FILENAME == "summary.csv" {
     expect(cents($1) == total["payment"] && cents($2) == total["restitution"], "summary")

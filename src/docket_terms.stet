@@ -51,6 +51,18 @@ pub spec fn Docket.is_in_turn(self, share: Share, cases: CaseOrder) -> Bool {
   }
 }
 
+// Paying more only lessens what's owed, so a share that was in its turn still is.
+pub proof fn turns_last(earlier: Docket, later: Docket, shares: [Share], cases: CaseOrder) {
+  require later.follows(earlier, shares)
+  claim every payer: DefendantId {
+    every id: LossId { 0 <= later.owes(payer, id) <= earlier.owes(payer, id) }
+  }
+
+  claim every share: Share {
+    if earlier.is_in_turn(share, cases) { later.is_in_turn(share, cases) }
+  }
+}
+
 // This holds because ranks compare as the rule does, as `ranks_follow_the_rule` says.
 proof fn turns_follow_ranks(docket: Docket, share: Share, cases: CaseOrder) {
   require docket.is_in_rank_order(share, cases)

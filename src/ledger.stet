@@ -1,6 +1,6 @@
 // A Ledger takes the court's orders and the payments, and gives checks, remaining obligations and
 // the trail between them. It does no input or output.
-part guarantees
+part guarantees, refunds
 
 import time
 import ./docket { Docket, LossAccount, Obligation }
@@ -40,6 +40,8 @@ pub type Ledger {
   }
   claim @received == @payments.values().sum(payment => payment.amount)
   claim @received == @trust.payouts.sum(payout => payout.amount)
+
+  claim every _, payment in @payments { @docket.has_defendant(payment.payer) }
 
   // Each payment has its own key, so no receipt is another one retyped.
   claim every key, payment in @payments { id_key(Str(payment.id)) == key }
@@ -185,11 +187,12 @@ fn hold(edit account: Trust, orders: Docket, shares: [Share]) {
   proved require every payout in account.payouts { orders.name_of(payout.payee) == payout.name }
   claim account.shares() == (old account).shares() + shares
   claim every payout in account.payouts { orders.name_of(payout.payee) == payout.name }
+  claim account.total() == (old account).total() + shares.sum(share => share.amount)
   claim account.is_added_to(old account)
 
   for at, share in shares {
     invariant account.shares() == (old account).shares() + shares[..at]
-    invariant account.total() + shares[at..].sum(each => each.amount) <= max_usd
+    invariant account.total() == (old account).total() + shares[..at].sum(each => each.amount)
     invariant every payout in account.payouts { orders.name_of(payout.payee) == payout.name }
     invariant account.is_added_to(old account)
 
@@ -243,44 +246,6 @@ spec fn Ledger.must_wait(self, payee: Payee, amount: Usd, minimum: Usd) -> Bool 
   amount < minimum and payee is :victim(id) and @docket.anyone_owes(id)
 }
 
-// The trail keeps its mailed lines in their places, and every other line too, unless it's a refund
-// to someone who owed money. Each new line is in its turn.
-spec fn Ledger.applies_only_refunds_of(self, earlier: Ledger) -> Bool {
-  keeps_mailed = every i, deposit in earlier.trust.deposits {
-    earlier.trust.payouts.get(deposit.payout)?.mailed is none or @trust.deposits.get(i) == deposit
-  }
-
-  keeps_others = every share in earlier.trust.shares() {
-    @trust.shares().has(share)
-      or (share.loss is none and not earlier.docket.owes_nothing(share.payer))
-  }
-
-  keeps_mailed and keeps_others and every share in @trust.shares() {
-    earlier.trust.shares().has(share) or @docket.is_in_turn(share, @case_order)
-  }
-}
-
-// Divides each waiting refund whose payer owes money, as a payment of that amount would be. Its new
-// shares go to the end of the trail. Each check run mails every refund, so none is older than that.
-fn Ledger.apply_refunds(edit self) {
-  claim @applies_only_refunds_of(old self)
-  claim every share in @trust.shares()[@trust.recent_from..] {
-    if share.loss is none { @docket.owes_nothing(share.payer) }
-  }
-
-  var kept = List<Share>(), added = List<Share>()
-  for share in @trust.withdraw_recent() {
-    if share.loss is none and @docket.still_owes(share.payer) {
-      source = @payments[id_key(Str(share.payment))]
-      added.append(@docket.apply(Payment { ..source, amount: share.amount }, @case_order))
-    } else {
-      kept.push(share)
-    }
-  }
-
-  hold(edit @trust, @docket, kept + added)
-}
-
 fn expects_more(orders: Docket, payee: Payee) -> Bool {
   claim never panics
   claim result == (payee is :victim(victim) and orders.anyone_owes(victim))
@@ -321,7 +286,11 @@ pub fn Ledger.checks(self) -> List<Check> {
 
 // Lists the checks that haven't been confirmed, by number.
 pub fn Ledger.unconfirmed(self) -> List<Check> {
-  claim result == @checks().filter(check => not @confirmed.has(check.number))
+  claim every check: Check {
+    result.has(check) == (@trust.has_check(check) and not @confirmed.has(check.number))
+  }
+
+  claim result.strictly_sorted((a, b) => a.number < b.number)
 
   @checks().filter(check => not @confirmed.has(check.number))
 }

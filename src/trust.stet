@@ -97,6 +97,7 @@ pub fn Trust.deposit(edit self, take share: Share, name: Name) {
 pub fn Trust.withdraw_recent(edit self) -> List<Share> {
   claim @deposits == (old @deposits)[..old @recent_from]
   claim @shares() + result == (old self).shares()
+  claim @total() + result.sum(share => share.amount) == (old self).total()
   claim @is_cut_back_from(old self)
 
   shares = @deposits[@recent_from..].map(deposit => deposit.share)
@@ -109,6 +110,7 @@ fn Trust.withdraw_last(edit self) {
   claim @deposits == (old @deposits)[..old @deposits.size - 1]
   claim @is_cut_back_from(old self)
 
+  proof only_the_last_payout_can_empty(self)
   last = @deposits.pop() else panic("there's a recent deposit")
   if @payouts[last.payout].amount > last.share.amount {
     @payouts[last.payout].amount -= last.share.amount

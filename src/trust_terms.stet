@@ -48,6 +48,9 @@ pub spec fn keeps_amounts(earlier: [Payout], later: [Payout]) -> Bool {
 pub spec fn Trust.is_cut_back_from(self, earlier: Trust) -> Bool {
   @last_check_number == earlier.last_check_number
     and @recent_from == earlier.recent_from
+    and (every payee: Payee {
+      mailed_to(@payouts, payee) == mailed_to(earlier.payouts, payee)
+    })
     and @payouts.size <= earlier.payouts.size
     and every at, payout in @payouts {
       payout == Payout { ..earlier.payouts[at], amount: payout.amount }
@@ -60,6 +63,9 @@ pub spec fn Trust.is_added_to(self, earlier: Trust) -> Bool {
     and @recent_from == earlier.recent_from
     and @deposits.starts_with(earlier.deposits)
     and keeps_checks(earlier.payouts, @payouts)
+    and every payee: Payee {
+      mailed_to(@payouts, payee) == mailed_to(earlier.payouts, payee)
+    }
 }
 
 pub spec fn Trust.total(self) -> Usd { @payouts.sum(payout => payout.amount) }
@@ -122,4 +128,34 @@ proof fn numbers_have_no_gaps(checks: [Check]) {
   claim every i, check in checks { check.number == i + 1 }
 
   if checks.size > 0 { numbers_have_no_gaps(checks[..checks.size - 1]) }
+}
+
+// A later payout's first share would have needed a share in this one before it.
+proof fn only_the_last_payout_can_empty(account: Trust) {
+  require account.deposits.size > 0
+
+  spec last = account.deposits[account.deposits.size - 1]
+  spec others = account.deposits[..account.deposits.size - 1]
+  claim if account.payouts[last.payout].amount <= last.share.amount {
+    last.payout == account.payouts.size - 1
+      and every deposit in others { deposit.payout < last.payout }
+  }
+
+  prove account.payouts[last.payout].amount == gathered(others, last.payout) + last.share.amount
+  if gathered(others, last.payout) <= 0 {
+    prove every deposit in others { deposit.payout != last.payout }
+    if last.payout + 1 < account.payouts.size {
+      prove gathered(others, last.payout + 1) > 0
+      if others.find_where(deposit => deposit.payout == last.payout + 1) is some(next) {
+        prove gathered(account.deposits[..next], last.payout) > 0
+        prove gathered(others[..next], last.payout) <= gathered(others, last.payout)
+      }
+    }
+  }
+}
+
+pub proof fn each_payout_has_a_share(account: Trust) {
+  claim every at, payout in account.payouts {
+    any deposit in account.deposits { deposit.payout == at and deposit.share.payee == payout.payee }
+  }
 }

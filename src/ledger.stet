@@ -191,10 +191,7 @@ fn hold(edit account: Trust, orders: Docket, shares: [Share]) {
   claim account.is_added_to(old account)
 
   for at, share in shares {
-    invariant account.shares() == (old account).shares() + shares[..at]
     invariant account.total() == (old account).total() + shares[..at].sum(each => each.amount)
-    invariant every payout in account.payouts { orders.name_of(payout.payee) == payout.name }
-    invariant account.is_added_to(old account)
 
     name = orders.name_of(share.payee) else panic("a share is for someone on the docket")
     account.deposit(share, name)

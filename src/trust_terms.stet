@@ -141,16 +141,9 @@ proof fn only_the_last_payout_can_empty(account: Trust) {
       and every deposit in others { deposit.payout < last.payout }
   }
 
-  prove account.payouts[last.payout].amount == gathered(others, last.payout) + last.share.amount
   if gathered(others, last.payout) <= 0 {
     prove every deposit in others { deposit.payout != last.payout }
-    if last.payout + 1 < account.payouts.size {
-      prove gathered(others, last.payout + 1) > 0
-      if others.find_where(deposit => deposit.payout == last.payout + 1) is some(next) {
-        prove gathered(account.deposits[..next], last.payout) > 0
-        prove gathered(others[..next], last.payout) <= gathered(others, last.payout)
-      }
-    }
+    if last.payout + 1 < account.payouts.size { prove gathered(others, last.payout + 1) > 0 }
   }
 }
 

@@ -1,8 +1,6 @@
 # Notes
 
 ## Open questions
-SPEC.md is silent on these. Each has the answer that the program uses today.
-
 - **What about a bounced payment, a lost check or an amended order?** The spec has none of them, and
   nothing that's recorded can be undone. They need the court's rule for money that's already mailed.
 
@@ -46,7 +44,7 @@ SPEC.md is silent on these. Each has the answer that the program uses today.
   obligations report still gives the limit as ordered.
 - A limit of `null` is the same as none, so the order is for the whole loss.
 - A defendant has one order for a loss. A second is refused, even in another case.
-- In a report, a `'` is put before text that a spreadsheet would run as a formula, such as `=1+1`.
+- In a CSV report, a `'` is put before text that a spreadsheet would run as a formula, such as `=1+1`.
 - In a check run, the payee whose money has been held longest gets the first number.
 - Victims and defendants have separate ids. Someone who is both gets separate checks, with no offset.
 - A `confirm` that no check could match, such as one for 0.00, is reported by its bad field.

@@ -88,7 +88,8 @@ The journal has to end with a line break first. Each line that's added looks lik
 
 It's a bad entry unless the lines before it issue exactly that check, and the message says what they
 give instead. So if an edit changes a confirmed check, the journal is refused until you undo it. A
-confirmation moves no money, and may be repeated.
+confirmation moves no money, and may be repeated. `unconfirmed` says what the journal gives today, so
+for older checks, compare it with what you really mailed before you append it.
 
 **An edit that changes no confirmed check still goes unnoticed,** since the command saves nothing. It
 may change what's held, who is credited with a payment, or a check that you haven't confirmed yet.
@@ -135,7 +136,8 @@ Proved of the library, for every ledger:
 - **Records.** Each person, case, loss and order is recorded as it's given, and its terms never change.
   An order with no limit is for the whole loss. A record or a payment is refused just when it's a
   repeat, names something unknown or would take the total received past 64 bits of cents. No refusal
-  changes anything.
+  changes anything. An id is a repeat when `id_key`, in src/spellings.stet, gives it the same key as
+  an earlier one of its type. Which spellings have the same key is only tested.
 - **Losses and limits.** No loss is overpaid, and what's mailed to a victim and held for them is never
   more than their losses. No defendant pays more toward a loss than their limit, or anything without
   an order.
@@ -147,11 +149,18 @@ Proved of the library, for every ledger:
   So an insurer gets nothing from a payer who still owes an individual. Debts of equal standing get
   the same fraction of what the payer owes on them, each to within a cent. That's for one payment, and
   the rounding can add up over many. Part of a payment becomes a refund only if the payer then owes
-  nothing. It's still mailed if they get a new order before the check run.
+  nothing.
+- **Waiting refunds.** Under `mail`, a check run changes nothing that's owed, and no share. Under
+  `apply`, it mails no refund to someone who still owes. Applied money keeps to every loss and limit,
+  and reaches a debt only when the payer is left owing nothing that comes before it. No payment's total
+  changes. The only lines that leave the trail are unmailed refunds to payers who owed money.
 - **Holding.** A check run leaves money held just when it's under the minimum and is for a victim whom
   someone still owes. It mails all the rest.
 - **Checks.** They're numbered from 1, with no number skipped or used twice. A check has its run's date
   and never changes. A run returns just the checks that it issued.
+- **Confirmations.** One is accepted just when the ledger has issued exactly that check, and it moves
+  no money. `unconfirmed` lists just the checks that have none, by number. The line that's written for
+  a check reads back as a confirmation of that check.
 - **The lists.** `checks` has every check once, and each is the sum of the lines of `trail` that name
   it. `held` has one row for each payee with unmailed shares, which is their sum. `obligations` has one
   row for each order, with its case, its victim and its limit as ordered. What it calls paid and
@@ -159,7 +168,8 @@ Proved of the library, for every ledger:
 - **Entries.** Once a journal's entry has been read, it's passed to the ledger unaltered, and posting
   it fails just when the ledger refuses it.
 - **No crashes.** Posting an entry and making a report never panic, so no sum overflows and no lookup
-  misses. That doesn't cover running out of memory.
+  misses. That doesn't cover running out of memory, which the other proofs also suppose doesn't
+  happen.
 
 The proofs about values start at the records that `Ledger` takes and stop at those that it returns.
 The court's ranking is `comes_before` in src/priority.stet, which is the rule in NOTES.md. No proof can
@@ -171,13 +181,17 @@ Only tested, by examples, against a slow model that checks every cell of every r
 - Who gets an odd cent.
 - Which payee gets which number within one check run, and the order of the rows in `held`,
   `obligations` and `losses`.
-- Which reason a refusal gives.
+- The order in which waiting refunds are applied, and where their new lines go in `trail`. Also that
+  each is split among equal debts as a payment would be, though it's by the same proved function.
+- Which spellings count as one id (src/spellings.tests).
+- Which reason a refusal gives, and the earlier spelling or the check that it names.
 - The command: reading the journal, stopping at a bad entry, writing CSV (which works out what
-  remains of each loss) and the exit codes. Also that posting an entry does nothing besides its call.
+  remains of each loss), printing `unconfirmed` and the exit codes. Also that posting an entry does
+  nothing besides its call.
 - That another project can add the library and use it (test/library.sh).
 
 Checked at run time, as a record is made or read: an amount is positive, a minimum isn't negative, a
-priority is at least 1, a date is real and a name or an id can be read.
+priority is at least 1, a date is real, a name or an id can be read and a policy sets something.
 
-A journal of 50,000 cases and 1.2 million payments takes about 6 seconds and up to 1 GB. Each
+A journal of 50,000 cases and 1.2 million payments takes about 6 seconds and up to 1.2 GB. Each
 check run looks at every payee with money held, so 2,500 runs over 50,000 of them take 13 seconds.

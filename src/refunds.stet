@@ -16,6 +16,7 @@ fn Ledger.apply_refunds(edit self) {
   shares = divide_refunds(edit @docket, recent, @payments, @case_order)
   hold(edit @trust, @docket, shares)
 
+  // These carry what's known of the shares over to the payouts that are still held.
   prove every share in shares {
     if share.payee is :defendant(payer) { @docket.owes_nothing(payer) }
   }
@@ -55,6 +56,8 @@ fn divide_refunds(
 
   claim every payee: Payee { orders.name_of(payee) == (old orders).name_of(payee) }
   claim orders.keeps_terms_of(old orders)
+
+  // Each payment keeps its total, and the docket is credited with just what has moved.
   claim result.sum(share => share.amount) == shares.sum(share => share.amount)
   claim every id: PaymentId { drawn_from(result, id) == drawn_from(shares, id) }
   claim every id: LossId {
@@ -70,6 +73,7 @@ fn divide_refunds(
     }
   }
 
+  // Only a refund to someone who owed money goes. One that's left is for someone who owes nothing.
   claim every share in shares {
     result.has(share) or (share.loss is none and not (old orders).owes_nothing(share.payer))
   }

@@ -1,23 +1,34 @@
 # Notes
 
 ## Open questions
-- **What about a bounced payment, a lost check or an amended order?** The spec has none of them, and
-  nothing that's recorded can be undone. They need the court's rule for money that's already mailed.
+- **What about an amended order, or a bounce or a void that's entered by mistake?** None of them can be
+  recorded or undone. Nor can a void check that's cashed after all.
+- **Should a bounce settle the payer's codefendants too?** It doesn't, since other payers' lines stay
+  as they are. So what a codefendant has held for an insurer is still mailed, though the bounce has
+  reopened their debt to an individual. So is their waiting refund, unless the policy is `apply`.
 
 ## Rules that must always hold
+Void checks and `bounced` lines count for nothing in these.
+
 1. No victim collects more than their loss, however many people owe it.
 2. No defendant pays beyond their own limit.
-3. Every cent received is paid out, held for a named recipient or returned, and the trail says which.
-4. Nobody is paid out of turn. Above all, an insurer gets nothing from a payer who still owes an
-   individual.
-5. Part of a payment becomes a refund only if the payer owes nothing more when it's recorded.
-6. No money is mailed twice, and a check never changes once it's issued. No two have one number.
+3. Every cent received is paid out, held for a named recipient, returned or repays what its payer is
+   short, and the trail says which. Each payment's lines, `bounced` ones included, add up to it.
+4. Nobody is paid out of turn when money is divided. Above all, an insurer gets nothing from a payer
+   who then still owes an individual.
+5. Part of a payment becomes a refund only if the payer owes nothing more when it's divided.
+6. No money is mailed twice, and a check never changes once it's issued, though it can be voided. No
+   two have one number, even if one is void.
 7. After a check run, money is held only if it's under the minimum and its victim is still owed.
 8. The reports agree with the court's orders as they were recorded, and with each other.
 9. Under the policy `apply`, no refund is mailed to someone who still owes. Money that's applied
    obeys every loss, limit and turn, and the total received doesn't change.
 10. No journal is accepted in which a confirmed check differs from its confirmation.
 11. No two ids of one type differ only in letter case, white space or invisible characters.
+12. No check run mails money from a payment that has already bounced, or a refund to someone who is
+    short.
+13. `received` plus `short` equals `paid_out` plus `returned` plus `held`, and nobody is short by less
+    than nothing.
 
 ## Other rules
 - The court's priorities are individuals, then businesses, then insurers, across all of a payer's
@@ -36,8 +47,17 @@
 - Under `apply`, a check run first takes each unmailed refund line of the trail, in order. It stays
   if its payer owes nothing at that point. Otherwise it's divided as a payment would be at that
   point, and its line gives way to new ones at the trail's end, which count as held from then.
-- Entries take effect in the order that they're recorded. The dates on payments and check runs are
-  only labels, so a receipt that's entered late never changes an earlier check.
+- A bounce marks its payment's held lines and repayments `bounced`, which reopens those debts. Its
+  mailed lines still count, and the payer is short by their sum. The payer is then settled.
+- Whenever a payer's money is divided, it first repays what they're short.
+- Settling a payer takes their held lines and repayments out of the trail, and divides each payment's
+  part again, in the order that the payments were recorded.
+- A void holds its check's lines again, in place, but marks those of a bounced payment `bounced`. Their
+  payers are then settled, in the lines' order, and so is the payee of a refund who is short.
+- A `bounce` names its payment exactly as it was recorded, so `r2` doesn't bounce `R2`.
+- A bounced payment still counts toward the most that all payments may add up to, 64 bits of cents.
+- Entries take effect in the order that they're recorded. The dates on payments, check runs, bounces
+  and voids are only labels, so a receipt that's entered late never changes an earlier check.
 - Cases with the same date rank equally.
 - An odd cent goes to the share that lost most by rounding, or on a tie to the earlier order.
 - A limit above the loss is accepted, and the loss is then the most that can be paid. The
@@ -45,7 +65,8 @@
 - A limit of `null` is the same as none, so the order is for the whole loss.
 - A defendant has one order for a loss. A second is refused, even in another case.
 - In a CSV report, a `'` is put before text that a spreadsheet would run as a formula, such as `=1+1`.
-- In a check run, the payee whose money has been held longest gets the first number.
+- In a check run, the payee whose money has been held longest gets the first number. That goes by
+  their first `held` line in the trail, and so does the order of `held`.
 - Victims and defendants have separate ids. Someone who is both gets separate checks, with no offset.
 - A `confirm` that no check could match, such as one for 0.00, is reported by its bad field.
 - In an id, letter case is as Unicode's full case folding has it, so `ß`, `ss` and `SS` are alike. The

@@ -24,7 +24,7 @@ pub type Payment = records.Payment
 pub type Share = records.Share
 pub type Check = records.Check
 pub type Payout = trust.Payout
-pub type Mailing = trust.Mailing
+pub type Mailing = ledger.Mailing
 pub type Obligation = docket.Obligation
 pub type LossAccount = docket.LossAccount
 pub type TrailLine = ledger.TrailLine

@@ -9,7 +9,7 @@ pub proof fn no_loss_is_overpaid(ledger: Ledger, loss: LossId) {
 // This counts a victim's checks and what's held for them.
 pub proof fn no_victim_gets_more_than_they_lost(ledger: Ledger, victim: VictimId) {
   spec losses = ledger.docket.losses.entry_list()
-  claim set_aside_for(ledger.trust.payouts, :victim(victim))
+  claim payable_to(ledger.checks(), :victim(victim)) + set_aside_for(ledger.held(), :victim(victim))
     <= losses.sum(loss => if loss.value.victim.id == victim { loss.value.amount } else { 0 })
 
   sum_by_loss(ledger.docket, ledger.trust.shares(), victim)

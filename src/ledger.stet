@@ -4,18 +4,18 @@ part guarantees, refunds
 
 import time
 import ./docket { Docket, LossAccount, Obligation }
-import ./money { Balance, Usd, max_usd }
+import ./lines {
+  Line, held_for, mailed_to, mailed_to_defendants, mailed_to_victims, total_of, traced, traced_to,
+}
+import ./money { Amount, Balance, Usd, max_usd }
 import ./priority { CaseOrder, RefundPolicy }
 import ./records {
   Case, Check, Defendant, DefendantId, Loss, LossId, Name, Order, Payee, Payment, PaymentId,
   Refusal, Share, Victim, VictimId,
 }
 import ./spellings { id_key }
-import ./totals { allotted_to, collected_on, drawn_from, paid_on }
-import ./trust {
-  Mailing, Payout, Trust, keeps_amounts, keeps_checks, mailed_to, mailed_to_defendants,
-  mailed_to_victims, payable_to, set_aside_for,
-}
+import ./totals { allotted_to, collected_on, paid_on }
+import ./trust { Payout, Trust, payable_to, set_aside_for }
 
 pub type Ledger {
   case_order: CaseOrder = :oldest_first,
@@ -28,38 +28,29 @@ pub type Ledger {
 }
   // What the docket counts against each loss and limit is the money that went to that victim.
   claim @docket.agrees_with(@trust.shares())
-  claim every share in @trust.shares() { @docket.has_right_payee(share) }
+  claim every line in @trust.lines { @docket.has_right_payee(line.share) }
 
   // A check is made out to its payee's own name, and a share is credited to whoever paid it.
-  claim every payout in @trust.payouts { @docket.name_of(payout.payee) == payout.name }
-  claim every share in @trust.shares() { @payment(share.payment)?.payer == share.payer }
+  claim every check in @trust.checks { @docket.name_of(check.payee) == check.name }
+  claim every line in @trust.lines { @payment(line.share.payment)?.payer == line.share.payer }
 
-  // Every cent of every payment is in a share, and so in a payout that's held or mailed.
-  claim every id: PaymentId {
-    drawn_from(@trust.shares(), id) == (@payment(id)?.amount else 0)
-  }
+  // Every cent of every payment is in a line of the trail.
+  claim every id: PaymentId { traced_to(@trust.lines, id) == (@payment(id)?.amount else 0) }
   claim @received == @payments.values().sum(payment => payment.amount)
-  claim @received == @trust.payouts.sum(payout => payout.amount)
+  claim @received == total_of(@trust.lines)
 
   claim every _, payment in @payments { @docket.has_defendant(payment.payer) }
 
   // Each payment has its own key, so no receipt is another one retyped.
   claim every key, payment in @payments { id_key(Str(payment.id)) == key }
 
-  // No refund waits through a check run.
-  claim every i, deposit in @trust.deposits {
-    if i < @trust.recent_from and deposit.share.loss is none {
-      @trust.payouts.get(deposit.payout)?.mailed is not none
-    }
-  }
-
-  claim every number in @confirmed { 1 <= number <= @trust.last_check_number }
+  claim every number in @confirmed { 1 <= number <= @trust.checks.size }
 
   claim every method {
     if fails { identical(self, old self) }
   }
   claim every method { @docket.keeps_terms_of((old self).docket) }
-  claim every method { keeps_checks((old self).trust.payouts, @trust.payouts) }
+  claim every method { @trust.checks.starts_with(old @trust.checks) }
 
   // Only the court changes its policy, and only a payment or a check run moves money.
   claim every method except [set_case_order] { @case_order == old @case_order }
@@ -67,15 +58,15 @@ pub type Ledger {
   claim every method except [receive] { identical(@payments, old @payments) }
   claim every method except [receive, issue_checks, apply_refunds] { identical(@trust, old @trust) }
   claim every method except [confirm] { identical(@confirmed, old @confirmed) }
-  claim every method except [issue_checks] {
-    @trust.last_check_number == old @trust.last_check_number
-  }
+  claim every method except [issue_checks] { @trust.checks == old @trust.checks }
 
 // The payment that has exactly this id.
 spec fn Ledger.payment(self, id: PaymentId) -> Payment? {
   payment = try @payments.get(id_key(Str(id)))
   if payment.id == id { payment } else { none }
 }
+
+pub data Mailing { check_number: Int, date: time.Date }
 
 // Follows one share from its payment to its check. `mailed` is none while the share is held.
 pub data TrailLine { share: Share, received_on: time.Date, name: Name, mailed: Mailing? }
@@ -171,56 +162,45 @@ pub fn Ledger.receive(edit self, payment: Payment) -> List<Share> fails Refusal 
 
   @payments[key] = payment
   @received += payment.amount
-  shares = @docket.apply(payment, @case_order)
-
-  // Without this, the proof that each payment is used up takes a long search.
-  proof totals.draw_on_one_payment(@trust.shares(), shares, payment.id)
-
-  hold(edit @trust, @docket, shares)
-  shares
+  divide(edit @docket, edit @trust, payment, @case_order)
 }
 
-// Holds each share for its payee, under their recorded name.
-fn hold(edit account: Trust, orders: Docket, shares: [Share]) {
-  proved require account.total() + shares.sum(share => share.amount) <= max_usd
-  proved require every share in shares { orders.name_of(share.payee) is not none }
-  proved require every payout in account.payouts { orders.name_of(payout.payee) == payout.name }
-  claim account.shares() == (old account).shares() + shares
-  claim every payout in account.payouts { orders.name_of(payout.payee) == payout.name }
-  claim account.total() == (old account).total() + shares.sum(share => share.amount)
-  claim account.is_added_to(old account)
+// Divides all or part of a payment, and puts its shares at the end of the trail.
+fn divide(
+  edit orders: Docket,
+  edit account: Trust,
+  payment: Payment,
+  cases: CaseOrder,
+) -> List<Share> {
+  proved require orders.has_defendant(payment.payer)
+  proved require total_of(account.lines) + payment.amount <= max_usd
 
-  for at, share in shares {
-    invariant account.total() == (old account).total() + shares[..at].sum(each => each.amount)
-
-    name = orders.name_of(share.payee) else panic("a share is for someone on the docket")
-    account.deposit(share, name)
-  }
+  shares = orders.apply(payment, cases)
+  for share in shares { account.deposit(share) }
+  shares
 }
 
 // Mails one check to each payee for whom at least the minimum is held. A refund, or the last of
 // what a victim is owed, is mailed whatever its size, since it would otherwise be held for ever.
 // Under the policy `apply`, waiting refunds first go toward what their payers now owe.
 pub fn Ledger.issue_checks(edit self, date: time.Date, minimum: Balance) -> List<Check> {
-  claim @trust.has_issued(result, after: old @trust.last_check_number)
+  claim @trust.checks == old @trust.checks + result
   claim every check in result { check.date == date }
   claim every payee: Payee {
-    mailed_to(@trust.payouts, payee)
-      == mailed_to((old @trust).payouts, payee) + payable_to(result, payee)
+    mailed_to(@trust.lines, payee)
+      == mailed_to((old @trust).lines, payee) + payable_to(result, payee)
   }
 
   // Money stays held just when it's under the minimum and is for a victim whom someone still owes.
-  claim every payout in @trust.payouts {
-    payout.mailed is not none or @must_wait(payout.payee, payout.amount, minimum)
+  claim every payee: Payee {
+    held_for(@trust.lines, payee) == 0 or @must_wait(payee, held_for(@trust.lines, payee), minimum)
   }
 
   claim every check in result { not @must_wait(check.payee, check.amount, minimum) }
 
   // Under `mail`, no money changes hands except by those checks.
   claim if @refund_policy == :mail {
-    identical(@docket, old @docket)
-      and @trust.deposits == old @trust.deposits
-      and keeps_amounts((old @trust).payouts, @trust.payouts)
+    identical(@docket, old @docket) and @trust.mails_from(old @trust)
   }
 
   // Under `apply`, no refund is mailed to someone who still owes.
@@ -233,10 +213,18 @@ pub fn Ledger.issue_checks(edit self, date: time.Date, minimum: Balance) -> List
   claim @applies_only_refunds_of(old self)
 
   if @refund_policy == :apply { @apply_refunds() }
-  @trust.issue_checks(
-    date,
-    (payee, amount) => amount >= minimum or not expects_more(@docket, payee),
-  )
+  due = @payouts((payee, amount) => amount >= minimum or not expects_more(@docket, payee))
+  @trust.issue_checks(date, due)
+}
+
+// Lists what's held for each payee who is chosen, the longest held first.
+fn Ledger.payouts(self, is_chosen: pure fn(Payee, Amount) -> Bool) -> List<Payout> {
+  @trust.longest_held(is_chosen)
+    .map(((payee, amount)) => Payout { payee, name: @name(payee), amount })
+}
+
+fn Ledger.name(self, payee: Payee) -> Name {
+  @docket.name_of(payee) else panic("a share is for someone on the docket")
 }
 
 spec fn Ledger.must_wait(self, payee: Payee, amount: Usd, minimum: Usd) -> Bool {
@@ -255,7 +243,7 @@ fn expects_more(orders: Docket, payee: Payee) -> Bool {
 
 // Records that a check was mailed. It's refused unless the ledger has issued exactly that check.
 pub fn Ledger.confirm(edit self, check: Check) fails Refusal {
-  claim succeeds == (old @trust).has_check(check)
+  claim succeeds == (old @trust).checks.has(check)
   claim identical(self, Ledger { ..old self, confirmed: @confirmed })
   claim if succeeds {
     every number: Int {
@@ -270,26 +258,24 @@ pub fn Ledger.confirm(edit self, check: Check) fails Refusal {
 
 // Lists every check so far, by number.
 pub fn Ledger.checks(self) -> List<Check> {
-  claim @trust.has_issued(result, after: 0)
-  claim every payee: Payee {
-    payable_to(result, payee) == mailed_to(@trust.payouts, payee)
-  }
+  claim result == @trust.checks
+  claim every payee: Payee { payable_to(result, payee) == mailed_to(@trust.lines, payee) }
 
   // No two checks have the same number.
   claim every i, check in result { check.number == i + 1 }
 
-  @trust.checks()
+  @trust.checks
 }
 
 // Lists the checks that haven't been confirmed, by number.
 pub fn Ledger.unconfirmed(self) -> List<Check> {
   claim every check: Check {
-    result.has(check) == (@trust.has_check(check) and not @confirmed.has(check.number))
+    result.has(check) == (@trust.checks.has(check) and not @confirmed.has(check.number))
   }
 
   claim result.strictly_sorted((a, b) => a.number < b.number)
 
-  @checks().filter(check => not @confirmed.has(check.number))
+  @trust.checks.filter(check => not @confirmed.has(check.number))
 }
 
 // Lists every order, by defendant. Codefendants' remaining amounts overlap, so don't add them up.
@@ -309,18 +295,16 @@ pub fn Ledger.obligations(self) -> List<Obligation> {
 
 // Lists the money that's waiting for a check, the longest held first.
 pub fn Ledger.held(self) -> List<Payout> {
-  claim every row in result {
-    row.mailed is none and @docket.name_of(row.payee) == row.name
-  }
+  claim every row in result { @docket.name_of(row.payee) == row.name }
 
   // A payee has one row, with all of their shares that haven't been mailed.
   claim result.all_distinct(row => row.payee)
   claim every payee: Payee {
     set_aside_for(result, payee)
-      == allotted_to(@trust.shares(), payee) - mailed_to(@trust.payouts, payee)
+      == allotted_to(@trust.shares(), payee) - mailed_to(@trust.lines, payee)
   }
 
-  @trust.payouts.filter(payout => payout.mailed is none)
+  @payouts((_, _) => true)
 }
 
 // Gives each loss, with how much of it has been collected.
@@ -333,37 +317,53 @@ pub fn Ledger.losses(self) -> read Map<LossId, LossAccount> {
 
 // Lists every share of every payment, in the order that they were set aside.
 pub fn Ledger.trail(self) -> List<TrailLine> {
-  claim result.map(line => line.share) == @trust.shares()
-  claim every i, deposit in @trust.deposits {
-    result[i].mailed == @trust.payouts[deposit.payout].mailed
-  }
-
+  spec lines = traced(@trust.lines)
+  claim result.size == lines.size and every i, line in lines { @shows(result[i], line) }
   claim every line in result {
     @docket.name_of(line.share.payee) == line.name
       and @payment(line.share.payment)?.date == line.received_on
   }
 
-  @trust.deposits.map(deposit => {
-    payout = @trust.payouts[deposit.payout]
-    received_on = @payments[id_key(Str(deposit.share.payment))].date
-    TrailLine { share: deposit.share, received_on, name: payout.name, mailed: payout.mailed }
-  })
+  @trust.lines.filter_map(line => if line.status == :withdrawn { none } else { @trail_line(line) })
+}
+
+fn Ledger.trail_line(self, line: Line) -> TrailLine {
+  share = line.share
+  received_on = @payments[id_key(Str(share.payment))].date
+  mailed: Mailing? = if line.status is :mailed(number) {
+    Mailing { check_number: number, date: @trust.checks[number - 1].date }
+  } else {
+    none
+  }
+
+  TrailLine { share, received_on, name: @name(share.payee), mailed }
+}
+
+spec fn Ledger.shows(self, row: TrailLine, line: Line) -> Bool {
+  row.share == line.share
+    and if line.status is :mailed(number) {
+      row.mailed is some(mailing)
+        and mailing.check_number == number
+        and mailing.date == @trust.checks.get(number - 1)?.date
+    } else {
+      row.mailed is none
+    }
 }
 
 pub fn Ledger.summary(self) -> Summary {
   claim result.received == @payments.values().sum(payment => payment.amount)
   claim result.received == result.paid_out + result.returned + result.held
-  claim result.paid_out == mailed_to_victims(@trust.payouts)
-  claim result.returned == mailed_to_defendants(@trust.payouts)
+  claim result.paid_out == mailed_to_victims(@trust.lines)
+  claim result.returned == mailed_to_defendants(@trust.lines)
 
   var paid_out: Usd = 0, returned: Usd = 0, held: Usd = 0
-  for at, payout in @trust.payouts {
-    invariant paid_out + returned + held == @trust.payouts[..at].sum(each => each.amount)
-
-    match (payout.mailed, payout.payee) {
-      (none, _) => held += payout.amount
-      (some(_), :victim(_)) => paid_out += payout.amount
-      (some(_), :defendant(_)) => returned += payout.amount
+  for line in @trust.lines {
+    amount = line.share.amount
+    match (line.status, line.share.payee) {
+      (:open, _) => held += amount
+      (:mailed(_), :victim(_)) => paid_out += amount
+      (:mailed(_), :defendant(_)) => returned += amount
+      (:withdrawn, _) => {}
     }
   }
 

@@ -2,222 +2,154 @@
 part trust_terms
 
 import time
+import ./lines { Line, carried_by, counted, held_for, mailed_to, restamp, total_of }
 import ./money { Amount, Usd, max_usd }
 import ./records { Check, Name, Payee, Share }
-import ./totals { allotted_to }
 
-// The money that's gathered for one check. It's held, and can grow, until it's mailed.
-pub data Payout { payee: Payee, name: Name, amount: Amount, mailed: Mailing? = none }
-pub data Mailing { check_number: Int, date: time.Date }
+// All that's held for one payee.
+pub data Payout { payee: Payee, name: Name, amount: Amount }
 
-// A share, and the position of the payout that it joined.
-pub data Deposit { share: Share, payout: Size }
+// The positions include all of a payee's held lines, and perhaps some that are no longer held.
+data Holding { amount: Amount, positions: List<Size> }
 
 pub type Trust {
-  pub readonly deposits: List<Deposit> = [],
-  pub readonly payouts: List<Payout> = [],
-  held: Map<Payee, Size> = Map(),  // The positions of the payouts that aren't mailed yet.
-  mailed: List<Size> = [],  // The positions of the others, in the order of their checks' numbers.
-  pub readonly last_check_number: Int = 0,
-  // The position of the first deposit since the last check run.
-  pub readonly recent_from: Size = 0,
+  pub readonly lines: List<Line> = [],
+  pub readonly checks: List<Check> = [],
+  held: Map<Payee, Holding> = Map(),
 }
-  // Each share is in one of its own payee's payouts, and a payout is just the sum of its shares.
-  claim every deposit in @deposits {
-    deposit.payout < @payouts.size and @payouts[deposit.payout].payee == deposit.share.payee
-  }
-  claim every at, payout in @payouts { payout.amount == gathered(@deposits, at) }
-  claim @payouts.sum(payout => payout.amount) == @deposits.sum(deposit => deposit.share.amount)
-  claim every payee: Payee {
-    set_aside_for(@payouts, payee) == allotted_to(@shares(), payee)
-  }
-
-  // Payouts are in the order of their first shares.
-  claim every i, deposit in @deposits {
-    deposit.payout == 0 or gathered(@deposits[..i], deposit.payout - 1) > 0
-  }
-
-  // What came in since the last check run is still held.
-  claim @recent_from <= @deposits.size
-  claim every i, deposit in @deposits {
-    i < @recent_from or @payouts.get(deposit.payout)?.mailed is none
-  }
+  claim total_of(@lines) <= max_usd
 
   // A check run sees all that's held, and nothing that has been mailed.
-  claim every payee, at in @held {
-    at < @payouts.size and @payouts[at].payee == payee and @payouts[at].mailed is none
+  claim every payee: Payee { held_for(@lines, payee) == (@held.get(payee)?.amount else 0) }
+  claim every _, holding in @held {
+    every at in holding.positions { at < @lines.size }
   }
-  claim every at, payout in @payouts {
-    if payout.mailed is none { @held.get(payout.payee) == at }
+  claim every at, line in @lines {
+    if line.status == :open {
+      @held.get(line.share.payee) is some(holding) and holding.positions.has(at)
+    }
   }
 
   // Checks are numbered from 1, with no number skipped or used twice.
-  claim @last_check_number == @payouts.count(payout => payout.mailed is not none)
-  claim every payout in @payouts {
-    if payout.mailed is some(mailing) { 1 <= mailing.check_number <= @last_check_number }
+  claim every i, check in @checks { check.number == i + 1 }
+
+  // Each mailed line is on a check to its own payee, and a check is just the sum of its lines.
+  claim every line in @lines {
+    if line.status is :mailed(number) {
+      1 <= number <= @checks.size and line.share.payee == @checks[number - 1].payee
+    }
   }
-  claim has_distinct_numbers(@payouts)
-  claim @mailed.size == @last_check_number
-  claim every i, at in @mailed {
-    at < @payouts.size and @payouts[at].mailed?.check_number == i + 1
-  }
+  claim every check in @checks { carried_by(@lines, check.number) == check.amount }
 
   // A check never changes once it's issued.
-  claim every method { keeps_checks((old self).payouts, @payouts) }
+  claim every method { @checks.starts_with(old @checks) }
 
 pub fn Trust.new() -> Trust { Trust {} }
 
-pub fn Trust.deposit(edit self, take share: Share, name: Name) {
-  proved require @total() + share.amount <= max_usd
-  claim @total() == (old self).total() + old share.amount
-  claim @shares() == (old self).shares() + [old share]
-  claim every at, payout in @payouts {
-    if (old @payouts).get(at) is some(was) {
-      payout.payee == was.payee and payout.name == was.name
-    } else {
-      payout.payee == old share.payee and payout.name == name
+pub fn Trust.deposit(edit self, take share: Share) {
+  proved require total_of(@lines) + share.amount <= max_usd
+  claim @lines == old @lines + [Line { share: old share }] and @checks == old @checks
+
+  hold(edit @held, share, @lines.size)
+  @lines.push(Line { share })
+}
+
+fn hold(edit held: Map<Payee, Holding>, share: Share, at: Size) {
+  if edit held.get(share.payee) is some(holding) {
+    holding.amount += share.amount
+    holding.positions.push(at)
+  } else {
+    held[share.payee] = Holding { amount: share.amount, positions: [at] }
+  }
+}
+
+fn release(edit held: Map<Payee, Holding>, share: Share) {
+  if held[share.payee].amount > share.amount {
+    held[share.payee].amount -= share.amount
+  } else {
+    held.swap_remove(share.payee)
+  }
+}
+
+// Takes one held line out of the trail.
+pub fn Trust.withdraw_line(edit self, at: Size) {
+  proved require at < @lines.size and @lines[at].status == :open
+  claim @lines == (old @lines).with_item_at(at, Line { ..(old @lines)[at], status: :withdrawn })
+  claim @checks == old @checks
+
+  @lines[at].status = :withdrawn
+  release(edit @held, @lines[at].share)
+}
+
+// Returns the positions of the refunds that are held, in order.
+pub fn Trust.waiting_refunds(self) -> List<Size> {
+  var positions = List<Size>()
+  for payee, holding in @held {
+    if payee is :defendant(_) {
+      positions.append(holding.positions.filter(at => @lines[at].is_held_for(payee)))
     }
   }
 
-  claim @last_check_number == old @last_check_number and @recent_from == old @recent_from
+  positions.sort()
+  positions
+}
 
-  if @held.get(share.payee) is some(at) {
-    @payouts[at].amount += share.amount
-    @deposits.push(Deposit { share, payout: at })
-  } else {
-    at = @payouts.size
-    @held[share.payee] = at
-    @payouts.push(Payout { payee: share.payee, name, amount: share.amount })
-    @deposits.push(Deposit { share, payout: at })
+// Lists what's held for each payee who is chosen, in the order of their first held lines.
+pub fn Trust.longest_held(
+  self,
+  is_chosen: pure fn(Payee, Amount) -> Bool,
+) -> List<(Payee, Amount)> {
+  claim result.all_distinct(row => row.0)
+  claim every row in result { row.1 == held_for(@lines, row.0) and is_chosen(row.0, row.1) }
+  claim every payee, holding in @held {
+    if is_chosen(payee, holding.amount) { result.has((payee, holding.amount)) }
   }
-}
 
-// Takes back the shares that came in since the last check run, and returns them in order. The
-// account is left as that run left it, so a share that's deposited again is held from then.
-pub fn Trust.withdraw_recent(edit self) -> List<Share> {
-  claim @deposits == (old @deposits)[..old @recent_from]
-  claim @shares() + result == (old self).shares()
-  claim @total() + result.sum(share => share.amount) == (old self).total()
-  claim @is_cut_back_from(old self)
-
-  shares = @deposits[@recent_from..].map(deposit => deposit.share)
-  while @deposits.size > @recent_from { @withdraw_last() }
-  shares
-}
-
-fn Trust.withdraw_last(edit self) {
-  proved require @deposits.size > @recent_from
-  claim @deposits == (old @deposits)[..old @deposits.size - 1]
-  claim @is_cut_back_from(old self)
-
-  proof only_the_last_payout_can_empty(self)
-  last = @deposits.pop() else panic("there's a recent deposit")
-  if @payouts[last.payout].amount > last.share.amount {
-    @payouts[last.payout].amount -= last.share.amount
-  } else {
-    // This share began its payout, which is therefore the last of the payouts and of those held.
-    @payouts.truncate(last.payout)
-    @held.swap_remove(last.share.payee)
+  var rows = List<(Size, Payee, Amount)>()
+  for payee, holding in @held {
+    if not is_chosen(payee, holding.amount) { continue }
+    first = holding.positions.filter(at => @lines[at].is_held_for(payee)).min()
+      else panic("money that's held has a line")
+    rows.push((first, payee, holding.amount))
   }
+
+  rows.sort_by_int(row => row.0)
+  rows.map(row => (row.1, row.2))
 }
 
-// Mails each held payout that's due, the longest held first.
-pub fn Trust.issue_checks(
-  edit self,
-  date: time.Date,
-  is_due: pure fn(Payee, Amount) -> Bool,
-) -> List<Check> {
-  claim @deposits == old @deposits and @recent_from == @deposits.size
-  claim @has_issued(result, after: old @last_check_number)
-  claim every check in result { check.date == date }
+// Mails a check for each payout, in order.
+pub fn Trust.issue_checks(edit self, date: time.Date, payouts: [Payout]) -> List<Check> {
+  proved require payouts.all_distinct(payout => payout.payee)
+  proved require every payout in payouts { payout.amount == held_for(@lines, payout.payee) }
+  claim @checks == old @checks + result and result.size == payouts.size
+  claim every i, check in result { check.date == date and carries(check, payouts[i]) }
+  claim @mails_from(old self)
   claim every payee: Payee {
-    mailed_to(@payouts, payee) == mailed_to(old @payouts, payee) + payable_to(result, payee)
-  }
-
-  claim keeps_amounts(old @payouts, @payouts)
-  claim every at, was in old @payouts {
-    if not is_due(was.payee, was.amount) { @payouts[at] == was }
-  }
-
-  claim every check in result { is_due(check.payee, check.amount) }
-  claim every payout in @payouts {
-    payout.mailed is not none or not is_due(payout.payee, payout.amount)
+    mailed_to(@lines, payee) == mailed_to(old @lines, payee) + payable_to(result, payee)
   }
 
   var checks = List<Check>()
-  for _, at in @held {
-    invariant every payout in @payouts {
-      payout.mailed is not none
-        or _rest.has(payout.payee)
-        or not is_due(payout.payee, payout.amount)
-    }
-
-    invariant every payee, each in @held {
-      if _rest.has(payee) { @payouts[each].mailed is none }
-    }
-
-    invariant every payee: Payee {
-      mailed_to(@payouts, payee) == mailed_to(old @payouts, payee) + payable_to(checks, payee)
-    }
-
-    invariant @last_check_number == old @last_check_number + checks.size
-    invariant every i, check in checks { check.number == old @last_check_number + i + 1 }
-    invariant every payout in @payouts {
-      if payout.mailed is some(mailing) and mailing.check_number > old @last_check_number {
-        checks.get(mailing.check_number - old @last_check_number - 1) is some(check)
-          and carries(check, payout)
-      }
-    }
-
-    invariant every check in checks {
-      any payout in @payouts { carries(check, payout) }
-    }
-
-    edit payout = @payouts[at]
-    if not is_due(payout.payee, payout.amount) { continue }
-
-    @last_check_number += 1
-    mailing = Mailing { check_number: @last_check_number, date }
-    payout.mailed = mailing
-    checks.push(payout.check(mailing))
-    @mailed.push(at)
-  }
-
-  @held.retain((_, at) => @payouts[at].mailed is none)
-  @recent_from = @deposits.size
+  for payout in payouts { checks.push(@mail(date, payout)) }
   checks
 }
 
-fn Payout.check(self, mailing: Mailing) -> Check {
-  Check {
-    number: mailing.check_number,
-    date: mailing.date,
-    payee: @payee,
-    name: @name,
-    amount: @amount,
-  }
+fn Trust.mail(edit self, date: time.Date, payout: Payout) -> Check {
+  proved require payout.amount == held_for(@lines, payout.payee)
+
+  (number, payee) = (@checks.size + 1, payout.payee)
+  holding = @held.swap_remove(payee) else panic("money is held for a payout's payee")
+  _ = restamp(edit @lines, holding.positions, :mailed(number), line => line.is_held_for(payee))
+  check = Check { number, date, payee, name: payout.name, amount: payout.amount }
+  @checks.push(check)
+  check
 }
 
 pub fn Trust.find_check(self, number: Int) -> Check? {
-  claim (result is not none) == (1 <= number <= @last_check_number)
+  claim (result is not none) == (1 <= number <= @checks.size)
   claim every check: Check {
-    (result == check) == (check.number == number and @has_check(check))
+    (result == check) == (check.number == number and @checks.has(check))
   }
 
-  if not (1 <= number <= @mailed.size) { return none }
-  @payouts[@mailed[number - 1]].mailed_check()
+  if not (1 <= number <= @checks.size) { return none }
+  @checks[number - 1]
 }
-
-// Lists every check so far, by number.
-pub fn Trust.checks(self) -> List<Check> {
-  claim @has_issued(result, after: 0)
-  claim every payee: Payee { payable_to(result, payee) == mailed_to(@payouts, payee) }
-
-  mailed = @payouts.filter_map(payout => payout.mailed_check())
-  proof one_check_for_each_mailing(@payouts)
-  checks = mailed.sorted_by(check => check.number)
-  proof numbers_have_no_gaps(checks)
-  checks
-}
-
-fn Payout.mailed_check(self) -> Check? { @mailed.map(mailing => @check(mailing)) }

@@ -266,6 +266,17 @@ fn Docket.credit(edit self, payment: Payment, loss: LossId, amount: Amount) -> S
   Share { payment: payment.id, payer, loss, payee: :victim(@losses[loss].victim.id), amount }
 }
 
+// Takes back the credit for some shares, so that those debts are owed again, by codefendants too.
+pub fn Docket.reopen(edit self, shares: [Share]) {
+  claim (old self).follows(self, shares)
+
+  for share in shares {
+    loss = share.loss else continue
+    @losses[loss].collected -= share.amount
+    @debtors[share.payer].liabilities[loss].paid -= share.amount
+  }
+}
+
 pub fn Docket.has_defendant(self, id: DefendantId) -> Bool { @debtors.has(id) }
 
 pub fn Docket.name_of(self, payee: Payee) -> Name? {

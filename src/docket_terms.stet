@@ -163,8 +163,13 @@ proof fn ties_follow_ranks(docket: Docket, payer: DefendantId, shares: [Share], 
 
 // A share goes to the victim of its loss, or else back to its payer.
 pub spec fn Docket.has_right_payee(self, share: Share) -> Bool {
-  id = share.loss else return share.payee is :defendant(payee) and payee == share.payer
-  @losses.get(id) is some(loss) and share.payee is :victim(payee) and payee == loss.victim.id
+  id = share.loss else return share.payee is some(:defendant(payee)) and payee == share.payer
+  @losses.get(id) is some(loss) and share.payee is some(:victim(payee)) and payee == loss.victim.id
+}
+
+// The same, but it may also be a repayment, which has no loss and no payee.
+pub spec fn Docket.is_addressed(self, share: Share) -> Bool {
+  if share.payee is none { share.loss is none } else { @has_right_payee(share) }
 }
 
 pub spec fn Docket.is_share_of(self, share: Share, payment: Payment) -> Bool {

@@ -24,8 +24,10 @@ pub proof fn nobody_pays_beyond_their_limit(ledger: Ledger, payer: DefendantId, 
 // The lists that the clerk acts on agree: a payee's checks and what's held for them are just what
 // the trail gives them.
 pub proof fn checks_and_held_match_the_trail(ledger: Ledger, payee: Payee) {
-  claim payable_to(ledger.checks(), payee) + set_aside_for(ledger.held(), payee)
-    == allotted_to(ledger.trail().map(line => line.share), payee)
+  claim payable_to(ledger.checks(), payee) + set_aside_for(ledger.held(), payee) == allotted_to(
+    ledger.trail().filter(line => not line.is_bounced).map(line => line.share),
+    payee,
+  )
 }
 
 // A check is the sum of the trail's lines that name it.
@@ -50,7 +52,7 @@ pub proof fn each_traced_check_is_listed(ledger: Ledger) {
 
 // A victim's shares can be added up one loss at a time.
 proof fn sum_by_loss(orders: Docket, shares: [Share], victim: VictimId) {
-  require every share in shares { orders.has_right_payee(share) }
+  require every share in shares { orders.is_addressed(share) }
 
   spec losses = orders.losses.entry_list()
   claim allotted_to(shares, :victim(victim))

@@ -6,7 +6,8 @@ import ./ledger { Ledger }
 import ./money { Amount, Balance }
 import ./priority { CaseOrder, RefundPolicy }
 import ./records {
-  Case, Check, Defendant, DefendantId, Loss, Name, Order, Payee, Payment, Purpose, Victim, VictimId,
+  Case, Check, Defendant, DefendantId, Loss, Name, Order, Payee, Payment, PaymentId, Purpose,
+  Victim, VictimId,
 }
 
 // The policy and the minimum check are entries and not settings, so that a new value can't change
@@ -21,12 +22,14 @@ pub type Entry =
   | payment(Payment)
   | check_run(CheckRun)
   | confirm(Confirmation)
+  | bounce(Bounce)
 
 // What's left out stays as it was.
 pub data Policy { cases: CaseOrder? = none, refunds: RefundPolicy? = none }
   where @cases is not none or @refunds is not none, "a policy needs cases, refunds or both"
 
 pub data CheckRun { date: time.Date, minimum: Balance }
+pub data Bounce { payment: PaymentId, date: time.Date }
 
 // A check as the clerk mailed it, with the columns of the checks report.
 pub data Confirmation {
@@ -94,6 +97,7 @@ pub fn post(edit books: Ledger, entry: Entry) {
     :payment(given) => Ledger.receive(payment: given) returned _
     :check_run(given) => Ledger.issue_checks(date: given.date, minimum: given.minimum) returned _
     :confirm(given) => Ledger.confirm(check: given.as_check()) returned _
+    :bounce(given) => Ledger.bounce(id: given.payment, date: given.date) returned _
   }
 
   match entry {
@@ -109,5 +113,6 @@ pub fn post(edit books: Ledger, entry: Entry) {
     :payment(payment) => _ = books.receive(payment)
     :check_run(run) => _ = books.issue_checks(run.date, run.minimum)
     :confirm(confirmation) => books.confirm(confirmation.as_check())
+    :bounce(bounce) => books.bounce(bounce.payment, bounce.date)
   }
 }

@@ -1,6 +1,6 @@
 // A Ledger takes the court's orders and the payments, and gives checks, remaining obligations and
 // the trail between them. It does no input or output.
-part guarantees, refunds
+part guarantees, refunds, settling
 
 import time
 import ./docket { Docket, LossAccount, Obligation }
@@ -23,12 +23,12 @@ pub type Ledger {
   docket: Docket,
   trust: Trust,
   payments: Map<Text, Payment> = Map(),  // By the keys of their ids.
-  received: Balance = 0,
-  confirmed: Set<Int> = Set(),  // The numbers of the checks that the clerk has confirmed.
+  recorded: Balance = 0,                 // The sum of the payments, even those that have bounced.
+  confirmed: Set<Int> = Set(),           // The numbers of the checks that the clerk has confirmed.
 }
   // What the docket counts against each loss and limit is the money that went to that victim.
   claim @docket.agrees_with(@trust.shares())
-  claim every line in @trust.lines { @docket.has_right_payee(line.share) }
+  claim every line in @trust.lines { @docket.is_addressed(line.share) }
 
   // A check is made out to its payee's own name, and a share is credited to whoever paid it.
   claim every check in @trust.checks { @docket.name_of(check.payee) == check.name }
@@ -36,8 +36,8 @@ pub type Ledger {
 
   // Every cent of every payment is in a line of the trail.
   claim every id: PaymentId { traced_to(@trust.lines, id) == (@payment(id)?.amount else 0) }
-  claim @received == @payments.values().sum(payment => payment.amount)
-  claim @received == total_of(@trust.lines)
+  claim @recorded == @payments.values().sum(payment => payment.amount)
+  claim @recorded == total_of(@trust.lines)
 
   claim every _, payment in @payments { @docket.has_defendant(payment.payer) }
 
@@ -52,11 +52,13 @@ pub type Ledger {
   claim every method { @docket.keeps_terms_of((old self).docket) }
   claim every method { @trust.checks.starts_with(old @trust.checks) }
 
-  // Only the court changes its policy, and only a payment or a check run moves money.
+  // Only the court changes its policy, and only a payment, a check run or a bounce moves money.
   claim every method except [set_case_order] { @case_order == old @case_order }
   claim every method except [set_refund_policy] { @refund_policy == old @refund_policy }
   claim every method except [receive] { identical(@payments, old @payments) }
-  claim every method except [receive, issue_checks, apply_refunds] { identical(@trust, old @trust) }
+  claim every method except [receive, issue_checks, apply_refunds, bounce] {
+    identical(@trust, old @trust)
+  }
   claim every method except [confirm] { identical(@confirmed, old @confirmed) }
   claim every method except [issue_checks] { @trust.checks == old @trust.checks }
 
@@ -68,14 +70,21 @@ spec fn Ledger.payment(self, id: PaymentId) -> Payment? {
 
 pub data Mailing { check_number: Int, date: time.Date }
 
-// Follows one share from its payment to its check. `mailed` is none while the share is held.
-pub data TrailLine { share: Share, received_on: time.Date, name: Name, mailed: Mailing? }
+// Follows one share from its payment to its check. `mailed` is none if the share is held, has
+// bounced or is a repayment. A repayment has no name.
+pub data TrailLine {
+  share: Share,
+  received_on: time.Date,
+  name: Name?,
+  mailed: Mailing?,
+  is_bounced: Bool = false,
+}
 
-// A refund counts as held until its check is issued.
-pub data Summary { received: Usd, paid_out: Usd, returned: Usd, held: Usd }
+// A refund counts as held until its check is issued. `received` leaves out bounced payments.
+pub data Summary { received: Usd, paid_out: Usd, returned: Usd, held: Usd, short: Usd = 0 }
 
 pub fn Ledger.new() -> Ledger {
-  claim result.docket.is_blank() and result.received == 0 and result.case_order == :oldest_first
+  claim result.docket.is_blank() and result.recorded == 0 and result.case_order == :oldest_first
   claim result.refund_policy == :mail and result.confirmed.is_empty()
 
   Ledger { docket: Docket.new(), trust: Trust.new() }
@@ -131,11 +140,12 @@ pub fn Ledger.set_refund_policy(edit self, refunds: RefundPolicy) {
 }
 
 // Divides a payment under the court's priorities, holds each share for its payee, and returns them.
+// If the payer is short, the first share repays that.
 pub fn Ledger.receive(edit self, payment: Payment) -> List<Share> fails Refusal {
   claim succeeds
     == ((every _, earlier in old @payments { id_key(Str(earlier.id)) != id_key(Str(payment.id)) })
       and (old @docket).has_defendant(payment.payer)
-      and (old @received).units + payment.amount.units <= Int.max_value())
+      and (old @recorded).units + payment.amount.units <= Int.max_value())
   claim if succeeds {
     @payment(payment.id) == payment and @trust.shares() == (old @trust).shares() + result
   }
@@ -144,11 +154,13 @@ pub fn Ledger.receive(edit self, payment: Payment) -> List<Share> fails Refusal 
 
   claim if succeeds { @docket.follows(old @docket, result) }
   claim if succeeds {
-    every share in result { @docket.is_share_of(share, payment) }
+    every share in result { share.payment == payment.id and share.payer == payment.payer }
   }
 
   claim if succeeds {
-    every share in result { @docket.is_in_turn(share, @case_order) }
+    every share in result {
+      share.payee is none or @docket.is_in_turn(share, @case_order)
+    }
   }
 
   claim if succeeds {
@@ -158,14 +170,15 @@ pub fn Ledger.receive(edit self, payment: Payment) -> List<Share> fails Refusal 
   key = id_key(Str(payment.id))
   if @payments.get(key) is some(earlier) { fail Refusal.duplicate_payment(earlier.id) }
   if not @docket.has_defendant(payment.payer) { fail Refusal.unknown_defendant(payment.payer) }
-  if payment.amount > max_usd - @received { fail Refusal.total_too_large }
+  if payment.amount > max_usd - @recorded { fail Refusal.total_too_large }
 
   @payments[key] = payment
-  @received += payment.amount
+  @recorded += payment.amount
   divide(edit @docket, edit @trust, payment, @case_order)
 }
 
-// Divides all or part of a payment, and puts its shares at the end of the trail.
+// Divides all or part of a payment, and puts its shares at the end of the trail. It first repays
+// what the payer is short.
 fn divide(
   edit orders: Docket,
   edit account: Trust,
@@ -175,7 +188,22 @@ fn divide(
   proved require orders.has_defendant(payment.payer)
   proved require total_of(account.lines) + payment.amount <= max_usd
 
-  shares = orders.apply(payment, cases)
+  var shares = List<Share>()
+  repaid = min(payment.amount, account.short(payment.payer))
+  if repaid > 0 {
+    shares.push(Share {
+      payment: payment.id,
+      payer: payment.payer,
+      loss: none,
+      payee: none,
+      amount: repaid,
+    })
+  }
+
+  if repaid < payment.amount {
+    shares.append(orders.apply(Payment { ..payment, amount: payment.amount - repaid }, cases))
+  }
+
   for share in shares { account.deposit(share) }
   shares
 }
@@ -320,7 +348,7 @@ pub fn Ledger.trail(self) -> List<TrailLine> {
   spec lines = traced(@trust.lines)
   claim result.size == lines.size and every i, line in lines { @shows(result[i], line) }
   claim every line in result {
-    @docket.name_of(line.share.payee) == line.name
+    line.name == (if line.share.payee is some(payee) { @docket.name_of(payee) } else { none })
       and @payment(line.share.payment)?.date == line.received_on
   }
 
@@ -336,11 +364,13 @@ fn Ledger.trail_line(self, line: Line) -> TrailLine {
     none
   }
 
-  TrailLine { share, received_on, name: @name(share.payee), mailed }
+  name = share.payee.map(payee => @name(payee))
+  TrailLine { share, received_on, name, mailed, is_bounced: line.status == :bounced }
 }
 
 spec fn Ledger.shows(self, row: TrailLine, line: Line) -> Bool {
   row.share == line.share
+    and row.is_bounced == (line.status == :bounced)
     and if line.status is :mailed(number) {
       row.mailed is some(mailing)
         and mailing.check_number == number
@@ -351,21 +381,26 @@ spec fn Ledger.shows(self, row: TrailLine, line: Line) -> Bool {
 }
 
 pub fn Ledger.summary(self) -> Summary {
-  claim result.received == @payments.values().sum(payment => payment.amount)
-  claim result.received == result.paid_out + result.returned + result.held
+  claim result.received == @payments.values()
+    .sum(payment => if @trust.bounces.has(payment.id) { 0 } else { payment.amount })
+  claim result.received + result.short == result.paid_out + result.returned + result.held
+  claim result.short == @trust.lines.sum(line => line.shortfall(@trust.bounces))
   claim result.paid_out == mailed_to_victims(@trust.lines)
   claim result.returned == mailed_to_defendants(@trust.lines)
 
-  var paid_out: Usd = 0, returned: Usd = 0, held: Usd = 0
+  var received: Usd = 0, paid_out: Usd = 0, returned: Usd = 0, held: Usd = 0, short: Usd = 0
   for line in @trust.lines {
+    if line.status is :bounced | :withdrawn { continue }
+
     amount = line.share.amount
+    if @trust.bounces.has(line.share.payment) { short += amount } else { received += amount }
     match (line.status, line.share.payee) {
+      (_, none) => short -= amount
       (:open, _) => held += amount
-      (:mailed(_), :victim(_)) => paid_out += amount
-      (:mailed(_), :defendant(_)) => returned += amount
-      (:withdrawn, _) => {}
+      (_, some(:victim(_))) => paid_out += amount
+      (_, some(:defendant(_))) => returned += amount
     }
   }
 
-  Summary { received: @received, paid_out, returned, held }
+  Summary { received, paid_out, returned, held, short }
 }

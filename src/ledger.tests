@@ -115,13 +115,17 @@ test "the trail and the summary say where every cent is" {
   expect ledger.losses().values().map(loss => loss.collected) == [2, 100]
 
   trail = ledger.trail()
-  expect trail.map(line => "{line.share.payment} {line.name} {line.share.amount}").join(", ")
+  expect trail
+      .map(line => "{line.share.payment} {line.name else "repayment"} {line.share.amount}")
+      .join(", ")
     == "R1 Ann 40.00, R1 Eve 5.00, R2 Bo 2.00, R2 Ann 60.00"
   expect trail.map(line => line.mailed?.check_number) == [1, 2, none, 1]
 }
 
 fn Ledger.traced(self) -> Text {
-  @trail().map(line => "{line.share.payment} {line.name} {line.share.amount}").join(", ")
+  @trail()
+    .map(line => "{line.share.payment} {line.name else "repayment"} {line.share.amount}")
+    .join(", ")
 }
 
 // Eve has paid 45.00, of which 5.00 is waiting to go back, and then she's ordered to repay the

@@ -1,11 +1,13 @@
 // The lines of the trail. A line keeps its position for good, and only its status changes, so a
 // list of positions can find a few lines without a search of the whole trail.
+import time
 import ./money { Usd }
-import ./records { Payee, PaymentId, Share }
+import ./records { DefendantId, Payee, PaymentId, Share }
 
 pub type Status =
-  | open         // It's held.
+  | open         // It's held, or it's a repayment that stands.
   | mailed(Int)  // It's on the check with this number.
+  | bounced      // Its payment bounced, and it counts for nothing.
   | withdrawn    // It has left the trail, and its money was divided again.
 
 pub data Line { share: Share, status: Status = :open }
@@ -73,7 +75,7 @@ pub spec fn carried_by(lines: [Line], number: Int) -> Usd {
 }
 
 pub spec fn mailed_to_victims(lines: [Line]) -> Usd {
-  lines.sum(line => if line.status is :mailed(_) and line.share.payee is :victim(_) {
+  lines.sum(line => if line.status is :mailed(_) and line.share.payee is some(:victim(_)) {
     line.share.amount
   } else {
     0
@@ -81,9 +83,20 @@ pub spec fn mailed_to_victims(lines: [Line]) -> Usd {
 }
 
 pub spec fn mailed_to_defendants(lines: [Line]) -> Usd {
-  lines.sum(line => if line.status is :mailed(_) and line.share.payee is :defendant(_) {
+  lines.sum(line => if line.status is :mailed(_) and line.share.payee is some(:defendant(_)) {
     line.share.amount
   } else {
     0
   })
+}
+
+// What a line adds to how short its payer is. That's its amount if it was mailed and its payment
+// has bounced, and a repayment takes its amount away.
+pub spec fn Line.shortfall(self, bounces: Map<PaymentId, time.Date>) -> Usd {
+  if @status is :mailed(_) and bounces.has(@share.payment) { return @share.amount }
+  if @status == :open and @share.payee is none { -@share.amount } else { 0 }
+}
+
+pub spec fn short_by(lines: [Line], bounces: Map<PaymentId, time.Date>, payer: DefendantId) -> Usd {
+  lines.sum(line => if line.share.payer == payer { line.shortfall(bounces) } else { 0 })
 }

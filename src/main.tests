@@ -49,7 +49,7 @@ test "the demo's reports" with scenarios {
       R3,2026-04-15,dan,restitution,bicycle,bo,Bo Brandt,116.00,3
       """)
     expect run_command("summary burglary")
-      == prints("received,paid_out,returned,held\n651.50,620.00,25.00,6.50")
+      == prints("received,paid_out,returned,held,short\n651.50,620.00,25.00,6.50,0.00")
   })
 }
 
@@ -194,7 +194,7 @@ test "a name or an id that can't be read on a report is refused" with scenarios 
 test "an empty journal has nothing in it" with scenarios {
   with_tool(() => {
     expect run_command("summary", input: each("", " \r\n\r\n"))
-      == prints("received,paid_out,returned,held\n0.00,0.00,0.00,0.00")
+      == prints("received,paid_out,returned,held,short\n0.00,0.00,0.00,0.00,0.00")
   })
 }
 

@@ -23,7 +23,24 @@ const defendant_count = 4
 data ModelLoss { victim: Int, cents: Int }
 data ModelOrder { case: Int, defendant: Int, loss: Int, limit: Int, priority: Int }
 data ModelCheck { number: Int, date: Text, name: Text, cents: Int, is_confirmed: Bool = false }
-data Transfer { payment: Int, payer: Int, loss: Int?, name: Text, cents: Int, check: Int? = none }
+
+// A repayment has no name.
+data Transfer {
+  payment: Int,
+  payer: Int,
+  loss: Int?,
+  name: Text,
+  cents: Int,
+  check: Int? = none,
+  is_bounced: Bool = false,
+}
+
+data ModelPayment { id: Int, payer: Int, cents: Int }
+data ModelBounce { payment: ModelPayment, date: Text }
+
+fn Transfer.is_unmailed(self) -> Bool { @check is none and not @is_bounced }
+fn Transfer.is_repayment(self) -> Bool { @name == "" }
+fn Transfer.is_held(self) -> Bool { @is_unmailed() and not @is_repayment() }
 
 data Model {
   cases: CaseOrder = :oldest_first,
@@ -32,10 +49,12 @@ data Model {
   orders: List<ModelOrder> = [],
   transfers: List<Transfer> = [],
   checks: List<ModelCheck> = [],
+  payments: List<ModelPayment> = [],
+  bounces: List<ModelBounce> = [],
 }
 
 fn Model.owed(self, order: ModelOrder) -> Int {
-  on_loss = @transfers.filter(each => each.loss == order.loss)
+  on_loss = @transfers.filter(each => each.loss == order.loss and not each.is_bounced)
   own = on_loss.filter(each => each.payer == order.defendant)
   min(
     @losses[order.loss].cents - on_loss.sum(each => each.cents),
@@ -57,7 +76,24 @@ fn divide(cents: Int, owed: [Int]) -> List<Int> {
   shares
 }
 
-fn Model.pay(edit self, payment: Int, payer: Int, cents: Int) {
+fn Model.has_bounced(self, payment: Int) -> Bool {
+  @bounces.any(each => each.payment.id == payment)
+}
+
+fn Model.repaid(self, payer: Int) -> Int {
+  @total(each => each.payer == payer and each.is_repayment())
+}
+
+fn Model.short(self, payer: Int) -> Int {
+  @total(each => each.payer == payer and each.check is not none and @has_bounced(each.payment))
+    - @repaid(payer)
+}
+
+fn Model.pay(edit self, payment: Int, payer: Int, paid: Int) {
+  repaid = min(paid, @short(payer))
+  @transfers.push(Transfer { payment, payer, loss: none, name: "", cents: repaid })
+
+  cents = paid - repaid
   orders = @orders.filter(order => order.defendant == payer)
   var shares = List.filled(orders.size, 0)
   var dates = case_dates.sorted()
@@ -97,7 +133,7 @@ fn Model.apply_refunds(edit self) {
   var at = 0
   for line in copy @transfers {
     is_owing = @orders.any(order => order.defendant == line.payer and @owed(order) > 0)
-    if line.loss is none and line.check is none and is_owing {
+    if line.loss is none and line.is_held() and is_owing {
       _ = @transfers.remove(at)
       @pay(line.payment, line.payer, line.cents)
     } else {
@@ -106,17 +142,34 @@ fn Model.apply_refunds(edit self) {
   }
 }
 
+fn Model.settle(edit self, payer: Int) {
+  taken = @transfers.filter(each => each.payer == payer and each.is_unmailed())
+  @transfers.retain(each => not (each.payer == payer and each.is_unmailed()))
+  for payment in copy @payments {
+    cents = taken.sum(each => if each.payment == payment.id { each.cents } else { 0 })
+    if cents > 0 { @pay(payment.id, payer, cents) }
+  }
+}
+
+fn Model.bounce(edit self, payment: ModelPayment, date: Str) {
+  @bounces.push(ModelBounce { payment, date })
+  for edit each in @transfers {
+    if each.payment == payment.id and each.is_unmailed() { each.is_bounced = true }
+  }
+
+  @settle(payment.payer)
+}
+
 fn Model.mail(edit self, date: Str, minimum: Int) {
   if @refunds == :apply { @apply_refunds() }
-  for name in @transfers.filter(each => each.check is none).map(each => Text(each.name)) {
-    held =
-      @transfers.sum(each => if each.name == name and each.check is none { each.cents } else { 0 })
+  for name in @transfers.filter(each => each.is_held()).map(each => Text(each.name)) {
+    held = @total(each => each.name == name and each.is_held())
     is_owed = @orders.any(order => "V{@losses[order.loss].victim}" == name and @owed(order) > 0)
     if held == 0 or (held < minimum and is_owed) { continue }
 
     @checks.push(ModelCheck { number: @checks.size + 1, date, name, cents: held })
     for edit each in @transfers {
-      if each.name == name and each.check is none { each.check = @checks.size }
+      if each.name == name and each.is_held() { each.check = @checks.size }
     }
   }
 }
@@ -130,14 +183,15 @@ fn purpose(name: Str) -> Text {
   if name.starts_with("V") { "restitution" } else { "refund" }
 }
 
+// Bounced lines count for nothing.
 fn Model.total(self, counts: fn(Transfer) -> Bool) -> Int {
-  @transfers.sum(each => if counts(each) { each.cents } else { 0 })
+  @transfers.sum(each => if counts(each) and not each.is_bounced { each.cents } else { 0 })
 }
 
 fn Model.held_rows(self) -> List<Text> {
   var held = Map<Text, Int>()
   for each in @transfers {
-    if each.check is none { held.get_or_insert(each.name, 0) += each.cents }
+    if each.is_held() { held.get_or_insert(each.name, 0) += each.cents }
   }
 
   held.map((name, cents) => "{addressed(name)},{dollars(cents)}")
@@ -158,17 +212,23 @@ fn Model.loss_row(self, id: Int) -> Text {
 fn trail_row(each: Transfer) -> Text {
   source = "R{each.payment},{date_of_step(each.payment)},{each.payer}"
   loss = if each.loss is some(id) { "L{id}" } else { "" }
-  check = if each.check is some(number) { "{number}" } else { "held" }
+  bounced: Text? = if each.is_bounced { "bounced" } else { none }
+  if each.is_repayment() {
+    return "{source},repayment,,,,{dollars(each.cents)},{bounced else ""}"
+  }
+
+  check = if each.check is some(number) { "{number}" } else { bounced else "held" }
   name = each.name
   "{source},{purpose(name)},{loss},{name[1..]},{name},{dollars(each.cents)},{check}"
 }
 
 fn Model.summary_row(self) -> Text {
   totals = [
-    @total(_ => true),
+    @payments.sum(each => if @has_bounced(each.id) { 0 } else { each.cents }),
     @total(each => each.check is not none and each.loss is not none),
     @total(each => each.check is not none and each.loss is none),
-    @total(each => each.check is none),
+    @total(each => each.is_held()),
+    List.filled_by(defendant_count, payer => @short(payer)).sum(),
   ]
   totals.map(dollars).join(",")
 }
@@ -262,6 +322,18 @@ fn set_random_policy(edit rng: random.Rng, edit books: Ledger, edit model: Model
   books.enter("policy", fields.join(","))
 }
 
+fn bounce_random_payment(edit rng: random.Rng, edit books: Ledger, edit model: Model, date: Str) {
+  payment = model.payments[rng.below(model.payments.size)]
+  fields = "'payment':'R{payment.id}','date':'{date}'"
+  if model.has_bounced(payment.id) {
+    expect books.enter("bounce", fields) fails Refusal(:already_bounced(_))
+    return
+  }
+
+  books.enter("bounce", fields)
+  model.bounce(payment, date)
+}
+
 fn expect_same(books: Ledger, model: Model) {
   for report in Report.all {
     headings = if report == :unconfirmed { 0 } else { 1 }
@@ -271,6 +343,15 @@ fn expect_same(books: Ledger, model: Model) {
 }
 
 test "the ledger agrees with the model" (seed: u64, is_pennies: Bool) {
+  compare_with_model(seed, is_pennies, steps: 65, setbacks: 0)
+}
+
+test "the ledger agrees with the model when payments bounce" (seed: u64, is_pennies: Bool) {
+  compare_with_model(seed, is_pennies, steps: 80, setbacks: 2)
+}
+
+// `setbacks` is how many bounces there are for every three payments.
+fn compare_with_model(seed: u64, is_pennies: Bool, steps: Int, setbacks: Int) {
   is_varied = each(false, true)
   scale = if is_pennies { 6 } else { 5000 }  // Tiny amounts make ties and exact payoffs common.
   var rng = random.new(seed), books = empty_county(), model = Model {}
@@ -279,9 +360,9 @@ test "the ledger agrees with the model" (seed: u64, is_pennies: Bool) {
     model.refunds = :apply
   }
 
-  for step in 0..65 {
+  for step in 0..steps {
     date = date_of_step(step)
-    match rng.below(13) {
+    match rng.below(13 + setbacks) {
       0..=1 => {
         (victim, cents) = (rng.below(victim_kinds.size), 1 + rng.below(3 * scale))
         id = model.losses.size
@@ -295,6 +376,7 @@ test "the ledger agrees with the model" (seed: u64, is_pennies: Bool) {
         (payer, cents) = (rng.below(defendant_count), 1 + rng.below(scale))
         fields = "'id':'R{step}','date':'{date}','payer':'{payer}','amount':{dollars(cents)}"
         books.enter("payment", fields)
+        model.payments.push(ModelPayment { id: step, payer, cents })
         model.pay(step, payer, cents)
       }
       10 => {
@@ -308,7 +390,11 @@ test "the ledger agrees with the model" (seed: u64, is_pennies: Bool) {
         books.enter("confirm", confirmation_fields(model.checks[at]))
         model.checks[at].is_confirmed = true
       }
-      else => set_random_policy(edit rng, edit books, edit model)
+      12 => set_random_policy(edit rng, edit books, edit model)
+      else => if model.payments.size > 0 {
+        bounce_random_payment(edit rng, edit books, edit model, date)
+        expect_same(books, model)
+      }
     }
   }
 

@@ -73,12 +73,13 @@ pub fn Payee.id(self) -> Name {
   }
 }
 
-// The part of a payment that goes to one loss. With no loss, it's returned to the payer.
+// The part of a payment that goes to one loss. With no loss, it's returned to the payer. With no
+// payee either, it repays what the payer is short.
 pub data Share {
   payment: PaymentId,
   payer: DefendantId,
   loss: LossId?,
-  payee: Payee,
+  payee: Payee?,
   amount: Amount,
 }
 
@@ -97,8 +98,10 @@ pub type Refusal =
   | unknown_defendant(DefendantId)
   | unknown_case(CaseId)
   | unknown_loss(LossId)
+  | unknown_payment(PaymentId)
   | unknown_check(Int)
   | different_check(Check)  // This is the check that the ledger has, and not the one it was given.
+  | already_bounced(PaymentId)
   | total_too_large
 
 pub Refusal is Shown {
@@ -114,10 +117,12 @@ pub Refusal is Shown {
       :unknown_defendant(id) => "there's no defendant {id}"
       :unknown_case(id) => "there's no case {id}"
       :unknown_loss(id) => "there's no loss {id}"
+      :unknown_payment(id) => "there's no payment {id}"
       :unknown_check(number) => "there's no check {number}"
       :different_check(check) =>
         "check {check.number} isn't as confirmed: the journal now gives {check.payee.purpose()} "
           + "of {check.amount} to {check.name} ({check.payee.id()}), dated {check.date}"
+      :already_bounced(id) => "payment {id} has already bounced"
       :total_too_large => "the payments would add up to more than {max_usd}"
     }
   }

@@ -9,7 +9,7 @@ fn Ledger.apply_refunds(edit self) {
   }
 
   claim every line in @trust.lines {
-    if line.status == :open and line.share.payee is :defendant(payer) {
+    if line.status == :open and line.share.payee is some(:defendant(payer)) {
       @docket.owes_nothing(payer)
     }
   }
@@ -18,7 +18,7 @@ fn Ledger.apply_refunds(edit self) {
     share = @trust.lines[at].share
     if not @docket.still_owes(share.payer) { continue }
 
-    part = Payment { ..@payments[id_key(Str(share.payment))], amount: share.amount }
+    part = part_for(share, @payments)
     @trust.withdraw_line(at)
     _ = divide(edit @docket, edit @trust, part, @case_order)
   }
@@ -34,7 +34,7 @@ spec fn Ledger.applies_only_refunds_of(self, earlier: Ledger) -> Bool {
         or (was.status == :open and line.status is :mailed(_))
         or (was.status == :open
           and line.status == :withdrawn
-          and was.share.payee is :defendant(payer)
+          and was.share.payee is some(:defendant(payer))
           and not earlier.docket.owes_nothing(payer)))
   }
 

@@ -1,7 +1,7 @@
 // Writes what a ledger knows as CSV, for a clerk's spreadsheet, or as lines for the journal.
 import csv
 import ./journal
-import ./ledger { Ledger }
+import ./ledger { Ledger, TrailLine }
 import ./records { Payee }
 
 pub type Report = checks | held | obligations | losses | trail | summary | unconfirmed
@@ -81,9 +81,8 @@ fn write_trail(edit sheet: csv.Writer, books: Ledger) {
   ])
   for line in books.trail() {
     share = line.share
-    (purpose, payee) = describe(share.payee)
+    (purpose, payee) = if share.payee is some(paid) { describe(paid) } else { ("repayment", "") }
     loss = if share.loss is some(id) { "{id}" } else { "" }
-    check = if line.mailed is some(mailing) { "{mailing.check_number}" } else { "held" }
     sheet.write_row([
       "{share.payment}",
       "{line.received_on}",
@@ -91,17 +90,29 @@ fn write_trail(edit sheet: csv.Writer, books: Ledger) {
       purpose,
       loss,
       payee,
-      line.name,
+      line.name else "",
       "{share.amount}",
-      check,
+      check_column(line),
     ])
   }
 }
 
+fn check_column(line: TrailLine) -> Text {
+  if line.mailed is some(mailing) { return "{mailing.check_number}" }
+  if line.is_bounced { return "bounced" }
+  if line.share.payee is none { "" } else { "held" }
+}
+
 fn write_summary(edit sheet: csv.Writer, books: Ledger) {
   total = books.summary()
-  sheet.write_row(["received", "paid_out", "returned", "held"])
-  sheet.write_row(["{total.received}", "{total.paid_out}", "{total.returned}", "{total.held}"])
+  sheet.write_row(["received", "paid_out", "returned", "held", "short"])
+  sheet.write_row([
+    "{total.received}",
+    "{total.paid_out}",
+    "{total.returned}",
+    "{total.held}",
+    "{total.short}",
+  ])
 }
 
 // These go back into the journal, so there's no heading, and no `'` before a name like a formula.

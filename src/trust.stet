@@ -2,9 +2,9 @@
 part trust_terms
 
 import time
-import ./lines { Line, carried_by, counted, held_for, mailed_to, restamp, total_of }
+import ./lines { Line, carried_by, counted, held_for, mailed_to, restamp, short_by, total_of }
 import ./money { Amount, Usd, max_usd }
-import ./records { Check, Name, Payee, Share }
+import ./records { Check, DefendantId, Name, Payee, Payment, PaymentId, Share }
 
 // All that's held for one payee.
 pub data Payout { payee: Payee, name: Name, amount: Amount }
@@ -15,7 +15,11 @@ data Holding { amount: Amount, positions: List<Size> }
 pub type Trust {
   pub readonly lines: List<Line> = [],
   pub readonly checks: List<Check> = [],
+  pub readonly bounces: Map<PaymentId, time.Date> = Map(),
   held: Map<Payee, Holding> = Map(),
+  shortfalls: Map<DefendantId, Usd> = Map(),
+  // The positions of each payer's open lines, and perhaps of some that are no longer open.
+  by_payer: Map<DefendantId, List<Size>> = Map(),
 }
   claim total_of(@lines) <= max_usd
 
@@ -25,9 +29,19 @@ pub type Trust {
     every at in holding.positions { at < @lines.size }
   }
   claim every at, line in @lines {
-    if line.status == :open {
-      @held.get(line.share.payee) is some(holding) and holding.positions.has(at)
+    if line.status == :open and line.share.payee is some(payee) {
+      @held.get(payee) is some(holding) and holding.positions.has(at)
     }
+  }
+
+  // A payer is short by what was mailed from their bounced payments, less their repayments.
+  claim every payer: DefendantId {
+    short_by(@lines, @bounces, payer) == (@shortfalls.get(payer) else 0)
+  }
+
+  // Nothing from a bounced payment is held, and only such a payment has bounced lines.
+  claim every line in @lines {
+    line.status != (if @bounces.has(line.share.payment) { :open } else { :bounced })
   }
 
   // Checks are numbered from 1, with no number skipped or used twice.
@@ -50,25 +64,78 @@ pub fn Trust.deposit(edit self, take share: Share) {
   proved require total_of(@lines) + share.amount <= max_usd
   claim @lines == old @lines + [Line { share: old share }] and @checks == old @checks
 
-  hold(edit @held, share, @lines.size)
+  at = @lines.size
+  if share.payee is some(payee) {
+    hold(edit @held, payee, share.amount, [at])
+  } else {
+    @shortfalls.get_or_insert(share.payer, 0) -= share.amount
+  }
+
+  @by_payer.get_or_insert(share.payer, []).push(at)
   @lines.push(Line { share })
 }
 
-fn hold(edit held: Map<Payee, Holding>, share: Share, at: Size) {
-  if edit held.get(share.payee) is some(holding) {
-    holding.amount += share.amount
-    holding.positions.push(at)
+fn hold(edit held: Map<Payee, Holding>, payee: Payee, amount: Amount, positions: [Size]) {
+  if edit held.get(payee) is some(holding) {
+    holding.amount += amount
+    holding.positions.extend(positions)
   } else {
-    held[share.payee] = Holding { amount: share.amount, positions: [at] }
+    held[payee] = Holding { amount, positions: copy positions }
   }
 }
 
-fn release(edit held: Map<Payee, Holding>, share: Share) {
-  if held[share.payee].amount > share.amount {
-    held[share.payee].amount -= share.amount
-  } else {
-    held.swap_remove(share.payee)
+// Takes shares whose lines are no longer open out of the running totals.
+fn release(
+  edit held: Map<Payee, Holding>,
+  edit shortfalls: Map<DefendantId, Usd>,
+  shares: [Share],
+) {
+  for share in shares {
+    match share.payee {
+      none => shortfalls.get_or_insert(share.payer, 0) += share.amount
+      some(payee) if held[payee].amount > share.amount => held[payee].amount -= share.amount
+      some(payee) => held.swap_remove(payee)
+    }
   }
+}
+
+pub fn Trust.short(self, payer: DefendantId) -> Usd {
+  claim result == short_by(@lines, @bounces, payer)
+
+  @shortfalls.get(payer) else 0
+}
+
+// Marks a payment's held lines and repayments as bounced, and returns their shares. The rest of it
+// was mailed, so its payer is short by that.
+pub fn Trust.bounce(edit self, payment: Payment, date: time.Date) -> List<Share> {
+  candidates = @by_payer.get_or_insert(payment.payer, [])
+  positions = restamp(
+    edit @lines,
+    candidates,
+    :bounced,
+    line => line.status == :open and line.share.payment == payment.id,
+  )
+  shares = positions.map(at => @lines[at].share)
+  release(edit @held, edit @shortfalls, shares)
+
+  mailed = payment.amount - shares.sum(share => share.amount)
+  @shortfalls.get_or_insert(payment.payer, 0) += mailed
+  @bounces[payment.id] = date
+  shares
+}
+
+// Takes a payer's held lines and repayments out of the trail, and returns their shares.
+pub fn Trust.withdraw(edit self, payer: DefendantId) -> List<Share> {
+  candidates = @by_payer.swap_remove(payer) else []
+  positions = restamp(
+    edit @lines,
+    candidates,
+    :withdrawn,
+    line => line.status == :open and line.share.payer == payer,
+  )
+  shares = positions.map(at => @lines[at].share)
+  release(edit @held, edit @shortfalls, shares)
+  shares
 }
 
 // Takes one held line out of the trail.
@@ -78,7 +145,7 @@ pub fn Trust.withdraw_line(edit self, at: Size) {
   claim @checks == old @checks
 
   @lines[at].status = :withdrawn
-  release(edit @held, @lines[at].share)
+  release(edit @held, edit @shortfalls, [@lines[at].share])
 }
 
 // Returns the positions of the refunds that are held, in order.

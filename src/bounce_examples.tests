@@ -1,0 +1,91 @@
+// Examples of bounces, from the journal's lines to the report. Each goes on from the demo's orders.
+import ./journal
+import ./ledger { Ledger }
+import ./reports { Report }
+
+const burglary: [u8] = embed "../demo/burglary.jsonl"
+
+fn payment(id: Str, date: Str, payer: Str, amount: Str) -> Text {
+  "\{'type':'payment','id':'{id}','date':'2026-{date}','payer':'{payer}','amount':{amount}}"
+}
+
+fn check_run(date: Str) -> Text { "\{'type':'check_run','date':'2026-{date}','minimum':10.00}" }
+
+fn bounce(id: Str, date: Str) -> Text { "\{'type':'bounce','payment':'{id}','date':'2026-{date}'}" }
+
+// Replays the demo, with or without its check runs, and then the entries, which have ' for ".
+fn replay(entries: [Text], has_runs: Bool = true) -> Ledger {
+  var books = Ledger.new()
+  for line in burglary.utf8_lossy().lines() {
+    if line.is_empty() or (line.contains("check_run") and not has_runs) { continue }
+    journal.post(edit books, journal.parse(line))
+  }
+
+  for entry in entries {
+    journal.post(edit books, journal.parse(entry.replace("'", `"`)))
+  }
+
+  books
+}
+
+fn rows(books: Ledger, report: Report) -> Text {
+  reports.render(books, report).lines()[1..].join("\n")
+}
+
+test "a bounce reopens its debts, and the payer's other money goes to them first" {
+  books = replay([bounce("R2", "04-20"), check_run("04-30")], has_runs: false)
+  expect rows(books, :trail) == """
+    R1,2026-03-02,eve,restitution,deductible,ann,Ann Alvarez,200.00,1
+    R1,2026-03-02,eve,refund,,eve,Eve Eng,25.00,2
+    R2,2026-03-16,dan,restitution,deductible,ann,Ann Alvarez,300.00,bounced
+    R2,2026-03-16,dan,restitution,bicycle,bo,Bo Brandt,4.00,bounced
+    R3,2026-04-15,dan,restitution,deductible,ann,Ann Alvarez,122.50,1
+    """
+}
+
+test "what was mailed from a bounced payment is repaid before anything else" {
+  books =
+    replay([bounce("R2", "05-04"), payment("R4", "05-11", "dan", "300.00"), check_run("05-31")])
+  expect rows(books, :trail) == """
+    R1,2026-03-02,eve,restitution,deductible,ann,Ann Alvarez,200.00,1
+    R1,2026-03-02,eve,refund,,eve,Eve Eng,25.00,2
+    R2,2026-03-16,dan,restitution,deductible,ann,Ann Alvarez,300.00,1
+    R2,2026-03-16,dan,restitution,bicycle,bo,Bo Brandt,4.00,3
+    R3,2026-04-15,dan,restitution,bicycle,bo,Bo Brandt,116.00,3
+    R3,2026-04-15,dan,repayment,,,,6.50,
+    R4,2026-05-11,dan,repayment,,,,297.50,
+    R4,2026-05-11,dan,restitution,claim,mutual,"Prairie Mutual, Inc.",2.50,held
+    """
+}
+
+test "a repayment that bounces leaves its payer short again" {
+  books =
+    replay([bounce("R1", "05-04"), payment("R4", "05-11", "eve", "230"), bounce("R4", "05-12")])
+  expect rows(books, :trail).ends_with("""
+    R4,2026-05-11,eve,repayment,,,,225.00,bounced
+    R4,2026-05-11,eve,refund,,eve,Eve Eng,5.00,bounced
+    """)
+  expect rows(books, :summary) == "426.50,620.00,25.00,6.50,225.00"
+}
+
+test "a bounce reopens a joint loss for the codefendant, whose lines stay as they are" {
+  books = replay([bounce("R1", "04-20")], has_runs: false)
+  expect rows(books, :obligations).starts_with("dan,CR-25-014,deductible,ann,500.00,300.00,200.00")
+  expect rows(books, :held) == """
+    restitution,ann,Ann Alvarez,300.00
+    restitution,bo,Bo Brandt,120.00
+    restitution,mutual,"Prairie Mutual, Inc.",6.50
+    """
+}
+
+test "a bounce needs every field, and a payment that's recorded and hasn't bounced" {
+  (entry, reason) = each(
+    (bounce("R9", "05-05"), "there's no payment R9"),
+    (bounce("r1", "05-05"), "there's no payment r1"),
+    (bounce("R2", "05-05"), "payment R2 has already bounced"),
+    (payment("R2", "05-05", "dan", "304"), "payment R2 is already recorded"),
+    (`{'type':'bounce','payment':'R1'}`, "date"),
+    (`{'type':'bounce','date':'2026-05-05'}`, "payment"),
+  )
+  expect replay([bounce("R2", "05-04"), entry]) fails error and "{error}".contains(reason)
+}

@@ -29,6 +29,7 @@ pub type Obligation = docket.Obligation
 pub type LossAccount = docket.LossAccount
 pub type TrailLine = ledger.TrailLine
 pub type Summary = ledger.Summary
+pub type BouncedPayment = ledger.BouncedPayment
 
 // Their fields. Check a value from outside with its type's `of`, as in `Amount.of(typed)`, since
 // a record that's made with a bad one panics.

@@ -78,6 +78,23 @@ test "a bounce reopens a joint loss for the codefendant, whose lines stay as the
     """
 }
 
+test "a payer's repayments cover their earlier bounces first" {
+  books = replay([
+    bounce("R3", "05-04"),
+    bounce("R1", "05-05"),
+    bounce("R2", "05-06"),
+    payment("R4", "05-11", "dan", "150.00"),
+    payment("R5", "05-12", "dan", "20.00"),
+    bounce("R5", "05-18"),
+  ])
+  expect rows(books, :bounces) == """
+    R3,2026-05-04,dan,Dan Dole,122.50,116.00,0.00
+    R1,2026-05-05,eve,Eve Eng,225.00,225.00,225.00
+    R2,2026-05-06,dan,Dan Dole,304.00,304.00,270.00
+    R5,2026-05-18,dan,Dan Dole,20.00,0.00,0.00
+    """
+}
+
 test "a bounce needs every field, and a payment that's recorded and hasn't bounced" {
   (entry, reason) = each(
     (bounce("R9", "05-05"), "there's no payment R9"),

@@ -11,7 +11,7 @@ import ./reports { Report }
 
 // Replays a journal of restitution orders and payments, and prints a report.
 data Options {
-  report: Report,      // checks, held, obligations, losses, trail, summary or unconfirmed
+  report: Report,      // checks, held, obligations, losses, trail, summary, bounces or unconfirmed
   journal: cli.File?,  // one JSON entry on each line (default: standard input)
 }
 

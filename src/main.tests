@@ -50,6 +50,7 @@ test "the demo's reports" with scenarios {
       """)
     expect run_command("summary burglary")
       == prints("received,paid_out,returned,held,short\n651.50,620.00,25.00,6.50,0.00")
+    expect run_command("bounces burglary") == prints("payment,date,payer,name,amount,mailed,short")
   })
 }
 

@@ -233,6 +233,19 @@ fn Model.summary_row(self) -> Text {
   totals.map(dollars).join(",")
 }
 
+fn Model.mailed_from(self, bounce: ModelBounce) -> Int {
+  @total(each => each.payment == bounce.payment.id and each.check is not none)
+}
+
+fn Model.bounce_row(self, at: Int) -> Text {
+  bounce = @bounces[at]
+  (payer, mailed) = (bounce.payment.payer, @mailed_from(bounce))
+  so_far =
+    @bounces[..at + 1].filter(each => each.payment.payer == payer).sum(each => @mailed_from(each))
+  amounts = [bounce.payment.cents, mailed, (so_far - @repaid(payer)).clamp(0, mailed)]
+  "R{bounce.payment.id},{bounce.date},{payer},D{payer},{amounts.map(dollars).join(",")}"
+}
+
 fn confirmation_fields(check: ModelCheck) -> Text {
   name = check.name
   payee = "'purpose':'{purpose(name)}','payee':'{name[1..]}','name':'{name}'"
@@ -248,6 +261,7 @@ fn Model.rows(self, report: Report) -> List<Text> {
     :losses => List.filled_by(@losses.size, id => @loss_row(id))
     :trail => @transfers.map(trail_row)
     :summary => [@summary_row()]
+    :bounces => List.filled_by(@bounces.size, at => @bounce_row(at))
     :unconfirmed => @checks
       .filter(each => not each.is_confirmed)
       .map(each => entry("confirm", confirmation_fields(each)))

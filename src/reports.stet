@@ -4,7 +4,7 @@ import ./journal
 import ./ledger { Ledger, TrailLine }
 import ./records { Payee }
 
-pub type Report = checks | held | obligations | losses | trail | summary | unconfirmed
+pub type Report = checks | held | obligations | losses | trail | summary | bounces | unconfirmed
 
 pub fn render(books: Ledger, report: Report) -> Text {
   claim never panics
@@ -17,6 +17,7 @@ pub fn render(books: Ledger, report: Report) -> Text {
     :losses => write_losses(edit sheet, books)
     :trail => write_trail(edit sheet, books)
     :summary => write_summary(edit sheet, books)
+    :bounces => write_bounces(edit sheet, books)
     :unconfirmed => return confirmations(books)
   }
 
@@ -113,6 +114,21 @@ fn write_summary(edit sheet: csv.Writer, books: Ledger) {
     "{total.held}",
     "{total.short}",
   ])
+}
+
+fn write_bounces(edit sheet: csv.Writer, books: Ledger) {
+  sheet.write_row(["payment", "date", "payer", "name", "amount", "mailed", "short"])
+  for bounce in books.bounces() {
+    sheet.write_row([
+      "{bounce.payment.id}",
+      "{bounce.date}",
+      "{bounce.payment.payer}",
+      bounce.name,
+      "{bounce.payment.amount}",
+      "{bounce.mailed}",
+      "{bounce.short}",
+    ])
+  }
 }
 
 // These go back into the journal, so there's no heading, and no `'` before a name like a formula.

@@ -51,3 +51,33 @@ fn position_of(id: PaymentId, payments: Map<Text, Payment>) -> Int {
 fn part_for(share: Share, payments: Map<Text, Payment>) -> Payment {
   Payment { ..payments[id_key(Str(share.payment))], amount: share.amount }
 }
+
+// One bounce, with its own date. `mailed` is the payment's money on checks that aren't void, and
+// `short` is the part of that which hasn't been repaid.
+pub data BouncedPayment { payment: Payment, date: time.Date, name: Name, mailed: Usd, short: Usd }
+
+// Lists the bounces in order. A payer's repayments cover their earlier bounces first.
+pub fn Ledger.bounces(self) -> List<BouncedPayment> {
+  var mailed_from = Map<PaymentId, Usd>(), repaid_by = Map<DefendantId, Usd>()
+  for line in @trust.lines {
+    share = line.share
+    if line.status is :mailed(_) and @trust.bounces.has(share.payment) {
+      mailed_from.get_or_insert(share.payment, 0) += share.amount
+    } else if line.status == :open and share.payee is none {
+      repaid_by.get_or_insert(share.payer, 0) += share.amount
+    }
+  }
+
+  var rows = List<BouncedPayment>()
+  for id, date in @trust.bounces {
+    payment = @payments[id_key(Str(id))]
+    mailed = mailed_from.get(id) else 0
+    edit unspent = repaid_by.get_or_insert(payment.payer, 0)
+    covered = min(mailed, unspent)
+    unspent -= covered
+    name = @name(:defendant(payment.payer))
+    rows.push(BouncedPayment { payment, date, name, mailed, short: mailed - covered })
+  }
+
+  rows
+}

@@ -1,4 +1,4 @@
-// Examples of bounces, from the journal's lines to the report. Each goes on from the demo's orders.
+// Examples of bounces and voids, from the journal's lines to the report. Each follows the demo.
 import ./journal
 import ./ledger { Ledger }
 import ./reports { Report }
@@ -12,6 +12,8 @@ fn payment(id: Str, date: Str, payer: Str, amount: Str) -> Text {
 fn check_run(date: Str) -> Text { "\{'type':'check_run','date':'2026-{date}','minimum':10.00}" }
 
 fn bounce(id: Str, date: Str) -> Text { "\{'type':'bounce','payment':'{id}','date':'2026-{date}'}" }
+
+fn void(check: Int, date: Str) -> Text { "\{'type':'void','check':{check},'date':'2026-{date}'}" }
 
 // Replays the demo, with or without its check runs, and then the entries, which have ' for ".
 fn replay(entries: [Text], has_runs: Bool = true) -> Ledger {
@@ -105,4 +107,70 @@ test "a bounce needs every field, and a payment that's recorded and hasn't bounc
     (`{'type':'bounce','date':'2026-05-05'}`, "payment"),
   )
   expect replay([bounce("R2", "05-04"), entry]) fails error and "{error}".contains(reason)
+}
+
+test "a void refund is held again, and isn't counted as returned" {
+  books = replay([bounce("R2", "05-04"), void(2, "05-06")])
+  expect rows(books, :summary) == "347.50,620.00,0.00,25.00,297.50"
+}
+
+test "a void takes back a bounced payment's money, and frees what repaid it" {
+  books = replay([
+    bounce("R2", "05-04"),
+    payment("R4", "05-11", "dan", "100.00"),
+    void(1, "05-20"),
+    check_run("05-31"),
+  ])
+  expect rows(books, :trail) == """
+    R1,2026-03-02,eve,restitution,deductible,ann,Ann Alvarez,200.00,4
+    R1,2026-03-02,eve,refund,,eve,Eve Eng,25.00,2
+    R2,2026-03-16,dan,restitution,deductible,ann,Ann Alvarez,300.00,bounced
+    R2,2026-03-16,dan,restitution,bicycle,bo,Bo Brandt,4.00,3
+    R3,2026-04-15,dan,restitution,bicycle,bo,Bo Brandt,116.00,3
+    R3,2026-04-15,dan,repayment,,,,4.00,
+    R3,2026-04-15,dan,restitution,deductible,ann,Ann Alvarez,2.50,4
+    R4,2026-05-11,dan,restitution,deductible,ann,Ann Alvarez,100.00,4
+    """
+}
+
+test "a void refund to someone who is short repays that, and isn't mailed again" {
+  books = replay([
+    payment("R4", "05-11", "eve", "40.00"),
+    check_run("05-31"),
+    bounce("R4", "06-02"),
+    void(2, "06-10"),
+    check_run("06-30"),
+  ])
+  expect rows(books, :bounces) == "R4,2026-06-02,eve,Eve Eng,40.00,40.00,15.00"
+  expect reports.render(books, :unconfirmed).replace(`"`, "'").lines() == [
+    "\{'type':'confirm','check':1,'date':'2026-03-31','purpose':'restitution',"
+      + "'payee':'ann','name':'Ann Alvarez','amount':500.00}",
+    "\{'type':'confirm','check':3,'date':'2026-04-30','purpose':'restitution',"
+      + "'payee':'bo','name':'Bo Brandt','amount':120.00}",
+    "\{'type':'confirm','check':4,'date':'2026-05-31','purpose':'refund',"
+      + "'payee':'eve','name':'Eve Eng','amount':40.00}",
+  ]
+}
+
+test "under apply, a void refund goes toward what its payer now owes" {
+  books = replay([
+    `{'type':'policy','refunds':'apply'}`,
+    `{'type':'order','case':'CR-25-014','defendant':'eve','loss':'claim'}`,
+    void(2, "05-06"),
+    check_run("05-31"),
+  ])
+  expect rows(books, :checks)
+    .ends_with(`4,2026-05-31,restitution,mutual,"Prairie Mutual, Inc.",31.50,`)
+  expect rows(books, :summary) == "651.50,651.50,0.00,0.00,0.00"
+}
+
+test "a void needs every field, and a check that's been issued" {
+  (entry, reason) = each(
+    (void(4, "05-05"), "there's no check 4"),
+    (void(0, "05-05"), "there's no check 0"),
+    (void(Int.min_value(), "05-05"), "there's no check -9223372036854775808"),
+    (`{'type':'void','check':1}`, "date"),
+    (`{'type':'void','date':'2026-05-05'}`, "check"),
+  )
+  expect replay([entry]) fails error and "{error}".contains(reason)
 }

@@ -19,7 +19,7 @@ fn checks_of(text: Str) -> List<Text>? {
 }
 
 fn confirmation(row: Str) -> Text {
-  [check, date, purpose, payee, name, amount] = row.split(',').list() else panic("six columns")
+  [check, date, purpose, payee, name, amount, _] = row.split(',').list() else panic("seven columns")
   fields = "'check':{check},'date':'{date}','purpose':'{purpose}','payee':'{payee}','name':'{name}'"
   "\{'type':'confirm',{fields},'amount':{amount}}".replace("'", `"`)
 }

@@ -9,7 +9,8 @@ pub proof fn no_loss_is_overpaid(ledger: Ledger, loss: LossId) {
 // This counts a victim's checks and what's held for them.
 pub proof fn no_victim_gets_more_than_they_lost(ledger: Ledger, victim: VictimId) {
   spec losses = ledger.docket.losses.entry_list()
-  claim payable_to(ledger.checks(), :victim(victim)) + set_aside_for(ledger.held(), :victim(victim))
+  claim payable_to(ledger.standing(ledger.checks()), :victim(victim))
+      + set_aside_for(ledger.held(), :victim(victim))
     <= losses.sum(loss => if loss.value.victim.id == victim { loss.value.amount } else { 0 })
 
   sum_by_loss(ledger.docket, ledger.trust.shares(), victim)
@@ -24,26 +25,28 @@ pub proof fn nobody_pays_beyond_their_limit(ledger: Ledger, payer: DefendantId, 
 // The lists that the clerk acts on agree: a payee's checks and what's held for them are just what
 // the trail gives them.
 pub proof fn checks_and_held_match_the_trail(ledger: Ledger, payee: Payee) {
-  claim payable_to(ledger.checks(), payee) + set_aside_for(ledger.held(), payee) == allotted_to(
-    ledger.trail().filter(line => not line.is_bounced).map(line => line.share),
-    payee,
-  )
+  claim payable_to(ledger.standing(ledger.checks()), payee) + set_aside_for(ledger.held(), payee)
+    == allotted_to(
+      ledger.trail().filter(line => not line.is_bounced).map(line => line.share),
+      payee,
+    )
 }
 
-// A check is the sum of the trail's lines that name it.
+// A check that isn't void is the sum of the trail's lines that name it.
 pub proof fn each_check_is_traced(ledger: Ledger) {
-  claim every check in ledger.checks() {
+  claim every check in ledger.standing(ledger.checks()) {
     check.amount == ledger.trail()
       .sum(line => if line.mailed?.check_number == check.number { line.share.amount } else { 0 })
   }
 }
 
-// If the trail names a check, it's on the list, and is made out to that line's payee.
+// If the trail names a check, it's on the list, isn't void and is made out to that line's payee.
 pub proof fn each_traced_check_is_listed(ledger: Ledger) {
   claim every line in ledger.trail() {
     if line.mailed is some(mailing) {
       ledger.checks().get(mailing.check_number - 1) is some(check)
         and check.number == mailing.check_number
+        and ledger.voided_on(check.number) is none
         and check.payee == line.share.payee
         and check.name == line.name
     }

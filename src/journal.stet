@@ -23,6 +23,7 @@ pub type Entry =
   | check_run(CheckRun)
   | confirm(Confirmation)
   | bounce(Bounce)
+  | void(Void)
 
 // What's left out stays as it was.
 pub data Policy { cases: CaseOrder? = none, refunds: RefundPolicy? = none }
@@ -30,6 +31,7 @@ pub data Policy { cases: CaseOrder? = none, refunds: RefundPolicy? = none }
 
 pub data CheckRun { date: time.Date, minimum: Balance }
 pub data Bounce { payment: PaymentId, date: time.Date }
+pub data Void { check: Int, date: time.Date }
 
 // A check as the clerk mailed it, with the columns of the checks report.
 pub data Confirmation {
@@ -98,6 +100,7 @@ pub fn post(edit books: Ledger, entry: Entry) {
     :check_run(given) => Ledger.issue_checks(date: given.date, minimum: given.minimum) returned _
     :confirm(given) => Ledger.confirm(check: given.as_check()) returned _
     :bounce(given) => Ledger.bounce(id: given.payment, date: given.date) returned _
+    :void(given) => Ledger.void(number: given.check, date: given.date) returned _
   }
 
   match entry {
@@ -114,5 +117,6 @@ pub fn post(edit books: Ledger, entry: Entry) {
     :check_run(run) => _ = books.issue_checks(run.date, run.minimum)
     :confirm(confirmation) => books.confirm(confirmation.as_check())
     :bounce(bounce) => books.bounce(bounce.payment, bounce.date)
+    :void(void) => books.void(void.check, void.date)
   }
 }

@@ -52,11 +52,11 @@ pub type Ledger {
   claim every method { @docket.keeps_terms_of((old self).docket) }
   claim every method { @trust.checks.starts_with(old @trust.checks) }
 
-  // Only the court changes its policy, and only a payment, a check run or a bounce moves money.
+  // Only the court changes its policy, and only a payment, a run, a bounce or a void moves money.
   claim every method except [set_case_order] { @case_order == old @case_order }
   claim every method except [set_refund_policy] { @refund_policy == old @refund_policy }
   claim every method except [receive] { identical(@payments, old @payments) }
-  claim every method except [receive, issue_checks, apply_refunds, bounce] {
+  claim every method except [receive, issue_checks, apply_refunds, bounce, void] {
     identical(@trust, old @trust)
   }
   claim every method except [confirm] { identical(@confirmed, old @confirmed) }
@@ -80,7 +80,7 @@ pub data TrailLine {
   is_bounced: Bool = false,
 }
 
-// A refund counts as held until its check is issued. `received` leaves out bounced payments.
+// A refund counts as held until its check is issued. Bounced payments and void checks are left out.
 pub data Summary { received: Usd, paid_out: Usd, returned: Usd, held: Usd, short: Usd = 0 }
 
 pub fn Ledger.new() -> Ledger {
@@ -284,10 +284,12 @@ pub fn Ledger.confirm(edit self, check: Check) fails Refusal {
   @confirmed.add(check.number)
 }
 
-// Lists every check so far, by number.
+// Lists every check so far, by number, even those that are void.
 pub fn Ledger.checks(self) -> List<Check> {
   claim result == @trust.checks
-  claim every payee: Payee { payable_to(result, payee) == mailed_to(@trust.lines, payee) }
+  claim every payee: Payee {
+    payable_to(@standing(result), payee) == mailed_to(@trust.lines, payee)
+  }
 
   // No two checks have the same number.
   claim every i, check in result { check.number == i + 1 }
@@ -295,15 +297,32 @@ pub fn Ledger.checks(self) -> List<Check> {
   @trust.checks
 }
 
-// Lists the checks that haven't been confirmed, by number.
+// The checks that aren't void.
+spec fn Ledger.standing(self, checks: [Check]) -> [Check] {
+  checks.filter(check => not @trust.voided.has(check.number))
+}
+
+// The date on which a check was voided, or none if it wasn't.
+pub fn Ledger.voided_on(self, number: Int) -> time.Date? {
+  claim result == @trust.voided.get(number)
+
+  @trust.voided.get(number)
+}
+
+// Lists the checks that haven't been confirmed or voided, by number.
 pub fn Ledger.unconfirmed(self) -> List<Check> {
   claim every check: Check {
-    result.has(check) == (@trust.checks.has(check) and not @confirmed.has(check.number))
+    result.has(check)
+      == (@trust.checks.has(check)
+        and not @confirmed.has(check.number)
+        and not @trust.voided.has(check.number))
   }
 
   claim result.strictly_sorted((a, b) => a.number < b.number)
 
-  @trust.checks.filter(check => not @confirmed.has(check.number))
+  @trust.checks.filter(
+    check => not @confirmed.has(check.number) and not @trust.voided.has(check.number)
+  )
 }
 
 // Lists every order, by defendant. Codefendants' remaining amounts overlap, so don't add them up.

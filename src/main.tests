@@ -17,10 +17,10 @@ fn run_after(report: Str, lines: [Str]) -> CommandResult {
 test "the demo's reports" with scenarios {
   with_tool(() => {
     expect run_command("checks burglary") == prints("""
-      check,date,purpose,payee,name,amount
-      1,2026-03-31,restitution,ann,Ann Alvarez,500.00
-      2,2026-03-31,refund,eve,Eve Eng,25.00
-      3,2026-04-30,restitution,bo,Bo Brandt,120.00
+      check,date,purpose,payee,name,amount,voided
+      1,2026-03-31,restitution,ann,Ann Alvarez,500.00,
+      2,2026-03-31,refund,eve,Eve Eng,25.00,
+      3,2026-04-30,restitution,bo,Bo Brandt,120.00,
       """)
     expect run_command("held burglary") == prints("""
       purpose,payee,name,amount
@@ -128,6 +128,32 @@ test "a confirmation moves no money, and may be repeated" with scenarios {
   with_tool(() => {
     expect run_after(report, [confirmations[2], confirmations[0], confirmations[2]])
       == run_after(report, [])
+  })
+}
+
+test "a check can be confirmed before or after it's voided, but not voided twice" with scenarios {
+  void = `{"type":"void","check":3,"date":"2026-05-20"}`
+  with_tool(() => {
+    expect run_after("checks", [
+      confirmations[2],
+      `{"type":"payment","id":"R4","date":"2026-05-02","payer":"dan","amount":10.00}`,
+      void,
+      confirmations[2],
+      `{"type":"check_run","date":"2026-05-31","minimum":10.00}`,
+    ])
+      == prints("""
+        check,date,purpose,payee,name,amount,voided
+        1,2026-03-31,restitution,ann,Ann Alvarez,500.00,
+        2,2026-03-31,refund,eve,Eve Eng,25.00,
+        3,2026-04-30,restitution,bo,Bo Brandt,120.00,2026-05-20
+        4,2026-05-31,restitution,bo,Bo Brandt,120.00,
+        5,2026-05-31,restitution,mutual,"Prairie Mutual, Inc.",16.50,
+        """)
+    expect run_after("held", [
+      void,
+      `{"type":"check_run","date":"2026-05-31","minimum":10.00}`,
+      void,
+    ]) == CommandResult { exit_code: 1, stderr: "restitution: line 25: check 3 is already void\n" }
   })
 }
 

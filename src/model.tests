@@ -22,7 +22,15 @@ const defendant_count = 4
 
 data ModelLoss { victim: Int, cents: Int }
 data ModelOrder { case: Int, defendant: Int, loss: Int, limit: Int, priority: Int }
-data ModelCheck { number: Int, date: Text, name: Text, cents: Int, is_confirmed: Bool = false }
+
+data ModelCheck {
+  number: Int,
+  date: Text,
+  name: Text,
+  cents: Int,
+  is_confirmed: Bool = false,
+  voided: Text? = none,
+}
 
 // A repayment has no name.
 data Transfer {
@@ -160,6 +168,22 @@ fn Model.bounce(edit self, payment: ModelPayment, date: Str) {
   @settle(payment.payer)
 }
 
+fn Model.void(edit self, number: Int, date: Str) {
+  @checks[number - 1].voided = Text(date)
+  var payers = List<Int>()
+  for at, each in copy @transfers {
+    if each.check != number { continue }
+    @transfers[at] = Transfer { ..each, check: none, is_bounced: @has_bounced(each.payment) }
+    if @has_bounced(each.payment) { payers.push_unique(each.payer) }
+  }
+
+  for payer in 0..defendant_count {
+    if @checks[number - 1].name == "D{payer}" and @short(payer) > 0 { payers.push_unique(payer) }
+  }
+
+  for payer in payers { @settle(payer) }
+}
+
 fn Model.mail(edit self, date: Str, minimum: Int) {
   if @refunds == :apply { @apply_refunds() }
   for name in @transfers.filter(each => each.is_held()).map(each => Text(each.name)) {
@@ -209,6 +233,10 @@ fn Model.loss_row(self, id: Int) -> Text {
   "L{id},{loss.victim},{dollars(loss.cents)},{dollars(collected)},{dollars(loss.cents - collected)}"
 }
 
+fn check_row(each: ModelCheck) -> Text {
+  "{each.number},{each.date},{addressed(each.name)},{dollars(each.cents)},{each.voided else ""}"
+}
+
 fn trail_row(each: Transfer) -> Text {
   source = "R{each.payment},{date_of_step(each.payment)},{each.payer}"
   loss = if each.loss is some(id) { "L{id}" } else { "" }
@@ -254,8 +282,7 @@ fn confirmation_fields(check: ModelCheck) -> Text {
 
 fn Model.rows(self, report: Report) -> List<Text> {
   match report {
-    :checks =>
-      @checks.map(each => "{each.number},{each.date},{addressed(each.name)},{dollars(each.cents)}")
+    :checks => @checks.map(check_row)
     :held => @held_rows()
     :obligations => @orders.sorted_by(order => order.defendant).map(order => @obligation_row(order))
     :losses => List.filled_by(@losses.size, id => @loss_row(id))
@@ -263,7 +290,7 @@ fn Model.rows(self, report: Report) -> List<Text> {
     :summary => [@summary_row()]
     :bounces => List.filled_by(@bounces.size, at => @bounce_row(at))
     :unconfirmed => @checks
-      .filter(each => not each.is_confirmed)
+      .filter(each => not each.is_confirmed and each.voided is none)
       .map(each => entry("confirm", confirmation_fields(each)))
   }
 }
@@ -348,6 +375,18 @@ fn bounce_random_payment(edit rng: random.Rng, edit books: Ledger, edit model: M
   model.bounce(payment, date)
 }
 
+fn void_random_check(edit rng: random.Rng, edit books: Ledger, edit model: Model, date: Str) {
+  number = 1 + rng.below(model.checks.size)
+  fields = "'check':{number},'date':'{date}'"
+  if model.checks[number - 1].voided is not none {
+    expect books.enter("void", fields) fails Refusal(:already_void(_))
+    return
+  }
+
+  books.enter("void", fields)
+  model.void(number, date)
+}
+
 fn expect_same(books: Ledger, model: Model) {
   for report in Report.all {
     headings = if report == :unconfirmed { 0 } else { 1 }
@@ -360,11 +399,11 @@ test "the ledger agrees with the model" (seed: u64, is_pennies: Bool) {
   compare_with_model(seed, is_pennies, steps: 65, setbacks: 0)
 }
 
-test "the ledger agrees with the model when payments bounce" (seed: u64, is_pennies: Bool) {
-  compare_with_model(seed, is_pennies, steps: 80, setbacks: 2)
+test "the ledger agrees with the model after bounces and voids" (seed: u64, is_pennies: Bool) {
+  compare_with_model(seed, is_pennies, steps: 90, setbacks: 3)
 }
 
-// `setbacks` is how many bounces there are for every three payments.
+// `setbacks` is how many bounces and voids there are for every three payments.
 fn compare_with_model(seed: u64, is_pennies: Bool, steps: Int, setbacks: Int) {
   is_varied = each(false, true)
   scale = if is_pennies { 6 } else { 5000 }  // Tiny amounts make ties and exact payoffs common.
@@ -405,8 +444,13 @@ fn compare_with_model(seed: u64, is_pennies: Bool, steps: Int, setbacks: Int) {
         model.checks[at].is_confirmed = true
       }
       12 => set_random_policy(edit rng, edit books, edit model)
-      else => if model.payments.size > 0 {
-        bounce_random_payment(edit rng, edit books, edit model, date)
+      else => {
+        if model.checks.size > 0 and rng.below(2) == 0 {
+          void_random_check(edit rng, edit books, edit model, date)
+        } else if model.payments.size > 0 {
+          bounce_random_payment(edit rng, edit books, edit model, date)
+        }
+
         expect_same(books, model)
       }
     }

@@ -102,6 +102,7 @@ pub type Refusal =
   | unknown_check(Int)
   | different_check(Check)  // This is the check that the ledger has, and not the one it was given.
   | already_bounced(PaymentId)
+  | already_void(Int)
   | total_too_large
 
 pub Refusal is Shown {
@@ -123,6 +124,7 @@ pub Refusal is Shown {
         "check {check.number} isn't as confirmed: the journal now gives {check.payee.purpose()} "
           + "of {check.amount} to {check.name} ({check.payee.id()}), dated {check.date}"
       :already_bounced(id) => "payment {id} has already bounced"
+      :already_void(number) => "check {number} is already void"
       :total_too_large => "the payments would add up to more than {max_usd}"
     }
   }

@@ -25,9 +25,10 @@ pub fn render(books: Ledger, report: Report) -> Text {
 }
 
 fn write_checks(edit sheet: csv.Writer, books: Ledger) {
-  sheet.write_row(["check", "date", "purpose", "payee", "name", "amount"])
+  sheet.write_row(["check", "date", "purpose", "payee", "name", "amount", "voided"])
   for check in books.checks() {
     (purpose, payee) = describe(check.payee)
+    voided = if books.voided_on(check.number) is some(date) { "{date}" } else { "" }
     sheet.write_row([
       "{check.number}",
       "{check.date}",
@@ -35,6 +36,7 @@ fn write_checks(edit sheet: csv.Writer, books: Ledger) {
       payee,
       check.name,
       "{check.amount}",
+      voided,
     ])
   }
 }

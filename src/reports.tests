@@ -3,7 +3,8 @@ import json
 import unicode
 import ./journal
 
-// One payment reaches a victim and leaves a refund. Each capital word stands for a name or an id.
+// One payment reaches a victim, leaves a refund and then bounces. Each capital word stands for a
+// name or an id.
 const history = """
   \{"type":"victim","id":VICTIM,"name":HER_NAME,"kind":"individual"}
   \{"type":"defendant","id":PAYER,"name":HIS_NAME}
@@ -12,6 +13,7 @@ const history = """
   \{"type":"order","case":CASE,"defendant":PAYER,"loss":LOSS}
   \{"type":"payment","id":RECEIPT,"date":"2026-02-01","payer":PAYER,"amount":45}
   \{"type":"check_run","date":"2026-02-28","minimum":10}
+  \{"type":"bounce","payment":RECEIPT,"date":"2026-03-02"}
   """
 
 const blanks = ["VICTIM", "HER_NAME", "PAYER", "HIS_NAME", "CASE", "LOSS", "RECEIPT"]
@@ -46,7 +48,8 @@ fn expect_legible(blank: Str, text: Str) {
     for row in rows {
       for at, cell in row {
         is_loss_of_refund = rows[0][at] == "loss" and row.has("refund")
-        expect is_loss_of_refund or cell.chars.any(leaves_a_mark)
+        is_not_voided = rows[0][at] == "voided" and cell == ""
+        expect is_loss_of_refund or is_not_voided or cell.chars.any(leaves_a_mark)
         expect not cell.chars.any(c => c.is_unsafe_to_print())
       }
     }

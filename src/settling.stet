@@ -1,4 +1,4 @@
-// Takes back money that turned out not to be there, and divides the payer's other money again.
+// Bounced payments and void checks, which undo lines of the trail and have money divided again.
 part of ledger
 
 // Records that a payment bounced. Its held lines and repayments count for nothing from now on, and
@@ -12,6 +12,25 @@ pub fn Ledger.bounce(edit self, id: PaymentId, date: time.Date) fails Refusal {
 
   @docket.reopen(@trust.bounce(payment, date))
   settle(edit @docket, edit @trust, payment.payer, @payments, @case_order)
+}
+
+// Records that a check is void. Its lines are held again, except those of a bounced payment, which
+// count for nothing from now on. Their payers are then settled, as is a refund's payee who is
+// short.
+pub fn Ledger.void(edit self, number: Int, date: time.Date) fails Refusal {
+  claim succeeds == (1 <= number <= @trust.checks.size and not (old @trust).voided.has(number))
+
+  check = @trust.find_check(number) else fail Refusal.unknown_check(number)
+  if @trust.voided.has(number) { fail Refusal.already_void(number) }
+
+  bounced = @trust.void(number, date)
+  @docket.reopen(bounced)
+
+  var payers = Set.of(bounced.map(share => share.payer))
+  if check.payee is :defendant(payee) and @trust.short(payee) > 0 { payers.add(payee) }
+  for payer in payers {
+    settle(edit @docket, edit @trust, payer, @payments, @case_order)
+  }
 }
 
 // Takes a payer's held lines and repayments out of the trail, and divides that money again.

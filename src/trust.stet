@@ -15,11 +15,13 @@ data Holding { amount: Amount, positions: List<Size> }
 pub type Trust {
   pub readonly lines: List<Line> = [],
   pub readonly checks: List<Check> = [],
+  pub readonly voided: Map<Int, time.Date> = Map(),  // By the numbers of the checks.
   pub readonly bounces: Map<PaymentId, time.Date> = Map(),
   held: Map<Payee, Holding> = Map(),
   shortfalls: Map<DefendantId, Usd> = Map(),
   // The positions of each payer's open lines, and perhaps of some that are no longer open.
   by_payer: Map<DefendantId, List<Size>> = Map(),
+  by_check: List<List<Size>> = [],  // The positions of the lines that each check was issued for.
 }
   claim total_of(@lines) <= max_usd
 
@@ -47,13 +49,16 @@ pub type Trust {
   // Checks are numbered from 1, with no number skipped or used twice.
   claim every i, check in @checks { check.number == i + 1 }
 
-  // Each mailed line is on a check to its own payee, and a check is just the sum of its lines.
+  // Each mailed line is on a check to its own payee, and a check is just the sum of its lines. A
+  // void check has none.
   claim every line in @lines {
     if line.status is :mailed(number) {
       1 <= number <= @checks.size and line.share.payee == @checks[number - 1].payee
     }
   }
-  claim every check in @checks { carried_by(@lines, check.number) == check.amount }
+  claim every check in @checks {
+    carried_by(@lines, check.number) == (if @voided.has(check.number) { 0 } else { check.amount })
+  }
 
   // A check never changes once it's issued.
   claim every method { @checks.starts_with(old @checks) }
@@ -138,6 +143,31 @@ pub fn Trust.withdraw(edit self, payer: DefendantId) -> List<Share> {
   shares
 }
 
+// Holds a check's lines again. Those of a bounced payment are marked as bounced instead, and their
+// shares are returned in order.
+pub fn Trust.void(edit self, number: Int, date: time.Date) -> List<Share> {
+  proved require 1 <= number <= @checks.size and not @voided.has(number)
+
+  candidates = @by_check[number - 1]
+  bounced = restamp(
+    edit @lines,
+    candidates,
+    :bounced,
+    line => line.status == :mailed(number) and @bounces.has(line.share.payment),
+  )
+  shares = bounced.map(at => @lines[at].share)
+  for share in shares { @shortfalls.get_or_insert(share.payer, 0) -= share.amount }
+
+  reopened = restamp(edit @lines, candidates, :open, line => line.status == :mailed(number))
+  for at in reopened { @by_payer.get_or_insert(@lines[at].share.payer, []).push(at) }
+
+  check = @checks[number - 1]
+  amount = check.amount - shares.sum(share => share.amount)
+  if amount > 0 { hold(edit @held, check.payee, amount, reopened) }
+  @voided[number] = date
+  shares
+}
+
 // Takes one held line out of the trail.
 pub fn Trust.withdraw_line(edit self, at: Size) {
   proved require at < @lines.size and @lines[at].status == :open
@@ -205,7 +235,9 @@ fn Trust.mail(edit self, date: time.Date, payout: Payout) -> Check {
 
   (number, payee) = (@checks.size + 1, payout.payee)
   holding = @held.swap_remove(payee) else panic("money is held for a payout's payee")
-  _ = restamp(edit @lines, holding.positions, :mailed(number), line => line.is_held_for(payee))
+  positions =
+    restamp(edit @lines, holding.positions, :mailed(number), line => line.is_held_for(payee))
+  @by_check.push(positions)
   check = Check { number, date, payee, name: payout.name, amount: payout.amount }
   @checks.push(check)
   check

@@ -28,9 +28,9 @@ cat > journal <<'END'
 {"type":"check_run","date":"2026-02-28","minimum":10}
 END
 cat > expected <<'END'
-check,date,purpose,payee,name,amount
-1,2026-02-28,restitution,ann,Ann,40.00
-2,2026-02-28,refund,dan,Dan,5.00
+check,date,purpose,payee,name,amount,voided
+1,2026-02-28,restitution,ann,Ann,40.00,
+2,2026-02-28,refund,dan,Dan,5.00,
 END
 expect_exit 0 "$PROGRAM" checks journal
 diff expected out

@@ -38,3 +38,28 @@ test "a caller can apply a refund, confirm its check and tell that an id is rety
   books.confirm(check)
   expect books.unconfirmed().is_empty()
 }
+
+test "a caller can record a bounce and a void, and read what they did" {
+  date = time.Date { year: 2026, month: 3, day: 1 }
+  later = time.Date { ..date, day: 9 }
+  var books = Ledger.new()
+  books.add_defendant(Defendant { id: "dan", name: "Dan" })
+  payment = Payment { id: "R1", date, payer: "dan", amount: 5 }
+  _ = books.receive(payment)
+  _ = books.issue_checks(date, minimum: 0)
+
+  books.bounce("R1", later)
+  expect books.bounce("R1", later) fails Refusal(:already_bounced("R1"))
+  expect books.receive(Payment { ..payment, id: "R2", amount: 2 })
+    == [Share { payment: "R2", payer: "dan", loss: none, payee: none, amount: 2 }]
+  expect books.bounces()
+    == [BouncedPayment { payment, date: later, name: "Dan", mailed: 5, short: 3 }]
+  expect books.summary() == Summary { received: 2, paid_out: 0, returned: 5, held: 0, short: 3 }
+
+  expect books.voided_on(1) is none
+  books.void(1, later)
+  expect books.void(1, later) fails Refusal(:already_void(1))
+  expect books.voided_on(1) == later and books.unconfirmed().is_empty()
+  expect books.trail().map(line => line.is_bounced) == [true, false]
+  expect books.held() == [Payout { payee: :defendant("dan"), name: "Dan", amount: 2 }]
+}

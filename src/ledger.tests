@@ -188,3 +188,27 @@ test "a refund stays if a codefendant's refund has just cleared the debt" {
   expect ledger.mail_from(10) == "Ann 100.00, Bo 305.00, Dan 2.00"
   expect ledger.traced() == "R1 Ann 40.00, R2 Bo 300.00, R2 Ann 60.00, R2 Dan 2.00, R1 Bo 5.00"
 }
+
+test "a bounced payment still counts toward the most that payments can add up to" {
+  var ledger = county()
+  ledger.pay("R1", "eve", max_usd)
+  _ = ledger.mail_from(0)
+  ledger.bounce("R1", today)
+  expect ledger.pay("R2", "dan", 0.01) fails :total_too_large
+  expect ledger.summary().short == max_usd and ledger.bounces()[0].short == max_usd
+}
+
+test "payers are settled in the order of a void check's lines, and not of their bounces" {
+  var ledger = county()
+  ledger.pay("R1", "eve", 40)
+  ledger.pay("R2", "dan", 60)
+  expect ledger.mail_from(0) == "Ann 100.00"
+  ledger.bounce("R2", today)
+  ledger.bounce("R1", today)
+  ledger.pay("R3", "dan", 90)
+  ledger.pay("R4", "eve", 40)
+
+  // Eve goes first, so Dan finds only 60.00 of the door left to pay.
+  ledger.void(1, today)
+  expect ledger.traced() == "R1 Ann 40.00, R2 Ann 60.00, R4 Ann 40.00, R3 Bo 30.00, R3 Ann 60.00"
+}

@@ -1,14 +1,16 @@
 #!/bin/sh
 # Replays a large county's journal through $PROGRAM, and audits the reports against what went in.
-# The arguments set the number of cases, and the policy for refunds.
+# The arguments set the number of cases, the policy for refunds, and the share of payments that
+# bounce and of checks that are voided.
 set -eu
 cases=${1:-5000}
 refunds=${2:-mail}
+setbacks=${3:-0}
 
 # Each case has two codefendants, an individual and an insurer, and each defendant is in two cases.
 # One swindler also owes every individual. They all pay each month for two years. Each amount is
 # also written to facts.csv for the audit. Under `apply`, each also pays twice before any order.
-awk -v cases="$cases" -v refunds="$refunds" '
+awk -v cases="$cases" -v refunds="$refunds" -v setbacks="$setbacks" '
   function text(name, value) { return ",\"" name "\":\"" value "\"" }
   function entry(type, fields) { print "{\"type\":\"" type "\"" fields "}" }
   function money(name, most, fact,    value) {
@@ -27,6 +29,20 @@ awk -v cases="$cases" -v refunds="$refunds" '
   function payment(id, date, who,    amount) {
     amount = money("amount", 50, "payment," id)
     entry("payment", text("id", id) text("date", date) text("payer", who) amount)
+  }
+  function bounce_some(month, date,    i) {
+    for (i = 0; i <= cases; i++) {
+      if (rand() >= setbacks / 2 || bounced[month, i]++) continue
+      entry("bounce", text("payment", "R" month "-" i) text("date", date))
+      print "bounce,R" month "-" i ",0" > "facts.csv"
+    }
+  }
+  # The runs issue more than one check for every four cases, on average.
+  function void_some(month, date) {
+    while (considered < (month + 1) * cases / 4) {
+      considered++
+      if (rand() < setbacks) entry("void", ",\"check\":" considered text("date", date))
+    }
   }
 
   BEGIN {
@@ -51,23 +67,36 @@ awk -v cases="$cases" -v refunds="$refunds" '
     for (month = 0; month < 24; month++) {
       date = sprintf("%d-%02d-15", 2025 + int(month / 12), 1 + month % 12)
       for (i = 0; i <= cases; i++) payment("R" month "-" i, date, "D" i)
+      if (setbacks) bounce_some(month, date)
       entry("check_run", text("date", date) ",\"minimum\":25")
+      if (setbacks) { bounce_some(month, date); void_some(month, date) }
     }
   }' > journal
 
-for report in trail checks held obligations losses summary; do "$PROGRAM" $report journal > $report.csv; done
+# The insurer's checks have the most lines, and the most payers to settle.
+if [ "$setbacks" != 0 ]; then
+  "$PROGRAM" checks journal | awk -F, '$4 == "insurer" && $7 == "" {
+    print "{\"type\":\"void\",\"check\":" $1 ",\"date\":\"2027-01-15\"}"
+  }' > voids
+  cat voids >> journal
+  echo '{"type":"check_run","date":"2027-01-31","minimum":25}' >> journal
+fi
+
+for report in trail checks held obligations losses summary bounces; do
+  "$PROGRAM" $report journal > $report.csv
+done
 
 awk -F, '
   function cents(amount) { sub(/\./, "", amount); return amount + 0 }
   function complain(what) { print what ": " $0; exit 1 }
 
   FILENAME != "facts.csv" && FNR == 1 { next }
-  FILENAME == "trail.csv" {
-    share = cents($8)
-    traced["payment", $1] += share; traced["loss", $5] += share; traced["limit", $3 " " $5] += share
+  FILENAME == "trail.csv" { share = cents($8); traced["payment", $1] += share }
+  FILENAME == "trail.csv" && $9 != "bounced" && $4 != "repayment" {
+    traced["loss", $5] += share; traced["limit", $3 " " $5] += share
     unmatched[$9, $6] += share
   }
-  FILENAME == "checks.csv" { unmatched[$1, $4] -= cents($6) }
+  FILENAME == "checks.csv" && $7 == "" { unmatched[$1, $4] -= cents($6) }
   FILENAME == "held.csv" { unmatched["held", $2] -= cents($4) }
   FILENAME == "held.csv" && cents($4) >= 2500 { complain("held, though enough to mail") }
   FILENAME == "facts.csv" {
@@ -79,14 +108,27 @@ awk -F, '
 ' trail.csv checks.csv held.csv facts.csv
 
 # The other reports have to follow from the same facts and the trail, with no row missing.
-awk -F, '
+awk -F, -v setbacks="$setbacks" '
   function cents(amount) { sub(/\./, "", amount); return amount + 0 }
   function min(a, b) { return a < b ? a : b }
   function expect(holds, what) { if (!holds) { print "wrong " what ": " $0; failed = 1; exit 1 } }
 
   FILENAME != "facts.csv" && FNR == 1 { next }
   FILENAME == "facts.csv" { given[$1, $2] = cents($3); unlisted[$1]++; total[$1] += cents($3) }
+  FILENAME == "trail.csv" && $9 == "bounced" { expect(("bounce", $1) in given, "bounced line"); next }
   FILENAME == "trail.csv" { collected[$5] += cents($8); paid[$3 " " $5] += cents($8) }
+  FILENAME == "trail.csv" && $4 == "repayment" { repaid[$3] += cents($8); total["short"] -= cents($8) }
+  FILENAME == "trail.csv" && ("bounce", $1) in given {
+    expect($9 ~ /^[0-9]/, "line of a bounced payment")
+    mailed[$1] += cents($8); total["short"] += cents($8)
+  }
+  FILENAME == "bounces.csv" {
+    expect(cents($5) == given["payment", $1] && cents($6) == mailed[$1], "bounce")
+    covered = min(cents($6), repaid[$3]); repaid[$3] -= covered
+    expect(cents($7) == cents($6) - covered, "amount short")
+    total["payment"] -= cents($5); short += cents($7)
+    unlisted["bounce"]--
+  }
   FILENAME == "losses.csv" {
     expect(!($1 in left) && cents($3) == given["loss", $1], "loss")
     left[$1] = given["loss", $1] - collected[$1]
@@ -101,21 +143,28 @@ awk -F, '
     owed[$4] += cents($7); owing[$1] += cents($7)
     unlisted["limit"]--
   }
-  FILENAME == "checks.csv" { expect($1 == FNR - 1, "check number"); total[$3] += cents($6) }
-  FILENAME == "checks.csv" && $3 == "refund" { expect(!owing[$4], "payee for a refund") }
+  FILENAME == "checks.csv" { expect($1 == FNR - 1, "check number") }
+  FILENAME == "checks.csv" && $7 == "" { total[$3] += cents($6) }
+  # A bounce can reopen a debt after a refund was mailed.
+  FILENAME == "checks.csv" && $3 == "refund" && !setbacks { expect(!owing[$4], "payee for a refund") }
   FILENAME == "held.csv" { expect(owed[$2] > 0, "payee to hold for"); total["held"] += cents($4) }
   FILENAME == "summary.csv" {
     expect(cents($1) == total["payment"] && cents($2) == total["restitution"], "summary")
     expect(cents($3) == total["refund"] && cents($4) == total["held"], "summary")
+    expect(cents($5) == total["short"] && cents($5) == short, "summary")
+    expect(cents($1) + cents($5) == cents($2) + cents($3) + cents($4), "summary")
     summaries++
   }
 
-  END { expect(failed || !unlisted["loss"] && !unlisted["limit"] && summaries == 1, "row count") }
-' facts.csv trail.csv losses.csv obligations.csv checks.csv held.csv summary.csv
+  END {
+    is_listed = !unlisted["loss"] && !unlisted["limit"] && !unlisted["bounce"] && summaries == 1
+    expect(failed || is_listed, "row count")
+  }
+' facts.csv trail.csv bounces.csv losses.csv obligations.csv checks.csv held.csv summary.csv
 
 # Once every check is confirmed, deleting the first payment is noticed.
 "$PROGRAM" unconfirmed journal > confirmations
-[ "$(wc -l < confirmations)" -eq "$(($(wc -l < checks.csv) - 1))" ]
+[ "$(wc -l < confirmations)" -eq "$(grep -c ',$' checks.csv)" ]
 cat journal confirmations | "$PROGRAM" unconfirmed > left
 [ ! -s left ]
 if grep -vF '"id":"R0-0"' journal | cat - confirmations | "$PROGRAM" summary 2> err; then exit 1; fi

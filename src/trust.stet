@@ -3,14 +3,14 @@ part trust_terms
 
 import time
 import ./lines { Line, carried_by, counted, held_for, mailed_to, restamp, short_by, total_of }
-import ./money { Amount, Usd, max_usd }
+import ./money { Amount, Balance, Usd, max_usd }
 import ./records { Check, DefendantId, Name, Payee, Payment, PaymentId, Share }
 
 // All that's held for one payee.
 pub data Payout { payee: Payee, name: Name, amount: Amount }
 
 // The positions include all of a payee's held lines, and perhaps some that are no longer held.
-data Holding { amount: Amount, positions: List<Size> }
+data Holding { amount: Balance = 0, positions: List<Size> = [] }
 
 pub type Trust {
   pub readonly lines: List<Line> = [],
@@ -80,13 +80,10 @@ pub fn Trust.deposit(edit self, take share: Share) {
   @lines.push(Line { share })
 }
 
-fn hold(edit held: Map<Payee, Holding>, payee: Payee, amount: Amount, positions: [Size]) {
-  if edit held.get(payee) is some(holding) {
-    holding.amount += amount
-    holding.positions.extend(positions)
-  } else {
-    held[payee] = Holding { amount, positions: copy positions }
-  }
+fn hold(edit held: Map<Payee, Holding>, payee: Payee, amount: Balance, positions: [Size]) {
+  edit holding = held.get_or_insert(payee, Holding {})
+  holding.amount += amount
+  holding.positions.extend(positions)
 }
 
 // Takes shares whose lines are no longer open out of the running totals.
@@ -96,10 +93,10 @@ fn release(
   shares: [Share],
 ) {
   for share in shares {
-    match share.payee {
-      none => shortfalls.get_or_insert(share.payer, 0) += share.amount
-      some(payee) if held[payee].amount > share.amount => held[payee].amount -= share.amount
-      some(payee) => held.swap_remove(payee)
+    if share.payee is some(payee) {
+      held[payee].amount -= share.amount
+    } else {
+      shortfalls.get_or_insert(share.payer, 0) += share.amount
     }
   }
 }
@@ -162,8 +159,7 @@ pub fn Trust.void(edit self, number: Int, date: time.Date) -> List<Share> {
   for at in reopened { @by_payer.get_or_insert(@lines[at].share.payer, []).push(at) }
 
   check = @checks[number - 1]
-  amount = check.amount - shares.sum(share => share.amount)
-  if amount > 0 { hold(edit @held, check.payee, amount, reopened) }
+  hold(edit @held, check.payee, check.amount - shares.sum(share => share.amount), reopened)
   @voided[number] = date
   shares
 }
@@ -199,12 +195,14 @@ pub fn Trust.longest_held(
   claim result.all_distinct(row => row.0)
   claim every row in result { row.1 == held_for(@lines, row.0) and is_chosen(row.0, row.1) }
   claim every payee, holding in @held {
-    if is_chosen(payee, holding.amount) { result.has((payee, holding.amount)) }
+    if holding.amount > 0 and is_chosen(payee, holding.amount) {
+      result.has((payee, holding.amount))
+    }
   }
 
   var rows = List<(Size, Payee, Amount)>()
   for payee, holding in @held {
-    if not is_chosen(payee, holding.amount) { continue }
+    if holding.amount == 0 or not is_chosen(payee, holding.amount) { continue }
     first = holding.positions.filter(at => @lines[at].is_held_for(payee)).min()
       else panic("money that's held has a line")
     rows.push((first, payee, holding.amount))
@@ -227,6 +225,9 @@ pub fn Trust.issue_checks(edit self, date: time.Date, payouts: [Payout]) -> List
 
   var checks = List<Check>()
   for payout in payouts { checks.push(@mail(date, payout)) }
+
+  // Keeping the others in order makes the next run's lookups quicker than `swap_remove` would.
+  @held.retain((_, holding) => holding.amount > 0)
   checks
 }
 
@@ -234,7 +235,7 @@ fn Trust.mail(edit self, date: time.Date, payout: Payout) -> Check {
   proved require payout.amount == held_for(@lines, payout.payee)
 
   (number, payee) = (@checks.size + 1, payout.payee)
-  holding = @held.swap_remove(payee) else panic("money is held for a payout's payee")
+  holding = replace(edit @held[payee], Holding {})
   positions =
     restamp(edit @lines, holding.positions, :mailed(number), line => line.is_held_for(payee))
   @by_check.push(positions)

@@ -5,6 +5,7 @@
 part docket_terms
 
 import ./allocation { Debt, equals_share_alike, keeps_pace }
+import ./lines { Line, collected_in, paid_in }
 import ./money { Amount, Balance, Usd }
 import ./priority { CaseOrder, Priority, Rank, Standing, VictimKind, comes_before }
 import ./records {
@@ -268,13 +269,41 @@ fn Docket.credit(edit self, payment: Payment, loss: LossId, amount: Amount) -> S
 
 // Takes back the credit for some shares, so that those debts are owed again, by codefendants too.
 pub fn Docket.reopen(edit self, shares: [Share]) {
-  claim (old self).follows(self, shares)
-
-  for share in shares {
-    loss = share.loss else continue
-    @losses[loss].collected -= share.amount
-    @debtors[share.payer].liabilities[loss].paid -= share.amount
+  proved require every id: LossId {
+    collected_on(shares, id) <= (@losses.get(id)?.collected else 0)
   }
+
+  proved require every payer: DefendantId {
+    every id: LossId {
+      paid_on(shares, payer, id) <= (@liability(payer, id)?.paid else 0)
+    }
+  }
+
+  claim never panics
+  claim (old self).follows(self, shares)
+  claim every payee: Payee { @name_of(payee) == (old self).name_of(payee) }
+
+  for at, share in shares {
+    invariant (old self).follows(self, shares[..at])
+    invariant @keeps_terms_of(old self)
+    invariant every payee: Payee { @name_of(payee) == (old self).name_of(payee) }
+
+    loss = share.loss else continue
+    prove collected_on(shares[..at], loss) + share.amount <= collected_on(shares, loss)
+    prove paid_on(shares[..at], share.payer, loss) + share.amount
+      <= paid_on(shares, share.payer, loss)
+    @uncredit(share, loss)
+  }
+}
+
+fn Docket.uncredit(edit self, share: Share, loss: LossId) {
+  proved require share.loss == loss and share.amount <= (@losses.get(loss)?.collected else 0)
+  proved require share.amount <= (@liability(share.payer, loss)?.paid else 0)
+  claim (old self).follows(self, [share])
+  claim every payee: Payee { @name_of(payee) == (old self).name_of(payee) }
+
+  @losses[loss].collected -= share.amount
+  @debtors[share.payer].liabilities[loss].paid -= share.amount
 }
 
 pub fn Docket.has_defendant(self, id: DefendantId) -> Bool { @debtors.has(id) }

@@ -146,6 +146,21 @@ proof fn pro_rata_by_position(
   claim docket.is_pro_rata_by_rank(payer, shares, cases)
 }
 
+// A payment that's all repayment leaves every debt level.
+pub proof fn nothing_is_pro_rata(
+  docket: Docket,
+  payer: DefendantId,
+  shares: [Share],
+  cases: CaseOrder,
+) {
+  require every share in shares { share.loss is none }
+  claim docket.is_pro_rata(payer, shares, cases)
+
+  prove every a: LossId {
+    paid_on(shares, payer, a) == 0 and docket.owes(payer, a) >= 0
+  }
+}
+
 proof fn ties_follow_ranks(docket: Docket, payer: DefendantId, shares: [Share], cases: CaseOrder) {
   require docket.is_pro_rata_by_rank(payer, shares, cases)
   claim docket.is_pro_rata(payer, shares, cases)
@@ -170,6 +185,17 @@ pub spec fn Docket.has_right_payee(self, share: Share) -> Bool {
 // The same, but it may also be a repayment, which has no loss and no payee.
 pub spec fn Docket.is_addressed(self, share: Share) -> Bool {
   if share.payee is none { share.loss is none } else { @has_right_payee(share) }
+}
+
+// The share has the right payee, and its payer is recorded.
+pub spec fn Docket.knows(self, share: Share) -> Bool {
+  @is_addressed(share) and @has_defendant(share.payer)
+}
+
+pub proof fn known_shares_last(earlier: Docket, later: Docket) {
+  require later.keeps_terms_of(earlier)
+  claim every id: DefendantId { not earlier.has_defendant(id) or later.has_defendant(id) }
+  claim every share: Share { not earlier.knows(share) or later.knows(share) }
 }
 
 pub spec fn Docket.is_share_of(self, share: Share, payment: Payment) -> Bool {
@@ -204,15 +230,15 @@ pub spec fn Docket.follows(self, earlier: Docket, shares: [Share]) -> Bool {
   losses_follow and orders_follow
 }
 
-// Every balance is what these shares add up to.
-pub spec fn Docket.agrees_with(self, shares: [Share]) -> Bool {
+// Every balance is what the lines that count add up to.
+pub spec fn Docket.agrees_with(self, trail: [Line]) -> Bool {
   losses_agree = every id: LossId {
-    collected_on(shares, id) == (@losses.get(id)?.collected else 0)
+    collected_in(trail, id) == (@losses.get(id)?.collected else 0)
   }
 
   orders_agree = every payer: DefendantId {
     every id: LossId {
-      paid_on(shares, payer, id) == (@liability(payer, id)?.paid else 0)
+      paid_in(trail, payer, id) == (@liability(payer, id)?.paid else 0)
     }
   }
 

@@ -3,7 +3,7 @@
 part of ledger
 
 pub proof fn no_loss_is_overpaid(ledger: Ledger, loss: LossId) {
-  claim collected_on(ledger.trust.shares(), loss) <= (ledger.docket.losses.get(loss)?.amount else 0)
+  claim collected_in(ledger.trust.lines, loss) <= (ledger.docket.losses.get(loss)?.amount else 0)
 }
 
 // This counts a victim's checks and what's held for them.
@@ -13,12 +13,12 @@ pub proof fn no_victim_gets_more_than_they_lost(ledger: Ledger, victim: VictimId
       + set_aside_for(ledger.held(), :victim(victim))
     <= losses.sum(loss => if loss.value.victim.id == victim { loss.value.amount } else { 0 })
 
-  sum_by_loss(ledger.docket, ledger.trust.shares(), victim)
+  sum_by_loss(ledger.docket, ledger.trust.lines, victim)
 }
 
 // Someone who wasn't ordered to repay a loss pays nothing toward it.
 pub proof fn nobody_pays_beyond_their_limit(ledger: Ledger, payer: DefendantId, loss: LossId) {
-  claim paid_on(ledger.trust.shares(), payer, loss)
+  claim paid_in(ledger.trust.lines, payer, loss)
     <= (ledger.docket.liability(payer, loss)?.limit else 0)
 }
 
@@ -30,6 +30,8 @@ pub proof fn checks_and_held_match_the_trail(ledger: Ledger, payee: Payee) {
       ledger.trail().filter(line => not line.is_bounced).map(line => line.share),
       payee,
     )
+
+  rows_add_up(ledger.trail(), ledger.trust.lines, payee, 0)
 }
 
 // A check that isn't void is the sum of the trail's lines that name it.
@@ -37,6 +39,8 @@ pub proof fn each_check_is_traced(ledger: Ledger) {
   claim every check in ledger.standing(ledger.checks()) {
     check.amount == ledger.trail()
       .sum(line => if line.mailed?.check_number == check.number { line.share.amount } else { 0 })
+  } by {
+    rows_add_up(ledger.trail(), ledger.trust.lines, check.payee, check.number)
   }
 }
 
@@ -54,36 +58,86 @@ pub proof fn each_traced_check_is_listed(ledger: Ledger) {
 }
 
 // A victim's shares can be added up one loss at a time.
-proof fn sum_by_loss(orders: Docket, shares: [Share], victim: VictimId) {
-  require every share in shares { orders.is_addressed(share) }
+proof fn sum_by_loss(orders: Docket, trail: [Line], victim: VictimId) {
+  require every line in trail { orders.is_addressed(line.share) }
 
   spec losses = orders.losses.entry_list()
-  claim allotted_to(shares, :victim(victim))
+  claim allotted_in(trail, :victim(victim))
     == losses.sum(loss => if loss.value.victim.id == victim {
-      collected_on(shares, loss.key)
+      collected_in(trail, loss.key)
     } else {
       0
     })
 
-  if shares.last() is some(last) {
-    spec before = shares[..shares.size - 1]
+  if trail.last() is some(last) {
+    spec before = trail[..trail.size - 1]
     sum_by_loss(orders, before, victim)
 
-    if losses.find_where(loss => last.loss == loss.key) is some(at) {
+    if losses.find_where(loss => last.share.loss == loss.key) is some(at) {
       sum_differs_at(
         losses,
         at,
         loss => if loss.value.victim.id == victim {
-          collected_on(shares, loss.key).units
+          collected_in(trail, loss.key).units
         } else {
           0
         },
         loss => if loss.value.victim.id == victim {
-          collected_on(before, loss.key).units
+          collected_in(before, loss.key).units
         } else {
           0
         },
       )
     }
   }
+}
+
+// The trail's lines can be added up one payment at a time.
+proof fn payments_add_up(
+  trail: [Line],
+  payments: Map<Text, Payment>,
+  bounces: Map<PaymentId, time.Date>,
+) {
+  require every line in trail { has_source(line.share, payments) }
+  require every key, payment in payments { id_key(Str(payment.id)) == key }
+
+  spec all_paid = payments.values()
+  claim funded(trail, bounces) == all_paid.sum(payment => if bounces.has(payment.id) {
+    0
+  } else {
+    traced_to(trail, payment.id)
+  })
+
+  if trail.last() is some(last) {
+    spec before = trail[..trail.size - 1]
+    payments_add_up(before, payments, bounces)
+
+    prove all_paid.all_distinct(payment => payment.id)
+    prove any payment in all_paid { payment.id == last.share.payment }
+    if all_paid.find_where(payment => payment.id == last.share.payment) is some(at) {
+      sum_differs_at(
+        all_paid,
+        at,
+        payment => if bounces.has(payment.id) { 0 } else { traced_to(trail, payment.id).units },
+        payment => if bounces.has(payment.id) { 0 } else { traced_to(before, payment.id).units },
+      )
+    }
+  }
+}
+
+// The rows of `trail` add up as the lines that they show do.
+proof fn rows_add_up(rows: [TrailLine], trail: [Line], payee: Payee, number: Int) {
+  require rows.map(row => row.as_line()) == traced(trail)
+  require every row in rows { row.mailed is none or not row.is_bounced }
+  claim allotted_to(rows.filter(row => not row.is_bounced).map(row => row.share), payee)
+    == allotted_in(trail, payee)
+  claim rows.sum(row => if row.mailed?.check_number == number { row.share.amount } else { 0 })
+    == carried_by(trail, number)
+
+  prove allotted_in(traced(trail), payee) == allotted_in(trail, payee)
+  prove carried_by(traced(trail), number) == carried_by(trail, number)
+  prove allotted_to(rows.filter(row => not row.is_bounced).map(row => row.share), payee)
+    == allotted_in(rows.map(row => row.as_line()), payee)
+  prove rows.sum(row => if row.mailed?.check_number == number { row.share.amount } else { 0 })
+    == carried_by(rows.map(row => row.as_line()), number)
 }

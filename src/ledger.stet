@@ -1,11 +1,13 @@
 // A Ledger takes the court's orders and the payments, and gives checks, remaining obligations and
 // the trail between them. It does no input or output.
-part guarantees, refunds, settling
+part guarantees, refunds, settling, settling_terms
 
 import time
 import ./docket { Docket, LossAccount, Obligation }
 import ./lines {
-  Line, held_for, mailed_to, mailed_to_defendants, mailed_to_victims, total_of, traced, traced_to,
+  Line, adds_payment, after_bounce, after_void, after_withdrawal, allotted_in, carried_by, chosen,
+  collected_in, funded, held_for, keeps_payments, mailed_from, mailed_to, mailed_to_defendants,
+  mailed_to_victims, opened, paid_in, repaid_in, short_by, total_of, traced, traced_to,
 }
 import ./money { Amount, Balance, Usd, max_usd }
 import ./priority { CaseOrder, RefundPolicy }
@@ -14,7 +16,7 @@ import ./records {
   Refusal, Share, Victim, VictimId,
 }
 import ./spellings { id_key }
-import ./totals { allotted_to, collected_on, paid_on }
+import ./totals { allotted_to, drawn_from, paid_by, repaid_by }
 import ./trust { Payout, Trust, payable_to, set_aside_for }
 
 pub type Ledger {
@@ -27,12 +29,12 @@ pub type Ledger {
   confirmed: Set<Int> = Set(),           // The numbers of the checks that the clerk has confirmed.
 }
   // What the docket counts against each loss and limit is the money that went to that victim.
-  claim @docket.agrees_with(@trust.shares())
+  claim @docket.agrees_with(@trust.lines)
   claim every line in @trust.lines { @docket.is_addressed(line.share) }
 
   // A check is made out to its payee's own name, and a share is credited to whoever paid it.
   claim every check in @trust.checks { @docket.name_of(check.payee) == check.name }
-  claim every line in @trust.lines { @payment(line.share.payment)?.payer == line.share.payer }
+  claim every line in @trust.lines { has_source(line.share, @payments) }
 
   // Every cent of every payment is in a line of the trail.
   claim every id: PaymentId { traced_to(@trust.lines, id) == (@payment(id)?.amount else 0) }
@@ -43,6 +45,10 @@ pub type Ledger {
 
   // Each payment has its own key, so no receipt is another one retyped.
   claim every key, payment in @payments { id_key(Str(payment.id)) == key }
+
+  // Nobody is short by less than nothing, and no refund is held for someone who is short.
+  claim every payer: DefendantId { @trust.is_settled(payer) }
+  claim every id, _ in @trust.bounces { @payment(id) is not none }
 
   claim every number in @confirmed { 1 <= number <= @trust.checks.size }
 
@@ -56,16 +62,24 @@ pub type Ledger {
   claim every method except [set_case_order] { @case_order == old @case_order }
   claim every method except [set_refund_policy] { @refund_policy == old @refund_policy }
   claim every method except [receive] { identical(@payments, old @payments) }
-  claim every method except [receive, issue_checks, apply_refunds, bounce, void] {
+  claim every method except [receive, issue_checks, apply_refunds, apply_refund, bounce, void] {
     identical(@trust, old @trust)
   }
   claim every method except [confirm] { identical(@confirmed, old @confirmed) }
   claim every method except [issue_checks] { @trust.checks == old @trust.checks }
+  claim every method except [bounce] { identical(@trust.bounces, old @trust.bounces) }
+  claim every method except [void] { identical(@trust.voided, old @trust.voided) }
 
 // The payment that has exactly this id.
 spec fn Ledger.payment(self, id: PaymentId) -> Payment? {
   payment = try @payments.get(id_key(Str(id)))
   if payment.id == id { payment } else { none }
+}
+
+spec fn has_source(share: Share, payments: Map<Text, Payment>) -> Bool {
+  payments.get(id_key(Str(share.payment))) is some(source)
+    and source.id == share.payment
+    and source.payer == share.payer
 }
 
 pub data Mailing { check_number: Int, date: time.Date }
@@ -147,7 +161,7 @@ pub fn Ledger.receive(edit self, payment: Payment) -> List<Share> fails Refusal 
       and (old @docket).has_defendant(payment.payer)
       and (old @recorded).units + payment.amount.units <= Int.max_value())
   claim if succeeds {
-    @payment(payment.id) == payment and @trust.shares() == (old @trust).shares() + result
+    @payment(payment.id) == payment and @trust.lines == old @trust.lines + opened(result)
   }
 
   claim every id: PaymentId { id == payment.id or @payment(id) == (old self).payment(id) }
@@ -166,6 +180,8 @@ pub fn Ledger.receive(edit self, payment: Payment) -> List<Share> fails Refusal 
   claim if succeeds {
     (old @docket).is_pro_rata(payment.payer, result, @case_order)
   }
+
+  claim if succeeds { repays_first(result, payment, old @trust) }
 
   key = id_key(Str(payment.id))
   if @payments.get(key) is some(earlier) { fail Refusal.duplicate_payment(earlier.id) }
@@ -187,6 +203,23 @@ fn divide(
 ) -> List<Share> {
   proved require orders.has_defendant(payment.payer)
   proved require total_of(account.lines) + payment.amount <= max_usd
+  proved require not account.bounces.has(payment.id) and account.is_settled(payment.payer)
+  claim never panics
+  claim account.lines == old account.lines + opened(result)
+    and account.keeps_records_of(old account)
+  claim result.sum(share => share.amount) == payment.amount
+  claim every share in result {
+    share.payment == payment.id and share.payer == payment.payer and orders.is_addressed(share)
+  }
+
+  claim orders.follows(old orders, result) and orders.keeps_terms_of(old orders)
+  claim every payee: Payee { orders.name_of(payee) == (old orders).name_of(payee) }
+  claim every share in result { share.payee is none or orders.is_in_turn(share, cases) }
+  claim (old orders).is_pro_rata(payment.payer, result, cases)
+  claim repays_first(result, payment, old account)
+  claim if (old orders).agrees_with(old account.lines) { orders.agrees_with(account.lines) }
+  claim adds_payment(old account.lines, account.lines, payment)
+  claim account.is_settled(payment.payer) and account.leaves_others_of(old account, payment.payer)
 
   var shares = List<Share>()
   repaid = min(payment.amount, account.short(payment.payer))
@@ -202,10 +235,43 @@ fn divide(
 
   if repaid < payment.amount {
     shares.append(orders.apply(Payment { ..payment, amount: payment.amount - repaid }, cases))
+  } else {
+    proof docket.nothing_is_pro_rata(orders, payment.payer, shares, cases)
   }
 
-  for share in shares { account.deposit(share) }
+  prove shares.sum(share => share.amount) == payment.amount
+  prove repays_first(shares, payment, account)
+  prove every share in shares {
+    share.payment == payment.id and share.payer == payment.payer and orders.is_addressed(share)
+  }
+
+  deposit_all(edit account, shares)
+  proof lines.adding_lines(old account.lines, shares, payment, account.bounces)
   shares
+}
+
+fn deposit_all(edit account: Trust, shares: [Share]) {
+  proved require total_of(account.lines) + shares.sum(share => share.amount) <= max_usd
+  proved require every share in shares { not account.bounces.has(share.payment) }
+  claim account.lines == old account.lines + opened(shares)
+    and account.keeps_records_of(old account)
+
+  for at, share in shares {
+    invariant account.lines == old account.lines + opened(shares[..at])
+    invariant account.keeps_records_of(old account)
+    invariant total_of(account.lines)
+      == total_of(old account.lines) + shares[..at].sum(each => each.amount)
+
+    account.deposit(share)
+  }
+}
+
+// As much as the payer is short is repaid, by the first share, before anyone gets anything.
+spec fn repays_first(shares: [Share], payment: Payment, account: Trust) -> Bool {
+  short = short_by(account.lines, account.bounces, payment.payer)
+  repaid_by(shares, payment.payer) == min(payment.amount, short) and every at, share in shares {
+    if share.payee is none { at == 0 and short > 0 } else { short < payment.amount }
+  }
 }
 
 // Mails one check to each payee for whom at least the minimum is held. A refund, or the last of
@@ -240,6 +306,17 @@ pub fn Ledger.issue_checks(edit self, date: time.Date, minimum: Balance) -> List
 
   claim @applies_only_refunds_of(old self)
 
+  // It mails no money from a payment that has bounced, and no refund to someone who is short.
+  claim every line in @trust.lines {
+    if line.status is :mailed(number) and number > old @trust.checks.size {
+      not @trust.bounces.has(line.share.payment)
+    }
+  }
+
+  claim every check in result {
+    if check.payee is :defendant(payer) { short_by(@trust.lines, @trust.bounces, payer) == 0 }
+  }
+
   if @refund_policy == :apply { @apply_refunds() }
   due = @payouts((payee, amount) => amount >= minimum or not expects_more(@docket, payee))
   @trust.issue_checks(date, due)
@@ -247,12 +324,40 @@ pub fn Ledger.issue_checks(edit self, date: time.Date, minimum: Balance) -> List
 
 // Lists what's held for each payee who is chosen, the longest held first.
 fn Ledger.payouts(self, is_chosen: pure fn(Payee, Amount) -> Bool) -> List<Payout> {
+  claim never panics
+  claim result.all_distinct(row => row.payee)
+  claim every row in result {
+    row.amount == held_for(@trust.lines, row.payee)
+      and is_chosen(row.payee, row.amount)
+      and @docket.name_of(row.payee) == row.name
+  }
+
+  claim every payee: Payee {
+    set_aside_for(result, payee)
+      == (if Amount.of(@trust.balance_of(payee)) is some(amount) and is_chosen(payee, amount) {
+        amount
+      } else {
+        0
+      })
+  }
+
+  proof payees_have_names(self)
   @trust.longest_held(is_chosen)
     .map(((payee, amount)) => Payout { payee, name: @name(payee), amount })
 }
 
 fn Ledger.name(self, payee: Payee) -> Name {
   @docket.name_of(payee) else panic("a share is for someone on the docket")
+}
+
+proof fn payees_have_names(ledger: Ledger) {
+  claim every line in ledger.trust.lines {
+    if line.share.payee is some(payee) { ledger.docket.name_of(payee) is not none }
+  }
+
+  claim every payee: Payee {
+    held_for(ledger.trust.lines, payee) == 0 or ledger.docket.name_of(payee) is not none
+  }
 }
 
 spec fn Ledger.must_wait(self, payee: Payee, amount: Usd, minimum: Usd) -> Bool {
@@ -289,6 +394,10 @@ pub fn Ledger.checks(self) -> List<Check> {
   claim result == @trust.checks
   claim every payee: Payee {
     payable_to(@standing(result), payee) == mailed_to(@trust.lines, payee)
+  } by {
+    trust.checks_add_up(@trust, @trust.checks.size, payee)
+    prove trust.mailed_up_to(@trust.lines, @trust.checks.size, payee)
+      == mailed_to(@trust.lines, payee)
   }
 
   // No two checks have the same number.
@@ -331,10 +440,10 @@ pub fn Ledger.obligations(self) -> List<Obligation> {
 
   // What a row calls paid, and what it says remains, come from the money that moved.
   claim every row in result {
-    row.paid == paid_on(@trust.shares(), row.defendant, row.loss)
+    row.paid == paid_in(@trust.lines, row.defendant, row.loss)
       and @docket.losses.get(row.loss) is some(loss)
       and row.remaining
-        == min(row.limit - row.paid, loss.amount - collected_on(@trust.shares(), row.loss))
+        == min(row.limit - row.paid, loss.amount - collected_in(@trust.lines, row.loss))
   }
 
   @docket.obligations()
@@ -342,13 +451,14 @@ pub fn Ledger.obligations(self) -> List<Obligation> {
 
 // Lists the money that's waiting for a check, the longest held first.
 pub fn Ledger.held(self) -> List<Payout> {
+  claim never panics
   claim every row in result { @docket.name_of(row.payee) == row.name }
 
   // A payee has one row, with all of their shares that haven't been mailed.
   claim result.all_distinct(row => row.payee)
   claim every payee: Payee {
     set_aside_for(result, payee)
-      == allotted_to(@trust.shares(), payee) - mailed_to(@trust.lines, payee)
+      == allotted_in(@trust.lines, payee) - mailed_to(@trust.lines, payee)
   }
 
   @payouts((_, _) => true)
@@ -357,24 +467,33 @@ pub fn Ledger.held(self) -> List<Payout> {
 // Gives each loss, with how much of it has been collected.
 pub fn Ledger.losses(self) -> read Map<LossId, LossAccount> {
   claim identical(result, @docket.losses)
-  claim every id, loss in result { loss.collected == collected_on(@trust.shares(), id) }
+  claim every id, loss in result { loss.collected == collected_in(@trust.lines, id) }
 
   @docket.losses
 }
 
 // Lists every share of every payment, in the order that they were set aside.
 pub fn Ledger.trail(self) -> List<TrailLine> {
-  spec lines = traced(@trust.lines)
-  claim result.size == lines.size and every i, line in lines { @shows(result[i], line) }
-  claim every line in result {
-    line.name == (if line.share.payee is some(payee) { @docket.name_of(payee) } else { none })
-      and @payment(line.share.payment)?.date == line.received_on
+  claim result.map(row => row.as_line()) == traced(@trust.lines)
+  claim every row in result { @bears_out(row) }
+
+  var rows = List<TrailLine>()
+  for at, line in @trust.lines {
+    invariant rows.map(row => row.as_line()) == traced(@trust.lines[..at])
+    invariant every row in rows { @bears_out(row) }
+
+    if line.status != :withdrawn { rows.push(@trail_line(line)) }
   }
 
-  @trust.lines.filter_map(line => if line.status == :withdrawn { none } else { @trail_line(line) })
+  rows
 }
 
 fn Ledger.trail_line(self, line: Line) -> TrailLine {
+  proved require @trust.lines.has(line) and line.status != :withdrawn
+  claim never panics
+  claim result.as_line() == line and @bears_out(result)
+
+  proof payees_have_names(self)
   share = line.share
   received_on = @payments[id_key(Str(share.payment))].date
   mailed: Mailing? = if line.status is :mailed(number) {
@@ -387,19 +506,25 @@ fn Ledger.trail_line(self, line: Line) -> TrailLine {
   TrailLine { share, received_on, name, mailed, is_bounced: line.status == :bounced }
 }
 
-spec fn Ledger.shows(self, row: TrailLine, line: Line) -> Bool {
-  row.share == line.share
-    and row.is_bounced == (line.status == :bounced)
-    and if line.status is :mailed(number) {
-      row.mailed is some(mailing)
-        and mailing.check_number == number
-        and mailing.date == @trust.checks.get(number - 1)?.date
-    } else {
-      row.mailed is none
+spec fn TrailLine.as_line(self) -> Line {
+  if @mailed is some(mailing) {
+    return Line { share: @share, status: :mailed(mailing.check_number) }
+  }
+
+  Line { share: @share, status: if @is_bounced { :bounced } else { :open } }
+}
+
+// The row has its payee's name, its payment's date and its check's date.
+spec fn Ledger.bears_out(self, row: TrailLine) -> Bool {
+  row.name == (if row.share.payee is some(payee) { @docket.name_of(payee) } else { none })
+    and @payment(row.share.payment)?.date == row.received_on
+    and if row.mailed is some(mailing) {
+      not row.is_bounced and @trust.checks.get(mailing.check_number - 1)?.date == mailing.date
     }
 }
 
 pub fn Ledger.summary(self) -> Summary {
+  claim never panics
   claim result.received == @payments.values()
     .sum(payment => if @trust.bounces.has(payment.id) { 0 } else { payment.amount })
   claim result.received + result.short == result.paid_out + result.returned + result.held
@@ -408,7 +533,18 @@ pub fn Ledger.summary(self) -> Summary {
   claim result.returned == mailed_to_defendants(@trust.lines)
 
   var received: Usd = 0, paid_out: Usd = 0, returned: Usd = 0, held: Usd = 0, short: Usd = 0
-  for line in @trust.lines {
+  proof payments_add_up(@trust.lines, @payments, @trust.bounces)
+  for at, line in @trust.lines {
+    invariant received == funded(@trust.lines[..at], @trust.bounces)
+    invariant short == @trust.lines[..at].sum(each => each.shortfall(@trust.bounces))
+    invariant paid_out == mailed_to_victims(@trust.lines[..at])
+    invariant returned == mailed_to_defendants(@trust.lines[..at])
+    invariant received + short == paid_out + returned + held
+    invariant paid_out >= 0 and returned >= 0 and held >= 0
+    invariant paid_out + returned + held <= total_of(@trust.lines[..at])
+      and 0 <= received <= total_of(@trust.lines[..at])
+
+    prove total_of(@trust.lines[..at + 1]) <= max_usd
     if line.status is :bounced | :withdrawn { continue }
 
     amount = line.share.amount

@@ -1,8 +1,11 @@
 // The lines of the trail. A line keeps its position for good, and only its status changes, so a
 // list of positions can find a few lines without a search of the whole trail.
+part line_terms
+
 import time
 import ./money { Usd }
-import ./records { DefendantId, Payee, PaymentId, Share }
+import ./records { DefendantId, LossId, Payee, Payment, PaymentId, Share }
+import ./totals { allotted_to, collected_on, drawn_from, paid_by, paid_on, repaid_by }
 
 pub type Status =
   | open         // It's held, or it's a repayment that stands.
@@ -27,76 +30,23 @@ pub fn restamp(
     if is_chosen(line) { candidates.has(at) }
   }
 
-  claim lines
-    == (old lines).map(line => if is_chosen(line) { Line { ..line, status } } else { line })
+  claim lines == restamped(old lines, status, is_chosen)
+  claim every at in result { at < lines.size }
+  claim every at, line in old lines { result.has(at) == is_chosen(line) }
+  claim result.map(at => lines[at].share) == chosen(old lines, is_chosen)
 
   var positions = candidates.filter(at => is_chosen(lines[at]))
   positions.sort()
   positions.dedup()
-  for at in positions { lines[at].status = status }
+  proof positions_give_the_chosen(lines, positions, is_chosen)
+  for done, at in positions {
+    invariant lines.size == (old lines).size
+    invariant every i, was in old lines {
+      lines[i] == (if positions[..done].has(i) { Line { ..was, status } } else { was })
+    }
+
+    lines[at].status = status
+  }
+
   positions
-}
-
-// The rest of this file has the terms that claims are stated in, and isn't built.
-
-// The shares that count toward losses and limits.
-pub spec fn counted(lines: [Line]) -> [Share] {
-  lines.filter(line => line.status is :open | :mailed(_)).map(line => line.share)
-}
-
-pub spec fn traced(lines: [Line]) -> [Line] { lines.filter(line => line.status != :withdrawn) }
-
-pub spec fn total_of(lines: [Line]) -> Usd {
-  lines.sum(line => if line.status != :withdrawn { line.share.amount } else { 0 })
-}
-
-pub spec fn traced_to(lines: [Line], payment: PaymentId) -> Usd {
-  lines.sum(line => if line.status != :withdrawn and line.share.payment == payment {
-    line.share.amount
-  } else {
-    0
-  })
-}
-
-pub spec fn held_for(lines: [Line], payee: Payee) -> Usd {
-  lines.sum(line => if line.is_held_for(payee) { line.share.amount } else { 0 })
-}
-
-pub spec fn mailed_to(lines: [Line], payee: Payee) -> Usd {
-  lines.sum(line => if line.status is :mailed(_) and line.share.payee == payee {
-    line.share.amount
-  } else {
-    0
-  })
-}
-
-pub spec fn carried_by(lines: [Line], number: Int) -> Usd {
-  lines.sum(line => if line.status is :mailed(n) and n == number { line.share.amount } else { 0 })
-}
-
-pub spec fn mailed_to_victims(lines: [Line]) -> Usd {
-  lines.sum(line => if line.status is :mailed(_) and line.share.payee is some(:victim(_)) {
-    line.share.amount
-  } else {
-    0
-  })
-}
-
-pub spec fn mailed_to_defendants(lines: [Line]) -> Usd {
-  lines.sum(line => if line.status is :mailed(_) and line.share.payee is some(:defendant(_)) {
-    line.share.amount
-  } else {
-    0
-  })
-}
-
-// What a line adds to how short its payer is. That's its amount if it was mailed and its payment
-// has bounced, and a repayment takes its amount away.
-pub spec fn Line.shortfall(self, bounces: Map<PaymentId, time.Date>) -> Usd {
-  if @status is :mailed(_) and bounces.has(@share.payment) { return @share.amount }
-  if @status == :open and @share.payee is none { -@share.amount } else { 0 }
-}
-
-pub spec fn short_by(lines: [Line], bounces: Map<PaymentId, time.Date>, payer: DefendantId) -> Usd {
-  lines.sum(line => if line.share.payer == payer { line.shortfall(bounces) } else { 0 })
 }

@@ -14,14 +14,78 @@ fn Ledger.apply_refunds(edit self) {
     }
   }
 
-  for at in @trust.waiting_refunds() {
-    share = @trust.lines[at].share
-    if not @docket.still_owes(share.payer) { continue }
+  waiting = @trust.waiting_refunds()
+  for done, at in waiting {
+    invariant @applies_only_refunds_of(old self) and @owes_no_more_than(old self)
+    invariant @keeps_records_of(old self)
+    invariant every each in waiting[done..] {
+      @trust.lines.get(each) == (old @trust).lines.get(each)
+    }
 
-    part = part_for(share, @payments)
-    @trust.withdraw_line(at)
-    _ = divide(edit @docket, edit @trust, part, @case_order)
+    invariant every payee: Payee {
+      mailed_to(@trust.lines, payee) == mailed_to((old @trust).lines, payee)
+    }
+
+    invariant every i, line in @trust.lines {
+      if line.status == :open and line.share.payee is some(:defendant(payer)) {
+        waiting[done..].has(i) or @docket.owes_nothing(payer)
+      }
+    }
+
+    if @docket.still_owes(@trust.lines[at].share.payer) { @apply_refund(at) }
   }
+}
+
+fn Ledger.apply_refund(edit self, at: Size) {
+  proved require at < @trust.lines.size and @trust.lines[at].status == :open
+  proved require @trust.lines[at].share.payee is some(:defendant(_))
+  claim never panics
+  claim @trust.lines.size >= old @trust.lines.size and every i, was in old @trust.lines {
+    @trust.lines[i] == (if i == at { Line { ..was, status: :withdrawn } } else { was })
+  }
+
+  claim every i, line in @trust.lines {
+    i < old @trust.lines.size
+      or (line.status == :open and @docket.is_in_turn(line.share, @case_order))
+  }
+
+  claim every payee: Payee {
+    mailed_to(@trust.lines, payee) == mailed_to((old @trust).lines, payee)
+  }
+
+  claim @owes_no_more_than(old self)
+  claim every share: Share {
+    if (old @docket).is_in_turn(share, @case_order) { @docket.is_in_turn(share, @case_order) }
+  }
+
+  part = part_for(@trust.lines[at].share, @payments)
+  prove held_for(@trust.lines, :defendant(part.payer)) > 0
+  @trust.withdraw_line(at)
+  prove @docket.agrees_with(@trust.lines)
+  prove adds_payment(@trust.lines, old @trust.lines, part)
+  prove short_by(@trust.lines, @trust.bounces, part.payer) == 0
+  prove @trust.leaves_others_of(old @trust, part.payer)
+  spec before = @trust.lines
+  shares = divide(edit @docket, edit @trust, part, @case_order)
+  prove every payee: Payee {
+    mailed_to(before + opened(shares), payee) == mailed_to(before, payee)
+  }
+
+  proof docket.turns_last(old @docket, @docket, shares, @case_order)
+}
+
+spec fn Ledger.owes_no_more_than(self, earlier: Ledger) -> Bool {
+  every payer: DefendantId {
+    every id: LossId {
+      0 <= @docket.owes(payer, id) <= earlier.docket.owes(payer, id)
+    }
+  }
+}
+
+spec fn Ledger.keeps_records_of(self, earlier: Ledger) -> Bool {
+  identical(self, Ledger { ..earlier, docket: @docket, trust: @trust })
+    and @docket.keeps_terms_of(earlier.docket)
+    and @trust.keeps_records_of(earlier.trust)
 }
 
 // The trail keeps its mailed lines in their places, and every other line too, unless it's a refund

@@ -5,12 +5,35 @@ part of ledger
 // its payer is short by what was mailed. The payer is then settled.
 pub fn Ledger.bounce(edit self, id: PaymentId, date: time.Date) fails Refusal {
   claim succeeds == ((old self).payment(id) is not none and not (old @trust).bounces.has(id))
+  claim never panics
+  claim if succeeds {
+    @trust.bounces.entry_list()
+      == (old @trust).bounces.entry_list() + [MapEntry { key: id, value: date }]
+  }
+
+  claim if succeeds {
+    @payment(id) is some(bounced)
+      and settles(after_bounce(old @trust.lines, id), @trust.lines, bounced.payer)
+  }
+
+  // What's divided again goes in its turn.
+  claim every at, line in @trust.lines {
+    at < old @trust.lines.size
+      or line.share.payee is none
+      or @docket.is_in_turn(line.share, @case_order)
+  }
 
   payment = @payments.get(id_key(Str(id))) else fail Refusal.unknown_payment(id)
   if payment.id != id { fail Refusal.unknown_payment(id) }
   if @trust.bounces.has(id) { fail Refusal.already_bounced(id) }
 
-  @docket.reopen(@trust.bounce(payment, date))
+  shares = @trust.bounce(payment, date)
+  proof lines.balances_are_bounded(@trust.lines)
+  @docket.reopen(shares)
+  proof docket.known_shares_last(old @docket, @docket)
+  prove every line in old @trust.lines { (old @docket).knows(line.share) }
+  prove are_in_step(@docket, @trust, @payments)
+  prove @trust.leaves_others_of(old @trust, payment.payer)
   settle(edit @docket, edit @trust, payment.payer, @payments, @case_order)
 }
 
@@ -19,17 +42,105 @@ pub fn Ledger.bounce(edit self, id: PaymentId, date: time.Date) fails Refusal {
 // short.
 pub fn Ledger.void(edit self, number: Int, date: time.Date) fails Refusal {
   claim succeeds == (1 <= number <= @trust.checks.size and not (old @trust).voided.has(number))
+  claim never panics
+  claim if succeeds {
+    every each: Int {
+      @trust.voided.get(each) == (if each == number { date } else { (old @trust).voided.get(each) })
+    }
+  }
+
+  // Apart from the check's own lines, only those of the payers who are settled change.
+  spec voided = after_void(old @trust.lines, number, old @trust.bounces)
+  claim if succeeds {
+    @trust.lines.size >= voided.size and every at, line in @trust.lines {
+      if at >= voided.size {
+        line.status == :open and is_unsettled_by(old @trust, number, line.share.payer)
+      } else if voided[at].status == :open
+          and is_unsettled_by(old @trust, number, line.share.payer) {
+        line == Line { ..voided[at], status: :withdrawn }
+      } else {
+        line == voided[at]
+      }
+    }
+  }
 
   check = @trust.find_check(number) else fail Refusal.unknown_check(number)
   if @trust.voided.has(number) { fail Refusal.already_void(number) }
 
   bounced = @trust.void(number, date)
+  proof lines.voiding_lines(old @trust.lines, number, check.payee, @trust.bounces)
+  proof lines.balances_are_bounded(@trust.lines)
   @docket.reopen(bounced)
+  proof docket.known_shares_last(old @docket, @docket)
+  prove every line in old @trust.lines { (old @docket).knows(line.share) }
+  prove are_in_step(@docket, @trust, @payments)
 
-  var payers = Set.of(bounced.map(share => share.payer))
-  if check.payee is :defendant(payee) and @trust.short(payee) > 0 { payers.add(payee) }
+  payers = unsettled_payers(@trust, check, bounced)
+  proof voids_unsettle(old @trust, @trust, check, bounced, payers)
+  settle_each(edit @docket, edit @trust, payers, @payments, @case_order)
+  prove @docket.keeps_terms_of(old @docket)
+  proof docket.known_shares_last(old @docket, @docket)
+}
+
+// Says whom a void settles, in order.
+fn unsettled_payers(account: Trust, check: Check, bounced: [Share]) -> Set<DefendantId> {
+  claim every payer: DefendantId {
+    result.has(payer) == is_listed(account, check, bounced, payer)
+  }
+
+  var payers = Set<DefendantId>()
+  for at, share in bounced {
+    invariant every payer: DefendantId {
+      payers.has(payer) == bounced[..at].any(each => each.payer == payer)
+    }
+
+    payers.add(share.payer)
+  }
+
+  if check.payee is :defendant(payee) and account.short(payee) > 0 { payers.add(payee) }
+  payers
+}
+
+fn settle_each(
+  edit orders: Docket,
+  edit account: Trust,
+  payers: Set<DefendantId>,
+  payments: Map<Text, Payment>,
+  cases: CaseOrder,
+) {
+  proved require are_in_step(orders, account, payments)
+  proved require every payer: DefendantId { payers.has(payer) or account.is_settled(payer) }
+  claim never panics
+  claim are_in_step(orders, account, payments)
+    and keeps_all(old orders, orders, old account, account)
+  claim every payer: DefendantId { account.is_settled(payer) }
+  claim account.lines.size >= old account.lines.size and every at, line in account.lines {
+    if at >= old account.lines.size {
+      line.status == :open and payers.has(line.share.payer)
+    } else if (old account.lines)[at].status == :open and payers.has(line.share.payer) {
+      line == Line { ..(old account.lines)[at], status: :withdrawn }
+    } else {
+      line == (old account.lines)[at]
+    }
+  }
+
   for payer in payers {
-    settle(edit @docket, edit @trust, payer, @payments, @case_order)
+    invariant are_in_step(orders, account, payments)
+      and keeps_all(old orders, orders, old account, account)
+    invariant every each: DefendantId { _rest.has(each) or account.is_settled(each) }
+    invariant account.lines.size >= old account.lines.size and every at, line in account.lines {
+      if at >= old account.lines.size {
+        line.status == :open and payers.has(line.share.payer) and not _rest.has(line.share.payer)
+      } else if (old account.lines)[at].status == :open
+          and payers.has(line.share.payer)
+          and not _rest.has(line.share.payer) {
+        line == Line { ..(old account.lines)[at], status: :withdrawn }
+      } else {
+        line == (old account.lines)[at]
+      }
+    }
+
+    settle(edit orders, edit account, payer, payments, cases)
   }
 }
 
@@ -41,17 +152,130 @@ fn settle(
   payments: Map<Text, Payment>,
   cases: CaseOrder,
 ) {
+  proved require are_in_step(orders, account, payments)
+  claim never panics
+  claim are_in_step(orders, account, payments)
+    and keeps_all(old orders, orders, old account, account)
+  claim settles(old account.lines, account.lines, payer)
+  claim account.is_settled(payer) and account.leaves_others_of(old account, payer)
+  claim every at, line in account.lines {
+    at < old account.lines.size or line.share.payee is none or orders.is_in_turn(line.share, cases)
+  }
+
+  proof lines.closing_lines(
+    account.lines,
+    :withdrawn,
+    line => line.status == :open and line.share.payer == payer,
+    account.bounces,
+  )
   shares = account.withdraw(payer)
+  proof lines.balances_are_bounded(account.lines)
   orders.reopen(shares)
-  for part in parts_by_payment(shares, payments) {
-    _ = divide(edit orders, edit account, part, cases)
+  proof docket.known_shares_last(old orders, orders)
+  proof lines.sources_of_the_chosen(
+    old account.lines,
+    line => line.status == :open and line.share.payer == payer,
+  )
+  prove are_in_step(orders, account, payments)
+  prove every share in shares {
+    share.payer == payer
+      and has_source(share, payments)
+      and not account.bounces.has(share.payment)
+      and orders.has_defendant(payer)
+  }
+
+  prove every line in account.lines { line.status != :open or line.share.payer != payer }
+  prove short_by(account.lines, account.bounces, payer) >= 0
+  prove every line in account.lines { not line.is_held_for(:defendant(payer)) }
+  prove held_for(account.lines, :defendant(payer)) == 0
+  prove account.leaves_others_of(old account, payer)
+  divide_each(edit orders, edit account, payer, parts_by_payment(shares, payments), payments, cases)
+}
+
+fn divide_each(
+  edit orders: Docket,
+  edit account: Trust,
+  payer: DefendantId,
+  parts: [Payment],
+  payments: Map<Text, Payment>,
+  cases: CaseOrder,
+) {
+  proved require are_in_step(orders, account, payments) and account.is_settled(payer)
+  proved require total_of(account.lines) + parts.sum(part => part.amount) <= max_usd
+  proved require every part in parts {
+    part.payer == payer
+      and is_part(part, payments)
+      and not account.bounces.has(part.id)
+      and orders.has_defendant(payer)
+  }
+
+  claim never panics
+  claim are_in_step(orders, account, payments)
+    and keeps_names(old orders, orders)
+    and account.keeps_records_of(old account)
+  claim total_of(account.lines) == total_of(old account.lines) + parts.sum(part => part.amount)
+  claim every id: PaymentId {
+    traced_to(account.lines, id) == traced_to(old account.lines, id) + part_of(parts, id)
+  }
+
+  claim account.is_settled(payer) and account.leaves_others_of(old account, payer)
+  claim account.lines.starts_with(old account.lines)
+  claim every at, line in account.lines {
+    at < old account.lines.size
+      or (line.status == :open
+        and line.share.payer == payer
+        and (line.share.payee is none or orders.is_in_turn(line.share, cases)))
+  }
+
+  for done, part in parts {
+    invariant are_in_step(orders, account, payments)
+      and keeps_names(old orders, orders)
+      and account.keeps_records_of(old account)
+    invariant total_of(account.lines)
+      == total_of(old account.lines) + parts[..done].sum(each => each.amount)
+    invariant every id: PaymentId {
+      traced_to(account.lines, id) == traced_to(old account.lines, id) + part_of(parts[..done], id)
+    }
+
+    invariant account.is_settled(payer) and account.leaves_others_of(old account, payer)
+    invariant account.lines.starts_with(old account.lines)
+    invariant every at, line in account.lines {
+      at < old account.lines.size
+        or (line.status == :open
+          and line.share.payer == payer
+          and (line.share.payee is none or orders.is_in_turn(line.share, cases)))
+    }
+
+    spec before = orders
+    shares = divide(edit orders, edit account, part, cases)
+    proof docket.turns_last(before, orders, shares, cases)
+    proof docket.known_shares_last(before, orders)
+    prove every share in shares { orders.knows(share) and has_source(share, payments) }
   }
 }
 
 // Adds up what each payment has in the shares, in the order that the payments were recorded.
 fn parts_by_payment(shares: [Share], payments: Map<Text, Payment>) -> List<Payment> {
+  proved require every share in shares { has_source(share, payments) }
+  proved require shares.sum(share => share.amount) <= max_usd
+  claim never panics
+  claim result.sum(part => part.amount) == shares.sum(share => share.amount)
+  claim every id: PaymentId { part_of(result, id) == drawn_from(shares, id) }
+  claim every part in result {
+    is_part(part, payments)
+      and any share in shares { share.payment == part.id and share.payer == part.payer }
+  }
+
+  in_order = shares.sorted_by(share => position_of(share.payment, payments))
   var parts = List<Payment>()
-  for share in shares.sorted_by(share => position_of(share.payment, payments)) {
+  for at, share in in_order {
+    invariant parts.sum(part => part.amount) == in_order[..at].sum(each => each.amount)
+    invariant every id: PaymentId { part_of(parts, id) == drawn_from(in_order[..at], id) }
+    invariant every part in parts {
+      is_part(part, payments)
+        and any each in shares { each.payment == part.id and each.payer == part.payer }
+    }
+
     if edit parts.last() is some(part) and part.id == share.payment {
       part.amount += share.amount
     } else {
@@ -77,21 +301,44 @@ pub data BouncedPayment { payment: Payment, date: time.Date, name: Name, mailed:
 
 // Lists the bounces in order. A payer's repayments cover their earlier bounces first.
 pub fn Ledger.bounces(self) -> List<BouncedPayment> {
-  var mailed_from = Map<PaymentId, Usd>(), repaid_by = Map<DefendantId, Usd>()
-  for line in @trust.lines {
+  claim never panics
+  claim result.size == @trust.bounces.size
+  claim every i, row in result { @reports_bounce(result[..i], row) }
+
+  var mailed_by_id = Map<PaymentId, Usd>(), unspent_by_payer = Map<DefendantId, Usd>()
+  for at, line in @trust.lines {
+    invariant every id: PaymentId {
+      (mailed_by_id.get(id) else 0)
+        == (if @trust.bounces.has(id) { mailed_from(@trust.lines[..at], id) } else { 0 })
+    }
+
+    invariant every payer: DefendantId {
+      (unspent_by_payer.get(payer) else 0) == repaid_in(@trust.lines[..at], payer)
+    }
+
+    prove total_of(@trust.lines[..at + 1]) <= max_usd
+    prove mailed_from(@trust.lines[..at + 1], line.share.payment) <= max_usd
+    prove repaid_in(@trust.lines[..at + 1], line.share.payer) <= max_usd
     share = line.share
     if line.status is :mailed(_) and @trust.bounces.has(share.payment) {
-      mailed_from.get_or_insert(share.payment, 0) += share.amount
+      mailed_by_id.get_or_insert(share.payment, 0) += share.amount
     } else if line.status == :open and share.payee is none {
-      repaid_by.get_or_insert(share.payer, 0) += share.amount
+      unspent_by_payer.get_or_insert(share.payer, 0) += share.amount
     }
   }
 
   var rows = List<BouncedPayment>()
-  for id, date in @trust.bounces {
+  for done, entry in @trust.bounces.entry_list() {
+    invariant rows.size == done and every i, row in rows { @reports_bounce(rows[..i], row) }
+    invariant every payer: DefendantId {
+      (unspent_by_payer.get(payer) else 0)
+        == max(repaid_in(@trust.lines, payer) - mailed_for(rows, payer), 0)
+    }
+
+    (id, date) = (entry.key, entry.value)
     payment = @payments[id_key(Str(id))]
-    mailed = mailed_from.get(id) else 0
-    edit unspent = repaid_by.get_or_insert(payment.payer, 0)
+    mailed = mailed_by_id.get(id) else 0
+    edit unspent = unspent_by_payer.get_or_insert(payment.payer, 0)
     covered = min(mailed, unspent)
     unspent -= covered
     name = @name(:defendant(payment.payer))

@@ -18,6 +18,14 @@ pub spec fn allotted_to(shares: [Share], payee: Payee) -> Usd {
   shares.sum(share => if share.payee == payee { share.amount } else { 0 })
 }
 
+pub spec fn paid_by(shares: [Share], payer: DefendantId) -> Usd {
+  shares.sum(share => if share.payer == payer { share.amount } else { 0 })
+}
+
+pub spec fn repaid_by(shares: [Share], payer: DefendantId) -> Usd {
+  shares.sum(share => if share.payer == payer and share.payee is none { share.amount } else { 0 })
+}
+
 // One payment's shares add nothing to what's drawn from another.
 pub proof fn draw_on_one_payment(earlier: [Share], added: [Share], payment: PaymentId) {
   require every share in added { share.payment == payment }

@@ -2,9 +2,13 @@
 part trust_terms
 
 import time
-import ./lines { Line, carried_by, counted, held_for, mailed_to, restamp, short_by, total_of }
+import ./lines {
+  Line, after_bounce, after_void, after_withdrawal, carried_by, chosen, gives_up, held_for,
+  keeps_payments, mailed_to, moves_no_money, restamp, short_by, total_of, traced_to,
+}
 import ./money { Amount, Balance, Usd, max_usd }
 import ./records { Check, DefendantId, Name, Payee, Payment, PaymentId, Share }
+import ./totals { allotted_to, drawn_from, paid_by, repaid_by }
 
 // All that's held for one payee.
 pub data Payout { payee: Payee, name: Name, amount: Amount }
@@ -26,13 +30,30 @@ pub type Trust {
   claim total_of(@lines) <= max_usd
 
   // A check run sees all that's held, and nothing that has been mailed.
-  claim every payee: Payee { held_for(@lines, payee) == (@held.get(payee)?.amount else 0) }
-  claim every _, holding in @held {
-    every at in holding.positions { at < @lines.size }
+  claim every payee: Payee { held_for(@lines, payee) == amount_in(@held, payee) }
+  claim every payee: Payee {
+    every at in positions_in(@held, payee) { at < @lines.size }
   }
   claim every at, line in @lines {
     if line.status == :open and line.share.payee is some(payee) {
-      @held.get(payee) is some(holding) and holding.positions.has(at)
+      positions_in(@held, payee).has(at)
+    }
+  }
+
+  // A bounce or a void finds every line that it has to change.
+  claim every payer: DefendantId {
+    every at in listed_in(@by_payer, payer) { at < @lines.size }
+  }
+  claim every at, line in @lines {
+    if line.status == :open { listed_in(@by_payer, line.share.payer).has(at) }
+  }
+  claim @by_check.size == @checks.size
+  claim every positions in @by_check {
+    every at in positions { at < @lines.size }
+  }
+  claim every at, line in @lines {
+    if line.status is :mailed(number) {
+      1 <= number <= @by_check.size and @by_check[number - 1].has(at)
     }
   }
 
@@ -48,6 +69,7 @@ pub type Trust {
 
   // Checks are numbered from 1, with no number skipped or used twice.
   claim every i, check in @checks { check.number == i + 1 }
+  claim every number, _ in @voided { 1 <= number <= @checks.size }
 
   // Each mailed line is on a check to its own payee, and a check is just the sum of its lines. A
   // void check has none.
@@ -56,8 +78,13 @@ pub type Trust {
       1 <= number <= @checks.size and line.share.payee == @checks[number - 1].payee
     }
   }
-  claim every check in @checks {
-    carried_by(@lines, check.number) == (if @voided.has(check.number) { 0 } else { check.amount })
+  claim every number: Int {
+    carried_by(@lines, number)
+      == (if 1 <= number <= @checks.size and not @voided.has(number) {
+        @checks[number - 1].amount
+      } else {
+        0
+      })
   }
 
   // A check never changes once it's issued.
@@ -67,8 +94,10 @@ pub fn Trust.new() -> Trust { Trust {} }
 
 pub fn Trust.deposit(edit self, take share: Share) {
   proved require total_of(@lines) + share.amount <= max_usd
-  claim @lines == old @lines + [Line { share: old share }] and @checks == old @checks
+  proved require not @bounces.has(share.payment)
+  claim @lines == old @lines + [Line { share: old share }] and @keeps_records_of(old self)
 
+  proof lines.totals_are_bounded(@lines, @bounces)
   at = @lines.size
   if share.payee is some(payee) {
     hold(edit @held, payee, share.amount, [at])
@@ -81,6 +110,20 @@ pub fn Trust.deposit(edit self, take share: Share) {
 }
 
 fn hold(edit held: Map<Payee, Holding>, payee: Payee, amount: Balance, positions: [Size]) {
+  proved require amount_in(held, payee) + amount <= max_usd
+  claim every each: Payee {
+    amount_in(held, each) == amount_in(old held, each) + (if each == payee { amount } else { 0 })
+  }
+
+  claim every each: Payee {
+    positions_in(held, each)
+      == (if each == payee {
+        positions_in(old held, each) + positions
+      } else {
+        positions_in(old held, each)
+      })
+  }
+
   edit holding = held.get_or_insert(payee, Holding {})
   holding.amount += amount
   holding.positions.extend(positions)
@@ -92,7 +135,33 @@ fn release(
   edit shortfalls: Map<DefendantId, Usd>,
   shares: [Share],
 ) {
-  for share in shares {
+  proved require every payee: Payee { allotted_to(shares, payee) <= amount_in(held, payee) }
+  proved require every payer: DefendantId {
+    (shortfalls.get(payer) else 0) + repaid_by(shares, payer) <= max_usd
+  }
+
+  claim never panics
+  claim every payee: Payee {
+    amount_in(held, payee) == amount_in(old held, payee) - allotted_to(shares, payee)
+  }
+
+  claim every payee: Payee { positions_in(held, payee) == positions_in(old held, payee) }
+  claim every payer: DefendantId {
+    (shortfalls.get(payer) else 0)
+      == ((old shortfalls).get(payer) else 0) + repaid_by(shares, payer)
+  }
+
+  for at, share in shares {
+    invariant every payee: Payee {
+      amount_in(held, payee) == amount_in(old held, payee) - allotted_to(shares[..at], payee)
+    }
+
+    invariant every payee: Payee { positions_in(held, payee) == positions_in(old held, payee) }
+    invariant every payer: DefendantId {
+      (shortfalls.get(payer) else 0)
+        == ((old shortfalls).get(payer) else 0) + repaid_by(shares[..at], payer)
+    }
+
     if share.payee is some(payee) {
       held[payee].amount -= share.amount
     } else {
@@ -110,6 +179,34 @@ pub fn Trust.short(self, payer: DefendantId) -> Usd {
 // Marks a payment's held lines and repayments as bounced, and returns their shares. The rest of it
 // was mailed, so its payer is short by that.
 pub fn Trust.bounce(edit self, payment: Payment, date: time.Date) -> List<Share> {
+  proved require not @bounces.has(payment.id) and traced_to(@lines, payment.id) == payment.amount
+  proved require every line in @lines {
+    line.share.payment != payment.id or line.share.payer == payment.payer
+  }
+
+  claim never panics
+  claim @lines == after_bounce(old @lines, payment.id)
+  claim @checks == old @checks and identical(@voided, old @voided)
+  claim @bounces.entry_list()
+    == (old @bounces).entry_list() + [MapEntry { key: payment.id, value: date }]
+  claim every id: PaymentId {
+    @bounces.has(id) == (id == payment.id or (old @bounces).has(id))
+  }
+
+  claim gives_up(old @lines, @lines, result) and keeps_payments(old @lines, @lines)
+  claim every payer: DefendantId {
+    payer == payment.payer
+      or short_by(@lines, @bounces, payer) == short_by(old @lines, old @bounces, payer)
+  }
+
+  claim every payee: Payee { held_for(@lines, payee) <= held_for(old @lines, payee) }
+
+  proof lines.closing_lines(
+    @lines,
+    :bounced,
+    line => line.status == :open and line.share.payment == payment.id,
+    @bounces,
+  )
   candidates = @by_payer.get_or_insert(payment.payer, [])
   positions = restamp(
     edit @lines,
@@ -118,16 +215,34 @@ pub fn Trust.bounce(edit self, payment: Payment, date: time.Date) -> List<Share>
     line => line.status == :open and line.share.payment == payment.id,
   )
   shares = positions.map(at => @lines[at].share)
+  prove shares
+    == chosen(old @lines, line => line.status == :open and line.share.payment == payment.id)
+  proof lines.totals_are_bounded(@lines, @bounces)
   release(edit @held, edit @shortfalls, shares)
 
-  mailed = payment.amount - shares.sum(share => share.amount)
-  @shortfalls.get_or_insert(payment.payer, 0) += mailed
   @bounces[payment.id] = date
+  proof lines.bouncing_lines(old @lines, payment, old @bounces, @bounces)
+  proof lines.totals_are_bounded(@lines, @bounces)
+  prove shares.sum(share => share.amount) <= payment.amount
+  mailed = payment.amount - shares.sum(share => share.amount)
+  prove (@shortfalls.get(payment.payer) else 0) + mailed
+    == short_by(@lines, @bounces, payment.payer)
+  @shortfalls.get_or_insert(payment.payer, 0) += mailed
   shares
 }
 
 // Takes a payer's held lines and repayments out of the trail, and returns their shares.
 pub fn Trust.withdraw(edit self, payer: DefendantId) -> List<Share> {
+  claim never panics
+  claim @lines == after_withdrawal(old @lines, payer) and @keeps_records_of(old self)
+  claim result == chosen(old @lines, line => line.status == :open and line.share.payer == payer)
+
+  proof lines.closing_lines(
+    @lines,
+    :withdrawn,
+    line => line.status == :open and line.share.payer == payer,
+    @bounces,
+  )
   candidates = @by_payer.swap_remove(payer) else []
   positions = restamp(
     edit @lines,
@@ -136,6 +251,12 @@ pub fn Trust.withdraw(edit self, payer: DefendantId) -> List<Share> {
     line => line.status == :open and line.share.payer == payer,
   )
   shares = positions.map(at => @lines[at].share)
+  prove shares == chosen(old @lines, line => line.status == :open and line.share.payer == payer)
+  proof lines.totals_are_bounded(@lines, @bounces)
+  prove every each: DefendantId {
+    (@shortfalls.get(each) else 0) + repaid_by(shares, each) == short_by(@lines, @bounces, each)
+  }
+
   release(edit @held, edit @shortfalls, shares)
   shares
 }
@@ -144,7 +265,17 @@ pub fn Trust.withdraw(edit self, payer: DefendantId) -> List<Share> {
 // shares are returned in order.
 pub fn Trust.void(edit self, number: Int, date: time.Date) -> List<Share> {
   proved require 1 <= number <= @checks.size and not @voided.has(number)
+  claim never panics
+  claim @lines == after_void(old @lines, number, @bounces)
+  claim result == chosen(old @lines, line => line.bounces_with(number, @bounces))
+  claim @checks == old @checks and identical(@bounces, old @bounces)
+  claim every each: Int {
+    @voided.get(each) == (if each == number { date } else { (old @voided).get(each) })
+  }
 
+  spec later = after_void(@lines, number, @bounces)
+  proof lines.voiding_lines(@lines, number, @checks[number - 1].payee, @bounces)
+  proof lines.totals_are_bounded(later, @bounces)
   candidates = @by_check[number - 1]
   bounced = restamp(
     edit @lines,
@@ -153,10 +284,12 @@ pub fn Trust.void(edit self, number: Int, date: time.Date) -> List<Share> {
     line => line.status == :mailed(number) and @bounces.has(line.share.payment),
   )
   shares = bounced.map(at => @lines[at].share)
-  for share in shares { @shortfalls.get_or_insert(share.payer, 0) -= share.amount }
+  prove shares == chosen(old @lines, line => line.bounces_with(number, @bounces))
+  lessen(edit @shortfalls, shares)
 
   reopened = restamp(edit @lines, candidates, :open, line => line.status == :mailed(number))
-  for at in reopened { @by_payer.get_or_insert(@lines[at].share.payer, []).push(at) }
+  prove @lines == later
+  relist(edit @by_payer, @lines, reopened)
 
   check = @checks[number - 1]
   hold(edit @held, check.payee, check.amount - shares.sum(share => share.amount), reopened)
@@ -164,26 +297,85 @@ pub fn Trust.void(edit self, number: Int, date: time.Date) -> List<Share> {
   shares
 }
 
+// These shares of bounced payments turn out not to have been paid.
+fn lessen(edit shortfalls: Map<DefendantId, Usd>, shares: [Share]) {
+  proved require every payer: DefendantId {
+    (shortfalls.get(payer) else 0) - paid_by(shares, payer) >= -max_usd
+  }
+
+  claim never panics
+  claim every payer: DefendantId {
+    (shortfalls.get(payer) else 0) == ((old shortfalls).get(payer) else 0) - paid_by(shares, payer)
+  }
+
+  for at, share in shares {
+    invariant every payer: DefendantId {
+      (shortfalls.get(payer) else 0)
+        == ((old shortfalls).get(payer) else 0) - paid_by(shares[..at], payer)
+    }
+
+    shortfalls.get_or_insert(share.payer, 0) -= share.amount
+  }
+}
+
+// Lists some lines under their payers again.
+fn relist(edit by_payer: Map<DefendantId, List<Size>>, trail: [Line], positions: [Size]) {
+  proved require every at in positions { at < trail.size }
+  claim never panics
+  claim every payer: DefendantId {
+    listed_in(by_payer, payer)
+      == listed_in(old by_payer, payer)
+        + positions.filter(at => trail.get(at)?.share.payer == payer)
+  }
+
+  for done, at in positions {
+    invariant every payer: DefendantId {
+      listed_in(by_payer, payer)
+        == listed_in(old by_payer, payer)
+          + positions[..done].filter(each => trail.get(each)?.share.payer == payer)
+    }
+
+    by_payer.get_or_insert(trail[at].share.payer, []).push(at)
+  }
+}
+
 // Takes one held line out of the trail.
 pub fn Trust.withdraw_line(edit self, at: Size) {
   proved require at < @lines.size and @lines[at].status == :open
   claim @lines == (old @lines).with_item_at(at, Line { ..(old @lines)[at], status: :withdrawn })
-  claim @checks == old @checks
+  claim @keeps_records_of(old self)
+  claim never panics
 
   @lines[at].status = :withdrawn
+  proof lines.totals_are_bounded(@lines, @bounces)
   release(edit @held, edit @shortfalls, [@lines[at].share])
 }
 
 // Returns the positions of the refunds that are held, in order.
 pub fn Trust.waiting_refunds(self) -> List<Size> {
+  claim result.strictly_sorted((a, b) => a < b) and every at in result { at < @lines.size }
+  claim every at, line in @lines {
+    result.has(at) == (line.status == :open and line.share.payee is some(:defendant(_)))
+  }
+
   var positions = List<Size>()
   for payee, holding in @held {
+    invariant every at in positions { at < @lines.size }
+    invariant every at, line in @lines {
+      positions.has(at)
+        == (line.status == :open
+          and line.share.payee is some(each)
+          and each is :defendant(_)
+          and not _rest.has(each))
+    }
+
     if payee is :defendant(_) {
       positions.append(holding.positions.filter(at => @lines[at].is_held_for(payee)))
     }
   }
 
   positions.sort()
+  positions.dedup()
   positions
 }
 
@@ -192,17 +384,40 @@ pub fn Trust.longest_held(
   self,
   is_chosen: pure fn(Payee, Amount) -> Bool,
 ) -> List<(Payee, Amount)> {
+  claim never panics
   claim result.all_distinct(row => row.0)
   claim every row in result { row.1 == held_for(@lines, row.0) and is_chosen(row.0, row.1) }
-  claim every payee, holding in @held {
-    if holding.amount > 0 and is_chosen(payee, holding.amount) {
-      result.has((payee, holding.amount))
-    }
+  claim every payee: Payee {
+    result.sum(row => if row.0 == payee { row.1 } else { 0 })
+      == (if Amount.of(@balance_of(payee)) is some(amount) and is_chosen(payee, amount) {
+        amount
+      } else {
+        0
+      })
   }
 
   var rows = List<(Size, Payee, Amount)>()
   for payee, holding in @held {
+    invariant rows.all_distinct(row => row.1)
+    invariant every row in rows {
+      not _rest.has(row.1) and row.2 == held_for(@lines, row.1) and is_chosen(row.1, row.2)
+    }
+
+    invariant every each: Payee {
+      rows.sum(row => if row.1 == each { row.2 } else { 0 })
+        == (if not _rest.has(each)
+            and Amount.of(@balance_of(each)) is some(amount)
+            and is_chosen(each, amount) {
+              amount
+            } else {
+              0
+            })
+    }
+
     if holding.amount == 0 or not is_chosen(payee, holding.amount) { continue }
+    prove holding.positions == positions_in(@held, payee) and held_for(@lines, payee) > 0
+    prove any line in @lines { line.is_held_for(payee) }
+    prove any at in holding.positions { at < @lines.size and @lines[at].is_held_for(payee) }
     first = holding.positions.filter(at => @lines[at].is_held_for(payee)).min()
       else panic("money that's held has a line")
     rows.push((first, payee, holding.amount))
@@ -219,14 +434,29 @@ pub fn Trust.issue_checks(edit self, date: time.Date, payouts: [Payout]) -> List
   claim @checks == old @checks + result and result.size == payouts.size
   claim every i, check in result { check.date == date and carries(check, payouts[i]) }
   claim @mails_from(old self)
-  claim every payee: Payee {
-    mailed_to(@lines, payee) == mailed_to(old @lines, payee) + payable_to(result, payee)
-  }
+  claim every payee: Payee { payable_to(result, payee) == set_aside_for(payouts, payee) }
+  claim @pays_out(old self, result)
 
   var checks = List<Check>()
-  for payout in payouts { checks.push(@mail(date, payout)) }
+  for at, payout in payouts {
+    invariant @checks == old @checks + checks and checks.size == at
+    invariant every i, check in checks { check.date == date and carries(check, payouts[i]) }
+    invariant @mails_from(old self)
+    invariant every payee: Payee {
+      payable_to(checks, payee) == set_aside_for(payouts[..at], payee)
+    }
+
+    invariant @pays_out(old self, checks)
+    invariant every each in payouts[at..] { each.amount == held_for(@lines, each.payee) }
+
+    checks.push(@mail(date, payout))
+  }
 
   // Keeping the others in order makes the next run's lookups quicker than `swap_remove` would.
+  prove every line in @lines {
+    if line.status == :open and line.share.payee is some(payee) { held_for(@lines, payee) > 0 }
+  }
+
   @held.retain((_, holding) => holding.amount > 0)
   checks
 }
@@ -234,7 +464,12 @@ pub fn Trust.issue_checks(edit self, date: time.Date, payouts: [Payout]) -> List
 fn Trust.mail(edit self, date: time.Date, payout: Payout) -> Check {
   proved require payout.amount == held_for(@lines, payout.payee)
 
+  claim never panics
+  claim @checks == old @checks + [result] and result.date == date and carries(result, payout)
+  claim @mails_from(old self) and @pays_out(old self, [result])
+
   (number, payee) = (@checks.size + 1, payout.payee)
+  proof lines.mailing_lines(@lines, number, payee, @bounces)
   holding = replace(edit @held[payee], Holding {})
   positions =
     restamp(edit @lines, holding.positions, :mailed(number), line => line.is_held_for(payee))

@@ -1,7 +1,43 @@
 // The terms that the claims about a Trust are stated in. None of this is built.
 part of trust
 
-pub spec fn Trust.shares(self) -> [Share] { counted(@lines) }
+// A payer is short by no less than nothing, and no refund is held for them while they're short.
+pub spec fn Trust.is_settled(self, payer: DefendantId) -> Bool {
+  short = short_by(@lines, @bounces, payer)
+  short == 0 or (short > 0 and held_for(@lines, :defendant(payer)) == 0)
+}
+
+// Every other payer is as short as they were, and has no more refunds held.
+pub spec fn Trust.leaves_others_of(self, earlier: Trust, payer: DefendantId) -> Bool {
+  every other: DefendantId {
+    other == payer
+      or (short_by(@lines, @bounces, other) == short_by(earlier.lines, earlier.bounces, other)
+        and 0 <= held_for(@lines, :defendant(other)) <= held_for(earlier.lines, :defendant(other)))
+  }
+}
+
+// The checks, the voids and the bounces are the same.
+pub spec fn Trust.keeps_records_of(self, earlier: Trust) -> Bool {
+  @checks == earlier.checks
+    and identical(@voided, earlier.voided)
+    and identical(@bounces, earlier.bounces)
+}
+
+pub spec fn Trust.balance_of(self, payee: Payee) -> Usd {
+  claim result == held_for(@lines, payee)
+
+  amount_in(@held, payee)
+}
+
+spec fn amount_in(held: Map<Payee, Holding>, payee: Payee) -> Usd { held.get(payee)?.amount else 0 }
+
+spec fn positions_in(held: Map<Payee, Holding>, payee: Payee) -> [Size] {
+  if held.get(payee) is some(holding) { holding.positions } else { [] }
+}
+
+spec fn listed_in(by_payer: Map<DefendantId, List<Size>>, payer: DefendantId) -> [Size] {
+  if by_payer.get(payer) is some(positions) { positions } else { [] }
+}
 
 pub spec fn set_aside_for(payouts: [Payout], payee: Payee) -> Usd {
   payouts.sum(each => if each.payee == payee { each.amount } else { 0 })
@@ -24,4 +60,49 @@ pub spec fn Trust.mails_from(self, earlier: Trust) -> Bool {
         and @lines[at].status is :mailed(number)
         and number > earlier.checks.size)
   }
+}
+
+// What's on these checks was held and is now mailed, and every other total is as it was.
+pub spec fn Trust.pays_out(self, earlier: Trust, checks: [Check]) -> Bool {
+  identical(@voided, earlier.voided)
+    and identical(@bounces, earlier.bounces)
+    and moves_no_money(earlier.lines, @lines, @bounces)
+    and every payee: Payee {
+      mailed_to(@lines, payee) == mailed_to(earlier.lines, payee) + payable_to(checks, payee)
+        and held_for(@lines, payee) == held_for(earlier.lines, payee) - payable_to(checks, payee)
+    }
+}
+
+// The first few checks that aren't void add up to the lines that are on them.
+pub proof fn checks_add_up(account: Trust, count: Int, payee: Payee) {
+  require 0 <= count <= account.checks.size
+  claim account.checks[..count].sum(
+    check => if check.payee == payee and not account.voided.has(check.number) {
+      check.amount
+    } else {
+      0
+    }
+  ) == mailed_up_to(account.lines, count, payee)
+  decreases count
+
+  if count > 0 {
+    checks_add_up(account, count - 1, payee)
+    prove mailed_up_to(account.lines, count, payee)
+      == mailed_up_to(account.lines, count - 1, payee)
+        + (if account.checks[count - 1].payee == payee {
+          carried_by(account.lines, count)
+        } else {
+          0
+        })
+  }
+}
+
+pub spec fn mailed_up_to(trail: [Line], count: Int, payee: Payee) -> Usd {
+  trail.sum(
+    line => if line.status is :mailed(number) and number <= count and line.share.payee == payee {
+      line.share.amount
+    } else {
+      0
+    }
+  )
 }

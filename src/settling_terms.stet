@@ -1,0 +1,107 @@
+// The terms that the claims about bounces and voids are stated in. None of this is built.
+part of ledger
+
+spec fn is_listed(account: Trust, check: Check, bounced: [Share], payer: DefendantId) -> Bool {
+  bounced.any(share => share.payer == payer)
+    or (check.payee == :defendant(payer) and short_by(account.lines, account.bounces, payer) > 0)
+}
+
+// Those who aren't listed stay settled.
+proof fn voids_unsettle(
+  earlier: Trust,
+  later: Trust,
+  check: Check,
+  bounced: [Share],
+  payers: Set<DefendantId>,
+) {
+  require 1 <= check.number <= earlier.checks.size and earlier.checks[check.number - 1] == check
+  require identical(later.bounces, earlier.bounces)
+  require later.lines == after_void(earlier.lines, check.number, earlier.bounces)
+  require bounced == chosen(earlier.lines, line => line.bounces_with(check.number, earlier.bounces))
+  require every payer: DefendantId { payers.has(payer) == is_listed(later, check, bounced, payer) }
+  claim every payer: DefendantId {
+    payers.has(payer) == is_unsettled_by(earlier, check.number, payer)
+  }
+
+  claim every payer: DefendantId {
+    payers.has(payer) or not earlier.is_settled(payer) or later.is_settled(payer)
+  }
+
+  lines.sources_of_the_chosen(
+    earlier.lines,
+    line => line.bounces_with(check.number, earlier.bounces),
+  )
+  lines.voiding_lines(earlier.lines, check.number, check.payee, earlier.bounces)
+  prove every payer: DefendantId { payers.has(payer) or paid_by(bounced, payer) == 0 }
+}
+
+// Voiding a check settles someone if it carries a bounced payment of theirs, or if it's a refund
+// to them and they're still short.
+spec fn is_unsettled_by(account: Trust, number: Int, payer: DefendantId) -> Bool {
+  opaque
+  has_bounced_line = any line in account.lines {
+    line.bounces_with(number, account.bounces) and line.share.payer == payer
+  }
+
+  has_bounced_line
+    or (1 <= number <= account.checks.size
+      and account.checks[number - 1].payee == :defendant(payer)
+      and short_by(after_void(account.lines, number, account.bounces), account.bounces, payer) > 0)
+}
+
+// The docket is credited with the lines that count, and each line has a payment and a payee.
+spec fn are_in_step(orders: Docket, account: Trust, payments: Map<Text, Payment>) -> Bool {
+  orders.agrees_with(account.lines) and every line in account.lines {
+    orders.knows(line.share) and has_source(line.share, payments)
+  }
+}
+
+spec fn keeps_names(earlier: Docket, later: Docket) -> Bool {
+  later.keeps_terms_of(earlier)
+    and every payee: Payee { later.name_of(payee) == earlier.name_of(payee) }
+}
+
+// Only money has moved, and each payment has as much as it had.
+spec fn keeps_all(
+  orders_before: Docket,
+  orders: Docket,
+  account_before: Trust,
+  account: Trust,
+) -> Bool {
+  keeps_names(orders_before, orders)
+    and account.keeps_records_of(account_before)
+    and keeps_payments(account_before.lines, account.lines)
+}
+
+// The payer's open lines are withdrawn, no other line changes, and any new ones are that payer's.
+spec fn settles(earlier: [Line], later: [Line], payer: DefendantId) -> Bool {
+  later.starts_with(after_withdrawal(earlier, payer)) and every at, line in later {
+    at < earlier.size or (line.status == :open and line.share.payer == payer)
+  }
+}
+
+spec fn is_part(part: Payment, payments: Map<Text, Payment>) -> Bool {
+  payments.get(id_key(Str(part.id))) is some(whole)
+    and whole.id == part.id
+    and whole.payer == part.payer
+}
+
+spec fn part_of(parts: [Payment], id: PaymentId) -> Usd {
+  parts.sum(part => if part.id == id { part.amount } else { 0 })
+}
+
+// This is the row that follows the earlier ones. It's short by what the payer's repayments don't
+// reach, once they have covered those.
+spec fn Ledger.reports_bounce(self, earlier: [BouncedPayment], row: BouncedPayment) -> Bool {
+  payer = row.payment.payer
+  unspent = max(repaid_in(@trust.lines, payer) - mailed_for(earlier, payer), 0)
+  @trust.bounces.entry_list().get(earlier.size) == MapEntry { key: row.payment.id, value: row.date }
+    and @payment(row.payment.id) == row.payment
+    and @docket.name_of(:defendant(payer)) == row.name
+    and row.mailed == mailed_from(@trust.lines, row.payment.id)
+    and row.short == max(row.mailed - unspent, 0)
+}
+
+spec fn mailed_for(rows: [BouncedPayment], payer: DefendantId) -> Usd {
+  rows.sum(row => if row.payment.payer == payer { row.mailed } else { 0 })
+}

@@ -286,7 +286,6 @@ pub fn Docket.reopen(edit self, shares: [Share]) {
   for at, share in shares {
     invariant (old self).follows(self, shares[..at])
     invariant @keeps_terms_of(old self)
-    invariant every payee: Payee { @name_of(payee) == (old self).name_of(payee) }
 
     loss = share.loss else continue
     prove collected_on(shares[..at], loss) + share.amount <= collected_on(shares, loss)

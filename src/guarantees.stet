@@ -112,8 +112,6 @@ proof fn payments_add_up(
     spec before = trail[..trail.size - 1]
     payments_add_up(before, payments, bounces)
 
-    prove all_paid.all_distinct(payment => payment.id)
-    prove any payment in all_paid { payment.id == last.share.payment }
     if all_paid.find_where(payment => payment.id == last.share.payment) is some(at) {
       sum_differs_at(
         all_paid,

@@ -145,7 +145,6 @@ proof fn positions_give_the_chosen(lines: [Line], positions: [Size], is_chosen: 
   if lines.last() is some(last) {
     spec before = lines[..lines.size - 1]
     if is_chosen(last) {
-      prove positions.last() == before.size
       positions_give_the_chosen(before, positions[..positions.size - 1], is_chosen)
     } else {
       positions_give_the_chosen(before, positions, is_chosen)

@@ -40,7 +40,6 @@ pub fn restamp(
   positions.dedup()
   proof positions_give_the_chosen(lines, positions, is_chosen)
   for done, at in positions {
-    invariant lines.size == (old lines).size
     invariant every i, was in old lines {
       lines[i] == (if positions[..done].has(i) { Line { ..was, status } } else { was })
     }

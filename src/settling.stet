@@ -78,7 +78,6 @@ pub fn Ledger.void(edit self, number: Int, date: time.Date) fails Refusal {
   payers = unsettled_payers(@trust, check, bounced)
   proof voids_unsettle(old @trust, @trust, check, bounced, payers)
   settle_each(edit @docket, edit @trust, payers, @payments, @case_order)
-  prove @docket.keeps_terms_of(old @docket)
   proof docket.known_shares_last(old @docket, @docket)
 }
 
@@ -185,9 +184,7 @@ fn settle(
   }
 
   prove every line in account.lines { line.status != :open or line.share.payer != payer }
-  prove short_by(account.lines, account.bounces, payer) >= 0
   prove every line in account.lines { not line.is_held_for(:defendant(payer)) }
-  prove held_for(account.lines, :defendant(payer)) == 0
   prove account.leaves_others_of(old account, payer)
   divide_each(edit orders, edit account, payer, parts_by_payment(shares, payments), payments, cases)
 }
@@ -238,7 +235,6 @@ fn divide_each(
     }
 
     invariant account.is_settled(payer) and account.leaves_others_of(old account, payer)
-    invariant account.lines.starts_with(old account.lines)
     invariant every at, line in account.lines {
       at < old account.lines.size
         or (line.status == :open

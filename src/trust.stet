@@ -220,6 +220,11 @@ pub fn Trust.bounce(edit self, payment: Payment, date: time.Date) -> List<Share>
   proof lines.totals_are_bounded(@lines, @bounces)
   release(edit @held, edit @shortfalls, shares)
 
+  // Without this, the proof that the shortfalls are kept up to date takes a long search.
+  prove every payer: DefendantId {
+    short_by(@lines, @bounces, payer) == (@shortfalls.get(payer) else 0)
+  }
+
   @bounces[payment.id] = date
   proof lines.bouncing_lines(old @lines, payment, old @bounces, @bounces)
   proof lines.totals_are_bounded(@lines, @bounces)

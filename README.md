@@ -2,8 +2,8 @@
 
 A library that divides defendants' payments among their victims, and a small command that drives it.
 It follows the court's priorities across a payer's cases, reduces a joint loss for every codefendant,
-holds amounts too small to mail and returns overpayments. NOTES.md gives the priorities, and the other
-choices that a court should confirm.
+holds amounts too small to mail, returns overpayments and follows bounced payments and void checks.
+NOTES.md gives the priorities, and the other choices that a court should confirm.
 
 ## The command
 
@@ -28,13 +28,14 @@ The command replays a journal, from a file or standard input, and prints one rep
 
 | Report | What it lists |
 |-|-|
-| `checks` | every check so far, numbered from 1 |
+| `checks` | every check so far, numbered from 1, with the date if it was `voided` |
 | `held` | the money that's waiting for a check, and whose it is |
 | `obligations` | each order's limit, what's paid and what remains. Codefendants' amounts overlap |
 | `losses` | what's collected on each loss, mailed or not, and what remains |
-| `trail` | each share of each payment, with its recipient and its check |
-| `summary` | the totals received, paid out, returned and held |
-| `unconfirmed` | a `confirm` entry for each check that has none yet, by number, with no heading |
+| `trail` | each share of each payment, with its recipient and its check, or `held` or `bounced` |
+| `summary` | the totals received, paid out, returned, held and short, without bounced payments or void checks |
+| `bounces` | each bounce in order, with its date, what's `mailed` of that payment and how much of that is still `short` |
+| `unconfirmed` | a `confirm` entry for each check that has none yet and isn't void, by number, with no heading |
 
 At a bad entry it names the line, prints no report and exits with 1. It exits with 2 for a wrong
 command line or an unreadable file, and with 3 if the report can't be written (141 for a closed pipe).
@@ -57,6 +58,8 @@ that changes the direction of text.
 | `payment` | `id`, `date`, `payer`, `amount` |
 | `check_run` | `date`, and the `minimum` that's worth mailing |
 | `confirm` | a check that you mailed: `check`, `date`, `purpose`, `payee`, `name` and `amount`, as in `checks` |
+| `bounce` | the id of a `payment` that bounced, and the `date` |
+| `void` | the number of a `check` that won't be cashed, and the `date` |
 
 Record a joint loss once, with an order for each person who owes it, even if their cases differ.
 
@@ -74,6 +77,29 @@ its payer owes nothing at that point, it stays. Otherwise it's divided as a paym
 would be. Its line goes, and the new lines, any remaining refund last, come at the end of the trail,
 with the original payment's id and date. They count as held from then, and the run goes on as usual.
 Until that run, the reports still show the refund.
+
+### Bounced payments and void checks
+
+    {"type":"bounce","payment":"R2","date":"2026-05-04"}
+    {"type":"void","check":3,"date":"2026-05-04"}
+
+Either is a bad entry if its payment or check doesn't exist yet, or has already bounced or been
+voided. The id or the number stays taken.
+
+**A bounce** leaves the payment's held lines and repayments in `trail`, as `bounced`. They count for
+nothing, so those debts reopen, for codefendants too. Its mailed lines still count, since the payee
+keeps the money, and the payer is *short* by their sum. The payer is then settled.
+
+**A repayment** is the first line whenever a payer who is short has money divided. It has no loss,
+payee, name or check, and is never mailed. In `bounces`, it covers the payer's earlier bounces first.
+
+**Settling** takes a payer's held lines and repayments out of the trail. What each payment had in them
+is divided as a payment would be now, in the order that the payments were recorded, and the new lines
+come last. Other payers' lines stay as they are.
+
+**A void** holds the check's lines again, where they are in the trail, for a later run. But lines of a
+bounced payment become `bounced`, and no longer make their payer short. Those payers are then settled,
+in the lines' order, and so is the payee of a refund who is short. The check can still be confirmed.
 
 ### Confirming checks
 
@@ -93,13 +119,14 @@ for older checks, compare it with what you really mailed before you append it.
 
 **An edit that changes no confirmed check still goes unnoticed,** since the command saves nothing. It
 may change what's held, who is credited with a payment, or a check that you haven't confirmed yet.
+Deleting a `bounce` or a `void` is such an edit, until a later check that depends on it is confirmed.
 Deleting a `confirm` line isn't noticed either, except that `unconfirmed` lists its check again.
 
 ## The library
 
 To use it in another project, run `stet add THIS_FOLDER county/restitution` there, and import
-`county/restitution`. restitution.stet lists the types, and src/ledger.stet has the methods. A call
-that's refused fails with a `Refusal`. This is demo/joint_loss.stet:
+`county/restitution`. restitution.stet lists the types, and the methods are in src/ledger.stet and
+src/settling.stet. A call that's refused fails with a `Refusal`. This is demo/joint_loss.stet:
 
 ```stet
 // Dan and Eve owe Ann 100.00 together, Eve only up to 40.00. Dan pays most of it first.
@@ -127,44 +154,55 @@ fn main() {
 
 It prints `check 1: 100.00 to Ann` and `check 2: 30.00 to Eve`. Each report above is also a method of
 `Ledger` that returns records. `books.confirm(check)` confirms a check, and
-`books.set_refund_policy(:apply)` sets the policy for refunds.
+`books.set_refund_policy(:apply)` sets the policy for refunds. `books.bounce(id, date)` and
+`books.void(number, date)` record a bounce and a void, and `books.voided_on(number)` gives a void's
+date. A repayment is a `Share` whose `payee` is none.
 
 ## What's proved and what's tested
 
-Proved of the library, for every ledger:
+Proved of the library, for every ledger. Void checks and `bounced` lines are left out of each sum,
+unless it says otherwise.
 
 - **Records.** Each person, case, loss and order is recorded as it's given, and its terms never change.
   An order with no limit is for the whole loss. A record or a payment is refused just when it's a
-  repeat, names something unknown or would take the total received past 64 bits of cents. No refusal
-  changes anything. An id is a repeat when `id_key`, in src/spellings.stet, gives it the same key as
-  an earlier one of its type. Which spellings have the same key is only tested.
+  repeat, names something unknown or would take the payments, bounced or not, past 64 bits of cents.
+  No refusal changes anything. An id is a repeat when `id_key`, in src/spellings.stet, gives it the
+  same key as an earlier one of its type. Which spellings have the same key is only tested.
 - **Losses and limits.** No loss is overpaid, and what's mailed to a victim and held for them is never
   more than their losses. No defendant pays more toward a loss than their limit, or anything without
   an order.
-- **Every cent.** Each payment's shares add up to it exactly. Each share is held for, or mailed to, its
-  loss's victim or the payer, under their recorded name. What's received equals what's paid out,
-  returned and held.
+- **Every cent.** Each payment's lines, `bounced` ones included, add up to it exactly. Each is a
+  repayment or is for its loss's victim or the payer, under their recorded name. What's received and
+  short equals what's paid out, returned and held.
 - **Turns.** A payment reaches a debt only when the payer owes nothing that comes before it, by the
   kind of victim, then the case's date (unless cases are paid together), then the judge's priority.
   So an insurer gets nothing from a payer who still owes an individual. Debts of equal standing get
   the same fraction of what the payer owes on them, each to within a cent. That's for one payment, and
   the rounding can add up over many. Part of a payment becomes a refund only if the payer then owes
-  nothing.
+  nothing. Turns are judged when money is divided, and a later order, bounce or void may reopen one.
 - **Waiting refunds.** Under `mail`, a check run changes nothing that's owed, and no share. Under
   `apply`, it mails no refund to someone who still owes. Applied money keeps to every loss and limit,
   and reaches a debt only when the payer is left owing nothing that comes before it. No payment's total
   changes. The only lines that leave the trail are unmailed refunds to payers who owed money.
+- **Bounces and voids.** One is accepted just when its payment or check exists and has none yet. It
+  changes the lines that are described above and no others, and any new line is a settled payer's. No
+  check run mails money from a payment that has bounced, or a refund to someone who is short. Nobody
+  is short by less than nothing. Money that's divided first repays all that it can of what its payer
+  is short. Settled money keeps to every loss and limit, and reaches a debt only when the payer, at the
+  end of their own settling, owes nothing that comes before it.
 - **Holding.** A check run leaves money held just when it's under the minimum and is for a victim whom
   someone still owes. It mails all the rest.
 - **Checks.** They're numbered from 1, with no number skipped or used twice. A check has its run's date
   and never changes. A run returns just the checks that it issued.
 - **Confirmations.** One is accepted just when the ledger has issued exactly that check, and it moves
-  no money. `unconfirmed` lists just the checks that have none, by number. The line that's written for
-  a check reads back as a confirmation of that check.
-- **The lists.** `checks` has every check once, and each is the sum of the lines of `trail` that name
-  it. `held` has one row for each payee with unmailed shares, which is their sum. `obligations` has one
-  row for each order, with its case, its victim and its limit as ordered. What it calls paid and
-  remaining, what `losses` calls collected, and the totals in `summary` all match the money that moved.
+  no money. `unconfirmed` lists just the checks that have none and aren't void, by number. The line
+  that's written for a check reads back as a confirmation of that check.
+- **The lists.** `checks` has every check once. Each that isn't void is the sum of the lines of `trail`
+  that name it, and no line names a void one. `held` has one row for each payee with held shares, which
+  is their sum. `obligations` has one row for each order, with its case, its victim and its limit as
+  ordered. What it calls paid and remaining, what `losses` calls collected, and the totals in `summary`
+  all match the money that moved. `bounces` has a row for each bounce, in order, with what's mailed of
+  that payment, and what's short of that once the payer's repayments have covered their earlier ones.
 - **Entries.** Once a journal's entry has been read, it's passed to the ledger unaltered, and posting
   it fails just when the ledger refuses it.
 - **No crashes.** Posting an entry and making a report never panic, so no sum overflows and no lookup
@@ -183,6 +221,9 @@ Only tested, by examples, against a slow model that checks every cell of every r
   `obligations` and `losses`.
 - The order in which waiting refunds are applied, and where their new lines go in `trail`. Also that
   each is split among equal debts as a payment would be, though it's by the same proved function.
+- The order in which a void settles its payers, and in which a settled payer's payments are divided
+  again. Also that each payment's part is divided in one piece, and split as a payment would be.
+- That the `short` column of `bounces` adds up to the one in `summary`.
 - Which spellings count as one id (src/spellings.tests).
 - Which reason a refusal gives, and the earlier spelling or the check that it names.
 - The command: reading the journal, stopping at a bad entry, writing CSV (which works out what
@@ -193,5 +234,7 @@ Only tested, by examples, against a slow model that checks every cell of every r
 Checked at run time, as a record is made or read: an amount is positive, a minimum isn't negative, a
 priority is at least 1, a date is real, a name or an id can be read and a policy sets something.
 
-A journal of 50,000 cases and 1.2 million payments takes about 6 seconds and up to 1.2 GB. Each
-check run looks at every payee with money held, so 2,500 runs over 50,000 of them take 13 seconds.
+A journal of 50,000 cases and 1.2 million payments takes about 8 seconds and up to 1.3 GB, with or
+without 12,000 bounces and 3,000 voids. Each check run looks at every payee with money held, so 2,500
+runs over 50,000 of them take up to 30 seconds. Each settling divides all of that payer's repayments
+again, so one payer with 100,000 payments and 1,000 bounces takes about a second.

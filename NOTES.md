@@ -1,16 +1,15 @@
 # Notes
 
 ## Open questions
-- **What about an amended order, or a bounce or a void that's entered by mistake?** None of them can be
-  recorded or undone. Nor can a void check that's cashed after all.
-- **Should a bounce settle the payer's codefendants too?** It doesn't, since other payers' lines stay
-  as they are. So what a codefendant has held for an insurer is still mailed, though the bounce has
-  reopened their debt to an individual. So is their waiting refund, unless the policy is `apply`.
+- **What should happen when a court lowers a loss below what's already collected on it?** That `amend`
+  is refused, whether the money is mailed or still held. An amendment moves no money, so the victim
+  would have more than their loss, against rule 1. Amending the loss to just what's collected stops any
+  more from going to it. Nothing records that a victim owes money back, or frees what's held for them.
 
 ## Rules that must always hold
 Void checks and `bounced` lines count for nothing in these.
 
-1. No victim collects more than their loss, however many people owe it.
+1. No victim collects more than their loss, as last amended, however many people owe it.
 2. No defendant pays beyond their own limit.
 3. Every cent received is paid out, held for a named recipient, returned or repays what its payer is
    short, and the trail says which. Each payment's lines, `bounced` ones included, add up to it.
@@ -20,7 +19,7 @@ Void checks and `bounced` lines count for nothing in these.
 6. No money is mailed twice, and a check never changes once it's issued, though it can be voided. No
    two have one number, even if one is void.
 7. After a check run, money is held only if it's under the minimum and its victim is still owed.
-8. The reports agree with the court's orders as they were recorded, and with each other.
+8. The reports agree with the court's orders as they were recorded and amended, and with each other.
 9. Under the policy `apply`, no refund is mailed to someone who still owes. Money that's applied
    obeys every loss, limit and turn, and the total received doesn't change.
 10. No journal is accepted in which a confirmed check differs from its confirmation.
@@ -29,6 +28,8 @@ Void checks and `bounced` lines count for nothing in these.
     short.
 13. `received` plus `short` equals `paid_out` plus `returned` plus `held`, and nobody is short by less
     than nothing.
+14. An amendment moves no money: `trail`, `checks`, `held` and `summary` read the same just after it as
+    just before. It changes no other loss, and no limit that the court gave.
 
 ## Other rules
 - The court's priorities are individuals, then businesses, then insurers, across all of a payer's
@@ -56,6 +57,13 @@ Void checks and `bounced` lines count for nothing in these.
   payers are then settled, in the lines' order, and so is the payee of a refund who is short.
 - A `bounce` names its payment exactly as it was recorded, so `r2` doesn't bounce `R2`.
 - A bounced payment still counts toward the most that all payments may add up to, 64 bits of cents.
+- An `amend` gives a loss a new total from that line on, and the latest stands. The loss keeps its
+  victim, its rank and its place in the reports. Nobody is settled, so money that's already divided
+  stays where it is, even if it's held for an insurer and an individual is now owed more.
+- An `amend` names its loss exactly as it was recorded. It's refused if the amount is less than the
+  `collected` that `losses` gives at that line, and accepted if it's equal.
+- An order with no limit is for the whole loss as amended. One with its own limit keeps it, even if it
+  was equal to the loss.
 - Entries take effect in the order that they're recorded. The dates on payments, check runs, bounces
   and voids are only labels, so a receipt that's entered late never changes an earlier check.
 - Cases with the same date rank equally.

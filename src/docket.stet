@@ -16,7 +16,10 @@ import ./spellings { id_key }
 import ./totals { collected_on, paid_on }
 
 pub data LossAccount { victim: Victim, amount: Amount, collected: Balance = 0 }
-pub data Liability { case: Case, priority: Priority, limit: Amount, paid: Balance = 0 }
+
+// The limit is the one that the court gave. With none, the order is for the whole loss.
+pub data Liability { case: Case, priority: Priority, limit: Amount?, paid: Balance = 0 }
+
 data Debtor { name: Name, liabilities: Map<LossId, Liability> = Map() }
 
 pub type Docket {
@@ -35,7 +38,7 @@ pub type Docket {
   claim every _, loss in @losses { loss.collected <= loss.amount }
   claim every _, debtor in @debtors {
     every id, liability in debtor.liabilities {
-      liability.paid <= liability.limit and @losses.has(id)
+      @losses.get(id) is some(loss) and liability.paid <= (liability.limit else loss.amount)
     }
   }
   claim every id, victim in @victims { victim.id == id }
@@ -138,8 +141,7 @@ pub fn Docket.add_order(edit self, order: Order) {
     fail Refusal.duplicate_order(order.defendant, order.loss)
   }
 
-  limit = order.limit else loss.amount
-  debtor.liabilities[order.loss] = Liability { case, priority: order.priority, limit }
+  debtor.liabilities[order.loss] = Liability { case, priority: order.priority, limit: order.limit }
   @orders_by_victim.get_or_insert(loss.victim.id, []).push((order.defendant, order.loss))
 }
 
@@ -314,9 +316,11 @@ pub fn Docket.name_of(self, payee: Payee) -> Name? {
   }
 }
 
+fn limit_of(liability: Liability, loss: LossAccount) -> Amount { liability.limit else loss.amount }
+
 // A defendant stops owing when they reach their limit or the victim is made whole, by anyone.
 fn still_owed(liability: Liability, loss: LossAccount) -> Usd {
-  min(liability.limit - liability.paid, loss.amount - loss.collected)
+  min(limit_of(liability, loss) - liability.paid, loss.amount - loss.collected)
 }
 
 pub fn Docket.still_owes(self, payer: DefendantId) -> Bool {
@@ -371,7 +375,7 @@ pub fn Docket.obligations(self) -> List<Obligation> {
         case: liability.case.id,
         loss: id,
         victim: loss.victim.id,
-        limit: liability.limit,
+        limit: limit_of(liability, loss),
         paid: liability.paid,
         remaining: still_owed(liability, loss),
       })

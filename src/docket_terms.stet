@@ -6,11 +6,18 @@ pub spec fn Docket.liability(self, defendant: DefendantId, loss: LossId) -> Liab
   debtor.liabilities.get(loss)
 }
 
+// An order's own limit, or else the whole of its loss. It's nothing if there's no such order.
+pub spec fn Docket.limit(self, defendant: DefendantId, id: LossId) -> Usd {
+  liability = @liability(defendant, id) else return 0
+  loss = @losses.get(id) else return 0
+  liability.limit else loss.amount
+}
+
 // The most that a defendant can still pay without passing their limit or the loss.
 pub spec fn Docket.owes(self, defendant: DefendantId, id: LossId) -> Usd {
   liability = @liability(defendant, id) else return 0
   loss = @losses.get(id) else return 0
-  min(liability.limit - liability.paid, loss.amount - loss.collected)
+  min(@limit(defendant, id) - liability.paid, loss.amount - loss.collected)
 }
 
 pub spec fn Docket.owes_nothing(self, defendant: DefendantId) -> Bool {
@@ -335,11 +342,10 @@ pub spec fn Docket.adds_loss(self, earlier: Docket, loss: Loss) -> Bool {
 
 pub spec fn Docket.adds_order(self, earlier: Docket, order: Order) -> Bool {
   added = @liability(order.defendant, order.loss) else return false
-  loss = @losses.get(order.loss) else return false
   is_as_ordered = added.case.id == order.case
     and added.case == @cases.get(order.case)
     and added.priority == order.priority
-    and added.limit == (order.limit else loss.amount)
+    and added.limit == order.limit
     and added.paid == 0
 
   adds_no_other = every payer: DefendantId {
@@ -378,7 +384,7 @@ spec fn Docket.bears_out(self, row: Obligation) -> Bool {
   @liability(row.defendant, row.loss) is some(ordered)
     and row.case == ordered.case.id
     and row.victim == @losses.get(row.loss)?.victim.id
-    and row.limit == ordered.limit
+    and row.limit == @limit(row.defendant, row.loss)
     and row.paid == ordered.paid
     and row.remaining == @owes(row.defendant, row.loss)
 }

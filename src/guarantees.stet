@@ -18,8 +18,7 @@ pub proof fn no_victim_gets_more_than_they_lost(ledger: Ledger, victim: VictimId
 
 // Someone who wasn't ordered to repay a loss pays nothing toward it.
 pub proof fn nobody_pays_beyond_their_limit(ledger: Ledger, payer: DefendantId, loss: LossId) {
-  claim paid_in(ledger.trust.lines, payer, loss)
-    <= (ledger.docket.liability(payer, loss)?.limit else 0)
+  claim paid_in(ledger.trust.lines, payer, loss) <= ledger.docket.limit(payer, loss)
 }
 
 // The lists that the clerk acts on agree: a payee's checks and what's held for them are just what

@@ -63,3 +63,20 @@ test "a caller can record a bounce and a void, and read what they did" {
   expect books.trail().map(line => line.is_bounced) == [true, false]
   expect books.held() == [Payout { payee: :defendant("dan"), name: "Dan", amount: 2 }]
 }
+
+test "a caller can amend a loss, and can tell why an amendment is refused" {
+  date = time.Date { year: 2026, month: 3, day: 1 }
+  var books = Ledger.new()
+  books.add_victim(Victim { id: "ann", name: "Ann", kind: :individual })
+  books.add_defendant(Defendant { id: "dan", name: "Dan" })
+  books.add_case(Case { id: "C1", date })
+  books.add_loss(Loss { id: "door", victim: "ann", amount: 100 })
+  books.add_order(Order { case: "C1", defendant: "dan", loss: "door" })
+  _ = books.receive(Payment { id: "R1", date, payer: "dan", amount: 60 })
+
+  books.amend_loss("door", 150)
+  expect books.amend_loss("window", 150) fails Refusal(:unknown_loss("window"))
+  expect books.amend_loss("door", 59) fails Refusal(:below_collected("door", collected))
+    and collected == 60
+  expect books.obligations().map(each => (each.limit, each.remaining)) == [(150, 90)]
+}

@@ -69,8 +69,9 @@ pub type Docket {
   claim every key, id in @case_ids { @cases.has(id) and id_key(Str(id)) == key }
   claim every key, id in @loss_ids { @losses.has(id) and id_key(Str(id)) == key }
 
-  // Nothing changes a person, a case, a loss or an order once it's recorded.
-  claim every method { @keeps_terms_of(old self) }
+  // Once it's recorded, nothing changes a person, a case or an order, and only an amendment
+  // changes a loss.
+  claim every method except [amend_loss] { @keeps_terms_of(old self) }
 
 // Where one order stands.
 pub data Obligation {
@@ -128,6 +129,19 @@ pub fn Docket.add_loss(edit self, loss: Loss) {
   victim = @victims.get(loss.victim) else fail Refusal.unknown_victim(loss.victim)
   @loss_ids[key] = loss.id
   @losses[loss.id] = LossAccount { victim, amount: loss.amount }
+}
+
+pub fn Docket.amend_loss(edit self, id: LossId, amount: Amount) {
+  proved require every payer: DefendantId {
+    (@liability(payer, id)?.paid else 0) <= (@losses.get(id)?.collected else 0)
+  }
+
+  claim succeeds == ((old self).losses.get(id) is some(was) and was.collected <= amount)
+  claim if succeeds { @amends_loss(old self, id, amount) } else { identical(self, old self) }
+
+  edit loss = @losses.get(id) else fail Refusal.unknown_loss(id)
+  if amount < loss.collected { fail Refusal.below_collected(id, loss.collected) }
+  loss.amount = amount
 }
 
 pub fn Docket.add_order(edit self, order: Order) {

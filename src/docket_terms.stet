@@ -365,6 +365,17 @@ pub spec fn Docket.adds_order(self, earlier: Docket, order: Order) -> Bool {
     and every id: DefendantId { @debtors.has(id) == earlier.debtors.has(id) }
 }
 
+// This is the earlier docket with a new amount for one loss, which keeps its place among them.
+pub spec fn Docket.amends_loss(self, earlier: Docket, id: LossId, amount: Amount) -> Bool {
+  earlier.losses.get(id) is some(was)
+    and @losses.get(id) == LossAccount { ..was, amount }
+    and @losses.keys() == earlier.losses.keys()
+    and identical(self, Docket { ..earlier, losses: @losses })
+    and every other: LossId {
+      other == id or @losses.get(other) == earlier.losses.get(other)
+    }
+}
+
 // Each order has one row, which is true, and there are no other rows.
 pub spec fn Docket.is_listed_by(self, rows: [Obligation]) -> Bool {
   has_each_once = every defendant: DefendantId {

@@ -55,7 +55,7 @@ pub type Ledger {
   claim every method {
     if fails { identical(self, old self) }
   }
-  claim every method { @docket.keeps_terms_of((old self).docket) }
+  claim every method except [amend_loss] { @docket.keeps_terms_of((old self).docket) }
   claim every method { @trust.checks.starts_with(old @trust.checks) }
 
   // Only the court changes its policy, and only a payment, a run, a bounce or a void moves money.
@@ -130,6 +130,16 @@ pub fn Ledger.add_loss(edit self, loss: Loss) fails Refusal {
   claim if succeeds { @docket.adds_loss(old @docket, loss) }
 
   @docket.add_loss(loss)
+}
+
+// Gives a loss a new total, for the money that's divided from now on and for later check runs. It
+// moves no money, so it's refused if the victim would be left with more than their loss.
+pub fn Ledger.amend_loss(edit self, id: LossId, amount: Amount) fails Refusal {
+  claim succeeds == ((old @docket).losses.has(id) and collected_in(@trust.lines, id) <= amount)
+  claim if succeeds { @docket.amends_loss(old @docket, id, amount) }
+  claim identical(self, Ledger { ..old self, docket: @docket })
+
+  @docket.amend_loss(id, amount)
 }
 
 pub fn Ledger.add_order(edit self, order: Order) fails Refusal {

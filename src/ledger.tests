@@ -212,3 +212,38 @@ test "payers are settled in the order of a void check's lines, and not of their 
   ledger.void(1, today)
   expect ledger.traced() == "R1 Ann 40.00, R2 Ann 60.00, R4 Ann 40.00, R3 Bo 30.00, R3 Ann 60.00"
 }
+
+test "an order with no limit follows its amended loss, and one with a limit keeps it" {
+  var ledger = county()
+  ledger.add_order(Order { case: "eve's", defendant: "eve", loss: "bike", limit: 300 })
+  ledger.amend_loss("bike", max_usd)
+  ledger.amend_loss("door", 25)
+  expect ledger.obligations().map(each => each.limit) == [max_usd, 25, 40, 300]
+  expect ledger.obligations().map(each => each.remaining) == [max_usd, 25, 25, 300]
+}
+
+test "a loss can be lowered to what's collected on it, mailed or not, and no further" {
+  var ledger = county()
+  ledger.pay("R1", "dan", 30)
+  if each(false, true) { expect ledger.mail_from(0) == "Ann 30.00" }
+  ledger.pay("R2", "eve", 20)
+
+  before = ledger
+  expect ledger.amend_loss("door", 49.99) fails :below_collected(id, collected)
+    and id == "door"
+    and collected == 50
+  expect ledger == before
+
+  ledger.amend_loss("door", 50)
+  expect ledger.obligations().map(each => each.remaining) == [300, 0, 0]
+}
+
+test "a small amount is mailed if an amendment ends the debt, and waits if one reopens it" {
+  var ledger = county()
+  ledger.pay("R1", "dan", 5)
+  ledger.amend_loss("door", 5)
+  ledger.amend_loss("door", 5.01)
+  expect ledger.mail_from(10) == ""
+  ledger.amend_loss("door", 5)
+  expect ledger.mail_from(10) == "Ann 5.00"
+}

@@ -1,7 +1,7 @@
 // What a clerk records: the people, the court's orders and the money that comes in.
 import time
 import unicode
-import ./money { Amount, max_usd }
+import ./money { Amount, Balance, max_usd }
 import ./priority { Priority, VictimKind }
 
 pub type VictimId = distinct Text
@@ -103,6 +103,7 @@ pub type Refusal =
   | different_check(Check)  // This is the check that the ledger has, and not the one it was given.
   | already_bounced(PaymentId)
   | already_void(Int)
+  | below_collected(LossId, Balance)  // This is what's collected on the loss, mailed or not.
   | total_too_large
 
 pub Refusal is Shown {
@@ -125,6 +126,8 @@ pub Refusal is Shown {
           + "of {check.amount} to {check.name} ({check.payee.id()}), dated {check.date}"
       :already_bounced(id) => "payment {id} has already bounced"
       :already_void(number) => "check {number} is already void"
+      :below_collected(id, collected) =>
+        "loss {id} can't be amended to less than the {collected} that's already collected on it"
       :total_too_large => "the payments would add up to more than {max_usd}"
     }
   }

@@ -1,38 +1,6 @@
 // Examples of bounces and voids, from the journal's lines to the report. Each follows the demo.
-import ./journal
-import ./ledger { Ledger }
-import ./reports { Report }
-
-const burglary: [u8] = embed "../demo/burglary.jsonl"
-
-fn payment(id: Str, date: Str, payer: Str, amount: Str) -> Text {
-  "\{'type':'payment','id':'{id}','date':'2026-{date}','payer':'{payer}','amount':{amount}}"
-}
-
-fn check_run(date: Str) -> Text { "\{'type':'check_run','date':'2026-{date}','minimum':10.00}" }
-
-fn bounce(id: Str, date: Str) -> Text { "\{'type':'bounce','payment':'{id}','date':'2026-{date}'}" }
-
-fn void(check: Int, date: Str) -> Text { "\{'type':'void','check':{check},'date':'2026-{date}'}" }
-
-// Replays the demo, with or without its check runs, and then the entries, which have ' for ".
-fn replay(entries: [Text], has_runs: Bool = true) -> Ledger {
-  var books = Ledger.new()
-  for line in burglary.utf8_lossy().lines() {
-    if line.is_empty() or (line.contains("check_run") and not has_runs) { continue }
-    journal.post(edit books, journal.parse(line))
-  }
-
-  for entry in entries {
-    journal.post(edit books, journal.parse(entry.replace("'", `"`)))
-  }
-
-  books
-}
-
-fn rows(books: Ledger, report: Report) -> Text {
-  reports.render(books, report).lines()[1..].join("\n")
-}
+import ./demo { bounce, check_run, payment, replay, rows, void }
+import ./reports
 
 test "a bounce reopens its debts, and the payer's other money goes to them first" {
   books = replay([bounce("R2", "04-20"), check_run("04-30")], has_runs: false)

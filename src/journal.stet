@@ -6,8 +6,8 @@ import ./ledger { Ledger }
 import ./money { Amount, Balance }
 import ./priority { CaseOrder, RefundPolicy }
 import ./records {
-  Case, Check, Defendant, DefendantId, Loss, Name, Order, Payee, Payment, PaymentId, Purpose,
-  Victim, VictimId,
+  Case, Check, Defendant, DefendantId, Loss, LossId, Name, Order, Payee, Payment, PaymentId,
+  Purpose, Victim, VictimId,
 }
 
 // The policy and the minimum check are entries and not settings, so that a new value can't change
@@ -24,6 +24,7 @@ pub type Entry =
   | confirm(Confirmation)
   | bounce(Bounce)
   | void(Void)
+  | amend(Amendment)
 
 // What's left out stays as it was.
 pub data Policy { cases: CaseOrder? = none, refunds: RefundPolicy? = none }
@@ -32,6 +33,9 @@ pub data Policy { cases: CaseOrder? = none, refunds: RefundPolicy? = none }
 pub data CheckRun { date: time.Date, minimum: Balance }
 pub data Bounce { payment: PaymentId, date: time.Date }
 pub data Void { check: Int, date: time.Date }
+
+// The amount is the loss's new total, and not what remains of it.
+pub data Amendment { loss: LossId, amount: Amount }
 
 // A check as the clerk mailed it, with the columns of the checks report.
 pub data Confirmation {
@@ -101,6 +105,7 @@ pub fn post(edit books: Ledger, entry: Entry) {
     :confirm(given) => Ledger.confirm(check: given.as_check()) returned _
     :bounce(given) => Ledger.bounce(id: given.payment, date: given.date) returned _
     :void(given) => Ledger.void(number: given.check, date: given.date) returned _
+    :amend(given) => Ledger.amend_loss(id: given.loss, amount: given.amount) returned _
   }
 
   match entry {
@@ -118,5 +123,6 @@ pub fn post(edit books: Ledger, entry: Entry) {
     :confirm(confirmation) => books.confirm(confirmation.as_check())
     :bounce(bounce) => books.bounce(bounce.payment, bounce.date)
     :void(void) => books.void(void.check, void.date)
+    :amend(amendment) => books.amend_loss(amendment.loss, amendment.amount)
   }
 }

@@ -71,6 +71,19 @@ test "a confirmation needs every field" {
     and missing.starts_with("\"{error.path}\"")
 }
 
+test "an amendment needs a loss, and an amount that a loss could have" {
+  (fields, field) = each(
+    (`"amount":5`, "loss"),
+    (`"loss":"door"`, "amount"),
+    (`"loss":"door","amount":null`, "amount"),
+    (`"loss":"door","amount":-5`, "amount"),
+    (`"loss":"door","amount":1.005`, "amount"),
+    (`"loss":"door","amount":1e30`, "amount"),
+    (`"loss":"door","amount":5,"limit":5`, "limit"),
+  )
+  expect parse(`{"type":"amend",` + fields + "}") fails error and error.path == field
+}
+
 test "an entry that a program writes reads back" (entry: Entry) {
   expect parse(json.encode(entry)) == entry
 }

@@ -253,6 +253,24 @@ test "a retyped receipt is refused, with its earlier spelling" with scenarios {
   })
 }
 
+test "a bad amendment is reported by its line, and no report is printed" with scenarios {
+  (fields, reason) = each(
+    (`"loss":"window","amount":50.00`, "there's no loss window"),
+    (`"loss":"Helmet","amount":50.00`, "there's no loss Helmet"),
+    (`"loss":"helmet","amount":0.00`, `"amount": must be more than 0.00`),
+    (
+      `"loss":"claim","amount":6.49`,
+      "loss claim can't be amended to less than the 6.50 that's already collected on it",
+    ),
+  )
+  with_tool(() => {
+    expect run_after("summary", [
+      `{"type":"loss","id":"helmet","victim":"bo","amount":40.00}`,
+      `{"type":"amend",` + fields + "}",
+    ]) == CommandResult { exit_code: 1, stderr: "restitution: line 24: {reason}\n" }
+  })
+}
+
 test "a misspelled field is reported by its own line" with scenarios {
   with_tool(() => {
     line = `{"type":"order","case":"CR-25-014","defendant":"eve","loss":"claim","limt":5}`

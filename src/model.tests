@@ -21,7 +21,7 @@ const priorities = [1, 2, 3, 4, 1000]
 const defendant_count = 4
 
 data ModelLoss { victim: Int, cents: Int }
-data ModelOrder { case: Int, defendant: Int, loss: Int, limit: Int, priority: Int }
+data ModelOrder { case: Int, defendant: Int, loss: Int, limit: Int?, priority: Int }
 
 data ModelCheck {
   number: Int,
@@ -61,12 +61,14 @@ data Model {
   bounces: List<ModelBounce> = [],
 }
 
+fn Model.limit(self, order: ModelOrder) -> Int { order.limit else @losses[order.loss].cents }
+
 fn Model.owed(self, order: ModelOrder) -> Int {
   on_loss = @transfers.filter(each => each.loss == order.loss and not each.is_bounced)
   own = on_loss.filter(each => each.payer == order.defendant)
   min(
     @losses[order.loss].cents - on_loss.sum(each => each.cents),
-    order.limit - own.sum(each => each.cents),
+    @limit(order) - own.sum(each => each.cents),
   )
 }
 
@@ -224,7 +226,7 @@ fn Model.held_rows(self) -> List<Text> {
 fn Model.obligation_row(self, order: ModelOrder) -> Text {
   paid = @total(each => each.payer == order.defendant and each.loss == order.loss)
   ids = "{order.defendant},C{order.case},L{order.loss},{@losses[order.loss].victim}"
-  "{ids},{dollars(order.limit)},{dollars(paid)},{dollars(@owed(order))}"
+  "{ids},{dollars(@limit(order))},{dollars(paid)},{dollars(@owed(order))}"
 }
 
 fn Model.loss_row(self, id: Int) -> Text {
@@ -339,13 +341,7 @@ fn add_random_order(
   }
 
   books.enter("order", fields)
-  model.orders.push(ModelOrder {
-    case,
-    defendant,
-    loss,
-    limit: limit else model.losses[loss].cents,
-    priority: place,
-  })
+  model.orders.push(ModelOrder { case, defendant, loss, limit, priority: place })
 }
 
 fn set_random_policy(edit rng: random.Rng, edit books: Ledger, edit model: Model) {
@@ -387,6 +383,23 @@ fn void_random_check(edit rng: random.Rng, edit books: Ledger, edit model: Model
   model.void(number, date)
 }
 
+fn amend_random_loss(edit rng: random.Rng, edit books: Ledger, edit model: Model, scale: Int) {
+  loss = rng.below(model.losses.size)
+  collected = model.total(each => each.loss == loss)
+
+  // Half of the amounts are within a cent of what's collected.
+  near = max(collected - 1, 1) + rng.below(3)
+  cents = if rng.below(2) == 0 { near } else { 1 + rng.below(3 * scale) }
+  fields = "'loss':'L{loss}','amount':{dollars(cents)}"
+  if cents < collected {
+    expect books.enter("amend", fields) fails Refusal(:below_collected(_, _))
+    return
+  }
+
+  books.enter("amend", fields)
+  model.losses[loss].cents = cents
+}
+
 fn expect_same(books: Ledger, model: Model) {
   for report in Report.all {
     headings = if report == :unconfirmed { 0 } else { 1 }
@@ -403,8 +416,12 @@ test "the ledger agrees with the model after bounces and voids" (seed: u64, is_p
   compare_with_model(seed, is_pennies, steps: 90, setbacks: 3)
 }
 
-// `setbacks` is how many bounces and voids there are for every three payments.
-fn compare_with_model(seed: u64, is_pennies: Bool, steps: Int, setbacks: Int) {
+test "the ledger agrees with the model after amendments" (seed: u64, is_pennies: Bool) {
+  compare_with_model(seed, is_pennies, steps: 90, setbacks: 2, amendments: 3)
+}
+
+// For every three payments, there are `setbacks` bounces and voids, and `amendments` amendments.
+fn compare_with_model(seed: u64, is_pennies: Bool, steps: Int, setbacks: Int, amendments: Int = 0) {
   is_varied = each(false, true)
   scale = if is_pennies { 6 } else { 5000 }  // Tiny amounts make ties and exact payoffs common.
   var rng = random.new(seed), books = empty_county(), model = Model {}
@@ -415,7 +432,7 @@ fn compare_with_model(seed: u64, is_pennies: Bool, steps: Int, setbacks: Int) {
 
   for step in 0..steps {
     date = date_of_step(step)
-    match rng.below(13 + setbacks) {
+    match rng.below(13 + setbacks + amendments) {
       0..=1 => {
         (victim, cents) = (rng.below(victim_kinds.size), 1 + rng.below(3 * scale))
         id = model.losses.size
@@ -444,6 +461,10 @@ fn compare_with_model(seed: u64, is_pennies: Bool, steps: Int, setbacks: Int) {
         model.checks[at].is_confirmed = true
       }
       12 => set_random_policy(edit rng, edit books, edit model)
+      drawn if drawn >= 13 + setbacks => if model.losses.size > 0 {
+        amend_random_loss(edit rng, edit books, edit model, scale)
+        expect_same(books, model)
+      }
       else => {
         if model.checks.size > 0 and rng.below(2) == 0 {
           void_random_check(edit rng, edit books, edit model, date)

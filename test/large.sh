@@ -1,21 +1,22 @@
 #!/bin/sh
 # Replays a large county's journal through $PROGRAM, and audits the reports against what went in.
-# The arguments set the number of cases, the policy for refunds, and the share of payments that
-# bounce and of checks that are voided.
+# The arguments set the number of cases, the policy for refunds, the share of payments that bounce
+# and of checks that are voided, and the share of losses that are amended each month.
 set -eu
 cases=${1:-5000}
 refunds=${2:-mail}
 setbacks=${3:-0}
+amendments=${4:-0}
 
 # Each case has two codefendants, an individual and an insurer, and each defendant is in two cases.
 # One swindler also owes every individual. They all pay each month for two years. Each amount is
 # also written to facts.csv for the audit. Under `apply`, each also pays twice before any order.
-awk -v cases="$cases" -v refunds="$refunds" -v setbacks="$setbacks" '
+# If losses are amended, half of the orders have no limit.
+awk -v cases="$cases" -v refunds="$refunds" -v setbacks="$setbacks" -v amendments="$amendments" '
   function text(name, value) { return ",\"" name "\":\"" value "\"" }
   function entry(type, fields) { print "{\"type\":\"" type "\"" fields "}" }
-  function money(name, most, fact,    value) {
-    value = sprintf("%.2f", 0.01 + rand() * most)
-    print fact "," value > "facts.csv"
+  function money(name, most, fact, least,    value) {
+    value = facts[fact] = sprintf("%.2f", least + 0.01 + rand() * most)
     return ",\"" name "\":" value
   }
   function victim(id, kind) { entry("victim", text("id", id) text("name", id) text("kind", kind)) }
@@ -23,7 +24,8 @@ awk -v cases="$cases" -v refunds="$refunds" -v setbacks="$setbacks" '
     entry("loss", text("id", id) text("victim", who) money("amount", 900, "loss," id))
   }
   function order(docket, who, id,    limit) {
-    limit = money("limit", 700, "limit," who " " id)
+    if (amendments && rand() < 0.5) unlimited[who " " id] = id
+    else limit = money("limit", 700, "limit," who " " id)
     entry("order", text("case", docket) text("defendant", who) text("loss", id) limit)
   }
   function payment(id, date, who,    amount) {
@@ -34,7 +36,7 @@ awk -v cases="$cases" -v refunds="$refunds" -v setbacks="$setbacks" '
     for (i = 0; i <= cases; i++) {
       if (rand() >= setbacks / 2 || bounced[month, i]++) continue
       entry("bounce", text("payment", "R" month "-" i) text("date", date))
-      print "bounce,R" month "-" i ",0" > "facts.csv"
+      facts["bounce,R" month "-" i] = 0
     }
   }
   # The runs issue more than one check for every four cases, on average.
@@ -42,6 +44,17 @@ awk -v cases="$cases" -v refunds="$refunds" -v setbacks="$setbacks" '
     while (considered < (month + 1) * cases / 4) {
       considered++
       if (rand() < setbacks) entry("void", ",\"check\":" considered text("date", date))
+    }
+  }
+  # A loss only goes down in the first month, when nothing has been collected on it.
+  function maybe_amend(month, id,    least) {
+    if (rand() >= amendments) return
+    least = month ? facts["loss," id] : 0
+    entry("amend", text("loss", id) money("amount", 200, "loss," id, least))
+  }
+  function amend_some(month,    i) {
+    for (i = 0; i < cases; i++) {
+      maybe_amend(month, "own" i); maybe_amend(month, "insured" i); maybe_amend(month, "swindled" i)
     }
   }
 
@@ -66,11 +79,15 @@ awk -v cases="$cases" -v refunds="$refunds" -v setbacks="$setbacks" '
 
     for (month = 0; month < 24; month++) {
       date = sprintf("%d-%02d-15", 2025 + int(month / 12), 1 + month % 12)
+      if (amendments) amend_some(month)
       for (i = 0; i <= cases; i++) payment("R" month "-" i, date, "D" i)
       if (setbacks) bounce_some(month, date)
       entry("check_run", text("date", date) ",\"minimum\":25")
       if (setbacks) { bounce_some(month, date); void_some(month, date) }
     }
+
+    for (key in unlimited) facts["limit," key] = facts["loss," unlimited[key]]
+    for (key in facts) print key "," facts[key] > "facts.csv"
   }' > journal
 
 # The insurer's checks have the most lines, and the most payers to settle.
@@ -161,6 +178,18 @@ awk -F, -v setbacks="$setbacks" '
     expect(failed || is_listed, "row count")
   }
 ' facts.csv trail.csv bounces.csv losses.csv obligations.csv checks.csv held.csv summary.csv
+
+# Each loss can come down to what's collected on it, which moves no money.
+if [ "$amendments" != 0 ]; then
+  awk -F, 'NR > 1 && $4 > 0 {
+    print "{\"type\":\"amend\",\"loss\":\"" $1 "\",\"amount\":" $4 "}"
+  }' losses.csv | cat journal - > lowered
+  for report in trail checks held summary; do
+    "$PROGRAM" $report lowered | cmp - $report.csv
+  done
+  "$PROGRAM" losses lowered > left
+  awk -F, 'NR > 1 && $4 > 0 && $5 != 0 { print "not lowered: " $0; exit 1 }' left
+fi
 
 # Once every check is confirmed, deleting the first payment is noticed.
 "$PROGRAM" unconfirmed journal > confirmations

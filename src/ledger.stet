@@ -137,7 +137,11 @@ pub fn Ledger.add_loss(edit self, loss: Loss) fails Refusal {
 pub fn Ledger.amend_loss(edit self, id: LossId, amount: Amount) fails Refusal {
   claim succeeds == ((old @docket).losses.has(id) and collected_in(@trust.lines, id) <= amount)
   claim if succeeds { @docket.amends_loss(old @docket, id, amount) }
+
+  // It moves no money.
   claim identical(self, Ledger { ..old self, docket: @docket })
+  claim @trail() == (old self).trail() and @checks() == (old self).checks()
+  claim @held() == (old self).held() and @summary() == (old self).summary()
 
   @docket.amend_loss(id, amount)
 }

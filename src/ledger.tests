@@ -247,3 +247,19 @@ test "a small amount is mailed if an amendment ends the debt, and waits if one r
   ledger.amend_loss("door", 5)
   expect ledger.mail_from(10) == "Ann 5.00"
 }
+
+test "a void settles its payers under the court's policy for cases" {
+  (cases, holding) = each(
+    (CaseOrder.oldest_first, "Bo 20.00, Ann 100.00"),
+    (CaseOrder.together, "Bo 90.00, Ann 30.00"),
+  )
+  var ledger = county()
+  ledger.pay("R1", "dan", 100)
+  expect ledger.mail_from(0) == "Ann 100.00"
+  ledger.bounce("R1", today)
+  ledger.pay("R2", "dan", 120)
+
+  ledger.set_case_order(cases)
+  ledger.void(1, today)
+  expect ledger.holding() == holding
+}

@@ -64,6 +64,11 @@ pub fn Ledger.void(edit self, number: Int, date: time.Date) fails Refusal {
     }
   }
 
+  // Each payer is settled under the court's policy, so by what `settle` claims, their money goes in
+  // its turn. That may not last to the end of this call, since settling the next payer can reopen a
+  // joint loss.
+  claim before settle(cases: used) { used == old @case_order }
+
   check = @trust.find_check(number) else fail Refusal.unknown_check(number)
   if @trust.voided.has(number) { fail Refusal.already_void(number) }
 

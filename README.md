@@ -2,8 +2,8 @@
 
 A library that divides defendants' payments among their victims, and a small command that drives it.
 It follows the court's priorities across a payer's cases, reduces a joint loss for every codefendant,
-holds amounts too small to mail, returns overpayments and follows bounced payments and void checks.
-NOTES.md gives the priorities, and the other choices that a court should confirm.
+holds amounts too small to mail, returns overpayments and follows bounced payments, void checks and
+amended losses. NOTES.md gives the priorities, and the other choices that a court should confirm.
 
 ## The command
 
@@ -60,6 +60,7 @@ that changes the direction of text.
 | `confirm` | a check that you mailed: `check`, `date`, `purpose`, `payee`, `name` and `amount`, as in `checks` |
 | `bounce` | the id of a `payment` that bounced, and the `date` |
 | `void` | the number of a `check` that won't be cashed, and the `date` |
+| `amend` | the id of a `loss`, and its new total `amount` |
 
 Record a joint loss once, with an order for each person who owes it, even if their cases differ.
 
@@ -88,7 +89,9 @@ voided. The id or the number stays taken.
 
 **A bounce** leaves the payment's held lines and repayments in `trail`, as `bounced`. They count for
 nothing, so those debts reopen, for codefendants too. Its mailed lines still count, since the payee
-keeps the money, and the payer is *short* by their sum. The payer is then settled.
+keeps the money, and the payer is *short* by their sum. The payer is then settled. A bounce doesn't
+settle codefendants, so what one has held for an insurer is still mailed, though their debt to an
+individual has reopened. So is their waiting refund, unless the policy is `apply`.
 
 **A repayment** is the first line whenever a payer who is short has money divided. It has no loss,
 payee, name or check, and is never mailed. In `bounces`, it covers the payer's earlier bounces first.
@@ -100,6 +103,30 @@ come last. Other payers' lines stay as they are.
 **A void** holds the check's lines again, where they are in the trail, for a later run. But lines of a
 bounced payment become `bounced`, and no longer make their payer short. Those payers are then settled,
 in the lines' order, and so is the payee of a refund who is short. The check can still be confirmed.
+
+### Amended losses
+
+    {"type":"amend","loss":"deductible","amount":650.00}
+
+From that line on, the loss has that amount, higher or lower. It's the new total, and not what remains,
+and the latest amendment stands. The loss keeps its victim, its rank and its place in the reports. An
+order with no `limit` is for the whole loss as amended, and `obligations` gives that as its limit. An
+order with its own `limit` keeps it, even if it was equal to the loss.
+
+An amendment moves no money, and nobody is settled. Money that's divided later, and later check runs,
+go by the new amount. So if a loss rises, what's already held for an insurer is still mailed, and so is
+a waiting refund, unless the policy is `apply`.
+
+It's a bad entry if the loss is unknown, or if a `loss` entry couldn't have that amount. **It's also a
+bad entry if the amount is less than what's already collected on the loss,** mailed or held, since the
+victim would then have more than their loss. The message gives what's collected, and amending the loss
+to just that stops any more from going to it.
+
+### What can't be recorded
+
+- An order's own limit can't be changed.
+- A bounce or a void can't be undone.
+- A void check that's cashed after all can't be recorded.
 
 ### Confirming checks
 
@@ -119,8 +146,9 @@ for older checks, compare it with what you really mailed before you append it.
 
 **An edit that changes no confirmed check still goes unnoticed,** since the command saves nothing. It
 may change what's held, who is credited with a payment, or a check that you haven't confirmed yet.
-Deleting a `bounce` or a `void` is such an edit, until a later check that depends on it is confirmed.
-Deleting a `confirm` line isn't noticed either, except that `unconfirmed` lists its check again.
+Deleting a `bounce`, a `void` or an `amend` is such an edit, until a later check that depends on it is
+confirmed. Deleting a `confirm` line isn't noticed either, except that `unconfirmed` lists its check
+again.
 
 ## The library
 
@@ -156,21 +184,27 @@ It prints `check 1: 100.00 to Ann` and `check 2: 30.00 to Eve`. Each report abov
 `Ledger` that returns records. `books.confirm(check)` confirms a check, and
 `books.set_refund_policy(:apply)` sets the policy for refunds. `books.bounce(id, date)` and
 `books.void(number, date)` record a bounce and a void, and `books.voided_on(number)` gives a void's
-date. A repayment is a `Share` whose `payee` is none.
+date. A repayment is a `Share` whose `payee` is none. `books.amend_loss(id, amount)` amends a loss,
+and fails with `:below_collected` if more than that is already collected.
 
 ## What's proved and what's tested
 
 Proved of the library, for every ledger. Void checks and `bounced` lines are left out of each sum,
 unless it says otherwise.
 
-- **Records.** Each person, case, loss and order is recorded as it's given, and its terms never change.
-  An order with no limit is for the whole loss. A record or a payment is refused just when it's a
-  repeat, names something unknown or would take the payments, bounced or not, past 64 bits of cents.
-  No refusal changes anything. An id is a repeat when `id_key`, in src/spellings.stet, gives it the
-  same key as an earlier one of its type. Which spellings have the same key is only tested.
+- **Records.** Each person, case, loss and order is recorded as it's given, and its terms never change,
+  except that a loss's amount can be amended. An order with no limit is for the whole loss as amended.
+  A record or a payment is refused just when it's a repeat, names something unknown or would take the
+  payments, bounced or not, past 64 bits of cents. No refusal changes anything. An id is a repeat when
+  `id_key`, in src/spellings.stet, gives it the same key as an earlier one of its type. Which spellings
+  have the same key is only tested.
 - **Losses and limits.** No loss is overpaid, and what's mailed to a victim and held for them is never
-  more than their losses. No defendant pays more toward a loss than their limit, or anything without
-  an order.
+  more than their losses, as last amended. No defendant pays more toward a loss than their limit, or
+  anything without an order.
+- **Amendments.** One is accepted just when its loss is recorded and no more than the new amount is
+  collected on it. It changes that amount and nothing else: no other loss, no limit that the court
+  gave, and not the loss's victim, rank or place in `losses`. `trail`, `checks`, `held` and `summary`
+  return the same just after it as just before.
 - **Every cent.** Each payment's lines, `bounced` ones included, add up to it exactly. Each is a
   repayment or is for its loss's victim or the payer, under their recorded name. What's received and
   short equals what's paid out, returned and held.
@@ -179,7 +213,8 @@ unless it says otherwise.
   So an insurer gets nothing from a payer who still owes an individual. Debts of equal standing get
   the same fraction of what the payer owes on them, each to within a cent. That's for one payment, and
   the rounding can add up over many. Part of a payment becomes a refund only if the payer then owes
-  nothing. Turns are judged when money is divided, and a later order, bounce or void may reopen one.
+  nothing. Turns are judged when money is divided, and a later order, bounce, void or amendment may
+  reopen one.
 - **Waiting refunds.** Under `mail`, a check run changes nothing that's owed, and no share. Under
   `apply`, it mails no refund to someone who still owes. Applied money keeps to every loss and limit,
   and reaches a debt only when the payer is left owing nothing that comes before it. No payment's total
@@ -189,7 +224,8 @@ unless it says otherwise.
   check run mails money from a payment that has bounced, or a refund to someone who is short. Nobody
   is short by less than nothing. Money that's divided first repays all that it can of what its payer
   is short. Settled money keeps to every loss and limit, and reaches a debt only when the payer, at the
-  end of their own settling, owes nothing that comes before it.
+  end of their own settling, owes nothing that comes before it. After a bounce or a void alike, that
+  goes by the policy for cases that's in force.
 - **Holding.** A check run leaves money held just when it's under the minimum and is for a victim whom
   someone still owes. It mails all the rest.
 - **Checks.** They're numbered from 1, with no number skipped or used twice. A check has its run's date
@@ -200,9 +236,10 @@ unless it says otherwise.
 - **The lists.** `checks` has every check once. Each that isn't void is the sum of the lines of `trail`
   that name it, and no line names a void one. `held` has one row for each payee with held shares, which
   is their sum. `obligations` has one row for each order, with its case, its victim and its limit as
-  ordered. What it calls paid and remaining, what `losses` calls collected, and the totals in `summary`
-  all match the money that moved. `bounces` has a row for each bounce, in order, with what's mailed of
-  that payment, and what's short of that once the payer's repayments have covered their earlier ones.
+  ordered, or else its whole loss. What it calls paid and remaining, what `losses` calls collected, and
+  the totals in `summary` all match the money that moved. `bounces` has a row for each bounce, in order,
+  with what's mailed of that payment, and what's short of that once the payer's repayments have covered
+  their earlier ones.
 - **Entries.** Once a journal's entry has been read, it's passed to the ledger unaltered, and posting
   it fails just when the ledger refuses it.
 - **No crashes.** Posting an entry and making a report never panic, so no sum overflows and no lookup
@@ -224,8 +261,9 @@ Only tested, by examples, against a slow model that checks every cell of every r
 - The order in which a void settles its payers, and in which a settled payer's payments are divided
   again. Also that each payment's part is divided in one piece, and split as a payment would be.
 - That the `short` column of `bounces` adds up to the one in `summary`.
+- That a journal with no amendment gives the same reports as it did before there were amendments.
 - Which spellings count as one id (src/spellings.tests).
-- Which reason a refusal gives, and the earlier spelling or the check that it names.
+- Which reason a refusal gives, and the earlier spelling, the check or the amount that it names.
 - The command: reading the journal, stopping at a bad entry, writing CSV (which works out what
   remains of each loss), printing `unconfirmed` and the exit codes. Also that posting an entry does
   nothing besides its call.
@@ -235,6 +273,6 @@ Checked at run time, as a record is made or read: an amount is positive, a minim
 priority is at least 1, a date is real, a name or an id can be read and a policy sets something.
 
 A journal of 50,000 cases and 1.2 million payments takes about 8 seconds and up to 1.3 GB, with or
-without 12,000 bounces and 3,000 voids. Each check run looks at every payee with money held, so 2,500
-runs over 50,000 of them take up to 30 seconds. Each settling divides all of that payer's repayments
-again, so one payer with 100,000 payments and 1,000 bounces takes about a second.
+without 12,000 bounces, 3,000 voids and 180,000 amendments. Each check run looks at every payee with
+money held, so 2,500 runs over 50,000 of them take up to 30 seconds. Each settling divides all of that
+payer's repayments again, so one payer with 100,000 payments and 1,000 bounces takes about a second.

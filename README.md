@@ -189,90 +189,100 @@ and fails with `:below_collected` if more than that is already collected.
 
 ## What's proved and what's tested
 
-Proved of the library, for every ledger. Void checks and `bounced` lines are left out of each sum,
-unless it says otherwise.
+### Proved
 
-- **Records.** Each person, case, loss and order is recorded as it's given, and its terms never change,
-  except that a loss's amount can be amended. An order with no limit is for the whole loss as amended.
-  A record or a payment is refused just when it's a repeat, names something unknown or would take the
-  payments, bounced or not, past 64 bits of cents. No refusal changes anything. An id is a repeat when
-  `id_key`, in src/spellings.stet, gives it the same key as an earlier one of its type. Which spellings
-  have the same key is only tested.
-- **Losses and limits.** No loss is overpaid, and what's mailed to a victim and held for them is never
-  more than their losses, as last amended. No defendant pays more toward a loss than their limit, or
-  anything without an order.
-- **Amendments.** One is accepted just when its loss is recorded and no more than the new amount is
-  collected on it. It changes that amount and nothing else: no other loss, no limit that the court
-  gave, and not the loss's victim, rank or place in `losses`. `trail`, `checks`, `held` and `summary`
-  return the same just after it as just before.
-- **Every cent.** Each payment's lines, `bounced` ones included, add up to it exactly. Each is a
-  repayment or is for its loss's victim or the payer, under their recorded name. What's received and
-  short equals what's paid out, returned and held.
-- **Turns.** A payment reaches a debt only when the payer owes nothing that comes before it, by the
-  kind of victim, then the case's date (unless cases are paid together), then the judge's priority.
-  So an insurer gets nothing from a payer who still owes an individual. Debts of equal standing get
-  the same fraction of what the payer owes on them, each to within a cent. That's for one payment, and
-  the rounding can add up over many. Part of a payment becomes a refund only if the payer then owes
-  nothing. Turns are judged when money is divided, and a later order, bounce, void or amendment may
-  reopen one.
-- **Waiting refunds.** Under `mail`, a check run changes nothing that's owed, and no share. Under
-  `apply`, it mails no refund to someone who still owes. Applied money keeps to every loss and limit,
-  and reaches a debt only when the payer is left owing nothing that comes before it. No payment's total
-  changes. The only lines that leave the trail are unmailed refunds to payers who owed money.
-- **Bounces and voids.** One is accepted just when its payment or check exists and has none yet. It
-  changes the lines that are described above and no others, and any new line is a settled payer's. No
-  check run mails money from a payment that has bounced, or a refund to someone who is short. Nobody
-  is short by less than nothing. Money that's divided first repays all that it can of what its payer
-  is short. Settled money keeps to every loss and limit, and reaches a debt only when the payer, at the
-  end of their own settling, owes nothing that comes before it. After a bounce or a void alike, that
-  goes by the policy for cases that's in force.
+These hold for every ledger, from the records that the library takes to those that it returns. Sums
+leave out void checks and `bounced` lines, unless a rule says otherwise.
+
+- **Records.** Each person, case, loss and order is recorded as it's given. Its terms never change,
+  except that a loss's amount can be amended. A record or a payment is refused just when it's a repeat,
+  names something unknown or would take all the payments, bounced or not, past 64 bits of cents. A
+  refusal changes nothing.
+- **Losses and limits.** No loss is overpaid. What's mailed to a victim and held for them is never more
+  than their losses, as last amended. No defendant pays more toward a loss than their limit, or
+  anything without an order. An order with no limit is for the whole loss as amended.
+- **Every cent.** Each payment's lines in `trail`, `bounced` ones included, add up to it exactly. Each
+  line is a repayment, or is for its loss's victim or the payer, under their recorded name. In
+  `summary`, `received` plus `short` equals `paid_out` plus `returned` plus `held`.
+- **Turns.** Money reaches a debt only if the payer is left owing nothing that comes before it. That
+  goes by the kind of victim, then the case's date (unless the policy in force is `together`), then the
+  judge's priority. Money becomes a refund only if the payer is left owing nothing. This holds for new
+  payments, applied refunds and settled money alike, **at the moment that the payer's money is
+  divided.** An individual can be owed again afterward, through an order, an amendment, a bounce, a
+  void or the settling of a codefendant. What's held for an insurer may then still be mailed.
+- **Equal debts.** Debts of equal standing get the same fraction of what the payer owes on them, each
+  to within a cent. That's for one new payment, and the rounding can add up over many.
 - **Holding.** A check run leaves money held just when it's under the minimum and is for a victim whom
   someone still owes. It mails all the rest.
 - **Checks.** They're numbered from 1, with no number skipped or used twice. A check has its run's date
   and never changes. A run returns just the checks that it issued.
+- **Waiting refunds.** Under `mail`, a check run only mails what's held. Under `apply`, it mails no
+  refund to someone who still owes, and the only lines that it takes out of the trail are unmailed
+  refunds to payers who owed money.
+- **Bounces and voids.** Each is accepted just when its payment or check exists and hasn't already
+  bounced or been voided. It changes only the lines that "Bounced payments and void checks" describes,
+  and adds lines only for the payers whom it settles. No check run mails money from a payment that has
+  bounced, or a refund to someone who is short. A new payment first repays all that it can of what its
+  payer is short, and nobody repays more than that.
+- **Amendments.** One is accepted just when its loss is recorded and the new amount is at least what's
+  collected on it. It changes that amount and nothing else: no other loss, no limit that the court
+  gave, and not the loss's victim, rank or place in `losses`. `trail`, `checks`, `held` and `summary`
+  return the same just after it as just before.
 - **Confirmations.** One is accepted just when the ledger has issued exactly that check, and it moves
-  no money. `unconfirmed` lists just the checks that have none and aren't void, by number. The line
-  that's written for a check reads back as a confirmation of that check.
-- **The lists.** `checks` has every check once. Each that isn't void is the sum of the lines of `trail`
-  that name it, and no line names a void one. `held` has one row for each payee with held shares, which
-  is their sum. `obligations` has one row for each order, with its case, its victim and its limit as
-  ordered, or else its whole loss. What it calls paid and remaining, what `losses` calls collected, and
-  the totals in `summary` all match the money that moved. `bounces` has a row for each bounce, in order,
-  with what's mailed of that payment, and what's short of that once the payer's repayments have covered
-  their earlier ones.
-- **Entries.** Once a journal's entry has been read, it's passed to the ledger unaltered, and posting
-  it fails just when the ledger refuses it.
-- **No crashes.** Posting an entry and making a report never panic, so no sum overflows and no lookup
-  misses. That doesn't cover running out of memory, which the other proofs also suppose doesn't
-  happen.
+  no money. `unconfirmed` lists, by number, just the checks that aren't confirmed or void. The line
+  that's written for a check has that check's details.
+- **The reports agree with the money that moved.**
+  - `checks` has every check once. Each is the sum of the lines of `trail` that name it, except a void
+    check, which no line names.
+  - `held` has one row for each payee with money held, which gives its sum.
+  - `obligations` has one row for each order, with its case, its victim, its limit, what's paid and
+    what remains.
+  - `losses` gives what's collected on each loss, and `summary` gives the totals.
+  - `bounces` has one row for each bounce, in order, with what's mailed of that payment and how much of
+    that is still short.
+- **Entries.** Once the command has read a journal's entry, it passes it to the ledger unaltered, and
+  the entry fails just when the ledger refuses it.
+- **No crashes.** Applying an entry that has been read, or making a report, never crashes, so no sum
+  overflows. Like the other proofs, this supposes that memory doesn't run out.
 
-The proofs about values start at the records that `Ledger` takes and stop at those that it returns.
 The court's ranking is `comes_before` in src/priority.stet, which is the rule in NOTES.md. No proof can
 show that it's the one your court wants.
 
-Only tested, by examples, against a slow model that checks every cell of every report
-(src/model.tests), and by an audit of a large journal (test/large.sh):
+### Only tested
 
+These are tested by examples, against a slow model that checks every cell of every report
+(src/model.tests), and by an audit of a large journal (test/large.sh).
+
+- The command: reading the journal, even the lines that `unconfirmed` wrote, stopping at a bad entry,
+  printing the reports and the exit codes. Also the `remaining` column of `losses`, and that an entry
+  does nothing besides what it asks of the ledger.
+- Which spellings count as one id, and so as a repeat (src/spellings.tests).
 - Who gets an odd cent.
+- That applied refunds and settled money are shared among equal debts as a new payment is, and that
+  settled money first repays what its payer is short. Both use the same proved function as a new
+  payment.
+- The order in which waiting refunds are applied, and where their new lines go in `trail`.
+- The order in which a void settles its payers, and in which a settled payer's payments are divided
+  again, each in one piece.
 - Which payee gets which number within one check run, and the order of the rows in `held`,
   `obligations` and `losses`.
-- The order in which waiting refunds are applied, and where their new lines go in `trail`. Also that
-  each is split among equal debts as a payment would be, though it's by the same proved function.
-- The order in which a void settles its payers, and in which a settled payer's payments are divided
-  again. Also that each payment's part is divided in one piece, and split as a payment would be.
 - That the `short` column of `bounces` adds up to the one in `summary`.
 - That a journal with no amendment gives the same reports as it did before there were amendments.
-- Which spellings count as one id (src/spellings.tests).
 - Which reason a refusal gives, and the earlier spelling, the check or the amount that it names.
-- The command: reading the journal, stopping at a bad entry, writing CSV (which works out what
-  remains of each loss), printing `unconfirmed` and the exit codes. Also that posting an entry does
-  nothing besides its call.
 - That another project can add the library and use it (test/library.sh).
 
-Checked at run time, as a record is made or read: an amount is positive, a minimum isn't negative, a
-priority is at least 1, a date is real, a name or an id can be read and a policy sets something.
+### Checked at run time
+
+An amount is positive, a minimum isn't negative, a priority is at least 1, a date is real, a name or an
+id can be read and a policy sets something. In a journal, a bad value is a bad entry. **In the library
+it's a panic, and not a `Refusal`,** as when you amend a loss to 0.00. So check a value from outside
+first, as in `Amount.of(typed)`.
+
+### Time and memory
 
 A journal of 50,000 cases and 1.2 million payments takes about 8 seconds and up to 1.3 GB, with or
 without 12,000 bounces, 3,000 voids and 180,000 amendments. Each check run looks at every payee with
 money held, so 2,500 runs over 50,000 of them take up to 30 seconds. Each settling divides all of that
-payer's repayments again, so one payer with 100,000 payments and 1,000 bounces takes about a second.
+payer's repayments and held lines again. One payer with 100,000 payments and 1,000 bounces takes about
+a second if little is held. One with 240 payments held for 10,000 victims, and 20 bounces, takes 14
+seconds and 4.8 GB.

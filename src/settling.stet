@@ -6,6 +6,7 @@ part of ledger
 pub fn Ledger.bounce(edit self, id: PaymentId, date: time.Date) fails Refusal {
   claim succeeds == ((old self).payment(id) is not none and not (old @trust).bounces.has(id))
   claim never panics
+  claim if succeeds { @trust.is_compact() }
   claim if succeeds {
     @trust.bounces.entry_list()
       == (old @trust).bounces.entry_list() + [MapEntry { key: id, value: date }]
@@ -43,6 +44,7 @@ pub fn Ledger.bounce(edit self, id: PaymentId, date: time.Date) fails Refusal {
 pub fn Ledger.void(edit self, number: Int, date: time.Date) fails Refusal {
   claim succeeds == (1 <= number <= @trust.checks.size and not (old @trust).voided.has(number))
   claim never panics
+  claim if succeeds { @trust.is_compact() }
   claim if succeeds {
     every each: Int {
       @trust.voided.get(each) == (if each == number { date } else { (old @trust).voided.get(each) })

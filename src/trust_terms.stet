@@ -16,6 +16,13 @@ pub spec fn Trust.leaves_others_of(self, earlier: Trust, payer: DefendantId) -> 
   }
 }
 
+// It keeps no more withdrawn lines than the rows of the trail and the checks, so its size goes by
+// theirs, and not by how often money was divided again.
+pub spec fn Trust.is_compact(self) -> Bool {
+  withdrawn = @lines.count(line => line.status == :withdrawn)
+  withdrawn <= (@lines.size - withdrawn) + @checks.size
+}
+
 // The checks, the voids and the bounces are the same.
 pub spec fn Trust.keeps_records_of(self, earlier: Trust) -> Bool {
   @checks == earlier.checks

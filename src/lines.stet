@@ -1,5 +1,5 @@
-// The lines of the trail. A line keeps its position for good, and only its status changes, so a
-// list of positions can find a few lines without a search of the whole trail.
+// The lines of the trail. Only a line's status changes, and it keeps its position until the trust
+// is compacted, so a list of positions can find a few lines without a search of the whole trail.
 part line_terms
 
 import time

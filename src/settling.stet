@@ -12,16 +12,21 @@ pub fn Ledger.bounce(edit self, id: PaymentId, date: time.Date) fails Refusal {
       == (old @trust).bounces.entry_list() + [MapEntry { key: id, value: date }]
   }
 
+  // The trail is what settling made of it, though withdrawn lines may have been forgotten since.
   claim if succeeds {
-    @payment(id) is some(bounced)
-      and settles(after_bounce(old @trust.lines, id), @trust.lines, bounced.payer)
+    @payment(id) is some(bounced) and any settled: List<Line> {
+      traced(settled) == traced(@trust.lines)
+        and settles(after_bounce(old @trust.lines, id), settled, bounced.payer)
+    }
   }
 
   // What's divided again goes in its turn.
-  claim every at, line in @trust.lines {
-    at < old @trust.lines.size
-      or line.share.payee is none
-      or @docket.is_in_turn(line.share, @case_order)
+  claim if succeeds {
+    every line in @trust.lines {
+      if line.status == :open and line.share.payer == @payment(id)?.payer {
+        line.share.payee is none or @docket.is_in_turn(line.share, @case_order)
+      }
+    }
   }
 
   payment = @payments.get(id_key(Str(id))) else fail Refusal.unknown_payment(id)
@@ -36,6 +41,7 @@ pub fn Ledger.bounce(edit self, id: PaymentId, date: time.Date) fails Refusal {
   prove are_in_step(@docket, @trust, @payments)
   prove @trust.leaves_others_of(old @trust, payment.payer)
   settle(edit @docket, edit @trust, payment.payer, @payments, @case_order)
+  @trust.compact()
 }
 
 // Records that a check is void. Its lines are held again, except those of a bounced payment, which
@@ -52,17 +58,9 @@ pub fn Ledger.void(edit self, number: Int, date: time.Date) fails Refusal {
   }
 
   // Apart from the check's own lines, only those of the payers who are settled change.
-  spec voided = after_void(old @trust.lines, number, old @trust.bounces)
   claim if succeeds {
-    @trust.lines.size >= voided.size and every at, line in @trust.lines {
-      if at >= voided.size {
-        line.status == :open and is_unsettled_by(old @trust, number, line.share.payer)
-      } else if voided[at].status == :open
-          and is_unsettled_by(old @trust, number, line.share.payer) {
-        line == Line { ..voided[at], status: :withdrawn }
-      } else {
-        line == voided[at]
-      }
+    any settled: List<Line> {
+      traced(settled) == traced(@trust.lines) and settles_void(old @trust, number, settled)
     }
   }
 
@@ -86,6 +84,7 @@ pub fn Ledger.void(edit self, number: Int, date: time.Date) fails Refusal {
   proof voids_unsettle(old @trust, @trust, check, bounced, payers)
   settle_each(edit @docket, edit @trust, payers, @payments, @case_order)
   proof docket.known_shares_last(old @docket, @docket)
+  @trust.compact()
 }
 
 // Says whom a void settles, in order.

@@ -80,6 +80,19 @@ spec fn settles(earlier: [Line], later: [Line], payer: DefendantId) -> Bool {
   }
 }
 
+spec fn settles_void(account: Trust, number: Int, later: [Line]) -> Bool {
+  voided = after_void(account.lines, number, account.bounces)
+  later.size >= voided.size and every at, line in later {
+    if at >= voided.size {
+      line.status == :open and is_unsettled_by(account, number, line.share.payer)
+    } else if voided[at].status == :open and is_unsettled_by(account, number, line.share.payer) {
+      line == Line { ..voided[at], status: :withdrawn }
+    } else {
+      line == voided[at]
+    }
+  }
+}
+
 spec fn is_part(part: Payment, payments: Map<Text, Payment>) -> Bool {
   payments.get(id_key(Str(part.id))) is some(whole)
     and whole.id == part.id

@@ -4,7 +4,7 @@ part trust_terms
 import time
 import ./lines {
   Line, after_bounce, after_void, after_withdrawal, carried_by, chosen, gives_up, held_for,
-  keeps_payments, mailed_to, moves_no_money, restamp, short_by, total_of, traced_to,
+  keeps_payments, mailed_to, moves_no_money, restamp, short_by, total_of, traced, traced_to,
 }
 import ./money { Amount, Balance, Usd, max_usd }
 import ./records { Check, DefendantId, Name, Payee, Payment, PaymentId, Share }
@@ -26,8 +26,10 @@ pub type Trust {
   // The positions of each payer's open lines, and perhaps of some that are no longer open.
   by_payer: Map<DefendantId, List<Size>> = Map(),
   by_check: List<List<Size>> = [],  // The positions of the lines that each check was issued for.
+  withdrawn_count: Size = 0,
 }
   claim total_of(@lines) <= max_usd
+  claim @withdrawn_count == @lines.count(line => line.status == :withdrawn)
 
   // A check run sees all that's held, and nothing that has been mailed.
   claim every payee: Payee { held_for(@lines, payee) == amount_in(@held, payee) }
@@ -263,7 +265,31 @@ pub fn Trust.withdraw(edit self, payer: DefendantId) -> List<Share> {
   }
 
   release(edit @held, edit @shortfalls, shares)
+  @withdrawn_count += shares.size
   shares
+}
+
+// Forgets the withdrawn lines, once there are enough to be worth listing all the others again. This
+// changes the lines' positions.
+pub fn Trust.compact(edit self) {
+  claim never panics
+  claim @is_compact() and @keeps_records_of(old self)
+  claim @lines == old @lines or @lines == traced(old @lines)
+
+  if @withdrawn_count - @checks.size <= @lines.size - @withdrawn_count { return }
+
+  @lines.retain(line => line.status != :withdrawn)
+  @withdrawn_count = 0
+  @held = Map()
+  @by_payer = Map()
+  @by_check = List.filled(@checks.size, [])
+  for at, line in @lines {
+    share = line.share
+    if line.status is :mailed(number) { @by_check[number - 1].push(at) }
+    if line.status != :open { continue }
+    if share.payee is some(payee) { hold(edit @held, payee, share.amount, [at]) }
+    @by_payer.get_or_insert(share.payer, []).push(at)
+  }
 }
 
 // Holds a check's lines again. Those of a bounced payment are marked as bounced instead, and their
@@ -352,6 +378,7 @@ pub fn Trust.withdraw_line(edit self, at: Size) {
   claim never panics
 
   @lines[at].status = :withdrawn
+  @withdrawn_count += 1
   proof lines.totals_are_bounded(@lines, @bounces)
   release(edit @held, edit @shortfalls, [@lines[at].share])
 }

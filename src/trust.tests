@@ -93,3 +93,19 @@ test "a payee's place in line goes by their first line that's still held" {
   trust.withdraw_line(0)
   expect trust.mail_from(0) == "#1 Bo 2.00, #2 Ann 3.00"
 }
+
+test "compacting forgets the withdrawn lines, and finds all the others again" {
+  var trust = Trust.new()
+  for _ in 0..5 { trust.hold(:victim("Cy"), 1) }
+  trust.hold(:victim("Bo"), 2)
+  trust.hold(:victim("Ann"), 20)
+  trust.hold(:victim("Cy"), 3)
+  expect trust.mail_from(10) == "#1 Ann 20.00"
+
+  for at in 0..5 { trust.withdraw_line(at) }
+  trust.compact()
+  expect trust.lines.map(line => line.status) == [Status.open, :mailed(1), :open]
+
+  _ = trust.void(1, today)
+  expect trust.mail_from(0) == "#2 Bo 2.00, #3 Ann 20.00, #4 Cy 3.00"
+}

@@ -27,11 +27,14 @@ pub fn replay(entries: [Text], has_runs: Bool = true) -> Ledger {
     journal.post(edit books, journal.parse(line))
   }
 
+  post_all(edit books, entries)
+  books
+}
+
+pub fn post_all(edit books: Ledger, entries: [Text]) {
   for entry in entries {
     journal.post(edit books, journal.parse(entry.replace("'", `"`)))
   }
-
-  books
 }
 
 pub fn rows(books: Ledger, report: Report) -> Text {

@@ -1,0 +1,118 @@
+// Examples of which lines settling takes, from the journal's lines to the report.
+import ./demo { bounce, check_run, payment, post_all, rows, void }
+import ./ledger { Ledger }
+
+// Dan is ordered to repay each loss, given as its id, its victim and its amount, in one case.
+fn replay(losses: [(Str, Str, Int)], entries: [Text]) -> Ledger {
+  var books = Ledger.new()
+  post_all(edit books, [
+    `{'type':'victim','id':'ann','name':'Ann','kind':'individual'}`,
+    `{'type':'victim','id':'bo','name':'Bo','kind':'individual'}`,
+    `{'type':'victim','id':'mutual','name':'Mutual','kind':'insurer'}`,
+    `{'type':'defendant','id':'dan','name':'Dan'}`,
+    `{'type':'case','id':'C1','date':'2026-01-05'}`,
+  ])
+  for (id, victim, amount) in losses {
+    post_all(edit books, [
+      "\{'type':'loss','id':'{id}','victim':'{victim}','amount':{amount}}",
+      "\{'type':'order','case':'C1','defendant':'dan','loss':'{id}'}",
+    ])
+  }
+
+  post_all(edit books, entries)
+  books
+}
+
+test "a lost check is reissued for all but its bounced part, and its payer stays short" {
+  books = replay(
+    [("door", "ann", 1000), ("bike", "bo", 1000)],
+    [
+      payment("R1", "03-02", "dan", "400.00"),
+      payment("R2", "03-16", "dan", "2.00"),
+      check_run("03-31"),
+      bounce("R2", "04-03"),
+      void(1, "04-10"),
+      check_run("04-30"),
+    ],
+  )
+  expect rows(books, :trail) == """
+    R1,2026-03-02,dan,restitution,door,ann,Ann,200.00,3
+    R1,2026-03-02,dan,restitution,bike,bo,Bo,200.00,2
+    R2,2026-03-16,dan,restitution,door,ann,Ann,1.00,bounced
+    R2,2026-03-16,dan,restitution,bike,bo,Bo,1.00,2
+    """
+  expect rows(books, :summary) == "400.00,401.00,0.00,0.00,1.00"
+}
+
+test "a bounce leaves what's held from an earlier payment" {
+  books = replay(
+    [("door", "ann", 9900), ("bike", "bo", 100)],
+    [
+      payment("R1", "03-02", "dan", "500.00"),
+      check_run("03-31"),
+      payment("R2", "04-02", "dan", "500.00"),
+      bounce("R2", "04-09"),
+    ],
+  )
+  expect rows(books, :held) == "restitution,bo,Bo,5.00"
+}
+
+test "a bounce divides what's held from a later payment again" {
+  books = replay(
+    [("door", "ann", 9900), ("bike", "bo", 100)],
+    [
+      payment("R1", "03-02", "dan", "300.00"),
+      payment("R2", "03-16", "dan", "100.00"),
+      check_run("03-31"),
+      payment("R3", "04-02", "dan", "199.00"),
+      bounce("R2", "04-09"),
+    ],
+  )
+  expect rows(books, :trail) == """
+    R1,2026-03-02,dan,restitution,door,ann,Ann,297.00,1
+    R1,2026-03-02,dan,restitution,bike,bo,Bo,3.00,held
+    R2,2026-03-16,dan,restitution,door,ann,Ann,99.00,1
+    R2,2026-03-16,dan,restitution,bike,bo,Bo,1.00,bounced
+    R3,2026-04-02,dan,repayment,,,,99.00,
+    R3,2026-04-02,dan,restitution,door,ann,Ann,98.99,held
+    R3,2026-04-02,dan,restitution,bike,bo,Bo,1.01,held
+    """
+}
+
+test "what's held for an insurer is taken back when a void reopens an individual's loss" {
+  books = replay(
+    [("door", "ann", 100), ("claim", "mutual", 500)],
+    [
+      payment("R1", "03-02", "dan", "100.00"),
+      payment("R2", "03-16", "dan", "30.00"),
+      check_run("03-31"),
+      bounce("R1", "04-03"),
+      void(2, "04-06"),
+      void(1, "04-06"),
+    ],
+  )
+  expect rows(books, :trail) == """
+    R1,2026-03-02,dan,restitution,door,ann,Ann,100.00,bounced
+    R2,2026-03-16,dan,restitution,door,ann,Ann,30.00,held
+    """
+}
+
+test "a debt counts as owed once a later payment's lines are taken from it" {
+  books = replay(
+    [("door", "ann", 100), ("claim", "mutual", 500)],
+    [
+      payment("R1", "03-02", "dan", "105.00"),
+      payment("R2", "03-16", "dan", "2.00"),
+      `{'type':'amend','loss':'door','amount':150}`,
+      payment("R3", "04-02", "dan", "50.00"),
+      bounce("R2", "04-09"),
+    ],
+  )
+  expect rows(books, :trail) == """
+    R1,2026-03-02,dan,restitution,door,ann,Ann,100.00,held
+    R2,2026-03-16,dan,restitution,claim,mutual,Mutual,2.00,bounced
+    R1,2026-03-02,dan,restitution,door,ann,Ann,5.00,held
+    R3,2026-04-02,dan,restitution,door,ann,Ann,45.00,held
+    R3,2026-04-02,dan,restitution,claim,mutual,Mutual,5.00,held
+    """
+}

@@ -58,6 +58,24 @@ pub spec fn Docket.is_in_turn(self, share: Share, cases: CaseOrder) -> Bool {
   }
 }
 
+// The share is for a loss, and the court's rule puts none of its payer's orders before that one.
+pub spec fn Docket.is_first_in_line(self, share: Share, cases: CaseOrder) -> Bool {
+  share.loss is some(loss) and every id: LossId { not @precedes(share.payer, id, loss, cases) }
+}
+
+// The payer has an order for each loss, and the court's rule puts the first before the second.
+pub spec fn Docket.precedes(
+  self,
+  payer: DefendantId,
+  first: LossId,
+  second: LossId,
+  cases: CaseOrder,
+) -> Bool {
+  @standing(payer, first) is some(one)
+    and @standing(payer, second) is some(other)
+    and comes_before(one, other, cases)
+}
+
 // Paying more only lessens what's owed, so a share that was in its turn still is.
 pub proof fn turns_last(earlier: Docket, later: Docket, shares: [Share], cases: CaseOrder) {
   require later.follows(earlier, shares)

@@ -152,9 +152,32 @@ fn Model.apply_refunds(edit self) {
   }
 }
 
-fn Model.settle(edit self, payer: Int) {
-  taken = @transfers.filter(each => each.payer == payer and each.is_unmailed())
-  @transfers.retain(each => not (each.payer == payer and each.is_unmailed()))
+fn Model.place_in_line(self, order: ModelOrder) -> (Int, Text, Int) {
+  kind = [VictimKind.individual, :business, :insurer].find(victim_kinds[@losses[order.loss].victim])
+  date: Text = if @cases == :together { "" } else { case_dates[order.case] }
+  (kind else panic("there are three kinds"), date, order.priority)
+}
+
+// The transfer is for a debt that ranks behind one that its payer owes.
+fn Model.is_behind(self, transfer: Transfer) -> Bool {
+  orders = @orders.filter(order => order.defendant == transfer.payer)
+  own = orders.first_where(order => order.loss == transfer.loss) else return false
+  orders.any(order => @owed(order) > 0 and @place_in_line(order) < @place_in_line(own))
+}
+
+fn Model.take_out(edit self, payer: Int, is_taken: fn(Transfer) -> Bool) -> List<Transfer> {
+  taken = @transfers.filter(each => each.payer == payer and each.is_unmailed() and is_taken(each))
+  @transfers.retain(each => not (each.payer == payer and each.is_unmailed() and is_taken(each)))
+  taken
+}
+
+// Payments are numbered in the order that they're recorded.
+fn Model.settle(edit self, payer: Int, bounced: Int? = none) {
+  var taken = @take_out(payer, each => each.loss is none)
+  if bounced is some(id) { taken += @take_out(payer, each => each.payment > id) }
+  reopened = copy self
+  taken += @take_out(payer, each => reopened.is_behind(each))
+
   for payment in copy @payments {
     cents = taken.sum(each => if each.payment == payment.id { each.cents } else { 0 })
     if cents > 0 { @pay(payment.id, payer, cents) }
@@ -167,7 +190,7 @@ fn Model.bounce(edit self, payment: ModelPayment, date: Str) {
     if each.payment == payment.id and each.is_unmailed() { each.is_bounced = true }
   }
 
-  @settle(payment.payer)
+  @settle(payment.payer, bounced: payment.id)
 }
 
 fn Model.void(edit self, number: Int, date: Str) {

@@ -20,6 +20,17 @@ pub fn Ledger.bounce(edit self, id: PaymentId, date: time.Date) fails Refusal {
     }
   }
 
+  // A victim who waits behind nobody keeps all that's held for them from earlier payments.
+  claim if succeeds {
+    every line in old @trust.lines {
+      if line.status == :open
+          and is_recorded_before(line.share.payment, id, @payments)
+          and (old @docket).is_first_in_line(line.share, @case_order) {
+        @trust.lines.has(line)
+      }
+    }
+  }
+
   // What's divided again goes in its turn.
   claim if succeeds {
     every line in @trust.lines {
@@ -61,6 +72,16 @@ pub fn Ledger.void(edit self, number: Int, date: time.Date) fails Refusal {
   claim if succeeds {
     any settled: List<Line> {
       traced(settled) == traced(@trust.lines) and settles_void(old @trust, number, settled)
+    }
+  }
+
+  // A victim who waits behind nobody keeps all that's held for them, and all of the void check
+  // that came from good payments.
+  claim if succeeds {
+    every line in after_void(old @trust.lines, number, @trust.bounces) {
+      if line.status == :open and (old @docket).is_first_in_line(line.share, @case_order) {
+        @trust.lines.has(line)
+      }
     }
   }
 

@@ -93,6 +93,16 @@ spec fn settles_void(account: Trust, number: Int, later: [Line]) -> Bool {
   }
 }
 
+spec fn is_recorded_before(
+  first: PaymentId,
+  second: PaymentId,
+  payments: Map<Text, Payment>,
+) -> Bool {
+  payments.position(id_key(Str(first))) is some(one)
+    and payments.position(id_key(Str(second))) is some(other)
+    and one < other
+}
+
 spec fn is_part(part: Payment, payments: Map<Text, Payment>) -> Bool {
   payments.get(id_key(Str(part.id))) is some(whole)
     and whole.id == part.id

@@ -30,6 +30,8 @@ Void checks and `bounced` lines count for nothing in these.
     than nothing.
 14. An amendment moves no money: `trail`, `checks`, `held` and `summary` read the same just after it as
     just before. It changes no other loss, and no limit that the court gave.
+15. Settling leaves none of that payer's held money out of turn, and takes no line but those listed
+    below, even if the payer is still short.
 
 ## Other rules
 - The court's priorities are individuals, then businesses, then insurers, across all of a payer's
@@ -51,8 +53,10 @@ Void checks and `bounced` lines count for nothing in these.
 - A bounce marks its payment's held lines and repayments `bounced`, which reopens those debts. Its
   mailed lines still count, and the payer is short by their sum. The payer is then settled.
 - Whenever a payer's money is divided, it first repays what they're short.
-- Settling a payer takes their held lines and repayments out of the trail, and divides each payment's
-  part again, in the order that the payments were recorded.
+- Settling a payer takes out their repayments and held refunds, and at a bounce their held lines from
+  payments that were recorded after the bounced one. With those debts reopened, it then takes their
+  held lines for debts that rank behind one that they now owe, under the policy in force. Each
+  payment's part is divided again, in the order that the payments were recorded.
 - A void holds its check's lines again, in place, but marks those of a bounced payment `bounced`. Their
   payers are then settled, in the lines' order, and so is the payee of a refund who is short.
 - A `bounce` names its payment exactly as it was recorded, so `r2` doesn't bounce `R2`.

@@ -96,9 +96,16 @@ individual has reopened. So is their waiting refund, unless the policy is `apply
 **A repayment** is the first line whenever a payer who is short has money divided. It has no loss,
 payee, name or check, and is never mailed. In `bounces`, it covers the payer's earlier bounces first.
 
-**Settling** takes a payer's held lines and repayments out of the trail. What each payment had in them
-is divided as a payment would be now, in the order that the payments were recorded, and the new lines
-come last. Other payers' lines stay as they are.
+**Settling** takes just these lines of one payer's out of the trail:
+
+- their repayments and held refunds;
+- at a bounce, their held lines from payments that were recorded after the bounced one;
+- then, with those debts reopened, their held lines for debts that rank behind one that they now owe,
+  under the policy in force.
+
+What each payment had in them is divided as a payment would be now, in the order that the payments were
+recorded, and the new lines come last. All other lines stay where they are, even if the payer is still
+short. So a run still mails what a payer who is short has held from before the bounced payment.
 
 **A void** holds the check's lines again, where they are in the trail, for a later run. But lines of a
 bounced payment become `bounced`, and no longer make their payer short. Those payers are then settled,

@@ -266,10 +266,35 @@ fn Docket.debt(self, payer: DefendantId, id: LossId, cases: CaseOrder) -> Debt {
   proved require @liability(payer, id) is not none
   claim result.owed == @owes(payer, id) and result.rank == @rank(payer, id, cases)
 
-  liability = @debtors[payer].liabilities[id]
-  loss = @losses[id]
+  debt_of(@debtors[payer].liabilities[id], @losses[id], cases)
+}
+
+fn debt_of(liability: Liability, loss: LossAccount, cases: CaseOrder) -> Debt {
   rank = priority.rank(loss.victim.kind, liability.case.date, liability.priority, cases)
   Debt { rank, owed: still_owed(liability, loss) }
+}
+
+// Finds the losses that a payer has paid toward, and that rank behind a debt that they owe.
+pub fn Docket.paid_out_of_turn(self, payer: DefendantId, cases: CaseOrder) -> Set<LossId> {
+  claim never panics
+  claim every loss: LossId {
+    result.has(loss)
+      == ((@liability(payer, loss)?.paid else 0) > 0
+        and any id: LossId { @owes(payer, id) > 0 and @precedes(payer, id, loss, cases) })
+  }
+
+  debtor = @debtors.get(payer) else return Set()
+  liabilities = debtor.liabilities
+  debts = liabilities.map((id, liability) => debt_of(liability, @losses[id], cases))
+  first = debts.filter(debt => debt.owed > 0).min_by(debt => debt.rank) else return Set()
+  var behind = Set<LossId>()
+  for at, debt in debts {
+    if first.rank < debt.rank and liabilities.value_at(at).paid > 0 {
+      behind.add(liabilities.key_at(at))
+    }
+  }
+
+  behind
 }
 
 fn Docket.credit(edit self, payment: Payment, loss: LossId, amount: Amount) -> Share {

@@ -63,6 +63,15 @@ pub spec fn Docket.is_first_in_line(self, share: Share, cases: CaseOrder) -> Boo
   share.loss is some(loss) and every id: LossId { not @precedes(share.payer, id, loss, cases) }
 }
 
+// The share is for a debt that ranks behind one that its payer owes, going by these lines.
+pub spec fn Docket.is_behind(self, share: Share, trail: [Line], cases: CaseOrder) -> Bool {
+  share.loss is some(loss) and any id: LossId {
+    @precedes(share.payer, id, loss, cases)
+      and paid_in(trail, share.payer, id) < @limit(share.payer, id)
+      and collected_in(trail, id) < (@losses.get(id)?.amount else 0)
+  }
+}
+
 // The payer has an order for each loss, and the court's rule puts the first before the second.
 pub spec fn Docket.precedes(
   self,

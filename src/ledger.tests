@@ -251,7 +251,7 @@ test "a small amount is mailed if an amendment ends the debt, and waits if one r
 test "a void settles its payers under the court's policy for cases" {
   (cases, holding) = each(
     (CaseOrder.oldest_first, "Bo 20.00, Ann 100.00"),
-    (CaseOrder.together, "Bo 90.00, Ann 30.00"),
+    (CaseOrder.together, "Bo 93.68, Ann 26.32"),  // Bo keeps 20.00, and 100.00 is shared.
   )
   var ledger = county()
   ledger.pay("R1", "dan", 100)

@@ -336,8 +336,12 @@ pub proof fn totals_are_bounded(lines: [Line], bounces: Map<PaymentId, time.Date
 
 pub spec fn opened(shares: [Share]) -> [Line] { shares.map(share => Line { share }) }
 
-pub spec fn after_withdrawal(lines: [Line], payer: DefendantId) -> [Line] {
-  restamped(lines, :withdrawn, line => line.status == :open and line.share.payer == payer)
+pub spec fn after_withdrawal(
+  lines: [Line],
+  payer: DefendantId,
+  is_chosen: fn(Share) -> Bool,
+) -> [Line] {
+  restamped(lines, :withdrawn, line => line.is_open_from(payer) and is_chosen(line.share))
 }
 
 // This payment's lines add up to that much more, and no other's have changed.

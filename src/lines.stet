@@ -17,6 +17,10 @@ pub data Line { share: Share, status: Status = :open }
 
 pub fn Line.is_held_for(self, payee: Payee) -> Bool { @status == :open and @share.payee == payee }
 
+pub fn Line.is_open_from(self, payer: DefendantId) -> Bool {
+  @status == :open and @share.payer == payer
+}
+
 // Gives a new status to each line that's chosen, and returns their positions in order. It only
 // looks at the candidates, which may be in any order, repeated or out of date.
 pub fn restamp(

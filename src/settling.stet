@@ -13,10 +13,15 @@ pub fn Ledger.bounce(edit self, id: PaymentId, date: time.Date) fails Refusal {
   }
 
   // The trail is what settling made of it, though withdrawn lines may have been forgotten since.
-  claim if succeeds {
-    @payment(id) is some(bounced) and any settled: List<Line> {
+  spec marked = after_bounce(old @trust.lines, id)
+  claim if succeeds and @payment(id)?.payer is some(payer) {
+    any settled: List<Line> {
       traced(settled) == traced(@trust.lines)
-        and settles(after_bounce(old @trust.lines, id), settled, bounced.payer)
+        and extends(
+          after_taking(old @docket, marked, payer, id, @payments, @case_order),
+          settled,
+          payer,
+        )
     }
   }
 
@@ -31,13 +36,8 @@ pub fn Ledger.bounce(edit self, id: PaymentId, date: time.Date) fails Refusal {
     }
   }
 
-  // What's divided again goes in its turn.
-  claim if succeeds {
-    every line in @trust.lines {
-      if line.status == :open and line.share.payer == @payment(id)?.payer {
-        line.share.payee is none or @docket.is_in_turn(line.share, @case_order)
-      }
-    }
+  claim if succeeds and @payment(id)?.payer is some(payer) {
+    holds_in_turn(@docket, @trust.lines, payer, @case_order)
   }
 
   payment = @payments.get(id_key(Str(id))) else fail Refusal.unknown_payment(id)
@@ -51,7 +51,7 @@ pub fn Ledger.bounce(edit self, id: PaymentId, date: time.Date) fails Refusal {
   prove every line in old @trust.lines { (old @docket).knows(line.share) }
   prove are_in_step(@docket, @trust, @payments)
   prove @trust.leaves_others_of(old @trust, payment.payer)
-  settle(edit @docket, edit @trust, payment.payer, @payments, @case_order)
+  settle(edit @docket, edit @trust, payment.payer, id, @payments, @case_order)
   @trust.compact()
 }
 
@@ -71,7 +71,7 @@ pub fn Ledger.void(edit self, number: Int, date: time.Date) fails Refusal {
   // Apart from the check's own lines, only those of the payers who are settled change.
   claim if succeeds {
     any settled: List<Line> {
-      traced(settled) == traced(@trust.lines) and settles_void(old @trust, number, settled)
+      traced(settled) == traced(@trust.lines) and settles_void(old self, number, settled)
     }
   }
 
@@ -85,10 +85,10 @@ pub fn Ledger.void(edit self, number: Int, date: time.Date) fails Refusal {
     }
   }
 
-  // Each payer is settled under the court's policy, so by what `settle` claims, their money goes in
-  // its turn. That may not last to the end of this call, since settling the next payer can reopen a
-  // joint loss.
-  claim before settle(cases: used) { used == old @case_order }
+  // Each payer is settled under the court's policy, so `settle` says just which of their lines are
+  // taken, and that the rest are in turn. That may not last to the end of this call, since settling
+  // the next payer can reopen a joint loss.
+  claim before settle(bounced: given, cases: used) { given is none and used == old @case_order }
 
   check = @trust.find_check(number) else fail Refusal.unknown_check(number)
   if @trust.voided.has(number) { fail Refusal.already_void(number) }
@@ -140,41 +140,37 @@ fn settle_each(
   claim are_in_step(orders, account, payments)
     and keeps_all(old orders, orders, old account, account)
   claim every payer: DefendantId { account.is_settled(payer) }
-  claim account.lines.size >= old account.lines.size and every at, line in account.lines {
-    if at >= old account.lines.size {
-      line.status == :open and payers.has(line.share.payer)
-    } else if (old account.lines)[at].status == :open and payers.has(line.share.payer) {
-      line == Line { ..(old account.lines)[at], status: :withdrawn }
-    } else {
-      line == (old account.lines)[at]
-    }
-  }
+  claim settles_some(
+    old orders,
+    old account.lines,
+    account.lines,
+    payer => payers.has(payer),
+    cases,
+  )
 
   for payer in payers {
     invariant are_in_step(orders, account, payments)
       and keeps_all(old orders, orders, old account, account)
     invariant every each: DefendantId { _rest.has(each) or account.is_settled(each) }
-    invariant account.lines.size >= old account.lines.size and every at, line in account.lines {
-      if at >= old account.lines.size {
-        line.status == :open and payers.has(line.share.payer) and not _rest.has(line.share.payer)
-      } else if (old account.lines)[at].status == :open
-          and payers.has(line.share.payer)
-          and not _rest.has(line.share.payer) {
-        line == Line { ..(old account.lines)[at], status: :withdrawn }
-      } else {
-        line == (old account.lines)[at]
-      }
-    }
+    invariant settles_some(
+      old orders,
+      old account.lines,
+      account.lines,
+      each => payers.has(each) and not _rest.has(each),
+      cases,
+    )
 
-    settle(edit orders, edit account, payer, payments, cases)
+    settle(edit orders, edit account, payer, none, payments, cases)
   }
 }
 
-// Takes a payer's held lines and repayments out of the trail, and divides that money again.
+// Takes some of a payer's lines out of the trail, and divides that money again. `bounced` is the
+// payment that has just bounced, or none at a void.
 fn settle(
   edit orders: Docket,
   edit account: Trust,
   payer: DefendantId,
+  bounced: PaymentId?,
   payments: Map<Text, Payment>,
   cases: CaseOrder,
 ) {
@@ -182,38 +178,52 @@ fn settle(
   claim never panics
   claim are_in_step(orders, account, payments)
     and keeps_all(old orders, orders, old account, account)
-  claim settles(old account.lines, account.lines, payer)
-  claim account.is_settled(payer) and account.leaves_others_of(old account, payer)
-  claim every at, line in account.lines {
-    at < old account.lines.size or line.share.payee is none or orders.is_in_turn(line.share, cases)
-  }
-
-  proof lines.closing_lines(
+  claim extends(
+    after_taking(old orders, old account.lines, payer, bounced, payments, cases),
     account.lines,
-    :withdrawn,
-    line => line.status == :open and line.share.payer == payer,
-    account.bounces,
+    payer,
   )
-  shares = account.withdraw(payer)
-  proof lines.balances_are_bounded(account.lines)
-  orders.reopen(shares)
-  proof docket.known_shares_last(old orders, orders)
-  proof lines.sources_of_the_chosen(
-    old account.lines,
-    line => line.status == :open and line.share.payer == payer,
-  )
-  prove are_in_step(orders, account, payments)
-  prove every share in shares {
-    share.payer == payer
-      and has_source(share, payments)
-      and not account.bounces.has(share.payment)
-      and orders.has_defendant(payer)
-  }
+  claim account.is_settled(payer) and account.leaves_others_of(old account, payer)
+  claim holds_in_turn(orders, account.lines, payer, cases)
 
-  prove every line in account.lines { line.status != :open or line.share.payer != payer }
-  prove every line in account.lines { not line.is_held_for(:defendant(payer)) }
-  prove account.leaves_others_of(old account, payer)
+  var shares = take_freed(edit orders, edit account, payer, bounced, payments)
+  shares.append(take_out_of_turn(edit orders, edit account, payer, cases))
   divide_each(edit orders, edit account, payer, parts_by_payment(shares, payments), payments, cases)
+}
+
+// Takes out a payer's repayments and held refunds, and what's held from any payment that was
+// recorded after the one that bounced. Those debts reopen.
+fn take_freed(
+  edit orders: Docket,
+  edit account: Trust,
+  payer: DefendantId,
+  bounced: PaymentId?,
+  payments: Map<Text, Payment>,
+) -> List<Share> {
+  cutoff = bounced.map(id => position_of(id, payments))
+  shares = account.withdraw(
+    payer,
+    share => share.loss is none
+      or (cutoff is some(at) and position_of(share.payment, payments) > at),
+  )
+  orders.reopen(shares)
+  shares
+}
+
+// Takes out what a payer has held for debts that rank behind one that they owe. Those reopen too,
+// but they all rank behind that one, so no other line falls out of turn.
+fn take_out_of_turn(
+  edit orders: Docket,
+  edit account: Trust,
+  payer: DefendantId,
+  cases: CaseOrder,
+) -> List<Share> {
+  behind = orders.paid_out_of_turn(payer, cases)
+  if behind.is_empty() { return [] }
+
+  shares = account.withdraw(payer, share => share.loss is some(loss) and behind.has(loss))
+  orders.reopen(shares)
+  shares
 }
 
 fn divide_each(

@@ -73,22 +73,68 @@ spec fn keeps_all(
     and keeps_payments(account_before.lines, account.lines)
 }
 
-// The payer's open lines are withdrawn, no other line changes, and any new ones are that payer's.
-spec fn settles(earlier: [Line], later: [Line], payer: DefendantId) -> Bool {
-  later.starts_with(after_withdrawal(earlier, payer)) and every at, line in later {
-    at < earlier.size or (line.status == :open and line.share.payer == payer)
+// The lines once settling has taken out the three kinds that NOTES.md lists, and no others.
+spec fn after_taking(
+  orders: Docket,
+  trail: [Line],
+  payer: DefendantId,
+  bounced: PaymentId?,
+  payments: Map<Text, Payment>,
+  cases: CaseOrder,
+) -> [Line] {
+  freed = after_withdrawal(trail, payer, share => is_freed(share, bounced, payments))
+  after_withdrawal(freed, payer, share => orders.is_behind(share, freed, cases))
+}
+
+spec fn is_freed(share: Share, bounced: PaymentId?, payments: Map<Text, Payment>) -> Bool {
+  share.loss is none or (bounced is some(id) and is_recorded_before(id, share.payment, payments))
+}
+
+// These are the earlier lines, and then some open ones of this payer's.
+spec fn extends(earlier: [Line], later: [Line], payer: DefendantId) -> Bool {
+  later.starts_with(earlier)
+    and every at, line in later { at < earlier.size or line.is_open_from(payer) }
+}
+
+// None of the payer's held money is out of turn.
+spec fn holds_in_turn(orders: Docket, trail: [Line], payer: DefendantId, cases: CaseOrder) -> Bool {
+  every line in trail {
+    if line.is_open_from(payer) and line.share.payee is not none {
+      orders.is_in_turn(line.share, cases)
+    }
   }
 }
 
-spec fn settles_void(account: Trust, number: Int, later: [Line]) -> Bool {
-  voided = after_void(account.lines, number, account.bounces)
-  later.size >= voided.size and every at, line in later {
-    if at >= voided.size {
-      line.status == :open and is_unsettled_by(account, number, line.share.payer)
-    } else if voided[at].status == :open and is_unsettled_by(account, number, line.share.payer) {
-      line == Line { ..voided[at], status: :withdrawn }
+spec fn settles_void(earlier: Ledger, number: Int, later: [Line]) -> Bool {
+  voided = after_void(earlier.trust.lines, number, earlier.trust.bounces)
+  settles_some(
+    earlier.docket,
+    voided,
+    later,
+    payer => is_unsettled_by(earlier.trust, number, payer),
+    earlier.case_order,
+  )
+}
+
+// The chosen payers' repayments and held refunds are withdrawn, as may be what they have held for a
+// debt that isn't first in line. No other line changes, and any new ones are theirs.
+spec fn settles_some(
+  orders: Docket,
+  earlier: [Line],
+  later: [Line],
+  is_chosen: fn(DefendantId) -> Bool,
+  cases: CaseOrder,
+) -> Bool {
+  later.size >= earlier.size and every at, line in later {
+    if at >= earlier.size {
+      line.status == :open and is_chosen(line.share.payer)
+    } else if earlier[at].status == :open
+        and is_chosen(line.share.payer)
+        and not orders.is_first_in_line(line.share, cases) {
+      line == Line { ..earlier[at], status: :withdrawn }
+        or (line == earlier[at] and line.share.loss is not none)
     } else {
-      line == voided[at]
+      line == earlier[at]
     }
   }
 }

@@ -238,27 +238,33 @@ pub fn Trust.bounce(edit self, payment: Payment, date: time.Date) -> List<Share>
   shares
 }
 
-// Takes a payer's held lines and repayments out of the trail, and returns their shares.
-pub fn Trust.withdraw(edit self, payer: DefendantId) -> List<Share> {
+// Takes the chosen ones of a payer's held lines and repayments out of the trail, and returns their
+// shares.
+pub fn Trust.withdraw(
+  edit self,
+  payer: DefendantId,
+  is_chosen: pure fn(Share) -> Bool,
+) -> List<Share> {
   claim never panics
-  claim @lines == after_withdrawal(old @lines, payer) and @keeps_records_of(old self)
-  claim result == chosen(old @lines, line => line.status == :open and line.share.payer == payer)
+  claim @lines == after_withdrawal(old @lines, payer, is_chosen) and @keeps_records_of(old self)
+  claim result == chosen(old @lines, line => line.is_open_from(payer) and is_chosen(line.share))
 
   proof lines.closing_lines(
     @lines,
     :withdrawn,
-    line => line.status == :open and line.share.payer == payer,
+    line => line.is_open_from(payer) and is_chosen(line.share),
     @bounces,
   )
-  candidates = @by_payer.swap_remove(payer) else []
+  edit candidates = @by_payer.get_or_insert(payer, [])
+  candidates.retain(at => @lines[at].status == :open)
   positions = restamp(
     edit @lines,
     candidates,
     :withdrawn,
-    line => line.status == :open and line.share.payer == payer,
+    line => line.is_open_from(payer) and is_chosen(line.share),
   )
   shares = positions.map(at => @lines[at].share)
-  prove shares == chosen(old @lines, line => line.status == :open and line.share.payer == payer)
+  prove shares == chosen(old @lines, line => line.is_open_from(payer) and is_chosen(line.share))
   proof lines.totals_are_bounded(@lines, @bounces)
   prove every each: DefendantId {
     (@shortfalls.get(each) else 0) + repaid_by(shares, each) == short_by(@lines, @bounces, each)

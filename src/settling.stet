@@ -200,11 +200,12 @@ fn take_freed(
   bounced: PaymentId?,
   payments: Map<Text, Payment>,
 ) -> List<Share> {
-  cutoff = bounced.map(id => position_of(id, payments))
+  id = bounced else return account.withdraw_unapplied(payer)
+
+  cutoff = position_of(id, payments)
   shares = account.withdraw(
     payer,
-    share => share.loss is none
-      or (cutoff is some(at) and position_of(share.payment, payments) > at),
+    share => share.loss is none or position_of(share.payment, payments) > cutoff,
   )
   orders.reopen(shares)
   shares

@@ -25,6 +25,8 @@ pub type Trust {
   shortfalls: Map<DefendantId, Usd> = Map(),
   // The positions of each payer's open lines, and perhaps of some that are no longer open.
   by_payer: Map<DefendantId, List<Size>> = Map(),
+  // The same, but only of repayments and refunds, so that a void needn't search all that's held.
+  unapplied: Map<DefendantId, List<Size>> = Map(),
   by_check: List<List<Size>> = [],  // The positions of the lines that each check was issued for.
   withdrawn_count: Size = 0,
 }
@@ -48,6 +50,14 @@ pub type Trust {
   }
   claim every at, line in @lines {
     if line.status == :open { listed_in(@by_payer, line.share.payer).has(at) }
+  }
+  claim every payer: DefendantId {
+    every at in listed_in(@unapplied, payer) { at < @lines.size }
+  }
+  claim every at, line in @lines {
+    if line.status == :open and line.share.loss is none {
+      listed_in(@unapplied, line.share.payer).has(at)
+    }
   }
   claim @by_check.size == @checks.size
   claim every positions in @by_check {
@@ -108,6 +118,7 @@ pub fn Trust.deposit(edit self, take share: Share) {
   }
 
   @by_payer.get_or_insert(share.payer, []).push(at)
+  if share.loss is none { @unapplied.get_or_insert(share.payer, []).push(at) }
   @lines.push(Line { share })
 }
 
@@ -249,14 +260,42 @@ pub fn Trust.withdraw(
   claim @lines == after_withdrawal(old @lines, payer, is_chosen) and @keeps_records_of(old self)
   claim result == chosen(old @lines, line => line.is_open_from(payer) and is_chosen(line.share))
 
+  @by_payer.get_or_insert(payer, []).retain(at => @lines[at].status == :open)
+  @withdraw_among(@by_payer[payer], payer, is_chosen)
+}
+
+// Takes a payer's repayments and held refunds out of the trail, and returns their shares.
+pub fn Trust.withdraw_unapplied(edit self, payer: DefendantId) -> List<Share> {
+  claim never panics
+  claim @lines == after_withdrawal(old @lines, payer, share => share.loss is none)
+    and @keeps_records_of(old self)
+  claim result == chosen(old @lines, line => line.is_open_from(payer) and line.share.loss is none)
+
+  @unapplied.get_or_insert(payer, []).retain(at => @lines[at].status == :open)
+  @withdraw_among(@unapplied[payer], payer, share => share.loss is none)
+}
+
+fn Trust.withdraw_among(
+  edit self,
+  candidates: [Size],
+  payer: DefendantId,
+  is_chosen: pure fn(Share) -> Bool,
+) -> List<Share> {
+  proved require every at in candidates { at < @lines.size }
+  proved require every at, line in @lines {
+    if line.is_open_from(payer) and is_chosen(line.share) { candidates.has(at) }
+  }
+
+  claim never panics
+  claim @lines == after_withdrawal(old @lines, payer, is_chosen) and @keeps_records_of(old self)
+  claim result == chosen(old @lines, line => line.is_open_from(payer) and is_chosen(line.share))
+
   proof lines.closing_lines(
     @lines,
     :withdrawn,
     line => line.is_open_from(payer) and is_chosen(line.share),
     @bounces,
   )
-  edit candidates = @by_payer.get_or_insert(payer, [])
-  candidates.retain(at => @lines[at].status == :open)
   positions = restamp(
     edit @lines,
     candidates,
@@ -288,6 +327,7 @@ pub fn Trust.compact(edit self) {
   @withdrawn_count = 0
   @held = Map()
   @by_payer = Map()
+  @unapplied = Map()
   @by_check = List.filled(@checks.size, [])
   for at, line in @lines {
     share = line.share
@@ -295,6 +335,7 @@ pub fn Trust.compact(edit self) {
     if line.status != :open { continue }
     if share.payee is some(payee) { hold(edit @held, payee, share.amount, [at]) }
     @by_payer.get_or_insert(share.payer, []).push(at)
+    if share.loss is none { @unapplied.get_or_insert(share.payer, []).push(at) }
   }
 }
 
@@ -327,6 +368,7 @@ pub fn Trust.void(edit self, number: Int, date: time.Date) -> List<Share> {
   reopened = restamp(edit @lines, candidates, :open, line => line.status == :mailed(number))
   prove @lines == later
   relist(edit @by_payer, @lines, reopened)
+  relist(edit @unapplied, @lines, reopened.filter(at => @lines[at].share.loss is none))
 
   check = @checks[number - 1]
   hold(edit @held, check.payee, check.amount - shares.sum(share => share.amount), reopened)

@@ -38,6 +38,12 @@ expect_summary some_voids 204800.00,190190.00,0.00,14610.00,0.00 '
   for (i = 1; i <= 24; i++) { pay("S" i, 200); run() }
   void_up_to(500)'
 
+# A void mustn't cost more when ten times as much is held.
+expect_summary more_held 248000.00,190190.00,0.00,57810.00,0.00 '
+  pay("R1", 200000); pay("R2", 200); run(); bounce("R2")
+  for (i = 1; i <= 240; i++) pay("S" i, 200)
+  void_up_to(500)'
+
 expect_summary all_void 100000.00,0.00,0.00,100000.00,0.00 '
   pay("R1", 100000); pay("R2", 100000); run(); bounce("R2")
   void_up_to(10000)'

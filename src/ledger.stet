@@ -488,11 +488,15 @@ pub fn Ledger.trail(self) -> List<TrailLine> {
   claim every row in result { @bears_out(row) }
 
   var rows = List<TrailLine>()
-  for line in @trust.lines {
-    if line.status != :withdrawn { rows.push(@trail_line(line)) }
-  }
-
+  @visit_trail(row => rows.push(row))
   rows
+}
+
+// Passes on each row of `trail` in turn, without the memory that a list of them all takes.
+pub fn Ledger.visit_trail(self, visit: fn(take TrailLine)) {
+  for line in @trust.lines {
+    if line.status != :withdrawn { visit(@trail_line(line)) }
+  }
 }
 
 fn Ledger.trail_line(self, line: Line) -> TrailLine {

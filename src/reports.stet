@@ -82,7 +82,7 @@ fn write_trail(edit sheet: csv.Writer, books: Ledger) {
   sheet.write_row([
     "payment", "date", "payer", "purpose", "loss", "payee", "name", "amount", "check",
   ])
-  for line in books.trail() {
+  books.visit_trail(line => {
     share = line.share
     (purpose, payee) = if share.payee is some(paid) { describe(paid) } else { ("repayment", "") }
     loss = if share.loss is some(id) { "{id}" } else { "" }
@@ -97,7 +97,7 @@ fn write_trail(edit sheet: csv.Writer, books: Ledger) {
       "{share.amount}",
       check_column(line),
     ])
-  }
+  })
 }
 
 fn check_column(line: TrailLine) -> Text {

@@ -65,6 +65,17 @@ test "a payer's repayments cover their earlier bounces first" {
     """
 }
 
+test "each of a payer's obligations says what they're short in all" {
+  books = replay([bounce("R2", "05-04"), payment("R4", "05-11", "dan", "100.00")])
+  expect reports.render(books, :obligations).trim() == """
+    defendant,case,loss,victim,limit,paid,remaining,short
+    dan,CR-25-014,deductible,ann,500.00,300.00,0.00,197.50
+    dan,CR-25-014,claim,mutual,1500.00,0.00,1500.00,197.50
+    dan,CR-26-102,bicycle,bo,120.00,120.00,0.00,197.50
+    eve,CR-25-014,deductible,ann,200.00,200.00,0.00,0.00
+    """
+}
+
 test "a bounce needs every field, and a payment that's recorded and hasn't bounced" {
   (entry, reason) = each(
     (bounce("R9", "05-05"), "there's no payment R9"),

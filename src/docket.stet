@@ -73,7 +73,8 @@ pub type Docket {
   // changes a loss.
   claim every method except [amend_loss] { @keeps_terms_of(old self) }
 
-// Where one order stands.
+// Where one order stands. `short` is what its defendant is short in all, so it's the same for each
+// of their orders. A Ledger fills it in, since a Docket knows nothing of bounces.
 pub data Obligation {
   defendant: DefendantId,
   case: CaseId,
@@ -82,6 +83,7 @@ pub data Obligation {
   limit: Usd,
   paid: Usd,
   remaining: Usd,
+  short: Usd = 0,
 }
 
 pub fn Docket.new() -> Docket {

@@ -456,6 +456,11 @@ pub fn Ledger.obligations(self) -> List<Obligation> {
         == min(row.limit - row.paid, loss.amount - collected_in(@trust.lines, row.loss))
   }
 
+  // Nobody looks paid up while they're short.
+  claim every row in result {
+    row.short == short_by(@trust.lines, @trust.bounces, row.defendant)
+  }
+
   @docket.obligations()
 }
 

@@ -249,7 +249,8 @@ fn Model.held_rows(self) -> List<Text> {
 fn Model.obligation_row(self, order: ModelOrder) -> Text {
   paid = @total(each => each.payer == order.defendant and each.loss == order.loss)
   ids = "{order.defendant},C{order.case},L{order.loss},{@losses[order.loss].victim}"
-  "{ids},{dollars(@limit(order))},{dollars(paid)},{dollars(@owed(order))}"
+  amounts = [@limit(order), paid, @owed(order), @short(order.defendant)]
+  "{ids},{amounts.map(dollars).join(",")}"
 }
 
 fn Model.loss_row(self, id: Int) -> Text {

@@ -143,7 +143,7 @@ awk -F, -v setbacks="$setbacks" '
     expect(cents($5) == given["payment", $1] && cents($6) == mailed[$1], "bounce")
     covered = min(cents($6), repaid[$3]); repaid[$3] -= covered
     expect(cents($7) == cents($6) - covered, "amount short")
-    total["payment"] -= cents($5); short += cents($7)
+    total["payment"] -= cents($5); short += cents($7); short_by[$3] += cents($7)
     unlisted["bounce"]--
   }
   FILENAME == "losses.csv" {
@@ -153,6 +153,7 @@ awk -F, -v setbacks="$setbacks" '
     unlisted["loss"]--
   }
   FILENAME == "obligations.csv" {
+    expect(cents($8) == short_by[$1], "amount that the payer is short")
     order = $1 " " $3
     expect(!listed[order]++ && cents($5) == given["limit", order], "order")
     expect(cents($6) == paid[order], "amount paid")

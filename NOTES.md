@@ -52,6 +52,7 @@ Void checks and `bounced` lines count for nothing in these.
   point, and its line gives way to new ones at the trail's end, which count as held from then.
 - A bounce marks its payment's held lines and repayments `bounced`, which reopens those debts. Its
   mailed lines still count, and the payer is short by their sum. The payer is then settled.
+- Someone who is short but has no order has no row in `obligations`. `bounces` lists them.
 - Whenever a payer's money is divided, it first repays what they're short.
 - Settling a payer takes out their repayments and held refunds, and at a bounce their held lines from
   payments that were recorded after the bounced one. With those debts reopened, it then takes their

@@ -30,7 +30,7 @@ The command replays a journal, from a file or standard input, and prints one rep
 |-|-|
 | `checks` | every check so far, numbered from 1, with the date if it was `voided` |
 | `held` | the money that's waiting for a check, and whose it is |
-| `obligations` | each order's limit, what's paid and what remains. Codefendants' amounts overlap |
+| `obligations` | each order's limit, what's paid, what remains and what its defendant is `short` in all. Codefendants' amounts overlap, and `short` repeats on each of a defendant's rows |
 | `losses` | what's collected on each loss, mailed or not, and what remains |
 | `trail` | each share of each payment, with its recipient and its check, or `held` or `bounced` |
 | `summary` | the totals received, paid out, returned, held and short, without bounced payments or void checks |

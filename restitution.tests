@@ -64,6 +64,21 @@ test "a caller can record a bounce and a void, and read what they did" {
   expect books.held() == [Payout { payee: :defendant("dan"), name: "Dan", amount: 2 }]
 }
 
+test "a caller can tell that a payer who has nothing remaining is short" {
+  date = time.Date { year: 2026, month: 3, day: 1 }
+  var books = Ledger.new()
+  books.add_victim(Victim { id: "ann", name: "Ann", kind: :individual })
+  books.add_defendant(Defendant { id: "dan", name: "Dan" })
+  books.add_case(Case { id: "C1", date })
+  books.add_loss(Loss { id: "door", victim: "ann", amount: 100 })
+  books.add_order(Order { case: "C1", defendant: "dan", loss: "door" })
+  _ = books.receive(Payment { id: "R1", date, payer: "dan", amount: 100 })
+  _ = books.issue_checks(date, minimum: 0)
+
+  books.bounce("R1", date)
+  expect books.obligations().map(each => (each.paid, each.remaining, each.short)) == [(100, 0, 100)]
+}
+
 test "a caller can amend a loss, and can tell why an amendment is refused" {
   date = time.Date { year: 2026, month: 3, day: 1 }
   var books = Ledger.new()

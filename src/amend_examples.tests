@@ -8,10 +8,10 @@ fn amend(loss: Str, amount: Str) -> Text { "\{'type':'amend','loss':'{loss}','am
 test "only an order with no limit follows its amended loss" {
   books = replay([amend("deductible", "650.00"), amend("claim", "1000.00")])
   expect rows(books, :obligations) == """
-    dan,CR-25-014,deductible,ann,650.00,300.00,150.00
-    dan,CR-25-014,claim,mutual,1500.00,6.50,993.50
-    dan,CR-26-102,bicycle,bo,120.00,120.00,0.00
-    eve,CR-25-014,deductible,ann,200.00,200.00,0.00
+    dan,CR-25-014,deductible,ann,650.00,300.00,150.00,0.00
+    dan,CR-25-014,claim,mutual,1500.00,6.50,993.50,0.00
+    dan,CR-26-102,bicycle,bo,120.00,120.00,0.00,0.00
+    eve,CR-25-014,deductible,ann,200.00,200.00,0.00,0.00
     """
 }
 
@@ -73,13 +73,13 @@ test "an order keeps its own limit, even if that was equal to the loss" {
     payment("R4", "05-11", "fay", "30.00"),
   ])
   expect rows(books, :obligations) == """
-    dan,CR-25-014,deductible,ann,500.00,300.00,0.00
-    dan,CR-25-014,claim,mutual,1500.00,6.50,1493.50
-    dan,CR-26-102,bicycle,bo,450.00,120.00,300.00
-    eve,CR-25-014,deductible,ann,200.00,200.00,0.00
-    eve,CR-26-102,bicycle,bo,120.00,0.00,120.00
-    fay,CR-26-102,bicycle,bo,450.00,30.00,300.00
-    gus,CR-26-102,bicycle,bo,400.00,0.00,300.00
+    dan,CR-25-014,deductible,ann,500.00,300.00,0.00,0.00
+    dan,CR-25-014,claim,mutual,1500.00,6.50,1493.50,0.00
+    dan,CR-26-102,bicycle,bo,450.00,120.00,300.00,0.00
+    eve,CR-25-014,deductible,ann,200.00,200.00,0.00,0.00
+    eve,CR-26-102,bicycle,bo,120.00,0.00,120.00,0.00
+    fay,CR-26-102,bicycle,bo,450.00,30.00,300.00,0.00
+    gus,CR-26-102,bicycle,bo,400.00,0.00,300.00,0.00
     """
 }
 

@@ -461,7 +461,9 @@ pub fn Ledger.obligations(self) -> List<Obligation> {
     row.short == short_by(@trust.lines, @trust.bounces, row.defendant)
   }
 
-  @docket.obligations()
+  var rows = @docket.obligations()
+  for edit row in rows { row.short = @trust.short(row.defendant) }
+  rows
 }
 
 // Lists the money that's waiting for a check, the longest held first.

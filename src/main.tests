@@ -27,11 +27,11 @@ test "the demo's reports" with scenarios {
       restitution,mutual,"Prairie Mutual, Inc.",6.50
       """)
     expect run_command("obligations burglary") == prints("""
-      defendant,case,loss,victim,limit,paid,remaining
-      dan,CR-25-014,deductible,ann,500.00,300.00,0.00
-      dan,CR-25-014,claim,mutual,1500.00,6.50,1493.50
-      dan,CR-26-102,bicycle,bo,120.00,120.00,0.00
-      eve,CR-25-014,deductible,ann,200.00,200.00,0.00
+      defendant,case,loss,victim,limit,paid,remaining,short
+      dan,CR-25-014,deductible,ann,500.00,300.00,0.00,0.00
+      dan,CR-25-014,claim,mutual,1500.00,6.50,1493.50,0.00
+      dan,CR-26-102,bicycle,bo,120.00,120.00,0.00,0.00
+      eve,CR-25-014,deductible,ann,200.00,200.00,0.00,0.00
       """)
     expect run_command("losses burglary") == prints("""
       loss,victim,amount,collected,remaining

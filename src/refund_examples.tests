@@ -93,7 +93,7 @@ test "a policy leaves what it doesn't name as it was" {
     \{"type":"check_run","date":"2026-03-31","minimum":15.00}
     """
   expect rows(:obligations, entries) == """
-    dan,C1,door,ann,100.00,10.00,90.00
-    dan,C2,bike,bo,200.00,20.00,180.00
+    dan,C1,door,ann,100.00,10.00,90.00,0.00
+    dan,C2,bike,bo,200.00,20.00,180.00,0.00
     """
 }

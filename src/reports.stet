@@ -50,7 +50,7 @@ fn write_held(edit sheet: csv.Writer, books: Ledger) {
 }
 
 fn write_obligations(edit sheet: csv.Writer, books: Ledger) {
-  sheet.write_row(["defendant", "case", "loss", "victim", "limit", "paid", "remaining"])
+  sheet.write_row(["defendant", "case", "loss", "victim", "limit", "paid", "remaining", "short"])
   for order in books.obligations() {
     sheet.write_row([
       "{order.defendant}",
@@ -60,6 +60,7 @@ fn write_obligations(edit sheet: csv.Writer, books: Ledger) {
       "{order.limit}",
       "{order.paid}",
       "{order.remaining}",
+      "{order.short}",
     ])
   }
 }

@@ -271,6 +271,27 @@ test "a bad amendment is reported by its line, and no report is printed" with sc
   })
 }
 
+test "a bad rename is reported by its line, and no report is printed" with scenarios {
+  illegible = `"name": needs a letter or a digit, and no control characters`
+  (fields, reason) = each(
+    (`"victim":"ann","defendant":"dan","name":"Ann Brandt"`, "exactly one of victim and defendant"),
+    (`"name":"Ann Brandt"`, "exactly one of victim and defendant"),
+    (`"victim":null,"name":"Ann Brandt"`, "exactly one of victim and defendant"),
+    (`"victim":"dan","name":"Dan Doyle"`, "there's no victim dan"),
+    (`"victim":"Ann","name":"Ann Brandt"`, "there's no victim Ann"),
+    (`"defendant":"ann","name":"Ann Brandt"`, "there's no defendant ann"),
+    (`"victim":"ann"`, "name"),
+    (`"victim":"ann","name":" "`, illegible),
+    (`"defendant":"dan","name":"Dan\nDoyle"`, illegible),
+    (`"victim":"ann","name":"Ann Brandt","kind":"insurer"`, "kind isn't allowed here"),
+  )
+  with_tool(() => {
+    run = run_after("summary", [`{"type":"rename",` + fields + "}"])
+    expect run.exit_code == 1 and run.stdout == ""
+    expect run.stderr.strip_prefix("restitution: line 23: ") is some(said) and said.contains(reason)
+  })
+}
+
 test "a misspelled field is reported by its own line" with scenarios {
   with_tool(() => {
     line = `{"type":"order","case":"CR-25-014","defendant":"eve","loss":"claim","limt":5}`

@@ -1,0 +1,73 @@
+// Examples of renames, from the journal's lines to the report. Each follows the demo.
+import ./demo { bounce, check_run, payment, replay, rows, void }
+import ./records { Refusal }
+import ./reports
+
+fn rename(kind: Str, id: Str, name: Str) -> Text {
+  "\{'type':'rename','{kind}':'{id}','name':'{name}'}"
+}
+
+const confirm_first: Text =
+  `{'type':'confirm','check':1,'date':'2026-03-31','purpose':'restitution',`
+    + `'payee':'ann','name':'Ann Alvarez','amount':500.00}`
+
+test "a void check keeps its name, and is reissued to the latest one" {
+  books = replay([
+    confirm_first,
+    rename("victim", "ann", "Ann Brant"),
+    rename("victim", "ann", "Ann Brandt"),
+    void(1, "05-04"),
+    check_run("05-29"),
+    confirm_first,
+  ])
+  expect rows(books, :checks) == """
+    1,2026-03-31,restitution,ann,Ann Alvarez,500.00,2026-05-04
+    2,2026-03-31,refund,eve,Eve Eng,25.00,
+    3,2026-04-30,restitution,bo,Bo Brandt,120.00,
+    4,2026-05-29,restitution,ann,Ann Brandt,500.00,
+    """
+}
+
+test "a check is confirmed under the name that it was issued to" {
+  renamed = rename("victim", "ann", "Ann Brandt")
+  expect reports.render(replay([renamed]), :unconfirmed)
+    .starts_with(confirm_first.replace("'", `"`))
+  expect replay([renamed, confirm_first.replace("Alvarez", "Brandt")]) fails Refusal(
+    :different_check(_)
+  )
+}
+
+test "the trail has a check's name on its lines, and the latest on the others" {
+  books = replay([
+    `{'type':'victim','id':'eve','name':'Eve Eng','kind':'individual'}`,
+    rename("defendant", "eve", "Eve Ito"),
+    rename("victim", "eve", "Eve Other"),
+    rename("victim", "bo", "Bo Berg"),
+    rename("victim", "mutual", "Plains Mutual"),
+    payment("R4", "05-11", "eve", "5.00"),
+  ])
+  expect rows(books, :trail) == """
+    R1,2026-03-02,eve,restitution,deductible,ann,Ann Alvarez,200.00,1
+    R1,2026-03-02,eve,refund,,eve,Eve Eng,25.00,2
+    R2,2026-03-16,dan,restitution,deductible,ann,Ann Alvarez,300.00,1
+    R2,2026-03-16,dan,restitution,bicycle,bo,Bo Brandt,4.00,3
+    R3,2026-04-15,dan,restitution,claim,mutual,Plains Mutual,6.50,held
+    R3,2026-04-15,dan,restitution,bicycle,bo,Bo Brandt,116.00,3
+    R4,2026-05-11,eve,refund,,eve,Eve Ito,5.00,held
+    """
+}
+
+test "held and bounces have the new name" {
+  books = replay([
+    bounce("R1", "05-04"),
+    rename("defendant", "eve", "Eve Ito"),
+    rename("victim", "mutual", "Plains Mutual"),
+  ])
+  expect rows(books, :bounces) == "R1,2026-05-04,eve,Eve Ito,225.00,225.00,225.00"
+  expect rows(books, :held) == "restitution,mutual,Plains Mutual,6.50"
+}
+
+test "a rename to the same name changes nothing" {
+  entry = each(rename("victim", "ann", "Ann Alvarez"), rename("defendant", "dan", "Dan Dole"))
+  expect replay([entry]) == replay([])
+}

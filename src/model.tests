@@ -27,6 +27,7 @@ data ModelCheck {
   number: Int,
   date: Text,
   name: Text,
+  written_name: Text,
   cents: Int,
   is_confirmed: Bool = false,
   voided: Text? = none,
@@ -59,6 +60,12 @@ data Model {
   checks: List<ModelCheck> = [],
   payments: List<ModelPayment> = [],
   bounces: List<ModelBounce> = [],
+  renames: List<(Text, Text)> = [],
+}
+
+// The model knows people by their first names, and only writes their latest ones.
+fn Model.latest(self, name: Str) -> Text {
+  if @renames.last_where(each => each.0 == name) is some(rename) { rename.1 } else { name }
 }
 
 fn Model.limit(self, order: ModelOrder) -> Int { order.limit else @losses[order.loss].cents }
@@ -216,7 +223,14 @@ fn Model.mail(edit self, date: Str, minimum: Int) {
     is_owed = @orders.any(order => "V{@losses[order.loss].victim}" == name and @owed(order) > 0)
     if held == 0 or (held < minimum and is_owed) { continue }
 
-    @checks.push(ModelCheck { number: @checks.size + 1, date, name, cents: held })
+    @checks.push(ModelCheck {
+      number: @checks.size + 1,
+      date,
+      name,
+      written_name: @latest(name),
+      cents: held,
+    })
+
     for edit each in @transfers {
       if each.name == name and each.is_held() { each.check = @checks.size }
     }
@@ -226,7 +240,7 @@ fn Model.mail(edit self, date: Str, minimum: Int) {
 fn dollars(cents: Int) -> Text { "{cents / 100}.{(cents % 100).zero_pad(2)}" }
 
 // A name is V or D, and then the id. This gives the columns purpose, payee and name.
-fn addressed(name: Str) -> Text { "{purpose(name)},{name[1..]},{name}" }
+fn addressed(name: Str, written: Str) -> Text { "{purpose(name)},{name[1..]},{written}" }
 
 fn purpose(name: Str) -> Text {
   if name.starts_with("V") { "restitution" } else { "refund" }
@@ -243,7 +257,7 @@ fn Model.held_rows(self) -> List<Text> {
     if each.is_held() { held.get_or_insert(each.name, 0) += each.cents }
   }
 
-  held.map((name, cents) => "{addressed(name)},{dollars(cents)}")
+  held.map((name, cents) => "{addressed(name, @latest(name))},{dollars(cents)}")
 }
 
 fn Model.obligation_row(self, order: ModelOrder) -> Text {
@@ -260,10 +274,11 @@ fn Model.loss_row(self, id: Int) -> Text {
 }
 
 fn check_row(each: ModelCheck) -> Text {
-  "{each.number},{each.date},{addressed(each.name)},{dollars(each.cents)},{each.voided else ""}"
+  payee = addressed(each.name, each.written_name)
+  "{each.number},{each.date},{payee},{dollars(each.cents)},{each.voided else ""}"
 }
 
-fn trail_row(each: Transfer) -> Text {
+fn Model.trail_row(self, each: Transfer) -> Text {
   source = "R{each.payment},{date_of_step(each.payment)},{each.payer}"
   loss = if each.loss is some(id) { "L{id}" } else { "" }
   bounced: Text? = if each.is_bounced { "bounced" } else { none }
@@ -273,7 +288,13 @@ fn trail_row(each: Transfer) -> Text {
 
   check = if each.check is some(number) { "{number}" } else { bounced else "held" }
   name = each.name
-  "{source},{purpose(name)},{loss},{name[1..]},{name},{dollars(each.cents)},{check}"
+  written = if each.check is some(number) {
+    @checks[number - 1].written_name
+  } else {
+    @latest(name)
+  }
+
+  "{source},{purpose(name)},{loss},{name[1..]},{written},{dollars(each.cents)},{check}"
 }
 
 fn Model.summary_row(self) -> Text {
@@ -297,12 +318,13 @@ fn Model.bounce_row(self, at: Int) -> Text {
   so_far =
     @bounces[..at + 1].filter(each => each.payment.payer == payer).sum(each => @mailed_from(each))
   amounts = [bounce.payment.cents, mailed, (so_far - @repaid(payer)).clamp(0, mailed)]
-  "R{bounce.payment.id},{bounce.date},{payer},D{payer},{amounts.map(dollars).join(",")}"
+  name = @latest("D{payer}")
+  "R{bounce.payment.id},{bounce.date},{payer},{name},{amounts.map(dollars).join(",")}"
 }
 
 fn confirmation_fields(check: ModelCheck) -> Text {
   name = check.name
-  payee = "'purpose':'{purpose(name)}','payee':'{name[1..]}','name':'{name}'"
+  payee = "'purpose':'{purpose(name)}','payee':'{name[1..]}','name':'{check.written_name}'"
   "'check':{check.number},'date':'{check.date}',{payee},'amount':{dollars(check.cents)}"
 }
 
@@ -312,7 +334,7 @@ fn Model.rows(self, report: Report) -> List<Text> {
     :held => @held_rows()
     :obligations => @orders.sorted_by(order => order.defendant).map(order => @obligation_row(order))
     :losses => List.filled_by(@losses.size, id => @loss_row(id))
-    :trail => @transfers.map(trail_row)
+    :trail => @transfers.map(each => @trail_row(each))
     :summary => [@summary_row()]
     :bounces => List.filled_by(@bounces.size, at => @bounce_row(at))
     :unconfirmed => @checks
@@ -424,6 +446,19 @@ fn amend_random_loss(edit rng: random.Rng, edit books: Ledger, edit model: Model
   model.losses[loss].cents = cents
 }
 
+// Victims and defendants have the same ids, and the few new names are often shared or repeated.
+fn rename_random_payee(edit rng: random.Rng, edit books: Ledger, edit model: Model) {
+  (field, letter, id) = if rng.below(2) == 0 {
+    ("victim", "V", rng.below(victim_kinds.size))
+  } else {
+    ("defendant", "D", rng.below(defendant_count))
+  }
+
+  name = "N{rng.below(4)}"
+  books.enter("rename", "'{field}':'{id}','name':'{name}'")
+  model.renames.push(("{letter}{id}", name))
+}
+
 fn expect_same(books: Ledger, model: Model) {
   for report in Report.all {
     headings = if report == :unconfirmed { 0 } else { 1 }
@@ -444,8 +479,19 @@ test "the ledger agrees with the model after amendments" (seed: u64, is_pennies:
   compare_with_model(seed, is_pennies, steps: 90, setbacks: 2, amendments: 3)
 }
 
-// For every three payments, there are `setbacks` bounces and voids, and `amendments` amendments.
-fn compare_with_model(seed: u64, is_pennies: Bool, steps: Int, setbacks: Int, amendments: Int = 0) {
+test "the ledger agrees with the model after renames" (seed: u64, is_pennies: Bool) {
+  compare_with_model(seed, is_pennies, steps: 90, setbacks: 2, amendments: 1, renames: 2)
+}
+
+// For every three payments, there are `setbacks` bounces and voids, and so many of the other kinds.
+fn compare_with_model(
+  seed: u64,
+  is_pennies: Bool,
+  steps: Int,
+  setbacks: Int,
+  amendments: Int = 0,
+  renames: Int = 0,
+) {
   is_varied = each(false, true)
   scale = if is_pennies { 6 } else { 5000 }  // Tiny amounts make ties and exact payoffs common.
   var rng = random.new(seed), books = empty_county(), model = Model {}
@@ -456,7 +502,7 @@ fn compare_with_model(seed: u64, is_pennies: Bool, steps: Int, setbacks: Int, am
 
   for step in 0..steps {
     date = date_of_step(step)
-    match rng.below(13 + setbacks + amendments) {
+    match rng.below(13 + setbacks + amendments + renames) {
       0..=1 => {
         (victim, cents) = (rng.below(victim_kinds.size), 1 + rng.below(3 * scale))
         id = model.losses.size
@@ -485,6 +531,10 @@ fn compare_with_model(seed: u64, is_pennies: Bool, steps: Int, setbacks: Int, am
         model.checks[at].is_confirmed = true
       }
       12 => set_random_policy(edit rng, edit books, edit model)
+      drawn if drawn >= 13 + setbacks + amendments => {
+        rename_random_payee(edit rng, edit books, edit model)
+        expect_same(books, model)
+      }
       drawn if drawn >= 13 + setbacks => if model.losses.size > 0 {
         amend_random_loss(edit rng, edit books, edit model, scale)
         expect_same(books, model)

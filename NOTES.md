@@ -32,6 +32,7 @@ Void checks and `bounced` lines count for nothing in these.
     just before. It changes no other loss, and no limit that the court gave.
 15. Settling leaves none of that payer's held money out of turn, and takes no line but those listed
     below, even if the payer is still short.
+16. A `rename` moves no money, and changes no issued check.
 
 ## Other rules
 - The court's priorities are individuals, then businesses, then insurers, across all of a payer's
@@ -85,4 +86,5 @@ Void checks and `bounced` lines count for nothing in these.
 - In an id, letter case is as Unicode's full case folding has it, so `ß`, `ss` and `SS` are alike. The
   invisible characters are those that Unicode calls default ignorable. An accent that's typed as a
   separate character makes a different id.
-- In a `policy`, a field that's `null` is the same as one that's left out.
+- A `rename` names its victim or defendant exactly as they were recorded.
+- In a `policy` or a `rename`, a field that's `null` is the same as one that's left out.

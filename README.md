@@ -61,6 +61,7 @@ that changes the direction of text.
 | `bounce` | the id of a `payment` that bounced, and the `date` |
 | `void` | the number of a `check` that won't be cashed, and the `date` |
 | `amend` | the id of a `loss`, and its new total `amount` |
+| `rename` | the id of a `victim` or of a `defendant`, but not both, and their new `name` |
 
 Record a joint loss once, with an order for each person who owes it, even if their cases differ.
 
@@ -129,6 +130,16 @@ bad entry if the amount is less than what's already collected on the loss,** mai
 victim would then have more than their loss. The message gives what's collected, and amending the loss
 to just that stops any more from going to it.
 
+### New names
+
+    {"type":"rename","victim":"ann","name":"Ann Brandt"}
+
+The latest name stands, and may be the same as before. Later checks, `held`, `bounces` and the lines of
+`trail` that name no check use it. A check that's already issued keeps its name, in `checks`,
+`unconfirmed` and `confirm`, and on the lines of `trail` that name it. So to reissue a check to a new
+name, add the `rename` and a `void` before the next run. Someone of the other type with the same id
+isn't renamed. It's a bad entry if the id is unknown, or if a new victim couldn't have that name.
+
 ### What can't be recorded
 
 - An order's own limit can't be changed.
@@ -193,6 +204,8 @@ It prints `check 1: 100.00 to Ann` and `check 2: 30.00 to Eve`. Each report abov
 `books.void(number, date)` record a bounce and a void, and `books.voided_on(number)` gives a void's
 date. A repayment is a `Share` whose `payee` is none. `books.amend_loss(id, amount)` amends a loss,
 and fails with `:below_collected` if more than that is already collected.
+`books.rename(:victim(id), name)` renames a victim, and `:defendant(id)` a defendant. Each `Obligation`
+has its defendant's `short`. `books.visit_trail(row => …)` reads a long trail without listing it.
 
 ## What's proved and what's tested
 

@@ -95,3 +95,18 @@ test "a caller can amend a loss, and can tell why an amendment is refused" {
     and collected == 60
   expect books.obligations().map(each => (each.limit, each.remaining)) == [(150, 90)]
 }
+
+test "a caller can rename a payee, and can tell why a rename is refused" {
+  var books = Ledger.new()
+  books.add_victim(Victim { id: "ann", name: "Ann", kind: :individual })
+  books.add_victim(Victim { id: "bo", name: "Bo", kind: :individual })
+  books.add_loss(Loss { id: "door", victim: "ann", amount: 100 })
+  books.add_loss(Loss { id: "bike", victim: "bo", amount: 100 })
+  books.add_loss(Loss { id: "window", victim: "ann", amount: 100 })
+
+  books.rename(:victim("ann"), "Ann Brandt")
+  expect books.rename(:defendant("ann"), "Ann Berg") fails Refusal(:unknown_defendant("ann"))
+  books.add_loss(Loss { id: "gate", victim: "ann", amount: 100 })
+  expect books.losses().map((_, loss) => loss.victim.name).join(", ")
+    == "Ann Brandt, Bo, Ann Brandt, Ann Brandt"
+}

@@ -28,6 +28,7 @@ pub type Docket {
   pub readonly losses: Map<LossId, LossAccount> = Map(),
   debtors: Map<DefendantId, Debtor> = Map(),
   orders_by_victim: Map<VictimId, List<(DefendantId, LossId)>> = Map(),
+  losses_by_victim: Map<VictimId, List<LossId>> = Map(),
 
   // Each id as it was recorded, by its key.
   victim_ids: Map<Text, VictimId> = Map(),
@@ -59,6 +60,14 @@ pub type Docket {
     }
   }
 
+  // The same goes for their losses.
+  claim every victim, ids in @losses_by_victim {
+    every id in ids { @losses.get(id)?.victim.id == victim }
+  }
+  claim every id, loss in @losses {
+    @losses_by_victim.get(loss.victim.id) is some(ids) and ids.has(id)
+  }
+
   // A key leads to the one id that has it, so no id is another one retyped.
   claim every id, _ in @victims { @victim_ids.get(id_key(Str(id))) == id }
   claim every id, _ in @debtors { @defendant_ids.get(id_key(Str(id))) == id }
@@ -69,9 +78,9 @@ pub type Docket {
   claim every key, id in @case_ids { @cases.has(id) and id_key(Str(id)) == key }
   claim every key, id in @loss_ids { @losses.has(id) and id_key(Str(id)) == key }
 
-  // Once it's recorded, nothing changes a person, a case or an order, and only an amendment
-  // changes a loss.
-  claim every method except [amend_loss] { @keeps_terms_of(old self) }
+  // Once it's recorded, nothing changes a case or an order. Only an amendment changes a loss, and
+  // only a rename changes a person.
+  claim every method except [amend_loss, rename, rename_victim] { @keeps_terms_of(old self) }
 
 // Where one order stands. `short` is what its defendant is short in all, so it's the same for each
 // of their orders. A Ledger fills it in, since a Docket knows nothing of bounces.
@@ -131,6 +140,7 @@ pub fn Docket.add_loss(edit self, loss: Loss) {
   victim = @victims.get(loss.victim) else fail Refusal.unknown_victim(loss.victim)
   @loss_ids[key] = loss.id
   @losses[loss.id] = LossAccount { victim, amount: loss.amount }
+  @losses_by_victim.get_or_insert(loss.victim, []).push(loss.id)
 }
 
 pub fn Docket.amend_loss(edit self, id: LossId, amount: Amount) {
@@ -144,6 +154,30 @@ pub fn Docket.amend_loss(edit self, id: LossId, amount: Amount) {
   edit loss = @losses.get(id) else fail Refusal.unknown_loss(id)
   if amount < loss.collected { fail Refusal.below_collected(id, loss.collected) }
   loss.amount = amount
+}
+
+pub fn Docket.rename(edit self, payee: Payee, name: Name) {
+  claim succeeds == ((old self).name_of(payee) is not none)
+  claim if succeeds { @renames(old self, payee, name) } else { identical(self, old self) }
+
+  match payee {
+    :victim(id) => @rename_victim(id, name)
+    :defendant(id) => {
+      edit debtor = @debtors.get(id) else fail Refusal.unknown_defendant(id)
+      debtor.name = name
+    }
+  }
+}
+
+// Each loss has a copy of its victim.
+fn Docket.rename_victim(edit self, id: VictimId, name: Name) {
+  claim succeeds == (old @victims).has(id)
+  claim if succeeds { @renames(old self, :victim(id), name) } else { identical(self, old self) }
+
+  edit victim = @victims.get(id) else fail Refusal.unknown_victim(id)
+  victim.name = name
+  losses = @losses_by_victim.get(id) else return
+  for loss in losses { @losses[loss].victim.name = name }
 }
 
 pub fn Docket.add_order(edit self, order: Order) {

@@ -363,7 +363,12 @@ pub spec fn Docket.adds_loss(self, earlier: Docket, loss: Loss) -> Bool {
     and added.collected == 0
     and added.victim.id == loss.victim
     and added.victim == @victims.get(loss.victim)
-    and identical(self, Docket { ..earlier, losses: @losses, loss_ids: @loss_ids })
+    and identical(self, Docket {
+      ..earlier,
+      losses: @losses,
+      loss_ids: @loss_ids,
+      losses_by_victim: @losses_by_victim,
+    })
     and every id: LossId { id == loss.id or @losses.get(id) == earlier.losses.get(id) }
 }
 
@@ -401,6 +406,31 @@ pub spec fn Docket.amends_loss(self, earlier: Docket, id: LossId, amount: Amount
     and every other: LossId {
       other == id or @losses.get(other) == earlier.losses.get(other)
     }
+}
+
+// This is the earlier docket with a new name for one payee, and with nothing else changed.
+pub spec fn Docket.renames(self, earlier: Docket, payee: Payee, name: Name) -> Bool {
+  has_names = every each: Payee {
+    @name_of(each) == (if each == payee { name } else { earlier.name_of(each) })
+  }
+
+  keeps_kinds = every id: VictimId { @victims.get(id)?.kind == earlier.victims.get(id)?.kind }
+  keeps_losses = @losses.keys() == earlier.losses.keys() and every id, was in earlier.losses {
+    @losses.get(id) is some(now)
+      and now.victim.id == was.victim.id
+      and now.amount == was.amount
+      and now.collected == was.collected
+  }
+
+  keeps_orders = every payer: DefendantId {
+    every id: LossId { @liability(payer, id) == earlier.liability(payer, id) }
+  }
+
+  has_names
+    and keeps_kinds
+    and keeps_losses
+    and keeps_orders
+    and identical(self, Docket { ..earlier, victims: @victims, losses: @losses, debtors: @debtors })
 }
 
 // Each order has one row, which is true, and there are no other rows.

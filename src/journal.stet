@@ -25,6 +25,7 @@ pub type Entry =
   | bounce(Bounce)
   | void(Void)
   | amend(Amendment)
+  | rename(Rename)
 
 // What's left out stays as it was.
 pub data Policy { cases: CaseOrder? = none, refunds: RefundPolicy? = none }
@@ -36,6 +37,20 @@ pub data Void { check: Int, date: time.Date }
 
 // The amount is the loss's new total, and not what remains of it.
 pub data Amendment { loss: LossId, amount: Amount }
+
+pub data Rename { victim: VictimId? = none, defendant: DefendantId? = none, name: Name }
+  where (@victim is none) != (@defendant is none),
+    "a rename needs exactly one of victim and defendant"
+
+fn Rename.payee(self) -> Payee {
+  claim match result {
+    :victim(id) => @victim == id
+    :defendant(id) => @defendant == id
+  }
+
+  if @victim is some(id) { return :victim(id) }
+  :defendant(@defendant else panic("a rename has a victim or a defendant"))
+}
 
 // A check as the clerk mailed it, with the columns of the checks report.
 pub data Confirmation {
@@ -106,6 +121,7 @@ pub fn post(edit books: Ledger, entry: Entry) {
     :bounce(given) => Ledger.bounce(id: given.payment, date: given.date) returned _
     :void(given) => Ledger.void(number: given.check, date: given.date) returned _
     :amend(given) => Ledger.amend_loss(id: given.loss, amount: given.amount) returned _
+    :rename(given) => Ledger.rename(payee: given.payee(), name: given.name) returned _
   }
 
   match entry {
@@ -124,5 +140,6 @@ pub fn post(edit books: Ledger, entry: Entry) {
     :bounce(bounce) => books.bounce(bounce.payment, bounce.date)
     :void(void) => books.void(void.check, void.date)
     :amend(amendment) => books.amend_loss(amendment.loss, amendment.amount)
+    :rename(rename) => books.rename(rename.payee(), rename.name)
   }
 }

@@ -32,8 +32,8 @@ pub type Ledger {
   claim @docket.agrees_with(@trust.lines)
   claim every line in @trust.lines { @docket.is_addressed(line.share) }
 
-  // A check is made out to its payee's own name, and a share is credited to whoever paid it.
-  claim every check in @trust.checks { @docket.name_of(check.payee) == check.name }
+  // A check is for someone on the docket, and a share is credited to whoever paid it.
+  claim every check in @trust.checks { @docket.name_of(check.payee) is not none }
   claim every line in @trust.lines { has_source(line.share, @payments) }
 
   // Every cent of every payment is in a line of the trail.
@@ -55,7 +55,7 @@ pub type Ledger {
   claim every method {
     if fails { identical(self, old self) }
   }
-  claim every method except [amend_loss] { @docket.keeps_terms_of((old self).docket) }
+  claim every method except [amend_loss, rename] { @docket.keeps_terms_of((old self).docket) }
   claim every method { @trust.checks.starts_with(old @trust.checks) }
 
   // Only the court changes its policy, and only a payment, a run, a bounce or a void moves money.
@@ -85,7 +85,8 @@ spec fn has_source(share: Share, payments: Map<Text, Payment>) -> Bool {
 pub data Mailing { check_number: Int, date: time.Date }
 
 // Follows one share from its payment to its check. `mailed` is none if the share is held, has
-// bounced or is a repayment. A repayment has no name.
+// bounced or is a repayment. The name is the one on its check, or else its payee's latest, and a
+// repayment has none.
 pub data TrailLine {
   share: Share,
   received_on: time.Date,
@@ -144,6 +145,20 @@ pub fn Ledger.amend_loss(edit self, id: LossId, amount: Amount) fails Refusal {
   claim @held() == (old self).held() and @summary() == (old self).summary()
 
   @docket.amend_loss(id, amount)
+}
+
+// Gives a victim or a defendant a new name. A check that's already issued keeps the one that it
+// has.
+pub fn Ledger.rename(edit self, payee: Payee, name: Name) fails Refusal {
+  claim succeeds == ((old @docket).name_of(payee) is not none)
+  claim if succeeds { @docket.renames(old @docket, payee, name) }
+
+  // It moves no money, and changes no check.
+  claim identical(self, Ledger { ..old self, docket: @docket })
+  claim @checks() == (old self).checks() and @unconfirmed() == (old self).unconfirmed()
+  claim @summary() == (old self).summary()
+
+  @docket.rename(payee, name)
 }
 
 pub fn Ledger.add_order(edit self, order: Order) fails Refusal {
@@ -291,7 +306,10 @@ spec fn repays_first(shares: [Share], payment: Payment, account: Trust) -> Bool 
 // Under the policy `apply`, waiting refunds first go toward what their payers now owe.
 pub fn Ledger.issue_checks(edit self, date: time.Date, minimum: Balance) -> List<Check> {
   claim @trust.checks == old @trust.checks + result
-  claim every check in result { check.date == date }
+  claim every check in result {
+    check.date == date and @docket.name_of(check.payee) == check.name
+  }
+
   claim every payee: Payee {
     mailed_to(@trust.lines, payee)
       == mailed_to((old @trust).lines, payee) + payable_to(result, payee)
@@ -514,14 +532,14 @@ fn Ledger.trail_line(self, line: Line) -> TrailLine {
   proof payees_have_names(self)
   share = line.share
   received_on = @payments[id_key(Str(share.payment))].date
-  mailed: Mailing? = if line.status is :mailed(number) {
-    Mailing { check_number: number, date: @trust.checks[number - 1].date }
-  } else {
-    none
+  if line.status is :mailed(number) {
+    check = @trust.checks[number - 1]
+    mailed = Mailing { check_number: number, date: check.date }
+    return TrailLine { share, received_on, name: check.name, mailed }
   }
 
   name = share.payee.map(payee => @name(payee))
-  TrailLine { share, received_on, name, mailed, is_bounced: line.status == :bounced }
+  TrailLine { share, received_on, name, mailed: none, is_bounced: line.status == :bounced }
 }
 
 spec fn TrailLine.as_line(self) -> Line {
@@ -532,12 +550,16 @@ spec fn TrailLine.as_line(self) -> Line {
   Line { share: @share, status: if @is_bounced { :bounced } else { :open } }
 }
 
-// The row has its payee's name, its payment's date and its check's date.
+// The row has its payment's date, and its check's date and name, or else its payee's name.
 spec fn Ledger.bears_out(self, row: TrailLine) -> Bool {
-  row.name == (if row.share.payee is some(payee) { @docket.name_of(payee) } else { none })
-    and @payment(row.share.payment)?.date == row.received_on
+  @payment(row.share.payment)?.date == row.received_on
     and if row.mailed is some(mailing) {
-      not row.is_bounced and @trust.checks.get(mailing.check_number - 1)?.date == mailing.date
+      not row.is_bounced
+        and @trust.checks.get(mailing.check_number - 1) is some(check)
+        and check.date == mailing.date
+        and check.name == row.name
+    } else {
+      row.name == (if row.share.payee is some(payee) { @docket.name_of(payee) } else { none })
     }
 }
 

@@ -283,7 +283,7 @@ test "a bad rename is reported by its line, and no report is printed" with scena
     (`"victim":"ann"`, "name"),
     (`"victim":"ann","name":" "`, illegible),
     (`"defendant":"dan","name":"Dan\nDoyle"`, illegible),
-    (`"victim":"ann","name":"Ann Brandt","kind":"insurer"`, "kind isn't allowed here"),
+    (`"victim":"ann","name":"Ann Brandt","kind":"insurer"`, "column 53 isn't allowed here"),
   )
   with_tool(() => {
     run = run_after("summary", [`{"type":"rename",` + fields + "}"])

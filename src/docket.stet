@@ -171,13 +171,33 @@ pub fn Docket.rename(edit self, payee: Payee, name: Name) {
 
 // Each loss has a copy of its victim.
 fn Docket.rename_victim(edit self, id: VictimId, name: Name) {
+  claim never panics
   claim succeeds == (old @victims).has(id)
   claim if succeeds { @renames(old self, :victim(id), name) } else { identical(self, old self) }
 
   edit victim = @victims.get(id) else fail Refusal.unknown_victim(id)
   victim.name = name
   losses = @losses_by_victim.get(id) else return
-  for loss in losses { @losses[loss].victim.name = name }
+  prove every each, was in @losses { losses.has(each) == (was.victim.id == id) }
+  for done, loss in losses {
+    invariant @losses.keys() == (old @losses).keys()
+    invariant every each: LossId {
+      @losses.get(each)
+        == (if (old @losses).get(each) is some(was) and losses[..done].has(each) {
+          LossAccount { ..was, victim: Victim { ..was.victim, name } }
+        } else {
+          (old @losses).get(each)
+        })
+    }
+
+    @losses[loss].victim.name = name
+  }
+
+  prove every each, now in @losses {
+    (old @losses).get(each) is some(was)
+      and now.victim
+        == (if was.victim.id == id { Victim { ..was.victim, name } } else { was.victim })
+  }
 }
 
 pub fn Docket.add_order(edit self, order: Order) {
@@ -314,23 +334,57 @@ fn debt_of(liability: Liability, loss: LossAccount, cases: CaseOrder) -> Debt {
 pub fn Docket.paid_out_of_turn(self, payer: DefendantId, cases: CaseOrder) -> Set<LossId> {
   claim never panics
   claim every loss: LossId {
-    result.has(loss)
-      == ((@liability(payer, loss)?.paid else 0) > 0
-        and any id: LossId { @owes(payer, id) > 0 and @precedes(payer, id, loss, cases) })
+    result.has(loss) == (@has_paid(payer, loss) and @waits(payer, loss, cases))
   }
 
+  proof precedence_follows_ranks(self, payer, cases)
   debtor = @debtors.get(payer) else return Set()
-  liabilities = debtor.liabilities
-  debts = liabilities.map((id, liability) => debt_of(liability, @losses[id], cases))
-  first = debts.filter(debt => debt.owed > 0).min_by(debt => debt.rank) else return Set()
+  (some(first_owed), some(last_paid)) = @reach(payer, cases) else return Set()
+  if last_paid <= first_owed { return Set() }
+
   var behind = Set<LossId>()
-  for at, debt in debts {
-    if first.rank < debt.rank and liabilities.value_at(at).paid > 0 {
-      behind.add(liabilities.key_at(at))
+  for id, liability in debtor.liabilities {
+    invariant every loss: LossId {
+      behind.has(loss)
+        == (not _rest.has(loss)
+          and @has_paid(payer, loss)
+          and @rank(payer, loss, cases) is some(rank)
+          and first_owed < rank)
+    }
+
+    if liability.paid > 0 and first_owed < debt_of(liability, @losses[id], cases).rank {
+      behind.add(id)
     }
   }
 
   behind
+}
+
+// Returns the first rank at which a payer owes, and the last at which they have paid.
+fn Docket.reach(self, payer: DefendantId, cases: CaseOrder) -> (Rank?, Rank?) {
+  proved require @has_defendant(payer)
+  claim never panics
+  claim every id: LossId { @is_within(payer, id, result.0, result.1, cases) }
+  claim result.0 is none
+    or any id: LossId { @owes(payer, id) > 0 and @rank(payer, id, cases) == result.0 }
+
+  var first_owed: Rank? = none, last_paid: Rank? = none
+  liabilities = @debtors[payer].liabilities
+  for id, liability in liabilities {
+    invariant every each: LossId {
+      _rest.has(each) or @is_within(payer, each, first_owed, last_paid, cases)
+    }
+
+    invariant first_owed is none or any each: LossId {
+      @owes(payer, each) > 0 and @rank(payer, each, cases) == first_owed
+    }
+
+    debt = debt_of(liability, @losses[id], cases)
+    if debt.owed > 0 { first_owed = min(first_owed else debt.rank, debt.rank) }
+    if liability.paid > 0 { last_paid = max(last_paid else debt.rank, debt.rank) }
+  }
+
+  (first_owed, last_paid)
 }
 
 fn Docket.credit(edit self, payment: Payment, loss: LossId, amount: Amount) -> Share {

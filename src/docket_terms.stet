@@ -72,6 +72,107 @@ pub spec fn Docket.is_behind(self, share: Share, trail: [Line], cases: CaseOrder
   }
 }
 
+// The same, going by the docket's own balances.
+pub spec fn Docket.waits(self, payer: DefendantId, loss: LossId, cases: CaseOrder) -> Bool {
+  any id: LossId { @owes(payer, id) > 0 and @precedes(payer, id, loss, cases) }
+}
+
+pub proof fn waiting_goes_by_lines(docket: Docket, trail: [Line], cases: CaseOrder) {
+  require docket.agrees_with(trail)
+  claim every share: Share {
+    docket.is_behind(share, trail, cases)
+      == (share.loss is some(loss) and docket.waits(share.payer, loss, cases))
+  }
+}
+
+// Who ranks behind whom doesn't depend on what has been paid.
+pub spec fn Docket.ranks_like(self, other: Docket) -> Bool {
+  every payer: DefendantId {
+    every id: LossId {
+      @standing(payer, id) == other.standing(payer, id)
+        and @limit(payer, id) == other.limit(payer, id)
+        and @losses.get(id)?.amount == other.losses.get(id)?.amount
+    }
+  }
+}
+
+pub proof fn ranking_lasts(earlier: Docket, later: Docket, shares: [Share]) {
+  require later.follows(earlier, shares)
+  claim later.ranks_like(earlier)
+}
+
+pub proof fn ranked_alike(one: Docket, other: Docket, trail: [Line], cases: CaseOrder) {
+  require one.ranks_like(other)
+  claim every share: Share {
+    one.is_behind(share, trail, cases) == other.is_behind(share, trail, cases)
+  }
+
+  claim every share: Share {
+    one.is_first_in_line(share, cases) == other.is_first_in_line(share, cases)
+  }
+}
+
+// Reopening debts that wait makes no other debt wait, since it would have waited already.
+pub proof fn reopening_keeps_turns(
+  earlier: Docket,
+  later: Docket,
+  shares: [Share],
+  payer: DefendantId,
+  cases: CaseOrder,
+) {
+  require earlier.follows(later, shares)
+  require every share in shares {
+    share.loss is some(loss) and earlier.waits(payer, loss, cases)
+  }
+
+  claim every share: Share {
+    if share.payer == payer
+        and share.loss is some(loss)
+        and earlier.has_paid(payer, loss)
+        and not earlier.waits(payer, loss, cases) {
+      later.is_in_turn(share, cases)
+    }
+  }
+
+  ranking_lasts(later, earlier, shares)
+  precedence_follows_ranks(earlier, payer, cases)
+  prove every id: LossId {
+    earlier.waits(payer, id, cases)
+      or (collected_on(shares, id) == 0 and paid_on(shares, payer, id) == 0)
+  }
+
+  prove every id: LossId {
+    earlier.waits(payer, id, cases) or later.owes(payer, id) == earlier.owes(payer, id)
+  }
+
+  prove every id: LossId {
+    every loss: LossId {
+      if later.owes(payer, id) > 0 and earlier.precedes(payer, id, loss, cases) {
+        earlier.waits(payer, loss, cases)
+      }
+    }
+  }
+}
+
+pub spec fn Docket.has_paid(self, payer: DefendantId, id: LossId) -> Bool {
+  (@liability(payer, id)?.paid else 0) > 0
+}
+
+// If the payer owes on the loss, it ranks no sooner than `first`, and if they have paid toward it,
+// no later than `last`.
+spec fn Docket.is_within(
+  self,
+  payer: DefendantId,
+  id: LossId,
+  first: Rank?,
+  last: Rank?,
+  cases: CaseOrder,
+) -> Bool {
+  rank = @rank(payer, id, cases) else return true
+  (@owes(payer, id) <= 0 or (first is some(low) and low <= rank))
+    and (not @has_paid(payer, id) or (last is some(high) and rank <= high))
+}
+
 // The payer has an order for each loss, and the court's rule puts the first before the second.
 pub spec fn Docket.precedes(
   self,
@@ -101,6 +202,17 @@ pub proof fn turns_last(earlier: Docket, later: Docket, shares: [Share], cases: 
 proof fn turns_follow_ranks(docket: Docket, share: Share, cases: CaseOrder) {
   require docket.is_in_rank_order(share, cases)
   claim docket.is_in_turn(share, cases)
+}
+
+proof fn precedence_follows_ranks(docket: Docket, payer: DefendantId, cases: CaseOrder) {
+  claim every a: LossId {
+    every b: LossId {
+      docket.precedes(payer, a, b, cases)
+        == (docket.rank(payer, a, cases) is some(one)
+          and docket.rank(payer, b, cases) is some(other)
+          and one < other)
+    }
+  }
 }
 
 // The same as `is_in_turn`, but by the ranks that the code sorts on.

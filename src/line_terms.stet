@@ -23,6 +23,8 @@ pub spec fn allotted_in(lines: [Line], payee: Payee) -> Usd {
 
 pub spec fn traced(lines: [Line]) -> [Line] { lines.filter(line => line.status != :withdrawn) }
 
+pub spec fn withdrawn_in(lines: [Line]) -> Int { lines.count(line => line.status == :withdrawn) }
+
 pub spec fn total_of(lines: [Line]) -> Usd {
   lines.sum(line => if line.status != :withdrawn { line.share.amount } else { 0 })
 }
@@ -199,7 +201,38 @@ pub proof fn closing_lines(
         + [if is_chosen(last) { Line { ..last, status } } else { last }]
     prove shares == chosen(before, is_chosen) + (if is_chosen(last) { [last.share] } else { [] })
     prove lines == before + [last]
+    closing_one_line(
+      before,
+      restamped(before, status, is_chosen),
+      chosen(before, is_chosen),
+      last,
+      status,
+      is_chosen(last),
+    )
   }
+}
+
+proof fn closing_one_line(
+  earlier: [Line],
+  later: [Line],
+  shares: [Share],
+  line: Line,
+  status: Status,
+  is_closed: Bool,
+) {
+  require gives_up(earlier, later, shares), status is :bounced | :withdrawn
+  require not is_closed or line.status == :open
+  claim gives_up(
+    earlier + [line],
+    later + [if is_closed { Line { ..line, status } } else { line }],
+    shares + (if is_closed { [line.share] } else { [] }),
+  )
+}
+
+pub proof fn counting_withdrawals(lines: [Line], is_chosen: fn(Line) -> Bool) {
+  require every line in lines { not is_chosen(line) or line.status == :open }
+  claim withdrawn_in(restamped(lines, :withdrawn, is_chosen))
+    == withdrawn_in(lines) + chosen(lines, is_chosen).size
 }
 
 // What becomes of each total when a check is voided.
@@ -214,7 +247,7 @@ pub proof fn voiding_lines(
   spec later = after_void(lines, number, bounces)
   spec shares = chosen(lines, line => line.bounces_with(number, bounces))
   claim gives_up(lines, later, shares)
-  claim keeps_payments(lines, later)
+  claim keeps_payments(lines, later) and withdrawn_in(later) == withdrawn_in(lines)
   claim every payer: DefendantId {
     short_by(later, bounces, payer) == short_by(lines, bounces, payer) - paid_by(shares, payer)
   }
@@ -276,6 +309,16 @@ pub proof fn mailing_lines(
     carried_by(later, other)
       == carried_by(lines, other) + (if other == number { amount } else { 0 })
   }
+}
+
+// No total counts the withdrawn lines.
+pub proof fn forgetting_lines(lines: [Line], bounces: Map<PaymentId, time.Date>) {
+  spec later = traced(lines)
+  claim moves_no_money(lines, later, bounces)
+    and traced(later) == later
+    and withdrawn_in(later) == 0
+  claim every payee: Payee { held_for(later, payee) == held_for(lines, payee) }
+  claim every number: Int { carried_by(later, number) == carried_by(lines, number) }
 }
 
 // Each payment, loss and payer has what it had.

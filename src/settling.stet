@@ -51,8 +51,37 @@ pub fn Ledger.bounce(edit self, id: PaymentId, date: time.Date) fails Refusal {
   prove every line in old @trust.lines { (old @docket).knows(line.share) }
   prove are_in_step(@docket, @trust, @payments)
   prove @trust.leaves_others_of(old @trust, payment.payer)
+  proof docket.ranking_lasts(@docket, old @docket, shares)
+  proof taking_goes_by_ranks(
+    @docket,
+    old @docket,
+    marked,
+    payment.payer,
+    id,
+    @payments,
+    @case_order,
+  )
   settle(edit @docket, edit @trust, payment.payer, id, @payments, @case_order)
+  proof docket.known_shares_last(old @docket, @docket)
+  prove holds_in_turn(@docket, @trust.lines, payment.payer, @case_order)
+  proof bounces_spare_the_first(
+    old @docket,
+    old @trust.lines,
+    @trust.lines,
+    payment.payer,
+    id,
+    @payments,
+    @case_order,
+  )
+  spec settled = @trust.lines
+  prove extends(
+    after_taking(old @docket, marked, payment.payer, id, @payments, @case_order),
+    settled,
+    payment.payer,
+  )
+  spec uncompacted = @trust
   @trust.compact()
+  proof compacting(@docket, uncompacted, @trust, @payments)
 }
 
 // Records that a check is void. Its lines are held again, except those of a bounced payment, which
@@ -85,6 +114,15 @@ pub fn Ledger.void(edit self, number: Int, date: time.Date) fails Refusal {
     }
   }
 
+  // If it settles just one payer, none of their held money is left out of turn.
+  claim every payer: DefendantId {
+    if succeeds and every each: DefendantId {
+      is_unsettled_by(old @trust, number, each) == (each == payer)
+    } {
+      holds_in_turn(@docket, @trust.lines, payer, @case_order)
+    }
+  }
+
   // Each payer is settled under the court's policy, so `settle` says just which of their lines are
   // taken, and that the rest are in turn. That may not last to the end of this call, since settling
   // the next payer can reopen a joint loss.
@@ -101,11 +139,29 @@ pub fn Ledger.void(edit self, number: Int, date: time.Date) fails Refusal {
   prove every line in old @trust.lines { (old @docket).knows(line.share) }
   prove are_in_step(@docket, @trust, @payments)
 
+  proof docket.ranking_lasts(@docket, old @docket, bounced)
+  proof docket.ranked_alike(@docket, old @docket, @trust.lines, @case_order)
   payers = unsettled_payers(@trust, check, bounced)
   proof voids_unsettle(old @trust, @trust, check, bounced, payers)
   settle_each(edit @docket, edit @trust, payers, @payments, @case_order)
   proof docket.known_shares_last(old @docket, @docket)
+  spec settled = @trust.lines
+  prove settles_void(old self, number, settled)
+  prove every payer: DefendantId {
+    if every each: DefendantId { is_unsettled_by(old @trust, number, each) == (each == payer) } {
+      payers.has(payer) and holds_in_turn(@docket, settled, payer, @case_order)
+    }
+  }
+
+  prove every line in after_void(old @trust.lines, number, @trust.bounces) {
+    if line.status == :open and (old @docket).is_first_in_line(line.share, @case_order) {
+      settled.has(line)
+    }
+  }
+
+  spec uncompacted = @trust
   @trust.compact()
+  proof compacting(@docket, uncompacted, @trust, @payments)
 }
 
 // Says whom a void settles, in order.
@@ -148,7 +204,16 @@ fn settle_each(
     cases,
   )
 
+  claim payers.is_empty() or any last: DefendantId {
+    payers.has(last) and holds_in_turn(orders, account.lines, last, cases)
+  }
+
   for payer in payers {
+    invariant (every each: DefendantId { _rest.has(each) == payers.has(each) })
+      or any last: DefendantId {
+        payers.has(last) and holds_in_turn(orders, account.lines, last, cases)
+      }
+
     invariant are_in_step(orders, account, payments)
       and keeps_all(old orders, orders, old account, account)
     invariant every each: DefendantId { _rest.has(each) or account.is_settled(each) }
@@ -160,7 +225,11 @@ fn settle_each(
       cases,
     )
 
+    proof docket.ranked_alike(orders, old orders, account.lines, cases)
+    spec orders_before = orders
+    spec lines_before = account.lines
     settle(edit orders, edit account, payer, none, payments, cases)
+    proof settling_one(orders_before, lines_before, account.lines, payer, payments, cases)
   }
 }
 
@@ -175,6 +244,7 @@ fn settle(
   cases: CaseOrder,
 ) {
   proved require are_in_step(orders, account, payments)
+  proved require if bounced is some(id) { payments.has(id_key(Str(id))) }
   claim never panics
   claim are_in_step(orders, account, payments)
     and keeps_all(old orders, orders, old account, account)
@@ -187,7 +257,31 @@ fn settle(
   claim holds_in_turn(orders, account.lines, payer, cases)
 
   var shares = take_freed(edit orders, edit account, payer, bounced, payments)
-  shares.append(take_out_of_turn(edit orders, edit account, payer, cases))
+  spec freed = account.lines
+  spec first_shares = shares
+  proof docket.ranked_alike(orders, old orders, freed, cases)
+  proof docket.known_shares_last(old orders, orders)
+  prove are_in_step(orders, account, payments)
+  prove every share in shares { is_divisible(share, payer, orders, account, payments) }
+  spec reopened = orders
+  behind = take_out_of_turn(edit orders, edit account, payer, cases)
+  proof docket.known_shares_last(reopened, orders)
+  prove every share in behind { is_divisible(share, payer, orders, account, payments) }
+  shares.append(behind)
+
+  prove account.lines
+    == after_taking(old orders, old account.lines, payer, bounced, payments, cases)
+  prove are_in_step(orders, account, payments) and keeps_names(old orders, orders)
+  prove every share in shares { is_divisible(share, payer, orders, account, payments) }
+  prove total_of(account.lines) + shares.sum(share => share.amount) == total_of(old account.lines)
+  prove every id: PaymentId {
+    traced_to(account.lines, id) + drawn_from(shares, id) == traced_to(old account.lines, id)
+  }
+
+  prove every line in account.lines { not line.is_open_from(payer) or line.share.loss is not none }
+  prove every line in account.lines { not line.is_held_for(:defendant(payer)) }
+  prove every line in account.lines { not line.is_open_from(payer) or line.share.payee is not none }
+  prove account.is_settled(payer) and account.leaves_others_of(old account, payer)
   divide_each(edit orders, edit account, payer, parts_by_payment(shares, payments), payments, cases)
 }
 
@@ -200,14 +294,33 @@ fn take_freed(
   bounced: PaymentId?,
   payments: Map<Text, Payment>,
 ) -> List<Share> {
-  id = bounced else return account.withdraw_unapplied(payer)
+  proved require orders.agrees_with(account.lines)
+  proved require if bounced is some(id) { payments.has(id_key(Str(id))) }
+  claim never panics
+  claim account.lines
+    == after_withdrawal(old account.lines, payer, share => is_freed(share, bounced, payments))
+  claim takes_out(old orders, orders, old account, account, result, payer)
 
-  cutoff = position_of(id, payments)
-  shares = account.withdraw(
+  shares = if bounced is some(id) {
+    cutoff = position_of(id, payments)
+    account.withdraw(
+      payer,
+      share => share.loss is none or is_after(share.payment, cutoff, payments),
+    )
+  } else {
+    account.withdraw_unapplied(payer)
+  }
+
+  proof withdrawing(
+    old account,
+    account,
+    shares,
     payer,
-    share => share.loss is none or position_of(share.payment, payments) > cutoff,
+    share => is_freed(share, bounced, payments),
   )
+  proof lines.balances_are_bounded(account.lines)
   orders.reopen(shares)
+  proof docket.ranking_lasts(orders, old orders, shares)
   shares
 }
 
@@ -219,11 +332,53 @@ fn take_out_of_turn(
   payer: DefendantId,
   cases: CaseOrder,
 ) -> List<Share> {
+  proved require orders.agrees_with(account.lines)
+  proved require every line in account.lines {
+    not line.is_open_from(payer) or line.share.loss is not none
+  }
+
+  claim never panics
+  claim account.lines == after_withdrawal(
+    old account.lines,
+    payer,
+    share => (old orders).is_behind(share, old account.lines, cases),
+  )
+  claim takes_out(old orders, orders, old account, account, result, payer)
+  claim holds_in_turn(orders, account.lines, payer, cases)
+
   behind = orders.paid_out_of_turn(payer, cases)
-  if behind.is_empty() { return [] }
+  proof docket.waiting_goes_by_lines(orders, account.lines, cases)
+  prove every line in account.lines {
+    if line.is_open_from(payer) and line.share.loss is some(loss) {
+      paid_in(account.lines, payer, loss) > 0
+    }
+  }
+
+  prove every line in account.lines {
+    if line.is_open_from(payer) and line.share.loss is some(loss) {
+      orders.has_paid(payer, loss)
+        and behind.has(loss) == orders.is_behind(line.share, account.lines, cases)
+    }
+  }
+
+  if behind.is_empty() {
+    proof lines.totals_are_bounded(account.lines, account.bounces)
+    proof docket.reopening_keeps_turns(orders, orders, [], payer, cases)
+    return []
+  }
 
   shares = account.withdraw(payer, share => share.loss is some(loss) and behind.has(loss))
+  proof withdrawing(
+    old account,
+    account,
+    shares,
+    payer,
+    share => share.loss is some(loss) and behind.has(loss),
+  )
+  proof lines.balances_are_bounded(account.lines)
   orders.reopen(shares)
+  proof docket.ranking_lasts(orders, old orders, shares)
+  proof docket.reopening_keeps_turns(old orders, orders, shares, payer, cases)
   shares
 }
 
@@ -236,6 +391,7 @@ fn divide_each(
   cases: CaseOrder,
 ) {
   proved require are_in_step(orders, account, payments) and account.is_settled(payer)
+  proved require holds_in_turn(orders, account.lines, payer, cases)
   proved require total_of(account.lines) + parts.sum(part => part.amount) <= max_usd
   proved require every part in parts {
     part.payer == payer
@@ -254,13 +410,8 @@ fn divide_each(
   }
 
   claim account.is_settled(payer) and account.leaves_others_of(old account, payer)
-  claim account.lines.starts_with(old account.lines)
-  claim every at, line in account.lines {
-    at < old account.lines.size
-      or (line.status == :open
-        and line.share.payer == payer
-        and (line.share.payee is none or orders.is_in_turn(line.share, cases)))
-  }
+  claim extends(old account.lines, account.lines, payer)
+  claim holds_in_turn(orders, account.lines, payer, cases)
 
   for done, part in parts {
     invariant are_in_step(orders, account, payments)
@@ -273,16 +424,13 @@ fn divide_each(
     }
 
     invariant account.is_settled(payer) and account.leaves_others_of(old account, payer)
-    invariant every at, line in account.lines {
-      at < old account.lines.size
-        or (line.status == :open
-          and line.share.payer == payer
-          and (line.share.payee is none or orders.is_in_turn(line.share, cases)))
-    }
+    invariant extends(old account.lines, account.lines, payer)
+    invariant holds_in_turn(orders, account.lines, payer, cases)
 
     spec before = orders
     shares = divide(edit orders, edit account, part, cases)
     proof docket.turns_last(before, orders, shares, cases)
+    proof docket.ranking_lasts(before, orders, shares)
     proof docket.known_shares_last(before, orders)
     prove every share in shares { orders.knows(share) and has_source(share, payments) }
   }
@@ -322,6 +470,12 @@ fn parts_by_payment(shares: [Share], payments: Map<Text, Payment>) -> List<Payme
 
 fn position_of(id: PaymentId, payments: Map<Text, Payment>) -> Int {
   payments.position(id_key(Str(id))) else panic("a share comes from a recorded payment")
+}
+
+fn is_after(id: PaymentId, position: Int, payments: Map<Text, Payment>) -> Bool {
+  claim never panics
+
+  payments.position(id_key(Str(id))) is some(at) and at > position
 }
 
 // The payment that a share came from, but for just that share's amount.

@@ -58,6 +58,7 @@ spec fn are_in_step(orders: Docket, account: Trust, payments: Map<Text, Payment>
 
 spec fn keeps_names(earlier: Docket, later: Docket) -> Bool {
   later.keeps_terms_of(earlier)
+    and later.ranks_like(earlier)
     and every payee: Payee { later.name_of(payee) == earlier.name_of(payee) }
 }
 
@@ -84,6 +85,69 @@ spec fn after_taking(
 ) -> [Line] {
   freed = after_withdrawal(trail, payer, share => is_freed(share, bounced, payments))
   after_withdrawal(freed, payer, share => orders.is_behind(share, freed, cases))
+}
+
+// These shares were in the payer's open lines. They have left the trail, and their debts have
+// reopened.
+spec fn takes_out(
+  orders_before: Docket,
+  orders: Docket,
+  account_before: Trust,
+  account: Trust,
+  shares: [Share],
+  payer: DefendantId,
+) -> Bool {
+  were_open = every share in shares {
+    any line in account_before.lines { line.is_open_from(payer) and line.share == share }
+  }
+
+  were_open
+    and orders.agrees_with(account.lines)
+    and keeps_names(orders_before, orders)
+    and account.keeps_records_of(account_before)
+    and account.leaves_others_of(account_before, payer)
+    and total_of(account.lines) + shares.sum(share => share.amount)
+      == total_of(account_before.lines)
+    and every id: PaymentId {
+      traced_to(account.lines, id) + drawn_from(shares, id) == traced_to(account_before.lines, id)
+    }
+}
+
+// What a withdrawal does to the totals, before its debts reopen.
+proof fn withdrawing(
+  earlier: Trust,
+  later: Trust,
+  shares: [Share],
+  payer: DefendantId,
+  is_chosen: fn(Share) -> Bool,
+) {
+  require later.lines == after_withdrawal(earlier.lines, payer, is_chosen)
+    and later.keeps_records_of(earlier)
+  require shares
+    == chosen(earlier.lines, line => line.is_open_from(payer) and is_chosen(line.share))
+  claim gives_up(earlier.lines, later.lines, shares) and later.leaves_others_of(earlier, payer)
+  claim every share in shares {
+    is_chosen(share)
+      and any line in earlier.lines { line.is_open_from(payer) and line.share == share }
+  }
+
+  claim total_of(later.lines) + shares.sum(share => share.amount) == total_of(earlier.lines)
+  claim every id: PaymentId {
+    traced_to(later.lines, id) + drawn_from(shares, id) == traced_to(earlier.lines, id)
+  }
+
+  lines.closing_lines(
+    earlier.lines,
+    :withdrawn,
+    line => line.is_open_from(payer) and is_chosen(line.share),
+    earlier.bounces,
+  )
+  lines.sources_of_the_chosen(
+    earlier.lines,
+    line => line.is_open_from(payer) and is_chosen(line.share),
+  )
+  lines.totals_are_bounded(later.lines, later.bounces)
+  prove every other: DefendantId { other == payer or repaid_by(shares, other) == 0 }
 }
 
 spec fn is_freed(share: Share, bounced: PaymentId?, payments: Map<Text, Payment>) -> Bool {
@@ -139,6 +203,74 @@ spec fn settles_some(
   }
 }
 
+proof fn settling_one(
+  orders: Docket,
+  earlier: [Line],
+  later: [Line],
+  payer: DefendantId,
+  payments: Map<Text, Payment>,
+  cases: CaseOrder,
+) {
+  require extends(after_taking(orders, earlier, payer, none, payments, cases), later, payer)
+  claim settles_some(orders, earlier, later, each => each == payer, cases)
+}
+
+proof fn taking_goes_by_ranks(
+  one: Docket,
+  other: Docket,
+  trail: [Line],
+  payer: DefendantId,
+  bounced: PaymentId?,
+  payments: Map<Text, Payment>,
+  cases: CaseOrder,
+) {
+  require one.ranks_like(other)
+  claim after_taking(one, trail, payer, bounced, payments, cases)
+    == after_taking(other, trail, payer, bounced, payments, cases)
+
+  docket.ranked_alike(
+    one,
+    other,
+    after_withdrawal(trail, payer, share => is_freed(share, bounced, payments)),
+    cases,
+  )
+}
+
+proof fn bounces_spare_the_first(
+  orders: Docket,
+  earlier: [Line],
+  later: [Line],
+  payer: DefendantId,
+  id: PaymentId,
+  payments: Map<Text, Payment>,
+  cases: CaseOrder,
+) {
+  require extends(
+    after_taking(orders, after_bounce(earlier, id), payer, id, payments, cases),
+    later,
+    payer,
+  )
+  claim every at, line in earlier {
+    if line.status == :open
+        and is_recorded_before(line.share.payment, id, payments)
+        and orders.is_first_in_line(line.share, cases) {
+      later.get(at) == line
+    }
+  }
+}
+
+proof fn compacting(orders: Docket, earlier: Trust, later: Trust, payments: Map<Text, Payment>) {
+  require are_in_step(orders, earlier, payments) and later.keeps_records_of(earlier)
+  require every line in later.lines { earlier.lines.has(line) }
+  require moves_no_money(earlier.lines, later.lines, later.bounces)
+  require every payee: Payee {
+    held_for(later.lines, payee) == held_for(earlier.lines, payee)
+  }
+
+  claim are_in_step(orders, later, payments)
+  claim every payer: DefendantId { later.is_settled(payer) == earlier.is_settled(payer) }
+}
+
 spec fn is_recorded_before(
   first: PaymentId,
   second: PaymentId,
@@ -147,6 +279,19 @@ spec fn is_recorded_before(
   payments.position(id_key(Str(first))) is some(one)
     and payments.position(id_key(Str(second))) is some(other)
     and one < other
+}
+
+spec fn is_divisible(
+  share: Share,
+  payer: DefendantId,
+  orders: Docket,
+  account: Trust,
+  payments: Map<Text, Payment>,
+) -> Bool {
+  share.payer == payer
+    and has_source(share, payments)
+    and not account.bounces.has(share.payment)
+    and orders.has_defendant(payer)
 }
 
 spec fn is_part(part: Payment, payments: Map<Text, Payment>) -> Bool {

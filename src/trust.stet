@@ -5,6 +5,7 @@ import time
 import ./lines {
   Line, after_bounce, after_void, after_withdrawal, carried_by, chosen, gives_up, held_for,
   keeps_payments, mailed_to, moves_no_money, restamp, short_by, total_of, traced, traced_to,
+  withdrawn_in,
 }
 import ./money { Amount, Balance, Usd, max_usd }
 import ./records { Check, DefendantId, Name, Payee, Payment, PaymentId, Share }
@@ -31,43 +32,15 @@ pub type Trust {
   withdrawn_count: Size = 0,
 }
   claim total_of(@lines) <= max_usd
-  claim @withdrawn_count == @lines.count(line => line.status == :withdrawn)
+  claim @withdrawn_count == withdrawn_in(@lines)
 
   // A check run sees all that's held, and nothing that has been mailed.
-  claim every payee: Payee { held_for(@lines, payee) == amount_in(@held, payee) }
-  claim every payee: Payee {
-    every at in positions_in(@held, payee) { at < @lines.size }
-  }
-  claim every at, line in @lines {
-    if line.status == :open and line.share.payee is some(payee) {
-      positions_in(@held, payee).has(at)
-    }
-  }
+  claim are_held(@held, @lines)
 
   // A bounce or a void finds every line that it has to change.
-  claim every payer: DefendantId {
-    every at in listed_in(@by_payer, payer) { at < @lines.size }
-  }
-  claim every at, line in @lines {
-    if line.status == :open { listed_in(@by_payer, line.share.payer).has(at) }
-  }
-  claim every payer: DefendantId {
-    every at in listed_in(@unapplied, payer) { at < @lines.size }
-  }
-  claim every at, line in @lines {
-    if line.status == :open and line.share.loss is none {
-      listed_in(@unapplied, line.share.payer).has(at)
-    }
-  }
-  claim @by_check.size == @checks.size
-  claim every positions in @by_check {
-    every at in positions { at < @lines.size }
-  }
-  claim every at, line in @lines {
-    if line.status is :mailed(number) {
-      1 <= number <= @by_check.size and @by_check[number - 1].has(at)
-    }
-  }
+  claim are_listed(@by_payer, @lines, _ => true)
+  claim are_listed(@unapplied, @lines, share => share.loss is none)
+  claim @by_check.size == @checks.size and are_carried(@by_check, @lines)
 
   // A payer is short by what was mailed from their bounced payments, less their repayments.
   claim every payer: DefendantId {
@@ -245,6 +218,11 @@ pub fn Trust.bounce(edit self, payment: Payment, date: time.Date) -> List<Share>
   mailed = payment.amount - shares.sum(share => share.amount)
   prove (@shortfalls.get(payment.payer) else 0) + mailed
     == short_by(@lines, @bounces, payment.payer)
+  prove every payer: DefendantId {
+    short_by(@lines, @bounces, payer)
+      == (@shortfalls.get(payer) else 0) + (if payer == payment.payer { mailed } else { 0 })
+  }
+
   @shortfalls.get_or_insert(payment.payer, 0) += mailed
   shares
 }
@@ -260,7 +238,7 @@ pub fn Trust.withdraw(
   claim @lines == after_withdrawal(old @lines, payer, is_chosen) and @keeps_records_of(old self)
   claim result == chosen(old @lines, line => line.is_open_from(payer) and is_chosen(line.share))
 
-  @by_payer.get_or_insert(payer, []).retain(at => @lines[at].status == :open)
+  keep_open(edit @by_payer, payer, @lines)
   @withdraw_among(@by_payer[payer], payer, is_chosen)
 }
 
@@ -271,8 +249,26 @@ pub fn Trust.withdraw_unapplied(edit self, payer: DefendantId) -> List<Share> {
     and @keeps_records_of(old self)
   claim result == chosen(old @lines, line => line.is_open_from(payer) and line.share.loss is none)
 
-  @unapplied.get_or_insert(payer, []).retain(at => @lines[at].status == :open)
+  keep_open(edit @unapplied, payer, @lines)
   @withdraw_among(@unapplied[payer], payer, share => share.loss is none)
+}
+
+// Drops the lines that are no longer open from a payer's list, so that no later search visits them.
+fn keep_open(edit by_payer: Map<DefendantId, List<Size>>, payer: DefendantId, trail: [Line]) {
+  proved require every at in listed_in(by_payer, payer) { at < trail.size }
+  claim never panics
+  claim by_payer.has(payer)
+  claim every each: DefendantId {
+    every at in listed_in(by_payer, each) { listed_in(old by_payer, each).has(at) }
+  }
+
+  claim every each: DefendantId {
+    every at in listed_in(old by_payer, each) {
+      trail.get(at)?.status != :open or listed_in(by_payer, each).has(at)
+    }
+  }
+
+  by_payer.get_or_insert(payer, []).retain(at => trail[at].status == :open)
 }
 
 fn Trust.withdraw_among(
@@ -310,6 +306,10 @@ fn Trust.withdraw_among(
   }
 
   release(edit @held, edit @shortfalls, shares)
+  proof lines.counting_withdrawals(
+    old @lines,
+    line => line.is_open_from(payer) and is_chosen(line.share),
+  )
   @withdrawn_count += shares.size
   shares
 }
@@ -319,24 +319,74 @@ fn Trust.withdraw_among(
 pub fn Trust.compact(edit self) {
   claim never panics
   claim @is_compact() and @keeps_records_of(old self)
-  claim @lines == old @lines or @lines == traced(old @lines)
+  claim traced(@lines) == traced(old @lines)
+  claim every line in @lines { (old @lines).has(line) }
+  claim every line in old @lines { line.status == :withdrawn or @lines.has(line) }
+  claim moves_no_money(old @lines, @lines, @bounces)
+  claim every payee: Payee { held_for(@lines, payee) == held_for(old @lines, payee) }
 
   if @withdrawn_count - @checks.size <= @lines.size - @withdrawn_count { return }
 
+  proof lines.forgetting_lines(@lines, @bounces)
   @lines.retain(line => line.status != :withdrawn)
+  prove @lines == traced(old @lines)
   @withdrawn_count = 0
-  @held = Map()
-  @by_payer = Map()
-  @unapplied = Map()
-  @by_check = List.filled(@checks.size, [])
-  for at, line in @lines {
-    share = line.share
-    if line.status is :mailed(number) { @by_check[number - 1].push(at) }
-    if line.status != :open { continue }
-    if share.payee is some(payee) { hold(edit @held, payee, share.amount, [at]) }
-    @by_payer.get_or_insert(share.payer, []).push(at)
-    if share.loss is none { @unapplied.get_or_insert(share.payer, []).push(at) }
+  @held = holdings_in(@lines)
+  @by_payer = open_by_payer(@lines, _ => true)
+  @unapplied = open_by_payer(@lines, share => share.loss is none)
+  @by_check = mailed_by_check(@lines, @checks.size)
+}
+
+fn holdings_in(trail: [Line]) -> Map<Payee, Holding> {
+  proved require total_of(trail) <= max_usd
+  claim never panics
+  claim are_held(result, trail)
+
+  var held = Map<Payee, Holding>()
+  for at, line in trail {
+    invariant are_held(held, trail[..at])
+
+    if line.status == :open and line.share.payee is some(payee) {
+      prove held_for(trail[..at + 1], payee) <= total_of(trail[..at + 1]) <= max_usd
+      hold(edit held, payee, line.share.amount, [at])
+    }
   }
+
+  held
+}
+
+fn open_by_payer(trail: [Line], is_chosen: pure fn(Share) -> Bool) -> Map<DefendantId, List<Size>> {
+  claim never panics
+  claim are_listed(result, trail, is_chosen)
+
+  var by_payer = Map<DefendantId, List<Size>>()
+  for at, line in trail {
+    invariant are_listed(by_payer, trail[..at], is_chosen)
+
+    if line.status == :open and is_chosen(line.share) {
+      by_payer.get_or_insert(line.share.payer, []).push(at)
+    }
+  }
+
+  by_payer
+}
+
+fn mailed_by_check(trail: [Line], check_count: Size) -> List<List<Size>> {
+  proved require every line in trail {
+    if line.status is :mailed(number) { 1 <= number <= check_count }
+  }
+
+  claim never panics
+  claim result.size == check_count and are_carried(result, trail)
+
+  var by_check = List.filled(check_count, List<Size>())
+  for at, line in trail {
+    invariant by_check.size == check_count and are_carried(by_check, trail[..at])
+
+    if line.status is :mailed(number) { by_check[number - 1].push(at) }
+  }
+
+  by_check
 }
 
 // Holds a check's lines again. Those of a bounced payment are marked as bounced instead, and their
@@ -368,9 +418,16 @@ pub fn Trust.void(edit self, number: Int, date: time.Date) -> List<Share> {
   reopened = restamp(edit @lines, candidates, :open, line => line.status == :mailed(number))
   prove @lines == later
   relist(edit @by_payer, @lines, reopened)
-  relist(edit @unapplied, @lines, reopened.filter(at => @lines[at].share.loss is none))
+  refunds = reopened.filter(at => @lines[at].share.loss is none)
+  prove every at, line in @lines {
+    refunds.has(at) == (reopened.has(at) and line.share.loss is none)
+  }
+
+  relist(edit @unapplied, @lines, refunds)
+  prove every at in refunds { listed_in(@unapplied, @lines[at].share.payer).has(at) }
 
   check = @checks[number - 1]
+  prove shares.sum(share => share.amount) <= check.amount
   hold(edit @held, check.payee, check.amount - shares.sum(share => share.amount), reopened)
   @voided[number] = date
   shares
@@ -537,7 +594,14 @@ pub fn Trust.issue_checks(edit self, date: time.Date, payouts: [Payout]) -> List
     if line.status == :open and line.share.payee is some(payee) { held_for(@lines, payee) > 0 }
   }
 
+  spec before = @held
   @held.retain((_, holding) => holding.amount > 0)
+  prove every payee: Payee { amount_in(@held, payee) == amount_in(before, payee) }
+  prove every payee: Payee {
+    positions_in(@held, payee)
+      == (if amount_in(before, payee) > 0 { positions_in(before, payee) } else { [] })
+  }
+
   checks
 }
 

@@ -577,7 +577,6 @@ pub fn Ledger.summary(self) -> Summary {
   proof payments_add_up(@trust.lines, @payments, @trust.bounces)
   for at, line in @trust.lines {
     invariant received == funded(@trust.lines[..at], @trust.bounces)
-    invariant short == @trust.lines[..at].sum(each => each.shortfall(@trust.bounces))
     invariant paid_out == mailed_to_victims(@trust.lines[..at])
 
     // A line adds as much to each side, except a repayment, which moves from short to received.

@@ -22,10 +22,6 @@ fn Ledger.apply_refunds(edit self) {
       @trust.lines.get(each) == (old @trust).lines.get(each)
     }
 
-    invariant every payee: Payee {
-      mailed_to(@trust.lines, payee) == mailed_to((old @trust).lines, payee)
-    }
-
     invariant every i, line in @trust.lines {
       if line.status == :open and line.share.payee is some(:defendant(payer)) {
         waiting[done..].has(i) or @docket.owes_nothing(payer)

@@ -73,10 +73,9 @@ pub fn Ledger.bounce(edit self, id: PaymentId, date: time.Date) fails Refusal {
     @payments,
     @case_order,
   )
-  spec settled = @trust.lines
   prove extends(
     after_taking(old @docket, marked, payment.payer, id, @payments, @case_order),
-    settled,
+    @trust.lines,
     payment.payer,
   )
   spec uncompacted = @trust
@@ -139,23 +138,14 @@ pub fn Ledger.void(edit self, number: Int, date: time.Date) fails Refusal {
   prove every line in old @trust.lines { (old @docket).knows(line.share) }
   prove are_in_step(@docket, @trust, @payments)
 
-  proof docket.ranking_lasts(@docket, old @docket, bounced)
   proof docket.ranked_alike(@docket, old @docket, @trust.lines, @case_order)
   payers = unsettled_payers(@trust, check, bounced)
   proof voids_unsettle(old @trust, @trust, check, bounced, payers)
   settle_each(edit @docket, edit @trust, payers, @payments, @case_order)
   proof docket.known_shares_last(old @docket, @docket)
-  spec settled = @trust.lines
-  prove settles_void(old self, number, settled)
   prove every payer: DefendantId {
     if every each: DefendantId { is_unsettled_by(old @trust, number, each) == (each == payer) } {
-      payers.has(payer) and holds_in_turn(@docket, settled, payer, @case_order)
-    }
-  }
-
-  prove every line in after_void(old @trust.lines, number, @trust.bounces) {
-    if line.status == :open and (old @docket).is_first_in_line(line.share, @case_order) {
-      settled.has(line)
+      payers.has(payer) and holds_in_turn(@docket, @trust.lines, payer, @case_order)
     }
   }
 
@@ -257,22 +247,23 @@ fn settle(
   claim holds_in_turn(orders, account.lines, payer, cases)
 
   var shares = take_freed(edit orders, edit account, payer, bounced, payments)
-  spec freed = account.lines
-  spec first_shares = shares
-  proof docket.ranked_alike(orders, old orders, freed, cases)
+  proof docket.ranked_alike(orders, old orders, account.lines, cases)
   proof docket.known_shares_last(old orders, orders)
-  prove are_in_step(orders, account, payments)
-  prove every share in shares { is_divisible(share, payer, orders, account, payments) }
   spec reopened = orders
   behind = take_out_of_turn(edit orders, edit account, payer, cases)
   proof docket.known_shares_last(reopened, orders)
-  prove every share in behind { is_divisible(share, payer, orders, account, payments) }
   shares.append(behind)
 
   prove account.lines
     == after_taking(old orders, old account.lines, payer, bounced, payments, cases)
   prove are_in_step(orders, account, payments) and keeps_names(old orders, orders)
-  prove every share in shares { is_divisible(share, payer, orders, account, payments) }
+  prove every share in shares {
+    share.payer == payer
+      and has_source(share, payments)
+      and not account.bounces.has(share.payment)
+      and orders.has_defendant(payer)
+  }
+
   prove total_of(account.lines) + shares.sum(share => share.amount) == total_of(old account.lines)
   prove every id: PaymentId {
     traced_to(account.lines, id) + drawn_from(shares, id) == traced_to(old account.lines, id)

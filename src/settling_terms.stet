@@ -203,6 +203,7 @@ spec fn settles_some(
   }
 }
 
+// Settling at a void spares each line that's first in line.
 proof fn settling_one(
   orders: Docket,
   earlier: [Line],
@@ -259,6 +260,7 @@ proof fn bounces_spare_the_first(
   }
 }
 
+// Forgetting withdrawn lines keeps what a Ledger claims of its trust.
 proof fn compacting(orders: Docket, earlier: Trust, later: Trust, payments: Map<Text, Payment>) {
   require are_in_step(orders, earlier, payments) and later.keeps_records_of(earlier)
   require every line in later.lines { earlier.lines.has(line) }
@@ -279,19 +281,6 @@ spec fn is_recorded_before(
   payments.position(id_key(Str(first))) is some(one)
     and payments.position(id_key(Str(second))) is some(other)
     and one < other
-}
-
-spec fn is_divisible(
-  share: Share,
-  payer: DefendantId,
-  orders: Docket,
-  account: Trust,
-  payments: Map<Text, Payment>,
-) -> Bool {
-  share.payer == payer
-    and has_source(share, payments)
-    and not account.bounces.has(share.payment)
-    and orders.has_defendant(payer)
 }
 
 spec fn is_part(part: Payment, payments: Map<Text, Payment>) -> Bool {

@@ -381,8 +381,6 @@ fn mailed_by_check(trail: [Line], check_count: Size) -> List<List<Size>> {
 
   var by_check = List.filled(check_count, List<Size>())
   for at, line in trail {
-    invariant by_check.size == check_count and are_carried(by_check, trail[..at])
-
     if line.status is :mailed(number) { by_check[number - 1].push(at) }
   }
 

@@ -16,8 +16,8 @@ pub spec fn Trust.leaves_others_of(self, earlier: Trust, payer: DefendantId) -> 
   }
 }
 
-// It keeps no more withdrawn lines than the rows of the trail and the checks, so its size goes by
-// theirs, and not by how often money was divided again.
+// It keeps no more withdrawn lines than the rows of the trail and the checks, however often money
+// was divided again.
 pub spec fn Trust.is_compact(self) -> Bool {
   withdrawn = withdrawn_in(@lines)
   withdrawn <= (@lines.size - withdrawn) + @checks.size

@@ -271,7 +271,7 @@ fn Docket.pay_debts(edit self, payment: Payment, cases: CaseOrder) -> List<Share
 
   payer = payment.payer
   losses = @debtors[payer].liabilities.keys()
-  debts = losses.map(loss => @debt(payer, loss, cases))
+  debts = @debts(payer, cases)
   amounts = allocation.allocate(payment.amount, debts)
 
   var shares = List<Share>()
@@ -318,11 +318,15 @@ fn Docket.pay_debts(edit self, payment: Payment, cases: CaseOrder) -> List<Share
   shares
 }
 
-fn Docket.debt(self, payer: DefendantId, id: LossId, cases: CaseOrder) -> Debt {
-  proved require @liability(payer, id) is not none
-  claim result.owed == @owes(payer, id) and result.rank == @rank(payer, id, cases)
+// Lists a payer's debts, in the order of their liabilities.
+fn Docket.debts(self, payer: DefendantId, cases: CaseOrder) -> List<Debt> {
+  proved require @has_defendant(payer)
+  claim result.size == @debtors[payer].liabilities.size
+  claim every i, id in @debtors[payer].liabilities.keys() {
+    result[i].owed == @owes(payer, id) and result[i].rank == @rank(payer, id, cases)
+  }
 
-  debt_of(@debtors[payer].liabilities[id], @losses[id], cases)
+  @debtors[payer].liabilities.map((id, liability) => debt_of(liability, @losses[id], cases))
 }
 
 fn debt_of(liability: Liability, loss: LossAccount, cases: CaseOrder) -> Debt {

@@ -1,10 +1,10 @@
 # Notes
 
 ## Open questions
-- **What should happen when a court lowers a loss below what's already collected on it?** That `amend`
-  is refused, whether the money is mailed or still held. An amendment moves no money, so the victim
-  would have more than their loss, against rule 1. Amending the loss to just what's collected stops any
-  more from going to it. Nothing records that a victim owes money back, or frees what's held for them.
+- **Should a void that settles several payers go round again?** It settles each once, in order, and
+  rule 15 holds as each is settled. But a later payer's money can leave a joint loss, which an earlier
+  one then owes again, so what that one has held for an insurer is still mailed. That's left as it is,
+  since the ticket settles "the same payers, at the same times".
 
 ## Rules that must always hold
 Void checks and `bounced` lines count for nothing in these.
@@ -67,7 +67,7 @@ Void checks and `bounced` lines count for nothing in these.
   victim, its rank and its place in the reports. Nobody is settled, so money that's already divided
   stays where it is, even if it's held for an insurer and an individual is now owed more.
 - An `amend` names its loss exactly as it was recorded. It's refused if the amount is less than the
-  `collected` that `losses` gives at that line, and accepted if it's equal.
+  `collected` that `losses` gives at that line, and accepted if it's equal. One to 0.00 is refused too.
 - An order with no limit is for the whole loss as amended. One with its own limit keeps it, even if it
   was equal to the loss.
 - Entries take effect in the order that they're recorded. The dates on payments, check runs, bounces

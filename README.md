@@ -2,8 +2,9 @@
 
 A library that divides defendants' payments among their victims, and a small command that drives it.
 It follows the court's priorities across a payer's cases, reduces a joint loss for every codefendant,
-holds amounts too small to mail, returns overpayments and follows bounced payments, void checks and
-amended losses. NOTES.md gives the priorities, and the other choices that a court should confirm.
+holds amounts too small to mail, returns overpayments and follows bounced payments, void checks,
+amended losses and new names. NOTES.md gives the priorities, and the other choices that a court should
+confirm.
 
 ## The command
 
@@ -88,6 +89,11 @@ Until that run, the reports still show the refund.
 Either is a bad entry if its payment or check doesn't exist yet, or has already bounced or been
 voided. The id or the number stays taken.
 
+**A check run doesn't wait for a payment to clear.** It mails shares and refunds from every payment
+that's recorded, so if one then bounces, the court's account is short by all that was mailed. To be
+safe, record a payment only once it has cleared. Before you close a case, check `short` in
+`obligations` as well as `remaining`.
+
 **A bounce** leaves the payment's held lines and repayments in `trail`, as `bounced`. They count for
 nothing, so those debts reopen, for codefendants too. Its mailed lines still count, since the payee
 keeps the money, and the payer is *short* by their sum. The payer is then settled. A bounce doesn't
@@ -143,6 +149,8 @@ isn't renamed. It's a bad entry if the id is unknown, or if a new victim couldn'
 ### What can't be recorded
 
 - An order's own limit can't be changed.
+- A loss can't be amended to less than what's collected on it, mailed or held.
+- A loss can't be amended to 0.00, even if nothing is collected on it.
 - A bounce or a void can't be undone.
 - A void check that's cashed after all can't be recorded.
 
@@ -164,9 +172,9 @@ for older checks, compare it with what you really mailed before you append it.
 
 **An edit that changes no confirmed check still goes unnoticed,** since the command saves nothing. It
 may change what's held, who is credited with a payment, or a check that you haven't confirmed yet.
-Deleting a `bounce`, a `void` or an `amend` is such an edit, until a later check that depends on it is
-confirmed. Deleting a `confirm` line isn't noticed either, except that `unconfirmed` lists its check
-again.
+Deleting a `bounce`, a `void`, an `amend` or a `rename` is such an edit, until a later check that
+depends on it is confirmed. Deleting a `confirm` line isn't noticed either, except that `unconfirmed`
+lists its check again.
 
 ## The library
 
@@ -215,15 +223,16 @@ These hold for every ledger, from the records that the library takes to those th
 leave out void checks and `bounced` lines, unless a rule says otherwise.
 
 - **Records.** Each person, case, loss and order is recorded as it's given. Its terms never change,
-  except that a loss's amount can be amended. A record or a payment is refused just when it's a repeat,
-  names something unknown or would take all the payments, bounced or not, past 64 bits of cents. A
-  refusal changes nothing.
+  except that a loss can be amended and a person renamed. A record or a payment is refused just when
+  it's a repeat, names something unknown or would take all the payments, bounced or not, past 64 bits
+  of cents. A refusal changes nothing.
 - **Losses and limits.** No loss is overpaid. What's mailed to a victim and held for them is never more
   than their losses, as last amended. No defendant pays more toward a loss than their limit, or
   anything without an order. An order with no limit is for the whole loss as amended.
 - **Every cent.** Each payment's lines in `trail`, `bounced` ones included, add up to it exactly. Each
-  line is a repayment, or is for its loss's victim or the payer, under their recorded name. In
-  `summary`, `received` plus `short` equals `paid_out` plus `returned` plus `held`.
+  line is a repayment, or is for its loss's victim or the payer. It has the name on its check, or else
+  their latest name. In `summary`, `received` plus `short` equals `paid_out` plus `returned` plus
+  `held`.
 - **Turns.** Money reaches a debt only if the payer is left owing nothing that comes before it. That
   goes by the kind of victim, then the case's date (unless the policy in force is `together`), then the
   judge's priority. Money becomes a refund only if the payer is left owing nothing. This holds for new
@@ -235,15 +244,25 @@ leave out void checks and `bounced` lines, unless a rule says otherwise.
 - **Holding.** A check run leaves money held just when it's under the minimum and is for a victim whom
   someone still owes. It mails all the rest.
 - **Checks.** They're numbered from 1, with no number skipped or used twice. A check has its run's date
-  and never changes. A run returns just the checks that it issued.
+  and its payee's name at that run, and never changes. A run returns just the checks that it issued.
 - **Waiting refunds.** Under `mail`, a check run only mails what's held. Under `apply`, it mails no
   refund to someone who still owes, and the only lines that it takes out of the trail are unmailed
   refunds to payers who owed money.
 - **Bounces and voids.** Each is accepted just when its payment or check exists and hasn't already
-  bounced or been voided. It changes only the lines that "Bounced payments and void checks" describes,
-  and adds lines only for the payers whom it settles. No check run mails money from a payment that has
-  bounced, or a refund to someone who is short. A new payment first repays all that it can of what its
-  payer is short, and nobody repays more than that.
+  bounced or been voided. It changes only its own lines and those of the payers whom it settles, and
+  adds lines only for them. No check run mails money from a payment that has bounced, or a refund to
+  someone who is short. A new payment first repays all that it can of what its payer is short, and
+  nobody repays more than that.
+- **Settling** takes just the three kinds of line that are listed above, and leaves none of that
+  payer's held money out of turn. That's so at the end of a bounce, and of a void that settles one
+  payer. If a void settles several, it's so as each is settled. Where the court puts none of a payer's
+  other orders before a debt, a void takes nothing that's held for it, and a bounce nothing that's
+  from an earlier payment.
+- **Old lines are forgotten.** After a bounce or a void, the ledger keeps no more lines that were taken
+  out of the trail than the trail has rows and there are checks. Time and bytes aren't proved.
+- **Renames.** One is accepted just when its victim or defendant is recorded. It changes that name and
+  nobody else's, no line's money and no check. `checks`, `unconfirmed` and `summary` return the same
+  just after it as just before.
 - **Amendments.** One is accepted just when its loss is recorded and the new amount is at least what's
   collected on it. It changes that amount and nothing else: no other loss, no limit that the court
   gave, and not the loss's victim, rank or place in `losses`. `trail`, `checks`, `held` and `summary`
@@ -255,8 +274,8 @@ leave out void checks and `bounced` lines, unless a rule says otherwise.
   - `checks` has every check once. Each is the sum of the lines of `trail` that name it, except a void
     check, which no line names.
   - `held` has one row for each payee with money held, which gives its sum.
-  - `obligations` has one row for each order, with its case, its victim, its limit, what's paid and
-    what remains.
+  - `obligations` has one row for each order, with its case, its victim, its limit, what's paid,
+    what remains and what its defendant is short.
   - `losses` gives what's collected on each loss, and `summary` gives the totals.
   - `bounces` has one row for each bounce, in order, with what's mailed of that payment and how much of
     that is still short.
@@ -287,22 +306,32 @@ These are tested by examples, against a slow model that checks every cell of eve
 - Which payee gets which number within one check run, and the order of the rows in `held`,
   `obligations` and `losses`.
 - That the `short` column of `bounces` adds up to the one in `summary`.
-- That a journal with no amendment gives the same reports as it did before there were amendments.
+- That a journal with no bounce, void or rename gives the same reports as in earlier versions, but for
+  the `short` column of `obligations`.
+- That a void settles each of its payers just once.
+- The time that bounces and voids take for a payer with 10,000 victims (test/large_settling.sh).
 - Which reason a refusal gives, and the earlier spelling, the check or the amount that it names.
 - That another project can add the library and use it (test/library.sh).
 
 ### Checked at run time
 
 An amount is positive, a minimum isn't negative, a priority is at least 1, a date is real, a name or an
-id can be read and a policy sets something. In a journal, a bad value is a bad entry. **In the library
-it's a panic, and not a `Refusal`,** as when you amend a loss to 0.00. So check a value from outside
-first, as in `Amount.of(typed)`.
+id can be read, a policy sets something and a rename names one person. In a journal, a bad value is a
+bad entry. **In the library it's a panic, and not a `Refusal`,** as when you amend a loss to 0.00. So
+check a value from outside first, as in `Amount.of(typed)`.
 
 ### Time and memory
 
-A journal of 50,000 cases and 1.2 million payments takes about 8 seconds and up to 1.3 GB, with or
-without 12,000 bounces, 3,000 voids and 180,000 amendments. Each check run looks at every payee with
-money held, so 2,500 runs over 50,000 of them take up to 30 seconds. Each settling divides all of that
-payer's repayments and held lines again. One payer with 100,000 payments and 1,000 bounces takes about
-a second if little is held. One with 240 payments held for 10,000 victims, and 20 bounces, takes 14
-seconds and 4.8 GB.
+A journal of 50,000 cases and 1.2 million payments takes about 5 seconds and under 1 GB, with or without
+12,000 bounces, 3,000 voids and 180,000 amendments. Each check run looks at every payee with money held,
+so 2,500 runs over 50,000 of them take up to 30 seconds.
+
+Settling looks at each of the payer's orders, and each payment that it divides again costs as much as a
+new one. For a payer with 10,000 victims:
+
+| Journal | Time | Memory |
+|-|-|-|
+| 24 payments held, one bounce and 500 voids | 0.4 s | 0.1 GB |
+| One bounce, and all 10,000 checks voided | 2 s | 0.03 GB |
+| 240 payments held, of which 20 bounce at once | 2 s | 0.5 GB, or 0.7 for `trail` |
+| 240 payments held, and then the first 10 bounce, so that all the rest are divided 10 times | 13 s | 2.1 GB |

@@ -254,10 +254,9 @@ leave out void checks and `bounced` lines, unless a rule says otherwise.
   someone who is short. A new payment first repays all that it can of what its payer is short, and
   nobody repays more than that.
 - **Settling** takes just the three kinds of line that are listed above, and leaves none of that
-  payer's held money out of turn. That's so at the end of a bounce, and of a void that settles one
-  payer. If a void settles several, it's so as each is settled. Where the court puts none of a payer's
-  other orders before a debt, a void takes nothing that's held for it, and a bounce nothing that's
-  from an earlier payment.
+  payer's held money out of turn. That money is still in turn at the end of a bounce, and of a void
+  that settles one payer. Where the court puts none of a payer's other orders before a debt, a void
+  takes nothing that's held for it, and a bounce nothing that's from an earlier payment.
 - **Old lines are forgotten.** After a bounce or a void, the ledger keeps no more lines that were taken
   out of the trail than the trail has rows and there are checks. Time and bytes aren't proved.
 - **Renames.** One is accepted just when its victim or defendant is recorded. It changes that name and

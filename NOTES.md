@@ -1,11 +1,5 @@
 # Notes
 
-## Open questions
-- **Should a void that settles several payers go round again?** It settles each once, in order, and
-  rule 15 holds as each is settled. But a later payer's money can leave a joint loss, which an earlier
-  one then owes again, so what that one has held for an insurer is still mailed. That's left as it is,
-  since the ticket settles "the same payers, at the same times".
-
 ## Rules that must always hold
 Void checks and `bounced` lines count for nothing in these.
 

@@ -118,6 +118,10 @@ short. So a run still mails what a payer who is short has held from before the b
 bounced payment become `bounced`, and no longer make their payer short. Those payers are then settled,
 in the lines' order, and so is the payee of a refund who is short. The check can still be confirmed.
 
+**A void settles each of its payers once, and doesn't go round again.** Settling a later payer can
+reopen a joint loss for an earlier one. What the earlier one has held for an insurer may then still be
+mailed, though they owe an individual again.
+
 ### Amended losses
 
     {"type":"amend","loss":"deductible","amount":650.00}

@@ -217,7 +217,7 @@ pub fn Docket.add_order(edit self, order: Order) {
 
 // Credits a payment to the payer's losses, and returns where it went. A last share returns what
 // they didn't owe.
-pub fn Docket.apply(edit self, payment: Payment, cases: CaseOrder) -> List<Share> {
+pub fn Docket.credit_payment(edit self, payment: Payment, cases: CaseOrder) -> List<Share> {
   proved require @has_defendant(payment.payer)
   claim result.sum(share => share.amount) == payment.amount
   claim every payee: Payee { @name_of(payee) == (old self).name_of(payee) }

@@ -65,7 +65,7 @@ test "a record can only name what's already recorded" {
 }
 
 fn Docket.pay(edit self, payer: DefendantId, amount: Amount) -> Text {
-  shares = @apply(Payment { id: "R", date: today, payer, amount }, :oldest_first)
+  shares = @credit_payment(Payment { id: "R", date: today, payer, amount }, :oldest_first)
   shares.map(share => "{share.loss else "refund"} {share.amount}").join(", ")
 }
 

@@ -299,7 +299,7 @@ pub proof fn nothing_is_pro_rata(
   shares: [Share],
   cases: CaseOrder,
 ) {
-  require every share in shares { share.loss is none }
+  require every share in shares { share.kind() == :repayment and docket.is_addressed(share) }
   claim docket.is_pro_rata(payer, shares, cases)
 
   prove every a: LossId {
@@ -322,15 +322,15 @@ proof fn ties_follow_ranks(docket: Docket, payer: DefendantId, shares: [Share], 
   }
 }
 
-// A share goes to the victim of its loss, or else back to its payer.
-pub spec fn Docket.has_right_payee(self, share: Share) -> Bool {
-  id = share.loss else return share.payee is some(:defendant(payee)) and payee == share.payer
-  @losses.get(id) is some(loss) and share.payee is some(:victim(payee)) and payee == loss.victim.id
-}
-
-// The same, but it may also be a repayment, which has no loss and no payee.
+// Restitution goes to the victim of its loss, a refund to its payer and a repayment to nobody.
 pub spec fn Docket.is_addressed(self, share: Share) -> Bool {
-  if share.payee is none { share.loss is none } else { @has_right_payee(share) }
+  match share.kind() {
+    :restitution => share.loss is some(id)
+      and @losses.get(id) is some(loss)
+      and share.payee == :victim(loss.victim.id)
+    :refund => share.loss is none and share.payee == :defendant(share.payer)
+    :repayment => share.loss is none and share.payee is none
+  }
 }
 
 // The share has the right payee, and its payer is recorded.
@@ -345,7 +345,10 @@ pub proof fn known_shares_last(earlier: Docket, later: Docket) {
 }
 
 pub spec fn Docket.is_share_of(self, share: Share, payment: Payment) -> Bool {
-  share.payment == payment.id and share.payer == payment.payer and @has_right_payee(share)
+  share.payment == payment.id
+    and share.payer == payment.payer
+    and share.kind() != :repayment
+    and @is_addressed(share)
 }
 
 // The losses and the orders are the earlier ones, with just these shares credited.

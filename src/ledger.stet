@@ -203,7 +203,7 @@ pub fn Ledger.receive(edit self, payment: Payment) -> List<Share> fails Refusal 
 
   claim if succeeds {
     every share in result {
-      share.payee is none or @docket.is_in_turn(share, @case_order)
+      share.kind() == :repayment or @docket.is_in_turn(share, @case_order)
     }
   }
 
@@ -244,7 +244,10 @@ fn divide(
 
   claim orders.follows(old orders, result) and orders.keeps_terms_of(old orders)
   claim every payee: Payee { orders.name_of(payee) == (old orders).name_of(payee) }
-  claim every share in result { share.payee is none or orders.is_in_turn(share, cases) }
+  claim every share in result {
+    share.kind() == :repayment or orders.is_in_turn(share, cases)
+  }
+
   claim (old orders).is_pro_rata(payment.payer, result, cases)
   claim repays_first(result, payment, old account)
   claim if (old orders).agrees_with(old account.lines) { orders.agrees_with(account.lines) }
@@ -264,7 +267,9 @@ fn divide(
   }
 
   if repaid < payment.amount {
-    shares.append(orders.apply(Payment { ..payment, amount: payment.amount - repaid }, cases))
+    shares.append(
+      orders.credit_payment(Payment { ..payment, amount: payment.amount - repaid }, cases)
+    )
   } else {
     proof docket.nothing_is_pro_rata(orders, payment.payer, shares, cases)
   }
@@ -298,7 +303,7 @@ fn deposit_all(edit account: Trust, shares: [Share]) {
 spec fn repays_first(shares: [Share], payment: Payment, account: Trust) -> Bool {
   short = short_by(account.lines, account.bounces, payment.payer)
   repaid_by(shares, payment.payer) == min(payment.amount, short) and every at, share in shares {
-    if share.payee is none { at == 0 and short > 0 } else { short < payment.amount }
+    if share.kind() == :repayment { at == 0 and short > 0 } else { short < payment.amount }
   }
 }
 
@@ -589,11 +594,11 @@ pub fn Ledger.summary(self) -> Summary {
 
     amount = line.share.amount
     if @trust.bounces.has(line.share.payment) { short += amount } else { received += amount }
-    match (line.status, line.share.payee) {
-      (_, none) => short -= amount
+    match (line.status, line.share.kind()) {
+      (_, :repayment) => short -= amount
       (:open, _) => held += amount
-      (_, some(:victim(_))) => paid_out += amount
-      (_, some(:defendant(_))) => returned += amount
+      (_, :restitution) => paid_out += amount
+      (_, :refund) => returned += amount
     }
   }
 

@@ -72,7 +72,9 @@ pub spec fn mailed_from(lines: [Line], payment: PaymentId) -> Usd {
 
 pub spec fn repaid_in(lines: [Line], payer: DefendantId) -> Usd {
   lines.sum(
-    line => if line.status == :open and line.share.payee is none and line.share.payer == payer {
+    line => if line.status == :open
+        and line.share.kind() == :repayment
+        and line.share.payer == payer {
       line.share.amount
     } else {
       0
@@ -85,7 +87,7 @@ pub spec fn carried_by(lines: [Line], number: Int) -> Usd {
 }
 
 pub spec fn mailed_to_victims(lines: [Line]) -> Usd {
-  lines.sum(line => if line.status is :mailed(_) and line.share.payee is some(:victim(_)) {
+  lines.sum(line => if line.status is :mailed(_) and line.share.kind() == :restitution {
     line.share.amount
   } else {
     0
@@ -93,7 +95,7 @@ pub spec fn mailed_to_victims(lines: [Line]) -> Usd {
 }
 
 pub spec fn mailed_to_defendants(lines: [Line]) -> Usd {
-  lines.sum(line => if line.status is :mailed(_) and line.share.payee is some(:defendant(_)) {
+  lines.sum(line => if line.status is :mailed(_) and line.share.kind() == :refund {
     line.share.amount
   } else {
     0
@@ -104,7 +106,7 @@ pub spec fn mailed_to_defendants(lines: [Line]) -> Usd {
 // has bounced, and a repayment takes its amount away.
 pub spec fn Line.shortfall(self, bounces: Map<PaymentId, time.Date>) -> Usd {
   if @status is :mailed(_) and bounces.has(@share.payment) { return @share.amount }
-  if @status == :open and @share.payee is none { -@share.amount } else { 0 }
+  if @status == :open and @share.kind() == :repayment { -@share.amount } else { 0 }
 }
 
 pub spec fn short_by(lines: [Line], bounces: Map<PaymentId, time.Date>, payer: DefendantId) -> Usd {

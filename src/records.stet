@@ -73,14 +73,27 @@ pub fn Payee.id(self) -> Name {
   }
 }
 
-// The part of a payment that goes to one loss. With no loss, it's returned to the payer. With no
-// payee either, it repays what the payer is short.
+// The part of a payment that goes to one place. It's of one of the three kinds below.
 pub data Share {
   payment: PaymentId,
   payer: DefendantId,
   loss: LossId?,
   payee: Payee?,
   amount: Amount,
+}
+
+internal type ShareKind =
+  | restitution  // It's for a loss, and its payee is that loss's victim.
+  | refund       // It has no loss, and its payee is the payer, who didn't owe it.
+  | repayment    // It has no loss and no payee, and repays what the payer is short.
+
+// The claims use this too, so `Docket.is_addressed` holds each kind to the fields above.
+internal fn Share.kind(self) -> ShareKind {
+  match @payee {
+    some(:victim(_)) => :restitution
+    some(:defendant(_)) => :refund
+    none => :repayment
+  }
 }
 
 pub data Check { number: Int, date: time.Date, payee: Payee, name: Name, amount: Amount }

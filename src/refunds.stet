@@ -9,8 +9,8 @@ fn Ledger.apply_refunds(edit self) {
   }
 
   claim every line in @trust.lines {
-    if line.status == :open and line.share.payee is some(:defendant(payer)) {
-      @docket.owes_nothing(payer)
+    if line.status == :open and line.share.kind() == :refund {
+      @docket.owes_nothing(line.share.payer)
     }
   }
 
@@ -23,8 +23,8 @@ fn Ledger.apply_refunds(edit self) {
     }
 
     invariant every i, line in @trust.lines {
-      if line.status == :open and line.share.payee is some(:defendant(payer)) {
-        waiting[done..].has(i) or @docket.owes_nothing(payer)
+      if line.status == :open and line.share.kind() == :refund {
+        waiting[done..].has(i) or @docket.owes_nothing(line.share.payer)
       }
     }
 
@@ -34,7 +34,7 @@ fn Ledger.apply_refunds(edit self) {
 
 fn Ledger.apply_refund(edit self, at: Size) {
   proved require at < @trust.lines.size and @trust.lines[at].status == :open
-  proved require @trust.lines[at].share.payee is some(:defendant(_))
+  proved require @trust.lines[at].share.kind() == :refund
   claim never panics
   claim @trust.lines.size >= old @trust.lines.size and every i, was in old @trust.lines {
     @trust.lines[i] == (if i == at { Line { ..was, status: :withdrawn } } else { was })
@@ -94,8 +94,8 @@ spec fn Ledger.applies_only_refunds_of(self, earlier: Ledger) -> Bool {
         or (was.status == :open and line.status is :mailed(_))
         or (was.status == :open
           and line.status == :withdrawn
-          and was.share.payee is some(:defendant(payer))
-          and not earlier.docket.owes_nothing(payer)))
+          and was.share.kind() == :refund
+          and not earlier.docket.owes_nothing(was.share.payer)))
   }
 
   keeps_lines and every at, line in @trust.lines {

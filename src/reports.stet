@@ -85,13 +85,13 @@ fn write_trail(edit sheet: csv.Writer, books: Ledger) {
   ])
   books.visit_trail(line => {
     share = line.share
-    (purpose, payee) = if share.payee is some(paid) { describe(paid) } else { ("repayment", "") }
+    payee: Text = if share.payee is some(paid) { paid.id() } else { "" }
     loss = if share.loss is some(id) { "{id}" } else { "" }
     sheet.write_row([
       "{share.payment}",
       "{line.received_on}",
       "{share.payer}",
-      purpose,
+      share.kind().name,
       loss,
       payee,
       line.name else "",
@@ -104,7 +104,7 @@ fn write_trail(edit sheet: csv.Writer, books: Ledger) {
 fn check_column(line: TrailLine) -> Text {
   if line.mailed is some(mailing) { return "{mailing.check_number}" }
   if line.is_bounced { return "bounced" }
-  if line.share.payee is none { "" } else { "held" }
+  if line.share.kind() == :repayment { "" } else { "held" }
 }
 
 fn write_summary(edit sheet: csv.Writer, books: Ledger) {

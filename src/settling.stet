@@ -269,9 +269,11 @@ fn settle(
     traced_to(account.lines, id) + drawn_from(shares, id) == traced_to(old account.lines, id)
   }
 
-  prove every line in account.lines { not line.is_open_from(payer) or line.share.loss is not none }
+  prove every line in account.lines {
+    not line.is_open_from(payer) or line.share.kind() == :restitution
+  }
+
   prove every line in account.lines { not line.is_held_for(:defendant(payer)) }
-  prove every line in account.lines { not line.is_open_from(payer) or line.share.payee is not none }
   prove account.is_settled(payer) and account.leaves_others_of(old account, payer)
   divide_each(edit orders, edit account, payer, parts_by_payment(shares, payments), payments, cases)
 }
@@ -296,10 +298,10 @@ fn take_freed(
     cutoff = position_of(id, payments)
     account.withdraw(
       payer,
-      share => share.loss is none or is_after(share.payment, cutoff, payments),
+      share => share.kind() != :restitution or is_after(share.payment, cutoff, payments),
     )
   } else {
-    account.withdraw_unapplied(payer)
+    account.withdraw_repayments_and_refunds(payer)
   }
 
   proof withdrawing(
@@ -325,7 +327,9 @@ fn take_out_of_turn(
 ) -> List<Share> {
   proved require orders.agrees_with(account.lines)
   proved require every line in account.lines {
-    not line.is_open_from(payer) or line.share.loss is not none
+    if line.is_open_from(payer) {
+      line.share.kind() == :restitution and orders.is_addressed(line.share)
+    }
   }
 
   claim never panics
@@ -501,7 +505,7 @@ pub fn Ledger.bounces(self) -> List<BouncedPayment> {
     share = line.share
     if line.status is :mailed(_) and @trust.bounces.has(share.payment) {
       mailed_by_id.get_or_insert(share.payment, 0) += share.amount
-    } else if line.status == :open and share.payee is none {
+    } else if line.status == :open and share.kind() == :repayment {
       unspent_by_payer.get_or_insert(share.payer, 0) += share.amount
     }
   }

@@ -151,7 +151,8 @@ proof fn withdrawing(
 }
 
 spec fn is_freed(share: Share, bounced: PaymentId?, payments: Map<Text, Payment>) -> Bool {
-  share.loss is none or (bounced is some(id) and is_recorded_before(id, share.payment, payments))
+  share.kind() != :restitution
+    or (bounced is some(id) and is_recorded_before(id, share.payment, payments))
 }
 
 // These are the earlier lines, and then some open ones of this payer's.
@@ -163,7 +164,7 @@ spec fn extends(earlier: [Line], later: [Line], payer: DefendantId) -> Bool {
 // None of the payer's held money is out of turn.
 spec fn holds_in_turn(orders: Docket, trail: [Line], payer: DefendantId, cases: CaseOrder) -> Bool {
   every line in trail {
-    if line.is_open_from(payer) and line.share.payee is not none {
+    if line.is_open_from(payer) and line.share.kind() != :repayment {
       orders.is_in_turn(line.share, cases)
     }
   }
@@ -196,7 +197,7 @@ spec fn settles_some(
         and is_chosen(line.share.payer)
         and not orders.is_first_in_line(line.share, cases) {
       line == Line { ..earlier[at], status: :withdrawn }
-        or (line == earlier[at] and line.share.loss is not none)
+        or (line == earlier[at] and line.share.kind() == :restitution)
     } else {
       line == earlier[at]
     }
@@ -212,6 +213,7 @@ proof fn settling_one(
   payments: Map<Text, Payment>,
   cases: CaseOrder,
 ) {
+  require every line in earlier { orders.is_addressed(line.share) }
   require extends(after_taking(orders, earlier, payer, none, payments, cases), later, payer)
   claim settles_some(orders, earlier, later, each => each == payer, cases)
 }
@@ -246,6 +248,7 @@ proof fn bounces_spare_the_first(
   payments: Map<Text, Payment>,
   cases: CaseOrder,
 ) {
+  require every line in earlier { orders.is_addressed(line.share) }
   require extends(
     after_taking(orders, after_bounce(earlier, id), payer, id, payments, cases),
     later,

@@ -23,7 +23,11 @@ pub spec fn paid_by(shares: [Share], payer: DefendantId) -> Usd {
 }
 
 pub spec fn repaid_by(shares: [Share], payer: DefendantId) -> Usd {
-  shares.sum(share => if share.payer == payer and share.payee is none { share.amount } else { 0 })
+  shares.sum(share => if share.payer == payer and share.kind() == :repayment {
+    share.amount
+  } else {
+    0
+  })
 }
 
 // One payment's shares add nothing to what's drawn from another.

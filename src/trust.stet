@@ -27,7 +27,7 @@ pub type Trust {
   // The positions of each payer's open lines, and perhaps of some that are no longer open.
   by_payer: Map<DefendantId, List<Size>> = Map(),
   // The same, but only of repayments and refunds, so that a void needn't search all that's held.
-  unapplied: Map<DefendantId, List<Size>> = Map(),
+  repayments_and_refunds: Map<DefendantId, List<Size>> = Map(),
   by_check: List<List<Size>> = [],  // The positions of the lines that each check was issued for.
   withdrawn_count: Size = 0,
 }
@@ -39,7 +39,7 @@ pub type Trust {
 
   // A bounce or a void finds every line that it has to change.
   claim are_listed(@by_payer, @lines, _ => true)
-  claim are_listed(@unapplied, @lines, share => share.loss is none)
+  claim are_listed(@repayments_and_refunds, @lines, share => share.kind() != :restitution)
   claim @by_check.size == @checks.size and are_carried(@by_check, @lines)
 
   // A payer is short by what was mailed from their bounced payments, less their repayments.
@@ -91,7 +91,10 @@ pub fn Trust.deposit(edit self, take share: Share) {
   }
 
   @by_payer.get_or_insert(share.payer, []).push(at)
-  if share.loss is none { @unapplied.get_or_insert(share.payer, []).push(at) }
+  if share.kind() != :restitution {
+    @repayments_and_refunds.get_or_insert(share.payer, []).push(at)
+  }
+
   @lines.push(Line { share })
 }
 
@@ -243,14 +246,15 @@ pub fn Trust.withdraw(
 }
 
 // Takes a payer's repayments and held refunds out of the trail, and returns their shares.
-pub fn Trust.withdraw_unapplied(edit self, payer: DefendantId) -> List<Share> {
+pub fn Trust.withdraw_repayments_and_refunds(edit self, payer: DefendantId) -> List<Share> {
   claim never panics
-  claim @lines == after_withdrawal(old @lines, payer, share => share.loss is none)
+  claim @lines == after_withdrawal(old @lines, payer, share => share.kind() != :restitution)
     and @keeps_records_of(old self)
-  claim result == chosen(old @lines, line => line.is_open_from(payer) and line.share.loss is none)
+  claim result
+    == chosen(old @lines, line => line.is_open_from(payer) and line.share.kind() != :restitution)
 
-  keep_open(edit @unapplied, payer, @lines)
-  @withdraw_among(@unapplied[payer], payer, share => share.loss is none)
+  keep_open(edit @repayments_and_refunds, payer, @lines)
+  @withdraw_among(@repayments_and_refunds[payer], payer, share => share.kind() != :restitution)
 }
 
 // Drops the lines that are no longer open from a payer's list, so that no later search visits them.
@@ -333,7 +337,7 @@ pub fn Trust.compact(edit self) {
   @withdrawn_count = 0
   @held = holdings_in(@lines)
   @by_payer = open_by_payer(@lines, _ => true)
-  @unapplied = open_by_payer(@lines, share => share.loss is none)
+  @repayments_and_refunds = open_by_payer(@lines, share => share.kind() != :restitution)
   @by_check = mailed_by_check(@lines, @checks.size)
 }
 
@@ -416,13 +420,15 @@ pub fn Trust.void(edit self, number: Int, date: time.Date) -> List<Share> {
   reopened = restamp(edit @lines, candidates, :open, line => line.status == :mailed(number))
   prove @lines == later
   relist(edit @by_payer, @lines, reopened)
-  refunds = reopened.filter(at => @lines[at].share.loss is none)
+  refunds = reopened.filter(at => @lines[at].share.kind() != :restitution)
   prove every at, line in @lines {
-    refunds.has(at) == (reopened.has(at) and line.share.loss is none)
+    refunds.has(at) == (reopened.has(at) and line.share.kind() != :restitution)
   }
 
-  relist(edit @unapplied, @lines, refunds)
-  prove every at in refunds { listed_in(@unapplied, @lines[at].share.payer).has(at) }
+  relist(edit @repayments_and_refunds, @lines, refunds)
+  prove every at in refunds {
+    listed_in(@repayments_and_refunds, @lines[at].share.payer).has(at)
+  }
 
   check = @checks[number - 1]
   prove shares.sum(share => share.amount) <= check.amount
@@ -490,7 +496,7 @@ pub fn Trust.withdraw_line(edit self, at: Size) {
 pub fn Trust.waiting_refunds(self) -> List<Size> {
   claim result.strictly_sorted((a, b) => a < b) and every at in result { at < @lines.size }
   claim every at, line in @lines {
-    result.has(at) == (line.status == :open and line.share.payee is some(:defendant(_)))
+    result.has(at) == (line.status == :open and line.share.kind() == :refund)
   }
 
   var positions = List<Size>()

@@ -1,12 +1,11 @@
 // Examples of amendments, from the journal's lines to the report. Each follows the demo.
-import ./demo { bounce, check_run, payment, replay, rows, void }
+import ./entries { amend, bounce, check_run, defendant, order, payment, policy, void }
+import ./journals { after_demo, rows }
 import ./records { Refusal }
 import ./reports { Report }
 
-fn amend(loss: Str, amount: Str) -> Text { "\{'type':'amend','loss':'{loss}','amount':{amount}}" }
-
 test "only an order with no limit follows its amended loss" {
-  books = replay([amend("deductible", "650.00"), amend("claim", "1000.00")])
+  books = after_demo([amend("deductible", "650.00"), amend("claim", "1000.00")])
   expect rows(books, :obligations) == """
     dan,CR-25-014,deductible,ann,650.00,300.00,150.00,0.00
     dan,CR-25-014,claim,mutual,1500.00,6.50,993.50,0.00
@@ -16,11 +15,11 @@ test "only an order with no limit follows its amended loss" {
 }
 
 test "later payments go by a higher amount, and earlier ones stay where they are" {
-  books = replay([
+  books = after_demo([
     amend("deductible", "650.00"),
-    payment("R4", "05-11", "dan", "200.00"),
-    payment("R5", "05-11", "eve", "10.00"),
-    check_run("05-29"),
+    payment("R4", "2026-05-11", "dan", "200.00"),
+    payment("R5", "2026-05-11", "eve", "10.00"),
+    check_run("2026-05-29"),
   ])
   expect rows(books, :trail) == """
     R1,2026-03-02,eve,restitution,deductible,ann,Ann Alvarez,200.00,1
@@ -36,11 +35,11 @@ test "later payments go by a higher amount, and earlier ones stay where they are
 }
 
 test "the latest amendment stands, and its loss keeps its place" {
-  books = replay([
+  books = after_demo([
     amend("claim", "3000.00"),
     amend("claim", "900.00"),
     amend("bicycle", "120.00"),
-    payment("R4", "05-11", "dan", "100.00"),
+    payment("R4", "2026-05-11", "dan", "100.00"),
   ])
   expect rows(books, :losses) == """
     deductible,ann,500.00,500.00,0.00
@@ -50,8 +49,11 @@ test "the latest amendment stands, and its loss keeps its place" {
 }
 
 test "what's paid beyond a lower amount goes back" {
-  books =
-    replay([amend("claim", "100.00"), payment("R4", "05-11", "dan", "125.00"), check_run("05-29")])
+  books = after_demo([
+    amend("claim", "100.00"),
+    payment("R4", "2026-05-11", "dan", "125.00"),
+    check_run("2026-05-29"),
+  ])
   expect rows(books, :checks) == """
     1,2026-03-31,restitution,ann,Ann Alvarez,500.00,
     2,2026-03-31,refund,eve,Eve Eng,25.00,
@@ -62,15 +64,15 @@ test "what's paid beyond a lower amount goes back" {
 }
 
 test "an order keeps its own limit, even if that was equal to the loss" {
-  books = replay([
-    `{'type':'defendant','id':'fay','name':'Fay Fox'}`,
-    `{'type':'defendant','id':'gus','name':'Gus Gray'}`,
-    `{'type':'order','case':'CR-26-102','defendant':'eve','loss':'bicycle','limit':120.00}`,
+  books = after_demo([
+    defendant("fay", "Fay Fox"),
+    defendant("gus", "Gus Gray"),
+    order("CR-26-102", "eve", "bicycle", limit: "120.00"),
     amend("bicycle", "400.00"),
-    `{'type':'order','case':'CR-26-102','defendant':'fay','loss':'bicycle'}`,
-    `{'type':'order','case':'CR-26-102','defendant':'gus','loss':'bicycle','limit':400.00}`,
+    order("CR-26-102", "fay", "bicycle"),
+    order("CR-26-102", "gus", "bicycle", limit: "400.00"),
     amend("bicycle", "450.00"),
-    payment("R4", "05-11", "fay", "30.00"),
+    payment("R4", "2026-05-11", "fay", "30.00"),
   ])
   expect rows(books, :obligations) == """
     dan,CR-25-014,deductible,ann,500.00,300.00,0.00,0.00
@@ -84,12 +86,12 @@ test "an order keeps its own limit, even if that was equal to the loss" {
 }
 
 test "under apply, a waiting refund goes toward a loss that has risen" {
-  books = replay([
-    `{'type':'policy','refunds':'apply'}`,
-    `{'type':'order','case':'CR-26-102','defendant':'eve','loss':'bicycle'}`,
-    payment("R4", "05-11", "eve", "50.00"),
+  books = after_demo([
+    policy(refunds: "apply"),
+    order("CR-26-102", "eve", "bicycle"),
+    payment("R4", "2026-05-11", "eve", "50.00"),
     amend("bicycle", "150.00"),
-    check_run("05-29"),
+    check_run("2026-05-29"),
   ])
   expect rows(books, :trail) == """
     R1,2026-03-02,eve,restitution,deductible,ann,Ann Alvarez,200.00,1
@@ -104,26 +106,26 @@ test "under apply, a waiting refund goes toward a loss that has risen" {
 }
 
 test "an amendment moves no money" {
-  entry = each(amend("deductible", "650.00"), amend("claim", "6.50"))
+  amendment = each(amend("deductible", "650.00"), amend("claim", "6.50"))
   report = each(Report.trail, Report.checks, Report.held, Report.summary)
   has_runs = each(false, true)
-  expect rows(replay([entry], has_runs), report) == rows(replay([], has_runs), report)
+  expect rows(after_demo([amendment], has_runs), report) == rows(after_demo([], has_runs), report)
 }
 
 test "a bounced payment's money counts as collected until its check is void" {
   lowered = amend("deductible", "400.00")
-  expect replay([bounce("R2", "05-04"), lowered]) fails Refusal(:below_collected(_, _))
-  expect replay([void(1, "05-05"), lowered]) fails Refusal(:below_collected(_, _))
+  expect after_demo([bounce("R2", "2026-05-04"), lowered]) fails Refusal(:below_collected(_, _))
+  expect after_demo([void(1, "2026-05-05"), lowered]) fails Refusal(:below_collected(_, _))
 
-  books = replay([bounce("R2", "05-04"), void(1, "05-05"), lowered])
+  books = after_demo([bounce("R2", "2026-05-04"), void(1, "2026-05-05"), lowered])
   expect rows(books, :losses).starts_with("deductible,ann,400.00,202.50,197.50")
 }
 
 test "a payer who is settled later goes by the new amount" {
-  books = replay([
-    payment("R4", "05-11", "dan", "20.00"),
+  books = after_demo([
+    payment("R4", "2026-05-11", "dan", "20.00"),
     amend("deductible", "650.00"),
-    bounce("R4", "05-12"),
+    bounce("R4", "2026-05-12"),
   ])
   expect rows(books, :held) == "restitution,ann,Ann Alvarez,6.50"
 }

@@ -1,9 +1,10 @@
 // Examples of bounces and voids, from the journal's lines to the report. Each follows the demo.
-import ./demo { bounce, check_run, payment, replay, rows, void }
+import ./entries { bounce, check_run, confirm, order, payment, policy, void }
+import ./journals { after_demo, rows }
 import ./reports
 
 test "a bounce reopens its debts, and the payer's other money goes to them first" {
-  books = replay([bounce("R2", "04-20"), check_run("04-30")], has_runs: false)
+  books = after_demo([bounce("R2", "2026-04-20"), check_run("2026-04-30")], has_runs: false)
   expect rows(books, :trail) == """
     R1,2026-03-02,eve,restitution,deductible,ann,Ann Alvarez,200.00,1
     R1,2026-03-02,eve,refund,,eve,Eve Eng,25.00,2
@@ -14,8 +15,11 @@ test "a bounce reopens its debts, and the payer's other money goes to them first
 }
 
 test "what was mailed from a bounced payment is repaid before anything else" {
-  books =
-    replay([bounce("R2", "05-04"), payment("R4", "05-11", "dan", "300.00"), check_run("05-31")])
+  books = after_demo([
+    bounce("R2", "2026-05-04"),
+    payment("R4", "2026-05-11", "dan", "300.00"),
+    check_run("2026-05-31"),
+  ])
   expect rows(books, :trail) == """
     R1,2026-03-02,eve,restitution,deductible,ann,Ann Alvarez,200.00,1
     R1,2026-03-02,eve,refund,,eve,Eve Eng,25.00,2
@@ -29,8 +33,11 @@ test "what was mailed from a bounced payment is repaid before anything else" {
 }
 
 test "a repayment that bounces leaves its payer short again" {
-  books =
-    replay([bounce("R1", "05-04"), payment("R4", "05-11", "eve", "230"), bounce("R4", "05-12")])
+  books = after_demo([
+    bounce("R1", "2026-05-04"),
+    payment("R4", "2026-05-11", "eve", "230"),
+    bounce("R4", "2026-05-12"),
+  ])
   expect rows(books, :trail).ends_with("""
     R4,2026-05-11,eve,repayment,,,,225.00,bounced
     R4,2026-05-11,eve,refund,,eve,Eve Eng,5.00,bounced
@@ -39,7 +46,7 @@ test "a repayment that bounces leaves its payer short again" {
 }
 
 test "a bounce reopens a joint loss for the codefendant, whose lines stay as they are" {
-  books = replay([bounce("R1", "04-20")], has_runs: false)
+  books = after_demo([bounce("R1", "2026-04-20")], has_runs: false)
   expect rows(books, :obligations).starts_with("dan,CR-25-014,deductible,ann,500.00,300.00,200.00")
   expect rows(books, :held) == """
     restitution,ann,Ann Alvarez,300.00
@@ -49,13 +56,13 @@ test "a bounce reopens a joint loss for the codefendant, whose lines stay as the
 }
 
 test "a payer's repayments cover their earlier bounces first" {
-  books = replay([
-    bounce("R3", "05-04"),
-    bounce("R1", "05-05"),
-    bounce("R2", "05-06"),
-    payment("R4", "05-11", "dan", "150.00"),
-    payment("R5", "05-12", "dan", "20.00"),
-    bounce("R5", "05-18"),
+  books = after_demo([
+    bounce("R3", "2026-05-04"),
+    bounce("R1", "2026-05-05"),
+    bounce("R2", "2026-05-06"),
+    payment("R4", "2026-05-11", "dan", "150.00"),
+    payment("R5", "2026-05-12", "dan", "20.00"),
+    bounce("R5", "2026-05-18"),
   ])
   expect rows(books, :bounces) == """
     R3,2026-05-04,dan,Dan Dole,122.50,116.00,0.00
@@ -66,7 +73,7 @@ test "a payer's repayments cover their earlier bounces first" {
 }
 
 test "each of a payer's obligations says what they're short in all" {
-  books = replay([bounce("R2", "05-04"), payment("R4", "05-11", "dan", "100.00")])
+  books = after_demo([bounce("R2", "2026-05-04"), payment("R4", "2026-05-11", "dan", "100.00")])
   expect reports.render(books, :obligations).trim() == """
     defendant,case,loss,victim,limit,paid,remaining,short
     dan,CR-25-014,deductible,ann,500.00,300.00,0.00,197.50
@@ -78,27 +85,27 @@ test "each of a payer's obligations says what they're short in all" {
 
 test "a bounce needs every field, and a payment that's recorded and hasn't bounced" {
   (entry, reason) = each(
-    (bounce("R9", "05-05"), "there's no payment R9"),
-    (bounce("r1", "05-05"), "there's no payment r1"),
-    (bounce("R2", "05-05"), "payment R2 has already bounced"),
-    (payment("R2", "05-05", "dan", "304"), "payment R2 is already recorded"),
-    (`{'type':'bounce','payment':'R1'}`, "date"),
-    (`{'type':'bounce','date':'2026-05-05'}`, "payment"),
+    (bounce("R9", "2026-05-05"), "there's no payment R9"),
+    (bounce("r1", "2026-05-05"), "there's no payment r1"),
+    (bounce("R2", "2026-05-05"), "payment R2 has already bounced"),
+    (payment("R2", "2026-05-05", "dan", "304"), "payment R2 is already recorded"),
+    (`{"type":"bounce","payment":"R1"}`, "date"),
+    (`{"type":"bounce","date":"2026-05-05"}`, "payment"),
   )
-  expect replay([bounce("R2", "05-04"), entry]) fails error and "{error}".contains(reason)
+  expect after_demo([bounce("R2", "2026-05-04"), entry]) fails error and "{error}".contains(reason)
 }
 
 test "a void refund is held again, and isn't counted as returned" {
-  books = replay([bounce("R2", "05-04"), void(2, "05-06")])
+  books = after_demo([bounce("R2", "2026-05-04"), void(2, "2026-05-06")])
   expect rows(books, :summary) == "347.50,620.00,0.00,25.00,297.50"
 }
 
 test "a void takes back a bounced payment's money, and frees what repaid it" {
-  books = replay([
-    bounce("R2", "05-04"),
-    payment("R4", "05-11", "dan", "100.00"),
-    void(1, "05-20"),
-    check_run("05-31"),
+  books = after_demo([
+    bounce("R2", "2026-05-04"),
+    payment("R4", "2026-05-11", "dan", "100.00"),
+    void(1, "2026-05-20"),
+    check_run("2026-05-31"),
   ])
   expect rows(books, :trail) == """
     R1,2026-03-02,eve,restitution,deductible,ann,Ann Alvarez,200.00,4
@@ -113,30 +120,27 @@ test "a void takes back a bounced payment's money, and frees what repaid it" {
 }
 
 test "a void refund to someone who is short repays that, and isn't mailed again" {
-  books = replay([
-    payment("R4", "05-11", "eve", "40.00"),
-    check_run("05-31"),
-    bounce("R4", "06-02"),
-    void(2, "06-10"),
-    check_run("06-30"),
+  books = after_demo([
+    payment("R4", "2026-05-11", "eve", "40.00"),
+    check_run("2026-05-31"),
+    bounce("R4", "2026-06-02"),
+    void(2, "2026-06-10"),
+    check_run("2026-06-30"),
   ])
   expect rows(books, :bounces) == "R4,2026-06-02,eve,Eve Eng,40.00,40.00,15.00"
-  expect reports.render(books, :unconfirmed).replace(`"`, "'").lines() == [
-    "\{'type':'confirm','check':1,'date':'2026-03-31','purpose':'restitution',"
-      + "'payee':'ann','name':'Ann Alvarez','amount':500.00}",
-    "\{'type':'confirm','check':3,'date':'2026-04-30','purpose':'restitution',"
-      + "'payee':'bo','name':'Bo Brandt','amount':120.00}",
-    "\{'type':'confirm','check':4,'date':'2026-05-31','purpose':'refund',"
-      + "'payee':'eve','name':'Eve Eng','amount':40.00}",
+  expect reports.render(books, :unconfirmed).lines() == [
+    confirm(1, "2026-03-31", "restitution", "ann", "Ann Alvarez", "500.00"),
+    confirm(3, "2026-04-30", "restitution", "bo", "Bo Brandt", "120.00"),
+    confirm(4, "2026-05-31", "refund", "eve", "Eve Eng", "40.00"),
   ]
 }
 
 test "under apply, a void refund goes toward what its payer now owes" {
-  books = replay([
-    `{'type':'policy','refunds':'apply'}`,
-    `{'type':'order','case':'CR-25-014','defendant':'eve','loss':'claim'}`,
-    void(2, "05-06"),
-    check_run("05-31"),
+  books = after_demo([
+    policy(refunds: "apply"),
+    order("CR-25-014", "eve", "claim"),
+    void(2, "2026-05-06"),
+    check_run("2026-05-31"),
   ])
   expect rows(books, :checks)
     .ends_with(`4,2026-05-31,restitution,mutual,"Prairie Mutual, Inc.",31.50,`)
@@ -145,11 +149,11 @@ test "under apply, a void refund goes toward what its payer now owes" {
 
 test "a void needs every field, and a check that's been issued" {
   (entry, reason) = each(
-    (void(4, "05-05"), "there's no check 4"),
-    (void(0, "05-05"), "there's no check 0"),
-    (void(Int.min_value(), "05-05"), "there's no check -9223372036854775808"),
-    (`{'type':'void','check':1}`, "date"),
-    (`{'type':'void','date':'2026-05-05'}`, "check"),
+    (void(4, "2026-05-05"), "there's no check 4"),
+    (void(0, "2026-05-05"), "there's no check 0"),
+    (void(Int.min_value(), "2026-05-05"), "there's no check -9223372036854775808"),
+    (`{"type":"void","check":1}`, "date"),
+    (`{"type":"void","date":"2026-05-05"}`, "check"),
   )
-  expect replay([entry]) fails error and "{error}".contains(reason)
+  expect after_demo([entry]) fails error and "{error}".contains(reason)
 }

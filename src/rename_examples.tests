@@ -1,23 +1,18 @@
 // Examples of renames, from the journal's lines to the report. Each follows the demo.
-import ./demo { bounce, check_run, payment, replay, rows, void }
+import ./entries { bounce, check_run, confirm, payment, rename, victim, void }
+import ./journals { after_demo, rows }
 import ./records { Refusal }
 import ./reports
 
-fn rename(kind: Str, id: Str, name: Str) -> Text {
-  "\{'type':'rename','{kind}':'{id}','name':'{name}'}"
-}
-
-const confirm_first: Text =
-  `{'type':'confirm','check':1,'date':'2026-03-31','purpose':'restitution',`
-    + `'payee':'ann','name':'Ann Alvarez','amount':500.00}`
+const confirm_first = confirm(1, "2026-03-31", "restitution", "ann", "Ann Alvarez", "500.00")
 
 test "a void check keeps its name, and is reissued to the latest one" {
-  books = replay([
+  books = after_demo([
     confirm_first,
     rename("victim", "ann", "Ann Brant"),
     rename("victim", "ann", "Ann Brandt"),
-    void(1, "05-04"),
-    check_run("05-29"),
+    void(1, "2026-05-04"),
+    check_run("2026-05-29"),
     confirm_first,
   ])
   expect rows(books, :checks) == """
@@ -30,21 +25,20 @@ test "a void check keeps its name, and is reissued to the latest one" {
 
 test "a check is confirmed under the name that it was issued to" {
   renamed = rename("victim", "ann", "Ann Brandt")
-  expect reports.render(replay([renamed]), :unconfirmed)
-    .starts_with(confirm_first.replace("'", `"`))
-  expect replay([renamed, confirm_first.replace("Alvarez", "Brandt")]) fails Refusal(
+  expect reports.render(after_demo([renamed]), :unconfirmed).starts_with(confirm_first)
+  expect after_demo([renamed, confirm_first.replace("Alvarez", "Brandt")]) fails Refusal(
     :different_check(_)
   )
 }
 
 test "the trail has a check's name on its lines, and the latest on the others" {
-  books = replay([
-    `{'type':'victim','id':'eve','name':'Eve Eng','kind':'individual'}`,
+  books = after_demo([
+    victim("eve", "Eve Eng"),
     rename("defendant", "eve", "Eve Ito"),
     rename("victim", "eve", "Eve Other"),
     rename("victim", "bo", "Bo Berg"),
     rename("victim", "mutual", "Plains Mutual"),
-    payment("R4", "05-11", "eve", "5.00"),
+    payment("R4", "2026-05-11", "eve", "5.00"),
   ])
   expect rows(books, :trail) == """
     R1,2026-03-02,eve,restitution,deductible,ann,Ann Alvarez,200.00,1
@@ -58,8 +52,8 @@ test "the trail has a check's name on its lines, and the latest on the others" {
 }
 
 test "held and bounces have the new name" {
-  books = replay([
-    bounce("R1", "05-04"),
+  books = after_demo([
+    bounce("R1", "2026-05-04"),
     rename("defendant", "eve", "Eve Ito"),
     rename("victim", "mutual", "Plains Mutual"),
   ])
@@ -69,5 +63,5 @@ test "held and bounces have the new name" {
 
 test "a rename to the same name changes nothing" {
   entry = each(rename("victim", "ann", "Ann Alvarez"), rename("defendant", "dan", "Dan Dole"))
-  expect replay([entry]) == replay([])
+  expect after_demo([entry]) == after_demo([])
 }

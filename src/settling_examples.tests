@@ -1,38 +1,35 @@
 // Examples of which lines settling takes, from the journal's lines to the report.
-import ./demo { bounce, check_run, payment, post_all, rows, void }
+import ./entries { amend, bounce, case, check_run, defendant, loss, order, payment, victim, void }
+import ./journals { post_all, replay, rows }
 import ./ledger { Ledger }
 
 // Dan is ordered to repay each loss, given as its id, its victim and its amount, in one case.
-fn replay(losses: [(Str, Str, Int)], entries: [Text]) -> Ledger {
-  var books = Ledger.new()
-  post_all(edit books, [
-    `{'type':'victim','id':'ann','name':'Ann','kind':'individual'}`,
-    `{'type':'victim','id':'bo','name':'Bo','kind':'individual'}`,
-    `{'type':'victim','id':'mutual','name':'Mutual','kind':'insurer'}`,
-    `{'type':'defendant','id':'dan','name':'Dan'}`,
-    `{'type':'case','id':'C1','date':'2026-01-05'}`,
+fn after_orders(losses: [(Str, Str, Int)], lines: [Text]) -> Ledger {
+  var books = replay([
+    victim("ann", "Ann"),
+    victim("bo", "Bo"),
+    victim("mutual", "Mutual", "insurer"),
+    defendant("dan", "Dan"),
+    case("C1", "2026-01-05"),
   ])
-  for (id, victim, amount) in losses {
-    post_all(edit books, [
-      "\{'type':'loss','id':'{id}','victim':'{victim}','amount':{amount}}",
-      "\{'type':'order','case':'C1','defendant':'dan','loss':'{id}'}",
-    ])
+  for (id, victim_id, amount) in losses {
+    post_all(edit books, [loss(id, victim_id, "{amount}"), order("C1", "dan", id)])
   }
 
-  post_all(edit books, entries)
+  post_all(edit books, lines)
   books
 }
 
 test "a lost check is reissued for all but its bounced part, and its payer stays short" {
-  books = replay(
+  books = after_orders(
     [("door", "ann", 1000), ("bike", "bo", 1000)],
     [
-      payment("R1", "03-02", "dan", "400.00"),
-      payment("R2", "03-16", "dan", "2.00"),
-      check_run("03-31"),
-      bounce("R2", "04-03"),
-      void(1, "04-10"),
-      check_run("04-30"),
+      payment("R1", "2026-03-02", "dan", "400.00"),
+      payment("R2", "2026-03-16", "dan", "2.00"),
+      check_run("2026-03-31"),
+      bounce("R2", "2026-04-03"),
+      void(1, "2026-04-10"),
+      check_run("2026-04-30"),
     ],
   )
   expect rows(books, :trail) == """
@@ -45,27 +42,27 @@ test "a lost check is reissued for all but its bounced part, and its payer stays
 }
 
 test "a bounce leaves what's held from an earlier payment" {
-  books = replay(
+  books = after_orders(
     [("door", "ann", 9900), ("bike", "bo", 100)],
     [
-      payment("R1", "03-02", "dan", "500.00"),
-      check_run("03-31"),
-      payment("R2", "04-02", "dan", "500.00"),
-      bounce("R2", "04-09"),
+      payment("R1", "2026-03-02", "dan", "500.00"),
+      check_run("2026-03-31"),
+      payment("R2", "2026-04-02", "dan", "500.00"),
+      bounce("R2", "2026-04-09"),
     ],
   )
   expect rows(books, :held) == "restitution,bo,Bo,5.00"
 }
 
 test "a bounce divides what's held from a later payment again" {
-  books = replay(
+  books = after_orders(
     [("door", "ann", 9900), ("bike", "bo", 100)],
     [
-      payment("R1", "03-02", "dan", "300.00"),
-      payment("R2", "03-16", "dan", "100.00"),
-      check_run("03-31"),
-      payment("R3", "04-02", "dan", "199.00"),
-      bounce("R2", "04-09"),
+      payment("R1", "2026-03-02", "dan", "300.00"),
+      payment("R2", "2026-03-16", "dan", "100.00"),
+      check_run("2026-03-31"),
+      payment("R3", "2026-04-02", "dan", "199.00"),
+      bounce("R2", "2026-04-09"),
     ],
   )
   expect rows(books, :trail) == """
@@ -80,15 +77,15 @@ test "a bounce divides what's held from a later payment again" {
 }
 
 test "what's held for an insurer is taken back when a void reopens an individual's loss" {
-  books = replay(
+  books = after_orders(
     [("door", "ann", 100), ("claim", "mutual", 500)],
     [
-      payment("R1", "03-02", "dan", "100.00"),
-      payment("R2", "03-16", "dan", "30.00"),
-      check_run("03-31"),
-      bounce("R1", "04-03"),
-      void(2, "04-06"),
-      void(1, "04-06"),
+      payment("R1", "2026-03-02", "dan", "100.00"),
+      payment("R2", "2026-03-16", "dan", "30.00"),
+      check_run("2026-03-31"),
+      bounce("R1", "2026-04-03"),
+      void(2, "2026-04-06"),
+      void(1, "2026-04-06"),
     ],
   )
   expect rows(books, :trail) == """
@@ -98,14 +95,14 @@ test "what's held for an insurer is taken back when a void reopens an individual
 }
 
 test "a debt counts as owed once a later payment's lines are taken from it" {
-  books = replay(
+  books = after_orders(
     [("door", "ann", 100), ("claim", "mutual", 500)],
     [
-      payment("R1", "03-02", "dan", "105.00"),
-      payment("R2", "03-16", "dan", "2.00"),
-      `{'type':'amend','loss':'door','amount':150}`,
-      payment("R3", "04-02", "dan", "50.00"),
-      bounce("R2", "04-09"),
+      payment("R1", "2026-03-02", "dan", "105.00"),
+      payment("R2", "2026-03-16", "dan", "2.00"),
+      amend("door", "150"),
+      payment("R3", "2026-04-02", "dan", "50.00"),
+      bounce("R2", "2026-04-09"),
     ],
   )
   expect rows(books, :trail) == """

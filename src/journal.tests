@@ -1,6 +1,4 @@
-fn payment_of(amount: Str) -> Text {
-  `{"type":"payment","id":"R1","date":"2026-03-01","payer":"dan","amount":` + amount + "}"
-}
+import ./entries { entry, payment }
 
 test "an order has no limit and the first priority unless it says otherwise" {
   expect parse(`{"type":"order","case":"C1","defendant":"dan","loss":"door"}`)
@@ -19,19 +17,20 @@ test "an order's terms are refused if they're out of range or given twice" {
     (`"priority":0`, "priority"),
     (`"priority":1.5`, "priority"),
   )
-  line = `{"type":"order","case":"C1","defendant":"dan","loss":"door",` + terms + "}"
+  line = entry("order", `"case":"C1","defendant":"dan","loss":"door",` + terms)
   expect parse(line) fails error and error.path == field
 }
 
 test "an amount is read exactly, even where a float would lose a cent" {
-  expect parse(payment_of("90071992547409.93")) is :payment(payment)
-    and payment.amount.units == 9_007_199_254_740_993
+  expect parse(payment("R1", "2026-03-01", "dan", "90071992547409.93")) is :payment(read_back)
+    and read_back.amount.units == 9_007_199_254_740_993
 }
 
 test "an amount is a positive whole number of cents" {
-  expect parse(payment_of("0.01")) is :payment(payment) and payment.amount == 0.01
+  expect parse(payment("R1", "2026-03-01", "dan", "0.01")) is :payment(read_back)
+    and read_back.amount == 0.01
   amount = each("0", "-5", "1.005", "1e30", "null")
-  expect parse(payment_of(amount)) fails json.Error { path: "amount", .. }
+  expect parse(payment("R1", "2026-03-01", "dan", amount)) fails json.Error { path: "amount", .. }
 }
 
 test "names, kinds, dates and minimums are checked" {
@@ -64,10 +63,10 @@ test "a confirmation needs every field" {
     `"name":"Bo"`,
     `"amount":1`,
   ]
-  expect parse(`{"type":"confirm",` + fields.join(",") + "}") is :confirm(_)
+  expect parse(entry("confirm", fields.join(","))) is :confirm(_)
 
   missing = fields.remove(each(0..6))
-  expect parse(`{"type":"confirm",` + fields.join(",") + "}") fails error
+  expect parse(entry("confirm", fields.join(","))) fails error
     and missing.starts_with("\"{error.path}\"")
 }
 
@@ -81,9 +80,9 @@ test "an amendment needs a loss, and an amount that a loss could have" {
     (`"loss":"door","amount":1e30`, "amount"),
     (`"loss":"door","amount":5,"limit":5`, "limit"),
   )
-  expect parse(`{"type":"amend",` + fields + "}") fails error and error.path == field
+  expect parse(entry("amend", fields)) fails error and error.path == field
 }
 
-test "an entry that a program writes reads back" (entry: Entry) {
-  expect parse(json.encode(entry)) == entry
+test "an entry that a program writes reads back" (written: Entry) {
+  expect parse(json.encode(written)) == written
 }

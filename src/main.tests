@@ -1,17 +1,19 @@
 // These tests run the real main on a simulated machine.
 import server/scenarios { CommandResult, run_command }
-
-const burglary: [u8] = embed "../demo/burglary.jsonl"
+import ./entries {
+  case, check_run, confirm, defendant, entry, loss, order, payment, policy, victim, void,
+}
+import ./journals { demo }
 
 fn with_tool(scene: fn()) {
-  scenarios.run(main, autostart: false, files: [("burglary", burglary.utf8_lossy())], scene)
+  scenarios.run(main, autostart: false, files: [("burglary", demo.utf8_lossy())], scene)
 }
 
 fn prints(rows: Str) -> CommandResult { CommandResult { stdout: "{rows}\n" } }
 
 // Runs a report on the demo's journal, with more lines after it.
-fn run_after(report: Str, lines: [Str]) -> CommandResult {
-  run_command(report, input: concat([burglary, lines.join("\n")]))
+fn run_after(report: Str, lines: [Text]) -> CommandResult {
+  run_command(report, input: concat([demo, lines.join("\n")]))
 }
 
 test "the demo's reports" with scenarios {
@@ -55,16 +57,13 @@ test "the demo's reports" with scenarios {
 }
 
 const confirmations: List<Text> = [
-  `{"type":"confirm","check":1,"date":"2026-03-31","purpose":"restitution",`
-    + `"payee":"ann","name":"Ann Alvarez","amount":500.00}`,
-  `{"type":"confirm","check":2,"date":"2026-03-31","purpose":"refund",`
-    + `"payee":"eve","name":"Eve Eng","amount":25.00}`,
-  `{"type":"confirm","check":3,"date":"2026-04-30","purpose":"restitution",`
-    + `"payee":"bo","name":"Bo Brandt","amount":120.00}`,
+  confirm(1, "2026-03-31", "restitution", "ann", "Ann Alvarez", "500.00"),
+  confirm(2, "2026-03-31", "refund", "eve", "Eve Eng", "25.00"),
+  confirm(3, "2026-04-30", "restitution", "bo", "Bo Brandt", "120.00"),
 ]
 
 test "an edit that changes a confirmed check is refused" with scenarios {
-  edited = concat([burglary.replace("304.00", "340.00"), confirmations.join("\n")])
+  edited = concat([demo.replace("304.00", "340.00"), confirmations.join("\n")])
   with_tool(() => {
     expect run_command("checks", input: edited) == CommandResult {
       exit_code: 1,
@@ -75,22 +74,22 @@ test "an edit that changes a confirmed check is refused" with scenarios {
 }
 
 test "an edit that pays someone else the same amount is refused" with scenarios {
-  input = """
-    \{"type":"victim","id":"ann","name":"Ann Alvarez","kind":"individual"}
-    \{"type":"victim","id":"bo","name":"Bo Brandt","kind":"individual"}
-    \{"type":"defendant","id":"dan","name":"Dan Dole"}
-    \{"type":"defendant","id":"eve","name":"Eve Eng"}
-    \{"type":"case","id":"C1","date":"2026-01-05"}
-    \{"type":"loss","id":"door","victim":"ann","amount":100.00}
-    \{"type":"loss","id":"bike","victim":"bo","amount":100.00}
-    \{"type":"order","case":"C1","defendant":"dan","loss":"door"}
-    \{"type":"order","case":"C1","defendant":"eve","loss":"bike"}
-    \{"type":"payment","id":"R1","date":"2026-03-02","payer":"eve","amount":50.00}
-    \{"type":"check_run","date":"2026-03-31","minimum":10.00}
-    {confirmations[0].replace("500.00", "50.00")}
-    """
+  lines: List<Text> = [
+    victim("ann", "Ann Alvarez"),
+    victim("bo", "Bo Brandt"),
+    defendant("dan", "Dan Dole"),
+    defendant("eve", "Eve Eng"),
+    case("C1", "2026-01-05"),
+    loss("door", "ann", "100.00"),
+    loss("bike", "bo", "100.00"),
+    order("C1", "dan", "door"),
+    order("C1", "eve", "bike"),
+    payment("R1", "2026-03-02", "eve", "50.00"),
+    check_run("2026-03-31"),
+    confirmations[0].replace("500.00", "50.00"),
+  ]
   with_tool(() => {
-    expect run_command("summary", input: input) == CommandResult {
+    expect run_command("summary", input: lines.join("\n")) == CommandResult {
       exit_code: 1,
       stderr: "restitution: line 12: check 1 isn't as confirmed: the journal now gives "
         + "restitution of 50.00 to Bo Brandt (bo), dated 2026-03-31\n",
@@ -132,14 +131,14 @@ test "a confirmation moves no money, and may be repeated" with scenarios {
 }
 
 test "a check can be confirmed before or after it's voided, but not voided twice" with scenarios {
-  void = `{"type":"void","check":3,"date":"2026-05-20"}`
+  third_void = void(3, "2026-05-20")
   with_tool(() => {
     expect run_after("checks", [
       confirmations[2],
-      `{"type":"payment","id":"R4","date":"2026-05-02","payer":"dan","amount":10.00}`,
-      void,
+      payment("R4", "2026-05-02", "dan", "10.00"),
+      third_void,
       confirmations[2],
-      `{"type":"check_run","date":"2026-05-31","minimum":10.00}`,
+      check_run("2026-05-31"),
     ])
       == prints("""
         check,date,purpose,payee,name,amount,voided
@@ -149,11 +148,8 @@ test "a check can be confirmed before or after it's voided, but not voided twice
         4,2026-05-31,restitution,bo,Bo Brandt,120.00,
         5,2026-05-31,restitution,mutual,"Prairie Mutual, Inc.",16.50,
         """)
-    expect run_after("held", [
-      void,
-      `{"type":"check_run","date":"2026-05-31","minimum":10.00}`,
-      void,
-    ]) == CommandResult { exit_code: 1, stderr: "restitution: line 25: check 3 is already void\n" }
+    expect run_after("held", [third_void, check_run("2026-05-31"), third_void])
+      == CommandResult { exit_code: 1, stderr: "restitution: line 25: check 3 is already void\n" }
   })
 }
 
@@ -164,13 +160,12 @@ test "each check is listed as unconfirmed until it's confirmed" with scenarios {
     expect run_after("unconfirmed", [
       confirmations[1],
       confirmations[1],
-      `{"type":"payment","id":"R-3","date":"2026-05-15","payer":"dan","amount":20.00}`,
-      `{"type":"check_run","date":"2026-05-31","minimum":10.00}`,
+      payment("R-3", "2026-05-15", "dan", "20.00"),
+      check_run("2026-05-31"),
     ])
       == prints(
         "{confirmations[0]}\n{confirmations[2]}\n"
-          + `{"type":"confirm","check":4,"date":"2026-05-31","purpose":"restitution",`
-          + `"payee":"mutual","name":"Prairie Mutual, Inc.","amount":26.50}`
+          + confirm(4, "2026-05-31", "restitution", "mutual", "Prairie Mutual, Inc.", "26.50")
       )
   })
 }
@@ -178,11 +173,11 @@ test "each check is listed as unconfirmed until it's confirmed" with scenarios {
 test "a new policy applies only to later payments" with scenarios {
   with_tool(() => {
     losses = run_after("losses", [
-      `{"type":"loss","id":"glass","victim":"mutual","amount":1400}`,
-      `{"type":"order","case":"CR-26-102","defendant":"dan","loss":"glass"}`,
-      `{"type":"payment","id":"R4","date":"2026-05-01","payer":"dan","amount":93.50}`,
-      `{"type":"policy","cases":"together"}`,
-      `{"type":"payment","id":"R5","date":"2026-05-01","payer":"dan","amount":50}`,
+      loss("glass", "mutual", "1400"),
+      order("CR-26-102", "dan", "glass"),
+      payment("R4", "2026-05-01", "dan", "93.50"),
+      policy(cases: "together"),
+      payment("R5", "2026-05-01", "dan", "50"),
     ]).stdout
     expect losses.contains("claim,mutual,2000.00,125.00,")
     expect losses.contains("glass,mutual,1400.00,25.00,")
@@ -191,10 +186,8 @@ test "a new policy applies only to later payments" with scenarios {
 
 test "a spreadsheet won't run a name as a formula" with scenarios {
   with_tool(() => {
-    held = run_after("held", [
-      `{"type":"defendant","id":"zed","name":"=1+1"}`,
-      `{"type":"payment","id":"R4","date":"2026-05-01","payer":"zed","amount":1}`,
-    ]).stdout
+    held =
+      run_after("held", [defendant("zed", "=1+1"), payment("R4", "2026-05-01", "zed", "1")]).stdout
     expect held.lines().last() == `"refund","zed","'=1+1","1.00"`
   })
 }
@@ -211,7 +204,7 @@ test "a name or an id that can't be read on a report is refused" with scenarios 
     (`zed\r`, "Zed", "id"),
   )
   with_tool(() => {
-    line = `{"type":"defendant","id":"` + id + `","name":"` + name + `"}`
+    line = entry("defendant", `"id":"` + id + `","name":"` + name + `"`)
     reason = "\"{field}\": needs a letter or a digit, and no control characters"
     expect run_after("checks", [line])
       == CommandResult { exit_code: 1, stderr: "restitution: line 23: {reason}\n" }
@@ -227,7 +220,7 @@ test "an empty journal has nothing in it" with scenarios {
 
 test "a bad entry is reported by its line, and no report is printed" with scenarios {
   with_tool(() => {
-    again = `{"type":"payment","id":"R1","date":"2026-05-01","payer":"dan","amount":5}`
+    again = payment("R1", "2026-05-01", "dan", "5")
     expect run_after("checks", [again]) == CommandResult {
       exit_code: 1,
       stderr: "restitution: line 23: payment R1 is already recorded\n",
@@ -243,8 +236,8 @@ test "a bad entry is reported by its line, and no report is printed" with scenar
 test "a retyped receipt is refused, with its earlier spelling" with scenarios {
   with_tool(() => {
     expect run_after("checks", [
-      `{"type":"payment","id":"r3 ","date":"2026-04-15","payer":"dan","amount":122.50}`,
-      `{"type":"check_run","date":"2026-05-31","minimum":10.00}`,
+      payment("r3 ", "2026-04-15", "dan", "122.50"),
+      check_run("2026-05-31"),
     ])
       == CommandResult {
         exit_code: 1,
@@ -264,10 +257,8 @@ test "a bad amendment is reported by its line, and no report is printed" with sc
     ),
   )
   with_tool(() => {
-    expect run_after("summary", [
-      `{"type":"loss","id":"helmet","victim":"bo","amount":40.00}`,
-      `{"type":"amend",` + fields + "}",
-    ]) == CommandResult { exit_code: 1, stderr: "restitution: line 24: {reason}\n" }
+    expect run_after("summary", [loss("helmet", "bo", "40.00"), entry("amend", fields)])
+      == CommandResult { exit_code: 1, stderr: "restitution: line 24: {reason}\n" }
   })
 }
 
@@ -286,7 +277,7 @@ test "a bad rename is reported by its line, and no report is printed" with scena
     (`"victim":"ann","name":"Ann Brandt","kind":"insurer"`, "column 53 isn't allowed here"),
   )
   with_tool(() => {
-    run = run_after("summary", [`{"type":"rename",` + fields + "}"])
+    run = run_after("summary", [entry("rename", fields)])
     expect run.exit_code == 1 and run.stdout == ""
     expect run.stderr.strip_prefix("restitution: line 23: ") is some(said) and said.contains(reason)
   })
@@ -304,7 +295,7 @@ test "a misspelled field is reported by its own line" with scenarios {
 
 test "wherever an entry is damaged, the message names that line and no other" (position: u16)
     with scenarios {
-  var input = copy burglary
+  var input = copy demo
   index = Int(position) % input.size
   if input[index] == '\n' { return }
   input[index] = each('x', '"', '\r', '0')
@@ -320,28 +311,20 @@ test "wherever an entry is damaged, the message names that line and no other" (p
   })
 }
 
-fn order_line(case: Str, defendant: Str, loss: Str) -> Text {
-  `{"type":"order","case":"` + case + `","defendant":"` + defendant + `","loss":"` + loss + `"}`
-}
-
-fn payment_line(payer: Str, amount: Str) -> Text {
-  `{"type":"payment","id":"R4","date":"2026-05-01","payer":"` + payer + `","amount":` + amount + "}"
-}
-
 test "a refusal names the record that's at fault" with scenarios {
   (line, reason) = each(
-    (`{"type":"defendant","id":"dan","name":"D"}`, "defendant dan is already recorded"),
-    (`{"type":"case","id":"CR-25-014","date":"2020-01-01"}`, "case CR-25-014 is already recorded"),
-    (`{"type":"loss","id":"claim","victim":"bo","amount":1}`, "loss claim is already recorded"),
-    (`{"type":"loss","id":"car","victim":"x","amount":1}`, "there's no victim x"),
-    (order_line("CR-26-102", "dan", "claim"), "dan is already ordered to repay loss claim"),
-    (order_line("x", "eve", "claim"), "there's no case x"),
-    (order_line("CR-25-014", "x", "claim"), "there's no defendant x"),
-    (order_line("CR-25-014", "eve", "x"), "there's no loss x"),
-    (`{"type":"victim","id":"bo","name":"B","kind":"insurer"}`, "victim bo is already recorded"),
-    (payment_line("ann", "5"), "there's no defendant ann"),
+    (defendant("dan", "D"), "defendant dan is already recorded"),
+    (case("CR-25-014", "2020-01-01"), "case CR-25-014 is already recorded"),
+    (loss("claim", "bo", "1"), "loss claim is already recorded"),
+    (loss("car", "x", "1"), "there's no victim x"),
+    (order("CR-26-102", "dan", "claim"), "dan is already ordered to repay loss claim"),
+    (order("x", "eve", "claim"), "there's no case x"),
+    (order("CR-25-014", "x", "claim"), "there's no defendant x"),
+    (order("CR-25-014", "eve", "x"), "there's no loss x"),
+    (victim("bo", "B", "insurer"), "victim bo is already recorded"),
+    (payment("R4", "2026-05-01", "ann", "5"), "there's no defendant ann"),
     (
-      payment_line("dan", "92233720368547758.07"),
+      payment("R4", "2026-05-01", "dan", "92233720368547758.07"),
       "the payments would add up to more than 92233720368547758.07",
     ),
   )
@@ -360,7 +343,7 @@ test "a missing file or a wrong command line exits with 2" with scenarios {
 }
 
 test "a damaged journal is read or refused, and never panics" (position: u16, new_byte: u8?) {
-  var input = copy burglary, books = Ledger.new()
+  var input = copy demo, books = Ledger.new()
   index = Int(position) % input.size
   if new_byte is some(byte) { input[index] = byte } else { input.truncate(index) }
   for line in input.split('\n') {

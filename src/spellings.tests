@@ -1,8 +1,8 @@
 // Records an id and then a second one, for each type of record that has an id. The second is a
 // repeat just when it differs only in letter case, white space or invisible characters.
-import json
 import random
-import ./journal
+import ./entries { case, defendant, loss, payment, victim }
+import ./journals { post_all, replay }
 import ./ledger { Ledger }
 import ./records { Refusal }
 import ./reports
@@ -58,29 +58,25 @@ fn typed(edit rng: random.Rng, rows: [Int]) -> Text {
   id + pick(edit rng, gaps)
 }
 
-// Each type of record, and its other fields. They're written with ' for ".
-const kinds: List<(Text, Text)> = [
-  ("victim", "'name':'V','kind':'business'"),
-  ("defendant", "'name':'D'"),
-  ("case", "'date':'2026-01-05'"),
-  ("loss", "'victim':'x','amount':5"),
-  ("payment", "'date':'2026-01-05','payer':'x','amount':5"),
-]
+type Kind = victim | defendant | case | loss | payment
 
-fn Ledger.record(edit self, kind: (Text, Text), id: Str) {
-  fields = "'type':'{kind.0}',{kind.1}".replace("'", `"`)
-  journal.post(edit self, journal.parse("\{{fields},\"id\":{json.quote(id)}}"))
+fn entry_with_id(kind: Kind, id: Str) -> Text {
+  match kind {
+    :victim => victim(id, "V", "business")
+    :defendant => defendant(id, "D")
+    :case => case(id, "2026-01-05")
+    :loss => loss(id, "x", "5")
+    :payment => payment(id, "2026-01-05", "x", "5")
+  }
 }
+
+fn Ledger.record(edit self, kind: Kind, id: Str) { post_all(edit self, [entry_with_id(kind, id)]) }
 
 // It has a record of each type with the id x.
-fn county() -> Ledger {
-  var books = Ledger.new()
-  for kind in kinds { books.record(kind, "x") }
-  books
-}
+fn county() -> Ledger { replay(Kind.all.map(kind => entry_with_id(kind, "x"))) }
 
 test "an id is refused however it's retyped" (seed: u64) {
-  kind = each(kinds)
+  kind = each(Kind.all)
   var rng = random.new(seed), books = county()
   rows = List.filled_by(rng.below(4), _ => rng.below(alphabet.size))
   first = typed(edit rng, rows)
@@ -88,12 +84,12 @@ test "an id is refused however it's retyped" (seed: u64) {
 
   before = copy books
   expect books.record(kind, typed(edit rng, rows)) fails Refusal(refusal)
-    and "{refusal}" == "{kind.0} {first} is already recorded"
+    and "{refusal}" == "{kind.name} {first} is already recorded"
   expect books == before
 }
 
 test "any other difference makes a new id" (seed: u64) {
-  kind = each(kinds)
+  kind = each(Kind.all)
   var rng = random.new(seed), books = county()
   books.record(kind, typed(edit rng, []))
   for row in 0..alphabet.size { expect books.record(kind, typed(edit rng, [row])) succeeds }
@@ -101,19 +97,18 @@ test "any other difference makes a new id" (seed: u64) {
 
 test "records of different types can have the same id" {
   var books = county()
-  for kind in kinds { expect books.record(kind, "Y 1") succeeds }
+  for kind in Kind.all { expect books.record(kind, "Y 1") succeeds }
 }
 
 test "an id is printed and referred to exactly as it was recorded" {
   var books = county()
-  books.record(kinds[0], "Ann A")
-  books.record(kinds[1], "Dan D")
-  books.record(("loss", "'victim':'Ann A','amount':5"), "Front Door")
+  books.record(:victim, "Ann A")
+  books.record(:defendant, "Dan D")
+  post_all(edit books, [loss("Front Door", "Ann A", "5")])
   expect reports.render(books, :losses).ends_with("\nFront Door,Ann A,5.00,0.00,5.00\n")
 
-  expect books.record(("loss", "'victim':'anna','amount':5"), "L") fails Refusal(:unknown_victim(_))
-  expect books.record(
-    ("payment", "'date':'2026-01-05','payer':'dan d','amount':5"),
-    "R",
-  ) fails Refusal(:unknown_defendant(_))
+  expect post_all(edit books, [loss("L", "anna", "5")]) fails Refusal(:unknown_victim(_))
+  expect post_all(edit books, [payment("R", "2026-01-05", "dan d", "5")]) fails Refusal(
+    :unknown_defendant(_)
+  )
 }

@@ -3,7 +3,8 @@
 //
 // Each history goes in as lines of a journal, and comes out as the reports that a clerk reads.
 import random
-import ./journal
+import ./entries
+import ./journals { post_all }
 import ./ledger { Ledger }
 import ./priority { CaseOrder, RefundPolicy, VictimKind }
 import ./records { Refusal }
@@ -322,13 +323,19 @@ fn Model.bounce_row(self, at: Int) -> Text {
   "R{bounce.payment.id},{bounce.date},{payer},{name},{amounts.map(dollars).join(",")}"
 }
 
-fn confirmation_fields(check: ModelCheck) -> Text {
+fn confirmation(check: ModelCheck) -> Text {
   name = check.name
-  payee = "'purpose':'{purpose(name)}','payee':'{name[1..]}','name':'{check.written_name}'"
-  "'check':{check.number},'date':'{check.date}',{payee},'amount':{dollars(check.cents)}"
+  entries.confirm(
+    check.number,
+    check.date,
+    purpose(name),
+    name[1..],
+    check.written_name,
+    dollars(check.cents),
+  )
 }
 
-fn Model.rows(self, report: Report) -> List<Text> {
+fn Model.expected_rows(self, report: Report) -> List<Text> {
   match report {
     :checks => @checks.map(check_row)
     :held => @held_rows()
@@ -337,30 +344,22 @@ fn Model.rows(self, report: Report) -> List<Text> {
     :trail => @transfers.map(each => @trail_row(each))
     :summary => [@summary_row()]
     :bounces => List.filled_by(@bounces.size, at => @bounce_row(at))
-    :unconfirmed => @checks
-      .filter(each => not each.is_confirmed and each.voided is none)
-      .map(each => entry("confirm", confirmation_fields(each)))
+    :unconfirmed =>
+      @checks.filter(each => not each.is_confirmed and each.voided is none).map(confirmation)
   }
 }
 
 // The dates on payments and check runs jump back and forth, since they're only labels.
 fn date_of_step(step: Int) -> Text { case_dates[step % case_dates.size] }
 
-// The fields are written with ' for ".
-fn entry(kind: Str, fields: Str) -> Text { "\{'type':'{kind}',{fields}}".replace("'", `"`) }
-
-fn Ledger.enter(edit self, kind: Str, fields: Str) {
-  journal.post(edit self, journal.parse(entry(kind, fields)))
-}
+fn Ledger.enter(edit self, line: Text) { post_all(edit self, [line]) }
 
 fn empty_county() -> Ledger {
   var books = Ledger.new()
-  for i, kind in victim_kinds {
-    books.enter("victim", "'id':'{i}','name':'V{i}','kind':'{kind.name}'")
-  }
+  for i, kind in victim_kinds { books.enter(entries.victim("{i}", "V{i}", kind.name)) }
 
-  for i in 0..defendant_count { books.enter("defendant", "'id':'{i}','name':'D{i}'") }
-  for i, date in case_dates { books.enter("case", "'id':'C{i}','date':'{date}'") }
+  for i in 0..defendant_count { books.enter(entries.defendant("{i}", "D{i}")) }
+  for i, date in case_dates { books.enter(entries.case("C{i}", date)) }
 
   books
 }
@@ -378,54 +377,54 @@ fn add_random_order(
     (rng.below(case_count), rng.below(defendant_count), rng.below(model.losses.size))
   limit: Int? = if rng.below(2) == 0 { none } else { 1 + rng.below(3 * scale) }
   place = priorities[rng.below(priority_count)]
-  var fields = "'case':'C{case}','defendant':'{defendant}','loss':'L{loss}','priority':{place}"
-  if limit is some(cents) { fields.add(",'limit':{dollars(cents)}") }
+  amount = limit.map(dollars)
+  line = entries.order("C{case}", "{defendant}", "L{loss}", limit: amount, priority: place)
 
   if model.orders.any(each => each.defendant == defendant and each.loss == loss) {
-    expect books.enter("order", fields) fails Refusal(:duplicate_order(_, _))
+    expect books.enter(line) fails Refusal(:duplicate_order(_, _))
     return
   }
 
-  books.enter("order", fields)
+  books.enter(line)
   model.orders.push(ModelOrder { case, defendant, loss, limit, priority: place })
 }
 
 fn set_random_policy(edit rng: random.Rng, edit books: Ledger, edit model: Model) {
-  var fields = List<Text>()
+  var cases: Text? = none, refunds: Text? = none
   if rng.below(3) > 0 {
     model.cases = CaseOrder.all[rng.below(2)]
-    fields.push("'cases':'{model.cases.name}'")
+    cases = Text(model.cases.name)
   }
 
-  if fields.is_empty() or rng.below(2) == 0 {
+  if cases is none or rng.below(2) == 0 {
     model.refunds = RefundPolicy.all[rng.below(2)]
-    fields.push("'refunds':'{model.refunds.name}'")
+    refunds = Text(model.refunds.name)
   }
 
-  books.enter("policy", fields.join(","))
+  books.enter(entries.policy(cases, refunds))
 }
 
 fn bounce_random_payment(edit rng: random.Rng, edit books: Ledger, edit model: Model, date: Str) {
   payment = model.payments[rng.below(model.payments.size)]
-  fields = "'payment':'R{payment.id}','date':'{date}'"
+  line = entries.bounce("R{payment.id}", date)
   if model.has_bounced(payment.id) {
-    expect books.enter("bounce", fields) fails Refusal(:already_bounced(_))
+    expect books.enter(line) fails Refusal(:already_bounced(_))
     return
   }
 
-  books.enter("bounce", fields)
+  books.enter(line)
   model.bounce(payment, date)
 }
 
 fn void_random_check(edit rng: random.Rng, edit books: Ledger, edit model: Model, date: Str) {
   number = 1 + rng.below(model.checks.size)
-  fields = "'check':{number},'date':'{date}'"
+  line = entries.void(number, date)
   if model.checks[number - 1].voided is not none {
-    expect books.enter("void", fields) fails Refusal(:already_void(_))
+    expect books.enter(line) fails Refusal(:already_void(_))
     return
   }
 
-  books.enter("void", fields)
+  books.enter(line)
   model.void(number, date)
 }
 
@@ -436,26 +435,26 @@ fn amend_random_loss(edit rng: random.Rng, edit books: Ledger, edit model: Model
   // Half of the amounts are within a cent of what's collected.
   near = max(collected - 1, 1) + rng.below(3)
   cents = if rng.below(2) == 0 { near } else { 1 + rng.below(3 * scale) }
-  fields = "'loss':'L{loss}','amount':{dollars(cents)}"
+  line = entries.amend("L{loss}", dollars(cents))
   if cents < collected {
-    expect books.enter("amend", fields) fails Refusal(:below_collected(_, _))
+    expect books.enter(line) fails Refusal(:below_collected(_, _))
     return
   }
 
-  books.enter("amend", fields)
+  books.enter(line)
   model.losses[loss].cents = cents
 }
 
 // Victims and defendants have the same ids, and the few new names are often shared or repeated.
 fn rename_random_payee(edit rng: random.Rng, edit books: Ledger, edit model: Model) {
-  (field, letter, id) = if rng.below(2) == 0 {
+  (role, letter, id) = if rng.below(2) == 0 {
     ("victim", "V", rng.below(victim_kinds.size))
   } else {
     ("defendant", "D", rng.below(defendant_count))
   }
 
   name = "N{rng.below(4)}"
-  books.enter("rename", "'{field}':'{id}','name':'{name}'")
+  books.enter(entries.rename(role, "{id}", name))
   model.renames.push(("{letter}{id}", name))
 }
 
@@ -463,83 +462,94 @@ fn expect_same(books: Ledger, model: Model) {
   for report in Report.all {
     headings = if report == :unconfirmed { 0 } else { 1 }
     expect reports.render(books, report).lines()[headings..].join("\n")
-      == model.rows(report).join("\n")
+      == model.expected_rows(report).join("\n")
   }
 }
 
+type Step = loss | order | payment | check_run | confirm | policy | bounce_or_void | amend | rename
+
+// Each step is drawn in proportion to its weight. Every history has these, and a test may add more.
+const everyday_steps: List<(Step, Size)> = [
+  (:loss, 2),
+  (:order, 5),
+  (:payment, 3),
+  (:check_run, 1),
+  (:confirm, 1),
+  (:policy, 1),
+]
+
 test "the ledger agrees with the model" (seed: u64, is_pennies: Bool) {
-  compare_with_model(seed, is_pennies, steps: 65, setbacks: 0)
+  compare_with_model(seed, is_pennies, step_count: 65, more_steps: [])
 }
 
 test "the ledger agrees with the model after bounces and voids" (seed: u64, is_pennies: Bool) {
-  compare_with_model(seed, is_pennies, steps: 90, setbacks: 3)
+  compare_with_model(seed, is_pennies, step_count: 90, more_steps: [(:bounce_or_void, 3)])
 }
 
 test "the ledger agrees with the model after amendments" (seed: u64, is_pennies: Bool) {
-  compare_with_model(seed, is_pennies, steps: 90, setbacks: 2, amendments: 3)
+  compare_with_model(seed, is_pennies, step_count: 90, more_steps: [
+    (:bounce_or_void, 2),
+    (:amend, 3),
+  ])
 }
 
 test "the ledger agrees with the model after renames" (seed: u64, is_pennies: Bool) {
-  compare_with_model(seed, is_pennies, steps: 90, setbacks: 2, amendments: 1, renames: 2)
+  compare_with_model(seed, is_pennies, step_count: 90, more_steps: [
+    (:bounce_or_void, 2),
+    (:amend, 1),
+    (:rename, 2),
+  ])
 }
 
-// For every three payments, there are `setbacks` bounces and voids, and so many of the other kinds.
-fn compare_with_model(
-  seed: u64,
-  is_pennies: Bool,
-  steps: Int,
-  setbacks: Int,
-  amendments: Int = 0,
-  renames: Int = 0,
-) {
+fn compare_with_model(seed: u64, is_pennies: Bool, step_count: Int, more_steps: [(Step, Size)]) {
+  choices = (everyday_steps + more_steps).flat_map(((step, weight)) => List.filled(weight, step))
   is_varied = each(false, true)
   scale = if is_pennies { 6 } else { 5000 }  // Tiny amounts make ties and exact payoffs common.
   var rng = random.new(seed), books = empty_county(), model = Model {}
   if each(false, true) {
-    books.enter("policy", "'refunds':'apply'")
+    books.enter(entries.policy(refunds: "apply"))
     model.refunds = :apply
   }
 
-  for step in 0..steps {
+  for step in 0..step_count {
     date = date_of_step(step)
-    match rng.below(13 + setbacks + amendments + renames) {
-      0..=1 => {
+    match choices[rng.below(choices.size)] {
+      :loss => {
         (victim, cents) = (rng.below(victim_kinds.size), 1 + rng.below(3 * scale))
         id = model.losses.size
-        books.enter("loss", "'id':'L{id}','victim':'{victim}','amount':{dollars(cents)}")
+        books.enter(entries.loss("L{id}", "{victim}", dollars(cents)))
         model.losses.push(ModelLoss { victim, cents })
       }
-      2..=6 => if model.losses.size > 0 {
+      :order => if model.losses.size > 0 {
         add_random_order(edit rng, edit books, edit model, scale, is_varied)
       }
-      7..=9 => {
+      :payment => {
         (payer, cents) = (rng.below(defendant_count), 1 + rng.below(scale))
-        fields = "'id':'R{step}','date':'{date}','payer':'{payer}','amount':{dollars(cents)}"
-        books.enter("payment", fields)
+        books.enter(entries.payment("R{step}", date, "{payer}", dollars(cents)))
         model.payments.push(ModelPayment { id: step, payer, cents })
         model.pay(step, payer, cents)
       }
-      10 => {
+      :check_run => {
         minimum = rng.below(scale)
-        books.enter("check_run", "'date':'{date}','minimum':{dollars(minimum)}")
+        books.enter(entries.check_run(date, dollars(minimum)))
         model.mail(date, minimum)
         expect_same(books, model)
       }
-      11 => if model.checks.size > 0 {
+      :confirm => if model.checks.size > 0 {
         at = rng.below(model.checks.size)
-        books.enter("confirm", confirmation_fields(model.checks[at]))
+        books.enter(confirmation(model.checks[at]))
         model.checks[at].is_confirmed = true
       }
-      12 => set_random_policy(edit rng, edit books, edit model)
-      drawn if drawn >= 13 + setbacks + amendments => {
+      :policy => set_random_policy(edit rng, edit books, edit model)
+      :rename => {
         rename_random_payee(edit rng, edit books, edit model)
         expect_same(books, model)
       }
-      drawn if drawn >= 13 + setbacks => if model.losses.size > 0 {
+      :amend => if model.losses.size > 0 {
         amend_random_loss(edit rng, edit books, edit model, scale)
         expect_same(books, model)
       }
-      else => {
+      :bounce_or_void => {
         if model.checks.size > 0 and rng.below(2) == 0 {
           void_random_check(edit rng, edit books, edit model, date)
         } else if model.payments.size > 0 {

@@ -1,11 +1,28 @@
+// These tests use only what restitution.stet gives another project.
 import time
+
+const date = time.Date { year: 2026, month: 3, day: 1 }
+
+// Ann is a victim and Dan is a defendant, but he doesn't owe her anything yet.
+fn ann_and_dan() -> Ledger {
+  var books = Ledger.new()
+  books.add_victim(Victim { id: "ann", name: "Ann", kind: :individual })
+  books.add_defendant(Defendant { id: "dan", name: "Dan" })
+  books
+}
+
+fn order_dan_to_repay_ann(edit books: Ledger) {
+  books.add_case(Case { id: "C1", date })
+  books.add_loss(Loss { id: "door", victim: "ann", amount: 100 })
+  books.add_order(Order { case: "C1", defendant: "dan", loss: "door" })
+}
 
 test "a caller can check a value from outside, and can tell why a record is refused" {
   expect Name.of("\u{200e}") is none and PaymentId.of("") is none and Amount.of(0) is none
 
   payment = Payment {
     id: PaymentId.of("R1") else panic("that's an id"),
-    date: time.Date { year: 2026, month: 3, day: 1 },
+    date,
     payer: "dan",
     amount: 5,
   }
@@ -15,18 +32,13 @@ test "a caller can check a value from outside, and can tell why a record is refu
 }
 
 test "a caller can apply a refund, confirm its check and tell that an id is retyped" {
-  date = time.Date { year: 2026, month: 3, day: 1 }
-  var books = Ledger.new()
-  books.add_victim(Victim { id: "ann", name: "Ann", kind: :individual })
-  books.add_defendant(Defendant { id: "dan", name: "Dan" })
+  var books = ann_and_dan()
   payment = Payment { id: "R1", date, payer: "dan", amount: 5 }
   _ = books.receive(payment)
   expect books.receive(Payment { ..payment, id: "r 1" }) fails Refusal(:duplicate_payment(earlier))
     and earlier == "R1"
 
-  books.add_case(Case { id: "C1", date })
-  books.add_loss(Loss { id: "door", victim: "ann", amount: 100 })
-  books.add_order(Order { case: "C1", defendant: "dan", loss: "door" })
+  order_dan_to_repay_ann(edit books)
   books.set_refund_policy(RefundPolicy.apply)
 
   check = Check { number: 1, date, payee: :victim("ann"), name: "Ann", amount: 5 }
@@ -40,10 +52,8 @@ test "a caller can apply a refund, confirm its check and tell that an id is rety
 }
 
 test "a caller can record a bounce and a void, and read what they did" {
-  date = time.Date { year: 2026, month: 3, day: 1 }
   later = time.Date { ..date, day: 9 }
-  var books = Ledger.new()
-  books.add_defendant(Defendant { id: "dan", name: "Dan" })
+  var books = ann_and_dan()
   payment = Payment { id: "R1", date, payer: "dan", amount: 5 }
   _ = books.receive(payment)
   _ = books.issue_checks(date, minimum: 0)
@@ -65,13 +75,8 @@ test "a caller can record a bounce and a void, and read what they did" {
 }
 
 test "a caller can tell that a payer who has nothing remaining is short" {
-  date = time.Date { year: 2026, month: 3, day: 1 }
-  var books = Ledger.new()
-  books.add_victim(Victim { id: "ann", name: "Ann", kind: :individual })
-  books.add_defendant(Defendant { id: "dan", name: "Dan" })
-  books.add_case(Case { id: "C1", date })
-  books.add_loss(Loss { id: "door", victim: "ann", amount: 100 })
-  books.add_order(Order { case: "C1", defendant: "dan", loss: "door" })
+  var books = ann_and_dan()
+  order_dan_to_repay_ann(edit books)
   _ = books.receive(Payment { id: "R1", date, payer: "dan", amount: 100 })
   _ = books.issue_checks(date, minimum: 0)
 
@@ -80,13 +85,8 @@ test "a caller can tell that a payer who has nothing remaining is short" {
 }
 
 test "a caller can amend a loss, and can tell why an amendment is refused" {
-  date = time.Date { year: 2026, month: 3, day: 1 }
-  var books = Ledger.new()
-  books.add_victim(Victim { id: "ann", name: "Ann", kind: :individual })
-  books.add_defendant(Defendant { id: "dan", name: "Dan" })
-  books.add_case(Case { id: "C1", date })
-  books.add_loss(Loss { id: "door", victim: "ann", amount: 100 })
-  books.add_order(Order { case: "C1", defendant: "dan", loss: "door" })
+  var books = ann_and_dan()
+  order_dan_to_repay_ann(edit books)
   _ = books.receive(Payment { id: "R1", date, payer: "dan", amount: 60 })
 
   books.amend_loss("door", 150)
@@ -97,8 +97,7 @@ test "a caller can amend a loss, and can tell why an amendment is refused" {
 }
 
 test "a caller can rename a payee, and can tell why a rename is refused" {
-  var books = Ledger.new()
-  books.add_victim(Victim { id: "ann", name: "Ann", kind: :individual })
+  var books = ann_and_dan()
   books.add_victim(Victim { id: "bo", name: "Bo", kind: :individual })
   books.add_loss(Loss { id: "door", victim: "ann", amount: 100 })
   books.add_loss(Loss { id: "bike", victim: "bo", amount: 100 })

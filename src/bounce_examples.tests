@@ -1,5 +1,5 @@
 // Examples of bounces and voids, from the journal's lines to the report. Each follows the demo.
-import ./entries { bounce, check_run, confirm, order, payment, policy, void }
+import ./entries { bounce, check_run, confirm, defendant, order, payment, policy, void }
 import ./journals { after_demo, rows }
 import ./reports
 
@@ -156,4 +156,15 @@ test "a void needs every field, and a check that's been issued" {
     (`{"type":"void","date":"2026-05-05"}`, "check"),
   )
   expect after_demo([entry]) fails error and "{error}".contains(reason)
+}
+
+test "someone with no order can be short, and is listed in bounces" {
+  books = after_demo([
+    defendant("fay", "Fay Fox"),
+    payment("R4", "2026-05-04", "fay", "80.00"),
+    check_run("2026-05-05"),
+    bounce("R4", "2026-05-11"),
+    payment("R5", "2026-05-18", "fay", "30.00"),
+  ])
+  expect rows(books, :bounces) == "R4,2026-05-11,fay,Fay Fox,80.00,80.00,50.00"
 }

@@ -188,7 +188,11 @@ test "a spreadsheet won't run a name as a formula" with scenarios {
   with_tool(() => {
     held =
       run_after("held", [defendant("zed", "=1+1"), payment("R4", "2026-05-01", "zed", "1")]).stdout
-    expect held.lines().last() == `"refund","zed","'=1+1","1.00"`
+    expect held.lines() == [
+      "purpose,payee,name,amount",
+      `restitution,mutual,"Prairie Mutual, Inc.",6.50`,
+      `"refund","zed","'=1+1","1.00"`,
+    ]
   })
 }
 

@@ -1,5 +1,5 @@
 // Examples of renames, from the journal's lines to the report. Each follows the demo.
-import ./entries { bounce, check_run, confirm, payment, rename, victim, void }
+import ./entries { bounce, check_run, confirm, loss, order, payment, rename, victim, void }
 import ./journals { after_demo, rows }
 import ./records { Refusal }
 import ./reports
@@ -64,4 +64,26 @@ test "held and bounces have the new name" {
 test "a rename to the same name changes nothing" {
   entry = each(rename("victim", "ann", "Ann Alvarez"), rename("defendant", "dan", "Dan Dole"))
   expect after_demo([entry]) == after_demo([])
+}
+
+test "a victim and a defendant with one id are renamed and paid apart" {
+  books = after_demo([
+    victim("eve", "Eve Eng"),
+    loss("phone", "eve", "15.00"),
+    loss("coat", "eve", "5.00"),
+    order("CR-26-102", "dan", "phone"),
+    order("CR-26-102", "dan", "coat"),
+    payment("R4", "2026-05-04", "eve", "7.00"),
+    payment("R5", "2026-05-11", "dan", "20.00"),
+    rename("victim", "eve", "Eve Ito"),
+    `{"type":"rename","victim":null,"defendant":"eve","name":"Eve Oda"}`,
+    check_run("2026-05-29"),
+  ])
+  expect rows(books, :checks) == """
+    1,2026-03-31,restitution,ann,Ann Alvarez,500.00,
+    2,2026-03-31,refund,eve,Eve Eng,25.00,
+    3,2026-04-30,restitution,bo,Bo Brandt,120.00,
+    4,2026-05-29,refund,eve,Eve Oda,7.00,
+    5,2026-05-29,restitution,eve,Eve Ito,20.00,
+    """
 }

@@ -113,3 +113,92 @@ test "a debt counts as owed once a later payment's lines are taken from it" {
     R3,2026-04-02,dan,restitution,claim,mutual,Mutual,5.00,held
     """
 }
+
+test "a void settles each payer once, so an earlier one's insurer may still be mailed" {
+  books = replay([
+    victim("ann", "Ann"),
+    victim("bo", "Bo"),
+    victim("mutual", "Mutual", "insurer"),
+    defendant("dan", "Dan"),
+    defendant("eve", "Eve"),
+    case("C1", "2026-01-05"),
+    loss("door", "ann", "10.00"),
+    loss("window", "ann", "50.00"),
+    loss("bike", "bo", "50.00"),
+    loss("claim", "mutual", "500.00"),
+    order("C1", "dan", "door"),
+    order("C1", "eve", "window"),
+    order("C1", "dan", "bike", priority: 2),
+    order("C1", "eve", "bike", priority: 2),
+    order("C1", "dan", "claim"),
+    payment("R1", "2026-03-02", "dan", "10.00"),
+    payment("R2", "2026-03-02", "eve", "50.00"),
+    payment("R3", "2026-03-09", "eve", "50.00"),
+    payment("R4", "2026-03-16", "dan", "30.00"),
+    check_run("2026-03-31"),
+    bounce("R1", "2026-04-03"),
+    bounce("R2", "2026-04-03"),
+    void(2, "2026-04-06"),
+    void(3, "2026-04-06"),
+    void(1, "2026-04-06"),
+    check_run("2026-04-30"),
+  ])
+  expect rows(books, :trail) == """
+    R1,2026-03-02,dan,restitution,door,ann,Ann,10.00,bounced
+    R2,2026-03-02,eve,restitution,window,ann,Ann,50.00,bounced
+    R4,2026-03-16,dan,restitution,door,ann,Ann,10.00,4
+    R4,2026-03-16,dan,restitution,claim,mutual,Mutual,20.00,5
+    R3,2026-03-09,eve,restitution,window,ann,Ann,50.00,4
+    """
+}
+
+test "a void check is reissued after many payments were divided again" {
+  books = replay([
+    victim("ann", "Ann"),
+    victim("bo", "Bo"),
+    defendant("dan", "Dan"),
+    case("C1", "2026-01-05"),
+    loss("door", "ann", "300.00"),
+    loss("bike", "bo", "100.00"),
+    order("C1", "dan", "door"),
+    order("C1", "dan", "bike"),
+    payment("R1", "2026-03-02", "dan", "40.00"),
+    check_run("2026-03-31"),
+    payment("R2", "2026-04-02", "dan", "8.00"),
+    payment("R3", "2026-04-03", "dan", "8.00"),
+    payment("R4", "2026-04-04", "dan", "8.00"),
+    payment("R5", "2026-04-05", "dan", "8.00"),
+    payment("R6", "2026-04-06", "dan", "8.00"),
+    payment("R7", "2026-04-07", "dan", "8.00"),
+    payment("R8", "2026-04-08", "dan", "8.00"),
+    payment("R9", "2026-04-09", "dan", "8.00"),
+    bounce("R2", "2026-04-20"),
+    bounce("R3", "2026-04-20"),
+    bounce("R4", "2026-04-20"),
+    bounce("R5", "2026-04-20"),
+    bounce("R6", "2026-04-20"),
+    bounce("R7", "2026-04-20"),
+    void(1, "2026-04-27"),
+    check_run("2026-04-30"),
+  ])
+  expect rows(books, :trail) == """
+    R1,2026-03-02,dan,restitution,door,ann,Ann,30.00,3
+    R1,2026-03-02,dan,restitution,bike,bo,Bo,10.00,2
+    R2,2026-04-02,dan,restitution,door,ann,Ann,6.00,bounced
+    R2,2026-04-02,dan,restitution,bike,bo,Bo,2.00,bounced
+    R3,2026-04-03,dan,restitution,door,ann,Ann,6.00,bounced
+    R3,2026-04-03,dan,restitution,bike,bo,Bo,2.00,bounced
+    R4,2026-04-04,dan,restitution,door,ann,Ann,6.00,bounced
+    R4,2026-04-04,dan,restitution,bike,bo,Bo,2.00,bounced
+    R5,2026-04-05,dan,restitution,door,ann,Ann,6.00,bounced
+    R5,2026-04-05,dan,restitution,bike,bo,Bo,2.00,bounced
+    R6,2026-04-06,dan,restitution,door,ann,Ann,6.00,bounced
+    R6,2026-04-06,dan,restitution,bike,bo,Bo,2.00,bounced
+    R7,2026-04-07,dan,restitution,door,ann,Ann,6.00,bounced
+    R7,2026-04-07,dan,restitution,bike,bo,Bo,2.00,bounced
+    R8,2026-04-08,dan,restitution,door,ann,Ann,6.00,3
+    R8,2026-04-08,dan,restitution,bike,bo,Bo,2.00,held
+    R9,2026-04-09,dan,restitution,door,ann,Ann,6.00,3
+    R9,2026-04-09,dan,restitution,bike,bo,Bo,2.00,held
+    """
+}

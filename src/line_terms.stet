@@ -121,6 +121,19 @@ pub spec fn chosen(lines: [Line], is_chosen: fn(Line) -> Bool) -> [Share] {
   lines.filter(is_chosen).map(line => line.share)
 }
 
+// These are the positions of just the lines that are chosen, in order.
+pub spec fn are_positions(positions: [Size], lines: [Line], is_chosen: fn(Line) -> Bool) -> Bool {
+  positions.strictly_sorted((a, b) => a < b)
+    and (every at in positions { at < lines.size })
+    and every at, line in lines { positions.has(at) == is_chosen(line) }
+}
+
+pub spec fn shares_at(lines: [Line], positions: [Size]) -> [Share] {
+  require every at in positions { at < lines.size }
+
+  positions.map(at => lines[at].share)
+}
+
 // These shares no longer count toward their losses and limits, and all else counts as it did.
 pub spec fn gives_up(earlier: [Line], later: [Line], shares: [Share]) -> Bool {
   losses_follow = every id: LossId {
@@ -141,9 +154,8 @@ pub spec fn keeps_payments(earlier: [Line], later: [Line]) -> Bool {
 }
 
 proof fn positions_give_the_chosen(lines: [Line], positions: [Size], is_chosen: fn(Line) -> Bool) {
-  require positions.strictly_sorted((a, b) => a < b), every at in positions { at < lines.size }
-  require every at, line in lines { positions.has(at) == is_chosen(line) }
-  claim positions.map(at => lines[at].share) == chosen(lines, is_chosen)
+  require are_positions(positions, lines, is_chosen)
+  claim shares_at(lines, positions) == chosen(lines, is_chosen)
   decreases lines.size
 
   if lines.last() is some(last) {
@@ -235,6 +247,15 @@ pub proof fn counting_withdrawals(lines: [Line], is_chosen: fn(Line) -> Bool) {
   require every line in lines { not is_chosen(line) or line.status == :open }
   claim withdrawn_in(restamped(lines, :withdrawn, is_chosen))
     == withdrawn_in(lines) + chosen(lines, is_chosen).size
+}
+
+// What's held once some mailed lines are open again.
+pub proof fn reopening_lines(lines: [Line], number: Int) {
+  spec later = restamped(lines, :open, line => line.status == :mailed(number))
+  spec shares = chosen(lines, line => line.status == :mailed(number))
+  claim every payee: Payee {
+    held_for(later, payee) == held_for(lines, payee) + allotted_to(shares, payee)
+  }
 }
 
 // What becomes of each total when a check is voided.
@@ -334,8 +355,31 @@ pub spec fn moves_no_money(
   }
 }
 
+// What becomes of each total when a payment's open lines bounce.
+pub proof fn bouncing_lines(lines: [Line], payment: Payment, bounces: Map<PaymentId, time.Date>) {
+  spec later = after_bounce(lines, payment.id)
+  spec shares = bouncing_shares(lines, payment.id)
+  claim gives_up(lines, later, shares) and keeps_payments(lines, later)
+  claim every payee: Payee {
+    held_for(later, payee) == held_for(lines, payee) - allotted_to(shares, payee)
+  }
+
+  claim every payer: DefendantId {
+    short_by(later, bounces, payer) == short_by(lines, bounces, payer) + repaid_by(shares, payer)
+  }
+
+  claim every number: Int { carried_by(later, number) == carried_by(lines, number) }
+
+  closing_lines(
+    lines,
+    :bounced,
+    line => line.status == :open and line.share.payment == payment.id,
+    bounces,
+  )
+}
+
 // When a payment bounces, its payer is short by whatever isn't open.
-pub proof fn bouncing_lines(
+pub proof fn shortfall_of_bounce(
   lines: [Line],
   payment: Payment,
   bounces: Map<PaymentId, time.Date>,
@@ -353,7 +397,7 @@ pub proof fn bouncing_lines(
   }
 
   spec later = after_bounce(lines, payment.id)
-  spec shares = chosen(lines, line => line.status == :open and line.share.payment == payment.id)
+  spec shares = bouncing_shares(lines, payment.id)
   spec mailed = traced_to(lines, payment.id) - shares.sum(share => share.amount)
   claim mailed >= 0 and every payer: DefendantId {
     short_by(later, later_bounces, payer)
@@ -363,6 +407,10 @@ pub proof fn bouncing_lines(
 
 pub spec fn after_bounce(lines: [Line], id: PaymentId) -> [Line] {
   restamped(lines, :bounced, line => line.status == :open and line.share.payment == id)
+}
+
+pub spec fn bouncing_shares(lines: [Line], id: PaymentId) -> [Share] {
+  chosen(lines, line => line.status == :open and line.share.payment == id)
 }
 
 pub proof fn balances_are_bounded(lines: [Line]) {

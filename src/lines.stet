@@ -21,8 +21,23 @@ pub fn Line.is_open_from(self, payer: DefendantId) -> Bool {
   @status == :open and @share.payer == payer
 }
 
-// Gives a new status to each line that's chosen, and returns their positions in order. It only
-// looks at the candidates, which may be in any order, repeated or out of date.
+// Returns the positions of the lines that are chosen, in order. It only looks at the candidates,
+// which may be in any order, repeated or out of date.
+pub fn find(lines: [Line], candidates: [Size], is_chosen: pure fn(Line) -> Bool) -> List<Size> {
+  proved require every at in candidates { at < lines.size }
+  proved require every at, line in lines {
+    if is_chosen(line) { candidates.has(at) }
+  }
+
+  claim are_positions(result, lines, is_chosen)
+
+  var positions = candidates.filter(at => is_chosen(lines[at]))
+  positions.sort()
+  positions.dedup()
+  positions
+}
+
+// Gives a new status to the lines that `find` finds, and returns their positions.
 pub fn restamp(
   edit lines: List<Line>,
   candidates: [Size],
@@ -35,13 +50,10 @@ pub fn restamp(
   }
 
   claim lines == restamped(old lines, status, is_chosen)
-  claim every at in result { at < lines.size }
-  claim every at, line in old lines { result.has(at) == is_chosen(line) }
-  claim result.map(at => lines[at].share) == chosen(old lines, is_chosen)
+  claim are_positions(result, old lines, is_chosen)
+  claim shares_at(lines, result) == chosen(old lines, is_chosen)
 
-  var positions = candidates.filter(at => is_chosen(lines[at]))
-  positions.sort()
-  positions.dedup()
+  positions = find(lines, candidates, is_chosen)
   proof positions_give_the_chosen(lines, positions, is_chosen)
   for done, at in positions {
     invariant every i, was in old lines {

@@ -3,10 +3,11 @@ part trust_terms
 
 import time
 import ./lines {
-  Line, after_bounce, after_void, after_withdrawal, carried_by, chosen, gives_up, held_for,
-  keeps_payments, mailed_to, moves_no_money, restamp, short_by, total_of, traced, traced_to,
-  withdrawn_in,
+  Line, are_positions, bouncing_shares, after_bounce, after_void, after_withdrawal, carried_by,
+  chosen, gives_up, held_for, keeps_payments, mailed_to, moves_no_money, restamp, short_by,
+  total_of, traced, traced_to, withdrawn_in,
 }
+import ./lookups { Lookups }
 import ./money { Amount, Balance, Usd, max_usd }
 import ./records { Check, DefendantId, Name, Payee, Payment, PaymentId, Share }
 import ./totals { allotted_to, drawn_from, paid_by, repaid_by }
@@ -14,38 +15,25 @@ import ./totals { allotted_to, drawn_from, paid_by, repaid_by }
 // All that's held for one payee.
 pub data Payout { payee: Payee, name: Name, amount: Amount }
 
-// The positions include all of a payee's held lines, and perhaps some that are no longer held.
-data Holding { amount: Balance = 0, positions: List<Size> = [] }
-
 pub type Trust {
   pub readonly lines: List<Line> = [],
   pub readonly checks: List<Check> = [],
   pub readonly voided: Map<Int, time.Date> = Map(),  // By the numbers of the checks.
   pub readonly bounces: Map<PaymentId, time.Date> = Map(),
-  held: Map<Payee, Holding> = Map(),
-  shortfalls: Map<DefendantId, Usd> = Map(),
-  // The positions of each payer's open lines, and perhaps of some that are no longer open.
-  by_payer: Map<DefendantId, List<Size>> = Map(),
-  // The same, but only of repayments and refunds, so that a void needn't search all that's held.
-  repayments_and_refunds: Map<DefendantId, List<Size>> = Map(),
-  by_check: List<List<Size>> = [],  // The positions of the lines that each check was issued for.
+  lookups: Lookups,
   withdrawn_count: Size = 0,
 }
   claim total_of(@lines) <= max_usd
   claim @withdrawn_count == withdrawn_in(@lines)
 
   // A check run sees all that's held, and nothing that has been mailed.
-  claim are_held(@held, @lines)
+  claim every payee: Payee { @lookups.amount_held(payee) == held_for(@lines, payee) }
 
-  // A bounce or a void finds every line that it has to change.
-  claim are_listed(@by_payer, @lines, _ => true)
-  claim are_listed(@repayments_and_refunds, @lines, share => share.kind() != :restitution)
-  claim @by_check.size == @checks.size and are_carried(@by_check, @lines)
+  // A check run, a bounce or a void finds every line that it has to change.
+  claim @lookups.finds_all(@lines) and @lookups.by_check.size == @checks.size
 
   // A payer is short by what was mailed from their bounced payments, less their repayments.
-  claim every payer: DefendantId {
-    short_by(@lines, @bounces, payer) == (@shortfalls.get(payer) else 0)
-  }
+  claim every payer: DefendantId { @lookups.short(payer) == short_by(@lines, @bounces, payer) }
 
   // Nothing from a bounced payment is held, and only such a payment has bounced lines.
   claim every line in @lines {
@@ -75,7 +63,7 @@ pub type Trust {
   // A check never changes once it's issued.
   claim every method { @checks.starts_with(old @checks) }
 
-pub fn Trust.new() -> Trust { Trust {} }
+pub fn Trust.new() -> Trust { Trust { lookups: Lookups.new() } }
 
 pub fn Trust.deposit(edit self, take share: Share) {
   proved require total_of(@lines) + share.amount <= max_usd
@@ -83,86 +71,14 @@ pub fn Trust.deposit(edit self, take share: Share) {
   claim @lines == old @lines + [Line { share: old share }] and @keeps_records_of(old self)
 
   proof lines.totals_are_bounded(@lines, @bounces)
-  at = @lines.size
-  if share.payee is some(payee) {
-    hold(edit @held, payee, share.amount, [at])
-  } else {
-    @shortfalls.get_or_insert(share.payer, 0) -= share.amount
-  }
-
-  @by_payer.get_or_insert(share.payer, []).push(at)
-  if share.kind() != :restitution {
-    @repayments_and_refunds.get_or_insert(share.payer, []).push(at)
-  }
-
+  @lookups.add(@lines.size, share)
   @lines.push(Line { share })
-}
-
-fn hold(edit held: Map<Payee, Holding>, payee: Payee, amount: Balance, positions: [Size]) {
-  proved require amount_in(held, payee) + amount <= max_usd
-  claim every each: Payee {
-    amount_in(held, each) == amount_in(old held, each) + (if each == payee { amount } else { 0 })
-  }
-
-  claim every each: Payee {
-    positions_in(held, each)
-      == (if each == payee {
-        positions_in(old held, each) + positions
-      } else {
-        positions_in(old held, each)
-      })
-  }
-
-  edit holding = held.get_or_insert(payee, Holding {})
-  holding.amount += amount
-  holding.positions.extend(positions)
-}
-
-// Takes shares whose lines are no longer open out of the running totals.
-fn release(
-  edit held: Map<Payee, Holding>,
-  edit shortfalls: Map<DefendantId, Usd>,
-  shares: [Share],
-) {
-  proved require every payee: Payee { allotted_to(shares, payee) <= amount_in(held, payee) }
-  proved require every payer: DefendantId {
-    (shortfalls.get(payer) else 0) + repaid_by(shares, payer) <= max_usd
-  }
-
-  claim never panics
-  claim every payee: Payee {
-    amount_in(held, payee) == amount_in(old held, payee) - allotted_to(shares, payee)
-  }
-
-  claim every payee: Payee { positions_in(held, payee) == positions_in(old held, payee) }
-  claim every payer: DefendantId {
-    (shortfalls.get(payer) else 0)
-      == ((old shortfalls).get(payer) else 0) + repaid_by(shares, payer)
-  }
-
-  for at, share in shares {
-    invariant every payee: Payee {
-      amount_in(held, payee) == amount_in(old held, payee) - allotted_to(shares[..at], payee)
-    }
-
-    invariant every payee: Payee { positions_in(held, payee) == positions_in(old held, payee) }
-    invariant every payer: DefendantId {
-      (shortfalls.get(payer) else 0)
-        == ((old shortfalls).get(payer) else 0) + repaid_by(shares[..at], payer)
-    }
-
-    if share.payee is some(payee) {
-      held[payee].amount -= share.amount
-    } else {
-      shortfalls.get_or_insert(share.payer, 0) += share.amount
-    }
-  }
 }
 
 pub fn Trust.short(self, payer: DefendantId) -> Usd {
   claim result == short_by(@lines, @bounces, payer)
 
-  @shortfalls.get(payer) else 0
+  @lookups.short(payer)
 }
 
 // Marks a payment's held lines and repayments as bounced, and returns their shares. The rest of it
@@ -190,13 +106,8 @@ pub fn Trust.bounce(edit self, payment: Payment, date: time.Date) -> List<Share>
 
   claim every payee: Payee { held_for(@lines, payee) <= held_for(old @lines, payee) }
 
-  proof lines.closing_lines(
-    @lines,
-    :bounced,
-    line => line.status == :open and line.share.payment == payment.id,
-    @bounces,
-  )
-  candidates = @by_payer.get_or_insert(payment.payer, [])
+  proof lines.bouncing_lines(@lines, payment, @bounces)
+  candidates = @lookups.listed_under(payment.payer)
   positions = restamp(
     edit @lines,
     candidates,
@@ -204,29 +115,21 @@ pub fn Trust.bounce(edit self, payment: Payment, date: time.Date) -> List<Share>
     line => line.status == :open and line.share.payment == payment.id,
   )
   shares = positions.map(at => @lines[at].share)
-  prove shares
-    == chosen(old @lines, line => line.status == :open and line.share.payment == payment.id)
+  prove shares == bouncing_shares(old @lines, payment.id)
   proof lines.totals_are_bounded(@lines, @bounces)
-  release(edit @held, edit @shortfalls, shares)
-
-  // Without this, the proof that the shortfalls are kept up to date takes a long search.
-  prove every payer: DefendantId {
-    short_by(@lines, @bounces, payer) == (@shortfalls.get(payer) else 0)
-  }
+  @lookups.remove_all_from_totals(shares)
 
   @bounces[payment.id] = date
-  proof lines.bouncing_lines(old @lines, payment, old @bounces, @bounces)
+  proof lines.shortfall_of_bounce(old @lines, payment, old @bounces, @bounces)
   proof lines.totals_are_bounded(@lines, @bounces)
   prove shares.sum(share => share.amount) <= payment.amount
   mailed = payment.amount - shares.sum(share => share.amount)
-  prove (@shortfalls.get(payment.payer) else 0) + mailed
-    == short_by(@lines, @bounces, payment.payer)
   prove every payer: DefendantId {
     short_by(@lines, @bounces, payer)
-      == (@shortfalls.get(payer) else 0) + (if payer == payment.payer { mailed } else { 0 })
+      == @lookups.short(payer) + (if payer == payment.payer { mailed } else { 0 })
   }
 
-  @shortfalls.get_or_insert(payment.payer, 0) += mailed
+  @lookups.add_shortfall(payment.payer, mailed)
   shares
 }
 
@@ -241,8 +144,8 @@ pub fn Trust.withdraw(
   claim @lines == after_withdrawal(old @lines, payer, is_chosen) and @keeps_records_of(old self)
   claim result == chosen(old @lines, line => line.is_open_from(payer) and is_chosen(line.share))
 
-  keep_open(edit @by_payer, payer, @lines)
-  @withdraw_among(@by_payer[payer], payer, is_chosen)
+  positions = @lookups.find_open(@lines, payer, is_chosen)
+  @withdraw_among(positions, payer, is_chosen)
 }
 
 // Takes a payer's repayments and held refunds out of the trail, and returns their shares.
@@ -253,26 +156,8 @@ pub fn Trust.withdraw_repayments_and_refunds(edit self, payer: DefendantId) -> L
   claim result
     == chosen(old @lines, line => line.is_open_from(payer) and line.share.kind() != :restitution)
 
-  keep_open(edit @repayments_and_refunds, payer, @lines)
-  @withdraw_among(@repayments_and_refunds[payer], payer, share => share.kind() != :restitution)
-}
-
-// Drops the lines that are no longer open from a payer's list, so that no later search visits them.
-fn keep_open(edit by_payer: Map<DefendantId, List<Size>>, payer: DefendantId, trail: [Line]) {
-  proved require every at in listed_in(by_payer, payer) { at < trail.size }
-  claim never panics
-  claim by_payer.has(payer)
-  claim every each: DefendantId {
-    every at in listed_in(by_payer, each) { listed_in(old by_payer, each).has(at) }
-  }
-
-  claim every each: DefendantId {
-    every at in listed_in(old by_payer, each) {
-      trail.get(at)?.status != :open or listed_in(by_payer, each).has(at)
-    }
-  }
-
-  by_payer.get_or_insert(payer, []).retain(at => trail[at].status == :open)
+  positions = @lookups.find_repayments_and_refunds(@lines, payer)
+  @withdraw_among(positions, payer, share => share.kind() != :restitution)
 }
 
 fn Trust.withdraw_among(
@@ -306,10 +191,10 @@ fn Trust.withdraw_among(
   prove shares == chosen(old @lines, line => line.is_open_from(payer) and is_chosen(line.share))
   proof lines.totals_are_bounded(@lines, @bounces)
   prove every each: DefendantId {
-    (@shortfalls.get(each) else 0) + repaid_by(shares, each) == short_by(@lines, @bounces, each)
+    @lookups.short(each) + repaid_by(shares, each) == short_by(@lines, @bounces, each)
   }
 
-  release(edit @held, edit @shortfalls, shares)
+  @lookups.remove_all_from_totals(shares)
   proof lines.counting_withdrawals(
     old @lines,
     line => line.is_open_from(payer) and is_chosen(line.share),
@@ -335,60 +220,7 @@ pub fn Trust.compact(edit self) {
   @lines.retain(line => line.status != :withdrawn)
   prove @lines == traced(old @lines)
   @withdrawn_count = 0
-  @held = holdings_in(@lines)
-  @by_payer = open_by_payer(@lines, _ => true)
-  @repayments_and_refunds = open_by_payer(@lines, share => share.kind() != :restitution)
-  @by_check = mailed_by_check(@lines, @checks.size)
-}
-
-fn holdings_in(trail: [Line]) -> Map<Payee, Holding> {
-  proved require total_of(trail) <= max_usd
-  claim never panics
-  claim are_held(result, trail)
-
-  var held = Map<Payee, Holding>()
-  for at, line in trail {
-    invariant are_held(held, trail[..at])
-
-    if line.status == :open and line.share.payee is some(payee) {
-      prove held_for(trail[..at + 1], payee) <= total_of(trail[..at + 1]) <= max_usd
-      hold(edit held, payee, line.share.amount, [at])
-    }
-  }
-
-  held
-}
-
-fn open_by_payer(trail: [Line], is_chosen: pure fn(Share) -> Bool) -> Map<DefendantId, List<Size>> {
-  claim never panics
-  claim are_listed(result, trail, is_chosen)
-
-  var by_payer = Map<DefendantId, List<Size>>()
-  for at, line in trail {
-    invariant are_listed(by_payer, trail[..at], is_chosen)
-
-    if line.status == :open and is_chosen(line.share) {
-      by_payer.get_or_insert(line.share.payer, []).push(at)
-    }
-  }
-
-  by_payer
-}
-
-fn mailed_by_check(trail: [Line], check_count: Size) -> List<List<Size>> {
-  proved require every line in trail {
-    if line.status is :mailed(number) { 1 <= number <= check_count }
-  }
-
-  claim never panics
-  claim result.size == check_count and are_carried(result, trail)
-
-  var by_check = List.filled(check_count, List<Size>())
-  for at, line in trail {
-    if line.status is :mailed(number) { by_check[number - 1].push(at) }
-  }
-
-  by_check
+  @lookups.rebuild(@lines)
 }
 
 // Holds a check's lines again. Those of a bounced payment are marked as bounced instead, and their
@@ -406,7 +238,7 @@ pub fn Trust.void(edit self, number: Int, date: time.Date) -> List<Share> {
   spec later = after_void(@lines, number, @bounces)
   proof lines.voiding_lines(@lines, number, @checks[number - 1].payee, @bounces)
   proof lines.totals_are_bounded(later, @bounces)
-  candidates = @by_check[number - 1]
+  candidates = @lookups.by_check[number - 1]
   bounced = restamp(
     edit @lines,
     candidates,
@@ -415,68 +247,14 @@ pub fn Trust.void(edit self, number: Int, date: time.Date) -> List<Share> {
   )
   shares = bounced.map(at => @lines[at].share)
   prove shares == chosen(old @lines, line => line.bounces_with(number, @bounces))
-  lessen(edit @shortfalls, shares)
+  @lookups.reduce_shortfalls(shares)
 
+  proof lines.reopening_lines(@lines, number)
   reopened = restamp(edit @lines, candidates, :open, line => line.status == :mailed(number))
   prove @lines == later
-  relist(edit @by_payer, @lines, reopened)
-  refunds = reopened.filter(at => @lines[at].share.kind() != :restitution)
-  prove every at, line in @lines {
-    refunds.has(at) == (reopened.has(at) and line.share.kind() != :restitution)
-  }
-
-  relist(edit @repayments_and_refunds, @lines, refunds)
-  prove every at in refunds {
-    listed_in(@repayments_and_refunds, @lines[at].share.payer).has(at)
-  }
-
-  check = @checks[number - 1]
-  prove shares.sum(share => share.amount) <= check.amount
-  hold(edit @held, check.payee, check.amount - shares.sum(share => share.amount), reopened)
+  @lookups.hold_again(@lines, reopened)
   @voided[number] = date
   shares
-}
-
-// These shares of bounced payments turn out not to have been paid.
-fn lessen(edit shortfalls: Map<DefendantId, Usd>, shares: [Share]) {
-  proved require every payer: DefendantId {
-    (shortfalls.get(payer) else 0) - paid_by(shares, payer) >= -max_usd
-  }
-
-  claim never panics
-  claim every payer: DefendantId {
-    (shortfalls.get(payer) else 0) == ((old shortfalls).get(payer) else 0) - paid_by(shares, payer)
-  }
-
-  for at, share in shares {
-    invariant every payer: DefendantId {
-      (shortfalls.get(payer) else 0)
-        == ((old shortfalls).get(payer) else 0) - paid_by(shares[..at], payer)
-    }
-
-    shortfalls.get_or_insert(share.payer, 0) -= share.amount
-  }
-}
-
-// Lists some lines under their payers again.
-fn relist(edit by_payer: Map<DefendantId, List<Size>>, trail: [Line], positions: [Size]) {
-  proved require every at in positions { at < trail.size }
-  claim never panics
-  claim every payer: DefendantId {
-    listed_in(by_payer, payer)
-      == listed_in(old by_payer, payer)
-        + positions.filter(at => trail.get(at)?.share.payer == payer)
-  }
-
-  for done, at in positions {
-    invariant every payer: DefendantId {
-      listed_in(by_payer, payer)
-        == listed_in(old by_payer, payer)
-          + positions[..done].filter(each => trail.get(each)?.share.payer == payer)
-    }
-
-    by_payer.get_or_insert(trail[at].share.payer, []).push(at)
-  }
 }
 
 // Takes one held line out of the trail.
@@ -489,7 +267,7 @@ pub fn Trust.withdraw_line(edit self, at: Size) {
   @lines[at].status = :withdrawn
   @withdrawn_count += 1
   proof lines.totals_are_bounded(@lines, @bounces)
-  release(edit @held, edit @shortfalls, [@lines[at].share])
+  @lookups.remove_from_totals(@lines[at].share)
 }
 
 // Returns the positions of the refunds that are held, in order.
@@ -500,7 +278,7 @@ pub fn Trust.waiting_refunds(self) -> List<Size> {
   }
 
   var positions = List<Size>()
-  for payee, holding in @held {
+  for payee, holding in @lookups.held {
     invariant every at in positions { at < @lines.size }
     invariant every at, line in @lines {
       positions.has(at)
@@ -538,7 +316,7 @@ pub fn Trust.longest_held(
   }
 
   var rows = List<(Size, Payee, Amount)>()
-  for payee, holding in @held {
+  for payee, holding in @lookups.held {
     invariant rows.all_distinct(row => row.1)
     invariant every row in rows {
       not _rest.has(row.1) and row.2 == held_for(@lines, row.1) and is_chosen(row.1, row.2)
@@ -556,7 +334,7 @@ pub fn Trust.longest_held(
     }
 
     if holding.amount == 0 or not is_chosen(payee, holding.amount) { continue }
-    prove holding.positions == positions_in(@held, payee) and held_for(@lines, payee) > 0
+    prove holding.positions == @lookups.positions_held(payee) and held_for(@lines, payee) > 0
     prove any line in @lines { line.is_held_for(payee) }
     prove any at in holding.positions { at < @lines.size and @lines[at].is_held_for(payee) }
     first = holding.positions.filter(at => @lines[at].is_held_for(payee)).min()
@@ -593,19 +371,11 @@ pub fn Trust.issue_checks(edit self, date: time.Date, payouts: [Payout]) -> List
     checks.push(@mail(date, payout))
   }
 
-  // Keeping the others in order makes the next run's lookups quicker than `swap_remove` would.
   prove every line in @lines {
     if line.status == :open and line.share.payee is some(payee) { held_for(@lines, payee) > 0 }
   }
 
-  spec before = @held
-  @held.retain((_, holding) => holding.amount > 0)
-  prove every payee: Payee { amount_in(@held, payee) == amount_in(before, payee) }
-  prove every payee: Payee {
-    positions_in(@held, payee)
-      == (if amount_in(before, payee) > 0 { positions_in(before, payee) } else { [] })
-  }
-
+  @lookups.drop_empty_holdings()
   checks
 }
 
@@ -618,10 +388,9 @@ fn Trust.mail(edit self, date: time.Date, payout: Payout) -> Check {
 
   (number, payee) = (@checks.size + 1, payout.payee)
   proof lines.mailing_lines(@lines, number, payee, @bounces)
-  holding = replace(edit @held[payee], Holding {})
-  positions =
-    restamp(edit @lines, holding.positions, :mailed(number), line => line.is_held_for(payee))
-  @by_check.push(positions)
+  candidates = @lookups.take_holding(payee)
+  positions = restamp(edit @lines, candidates, :mailed(number), line => line.is_held_for(payee))
+  @lookups.add_check(positions)
   check = Check { number, date, payee, name: payout.name, amount: payout.amount }
   @checks.push(check)
   check

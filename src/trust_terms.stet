@@ -33,61 +33,7 @@ pub spec fn Trust.keeps_records_of(self, earlier: Trust) -> Bool {
 pub spec fn Trust.balance_of(self, payee: Payee) -> Usd {
   claim result == held_for(@lines, payee)
 
-  amount_in(@held, payee)
-}
-
-// Each payee's holding has the sum of their held lines, and the position of each.
-spec fn are_held(held: Map<Payee, Holding>, trail: [Line]) -> Bool {
-  has_sums = every payee: Payee { held_for(trail, payee) == amount_in(held, payee) }
-  is_in_range = every payee: Payee {
-    every at in positions_in(held, payee) { at < trail.size }
-  }
-
-  has_sums and is_in_range and every at, line in trail {
-    if line.status == :open and line.share.payee is some(payee) {
-      positions_in(held, payee).has(at)
-    }
-  }
-}
-
-// Each open line that's chosen is listed under its payer.
-spec fn are_listed(
-  by_payer: Map<DefendantId, List<Size>>,
-  trail: [Line],
-  is_chosen: fn(Share) -> Bool,
-) -> Bool {
-  is_in_range = every payer: DefendantId {
-    every at in listed_in(by_payer, payer) { at < trail.size }
-  }
-
-  is_in_range and every at, line in trail {
-    if line.status == :open and is_chosen(line.share) {
-      listed_in(by_payer, line.share.payer).has(at)
-    }
-  }
-}
-
-// Each mailed line is listed under its check.
-spec fn are_carried(by_check: [List<Size>], trail: [Line]) -> Bool {
-  is_in_range = every positions in by_check {
-    every at in positions { at < trail.size }
-  }
-
-  is_in_range and every at, line in trail {
-    if line.status is :mailed(number) {
-      1 <= number <= by_check.size and by_check[number - 1].has(at)
-    }
-  }
-}
-
-spec fn amount_in(held: Map<Payee, Holding>, payee: Payee) -> Usd { held.get(payee)?.amount else 0 }
-
-spec fn positions_in(held: Map<Payee, Holding>, payee: Payee) -> [Size] {
-  if held.get(payee) is some(holding) { holding.positions } else { [] }
-}
-
-spec fn listed_in(by_payer: Map<DefendantId, List<Size>>, payer: DefendantId) -> [Size] {
-  if by_payer.get(payer) is some(positions) { positions } else { [] }
+  @lookups.amount_held(payee)
 }
 
 pub spec fn set_aside_for(payouts: [Payout], payee: Payee) -> Usd {

@@ -7,8 +7,8 @@ import ./docket { Docket, LossAccount, Obligation }
 import ./lines {
   Line, adds_payment, after_bounce, after_void, after_withdrawal, allotted_in, carried_by, chosen,
   collected_in, funded, gives_up, held_for, keeps_payments, mailed_from, mailed_to,
-  mailed_to_defendants, mailed_to_victims, moves_no_money, opened, paid_in, repaid_in, short_by,
-  total_of, traced, traced_to,
+  mailed_to_defendants, mailed_to_victims, moves_no_money, opened, paid_in, repaid_in, shares_at,
+  short_by, total_of, traced, traced_to,
 }
 import ./money { Amount, Balance, Usd, max_usd }
 import ./priority { CaseOrder, RefundPolicy }

@@ -243,12 +243,6 @@ proof fn closing_one_line(
   )
 }
 
-pub proof fn counting_withdrawals(lines: [Line], is_chosen: fn(Line) -> Bool) {
-  require every line in lines { not is_chosen(line) or line.status == :open }
-  claim withdrawn_in(restamped(lines, :withdrawn, is_chosen))
-    == withdrawn_in(lines) + chosen(lines, is_chosen).size
-}
-
 // What's held once some mailed lines are open again.
 pub proof fn reopening_lines(lines: [Line], number: Int) {
   spec later = restamped(lines, :open, line => line.status == :mailed(number))

@@ -14,7 +14,7 @@ fn Ledger.apply_refunds(edit self) {
     }
   }
 
-  waiting = @trust.waiting_refunds()
+  waiting = @trust.find_waiting_refunds()
   for done, at in waiting {
     invariant @applies_only_refunds_of(old self) and @owes_no_more_than(old self)
     invariant @keeps_records_of(old self)
@@ -56,7 +56,7 @@ fn Ledger.apply_refund(edit self, at: Size) {
 
   part = part_for(@trust.lines[at].share, @payments)
   prove held_for(@trust.lines, :defendant(part.payer)) > 0
-  @trust.withdraw_line(at)
+  @trust.withdraw(at)
   prove @docket.agrees_with(@trust.lines)
   prove adds_payment(@trust.lines, old @trust.lines, part)
   prove short_by(@trust.lines, @trust.bounces, part.payer) == 0

@@ -294,27 +294,17 @@ fn take_freed(
     == after_withdrawal(old account.lines, payer, share => is_freed(share, bounced, payments))
   claim takes_out(old orders, orders, old account, account, result, payer)
 
-  shares = if bounced is some(id) {
+  positions = if bounced is some(id) {
     cutoff = position_of(id, payments)
-    account.withdraw(
+    account.find_open(
       payer,
       share => share.kind() != :restitution or is_after(share.payment, cutoff, payments),
     )
   } else {
-    account.withdraw_repayments_and_refunds(payer)
+    account.find_repayments_and_refunds(payer)
   }
 
-  proof withdrawing(
-    old account,
-    account,
-    shares,
-    payer,
-    share => is_freed(share, bounced, payments),
-  )
-  proof lines.balances_are_bounded(account.lines)
-  orders.reopen(shares)
-  proof docket.ranking_lasts(orders, old orders, shares)
-  shares
+  take_out(edit orders, edit account, payer, positions)
 }
 
 // Takes out what a payer has held for debts that rank behind one that they owe. Those reopen too,
@@ -362,18 +352,43 @@ fn take_out_of_turn(
     return []
   }
 
-  shares = account.withdraw(payer, share => share.loss is some(loss) and behind.has(loss))
-  proof withdrawing(
-    old account,
-    account,
-    shares,
-    payer,
-    share => share.loss is some(loss) and behind.has(loss),
-  )
+  positions = account.find_open(payer, share => share.loss is some(loss) and behind.has(loss))
+  shares = take_out(edit orders, edit account, payer, positions)
+  proof docket.reopening_keeps_turns(old orders, orders, shares, payer, cases)
+  shares
+}
+
+// Takes some of a payer's open lines out of the trail, reopens their debts and returns their
+// shares.
+fn take_out(
+  edit orders: Docket,
+  edit account: Trust,
+  payer: DefendantId,
+  positions: [Size],
+) -> List<Share> {
+  proved require orders.agrees_with(account.lines) and positions.strictly_sorted((a, b) => a < b)
+  proved require every at in positions {
+    account.lines.get(at) is some(line) and line.is_open_from(payer)
+  }
+
+  claim never panics
+  claim withdraws(old account.lines, account.lines, positions)
+  claim result == shares_at(old account.lines, positions) and (old orders).follows(orders, result)
+  claim takes_out(old orders, orders, old account, account, result, payer)
+
+  shares = positions.map(at => account.lines[at].share)
+  for done, at in positions {
+    invariant withdraws(old account.lines, account.lines, positions[..done])
+    invariant gives_up(old account.lines, account.lines, shares[..done])
+    invariant is_left_without(old account, account, shares[..done], payer)
+
+    proof lines.totals_are_bounded(account.lines, account.bounces)
+    account.withdraw(at)
+  }
+
   proof lines.balances_are_bounded(account.lines)
   orders.reopen(shares)
   proof docket.ranking_lasts(orders, old orders, shares)
-  proof docket.reopening_keeps_turns(old orders, orders, shares, payer, cases)
   shares
 }
 

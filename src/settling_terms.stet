@@ -104,50 +104,24 @@ spec fn takes_out(
   were_open
     and orders.agrees_with(account.lines)
     and keeps_names(orders_before, orders)
-    and account.keeps_records_of(account_before)
-    and account.leaves_others_of(account_before, payer)
-    and total_of(account.lines) + shares.sum(share => share.amount)
-      == total_of(account_before.lines)
+    and is_left_without(account_before, account, shares, payer)
+}
+
+// The trail has lost just these shares of the payer's, and nobody else is affected.
+spec fn is_left_without(earlier: Trust, later: Trust, shares: [Share], payer: DefendantId) -> Bool {
+  later.keeps_records_of(earlier)
+    and later.leaves_others_of(earlier, payer)
+    and total_of(later.lines) + shares.sum(share => share.amount) == total_of(earlier.lines)
     and every id: PaymentId {
-      traced_to(account.lines, id) + drawn_from(shares, id) == traced_to(account_before.lines, id)
+      traced_to(later.lines, id) + drawn_from(shares, id) == traced_to(earlier.lines, id)
     }
 }
 
-// What a withdrawal does to the totals, before its debts reopen.
-proof fn withdrawing(
-  earlier: Trust,
-  later: Trust,
-  shares: [Share],
-  payer: DefendantId,
-  is_chosen: fn(Share) -> Bool,
-) {
-  require later.lines == after_withdrawal(earlier.lines, payer, is_chosen)
-    and later.keeps_records_of(earlier)
-  require shares
-    == chosen(earlier.lines, line => line.is_open_from(payer) and is_chosen(line.share))
-  claim gives_up(earlier.lines, later.lines, shares) and later.leaves_others_of(earlier, payer)
-  claim every share in shares {
-    is_chosen(share)
-      and any line in earlier.lines { line.is_open_from(payer) and line.share == share }
+// The lines at these positions are withdrawn, and all the others are as they were.
+spec fn withdraws(earlier: [Line], later: [Line], positions: [Size]) -> Bool {
+  later.size == earlier.size and every at, was in earlier {
+    later[at] == (if positions.has(at) { Line { ..was, status: :withdrawn } } else { was })
   }
-
-  claim total_of(later.lines) + shares.sum(share => share.amount) == total_of(earlier.lines)
-  claim every id: PaymentId {
-    traced_to(later.lines, id) + drawn_from(shares, id) == traced_to(earlier.lines, id)
-  }
-
-  lines.closing_lines(
-    earlier.lines,
-    :withdrawn,
-    line => line.is_open_from(payer) and is_chosen(line.share),
-    earlier.bounces,
-  )
-  lines.sources_of_the_chosen(
-    earlier.lines,
-    line => line.is_open_from(payer) and is_chosen(line.share),
-  )
-  lines.totals_are_bounded(later.lines, later.bounces)
-  prove every other: DefendantId { other == payer or repaid_by(shares, other) == 0 }
 }
 
 spec fn is_freed(share: Share, bounced: PaymentId?, payments: Map<Text, Payment>) -> Bool {

@@ -133,96 +133,6 @@ pub fn Trust.bounce(edit self, payment: Payment, date: time.Date) -> List<Share>
   shares
 }
 
-// Takes the chosen ones of a payer's held lines and repayments out of the trail, and returns their
-// shares.
-pub fn Trust.withdraw(
-  edit self,
-  payer: DefendantId,
-  is_chosen: pure fn(Share) -> Bool,
-) -> List<Share> {
-  claim never panics
-  claim @lines == after_withdrawal(old @lines, payer, is_chosen) and @keeps_records_of(old self)
-  claim result == chosen(old @lines, line => line.is_open_from(payer) and is_chosen(line.share))
-
-  positions = @lookups.find_open(@lines, payer, is_chosen)
-  @withdraw_among(positions, payer, is_chosen)
-}
-
-// Takes a payer's repayments and held refunds out of the trail, and returns their shares.
-pub fn Trust.withdraw_repayments_and_refunds(edit self, payer: DefendantId) -> List<Share> {
-  claim never panics
-  claim @lines == after_withdrawal(old @lines, payer, share => share.kind() != :restitution)
-    and @keeps_records_of(old self)
-  claim result
-    == chosen(old @lines, line => line.is_open_from(payer) and line.share.kind() != :restitution)
-
-  positions = @lookups.find_repayments_and_refunds(@lines, payer)
-  @withdraw_among(positions, payer, share => share.kind() != :restitution)
-}
-
-fn Trust.withdraw_among(
-  edit self,
-  candidates: [Size],
-  payer: DefendantId,
-  is_chosen: pure fn(Share) -> Bool,
-) -> List<Share> {
-  proved require every at in candidates { at < @lines.size }
-  proved require every at, line in @lines {
-    if line.is_open_from(payer) and is_chosen(line.share) { candidates.has(at) }
-  }
-
-  claim never panics
-  claim @lines == after_withdrawal(old @lines, payer, is_chosen) and @keeps_records_of(old self)
-  claim result == chosen(old @lines, line => line.is_open_from(payer) and is_chosen(line.share))
-
-  proof lines.closing_lines(
-    @lines,
-    :withdrawn,
-    line => line.is_open_from(payer) and is_chosen(line.share),
-    @bounces,
-  )
-  positions = restamp(
-    edit @lines,
-    candidates,
-    :withdrawn,
-    line => line.is_open_from(payer) and is_chosen(line.share),
-  )
-  shares = positions.map(at => @lines[at].share)
-  prove shares == chosen(old @lines, line => line.is_open_from(payer) and is_chosen(line.share))
-  proof lines.totals_are_bounded(@lines, @bounces)
-  prove every each: DefendantId {
-    @lookups.short(each) + repaid_by(shares, each) == short_by(@lines, @bounces, each)
-  }
-
-  @lookups.remove_all_from_totals(shares)
-  proof lines.counting_withdrawals(
-    old @lines,
-    line => line.is_open_from(payer) and is_chosen(line.share),
-  )
-  @withdrawn_count += shares.size
-  shares
-}
-
-// Forgets the withdrawn lines, once there are enough to be worth listing all the others again. This
-// changes the lines' positions.
-pub fn Trust.compact(edit self) {
-  claim never panics
-  claim @is_compact() and @keeps_records_of(old self)
-  claim traced(@lines) == traced(old @lines)
-  claim every line in @lines { (old @lines).has(line) }
-  claim every line in old @lines { line.status == :withdrawn or @lines.has(line) }
-  claim moves_no_money(old @lines, @lines, @bounces)
-  claim every payee: Payee { held_for(@lines, payee) == held_for(old @lines, payee) }
-
-  if @withdrawn_count - @checks.size <= @lines.size - @withdrawn_count { return }
-
-  proof lines.forgetting_lines(@lines, @bounces)
-  @lines.retain(line => line.status != :withdrawn)
-  prove @lines == traced(old @lines)
-  @withdrawn_count = 0
-  @lookups.rebuild(@lines)
-}
-
 // Holds a check's lines again. Those of a bounced payment are marked as bounced instead, and their
 // shares are returned in order.
 pub fn Trust.void(edit self, number: Int, date: time.Date) -> List<Share> {
@@ -255,47 +165,6 @@ pub fn Trust.void(edit self, number: Int, date: time.Date) -> List<Share> {
   @lookups.hold_again(@lines, reopened)
   @voided[number] = date
   shares
-}
-
-// Takes one held line out of the trail.
-pub fn Trust.withdraw_line(edit self, at: Size) {
-  proved require at < @lines.size and @lines[at].status == :open
-  claim @lines == (old @lines).with_item_at(at, Line { ..(old @lines)[at], status: :withdrawn })
-  claim @keeps_records_of(old self)
-  claim never panics
-
-  @lines[at].status = :withdrawn
-  @withdrawn_count += 1
-  proof lines.totals_are_bounded(@lines, @bounces)
-  @lookups.remove_from_totals(@lines[at].share)
-}
-
-// Returns the positions of the refunds that are held, in order.
-pub fn Trust.waiting_refunds(self) -> List<Size> {
-  claim result.strictly_sorted((a, b) => a < b) and every at in result { at < @lines.size }
-  claim every at, line in @lines {
-    result.has(at) == (line.status == :open and line.share.kind() == :refund)
-  }
-
-  var positions = List<Size>()
-  for payee, holding in @lookups.held {
-    invariant every at in positions { at < @lines.size }
-    invariant every at, line in @lines {
-      positions.has(at)
-        == (line.status == :open
-          and line.share.payee is some(each)
-          and each is :defendant(_)
-          and not _rest.has(each))
-    }
-
-    if payee is :defendant(_) {
-      positions.append(holding.positions.filter(at => @lines[at].is_held_for(payee)))
-    }
-  }
-
-  positions.sort()
-  positions.dedup()
-  positions
 }
 
 // Lists what's held for each payee who is chosen, in the order of their first held lines.
@@ -404,4 +273,93 @@ pub fn Trust.find_check(self, number: Int) -> Check? {
 
   if not (1 <= number <= @checks.size) { return none }
   @checks[number - 1]
+}
+
+// Takes an open line out of the trail, so that its money can be divided again. The three methods
+// below find the lines for this.
+pub fn Trust.withdraw(edit self, at: Size) {
+  proved require at < @lines.size and @lines[at].status == :open
+  claim @lines == (old @lines).with_item_at(at, Line { ..(old @lines)[at], status: :withdrawn })
+  claim @keeps_records_of(old self)
+  claim never panics
+
+  @lines[at].status = :withdrawn
+  @withdrawn_count += 1
+  proof lines.totals_are_bounded(@lines, @bounces)
+  @lookups.remove_from_totals(@lines[at].share)
+}
+
+// Returns the positions of the chosen ones of a payer's open lines, in order. It changes no line,
+// and only edits the lookup tables, to make the next search shorter.
+pub fn Trust.find_open(
+  edit self,
+  payer: DefendantId,
+  is_chosen: pure fn(Share) -> Bool,
+) -> List<Size> {
+  claim never panics
+  claim @lines == old @lines and @keeps_records_of(old self)
+  claim are_positions(result, @lines, line => line.is_open_from(payer) and is_chosen(line.share))
+
+  @lookups.find_open(@lines, payer, is_chosen)
+}
+
+// The same for a payer's repayments and held refunds, without a look at all else that's held.
+pub fn Trust.find_repayments_and_refunds(edit self, payer: DefendantId) -> List<Size> {
+  claim never panics
+  claim @lines == old @lines and @keeps_records_of(old self)
+  claim are_positions(
+    result,
+    @lines,
+    line => line.is_open_from(payer) and line.share.kind() != :restitution,
+  )
+
+  @lookups.find_repayments_and_refunds(@lines, payer)
+}
+
+// Returns the positions of everyone's held refunds, in order.
+pub fn Trust.find_waiting_refunds(self) -> List<Size> {
+  claim result.strictly_sorted((a, b) => a < b) and every at in result { at < @lines.size }
+  claim every at, line in @lines {
+    result.has(at) == (line.status == :open and line.share.kind() == :refund)
+  }
+
+  var positions = List<Size>()
+  for payee, holding in @lookups.held {
+    invariant every at in positions { at < @lines.size }
+    invariant every at, line in @lines {
+      positions.has(at)
+        == (line.status == :open
+          and line.share.payee is some(each)
+          and each is :defendant(_)
+          and not _rest.has(each))
+    }
+
+    if payee is :defendant(_) {
+      positions.append(holding.positions.filter(at => @lines[at].is_held_for(payee)))
+    }
+  }
+
+  positions.sort()
+  positions.dedup()
+  positions
+}
+
+// Forgets the withdrawn lines, once there are enough to be worth listing all the others again. This
+// changes the lines' positions.
+pub fn Trust.compact(edit self) {
+  claim never panics
+  claim @is_compact() and @keeps_records_of(old self)
+  claim traced(@lines) == traced(old @lines)
+  claim every line in @lines { (old @lines).has(line) }
+  claim every line in old @lines { line.status == :withdrawn or @lines.has(line) }
+  claim moves_no_money(old @lines, @lines, @bounces)
+  claim every payee: Payee { held_for(@lines, payee) == held_for(old @lines, payee) }
+
+  if @withdrawn_count - @checks.size <= @lines.size - @withdrawn_count { return }
+
+  proof lines.forgetting_lines(@lines, @bounces)
+  @lines.retain(line => line.status != :withdrawn)
+  prove @lines == traced(old @lines)
+  @withdrawn_count = 0
+  @lookups.rebuild(@lines)
 }

@@ -78,7 +78,7 @@ test "withdrawing the recent shares leaves the account as the last check run lef
     trust.hold(:victim(VictimId("V{who % 8}")), Usd(1 + Int(dollars)))
   }
 
-  for at in earlier.size..trust.lines.size { trust.withdraw_line(at) }
+  for at in earlier.size..trust.lines.size { trust.withdraw(at) }
   expect trust.lines.filter(line => line.status != :withdrawn) == untouched.lines
 
   // Those who are still held keep their places in line.
@@ -90,7 +90,7 @@ test "a payee's place in line goes by their first line that's still held" {
   trust.hold(:victim("Ann"), 1)
   trust.hold(:victim("Bo"), 2)
   trust.hold(:victim("Ann"), 3)
-  trust.withdraw_line(0)
+  trust.withdraw(0)
   expect trust.mail_from(0) == "#1 Bo 2.00, #2 Ann 3.00"
 }
 
@@ -102,7 +102,7 @@ test "compacting forgets the withdrawn lines, and finds all the others again" {
   trust.hold(:victim("Cy"), 3)
   expect trust.mail_from(10) == "#1 Ann 20.00"
 
-  for at in 0..5 { trust.withdraw_line(at) }
+  for at in 0..5 { trust.withdraw(at) }
   trust.compact()
   expect trust.lines.map(line => line.status) == [Status.open, :mailed(1), :open]
 

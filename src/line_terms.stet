@@ -177,72 +177,6 @@ pub proof fn sources_of_the_chosen(lines: [Line], is_chosen: fn(Line) -> Bool) {
   claim every line in lines { not is_chosen(line) or shares.has(line.share) }
 }
 
-// What becomes of each total when some open lines bounce or are withdrawn.
-pub proof fn closing_lines(
-  lines: [Line],
-  status: Status,
-  is_chosen: fn(Line) -> Bool,
-  bounces: Map<PaymentId, time.Date>,
-) {
-  require status is :bounced | :withdrawn
-  require every line in lines { not is_chosen(line) or line.status == :open }
-
-  spec later = restamped(lines, status, is_chosen)
-  spec shares = chosen(lines, is_chosen)
-  claim gives_up(lines, later, shares)
-  claim total_of(later)
-    == total_of(lines) - (if status == :withdrawn { shares.sum(share => share.amount) } else { 0 })
-  claim every id: PaymentId {
-    traced_to(later, id)
-      == traced_to(lines, id) - (if status == :withdrawn { drawn_from(shares, id) } else { 0 })
-  }
-
-  claim every payee: Payee {
-    held_for(later, payee) == held_for(lines, payee) - allotted_to(shares, payee)
-  }
-
-  claim every payer: DefendantId {
-    short_by(later, bounces, payer) == short_by(lines, bounces, payer) + repaid_by(shares, payer)
-  }
-
-  claim every number: Int { carried_by(later, number) == carried_by(lines, number) }
-
-  if lines.last() is some(last) {
-    spec before = lines[..lines.size - 1]
-    closing_lines(before, status, is_chosen, bounces)
-    prove later
-      == restamped(before, status, is_chosen)
-        + [if is_chosen(last) { Line { ..last, status } } else { last }]
-    prove shares == chosen(before, is_chosen) + (if is_chosen(last) { [last.share] } else { [] })
-    prove lines == before + [last]
-    closing_one_line(
-      before,
-      restamped(before, status, is_chosen),
-      chosen(before, is_chosen),
-      last,
-      status,
-      is_chosen(last),
-    )
-  }
-}
-
-proof fn closing_one_line(
-  earlier: [Line],
-  later: [Line],
-  shares: [Share],
-  line: Line,
-  status: Status,
-  is_closed: Bool,
-) {
-  require gives_up(earlier, later, shares), status is :bounced | :withdrawn
-  require not is_closed or line.status == :open
-  claim gives_up(
-    earlier + [line],
-    later + [if is_closed { Line { ..line, status } } else { line }],
-    shares + (if is_closed { [line.share] } else { [] }),
-  )
-}
-
 // What's held once some mailed lines are open again.
 pub proof fn reopening_lines(lines: [Line], number: Int) {
   spec later = restamped(lines, :open, line => line.status == :mailed(number))
@@ -350,9 +284,9 @@ pub spec fn moves_no_money(
 }
 
 // What becomes of each total when a payment's open lines bounce.
-pub proof fn bouncing_lines(lines: [Line], payment: Payment, bounces: Map<PaymentId, time.Date>) {
-  spec later = after_bounce(lines, payment.id)
-  spec shares = bouncing_shares(lines, payment.id)
+pub proof fn bouncing_lines(lines: [Line], id: PaymentId, bounces: Map<PaymentId, time.Date>) {
+  spec later = after_bounce(lines, id)
+  spec shares = bouncing_shares(lines, id)
   claim gives_up(lines, later, shares) and keeps_payments(lines, later)
   claim every payee: Payee {
     held_for(later, payee) == held_for(lines, payee) - allotted_to(shares, payee)
@@ -364,17 +298,45 @@ pub proof fn bouncing_lines(lines: [Line], payment: Payment, bounces: Map<Paymen
 
   claim every number: Int { carried_by(later, number) == carried_by(lines, number) }
 
-  closing_lines(
-    lines,
-    :bounced,
-    line => line.status == :open and line.share.payment == payment.id,
-    bounces,
+  if lines.last() is some(last) {
+    spec before = lines[..lines.size - 1]
+    spec is_bouncing = last.is_open_part_of(id)
+    bouncing_lines(before, id, bounces)
+    prove later
+      == after_bounce(before, id)
+        + [if is_bouncing { Line { ..last, status: :bounced } } else { last }]
+    prove shares == bouncing_shares(before, id) + (if is_bouncing { [last.share] } else { [] })
+    prove lines == before + [last]
+    bouncing_one_line(
+      before,
+      after_bounce(before, id),
+      bouncing_shares(before, id),
+      last,
+      is_bouncing,
+    )
+  }
+}
+
+proof fn bouncing_one_line(
+  earlier: [Line],
+  later: [Line],
+  shares: [Share],
+  line: Line,
+  is_bouncing: Bool,
+) {
+  require gives_up(earlier, later, shares), not is_bouncing or line.status == :open
+  claim gives_up(
+    earlier + [line],
+    later + [if is_bouncing { Line { ..line, status: :bounced } } else { line }],
+    shares + (if is_bouncing { [line.share] } else { [] }),
   )
 }
 
 // When a payment bounces, its payer is short by whatever isn't open.
 pub proof fn shortfall_of_bounce(
   lines: [Line],
+  later: [Line],
+  shares: [Share],
   payment: Payment,
   bounces: Map<PaymentId, time.Date>,
   later_bounces: Map<PaymentId, time.Date>,
@@ -390,8 +352,8 @@ pub proof fn shortfall_of_bounce(
     }
   }
 
-  spec later = after_bounce(lines, payment.id)
-  spec shares = bouncing_shares(lines, payment.id)
+  require later == after_bounce(lines, payment.id) and shares == bouncing_shares(lines, payment.id)
+
   spec mailed = traced_to(lines, payment.id) - shares.sum(share => share.amount)
   claim mailed >= 0 and every payer: DefendantId {
     short_by(later, later_bounces, payer)
@@ -399,12 +361,16 @@ pub proof fn shortfall_of_bounce(
   }
 }
 
+spec fn Line.is_open_part_of(self, id: PaymentId) -> Bool {
+  @status == :open and @share.payment == id
+}
+
 pub spec fn after_bounce(lines: [Line], id: PaymentId) -> [Line] {
-  restamped(lines, :bounced, line => line.status == :open and line.share.payment == id)
+  restamped(lines, :bounced, line => line.is_open_part_of(id))
 }
 
 pub spec fn bouncing_shares(lines: [Line], id: PaymentId) -> [Share] {
-  chosen(lines, line => line.status == :open and line.share.payment == id)
+  chosen(lines, line => line.is_open_part_of(id))
 }
 
 pub proof fn balances_are_bounded(lines: [Line]) {

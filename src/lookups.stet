@@ -127,6 +127,13 @@ pub fn Lookups.remove_all_from_totals(edit self, shares: [Share]) {
 }
 
 pub fn Lookups.add_shortfall(edit self, payer: DefendantId, amount: Usd) {
+  proved require amount >= 0 and @short(payer) + amount <= max_usd
+  claim never panics
+  claim identical(self, Lookups { ..old self, shortfalls: @shortfalls })
+  claim every each: DefendantId {
+    @short(each) == (old self).short(each) + (if each == payer { amount } else { 0 })
+  }
+
   @shortfalls.get_or_insert(payer, 0) += amount
 }
 

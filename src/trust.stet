@@ -3,9 +3,9 @@ part trust_terms
 
 import time
 import ./lines {
-  Line, are_positions, bouncing_shares, after_bounce, after_void, after_withdrawal, carried_by,
-  chosen, gives_up, held_for, keeps_payments, mailed_to, moves_no_money, restamp, short_by,
-  total_of, traced, traced_to, withdrawn_in,
+  Line, after_bounce, after_void, are_positions, bouncing_shares, carried_by, chosen, gives_up,
+  held_for, keeps_payments, mailed_to, moves_no_money, restamp, short_by, total_of, traced,
+  traced_to, withdrawn_in,
 }
 import ./lookups { Lookups }
 import ./money { Amount, Balance, Usd, max_usd }
@@ -106,7 +106,7 @@ pub fn Trust.bounce(edit self, payment: Payment, date: time.Date) -> List<Share>
 
   claim every payee: Payee { held_for(@lines, payee) <= held_for(old @lines, payee) }
 
-  proof lines.bouncing_lines(@lines, payment, @bounces)
+  proof lines.bouncing_lines(@lines, payment.id, @bounces)
   candidates = @lookups.listed_under(payment.payer)
   positions = restamp(
     edit @lines,
@@ -120,15 +120,9 @@ pub fn Trust.bounce(edit self, payment: Payment, date: time.Date) -> List<Share>
   @lookups.remove_all_from_totals(shares)
 
   @bounces[payment.id] = date
-  proof lines.shortfall_of_bounce(old @lines, payment, old @bounces, @bounces)
+  proof lines.shortfall_of_bounce(old @lines, @lines, shares, payment, old @bounces, @bounces)
   proof lines.totals_are_bounded(@lines, @bounces)
-  prove shares.sum(share => share.amount) <= payment.amount
   mailed = payment.amount - shares.sum(share => share.amount)
-  prove every payer: DefendantId {
-    short_by(@lines, @bounces, payer)
-      == @lookups.short(payer) + (if payer == payment.payer { mailed } else { 0 })
-  }
-
   @lookups.add_shortfall(payment.payer, mailed)
   shares
 }
@@ -157,11 +151,12 @@ pub fn Trust.void(edit self, number: Int, date: time.Date) -> List<Share> {
   )
   shares = bounced.map(at => @lines[at].share)
   prove shares == chosen(old @lines, line => line.bounces_with(number, @bounces))
-  @lookups.reduce_shortfalls(shares)
 
   proof lines.reopening_lines(@lines, number)
   reopened = restamp(edit @lines, candidates, :open, line => line.status == :mailed(number))
   prove @lines == later
+
+  @lookups.reduce_shortfalls(shares)
   @lookups.hold_again(@lines, reopened)
   @voided[number] = date
   shares
@@ -355,7 +350,11 @@ pub fn Trust.compact(edit self) {
   claim moves_no_money(old @lines, @lines, @bounces)
   claim every payee: Payee { held_for(@lines, payee) == held_for(old @lines, payee) }
 
-  if @withdrawn_count - @checks.size <= @lines.size - @withdrawn_count { return }
+  // Rebuilding the tables takes a step for each line that stays, and one for each check, even a
+  // void one that has no lines. So this waits for more withdrawals than that, which spreads the
+  // cost over them. Otherwise a ledger with many void checks would be rebuilt over and over.
+  lines_kept = @lines.size - @withdrawn_count
+  if @withdrawn_count <= lines_kept + @checks.size { return }
 
   proof lines.forgetting_lines(@lines, @bounces)
   @lines.retain(line => line.status != :withdrawn)

@@ -99,6 +99,10 @@ pub data TrailLine {
 // A refund counts as held until its check is issued. Bounced payments and void checks are left out.
 pub data Summary { received: Usd, paid_out: Usd, returned: Usd, held: Usd, short: Usd = 0 }
 
+// One bounce, with its own date. `mailed` is the payment's money on checks that aren't void, and
+// `short` is the part of that which hasn't been repaid.
+pub data BouncedPayment { payment: Payment, date: time.Date, name: Name, mailed: Usd, short: Usd }
+
 pub fn Ledger.new() -> Ledger {
   claim result.docket.is_blank() and result.recorded == 0 and result.case_order == :oldest_first
   claim result.refund_policy == :mail and result.confirmed.is_empty()
@@ -283,6 +287,11 @@ fn divide(
   deposit_all(edit account, shares)
   proof lines.adding_lines(old account.lines, shares, payment, account.bounces)
   shares
+}
+
+// The payment that a share came from, but for just that share's amount, ready for `divide`.
+fn part_for(share: Share, payments: Map<Text, Payment>) -> Payment {
+  Payment { ..payments[id_key(Str(share.payment))], amount: share.amount }
 }
 
 fn deposit_all(edit account: Trust, shares: [Share]) {
@@ -603,4 +612,69 @@ pub fn Ledger.summary(self) -> Summary {
   }
 
   Summary { received, paid_out, returned, held, short }
+}
+
+// Lists the bounces in order. A payer's repayments cover their earlier bounces first.
+pub fn Ledger.bounces(self) -> List<BouncedPayment> {
+  claim never panics
+  claim result.size == @trust.bounces.size
+  claim every i, row in result { @reports_bounce(result[..i], row) }
+
+  var mailed_by_id = Map<PaymentId, Usd>(), unspent_by_payer = Map<DefendantId, Usd>()
+  for at, line in @trust.lines {
+    invariant every id: PaymentId {
+      (mailed_by_id.get(id) else 0)
+        == (if @trust.bounces.has(id) { mailed_from(@trust.lines[..at], id) } else { 0 })
+    }
+
+    invariant every payer: DefendantId {
+      (unspent_by_payer.get(payer) else 0) == repaid_in(@trust.lines[..at], payer)
+    }
+
+    prove total_of(@trust.lines[..at + 1]) <= max_usd
+    prove mailed_from(@trust.lines[..at + 1], line.share.payment) <= max_usd
+    prove repaid_in(@trust.lines[..at + 1], line.share.payer) <= max_usd
+    share = line.share
+    if line.status is :mailed(_) and @trust.bounces.has(share.payment) {
+      mailed_by_id.get_or_insert(share.payment, 0) += share.amount
+    } else if line.status == :open and share.kind() == :repayment {
+      unspent_by_payer.get_or_insert(share.payer, 0) += share.amount
+    }
+  }
+
+  var rows = List<BouncedPayment>()
+  for done, entry in @trust.bounces.entry_list() {
+    invariant rows.size == done and every i, row in rows { @reports_bounce(rows[..i], row) }
+    invariant every payer: DefendantId {
+      (unspent_by_payer.get(payer) else 0)
+        == max(repaid_in(@trust.lines, payer) - mailed_for(rows, payer), 0)
+    }
+
+    (id, date) = (entry.key, entry.value)
+    payment = @payments[id_key(Str(id))]
+    mailed = mailed_by_id.get(id) else 0
+    edit unspent = unspent_by_payer.get_or_insert(payment.payer, 0)
+    covered = min(mailed, unspent)
+    unspent -= covered
+    name = @name(:defendant(payment.payer))
+    rows.push(BouncedPayment { payment, date, name, mailed, short: mailed - covered })
+  }
+
+  rows
+}
+
+// This is the row that follows the earlier ones. It's short by what the payer's repayments don't
+// reach, once they have covered those.
+spec fn Ledger.reports_bounce(self, earlier: [BouncedPayment], row: BouncedPayment) -> Bool {
+  payer = row.payment.payer
+  unspent = max(repaid_in(@trust.lines, payer) - mailed_for(earlier, payer), 0)
+  @trust.bounces.entry_list().get(earlier.size) == MapEntry { key: row.payment.id, value: row.date }
+    and @payment(row.payment.id) == row.payment
+    and @docket.name_of(:defendant(payer)) == row.name
+    and row.mailed == mailed_from(@trust.lines, row.payment.id)
+    and row.short == max(row.mailed - unspent, 0)
+}
+
+spec fn mailed_for(rows: [BouncedPayment], payer: DefendantId) -> Usd {
+  rows.sum(row => if row.payment.payer == payer { row.mailed } else { 0 })
 }

@@ -269,19 +269,3 @@ spec fn is_part(part: Payment, payments: Map<Text, Payment>) -> Bool {
 spec fn part_of(parts: [Payment], id: PaymentId) -> Usd {
   parts.sum(part => if part.id == id { part.amount } else { 0 })
 }
-
-// This is the row that follows the earlier ones. It's short by what the payer's repayments don't
-// reach, once they have covered those.
-spec fn Ledger.reports_bounce(self, earlier: [BouncedPayment], row: BouncedPayment) -> Bool {
-  payer = row.payment.payer
-  unspent = max(repaid_in(@trust.lines, payer) - mailed_for(earlier, payer), 0)
-  @trust.bounces.entry_list().get(earlier.size) == MapEntry { key: row.payment.id, value: row.date }
-    and @payment(row.payment.id) == row.payment
-    and @docket.name_of(:defendant(payer)) == row.name
-    and row.mailed == mailed_from(@trust.lines, row.payment.id)
-    and row.short == max(row.mailed - unspent, 0)
-}
-
-spec fn mailed_for(rows: [BouncedPayment], payer: DefendantId) -> Usd {
-  rows.sum(row => if row.payment.payer == payer { row.mailed } else { 0 })
-}

@@ -57,10 +57,10 @@ pub proof fn each_traced_check_is_listed(ledger: Ledger) {
 }
 
 // A victim's shares can be added up one loss at a time.
-proof fn sum_by_loss(orders: Docket, trail: [Line], victim: VictimId) {
-  require every line in trail { orders.is_addressed(line.share) }
+proof fn sum_by_loss(docket: Docket, trail: [Line], victim: VictimId) {
+  require every line in trail { docket.is_addressed(line.share) }
 
-  spec losses = orders.losses.entry_list()
+  spec losses = docket.losses.entry_list()
   claim allotted_in(trail, :victim(victim))
     == losses.sum(loss => if loss.value.victim.id == victim {
       collected_in(trail, loss.key)
@@ -70,7 +70,7 @@ proof fn sum_by_loss(orders: Docket, trail: [Line], victim: VictimId) {
 
   if trail.last() is some(last) {
     spec before = trail[..trail.size - 1]
-    sum_by_loss(orders, before, victim)
+    sum_by_loss(docket, before, victim)
 
     if losses.find_where(loss => last.share.loss == loss.key) is some(at) {
       sum_differs_at(

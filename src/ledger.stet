@@ -3,7 +3,10 @@
 part guarantees, refunds, settling, settling_terms
 
 import time
-import ./docket { Docket, LossAccount, Obligation }
+import ./docket {
+  Docket, LossAccount, Obligation, known_shares_last, nothing_is_pro_rata, ranked_alike,
+  ranking_lasts, reopening_keeps_turns, turns_last, waiting_goes_by_lines,
+}
 import ./lines {
   Line, adds_payment, after_bounce, after_void, after_withdrawal, allotted_in, carried_by, chosen,
   collected_in, funded, gives_up, held_for, keeps_payments, mailed_from, mailed_to,
@@ -18,7 +21,7 @@ import ./records {
 }
 import ./spellings { id_key }
 import ./totals { allotted_to, drawn_from, paid_by, repaid_by }
-import ./trust { Payout, Trust, payable_to, set_aside_for }
+import ./trust { Payout, Trust, checks_add_up, payable_to, set_aside_for }
 
 pub type Ledger {
   case_order: CaseOrder = :oldest_first,
@@ -230,36 +233,35 @@ pub fn Ledger.receive(edit self, payment: Payment) -> List<Share> fails Refusal 
 // Divides all or part of a payment, and puts its shares at the end of the trail. It first repays
 // what the payer is short.
 fn divide(
-  edit orders: Docket,
-  edit account: Trust,
+  edit docket: Docket,
+  edit trust: Trust,
   payment: Payment,
   cases: CaseOrder,
 ) -> List<Share> {
-  proved require orders.has_defendant(payment.payer)
-  proved require total_of(account.lines) + payment.amount <= max_usd
-  proved require not account.bounces.has(payment.id) and account.is_settled(payment.payer)
+  proved require docket.has_defendant(payment.payer)
+  proved require total_of(trust.lines) + payment.amount <= max_usd
+  proved require not trust.bounces.has(payment.id) and trust.is_settled(payment.payer)
   claim never panics
-  claim account.lines == old account.lines + opened(result)
-    and account.keeps_records_of(old account)
+  claim trust.lines == old trust.lines + opened(result) and trust.keeps_records_of(old trust)
   claim result.sum(share => share.amount) == payment.amount
   claim every share in result {
-    share.payment == payment.id and share.payer == payment.payer and orders.is_addressed(share)
+    share.payment == payment.id and share.payer == payment.payer and docket.is_addressed(share)
   }
 
-  claim orders.follows(old orders, result) and orders.keeps_terms_of(old orders)
-  claim every payee: Payee { orders.name_of(payee) == (old orders).name_of(payee) }
+  claim docket.follows(old docket, result) and docket.keeps_terms_of(old docket)
+  claim every payee: Payee { docket.name_of(payee) == (old docket).name_of(payee) }
   claim every share in result {
-    share.kind() == :repayment or orders.is_in_turn(share, cases)
+    share.kind() == :repayment or docket.is_in_turn(share, cases)
   }
 
-  claim (old orders).is_pro_rata(payment.payer, result, cases)
-  claim repays_first(result, payment, old account)
-  claim if (old orders).agrees_with(old account.lines) { orders.agrees_with(account.lines) }
-  claim adds_payment(old account.lines, account.lines, payment)
-  claim account.is_settled(payment.payer) and account.leaves_others_of(old account, payment.payer)
+  claim (old docket).is_pro_rata(payment.payer, result, cases)
+  claim repays_first(result, payment, old trust)
+  claim if (old docket).agrees_with(old trust.lines) { docket.agrees_with(trust.lines) }
+  claim adds_payment(old trust.lines, trust.lines, payment)
+  claim trust.is_settled(payment.payer) and trust.leaves_others_of(old trust, payment.payer)
 
   var shares = List<Share>()
-  repaid = min(payment.amount, account.short(payment.payer))
+  repaid = min(payment.amount, trust.short(payment.payer))
   if repaid > 0 {
     shares.push(Share {
       payment: payment.id,
@@ -272,20 +274,20 @@ fn divide(
 
   if repaid < payment.amount {
     shares.append(
-      orders.credit_payment(Payment { ..payment, amount: payment.amount - repaid }, cases)
+      docket.credit_payment(Payment { ..payment, amount: payment.amount - repaid }, cases)
     )
   } else {
-    proof docket.nothing_is_pro_rata(orders, payment.payer, shares, cases)
+    proof nothing_is_pro_rata(docket, payment.payer, shares, cases)
   }
 
   prove shares.sum(share => share.amount) == payment.amount
-  prove repays_first(shares, payment, account)
+  prove repays_first(shares, payment, trust)
   prove every share in shares {
-    share.payment == payment.id and share.payer == payment.payer and orders.is_addressed(share)
+    share.payment == payment.id and share.payer == payment.payer and docket.is_addressed(share)
   }
 
-  deposit_all(edit account, shares)
-  proof lines.adding_lines(old account.lines, shares, payment, account.bounces)
+  deposit_all(edit trust, shares)
+  proof lines.adding_lines(old trust.lines, shares, payment, trust.bounces)
   shares
 }
 
@@ -294,23 +296,22 @@ fn part_for(share: Share, payments: Map<Text, Payment>) -> Payment {
   Payment { ..payments[id_key(Str(share.payment))], amount: share.amount }
 }
 
-fn deposit_all(edit account: Trust, shares: [Share]) {
-  proved require total_of(account.lines) + shares.sum(share => share.amount) <= max_usd
-  proved require every share in shares { not account.bounces.has(share.payment) }
-  claim account.lines == old account.lines + opened(shares)
-    and account.keeps_records_of(old account)
+fn deposit_all(edit trust: Trust, shares: [Share]) {
+  proved require total_of(trust.lines) + shares.sum(share => share.amount) <= max_usd
+  proved require every share in shares { not trust.bounces.has(share.payment) }
+  claim trust.lines == old trust.lines + opened(shares) and trust.keeps_records_of(old trust)
 
   for at, share in shares {
-    invariant total_of(account.lines)
-      == total_of(old account.lines) + shares[..at].sum(each => each.amount)
+    invariant total_of(trust.lines)
+      == total_of(old trust.lines) + shares[..at].sum(each => each.amount)
 
-    account.deposit(share)
+    trust.deposit(share)
   }
 }
 
 // As much as the payer is short is repaid, by the first share, before anyone gets anything.
-spec fn repays_first(shares: [Share], payment: Payment, account: Trust) -> Bool {
-  short = short_by(account.lines, account.bounces, payment.payer)
+spec fn repays_first(shares: [Share], payment: Payment, trust: Trust) -> Bool {
+  short = short_by(trust.lines, trust.bounces, payment.payer)
   repaid_by(shares, payment.payer) == min(payment.amount, short) and every at, share in shares {
     if share.kind() == :repayment { at == 0 and short > 0 } else { short < payment.amount }
   }
@@ -409,12 +410,12 @@ spec fn Ledger.must_wait(self, payee: Payee, amount: Usd, minimum: Usd) -> Bool 
   amount < minimum and payee is :victim(id) and @docket.anyone_owes(id)
 }
 
-fn expects_more(orders: Docket, payee: Payee) -> Bool {
+fn expects_more(docket: Docket, payee: Payee) -> Bool {
   claim never panics
-  claim result == (payee is :victim(victim) and orders.anyone_owes(victim))
+  claim result == (payee is :victim(victim) and docket.anyone_owes(victim))
 
   match payee {
-    :victim(id) => orders.is_still_owed(id)
+    :victim(id) => docket.is_still_owed(id)
     :defendant(_) => false
   }
 }
@@ -440,7 +441,7 @@ pub fn Ledger.checks(self) -> List<Check> {
   claim every payee: Payee {
     payable_to(@standing(result), payee) == mailed_to(@trust.lines, payee)
   } by {
-    trust.checks_add_up(@trust, @trust.checks.size, payee)
+    checks_add_up(@trust, @trust.checks.size, payee)
   }
 
   // No two checks have the same number.

@@ -67,7 +67,7 @@ fn Ledger.apply_refund(edit self, at: Size) {
     mailed_to(before + opened(shares), payee) == mailed_to(before, payee)
   }
 
-  proof docket.turns_last(old @docket, @docket, shares, @case_order)
+  proof turns_last(old @docket, @docket, shares, @case_order)
 }
 
 spec fn Ledger.owes_no_more_than(self, earlier: Ledger) -> Bool {

@@ -47,11 +47,11 @@ pub fn Ledger.bounce(edit self, id: PaymentId, date: time.Date) fails Refusal {
   shares = @trust.bounce(payment, date)
   proof lines.balances_are_bounded(@trust.lines)
   @docket.reopen(shares)
-  proof docket.known_shares_last(old @docket, @docket)
+  proof known_shares_last(old @docket, @docket)
   prove every line in old @trust.lines { (old @docket).knows(line.share) }
   prove are_in_step(@docket, @trust, @payments)
   prove @trust.leaves_others_of(old @trust, payment.payer)
-  proof docket.ranking_lasts(@docket, old @docket, shares)
+  proof ranking_lasts(@docket, old @docket, shares)
   proof taking_goes_by_ranks(
     @docket,
     old @docket,
@@ -62,7 +62,7 @@ pub fn Ledger.bounce(edit self, id: PaymentId, date: time.Date) fails Refusal {
     @case_order,
   )
   settle(edit @docket, edit @trust, payment.payer, id, @payments, @case_order)
-  proof docket.known_shares_last(old @docket, @docket)
+  proof known_shares_last(old @docket, @docket)
   prove holds_in_turn(@docket, @trust.lines, payment.payer, @case_order)
   proof bounces_spare_the_first(
     old @docket,
@@ -125,24 +125,24 @@ pub fn Ledger.void(edit self, number: Int, date: time.Date) fails Refusal {
   // Each payer is settled under the court's policy, so `settle` says just which of their lines are
   // taken, and that the rest are in turn. That may not last to the end of this call, since settling
   // the next payer can reopen a joint loss.
-  claim before settle(bounced: given, cases: used) { given is none and used == old @case_order }
+  claim before settle(bounced_id: given, cases: used) { given is none and used == old @case_order }
 
   check = @trust.find_check(number) else fail Refusal.unknown_check(number)
   if @trust.voided.has(number) { fail Refusal.already_void(number) }
 
-  bounced = @trust.void(number, date)
+  bounced_shares = @trust.void(number, date)
   proof lines.voiding_lines(old @trust.lines, number, check.payee, @trust.bounces)
   proof lines.balances_are_bounded(@trust.lines)
-  @docket.reopen(bounced)
-  proof docket.known_shares_last(old @docket, @docket)
+  @docket.reopen(bounced_shares)
+  proof known_shares_last(old @docket, @docket)
   prove every line in old @trust.lines { (old @docket).knows(line.share) }
   prove are_in_step(@docket, @trust, @payments)
 
-  proof docket.ranked_alike(@docket, old @docket, @trust.lines, @case_order)
-  payers = unsettled_payers(@trust, check, bounced)
-  proof voids_unsettle(old @trust, @trust, check, bounced, payers)
+  proof ranked_alike(@docket, old @docket, @trust.lines, @case_order)
+  payers = unsettled_payers(@trust, check, bounced_shares)
+  proof voids_unsettle(old @trust, @trust, check, bounced_shares, payers)
   settle_each(edit @docket, edit @trust, payers, @payments, @case_order)
-  proof docket.known_shares_last(old @docket, @docket)
+  proof known_shares_last(old @docket, @docket)
   prove every payer: DefendantId {
     if every each: DefendantId { is_unsettled_by(old @trust, number, each) == (each == payer) } {
       payers.has(payer) and holds_in_turn(@docket, @trust.lines, payer, @case_order)
@@ -155,294 +155,285 @@ pub fn Ledger.void(edit self, number: Int, date: time.Date) fails Refusal {
 }
 
 // Says whom a void settles, in order.
-fn unsettled_payers(account: Trust, check: Check, bounced: [Share]) -> Set<DefendantId> {
+fn unsettled_payers(trust: Trust, check: Check, bounced_shares: [Share]) -> Set<DefendantId> {
   claim every payer: DefendantId {
-    result.has(payer) == is_listed(account, check, bounced, payer)
+    result.has(payer) == is_listed(trust, check, bounced_shares, payer)
   }
 
   var payers = Set<DefendantId>()
-  for at, share in bounced {
+  for at, share in bounced_shares {
     invariant every payer: DefendantId {
-      payers.has(payer) == bounced[..at].any(each => each.payer == payer)
+      payers.has(payer) == bounced_shares[..at].any(each => each.payer == payer)
     }
 
     payers.add(share.payer)
   }
 
-  if check.payee is :defendant(payee) and account.short(payee) > 0 { payers.add(payee) }
+  if check.payee is :defendant(payee) and trust.short(payee) > 0 { payers.add(payee) }
   payers
 }
 
 fn settle_each(
-  edit orders: Docket,
-  edit account: Trust,
+  edit docket: Docket,
+  edit trust: Trust,
   payers: Set<DefendantId>,
   payments: Map<Text, Payment>,
   cases: CaseOrder,
 ) {
-  proved require are_in_step(orders, account, payments)
-  proved require every payer: DefendantId { payers.has(payer) or account.is_settled(payer) }
+  proved require are_in_step(docket, trust, payments)
+  proved require every payer: DefendantId { payers.has(payer) or trust.is_settled(payer) }
   claim never panics
-  claim are_in_step(orders, account, payments)
-    and keeps_all(old orders, orders, old account, account)
-  claim every payer: DefendantId { account.is_settled(payer) }
-  claim settles_some(
-    old orders,
-    old account.lines,
-    account.lines,
-    payer => payers.has(payer),
-    cases,
-  )
+  claim are_in_step(docket, trust, payments) and keeps_all(old docket, docket, old trust, trust)
+  claim every payer: DefendantId { trust.is_settled(payer) }
+  claim settles_some(old docket, old trust.lines, trust.lines, payer => payers.has(payer), cases)
 
   claim payers.is_empty() or any last: DefendantId {
-    payers.has(last) and holds_in_turn(orders, account.lines, last, cases)
+    payers.has(last) and holds_in_turn(docket, trust.lines, last, cases)
   }
 
   for payer in payers {
     invariant (every each: DefendantId { _rest.has(each) == payers.has(each) })
       or any last: DefendantId {
-        payers.has(last) and holds_in_turn(orders, account.lines, last, cases)
+        payers.has(last) and holds_in_turn(docket, trust.lines, last, cases)
       }
 
-    invariant are_in_step(orders, account, payments)
-      and keeps_all(old orders, orders, old account, account)
-    invariant every each: DefendantId { _rest.has(each) or account.is_settled(each) }
+    invariant are_in_step(docket, trust, payments)
+      and keeps_all(old docket, docket, old trust, trust)
+    invariant every each: DefendantId { _rest.has(each) or trust.is_settled(each) }
     invariant settles_some(
-      old orders,
-      old account.lines,
-      account.lines,
+      old docket,
+      old trust.lines,
+      trust.lines,
       each => payers.has(each) and not _rest.has(each),
       cases,
     )
 
-    proof docket.ranked_alike(orders, old orders, account.lines, cases)
-    spec orders_before = orders
-    spec lines_before = account.lines
-    settle(edit orders, edit account, payer, none, payments, cases)
-    proof settling_one(orders_before, lines_before, account.lines, payer, payments, cases)
+    proof ranked_alike(docket, old docket, trust.lines, cases)
+    spec docket_before = docket
+    spec lines_before = trust.lines
+    settle(edit docket, edit trust, payer, none, payments, cases)
+    proof settling_one(docket_before, lines_before, trust.lines, payer, payments, cases)
   }
 }
 
-// Takes some of a payer's lines out of the trail, and divides that money again. `bounced` is the
+// Takes some of a payer's lines out of the trail, and divides that money again. `bounced_id` is the
 // payment that has just bounced, or none at a void.
 fn settle(
-  edit orders: Docket,
-  edit account: Trust,
+  edit docket: Docket,
+  edit trust: Trust,
   payer: DefendantId,
-  bounced: PaymentId?,
+  bounced_id: PaymentId?,
   payments: Map<Text, Payment>,
   cases: CaseOrder,
 ) {
-  proved require are_in_step(orders, account, payments)
-  proved require if bounced is some(id) { payments.has(id_key(Str(id))) }
+  proved require are_in_step(docket, trust, payments)
+  proved require if bounced_id is some(id) { payments.has(id_key(Str(id))) }
   claim never panics
-  claim are_in_step(orders, account, payments)
-    and keeps_all(old orders, orders, old account, account)
+  claim are_in_step(docket, trust, payments) and keeps_all(old docket, docket, old trust, trust)
   claim extends(
-    after_taking(old orders, old account.lines, payer, bounced, payments, cases),
-    account.lines,
+    after_taking(old docket, old trust.lines, payer, bounced_id, payments, cases),
+    trust.lines,
     payer,
   )
-  claim account.is_settled(payer) and account.leaves_others_of(old account, payer)
-  claim holds_in_turn(orders, account.lines, payer, cases)
+  claim trust.is_settled(payer) and trust.leaves_others_of(old trust, payer)
+  claim holds_in_turn(docket, trust.lines, payer, cases)
 
-  var shares = take_freed(edit orders, edit account, payer, bounced, payments)
-  proof docket.ranked_alike(orders, old orders, account.lines, cases)
-  proof docket.known_shares_last(old orders, orders)
-  spec reopened = orders
-  behind = take_out_of_turn(edit orders, edit account, payer, cases)
-  proof docket.known_shares_last(reopened, orders)
+  var shares = take_freed(edit docket, edit trust, payer, bounced_id, payments)
+  proof ranked_alike(docket, old docket, trust.lines, cases)
+  proof known_shares_last(old docket, docket)
+  spec reopened = docket
+  behind = take_out_of_turn(edit docket, edit trust, payer, cases)
+  proof known_shares_last(reopened, docket)
   shares.append(behind)
 
-  prove account.lines
-    == after_taking(old orders, old account.lines, payer, bounced, payments, cases)
-  prove are_in_step(orders, account, payments) and keeps_names(old orders, orders)
+  prove trust.lines == after_taking(old docket, old trust.lines, payer, bounced_id, payments, cases)
+  prove are_in_step(docket, trust, payments) and keeps_names(old docket, docket)
   prove every share in shares {
     share.payer == payer
       and has_source(share, payments)
-      and not account.bounces.has(share.payment)
-      and orders.has_defendant(payer)
+      and not trust.bounces.has(share.payment)
+      and docket.has_defendant(payer)
   }
 
-  prove total_of(account.lines) + shares.sum(share => share.amount) == total_of(old account.lines)
+  prove total_of(trust.lines) + shares.sum(share => share.amount) == total_of(old trust.lines)
   prove every id: PaymentId {
-    traced_to(account.lines, id) + drawn_from(shares, id) == traced_to(old account.lines, id)
+    traced_to(trust.lines, id) + drawn_from(shares, id) == traced_to(old trust.lines, id)
   }
 
-  prove every line in account.lines {
+  prove every line in trust.lines {
     not line.is_open_from(payer) or line.share.kind() == :restitution
   }
 
-  prove every line in account.lines { not line.is_held_for(:defendant(payer)) }
-  prove account.is_settled(payer) and account.leaves_others_of(old account, payer)
-  divide_each(edit orders, edit account, payer, parts_by_payment(shares, payments), payments, cases)
+  prove every line in trust.lines { not line.is_held_for(:defendant(payer)) }
+  prove trust.is_settled(payer) and trust.leaves_others_of(old trust, payer)
+  divide_each(edit docket, edit trust, payer, parts_by_payment(shares, payments), payments, cases)
 }
 
 // Takes out a payer's repayments and held refunds, and what's held from any payment that was
 // recorded after the one that bounced. Those debts reopen.
 fn take_freed(
-  edit orders: Docket,
-  edit account: Trust,
+  edit docket: Docket,
+  edit trust: Trust,
   payer: DefendantId,
-  bounced: PaymentId?,
+  bounced_id: PaymentId?,
   payments: Map<Text, Payment>,
 ) -> List<Share> {
-  proved require orders.agrees_with(account.lines)
-  proved require if bounced is some(id) { payments.has(id_key(Str(id))) }
+  proved require docket.agrees_with(trust.lines)
+  proved require if bounced_id is some(id) { payments.has(id_key(Str(id))) }
   claim never panics
-  claim account.lines
-    == after_withdrawal(old account.lines, payer, share => is_freed(share, bounced, payments))
-  claim takes_out(old orders, orders, old account, account, result, payer)
+  claim trust.lines
+    == after_withdrawal(old trust.lines, payer, share => is_freed(share, bounced_id, payments))
+  claim takes_out(old docket, docket, old trust, trust, result, payer)
 
-  positions = if bounced is some(id) {
+  positions = if bounced_id is some(id) {
     cutoff = position_of(id, payments)
-    account.find_open(
+    trust.find_open(
       payer,
       share => share.kind() != :restitution or is_after(share.payment, cutoff, payments),
     )
   } else {
-    account.find_repayments_and_refunds(payer)
+    trust.find_repayments_and_refunds(payer)
   }
 
-  take_out(edit orders, edit account, payer, positions)
+  take_out(edit docket, edit trust, payer, positions)
 }
 
 // Takes out what a payer has held for debts that rank behind one that they owe. Those reopen too,
 // but they all rank behind that one, so no other line falls out of turn.
 fn take_out_of_turn(
-  edit orders: Docket,
-  edit account: Trust,
+  edit docket: Docket,
+  edit trust: Trust,
   payer: DefendantId,
   cases: CaseOrder,
 ) -> List<Share> {
-  proved require orders.agrees_with(account.lines)
-  proved require every line in account.lines {
+  proved require docket.agrees_with(trust.lines)
+  proved require every line in trust.lines {
     if line.is_open_from(payer) {
-      line.share.kind() == :restitution and orders.is_addressed(line.share)
+      line.share.kind() == :restitution and docket.is_addressed(line.share)
     }
   }
 
   claim never panics
-  claim account.lines == after_withdrawal(
-    old account.lines,
+  claim trust.lines == after_withdrawal(
+    old trust.lines,
     payer,
-    share => (old orders).is_behind(share, old account.lines, cases),
+    share => (old docket).is_behind(share, old trust.lines, cases),
   )
-  claim takes_out(old orders, orders, old account, account, result, payer)
-  claim holds_in_turn(orders, account.lines, payer, cases)
+  claim takes_out(old docket, docket, old trust, trust, result, payer)
+  claim holds_in_turn(docket, trust.lines, payer, cases)
 
-  behind = orders.paid_out_of_turn(payer, cases)
-  proof docket.waiting_goes_by_lines(orders, account.lines, cases)
-  prove every line in account.lines {
+  behind = docket.paid_out_of_turn(payer, cases)
+  proof waiting_goes_by_lines(docket, trust.lines, cases)
+  prove every line in trust.lines {
     if line.is_open_from(payer) and line.share.loss is some(loss) {
-      paid_in(account.lines, payer, loss) > 0
+      paid_in(trust.lines, payer, loss) > 0
     }
   }
 
-  prove every line in account.lines {
+  prove every line in trust.lines {
     if line.is_open_from(payer) and line.share.loss is some(loss) {
-      orders.has_paid(payer, loss)
-        and behind.has(loss) == orders.is_behind(line.share, account.lines, cases)
+      docket.has_paid(payer, loss)
+        and behind.has(loss) == docket.is_behind(line.share, trust.lines, cases)
     }
   }
 
   if behind.is_empty() {
-    proof lines.totals_are_bounded(account.lines, account.bounces)
-    proof docket.reopening_keeps_turns(orders, orders, [], payer, cases)
+    proof lines.totals_are_bounded(trust.lines, trust.bounces)
+    proof reopening_keeps_turns(docket, docket, [], payer, cases)
     return []
   }
 
-  positions = account.find_open(payer, share => share.loss is some(loss) and behind.has(loss))
-  shares = take_out(edit orders, edit account, payer, positions)
-  proof docket.reopening_keeps_turns(old orders, orders, shares, payer, cases)
+  positions = trust.find_open(payer, share => share.loss is some(loss) and behind.has(loss))
+  shares = take_out(edit docket, edit trust, payer, positions)
+  proof reopening_keeps_turns(old docket, docket, shares, payer, cases)
   shares
 }
 
 // Takes some of a payer's open lines out of the trail, reopens their debts and returns their
 // shares.
 fn take_out(
-  edit orders: Docket,
-  edit account: Trust,
+  edit docket: Docket,
+  edit trust: Trust,
   payer: DefendantId,
   positions: [Size],
 ) -> List<Share> {
-  proved require orders.agrees_with(account.lines) and positions.strictly_sorted((a, b) => a < b)
+  proved require docket.agrees_with(trust.lines) and positions.strictly_sorted((a, b) => a < b)
   proved require every at in positions {
-    account.lines.get(at) is some(line) and line.is_open_from(payer)
+    trust.lines.get(at) is some(line) and line.is_open_from(payer)
   }
 
   claim never panics
-  claim withdraws(old account.lines, account.lines, positions)
-  claim result == shares_at(old account.lines, positions) and (old orders).follows(orders, result)
-  claim takes_out(old orders, orders, old account, account, result, payer)
+  claim withdraws(old trust.lines, trust.lines, positions)
+  claim result == shares_at(old trust.lines, positions) and (old docket).follows(docket, result)
+  claim takes_out(old docket, docket, old trust, trust, result, payer)
 
-  shares = positions.map(at => account.lines[at].share)
+  shares = positions.map(at => trust.lines[at].share)
   for done, at in positions {
-    invariant withdraws(old account.lines, account.lines, positions[..done])
-    invariant gives_up(old account.lines, account.lines, shares[..done])
-    invariant is_left_without(old account, account, shares[..done], payer)
+    invariant withdraws(old trust.lines, trust.lines, positions[..done])
+    invariant gives_up(old trust.lines, trust.lines, shares[..done])
+    invariant is_left_without(old trust, trust, shares[..done], payer)
 
-    proof lines.totals_are_bounded(account.lines, account.bounces)
-    account.withdraw(at)
+    proof lines.totals_are_bounded(trust.lines, trust.bounces)
+    trust.withdraw(at)
   }
 
-  proof lines.balances_are_bounded(account.lines)
-  orders.reopen(shares)
-  proof docket.ranking_lasts(orders, old orders, shares)
+  proof lines.balances_are_bounded(trust.lines)
+  docket.reopen(shares)
+  proof ranking_lasts(docket, old docket, shares)
   shares
 }
 
 fn divide_each(
-  edit orders: Docket,
-  edit account: Trust,
+  edit docket: Docket,
+  edit trust: Trust,
   payer: DefendantId,
   parts: [Payment],
   payments: Map<Text, Payment>,
   cases: CaseOrder,
 ) {
-  proved require are_in_step(orders, account, payments) and account.is_settled(payer)
-  proved require holds_in_turn(orders, account.lines, payer, cases)
-  proved require total_of(account.lines) + parts.sum(part => part.amount) <= max_usd
+  proved require are_in_step(docket, trust, payments) and trust.is_settled(payer)
+  proved require holds_in_turn(docket, trust.lines, payer, cases)
+  proved require total_of(trust.lines) + parts.sum(part => part.amount) <= max_usd
   proved require every part in parts {
     part.payer == payer
       and is_part(part, payments)
-      and not account.bounces.has(part.id)
-      and orders.has_defendant(payer)
+      and not trust.bounces.has(part.id)
+      and docket.has_defendant(payer)
   }
 
   claim never panics
-  claim are_in_step(orders, account, payments)
-    and keeps_names(old orders, orders)
-    and account.keeps_records_of(old account)
-  claim total_of(account.lines) == total_of(old account.lines) + parts.sum(part => part.amount)
+  claim are_in_step(docket, trust, payments)
+    and keeps_names(old docket, docket)
+    and trust.keeps_records_of(old trust)
+  claim total_of(trust.lines) == total_of(old trust.lines) + parts.sum(part => part.amount)
   claim every id: PaymentId {
-    traced_to(account.lines, id) == traced_to(old account.lines, id) + part_of(parts, id)
+    traced_to(trust.lines, id) == traced_to(old trust.lines, id) + part_of(parts, id)
   }
 
-  claim account.is_settled(payer) and account.leaves_others_of(old account, payer)
-  claim extends(old account.lines, account.lines, payer)
-  claim holds_in_turn(orders, account.lines, payer, cases)
+  claim trust.is_settled(payer) and trust.leaves_others_of(old trust, payer)
+  claim extends(old trust.lines, trust.lines, payer)
+  claim holds_in_turn(docket, trust.lines, payer, cases)
 
   for done, part in parts {
-    invariant are_in_step(orders, account, payments)
-      and keeps_names(old orders, orders)
-      and account.keeps_records_of(old account)
-    invariant total_of(account.lines)
-      == total_of(old account.lines) + parts[..done].sum(each => each.amount)
+    invariant are_in_step(docket, trust, payments)
+      and keeps_names(old docket, docket)
+      and trust.keeps_records_of(old trust)
+    invariant total_of(trust.lines)
+      == total_of(old trust.lines) + parts[..done].sum(each => each.amount)
     invariant every id: PaymentId {
-      traced_to(account.lines, id) == traced_to(old account.lines, id) + part_of(parts[..done], id)
+      traced_to(trust.lines, id) == traced_to(old trust.lines, id) + part_of(parts[..done], id)
     }
 
-    invariant account.is_settled(payer) and account.leaves_others_of(old account, payer)
-    invariant extends(old account.lines, account.lines, payer)
-    invariant holds_in_turn(orders, account.lines, payer, cases)
+    invariant trust.is_settled(payer) and trust.leaves_others_of(old trust, payer)
+    invariant extends(old trust.lines, trust.lines, payer)
+    invariant holds_in_turn(docket, trust.lines, payer, cases)
 
-    spec before = orders
-    shares = divide(edit orders, edit account, part, cases)
-    proof docket.turns_last(before, orders, shares, cases)
-    proof docket.ranking_lasts(before, orders, shares)
-    proof docket.known_shares_last(before, orders)
-    prove every share in shares { orders.knows(share) and has_source(share, payments) }
+    spec before = docket
+    shares = divide(edit docket, edit trust, part, cases)
+    proof turns_last(before, docket, shares, cases)
+    proof ranking_lasts(before, docket, shares)
+    proof known_shares_last(before, docket)
+    prove every share in shares { docket.knows(share) and has_source(share, payments) }
   }
 }
 

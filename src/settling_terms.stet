@@ -1,9 +1,9 @@
 // The terms that the claims about bounces and voids are stated in. None of this is built.
 part of ledger
 
-spec fn is_listed(account: Trust, check: Check, bounced: [Share], payer: DefendantId) -> Bool {
-  bounced.any(share => share.payer == payer)
-    or (check.payee == :defendant(payer) and short_by(account.lines, account.bounces, payer) > 0)
+spec fn is_listed(trust: Trust, check: Check, bounced_shares: [Share], payer: DefendantId) -> Bool {
+  bounced_shares.any(share => share.payer == payer)
+    or (check.payee == :defendant(payer) and short_by(trust.lines, trust.bounces, payer) > 0)
 }
 
 // Those who aren't listed stay settled.
@@ -11,14 +11,18 @@ proof fn voids_unsettle(
   earlier: Trust,
   later: Trust,
   check: Check,
-  bounced: [Share],
+  bounced_shares: [Share],
   payers: Set<DefendantId>,
 ) {
   require 1 <= check.number <= earlier.checks.size and earlier.checks[check.number - 1] == check
   require identical(later.bounces, earlier.bounces)
   require later.lines == after_void(earlier.lines, check.number, earlier.bounces)
-  require bounced == chosen(earlier.lines, line => line.bounces_with(check.number, earlier.bounces))
-  require every payer: DefendantId { payers.has(payer) == is_listed(later, check, bounced, payer) }
+  require bounced_shares
+    == chosen(earlier.lines, line => line.bounces_with(check.number, earlier.bounces))
+  require every payer: DefendantId {
+    payers.has(payer) == is_listed(later, check, bounced_shares, payer)
+  }
+
   claim every payer: DefendantId {
     payers.has(payer) == is_unsettled_by(earlier, check.number, payer)
   }
@@ -32,27 +36,27 @@ proof fn voids_unsettle(
     line => line.bounces_with(check.number, earlier.bounces),
   )
   lines.voiding_lines(earlier.lines, check.number, check.payee, earlier.bounces)
-  prove every payer: DefendantId { payers.has(payer) or paid_by(bounced, payer) == 0 }
+  prove every payer: DefendantId { payers.has(payer) or paid_by(bounced_shares, payer) == 0 }
 }
 
 // Voiding a check settles someone if it carries a bounced payment of theirs, or if it's a refund
 // to them and they're still short.
-spec fn is_unsettled_by(account: Trust, number: Int, payer: DefendantId) -> Bool {
+spec fn is_unsettled_by(trust: Trust, number: Int, payer: DefendantId) -> Bool {
   opaque
-  has_bounced_line = any line in account.lines {
-    line.bounces_with(number, account.bounces) and line.share.payer == payer
+  has_bounced_line = any line in trust.lines {
+    line.bounces_with(number, trust.bounces) and line.share.payer == payer
   }
 
   has_bounced_line
-    or (1 <= number <= account.checks.size
-      and account.checks[number - 1].payee == :defendant(payer)
-      and short_by(after_void(account.lines, number, account.bounces), account.bounces, payer) > 0)
+    or (1 <= number <= trust.checks.size
+      and trust.checks[number - 1].payee == :defendant(payer)
+      and short_by(after_void(trust.lines, number, trust.bounces), trust.bounces, payer) > 0)
 }
 
 // The docket is credited with the lines that count, and each line has a payment and a payee.
-spec fn are_in_step(orders: Docket, account: Trust, payments: Map<Text, Payment>) -> Bool {
-  orders.agrees_with(account.lines) and every line in account.lines {
-    orders.knows(line.share) and has_source(line.share, payments)
+spec fn are_in_step(docket: Docket, trust: Trust, payments: Map<Text, Payment>) -> Bool {
+  docket.agrees_with(trust.lines) and every line in trust.lines {
+    docket.knows(line.share) and has_source(line.share, payments)
   }
 }
 
@@ -64,47 +68,47 @@ spec fn keeps_names(earlier: Docket, later: Docket) -> Bool {
 
 // Only money has moved, and each payment has as much as it had.
 spec fn keeps_all(
-  orders_before: Docket,
-  orders: Docket,
-  account_before: Trust,
-  account: Trust,
+  docket_before: Docket,
+  docket: Docket,
+  trust_before: Trust,
+  trust: Trust,
 ) -> Bool {
-  keeps_names(orders_before, orders)
-    and account.keeps_records_of(account_before)
-    and keeps_payments(account_before.lines, account.lines)
+  keeps_names(docket_before, docket)
+    and trust.keeps_records_of(trust_before)
+    and keeps_payments(trust_before.lines, trust.lines)
 }
 
 // The lines once settling has taken out the three kinds that NOTES.md lists, and no others.
 spec fn after_taking(
-  orders: Docket,
+  docket: Docket,
   trail: [Line],
   payer: DefendantId,
-  bounced: PaymentId?,
+  bounced_id: PaymentId?,
   payments: Map<Text, Payment>,
   cases: CaseOrder,
 ) -> [Line] {
-  freed = after_withdrawal(trail, payer, share => is_freed(share, bounced, payments))
-  after_withdrawal(freed, payer, share => orders.is_behind(share, freed, cases))
+  freed = after_withdrawal(trail, payer, share => is_freed(share, bounced_id, payments))
+  after_withdrawal(freed, payer, share => docket.is_behind(share, freed, cases))
 }
 
 // These shares were in the payer's open lines. They have left the trail, and their debts have
 // reopened.
 spec fn takes_out(
-  orders_before: Docket,
-  orders: Docket,
-  account_before: Trust,
-  account: Trust,
+  docket_before: Docket,
+  docket: Docket,
+  trust_before: Trust,
+  trust: Trust,
   shares: [Share],
   payer: DefendantId,
 ) -> Bool {
   were_open = every share in shares {
-    any line in account_before.lines { line.is_open_from(payer) and line.share == share }
+    any line in trust_before.lines { line.is_open_from(payer) and line.share == share }
   }
 
   were_open
-    and orders.agrees_with(account.lines)
-    and keeps_names(orders_before, orders)
-    and is_left_without(account_before, account, shares, payer)
+    and docket.agrees_with(trust.lines)
+    and keeps_names(docket_before, docket)
+    and is_left_without(trust_before, trust, shares, payer)
 }
 
 // The trail has lost just these shares of the payer's, and nobody else is affected.
@@ -124,9 +128,9 @@ spec fn withdraws(earlier: [Line], later: [Line], positions: [Size]) -> Bool {
   }
 }
 
-spec fn is_freed(share: Share, bounced: PaymentId?, payments: Map<Text, Payment>) -> Bool {
+spec fn is_freed(share: Share, bounced_id: PaymentId?, payments: Map<Text, Payment>) -> Bool {
   share.kind() != :restitution
-    or (bounced is some(id) and is_recorded_before(id, share.payment, payments))
+    or (bounced_id is some(id) and is_recorded_before(id, share.payment, payments))
 }
 
 // These are the earlier lines, and then some open ones of this payer's.
@@ -136,10 +140,10 @@ spec fn extends(earlier: [Line], later: [Line], payer: DefendantId) -> Bool {
 }
 
 // None of the payer's held money is out of turn.
-spec fn holds_in_turn(orders: Docket, trail: [Line], payer: DefendantId, cases: CaseOrder) -> Bool {
+spec fn holds_in_turn(docket: Docket, trail: [Line], payer: DefendantId, cases: CaseOrder) -> Bool {
   every line in trail {
     if line.is_open_from(payer) and line.share.kind() != :repayment {
-      orders.is_in_turn(line.share, cases)
+      docket.is_in_turn(line.share, cases)
     }
   }
 }
@@ -158,7 +162,7 @@ spec fn settles_void(earlier: Ledger, number: Int, later: [Line]) -> Bool {
 // The chosen payers' repayments and held refunds are withdrawn, as may be what they have held for a
 // debt that isn't first in line. No other line changes, and any new ones are theirs.
 spec fn settles_some(
-  orders: Docket,
+  docket: Docket,
   earlier: [Line],
   later: [Line],
   is_chosen: fn(DefendantId) -> Bool,
@@ -169,7 +173,7 @@ spec fn settles_some(
       line.status == :open and is_chosen(line.share.payer)
     } else if earlier[at].status == :open
         and is_chosen(line.share.payer)
-        and not orders.is_first_in_line(line.share, cases) {
+        and not docket.is_first_in_line(line.share, cases) {
       line == Line { ..earlier[at], status: :withdrawn }
         or (line == earlier[at] and line.share.kind() == :restitution)
     } else {
@@ -180,16 +184,16 @@ spec fn settles_some(
 
 // Settling at a void spares each line that's first in line.
 proof fn settling_one(
-  orders: Docket,
+  docket: Docket,
   earlier: [Line],
   later: [Line],
   payer: DefendantId,
   payments: Map<Text, Payment>,
   cases: CaseOrder,
 ) {
-  require every line in earlier { orders.is_addressed(line.share) }
-  require extends(after_taking(orders, earlier, payer, none, payments, cases), later, payer)
-  claim settles_some(orders, earlier, later, each => each == payer, cases)
+  require every line in earlier { docket.is_addressed(line.share) }
+  require extends(after_taking(docket, earlier, payer, none, payments, cases), later, payer)
+  claim settles_some(docket, earlier, later, each => each == payer, cases)
 }
 
 proof fn taking_goes_by_ranks(
@@ -197,24 +201,24 @@ proof fn taking_goes_by_ranks(
   other: Docket,
   trail: [Line],
   payer: DefendantId,
-  bounced: PaymentId?,
+  bounced_id: PaymentId?,
   payments: Map<Text, Payment>,
   cases: CaseOrder,
 ) {
   require one.ranks_like(other)
-  claim after_taking(one, trail, payer, bounced, payments, cases)
-    == after_taking(other, trail, payer, bounced, payments, cases)
+  claim after_taking(one, trail, payer, bounced_id, payments, cases)
+    == after_taking(other, trail, payer, bounced_id, payments, cases)
 
-  docket.ranked_alike(
+  ranked_alike(
     one,
     other,
-    after_withdrawal(trail, payer, share => is_freed(share, bounced, payments)),
+    after_withdrawal(trail, payer, share => is_freed(share, bounced_id, payments)),
     cases,
   )
 }
 
 proof fn bounces_spare_the_first(
-  orders: Docket,
+  docket: Docket,
   earlier: [Line],
   later: [Line],
   payer: DefendantId,
@@ -222,31 +226,31 @@ proof fn bounces_spare_the_first(
   payments: Map<Text, Payment>,
   cases: CaseOrder,
 ) {
-  require every line in earlier { orders.is_addressed(line.share) }
+  require every line in earlier { docket.is_addressed(line.share) }
   require extends(
-    after_taking(orders, after_bounce(earlier, id), payer, id, payments, cases),
+    after_taking(docket, after_bounce(earlier, id), payer, id, payments, cases),
     later,
     payer,
   )
   claim every at, line in earlier {
     if line.status == :open
         and is_recorded_before(line.share.payment, id, payments)
-        and orders.is_first_in_line(line.share, cases) {
+        and docket.is_first_in_line(line.share, cases) {
       later.get(at) == line
     }
   }
 }
 
 // Forgetting withdrawn lines keeps what a Ledger claims of its trust.
-proof fn compacting(orders: Docket, earlier: Trust, later: Trust, payments: Map<Text, Payment>) {
-  require are_in_step(orders, earlier, payments) and later.keeps_records_of(earlier)
+proof fn compacting(docket: Docket, earlier: Trust, later: Trust, payments: Map<Text, Payment>) {
+  require are_in_step(docket, earlier, payments) and later.keeps_records_of(earlier)
   require every line in later.lines { earlier.lines.has(line) }
   require moves_no_money(earlier.lines, later.lines, later.bounces)
   require every payee: Payee {
     held_for(later.lines, payee) == held_for(earlier.lines, payee)
   }
 
-  claim are_in_step(orders, later, payments)
+  claim are_in_step(docket, later, payments)
   claim every payer: DefendantId { later.is_settled(payer) == earlier.is_settled(payer) }
 }
 

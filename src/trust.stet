@@ -143,13 +143,13 @@ pub fn Trust.void(edit self, number: Int, date: time.Date) -> List<Share> {
   proof lines.voiding_lines(@lines, number, @checks[number - 1].payee, @bounces)
   proof lines.totals_are_bounded(later, @bounces)
   candidates = @lookups.by_check[number - 1]
-  bounced = restamp(
+  positions = restamp(
     edit @lines,
     candidates,
     :bounced,
     line => line.status == :mailed(number) and @bounces.has(line.share.payment),
   )
-  shares = bounced.map(at => @lines[at].share)
+  shares = positions.map(at => @lines[at].share)
   prove shares == chosen(old @lines, line => line.bounces_with(number, @bounces))
 
   proof lines.reopening_lines(@lines, number)

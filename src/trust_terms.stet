@@ -71,26 +71,22 @@ pub spec fn Trust.pays_out(self, earlier: Trust, checks: [Check]) -> Bool {
 }
 
 // The first few checks that aren't void add up to the lines that are on them.
-pub proof fn checks_add_up(account: Trust, count: Int, payee: Payee) {
-  require 0 <= count <= account.checks.size
-  claim account.checks[..count].sum(
-    check => if check.payee == payee and not account.voided.has(check.number) {
+pub proof fn checks_add_up(trust: Trust, count: Int, payee: Payee) {
+  require 0 <= count <= trust.checks.size
+  claim trust.checks[..count].sum(
+    check => if check.payee == payee and not trust.voided.has(check.number) {
       check.amount
     } else {
       0
     }
-  ) == mailed_up_to(account.lines, count, payee)
+  ) == mailed_up_to(trust.lines, count, payee)
   decreases count
 
   if count > 0 {
-    checks_add_up(account, count - 1, payee)
-    prove mailed_up_to(account.lines, count, payee)
-      == mailed_up_to(account.lines, count - 1, payee)
-        + (if account.checks[count - 1].payee == payee {
-          carried_by(account.lines, count)
-        } else {
-          0
-        })
+    checks_add_up(trust, count - 1, payee)
+    prove mailed_up_to(trust.lines, count, payee)
+      == mailed_up_to(trust.lines, count - 1, payee)
+        + (if trust.checks[count - 1].payee == payee { carried_by(trust.lines, count) } else { 0 })
   }
 }
 

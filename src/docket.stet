@@ -416,6 +416,8 @@ pub fn Docket.reopen(edit self, shares: [Share]) {
 
   claim never panics
   claim (old self).follows(self, shares)
+  claim @ranks_like(old self) by { ranking_lasts(self, old self, shares) }
+  claim @knows_all_of(old self) by { known_shares_last(old self, self) }
   claim every payee: Payee { @name_of(payee) == (old self).name_of(payee) }
 
   for at, share in shares {

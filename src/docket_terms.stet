@@ -338,10 +338,14 @@ pub spec fn Docket.knows(self, share: Share) -> Bool {
   @is_addressed(share) and @has_defendant(share.payer)
 }
 
+pub spec fn Docket.knows_all_of(self, earlier: Docket) -> Bool {
+  keeps_defendants = every id: DefendantId { not earlier.has_defendant(id) or @has_defendant(id) }
+  keeps_defendants and every share: Share { not earlier.knows(share) or @knows(share) }
+}
+
 pub proof fn known_shares_last(earlier: Docket, later: Docket) {
   require later.keeps_terms_of(earlier)
-  claim every id: DefendantId { not earlier.has_defendant(id) or later.has_defendant(id) }
-  claim every share: Share { not earlier.knows(share) or later.knows(share) }
+  claim later.knows_all_of(earlier)
 }
 
 pub spec fn Docket.is_share_of(self, share: Share, payment: Payment) -> Bool {

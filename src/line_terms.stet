@@ -5,10 +5,14 @@ part of lines
 spec fn Line.counts(self) -> Bool { @status is :open | :mailed(_) }
 
 pub spec fn collected_in(lines: [Line], loss: LossId) -> Usd {
+  claim result >= 0
+
   lines.sum(line => if line.counts() and line.share.loss == loss { line.share.amount } else { 0 })
 }
 
 pub spec fn paid_in(lines: [Line], payer: DefendantId, loss: LossId) -> Usd {
+  claim result >= 0
+
   lines.sum(line => if line.counts() and line.share.payer == payer and line.share.loss == loss {
     line.share.amount
   } else {
@@ -371,13 +375,6 @@ pub spec fn after_bounce(lines: [Line], id: PaymentId) -> [Line] {
 
 pub spec fn bouncing_shares(lines: [Line], id: PaymentId) -> [Share] {
   chosen(lines, line => line.is_open_part_of(id))
-}
-
-pub proof fn balances_are_bounded(lines: [Line]) {
-  claim every id: LossId { collected_in(lines, id) >= 0 }
-  claim every payer: DefendantId {
-    every id: LossId { paid_in(lines, payer, id) >= 0 }
-  }
 }
 
 pub proof fn totals_are_bounded(lines: [Line], bounces: Map<PaymentId, time.Date>) {

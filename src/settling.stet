@@ -1,4 +1,8 @@
 // Bounced payments and void checks, which undo lines of the trail and have money divided again.
+//
+// Each marks its lines, reopens their debts, settles the payers concerned and compacts the trail.
+// To settle a payer is to take out those of their open lines that may now belong elsewhere, and to
+// divide that money again.
 part of ledger
 
 // Records that a payment bounced. Its held lines and repayments count for nothing from now on, and
@@ -44,43 +48,15 @@ pub fn Ledger.bounce(edit self, id: PaymentId, date: time.Date) fails Refusal {
   if payment.id != id { fail Refusal.unknown_payment(id) }
   if @trust.bounces.has(id) { fail Refusal.already_bounced(id) }
 
-  shares = @trust.bounce(payment, date)
-  proof lines.balances_are_bounded(@trust.lines)
-  @docket.reopen(shares)
-  proof known_shares_last(old @docket, @docket)
-  prove every line in old @trust.lines { (old @docket).knows(line.share) }
-  prove are_in_step(@docket, @trust, @payments)
-  prove @trust.leaves_others_of(old @trust, payment.payer)
-  proof ranking_lasts(@docket, old @docket, shares)
-  proof taking_goes_by_ranks(
-    @docket,
-    old @docket,
-    marked,
-    payment.payer,
-    id,
-    @payments,
-    @case_order,
-  )
+  bounced_shares = @trust.bounce(payment, date)
+  @docket.reopen(bounced_shares)
+  spec reopened = @docket
   settle(edit @docket, edit @trust, payment.payer, id, @payments, @case_order)
-  proof known_shares_last(old @docket, @docket)
-  prove holds_in_turn(@docket, @trust.lines, payment.payer, @case_order)
-  proof bounces_spare_the_first(
-    old @docket,
-    old @trust.lines,
-    @trust.lines,
-    payment.payer,
-    id,
-    @payments,
-    @case_order,
-  )
-  prove extends(
-    after_taking(old @docket, marked, payment.payer, id, @payments, @case_order),
-    @trust.lines,
-    payment.payer,
-  )
-  spec uncompacted = @trust
+  spec settled = @trust
   @trust.compact()
-  proof compacting(@docket, uncompacted, @trust, @payments)
+
+  proof bounces_spare_the_first(old self, reopened, settled.lines, payment)
+  proof compacting(@docket, settled, @trust, @payments)
 }
 
 // Records that a check is void. Its lines are held again, except those of a bounced payment, which
@@ -131,27 +107,14 @@ pub fn Ledger.void(edit self, number: Int, date: time.Date) fails Refusal {
   if @trust.voided.has(number) { fail Refusal.already_void(number) }
 
   bounced_shares = @trust.void(number, date)
-  proof lines.voiding_lines(old @trust.lines, number, check.payee, @trust.bounces)
-  proof lines.balances_are_bounded(@trust.lines)
   @docket.reopen(bounced_shares)
-  proof known_shares_last(old @docket, @docket)
-  prove every line in old @trust.lines { (old @docket).knows(line.share) }
-  prove are_in_step(@docket, @trust, @payments)
-
-  proof ranked_alike(@docket, old @docket, @trust.lines, @case_order)
   payers = unsettled_payers(@trust, check, bounced_shares)
   proof voids_unsettle(old @trust, @trust, check, bounced_shares, payers)
   settle_each(edit @docket, edit @trust, payers, @payments, @case_order)
-  proof known_shares_last(old @docket, @docket)
-  prove every payer: DefendantId {
-    if every each: DefendantId { is_unsettled_by(old @trust, number, each) == (each == payer) } {
-      payers.has(payer) and holds_in_turn(@docket, @trust.lines, payer, @case_order)
-    }
-  }
-
-  spec uncompacted = @trust
+  spec settled = @trust
   @trust.compact()
-  proof compacting(@docket, uncompacted, @trust, @payments)
+
+  proof compacting(@docket, settled, @trust, @payments)
 }
 
 // Says whom a void settles, in order.
@@ -238,35 +201,39 @@ fn settle(
   claim trust.is_settled(payer) and trust.leaves_others_of(old trust, payer)
   claim holds_in_turn(docket, trust.lines, payer, cases)
 
-  var shares = take_freed(edit docket, edit trust, payer, bounced_id, payments)
-  proof ranked_alike(docket, old docket, trust.lines, cases)
-  proof known_shares_last(old docket, docket)
-  spec reopened = docket
-  behind = take_out_of_turn(edit docket, edit trust, payer, cases)
-  proof known_shares_last(reopened, docket)
-  shares.append(behind)
+  shares = take_unsettled(edit docket, edit trust, payer, bounced_id, payments, cases)
+  parts = parts_by_payment(shares, payments)
+  divide_each(edit docket, edit trust, payer, parts, payments, cases)
+}
 
-  prove trust.lines == after_taking(old docket, old trust.lines, payer, bounced_id, payments, cases)
-  prove are_in_step(docket, trust, payments) and keeps_names(old docket, docket)
-  prove every share in shares {
+// Takes out all of the lines that settling divides again, and returns their shares.
+fn take_unsettled(
+  edit docket: Docket,
+  edit trust: Trust,
+  payer: DefendantId,
+  bounced_id: PaymentId?,
+  payments: Map<Text, Payment>,
+  cases: CaseOrder,
+) -> List<Share> {
+  proved require are_in_step(docket, trust, payments)
+  proved require if bounced_id is some(id) { payments.has(id_key(Str(id))) }
+  claim never panics
+  claim trust.lines == after_taking(old docket, old trust.lines, payer, bounced_id, payments, cases)
+  claim takes_out(old docket, docket, old trust, trust, result, payer)
+  claim are_in_step(docket, trust, payments)
+  claim trust.is_settled(payer) and holds_in_turn(docket, trust.lines, payer, cases)
+  claim every share in result {
     share.payer == payer
       and has_source(share, payments)
       and not trust.bounces.has(share.payment)
       and docket.has_defendant(payer)
   }
 
-  prove total_of(trust.lines) + shares.sum(share => share.amount) == total_of(old trust.lines)
-  prove every id: PaymentId {
-    traced_to(trust.lines, id) + drawn_from(shares, id) == traced_to(old trust.lines, id)
-  }
-
-  prove every line in trust.lines {
-    not line.is_open_from(payer) or line.share.kind() == :restitution
-  }
-
-  prove every line in trust.lines { not line.is_held_for(:defendant(payer)) }
-  prove trust.is_settled(payer) and trust.leaves_others_of(old trust, payer)
-  divide_each(edit docket, edit trust, payer, parts_by_payment(shares, payments), payments, cases)
+  var shares = take_freed(edit docket, edit trust, payer, bounced_id, payments)
+  proof ranked_alike(docket, old docket, trust.lines, cases)
+  shares.append(take_out_of_turn(edit docket, edit trust, payer, cases))
+  proof settled_without_repayments_or_refunds(trust, payer)
+  shares
 }
 
 // Takes out a payer's repayments and held refunds, and what's held from any payment that was
@@ -323,20 +290,7 @@ fn take_out_of_turn(
   claim holds_in_turn(docket, trust.lines, payer, cases)
 
   behind = docket.paid_out_of_turn(payer, cases)
-  proof waiting_goes_by_lines(docket, trust.lines, cases)
-  prove every line in trust.lines {
-    if line.is_open_from(payer) and line.share.loss is some(loss) {
-      paid_in(trust.lines, payer, loss) > 0
-    }
-  }
-
-  prove every line in trust.lines {
-    if line.is_open_from(payer) and line.share.loss is some(loss) {
-      docket.has_paid(payer, loss)
-        and behind.has(loss) == docket.is_behind(line.share, trust.lines, cases)
-    }
-  }
-
+  proof held_lines_wait_as_their_losses_do(docket, trust.lines, payer, cases)
   if behind.is_empty() {
     proof lines.totals_are_bounded(trust.lines, trust.bounces)
     proof reopening_keeps_turns(docket, docket, [], payer, cases)
@@ -377,9 +331,7 @@ fn take_out(
     trust.withdraw(at)
   }
 
-  proof lines.balances_are_bounded(trust.lines)
   docket.reopen(shares)
-  proof ranking_lasts(docket, old docket, shares)
   shares
 }
 

@@ -63,6 +63,7 @@ spec fn are_in_step(docket: Docket, trust: Trust, payments: Map<Text, Payment>) 
 spec fn keeps_names(earlier: Docket, later: Docket) -> Bool {
   later.keeps_terms_of(earlier)
     and later.ranks_like(earlier)
+    and later.knows_all_of(earlier)
     and every payee: Payee { later.name_of(payee) == earlier.name_of(payee) }
 }
 
@@ -217,28 +218,63 @@ proof fn taking_goes_by_ranks(
   )
 }
 
+// `reopened` is the docket that settling went by, which has the same ranks as the earlier one.
 proof fn bounces_spare_the_first(
-  docket: Docket,
-  earlier: [Line],
+  earlier: Ledger,
+  reopened: Docket,
   later: [Line],
-  payer: DefendantId,
-  id: PaymentId,
-  payments: Map<Text, Payment>,
-  cases: CaseOrder,
+  payment: Payment,
 ) {
-  require every line in earlier { docket.is_addressed(line.share) }
-  require extends(
-    after_taking(docket, after_bounce(earlier, id), payer, id, payments, cases),
-    later,
-    payer,
-  )
-  claim every at, line in earlier {
+  spec (docket, payments, cases) = (earlier.docket, earlier.payments, earlier.case_order)
+  spec (id, payer) = (payment.id, payment.payer)
+  spec marked = after_bounce(earlier.trust.lines, id)
+
+  require reopened.ranks_like(docket)
+  require extends(after_taking(reopened, marked, payer, id, payments, cases), later, payer)
+
+  claim extends(after_taking(docket, marked, payer, id, payments, cases), later, payer)
+  claim every at, line in earlier.trust.lines {
     if line.status == :open
         and is_recorded_before(line.share.payment, id, payments)
         and docket.is_first_in_line(line.share, cases) {
       later.get(at) == line
     }
   }
+
+  taking_goes_by_ranks(reopened, docket, marked, payer, id, payments, cases)
+}
+
+// The docket's balances and the trail agree on which of a payer's held lines are out of turn.
+proof fn held_lines_wait_as_their_losses_do(
+  docket: Docket,
+  trail: [Line],
+  payer: DefendantId,
+  cases: CaseOrder,
+) {
+  require docket.agrees_with(trail)
+  claim every line in trail {
+    if line.is_open_from(payer) and line.share.loss is some(loss) {
+      docket.has_paid(payer, loss)
+        and docket.waits(payer, loss, cases) == docket.is_behind(line.share, trail, cases)
+    }
+  }
+
+  waiting_goes_by_lines(docket, trail, cases)
+  prove every line in trail {
+    if line.is_open_from(payer) and line.share.loss is some(loss) {
+      paid_in(trail, payer, loss) > 0
+    }
+  }
+}
+
+// With no repayment standing and no refund held, a payer is settled however short they are.
+proof fn settled_without_repayments_or_refunds(trust: Trust, payer: DefendantId) {
+  require every line in trust.lines { not line.is_held_for(:defendant(payer)) }
+  require every line in trust.lines {
+    not line.is_open_from(payer) or line.share.kind() == :restitution
+  }
+
+  claim trust.is_settled(payer)
 }
 
 // Forgetting withdrawn lines keeps what a Ledger claims of its trust.

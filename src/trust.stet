@@ -134,6 +134,7 @@ pub fn Trust.void(edit self, number: Int, date: time.Date) -> List<Share> {
   claim never panics
   claim @lines == after_void(old @lines, number, @bounces)
   claim result == chosen(old @lines, line => line.bounces_with(number, @bounces))
+  claim gives_up(old @lines, @lines, result) and keeps_payments(old @lines, @lines)
   claim @checks == old @checks and identical(@bounces, old @bounces)
   claim every each: Int {
     @voided.get(each) == (if each == number { date } else { (old @voided).get(each) })

@@ -15,6 +15,9 @@ import ./records {
 import ./spellings { id_key }
 import ./totals { collected_on, paid_on }
 
+// This has a copy of its victim, and not just their id. `Ledger.losses` lends the docket's own
+// accounts to the library's callers, who read `victim.name` there without a new map being built.
+// Dividing a payment also reads each victim's kind here, without a second lookup.
 pub data LossAccount { victim: Victim, amount: Amount, collected: Balance = 0 }
 
 // The limit is the one that the court gave. With none, the order is for the whole loss.
@@ -28,6 +31,8 @@ pub type Docket {
   pub readonly losses: Map<LossId, LossAccount> = Map(),
   debtors: Map<DefendantId, Debtor> = Map(),
   orders_by_victim: Map<VictimId, List<(DefendantId, LossId)>> = Map(),
+  // Only a rename reads this, to find each copy of a victim without a search of all the losses.
+  // `orders_by_victim` won't do, since a loss may have no order yet.
   losses_by_victim: Map<VictimId, List<LossId>> = Map(),
 
   // Each id as it was recorded, by its key.
@@ -83,7 +88,7 @@ pub type Docket {
   claim every method except [amend_loss, rename, rename_victim] { @keeps_terms_of(old self) }
 
 // Where one order stands. `short` is what its defendant is short in all, so it's the same for each
-// of their orders. A Ledger fills it in, since a Docket knows nothing of bounces.
+// of their orders.
 pub data Obligation {
   defendant: DefendantId,
   case: CaseId,
@@ -169,7 +174,7 @@ pub fn Docket.rename(edit self, payee: Payee, name: Name) {
   }
 }
 
-// Each loss has a copy of its victim.
+// Renames the victim and each copy of them. `LossAccount` says why there are copies.
 fn Docket.rename_victim(edit self, id: VictimId, name: Name) {
   claim never panics
   claim succeeds == (old @victims).has(id)
@@ -476,12 +481,14 @@ pub fn Docket.is_still_owed(self, victim: VictimId) -> Bool {
 }
 
 // Lists every order, by defendant. Codefendants' remaining amounts overlap, so don't add them up.
-pub fn Docket.obligations(self) -> List<Obligation> {
+// A Docket knows nothing of bounces, so its caller says what each defendant is short.
+pub fn Docket.obligations(self, short_of: pure fn(DefendantId) -> Usd) -> List<Obligation> {
   claim @is_listed_by(result)
+  claim every row in result { row.short == short_of(row.defendant) }
 
   var obligations = List<Obligation>()
   for defendant, debtor in @debtors {
-    invariant every row in obligations { @bears_out(row) }
+    invariant every row in obligations { @bears_out(row) and row.short == short_of(row.defendant) }
     invariant every payer: DefendantId {
       every each: LossId {
         rows_for(obligations, payer, each)
@@ -490,8 +497,12 @@ pub fn Docket.obligations(self) -> List<Obligation> {
     }
 
     spec earlier = obligations
+    short = short_of(defendant)
     for id, liability in debtor.liabilities {
-      invariant every row in obligations { @bears_out(row) }
+      invariant every row in obligations {
+        @bears_out(row) and row.short == short_of(row.defendant)
+      }
+
       invariant every payer: DefendantId {
         every each: LossId {
           rows_for(obligations, payer, each)
@@ -513,6 +524,7 @@ pub fn Docket.obligations(self) -> List<Obligation> {
         limit: limit_of(liability, loss),
         paid: liability.paid,
         remaining: still_owed(liability, loss),
+        short,
       })
     }
   }

@@ -19,7 +19,7 @@ fn burglary() -> Docket {
 }
 
 fn Docket.owing(self) -> Text {
-  @obligations().map(each => "{each.defendant} {each.loss} {each.remaining}").join(", ")
+  @obligations(_ => 0).map(each => "{each.defendant} {each.loss} {each.remaining}").join(", ")
 }
 
 test "a defendant owes the smaller of their limit and the loss" {
@@ -28,13 +28,13 @@ test "a defendant owes the smaller of their limit and the loss" {
 
 test "an obligation gives the limit as ordered, even above the loss, or else the whole loss" {
   var docket = burglary()
-  expect docket.obligations().map(each => each.limit) == [50, 500, 40]
+  expect docket.obligations(_ => 0).map(each => each.limit) == [50, 500, 40]
 
   // The whole loss isn't just what's left of it when the order is made.
   expect docket.pay("dan", 120) == "claim 20.00, door 100.00"
   docket.add_order(Order { case: "C1", defendant: "eve", loss: "claim" })
-  expect docket.obligations().map(each => each.limit) == [50, 500, 40, 50]
-  expect docket.obligations().map(each => each.remaining) == [30, 0, 0, 30]
+  expect docket.obligations(_ => 0).map(each => each.limit) == [50, 500, 40, 50]
+  expect docket.obligations(_ => 0).map(each => each.remaining) == [30, 0, 0, 30]
 }
 
 test "nothing is recorded twice" {

@@ -495,9 +495,7 @@ pub fn Ledger.obligations(self) -> List<Obligation> {
     row.short == short_by(@trust.lines, @trust.bounces, row.defendant)
   }
 
-  var rows = @docket.obligations()
-  for edit row in rows { row.short = @trust.short(row.defendant) }
-  rows
+  @docket.obligations(defendant => @trust.short(defendant))
 }
 
 // Lists the money that's waiting for a check, the longest held first.

@@ -483,7 +483,7 @@ pub fn Docket.is_still_owed(self, victim: VictimId) -> Bool {
 // Lists every order, by defendant. Codefendants' remaining amounts overlap, so don't add them up.
 // A Docket knows nothing of bounces, so its caller says what each defendant is short.
 pub fn Docket.obligations(self, short_of: pure fn(DefendantId) -> Usd) -> List<Obligation> {
-  claim @is_listed_by(result)
+  claim @has_obligations(result)
   claim every row in result { row.short == short_of(row.defendant) }
 
   var obligations = List<Obligation>()

@@ -40,6 +40,7 @@ pub spec fn Docket.rank(self, defendant: DefendantId, id: LossId, cases: CaseOrd
   priority.rank(loss.victim.kind, liability.case.date, liability.priority, cases)
 }
 
+// All that the court looks at to place this order.
 pub spec fn Docket.standing(self, defendant: DefendantId, id: LossId) -> Standing? {
   liability = try @liability(defendant, id)
   Standing { kind: try @kind(id), case_date: liability.case.date, priority: liability.priority }
@@ -553,7 +554,7 @@ pub spec fn Docket.renames(self, earlier: Docket, payee: Payee, name: Name) -> B
 }
 
 // Each order has one row, which is true, and there are no other rows.
-pub spec fn Docket.is_listed_by(self, rows: [Obligation]) -> Bool {
+pub spec fn Docket.has_obligations(self, rows: [Obligation]) -> Bool {
   has_each_once = every defendant: DefendantId {
     every loss: LossId {
       rows_for(rows, defendant, loss) == (if @liability(defendant, loss) is none { 0 } else { 1 })

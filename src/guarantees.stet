@@ -9,7 +9,7 @@ pub proof fn no_loss_is_overpaid(ledger: Ledger, loss: LossId) {
 // This counts a victim's checks and what's held for them.
 pub proof fn no_victim_gets_more_than_they_lost(ledger: Ledger, victim: VictimId) {
   spec losses = ledger.docket.losses.entry_list()
-  claim payable_to(ledger.standing(ledger.checks()), :victim(victim))
+  claim payable_to(ledger.without_void_checks(ledger.checks()), :victim(victim))
       + set_aside_for(ledger.held(), :victim(victim))
     <= losses.sum(loss => if loss.value.victim.id == victim { loss.value.amount } else { 0 })
 
@@ -24,7 +24,8 @@ pub proof fn nobody_pays_beyond_their_limit(ledger: Ledger, payer: DefendantId, 
 // The lists that the clerk acts on agree: a payee's checks and what's held for them are just what
 // the trail gives them.
 pub proof fn checks_and_held_match_the_trail(ledger: Ledger, payee: Payee) {
-  claim payable_to(ledger.standing(ledger.checks()), payee) + set_aside_for(ledger.held(), payee)
+  claim payable_to(ledger.without_void_checks(ledger.checks()), payee)
+      + set_aside_for(ledger.held(), payee)
     == allotted_to(
       ledger.trail().filter(line => not line.is_bounced).map(line => line.share),
       payee,
@@ -35,7 +36,7 @@ pub proof fn checks_and_held_match_the_trail(ledger: Ledger, payee: Payee) {
 
 // A check that isn't void is the sum of the trail's lines that name it.
 pub proof fn each_check_is_traced(ledger: Ledger) {
-  claim every check in ledger.standing(ledger.checks()) {
+  claim every check in ledger.without_void_checks(ledger.checks()) {
     check.amount == ledger.trail()
       .sum(line => if line.mailed?.check_number == check.number { line.share.amount } else { 0 })
   } by {

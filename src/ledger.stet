@@ -176,7 +176,9 @@ pub fn Ledger.add_order(edit self, order: Order) fails Refusal {
   @docket.add_order(order)
 }
 
-// This applies to later payments. Until it's called, the oldest case comes first.
+// This governs all money that's divided from now on: payments, applied refunds and settled money.
+// It also says which held money settling finds out of turn. Until it's called, the oldest case
+// comes first.
 pub fn Ledger.set_case_order(edit self, cases: CaseOrder) {
   claim identical(self, Ledger { ..old self, case_order: cases })
 
@@ -439,7 +441,7 @@ pub fn Ledger.confirm(edit self, check: Check) fails Refusal {
 pub fn Ledger.checks(self) -> List<Check> {
   claim result == @trust.checks
   claim every payee: Payee {
-    payable_to(@standing(result), payee) == mailed_to(@trust.lines, payee)
+    payable_to(@without_void_checks(result), payee) == mailed_to(@trust.lines, payee)
   } by {
     checks_add_up(@trust, @trust.checks.size, payee)
   }
@@ -450,8 +452,7 @@ pub fn Ledger.checks(self) -> List<Check> {
   @trust.checks
 }
 
-// The checks that aren't void.
-spec fn Ledger.standing(self, checks: [Check]) -> [Check] {
+spec fn Ledger.without_void_checks(self, checks: [Check]) -> [Check] {
   checks.filter(check => not @trust.voided.has(check.number))
 }
 
@@ -480,7 +481,7 @@ pub fn Ledger.unconfirmed(self) -> List<Check> {
 
 // Lists every order, by defendant. Codefendants' remaining amounts overlap, so don't add them up.
 pub fn Ledger.obligations(self) -> List<Obligation> {
-  claim @docket.is_listed_by(result)
+  claim @docket.has_obligations(result)
 
   // What a row calls paid, and what it says remains, come from the money that moved.
   claim every row in result {

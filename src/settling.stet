@@ -120,7 +120,7 @@ pub fn Ledger.void(edit self, number: Int, date: time.Date) fails Refusal {
 // Says whom a void settles, in order.
 fn unsettled_payers(trust: Trust, check: Check, bounced_shares: [Share]) -> Set<DefendantId> {
   claim every payer: DefendantId {
-    result.has(payer) == is_listed(trust, check, bounced_shares, payer)
+    result.has(payer) == needs_settling(trust, check, bounced_shares, payer)
   }
 
   var payers = Set<DefendantId>()
@@ -146,7 +146,8 @@ fn settle_each(
   proved require are_in_step(docket, trust, payments)
   proved require every payer: DefendantId { payers.has(payer) or trust.is_settled(payer) }
   claim never panics
-  claim are_in_step(docket, trust, payments) and keeps_all(old docket, docket, old trust, trust)
+  claim are_in_step(docket, trust, payments)
+    and keeps_records_and_payments(old docket, docket, old trust, trust)
   claim every payer: DefendantId { trust.is_settled(payer) }
   claim settles_some(old docket, old trust.lines, trust.lines, payer => payers.has(payer), cases)
 
@@ -161,7 +162,7 @@ fn settle_each(
       }
 
     invariant are_in_step(docket, trust, payments)
-      and keeps_all(old docket, docket, old trust, trust)
+      and keeps_records_and_payments(old docket, docket, old trust, trust)
     invariant every each: DefendantId { _rest.has(each) or trust.is_settled(each) }
     invariant settles_some(
       old docket,
@@ -192,7 +193,8 @@ fn settle(
   proved require are_in_step(docket, trust, payments)
   proved require if bounced_id is some(id) { payments.has(id_key(Str(id))) }
   claim never panics
-  claim are_in_step(docket, trust, payments) and keeps_all(old docket, docket, old trust, trust)
+  claim are_in_step(docket, trust, payments)
+    and keeps_records_and_payments(old docket, docket, old trust, trust)
   claim extends(
     after_taking(old docket, old trust.lines, payer, bounced_id, payments, cases),
     trust.lines,
@@ -355,7 +357,7 @@ fn divide_each(
 
   claim never panics
   claim are_in_step(docket, trust, payments)
-    and keeps_names(old docket, docket)
+    and keeps_terms_ranks_and_names(old docket, docket)
     and trust.keeps_records_of(old trust)
   claim total_of(trust.lines) == total_of(old trust.lines) + parts.sum(part => part.amount)
   claim every id: PaymentId {
@@ -368,7 +370,7 @@ fn divide_each(
 
   for done, part in parts {
     invariant are_in_step(docket, trust, payments)
-      and keeps_names(old docket, docket)
+      and keeps_terms_ranks_and_names(old docket, docket)
       and trust.keeps_records_of(old trust)
     invariant total_of(trust.lines)
       == total_of(old trust.lines) + parts[..done].sum(each => each.amount)

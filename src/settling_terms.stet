@@ -1,12 +1,19 @@
 // The terms that the claims about bounces and voids are stated in. None of this is built.
 part of ledger
 
-spec fn is_listed(trust: Trust, check: Check, bounced_shares: [Share], payer: DefendantId) -> Bool {
+// The void check carried a bounced payment of this payer's, or was a refund to them and they're
+// short.
+spec fn needs_settling(
+  trust: Trust,
+  check: Check,
+  bounced_shares: [Share],
+  payer: DefendantId,
+) -> Bool {
   bounced_shares.any(share => share.payer == payer)
     or (check.payee == :defendant(payer) and short_by(trust.lines, trust.bounces, payer) > 0)
 }
 
-// Those who aren't listed stay settled.
+// Those who don't need settling stay settled.
 proof fn voids_unsettle(
   earlier: Trust,
   later: Trust,
@@ -20,7 +27,7 @@ proof fn voids_unsettle(
   require bounced_shares
     == chosen(earlier.lines, line => line.bounces_with(check.number, earlier.bounces))
   require every payer: DefendantId {
-    payers.has(payer) == is_listed(later, check, bounced_shares, payer)
+    payers.has(payer) == needs_settling(later, check, bounced_shares, payer)
   }
 
   claim every payer: DefendantId {
@@ -60,21 +67,22 @@ spec fn are_in_step(docket: Docket, trust: Trust, payments: Map<Text, Payment>) 
   }
 }
 
-spec fn keeps_names(earlier: Docket, later: Docket) -> Bool {
+spec fn keeps_terms_ranks_and_names(earlier: Docket, later: Docket) -> Bool {
   later.keeps_terms_of(earlier)
     and later.ranks_like(earlier)
     and later.knows_all_of(earlier)
     and every payee: Payee { later.name_of(payee) == earlier.name_of(payee) }
 }
 
-// Only money has moved, and each payment has as much as it had.
-spec fn keeps_all(
+// Only money has moved. The court's orders, the checks, the voids and the bounces are as they were,
+// and each payment's lines add up to what they did.
+spec fn keeps_records_and_payments(
   docket_before: Docket,
   docket: Docket,
   trust_before: Trust,
   trust: Trust,
 ) -> Bool {
-  keeps_names(docket_before, docket)
+  keeps_terms_ranks_and_names(docket_before, docket)
     and trust.keeps_records_of(trust_before)
     and keeps_payments(trust_before.lines, trust.lines)
 }
@@ -108,7 +116,7 @@ spec fn takes_out(
 
   were_open
     and docket.agrees_with(trust.lines)
-    and keeps_names(docket_before, docket)
+    and keeps_terms_ranks_and_names(docket_before, docket)
     and is_left_without(trust_before, trust, shares, payer)
 }
 

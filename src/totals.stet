@@ -29,13 +29,3 @@ pub spec fn repaid_by(shares: [Share], payer: DefendantId) -> Usd {
     0
   })
 }
-
-// One payment's shares add nothing to what's drawn from another.
-pub proof fn draw_on_one_payment(earlier: [Share], added: [Share], payment: PaymentId) {
-  require every share in added { share.payment == payment }
-  claim every id: PaymentId {
-    drawn_from(earlier + added, id)
-      == drawn_from(earlier, id)
-        + (if id == payment { added.sum(share => share.amount) } else { 0 })
-  }
-}

@@ -4,22 +4,18 @@ import unicode
 import ./money { Amount, Balance, max_usd }
 import ./priority { Priority, VictimKind }
 
-pub type VictimId = distinct Text
+// An id of one type of record, which can't be given where another type's is expected.
+pub type Id<Record> = distinct Text
   where is_legible(it), "needs a letter or a digit, and no control characters"
 
-pub type DefendantId = distinct Text
-  where is_legible(it), "needs a letter or a digit, and no control characters"
+pub type VictimId = Id<Victim>
+pub type DefendantId = Id<Defendant>
+pub type CaseId = Id<Case>
+pub type LossId = Id<Loss>
+pub type PaymentId = Id<Payment>
 
-pub type CaseId = distinct Text
-  where is_legible(it), "needs a letter or a digit, and no control characters"
-
-pub type LossId = distinct Text
-  where is_legible(it), "needs a letter or a digit, and no control characters"
-
-pub type PaymentId = distinct Text
-  where is_legible(it), "needs a letter or a digit, and no control characters"
-
-// A check is made out to a name, so money is never held for someone who has none.
+// A check is made out to a name, so money is never held for someone who has none. This repeats the
+// condition of `Id`, since an id can't be made from a `Name` and still be used as text.
 pub type Name = Text where is_legible(it), "needs a letter or a digit, and no control characters"
 
 // Someone has to read each name and id, on a check or in a report. A line break, a terminal's

@@ -66,6 +66,10 @@ that changes the direction of text.
 
 Record a joint loss once, with an order for each person who owes it, even if their cases differ.
 
+**A mistyped year in a case's date changes who is paid.** Any real date is accepted. A case that's dated
+`0226-06-01` by mistake counts as the oldest, so under `oldest_first` it's paid before the payer's other
+cases with the same kind of victim.
+
 A new victim, defendant, case, loss or payment is refused if its id differs from an earlier one of
 that type only in letter case, white space or invisible characters, and the message gives the earlier
 spelling. So after `R3`, both `r3` and `R 3` are repeats, in an old journal too. Nothing else counts
@@ -99,6 +103,10 @@ nothing, so those debts reopen, for codefendants too. Its mailed lines still cou
 keeps the money, and the payer is *short* by their sum. The payer is then settled. A bounce doesn't
 settle codefendants, so what one has held for an insurer is still mailed, though their debt to an
 individual has reopened. So is their waiting refund, unless the policy is `apply`.
+
+**A codefendant is refunded if a bounced payment's mailed money has already covered their joint loss.**
+Suppose that Dan's 100.00 is mailed to Ann and then bounces. If Eve owes the same 100.00 and pays it, she
+gets it all back, though the court's account is short. Only Dan can make that good.
 
 **A repayment** is the first line whenever a payer who is short has money divided. It has no loss,
 payee, name or check, and is never mailed. In `bounces`, it covers the payer's earlier bounces first.

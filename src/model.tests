@@ -1,5 +1,5 @@
-// Compares the ledger with a slow model, which is written from NOTES.md. The model keeps no
-// balances: it adds up its list of transfers whenever it needs one.
+// Compares the ledger with a slow model, which is written from README.md and NOTES.md. The model
+// keeps no balances: it adds up its list of transfers whenever it needs one.
 //
 // Each history goes in as lines of a journal, and comes out as the reports that a clerk reads.
 import random

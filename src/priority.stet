@@ -31,7 +31,7 @@ pub fn rank(kind: VictimKind, case_date: time.Date, priority: Priority, cases: C
 // All that the court looks at to place one debt.
 pub data Standing { kind: VictimKind, case_date: time.Date, priority: Priority }
 
-// The court's rule, as NOTES.md words it. It's what `rank` is checked against, so it mustn't use
+// The court's rule, as README.md words it. It's what `rank` is checked against, so it mustn't use
 // `rank`, `place_in_line` or day numbers.
 pub spec fn comes_before(a: Standing, b: Standing, cases: CaseOrder) -> Bool {
   if a.kind != b.kind { return a.kind == :individual or b.kind == :insurer }

@@ -87,7 +87,7 @@ spec fn keeps_records_and_payments(
     and keeps_payments(trust_before.lines, trust.lines)
 }
 
-// The lines once settling has taken out the three kinds that NOTES.md lists, and no others.
+// The lines once settling has taken out the three kinds that README.md lists, and no others.
 spec fn after_taking(
   docket: Docket,
   trail: [Line],

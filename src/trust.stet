@@ -4,8 +4,8 @@ part trust_terms
 import time
 import ./lines {
   Line, after_bounce, after_void, are_positions, bouncing_shares, carried_by, chosen, gives_up,
-  held_for, keeps_payments, mailed_to, moves_no_money, restamp, short_by, total_of, traced,
-  traced_to, withdrawn_in,
+  held_for, keeps_payments, mailed_to, moves_no_money, restamp, shares_at, short_by, total_of,
+  traced, traced_to, withdrawn_in,
 }
 import ./lookups { Lookups }
 import ./money { Amount, Balance, Usd, max_usd }
@@ -154,8 +154,15 @@ pub fn Trust.void(edit self, number: Int, date: time.Date) -> List<Share> {
   prove shares == chosen(old @lines, line => line.bounces_with(number, @bounces))
 
   proof lines.reopening_lines(@lines, number)
+  prove every payee: Payee { held_for(@lines, payee) == held_for(old @lines, payee) }
   reopened = restamp(edit @lines, candidates, :open, line => line.status == :mailed(number))
   prove @lines == later
+
+  // Without this, the proof that the holdings are kept up to date is easily lost.
+  prove every payee: Payee {
+    held_for(@lines, payee)
+      == @lookups.amount_held(payee) + allotted_to(shares_at(@lines, reopened), payee)
+  }
 
   @lookups.reduce_shortfalls(shares)
   @lookups.hold_again(@lines, reopened)

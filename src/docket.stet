@@ -283,9 +283,6 @@ fn Docket.pay_debts(edit self, payment: Payment, cases: CaseOrder) -> List<Share
   for at, loss in losses {
     invariant @follows(old self, shares)
     invariant shares.sum(share => share.amount) == amounts[..at].sum()
-    invariant every share in shares {
-      any i in 0..at { share.loss == losses[i] and amounts[i] > 0 }
-    }
 
     invariant every i, each in losses { @rank(payer, each, cases) == debts[i].rank }
     invariant every i, each in losses {
@@ -421,7 +418,7 @@ pub fn Docket.reopen(edit self, shares: [Share]) {
 
   claim never panics
   claim (old self).follows(self, shares)
-  claim @ranks_like(old self) by { ranking_lasts(self, old self, shares) }
+  claim @ranks_like(old self)
   claim @knows_all_of(old self) by { known_shares_last(old self, self) }
   claim every payee: Payee { @name_of(payee) == (old self).name_of(payee) }
 

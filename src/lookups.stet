@@ -83,7 +83,6 @@ pub fn Lookups.hold_again(edit self, trail: [Line], positions: [Size]) {
   }
 
   for done, at in positions {
-    invariant @is_within(trail.size) and @lists_all_of(old self)
     invariant every each in positions[..done] { @lists(each, Line { share: trail[each].share }) }
     invariant every payee: Payee {
       @amount_held(payee)

@@ -17,7 +17,6 @@ fn Ledger.apply_refunds(edit self) {
   waiting = @trust.find_waiting_refunds()
   for done, at in waiting {
     invariant @applies_only_refunds_of(old self) and @owes_no_more_than(old self)
-    invariant @keeps_records_of(old self)
     invariant every each in waiting[done..] {
       @trust.lines.get(each) == (old @trust).lines.get(each)
     }
@@ -76,12 +75,6 @@ spec fn Ledger.owes_no_more_than(self, earlier: Ledger) -> Bool {
       0 <= @docket.owes(payer, id) <= earlier.docket.owes(payer, id)
     }
   }
-}
-
-spec fn Ledger.keeps_records_of(self, earlier: Ledger) -> Bool {
-  identical(self, Ledger { ..earlier, docket: @docket, trust: @trust })
-    and @docket.keeps_terms_of(earlier.docket)
-    and @trust.keeps_records_of(earlier.trust)
 }
 
 // The trail keeps its mailed lines in their places, and every other line too, unless it's a refund

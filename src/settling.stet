@@ -329,7 +329,6 @@ fn take_out(
     invariant gives_up(old trust.lines, trust.lines, shares[..done])
     invariant is_left_without(old trust, trust, shares[..done], payer)
 
-    proof lines.totals_are_bounded(trust.lines, trust.bounces)
     trust.withdraw(at)
   }
 

@@ -268,11 +268,6 @@ proof fn held_lines_wait_as_their_losses_do(
   }
 
   waiting_goes_by_lines(docket, trail, cases)
-  prove every line in trail {
-    if line.is_open_from(payer) and line.share.loss is some(loss) {
-      paid_in(trail, payer, loss) > 0
-    }
-  }
 }
 
 // With no repayment standing and no refund held, a payer is settled however short they are.

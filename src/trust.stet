@@ -8,9 +8,9 @@ import ./lines {
   traced, traced_to, withdrawn_in,
 }
 import ./lookups { Lookups }
-import ./money { Amount, Balance, Usd, max_usd }
+import ./money { Amount, Usd, max_usd }
 import ./records { Check, DefendantId, Name, Payee, Payment, PaymentId, Share }
-import ./totals { allotted_to, drawn_from, paid_by, repaid_by }
+import ./totals { allotted_to }
 
 // All that's held for one payee.
 pub data Payout { payee: Payee, name: Name, amount: Amount }
